@@ -1,0 +1,17 @@
+# Notes
+
+## Open questions about the spec
+- **Can a path use a node or an edge twice?** The spec says that a node is revisited when another
+  stage of the pattern needs it, so it can. A trip out along an edge and back counts as two edges,
+  and an edge is in the subgraph if any such path that fits uses it, however long the path is.
+- **Are two edges with the same ends and label different edges?** The neighbor function can't tell
+  them apart, so they count as one.
+
+## Rules that must always hold
+1. A query finds every node that a fitting path leads to, and no other, from whichever end I ask.
+2. No matching node is listed twice.
+3. A witness is a real path in my graph, it joins the two ends, and it fits my pattern.
+4. No path that fits has fewer edges than the witness.
+5. A search of a finite graph ends, whatever loops the graph or the pattern has.
+6. The subgraph has every edge that takes part in a match, and no other.
+7. If my neighbor function fails, I get its failure, and never a partial answer.
