@@ -1,0 +1,123 @@
+// Turns a pattern into numbered stages and the moves between them. A path fits the pattern exactly
+// when some series of moves along it leads from `first_stage` to `last_stage`.
+
+import ../pathfit { Direction, Pattern }
+
+pub const first_stage: u32 = 0
+pub const last_stage: u32 = 1
+
+// A kind of edge to follow, and which way.
+pub data Link<Label> { label: Label, direction: Direction }
+
+// A move that follows one edge. `link` is a position in the automaton's `links`.
+pub data Step { link: u32, to: u32 }
+
+// A move that stays at its node, if the node passes the test.
+pub data Skip<Node> { condition: (fn(Node) -> Bool)?, to: u32 }
+
+pub data Stage<Node> { steps: List<Step> = [], skips: List<Skip<Node>> = [] }
+
+pub type Automaton<Node: Owned, Label: Key + Copy + Owned> {
+  pub readonly stages: List<Stage<Node>>,
+  pub readonly links: Set<Link<Label>>,
+}
+
+// A part of the pattern that has yet to be laid between two stages.
+//
+// A piece never adds a move into `from` or out of `to`. That's what lets several pieces share a
+// stage without running into each other, and why each loop gets stages of its own.
+type Piece<Node: Owned, Label: Owned> {
+  pattern: read Pattern<Node, Label>,
+  direction: Direction,
+  from: u32,
+  to: u32,
+}
+
+// With `:backward`, the automaton reads a path from its end to its start.
+pub fn Automaton.new(
+  pattern: Pattern<Node, Label>,
+  direction: Direction,
+) -> Automaton<Node, Label> {
+  var automaton = Automaton<Node, Label> { stages: [Stage {}, Stage {}], links: Set() }
+
+  // A queue in place of recursion lets a pattern be nested to any depth.
+  var pending = Deque<Piece<Node, Label>>()
+  pending.push_back(Piece { pattern, direction, from: first_stage, to: last_stage })
+  while pending.pop_front() is some(piece) {
+    for inner in automaton.lay(piece) { pending.push_back(inner) }
+  }
+
+  automaton
+}
+
+// Adds the stages and moves of a piece's outermost layer, and returns the pieces inside it.
+fn Automaton.lay(edit self, piece: Piece<Node, Label>) -> List<Piece<Node, Label>> {
+  from piece
+
+  Piece { pattern, direction, from, to } = piece
+  var inner = List<Piece<Node, Label>>()
+  match pattern {
+    :step(label) => @add_step(from, Link { label, direction }, to)
+    :back(label) => @add_step(from, Link { label, direction: direction.opposite() }, to)
+    :test(condition) => @stages[from].skips.push(Skip { condition, to })
+    :sequence(parts) => {
+      if parts.is_empty() { @add_skip(from, to) }
+      var at = from
+      for index in 0..parts.size {
+        position = if direction is :forward { index } else { parts.size - 1 - index }
+        next = if index == parts.size - 1 { to } else { @add_stage() }
+        inner.push(Piece { pattern: parts[position], direction, from: at, to: next })
+        at = next
+      }
+    }
+    :choice(options) => {
+      for option in options { inner.push(Piece { ..piece, pattern: option }) }
+    }
+    :reverse(body) => inner.push(Piece { pattern: body, direction: direction.opposite(), from, to })
+    :optional(body) => {
+      @add_skip(from, to)
+      inner.push(Piece { ..piece, pattern: body })
+    }
+    :zero_or_more(body) => {
+      hub = @add_stage()
+      @add_skip(from, hub)
+      @add_skip(hub, to)
+      inner.push(Piece { pattern: body, direction, from: hub, to: hub })
+    }
+    :one_or_more(body) => {
+      (before, after) = (@add_stage(), @add_stage())
+      @add_skip(from, before)
+      @add_skip(after, before)
+      @add_skip(after, to)
+      inner.push(Piece { pattern: body, direction, from: before, to: after })
+    }
+    :repeat(body, least, most) => {
+      var at = from
+      for count in 0..=most {
+        if count >= least { @add_skip(at, to) }
+        if count == most { break }
+        next = @add_stage()
+        inner.push(Piece { pattern: body, direction, from: at, to: next })
+        at = next
+      }
+    }
+  }
+
+  inner
+}
+
+fn Automaton.add_stage(edit self) -> u32 {
+  stage = u32.of(@stages.size) else panic("a pattern can't have more than 2^32 stages")
+  @stages.push(Stage {})
+  stage
+}
+
+fn Automaton.add_skip(edit self, from: u32, to: u32) {
+  @stages[from].skips.push(Skip { condition: none, to })
+}
+
+fn Automaton.add_step(edit self, from: u32, link: Link<Label>, to: u32) {
+  @links.add(link)
+  position = @links.position(link) else panic("the link was just added")
+  @stages[from].steps.push(Step { link: u32(position), to })
+}
