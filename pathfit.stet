@@ -2,6 +2,10 @@
 
 pub module
 
+import ./engine/automaton { Automaton, last_stage }
+import ./engine/search { Search }
+import ./engine/trail { Place }
+
 // Which way an edge is followed. Forward is from its source to its target.
 pub type Direction = forward | backward
 
@@ -32,3 +36,37 @@ pub type Pattern<Node: Owned, Label: Owned> =
   // `:repeat(pattern, least, most)` includes both counts, and fits nothing if `least > most`. It
   // costs as much time and memory as writing the pattern out `most` times.
   | repeat(Pattern<Node, Label>, Size, Size)
+
+// Finds the nodes where a path that fits can end, if it begins at one of `starts`.
+//
+// `neighbors(node, label, :forward)` lists the targets of the node's edges with that label, and
+// `:backward` lists the sources of the ones that lead to it. If it fails, so does the query.
+pub fn Pattern.search_from<Node: Key + Copy + Owned, Label: Key + Copy + Owned, E>(
+  self,
+  starts: [Node],
+  neighbors: fn(Node, Label, Direction) -> List<Node> fails E,
+) -> Matches<Node, Label> fails E {
+  Matches { search: Search.run(Automaton.new(self, :forward), starts, neighbors) }
+}
+
+// The answer to a query. It holds all that it needs, so reading it never goes back to the graph.
+pub type Matches<Node: Key + Copy + Owned, Label: Key + Copy + Owned> {
+  search: Search<Node, Label>,
+}
+
+// Returns each matching node once, nearest first.
+pub fn Matches.nodes(self) -> List<Node> {
+  @search.trail.visits.filter_map((place, _) => {
+    if place.stage == last_stage { @search.nodes.key_at(place.node) } else { none }
+  })
+}
+
+pub fn Matches.has(self, node: Node) -> Bool { @last_visit(node) is not none }
+
+// Returns the fewest edges in a path that makes this node match, or none if it doesn't match.
+pub fn Matches.distance(self, node: Node) -> Int? { @search.trail.distance(try @last_visit(node)) }
+
+fn Matches.last_visit(self, node: Node) -> u32? {
+  place = Place { node: u32(try @search.nodes.position(node)), stage: last_stage }
+  u32(try @search.trail.visits.position(place))
+}

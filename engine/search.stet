@@ -1,0 +1,64 @@
+// Explores a graph and a pattern together, breadth first.
+
+import ../pathfit { Direction }
+import ./automaton { Automaton, Link, first_stage }
+import ./trail { Place, Trail }
+
+pub type Search<Node: Key + Copy + Owned, Label: Key + Copy + Owned> {
+  pub readonly automaton: Automaton<Node, Label>,
+  // The nodes that have been met. A node's number is its position.
+  pub readonly nodes: Map<Node, ()> = Map(),
+  pub readonly trail: Trail = Trail.new(),
+}
+
+pub fn Search.run<Node, Label, E>(
+  take automaton: Automaton<Node, Label>,
+  origins: [Node],
+  neighbors: fn(Node, Label, Direction) -> List<Node> fails E,
+) -> Search<Node, Label> fails E {
+  var search = Search { automaton }
+  for origin in origins {
+    node = search.number(origin)
+    search.trail.add_origin(Place { node, stage: first_stage })
+  }
+
+  // The visits are also the queue, and these count the ones whose skips and steps have been taken.
+  // A skip adds no edge, so all the skips that are due go before the next step.
+  var skipped: u32 = 0, stepped: u32 = 0
+  while stepped < search.trail.visits.size {
+    if skipped < search.trail.visits.size {
+      search.take_skips(skipped)
+      skipped += 1
+    } else {
+      search.take_steps(stepped, neighbors)
+      stepped += 1
+    }
+  }
+
+  search
+}
+
+fn Search.number(edit self, node: Node) -> u32 { u32(@nodes.position_or_insert(node, ())) }
+
+fn Search.take_skips(edit self, visit: u32) {
+  Place { node, stage } = @trail.place(visit)
+  for skip in @automaton.stages[stage].skips {
+    if skip.condition is some(passes) and not passes(@nodes.key_at(node)) { continue }
+    @trail.add_move(visit, none, Place { node, stage: skip.to })
+  }
+}
+
+fn Search.take_steps<Node, Label, E>(
+  edit self,
+  visit: u32,
+  neighbors: fn(Node, Label, Direction) -> List<Node> fails E,
+) fails E {
+  Place { node, stage } = @trail.place(visit)
+  for step in @automaton.stages[stage].steps {
+    Link { label, direction } = @automaton.links.key_at(step.link)
+    for neighbor in neighbors(@nodes.key_at(node), label, direction) {
+      next = u32(@nodes.position_or_insert(neighbor, ()))
+      @trail.add_move(visit, step.link, Place { node: next, stage: step.to })
+    }
+  }
+}

@@ -1,0 +1,77 @@
+type Route = Pattern<Text, Text>
+
+// Returns a node's neighbors in a graph that's written as "a-x-b b-y-c".
+fn neighbors_in(graph: Str, node: Str, label: Str, direction: Direction) -> List<Text> {
+  var found = List<Text>()
+  for edge in graph.words() {
+    [source, name, target] = edge.split('-').list() else panic("an edge has three parts")
+    (near, far) = if direction is :forward { (source, target) } else { (target, source) }
+    if near == node and name == label { found.push(far) }
+  }
+
+  found
+}
+
+fn from(start: Text, pattern: Route, graph: Str) -> Matches<Text, Text> {
+  pattern.search_from([start], (node, label, way) => neighbors_in(graph, node, label, way))
+}
+
+const any_x: Route = :zero_or_more(:step("x"))
+
+test "one supplier link, and then any number of part-of links" {
+  graph = "acme-supplies-bolt bolt-part_of-wheel wheel-part_of-bike acme-part_of-group"
+  matches = from("acme", :sequence([:step("supplies"), :zero_or_more(:step("part_of"))]), graph)
+  expect matches.nodes() == ["bolt", "wheel", "bike"]
+  expect matches.has("bike") and matches.distance("bike") == 3
+  expect not matches.has("acme") and matches.distance("acme") is none
+  expect not matches.has("group")
+}
+
+test "a search ends on loops in the graph and in the pattern" {
+  pattern: Route = :one_or_more(:zero_or_more(:choice([:sequence([]), any_x])))
+  expect from("a", pattern, "a-x-a a-x-b b-x-a").nodes() == ["a", "b"]
+}
+
+test "a node is revisited for another stage of the pattern" {
+  pairs: Route = :one_or_more(:sequence([:step("x"), :step("x")]))
+  matches = from("a", pairs, "a-x-b b-x-c c-x-a")
+  expect matches.nodes().map(node => (node, matches.distance(node)))
+    == [("c", 2), ("b", 4), ("a", 6)]
+}
+
+test "distance counts edges, and not the pattern's other parts" {
+  var wrapped: Route = :step("y")
+  for _ in 0..5 { wrapped = :sequence([:sequence([]), :one_or_more(wrapped)]) }
+  expect from("a", :choice([any_x, wrapped]), "a-x-b b-x-c a-y-c").distance("c") == 1
+}
+
+fn is_not(node: Text, other: Str) -> Bool { node != other }
+
+test "a test keeps paths away from the nodes that fail it" {
+  pattern: Route = :one_or_more(:sequence([:step("x"), :test(is_not(_, "b"))]))
+  matches = from("a", pattern, "a-x-b b-x-e a-x-c c-x-d d-x-e")
+  expect matches.nodes() == ["c", "d", "e"] and matches.distance("e") == 3
+}
+
+test "a start with no edges matches only if the pattern needs none" {
+  expect from("a", any_x, "").nodes() == ["a"]
+  expect from("a", :step("x"), "").nodes().is_empty()
+}
+
+test "with several starts, each match is listed once, at its least distance" {
+  graph = "a-x-b b-x-c d-x-c"
+  pattern: Route = :one_or_more(:step("x"))
+  matches =
+    pattern.search_from(["a", "d", "a"], (n, label, way) => neighbors_in(graph, n, label, way))
+  expect matches.nodes() == ["b", "c"] and matches.distance("c") == 1
+  expect any_x.search_from([], (_, _, _) => ["a"]).nodes().is_empty()
+}
+
+data Unreadable { node: Text }
+
+test "a failure of the neighbor function is the query's failure" {
+  expect any_x.search_from(["a"], (node, _, _) => {
+    if node == "b" { fail Unreadable { node } }
+    ["b"]
+  }) fails Unreadable { node: "b" }
+}
