@@ -2,7 +2,7 @@
 
 pub module
 
-import ./engine/automaton { Automaton, last_stage }
+import ./engine/automaton { Automaton, Link, last_stage }
 import ./engine/search { Search }
 import ./engine/trail { Place }
 
@@ -37,6 +37,31 @@ pub type Pattern<Node: Owned, Label: Owned> =
   // costs as much time and memory as writing the pattern out `most` times.
   | repeat(Pattern<Node, Label>, Size, Size)
 
+// One edge of a path, and the node that it leads to.
+pub data Hop<Node, Label> { label: Label, direction: Direction, to: Node }
+
+// A path that fits a pattern, in the pattern's order.
+pub data Witness<Node, Label> { start: Node, hops: List<Hop<Node, Label>> }
+
+pub fn Witness.end(self) -> read Node {
+  if @hops.last() is some(hop) { hop.to } else { @start }
+}
+
+// Shows a path as "acme -supplies-> bolt <-stocks- depot".
+pub Witness<Node: Shown, Label: Shown> is Shown {
+  fn text(self) -> Text {
+    var line = "{@start}"
+    for Hop { label, direction, to } in @hops {
+      line.add(match direction {
+        :forward => " -{label}-> {to}"
+        :backward => " <-{label}- {to}"
+      })
+    }
+
+    line
+  }
+}
+
 // Finds the nodes where a path that fits can end, if it begins at one of `starts`.
 //
 // `neighbors(node, label, :forward)` lists the targets of the node's edges with that label, and
@@ -55,16 +80,45 @@ pub type Matches<Node: Key + Copy + Owned, Label: Key + Copy + Owned> {
 }
 
 // Returns each matching node once, nearest first.
-pub fn Matches.nodes(self) -> List<Node> {
-  @search.trail.visits.filter_map((place, _) => {
-    if place.stage == last_stage { @search.nodes.key_at(place.node) } else { none }
-  })
-}
+pub fn Matches.nodes(self) -> List<Node> { @last_visits().map(visit => @search.node_at(visit)) }
 
 pub fn Matches.has(self, node: Node) -> Bool { @last_visit(node) is not none }
 
 // Returns the fewest edges in a path that makes this node match, or none if it doesn't match.
 pub fn Matches.distance(self, node: Node) -> Int? { @search.trail.distance(try @last_visit(node)) }
+
+// Returns a path with the fewest edges that makes this node match, or none if it doesn't match.
+pub fn Matches.witness(self, node: Node) -> Witness<Node, Label>? {
+  @witness_of(try @last_visit(node))
+}
+
+// Returns a witness for each of `nodes()`, in that order. Each is written out in full, so if there
+// are many long ones, ask for one at a time.
+pub fn Matches.witnesses(self) -> List<Witness<Node, Label>> {
+  @last_visits().map(visit => @witness_of(visit))
+}
+
+fn Matches.witness_of(self, visit: u32) -> Witness<Node, Label> {
+  var hops = List<Hop<Node, Label>>(), origin = visit
+  for move in @search.trail.moves_back_from(visit) {
+    origin = move.from
+    Link { label, direction } = @search.automaton.links.key_at(move.link else continue)
+    hops.push(Hop { label, direction, to: @search.node_at(move.to) })
+  }
+
+  hops.reverse()
+  Witness { start: @search.node_at(origin), hops }
+}
+
+// A node matches if it was visited at the pattern's last stage.
+fn Matches.last_visits(self) -> List<u32> {
+  var visits = List<u32>()
+  for visit in 0..u32(@search.trail.visits.size) {
+    if @search.trail.place(visit).stage == last_stage { visits.push(visit) }
+  }
+
+  visits
+}
 
 fn Matches.last_visit(self, node: Node) -> u32? {
   place = Place { node: u32(try @search.nodes.position(node)), stage: last_stage }

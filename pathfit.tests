@@ -75,3 +75,24 @@ test "a failure of the neighbor function is the query's failure" {
     ["b"]
   }) fails Unreadable { node: "b" }
 }
+
+fn shown(matches: Matches<Text, Text>) -> List<Text> { matches.witnesses().map(path => "{path}") }
+
+test "each match has a witness with the fewest edges" {
+  matches = from("a", any_x, "a-x-b b-x-c c-x-d b-x-d")
+  expect shown(matches) == ["a", "a -x-> b", "a -x-> b -x-> c", "a -x-> b -x-> d"]
+  expect matches.witnesses().map(path => copy path.end()) == matches.nodes()
+  expect matches.witness("b")
+    == Witness { start: "a", hops: [Hop { label: "x", direction: :forward, to: "b" }] }
+  expect matches.witness("z") is none
+}
+
+test "a witness takes a longer way if the short one doesn't fit" {
+  pattern: Route = :sequence([any_x, :step("y"), any_x])
+  expect shown(from("a", pattern, "a-x-b a-y-a")) == ["a -y-> a", "a -y-> a -x-> b"]
+}
+
+test "a witness can go out along an edge and come back" {
+  matches = from("a", :sequence([:step("x"), :back("x")]), "a-x-p b-x-p")
+  expect shown(matches) == ["a -x-> p <-x- a", "a -x-> p <-x- b"]
+}

@@ -38,6 +38,8 @@ pub fn Search.run<Node, Label, E>(
   search
 }
 
+pub fn Search.node_at(self, visit: u32) -> read Node { @nodes.key_at(@trail.place(visit).node) }
+
 fn Search.number(edit self, node: Node) -> u32 { u32(@nodes.position_or_insert(node, ())) }
 
 fn Search.take_skips(edit self, visit: u32) {

@@ -32,3 +32,14 @@ pub fn Trail.add_move(edit self, from: u32, link: u32?, place: Place) {
   to = @visits.position_or_insert(place, Visit { distance, via: @moves.size })
   @moves.push(Move { from, to: u32(to), link })
 }
+
+// Returns the moves that first led to a visit, from the last one back to one that leaves an origin.
+pub fn Trail.moves_back_from(self, visit: u32) -> List<Move> {
+  var moves = List<Move>(), at = visit
+  while @visits.value_at(at).via is some(via) {
+    moves.push(@moves[via])
+    at = @moves[via].from
+  }
+
+  moves
+}
