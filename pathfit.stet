@@ -71,12 +71,26 @@ pub fn Pattern.search_from<Node: Key + Copy + Owned, Label: Key + Copy + Owned, 
   starts: [Node],
   neighbors: fn(Node, Label, Direction) -> List<Node> fails E,
 ) -> Matches<Node, Label> fails E {
-  Matches { search: Search.run(Automaton.new(self, :forward), starts, neighbors) }
+  automaton = Automaton.new(self, :forward)
+  Matches { search: Search.run(automaton, starts, neighbors), direction: :forward }
+}
+
+// Finds the nodes where a path that fits can begin, if it finishes at one of `ends`. Its witnesses
+// still read in the pattern's order, from a matching node to one of `ends`.
+pub fn Pattern.search_to<Node: Key + Copy + Owned, Label: Key + Copy + Owned, E>(
+  self,
+  ends: [Node],
+  neighbors: fn(Node, Label, Direction) -> List<Node> fails E,
+) -> Matches<Node, Label> fails E {
+  automaton = Automaton.new(self, :backward)
+  Matches { search: Search.run(automaton, ends, neighbors), direction: :backward }
 }
 
 // The answer to a query. It holds all that it needs, so reading it never goes back to the graph.
 pub type Matches<Node: Key + Copy + Owned, Label: Key + Copy + Owned> {
   search: Search<Node, Label>,
+  // This is `:backward` if the search began at the pattern's end.
+  direction: Direction,
 }
 
 // Returns each matching node once, nearest first.
@@ -103,9 +117,13 @@ fn Matches.witness_of(self, visit: u32) -> Witness<Node, Label> {
   for move in @search.trail.moves_back_from(visit) {
     origin = move.from
     Link { label, direction } = @search.automaton.links.key_at(move.link else continue)
-    hops.push(Hop { label, direction, to: @search.node_at(move.to) })
+    hops.push(match @direction {
+      :forward => Hop { label, direction, to: @search.node_at(move.to) }
+      :backward => Hop { label, direction: direction.opposite(), to: @search.node_at(move.from) }
+    })
   }
 
+  if @direction is :backward { return Witness { start: @search.node_at(visit), hops } }
   hops.reverse()
   Witness { start: @search.node_at(origin), hops }
 }

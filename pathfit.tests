@@ -16,6 +16,10 @@ fn from(start: Text, pattern: Route, graph: Str) -> Matches<Text, Text> {
   pattern.search_from([start], (node, label, way) => neighbors_in(graph, node, label, way))
 }
 
+fn to(end: Text, pattern: Route, graph: Str) -> Matches<Text, Text> {
+  pattern.search_to([end], (node, label, way) => neighbors_in(graph, node, label, way))
+}
+
 const any_x: Route = :zero_or_more(:step("x"))
 
 test "one supplier link, and then any number of part-of links" {
@@ -95,4 +99,17 @@ test "a witness takes a longer way if the short one doesn't fit" {
 test "a witness can go out along an edge and come back" {
   matches = from("a", :sequence([:step("x"), :back("x")]), "a-x-p b-x-p")
   expect shown(matches) == ["a -x-> p <-x- a", "a -x-> p <-x- b"]
+}
+
+test "a search from the far end finds the starts, with witnesses in the pattern's order" {
+  pattern: Route = :sequence([:step("y"), any_x, :back("z")])
+  matches = to("e", pattern, "a-y-b b-x-c e-z-c d-y-c f-x-b")
+  expect matches.nodes() == ["d", "a"]
+  expect shown(matches) == ["d -y-> c <-z- e", "a -y-> b -x-> c <-z- e"]
+}
+
+test "a test stays at its own end of a step when the search runs backward" {
+  pattern: Route = :sequence([:test(is_not(_, "a")), :step("x")])
+  expect to("c", pattern, "a-x-c b-x-c").nodes() == ["b"]
+  expect to("a", pattern, "b-x-a").nodes() == ["b"]
 }
