@@ -1,0 +1,257 @@
+// Compares the package with a slow model that's written from the spec's words. The model works out
+// what a pattern means by joining sets of paths, and has no stages, queue or search.
+
+import pathfit { Direction, Matches, Pattern, Witness }
+import random
+
+// With so few nodes and labels, a random graph is full of loops and of paths that tie.
+type Node = Int where 0 <= it < 5
+type Label = x | y
+type Count = Int where 0 <= it <= 3
+data Arrow { source: Node, label: Label, target: Node }
+
+// A pattern whose tests are data, so that it can be generated.
+type Shape =
+  | step(Label)
+  | back(Label)
+  | is_not(Node)
+  | sequence(List<Shape>)
+  | choice(List<Shape>)
+  | reverse(Shape)
+  | optional(Shape)
+  | zero_or_more(Shape)
+  | one_or_more(Shape)
+  | repeat(Shape, Count, Count)
+
+fn differs(node: Int, other: Int) -> Bool { node != other }
+
+fn Shape.pattern(self) -> Pattern<Int, Label> {
+  match self {
+    :step(label) => :step(label)
+    :back(label) => :back(label)
+    :is_not(node) => :test(differs(_, node))
+    :sequence(parts) => :sequence(parts.map(part => part.pattern()))
+    :choice(options) => :choice(options.map(option => option.pattern()))
+    :reverse(body) => :reverse(body.pattern())
+    :optional(body) => :optional(body.pattern())
+    :zero_or_more(body) => :zero_or_more(body.pattern())
+    :one_or_more(body) => :one_or_more(body.pattern())
+    :repeat(body, least, most) => :repeat(body.pattern(), least, most)
+  }
+}
+
+fn neighbors_in(graph: [Arrow], node: Int, label: Label, direction: Direction) -> List<Int> {
+  graph.filter_map(arrow => match direction {
+    :forward if arrow.label == label and arrow.source == node => Int(arrow.target)
+    :backward if arrow.label == label and arrow.target == node => Int(arrow.source)
+    else => none
+  })
+}
+
+// For each pair of ends that some paths join, the fewest edges in one of them.
+type Paths = Map<(Int, Int), Int>
+
+// What a pattern is laid over. It's either a graph, or the line of a single path.
+data World {
+  // The graph's node at each position.
+  nodes: List<Int>,
+  hops: List<(Int, Label, Direction, Int)>,
+}
+
+fn World.of_graph(graph: [Arrow]) -> World {
+  var world = World { nodes: [0, 1, 2, 3, 4], hops: [] }
+  for Arrow { source, label, target } in graph { world.join(source, label, :forward, target) }
+  world
+}
+
+fn World.of_path(path: Witness<Int, Label>) -> World {
+  var world = World { nodes: [path.start], hops: [] }
+  for at, hop in path.hops {
+    world.nodes.push(hop.to)
+    world.join(at, hop.label, hop.direction, at + 1)
+  }
+
+  world
+}
+
+fn World.join(edit self, from: Int, label: Label, direction: Direction, to: Int) {
+  @hops.push((from, label, direction, to))
+  @hops.push((to, label, if direction is :forward { :backward } else { :forward }, from))
+}
+
+fn World.single_hops(self, label: Label, direction: Direction) -> Paths {
+  var paths = Paths()
+  for (from, name, way, to) in @hops {
+    if name == label and way == direction { paths[(from, to)] = 1 }
+  }
+
+  paths
+}
+
+fn World.stays(self, is_allowed: fn(Int) -> Bool) -> Paths {
+  var paths = Paths()
+  for at, node in @nodes {
+    if is_allowed(node) { paths[(at, at)] = 0 }
+  }
+
+  paths
+}
+
+fn include(edit paths: Paths, ends: (Int, Int), size: Int) {
+  paths[ends] = min(paths.get(ends) else size, size)
+}
+
+fn either(take paths: Paths, others: Paths) -> Paths {
+  for ends, size in others { include(edit paths, ends, size) }
+  paths
+}
+
+fn joined(firsts: Paths, seconds: Paths) -> Paths {
+  var paths = Paths()
+  for (start, middle), first in firsts {
+    for (next, end), second in seconds {
+      if middle == next { include(edit paths, (start, end), first + second) }
+    }
+  }
+
+  paths
+}
+
+fn closure(once: Paths) -> Paths {
+  var paths = copy once
+  loop {
+    more = either(paths, joined(paths, once))
+    if more == paths { return paths }
+    paths = more
+  }
+}
+
+fn World.fitting(self, shape: Shape) -> Paths {
+  empty = @stays(_ => true)
+  match shape {
+    :step(label) => @single_hops(label, :forward)
+    :back(label) => @single_hops(label, :backward)
+    :is_not(other) => @stays(node => node != other)
+    :sequence(parts) => {
+      var paths = copy empty
+      for part in parts { paths = joined(paths, @fitting(part)) }
+      paths
+    }
+    :choice(options) => {
+      var paths = Paths()
+      for option in options { paths = either(paths, @fitting(option)) }
+      paths
+    }
+    :reverse(body) => Map.of_pairs(@fitting(body).map((ends, size) => ((ends.1, ends.0), size)))
+    :optional(body) => either(empty, @fitting(body))
+    :zero_or_more(body) => either(empty, closure(@fitting(body)))
+    :one_or_more(body) => closure(@fitting(body))
+    :repeat(body, least, most) => {
+      once = @fitting(body)
+      var paths = Paths(), exactly = copy empty
+      for count in 0..=most {
+        if count >= least { paths = either(paths, exactly) }
+        exactly = joined(exactly, once)
+      }
+
+      paths
+    }
+  }
+}
+
+// Whether the path is in the graph, and fits the pattern with all of its edges.
+fn is_witness(path: Witness<Int, Label>, shape: Shape, graph: [Arrow]) -> Bool {
+  line = World.of_path(path)
+  hops = World.of_graph(graph).hops
+  line.hops.all(
+    ((from, label, way, to)) => hops.has((line.nodes[from], label, way, line.nodes[to]))
+  ) and line.fitting(shape).get((0, path.hops.size)) == path.hops.size
+}
+
+// A query whose known nodes are its starts if it runs forward, and otherwise its ends.
+data Query { shape: Shape, graph: List<Arrow>, known: List<Node>, direction: Direction }
+
+fn Query.run(self) -> Matches<Int, Label> {
+  (pattern, known) = (@shape.pattern(), @known.map(Int))
+  match @direction {
+    :forward => pattern.search_from(known, (n, label, way) => neighbors_in(@graph, n, label, way))
+    :backward => pattern.search_to(known, (n, label, way) => neighbors_in(@graph, n, label, way))
+  }
+}
+
+// Puts a path's two ends in the order (known, found).
+fn Query.oriented(self, start: Int, end: Int) -> (Int, Int) {
+  if @direction is :forward { (start, end) } else { (end, start) }
+}
+
+fn Query.is_known(self, node: Int) -> Bool { @known.any(known => known == node) }
+
+fn Query.check(self) {
+  var expected = Map<Int, Int>()
+  for (start, end), size in World.of_graph(@graph).fitting(@shape) {
+    (known, found) = @oriented(start, end)
+    if @is_known(known) { expected[found] = min(expected.get(found) else size, size) }
+  }
+
+  matches = @run()
+  expect matches.nodes().sorted() == expected.keys().sorted()
+  expect matches.nodes().map(node => expected[node]).is_sorted()
+  expect matches.witnesses() == matches.nodes().filter_map(node => matches.witness(node))
+  for node in 0..5 {
+    expect matches.has(node) == expected.has(node)
+    expect matches.distance(node) == expected.get(node)
+    expect matches.witness(node)?.hops.size == expected.get(node)
+    path = matches.witness(node) else continue
+    (known, found) = @oriented(path.start, path.end())
+    expect @is_known(known) and found == node
+    expect is_witness(path, @shape, @graph)
+  }
+}
+
+test "a generated query agrees with the model" (query: Query) { query.check() }
+
+// Generated values lean toward empty lists, and so toward queries that match nothing. These lean
+// toward long paths.
+fn random_shape(edit rng: random.Rng, depth: Int) -> Shape {
+  label = Label.all[rng.below(2)]
+  if depth == 0 {
+    return match rng.below(6) {
+      0 => :is_not(rng.below(5))
+      1 | 2 => :back(label)
+      else => :step(label)
+    }
+  }
+
+  body = random_shape(edit rng, depth - 1)
+  match rng.below(10) {
+    0 | 1 | 2 => :sequence([body, random_shape(edit rng, depth - 1)])
+    3 | 4 => :choice([body, random_shape(edit rng, depth - 1)])
+    5 => :reverse(body)
+    6 => :optional(body)
+    7 => :zero_or_more(body)
+    8 => :one_or_more(body)
+    else => :repeat(body, rng.below(3), rng.below(4))
+  }
+}
+
+fn random_query(edit rng: random.Rng) -> Query {
+  shape = random_shape(edit rng, 2 + rng.below(4))
+  graph = List.filled_by(4 + rng.below(9), _ => {
+    Arrow { source: rng.below(5), label: Label.all[rng.below(2)], target: rng.below(5) }
+  })
+
+  known: List<Node> = List.filled_by(1 + rng.below(2), _ => rng.below(5))
+  Query { shape, graph, known, direction: Direction.all[rng.below(2)] }
+}
+
+test "queries with many matches agree with the model" {
+  var rng = random.new(1), long_witnesses = 0
+  for _ in 0..5000 {
+    query = random_query(edit rng)
+    query.check()
+    long_witnesses += query.run().witnesses().count(path => path.hops.size >= 4)
+  }
+
+  // This guards against a generator that only makes easy queries.
+  expect long_witnesses > 300
+}
