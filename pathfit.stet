@@ -72,7 +72,7 @@ pub fn Pattern.search_from<Node: Key + Copy + Owned, Label: Key + Copy + Owned, 
   neighbors: fn(Node, Label, Direction) -> List<Node> fails E,
 ) -> Matches<Node, Label> fails E {
   automaton = Automaton.new(self, :forward)
-  Matches { search: Search.run(automaton, starts, neighbors), direction: :forward }
+  Matches { search: Search.run(automaton, starts, none, neighbors), direction: :forward }
 }
 
 // Finds the nodes where a path that fits can begin, if it finishes at one of `ends`. Its witnesses
@@ -83,7 +83,19 @@ pub fn Pattern.search_to<Node: Key + Copy + Owned, Label: Key + Copy + Owned, E>
   neighbors: fn(Node, Label, Direction) -> List<Node> fails E,
 ) -> Matches<Node, Label> fails E {
   automaton = Automaton.new(self, :backward)
-  Matches { search: Search.run(automaton, ends, neighbors), direction: :backward }
+  Matches { search: Search.run(automaton, ends, none, neighbors), direction: :backward }
+}
+
+// Returns a path from `start` to `end` that fits in the fewest edges, or none if no path fits. It
+// stops as soon as it has one, so it doesn't explore what lies farther from `start`.
+pub fn Pattern.shortest_path<Node: Key + Copy + Owned, Label: Key + Copy + Owned, E>(
+  self,
+  start: Node,
+  end: Node,
+  neighbors: fn(Node, Label, Direction) -> List<Node> fails E,
+) -> Witness<Node, Label>? fails E {
+  search = Search.run(Automaton.new(self, :forward), [start], end, neighbors)
+  Matches { search, direction: :forward }.witness(end)
 }
 
 // The answer to a query. It holds all that it needs, so reading it never goes back to the graph.

@@ -113,3 +113,24 @@ test "a test stays at its own end of a step when the search runs backward" {
   expect to("c", pattern, "a-x-c b-x-c").nodes() == ["b"]
   expect to("a", pattern, "b-x-a").nodes() == ["b"]
 }
+
+test "with both ends known, the search stops at the first path, even in an endless graph" {
+  pattern: Pattern<Int, Text> = :zero_or_more(:choice([:step("double"), :step("add one")]))
+  var largest_asked = 0
+  path = try pattern.shortest_path(1, 10, (number, label, _) => {
+    largest_asked = max(largest_asked, number)
+    [if label == "double" { number * 2 } else { number + 1 }]
+  })
+
+  expect path.hops.map(hop => hop.to) == [2, 4, 5, 10]
+  expect largest_asked <= 8
+}
+
+test "a path from a node to itself has edges only if the pattern needs them" {
+  ring = "a-x-b b-x-a"
+  around: Route = :one_or_more(:step("x"))
+  path = around.shortest_path("a", "a", (node, label, way) => neighbors_in(ring, node, label, way))
+  expect "{try path}" == "a -x-> b -x-> a"
+  expect any_x.shortest_path("a", "a", (_, _, _) => ["b"]) == Witness { start: "a", hops: [] }
+  expect any_x.shortest_path("a", "c", (_, _, _) => ["b"]) is none
+}

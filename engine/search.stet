@@ -1,7 +1,7 @@
 // Explores a graph and a pattern together, breadth first.
 
 import ../pathfit { Direction }
-import ./automaton { Automaton, Link, first_stage }
+import ./automaton { Automaton, Link, first_stage, last_stage }
 import ./trail { Place, Trail }
 
 pub type Search<Node: Key + Copy + Owned, Label: Key + Copy + Owned> {
@@ -11,9 +11,11 @@ pub type Search<Node: Key + Copy + Owned, Label: Key + Copy + Owned> {
   pub readonly trail: Trail = Trail.new(),
 }
 
+// Visits every place that the origins lead to, or stops as soon as `goal` is found to match.
 pub fn Search.run<Node, Label, E>(
   take automaton: Automaton<Node, Label>,
   origins: [Node],
+  goal: Node?,
   neighbors: fn(Node, Label, Direction) -> List<Node> fails E,
 ) -> Search<Node, Label> fails E {
   var search = Search { automaton }
@@ -22,11 +24,18 @@ pub fn Search.run<Node, Label, E>(
     search.trail.add_origin(Place { node, stage: first_stage })
   }
 
+  last_place: Place? = if goal is some(node) {
+    Place { node: search.number(node), stage: last_stage }
+  } else {
+    none
+  }
+
   // The visits are also the queue, and these count the ones whose skips and steps have been taken.
   // A skip adds no edge, so all the skips that are due go before the next step.
   var skipped: u32 = 0, stepped: u32 = 0
   while stepped < search.trail.visits.size {
     if skipped < search.trail.visits.size {
+      if search.trail.place(skipped) == last_place { break }
       search.take_skips(skipped)
       skipped += 1
     } else {

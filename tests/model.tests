@@ -187,6 +187,23 @@ fn Query.oriented(self, start: Int, end: Int) -> (Int, Int) {
 fn Query.is_known(self, node: Int) -> Bool { @known.any(known => known == node) }
 
 fn Query.check(self) {
+  @check_matches()
+  @check_shortest_paths()
+}
+
+fn Query.check_shortest_paths(self) {
+  start = @known.first() else return
+  (pattern, expected) = (@shape.pattern(), World.of_graph(@graph).fitting(@shape))
+  for end in 0..5 {
+    found =
+      pattern.shortest_path(start, end, (n, label, way) => neighbors_in(@graph, n, label, way))
+    expect found?.hops.size == expected.get((start, end))
+    path = found else continue
+    expect path.start == start and path.end() == end and is_witness(path, @shape, @graph)
+  }
+}
+
+fn Query.check_matches(self) {
   var expected = Map<Int, Int>()
   for (start, end), size in World.of_graph(@graph).fitting(@shape) {
     (known, found) = @oriented(start, end)
