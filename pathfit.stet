@@ -62,6 +62,12 @@ pub Witness<Node: Shown, Label: Shown> is Shown {
   }
 }
 
+// An edge as it is in the graph, whichever way a path follows it.
+pub data Edge<Node, Label> { source: Node, label: Label, target: Node }
+
+// Each node and each edge is listed once. A node can have no edges, if a path with none fits.
+pub data Subgraph<Node, Label> { nodes: List<Node>, edges: List<Edge<Node, Label>> }
+
 // Finds the nodes where a path that fits can end, if it begins at one of `starts`.
 //
 // `neighbors(node, label, :forward)` lists the targets of the node's edges with that label, and
@@ -122,6 +128,39 @@ pub fn Matches.witness(self, node: Node) -> Witness<Node, Label>? {
 // are many long ones, ask for one at a time.
 pub fn Matches.witnesses(self) -> List<Witness<Node, Label>> {
   @last_visits().map(visit => @witness_of(visit))
+}
+
+// Returns the nodes and edges of all the paths that fit, and not just of the shortest ones.
+pub fn Matches.subgraph(self) -> Subgraph<Node, Label> { @subgraph_of(@last_visits()) }
+
+// Like `subgraph`, for only the paths that make one of `nodes` match.
+pub fn Matches.subgraph_for(self, nodes: [Node]) -> Subgraph<Node, Label> {
+  @subgraph_of(nodes.filter_map(node => @last_visit(node)))
+}
+
+// An origin leads to every visit, so a visit is on a path that fits if it leads to one of `goals`.
+fn Matches.subgraph_of(self, goals: [u32]) -> Subgraph<Node, Label> {
+  trail = @search.trail
+  is_on_path = trail.leads_to(goals)
+
+  var nodes = Set<Node>(), edges = Set<Edge<Node, Label>>()
+  for visit in 0..u32(trail.visits.size) {
+    if is_on_path[visit] { nodes.add(@search.node_at(visit)) }
+  }
+
+  for move in trail.moves {
+    if not is_on_path[move.to] { continue }
+    Link { label, direction } = @search.automaton.links.key_at(move.link else continue)
+    (source, target) = if direction is :forward {
+      (move.from, move.to)
+    } else {
+      (move.to, move.from)
+    }
+
+    edges.put(Edge { source: @search.node_at(source), label, target: @search.node_at(target) })
+  }
+
+  Subgraph { nodes: nodes.into_list(), edges: edges.into_list() }
 }
 
 fn Matches.witness_of(self, visit: u32) -> Witness<Node, Label> {

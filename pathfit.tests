@@ -134,3 +134,28 @@ test "a path from a node to itself has edges only if the pattern needs them" {
   expect any_x.shortest_path("a", "a", (_, _, _) => ["b"]) == Witness { start: "a", hops: [] }
   expect any_x.shortest_path("a", "c", (_, _, _) => ["b"]) is none
 }
+
+fn written(subgraph: Subgraph<Text, Text>) -> Text {
+  subgraph.edges.map(edge => "{edge.source}-{edge.label}-{edge.target}").sorted().join(" ")
+}
+
+test "the subgraph keeps detours and loops, and drops dead ends" {
+  graph = "a-x-b a-x-c c-x-b b-x-b b-y-e c-x-dead a-z-e"
+  pattern: Route = :sequence([any_x, :step("y")])
+  subgraph = from("a", pattern, graph).subgraph()
+  expect written(subgraph) == "a-x-b a-x-c b-x-b b-y-e c-x-b"
+  expect subgraph.nodes.sorted() == ["a", "b", "c", "e"]
+  expect written(to("e", pattern, graph).subgraph()) == written(subgraph)
+}
+
+test "an edge that's followed both ways is in the subgraph once, as the graph has it" {
+  subgraph = from("p", :sequence([:back("x"), :step("x")]), "a-x-p").subgraph()
+  expect written(subgraph) == "a-x-p"
+}
+
+test "the subgraph can be limited to the paths between two nodes" {
+  matches = from("a", any_x, "a-x-b b-x-c a-x-d")
+  expect written(matches.subgraph_for(["c"])) == "a-x-b b-x-c"
+  expect matches.subgraph_for(["a"]) == Subgraph { nodes: ["a"], edges: [] }
+  expect matches.subgraph_for(["z"]) == Subgraph { nodes: [], edges: [] }
+}

@@ -1,6 +1,8 @@
 // The record of a search: the places that it has visited, and the moves that it made between them.
 // Nodes, stages and links are all numbers here, and a visit's number is its position.
 
+import graph { Graph }
+
 // A node at one stage of the pattern.
 pub data Place { node: u32, stage: u32 }
 
@@ -42,4 +44,11 @@ pub fn Trail.moves_back_from(self, visit: u32) -> List<Move> {
   }
 
   moves
+}
+
+// Says for each visit whether some series of moves leads from it to one of `goals`.
+pub fn Trail.leads_to(self, goals: [u32]) -> List<Bool> {
+  backward = Graph.from_edges(@visits.size, @moves.map(move => (Int(move.to), Int(move.from))))
+    else panic("a subgraph can't be taken from a search of more than 2^30 visits or moves")
+  backward.reached(goals.map(Int))
 }

@@ -1,7 +1,7 @@
 // Compares the package with a slow model that's written from the spec's words. The model works out
 // what a pattern means by joining sets of paths, and has no stages, queue or search.
 
-import pathfit { Direction, Matches, Pattern, Witness }
+import pathfit { Direction, Edge, Matches, Pattern, Subgraph, Witness }
 import random
 
 // With so few nodes and labels, a random graph is full of loops and of paths that tie.
@@ -48,8 +48,11 @@ fn neighbors_in(graph: [Arrow], node: Int, label: Label, direction: Direction) -
   })
 }
 
-// For each pair of ends that some paths join, the fewest edges in one of them.
-type Paths = Map<(Int, Int), Int>
+// Some paths with the same ends: the fewest edges in one of them, and all the edges that they use.
+data Bundle { size: Int, edges: Set<Edge<Int, Label>> }
+
+// The bundle for each pair of ends that some paths join.
+type Paths = Map<(Int, Int), Bundle>
 
 // What a pattern is laid over. It's either a graph, or the line of a single path.
 data World {
@@ -82,7 +85,9 @@ fn World.join(edit self, from: Int, label: Label, direction: Direction, to: Int)
 fn World.single_hops(self, label: Label, direction: Direction) -> Paths {
   var paths = Paths()
   for (from, name, way, to) in @hops {
-    if name == label and way == direction { paths[(from, to)] = 1 }
+    if name != label or way != direction { continue }
+    (source, target) = if direction is :forward { (from, to) } else { (to, from) }
+    paths[(from, to)] = Bundle { size: 1, edges: Set.of([Edge { source, label, target }]) }
   }
 
   paths
@@ -91,18 +96,20 @@ fn World.single_hops(self, label: Label, direction: Direction) -> Paths {
 fn World.stays(self, is_allowed: fn(Int) -> Bool) -> Paths {
   var paths = Paths()
   for at, node in @nodes {
-    if is_allowed(node) { paths[(at, at)] = 0 }
+    if is_allowed(node) { paths[(at, at)] = Bundle { size: 0, edges: Set() } }
   }
 
   paths
 }
 
-fn include(edit paths: Paths, ends: (Int, Int), size: Int) {
-  paths[ends] = min(paths.get(ends) else size, size)
+fn include(edit paths: Paths, ends: (Int, Int), bundle: Bundle) {
+  edit all = paths.get_or_insert(ends, bundle)
+  all.size = min(all.size, bundle.size)
+  all.edges.add_all(bundle.edges)
 }
 
 fn either(take paths: Paths, others: Paths) -> Paths {
-  for ends, size in others { include(edit paths, ends, size) }
+  for ends, bundle in others { include(edit paths, ends, bundle) }
   paths
 }
 
@@ -110,7 +117,9 @@ fn joined(firsts: Paths, seconds: Paths) -> Paths {
   var paths = Paths()
   for (start, middle), first in firsts {
     for (next, end), second in seconds {
-      if middle == next { include(edit paths, (start, end), first + second) }
+      if middle != next { continue }
+      both = Bundle { size: first.size + second.size, edges: first.edges.union(second.edges) }
+      include(edit paths, (start, end), both)
     }
   }
 
@@ -142,7 +151,7 @@ fn World.fitting(self, shape: Shape) -> Paths {
       for option in options { paths = either(paths, @fitting(option)) }
       paths
     }
-    :reverse(body) => Map.of_pairs(@fitting(body).map((ends, size) => ((ends.1, ends.0), size)))
+    :reverse(body) => Map.of_pairs(@fitting(body).map((ends, all) => ((ends.1, ends.0), all)))
     :optional(body) => either(empty, @fitting(body))
     :zero_or_more(body) => either(empty, closure(@fitting(body)))
     :one_or_more(body) => closure(@fitting(body))
@@ -165,7 +174,7 @@ fn is_witness(path: Witness<Int, Label>, shape: Shape, graph: [Arrow]) -> Bool {
   hops = World.of_graph(graph).hops
   line.hops.all(
     ((from, label, way, to)) => hops.has((line.nodes[from], label, way, line.nodes[to]))
-  ) and line.fitting(shape).get((0, path.hops.size)) == path.hops.size
+  ) and line.fitting(shape).get((0, path.hops.size))?.size == path.hops.size
 }
 
 // A query whose known nodes are its starts if it runs forward, and otherwise its ends.
@@ -189,6 +198,26 @@ fn Query.is_known(self, node: Int) -> Bool { @known.any(known => known == node) 
 fn Query.check(self) {
   @check_matches()
   @check_shortest_paths()
+
+  matches = @run()
+  @check_subgraph(matches.subgraph(), [0, 1, 2, 3, 4])
+  @check_subgraph(matches.subgraph_for([]), [])
+  @check_subgraph(matches.subgraph_for([3]), [3])
+  @check_subgraph(matches.subgraph_for([1, 0, 1, 9]), [0, 1])
+}
+
+fn Query.check_subgraph(self, subgraph: Subgraph<Int, Label>, wanted: [Int]) {
+  var nodes = Set<Int>(), edges = Set<Edge<Int, Label>>()
+  for (start, end), bundle in World.of_graph(@graph).fitting(@shape) {
+    (known, found) = @oriented(start, end)
+    if not @is_known(known) or not wanted.has(found) { continue }
+    nodes.add(start)
+    edges.add_all(bundle.edges)
+  }
+
+  for edge in edges { nodes.extend([edge.source, edge.target]) }
+  expect Set.of(subgraph.nodes) == nodes and subgraph.nodes.size == nodes.size
+  expect Set.of(subgraph.edges) == edges and subgraph.edges.size == edges.size
 }
 
 fn Query.check_shortest_paths(self) {
@@ -197,7 +226,7 @@ fn Query.check_shortest_paths(self) {
   for end in 0..5 {
     found =
       pattern.shortest_path(start, end, (n, label, way) => neighbors_in(@graph, n, label, way))
-    expect found?.hops.size == expected.get((start, end))
+    expect found?.hops.size == expected.get((start, end))?.size
     path = found else continue
     expect path.start == start and path.end() == end and is_witness(path, @shape, @graph)
   }
@@ -205,7 +234,7 @@ fn Query.check_shortest_paths(self) {
 
 fn Query.check_matches(self) {
   var expected = Map<Int, Int>()
-  for (start, end), size in World.of_graph(@graph).fitting(@shape) {
+  for (start, end), Bundle { size, .. } in World.of_graph(@graph).fitting(@shape) {
     (known, found) = @oriented(start, end)
     if @is_known(known) { expected[found] = min(expected.get(found) else size, size) }
   }
