@@ -71,7 +71,8 @@ pub data Subgraph<Node, Label> { nodes: List<Node>, edges: List<Edge<Node, Label
 // Finds the nodes where a path that fits can end, if it begins at one of `starts`.
 //
 // `neighbors(node, label, :forward)` lists the targets of the node's edges with that label, and
-// `:backward` lists the sources of the ones that lead to it. If it fails, so does the query.
+// `:backward` lists the sources of the ones that lead to it. A query asks each question at most
+// once, and fails if `neighbors` does.
 pub fn Pattern.search_from<Node: Key + Copy + Owned, Label: Key + Copy + Owned, E>(
   self,
   starts: [Node],

@@ -159,3 +159,16 @@ test "the subgraph can be limited to the paths between two nodes" {
   expect matches.subgraph_for(["a"]) == Subgraph { nodes: ["a"], edges: [] }
   expect matches.subgraph_for(["z"]) == Subgraph { nodes: [], edges: [] }
 }
+
+test "the neighbor function is asked only what the pattern needs, and each thing once" {
+  graph = "a-x-b b-x-a b-y-c a-z-d"
+  pattern: Route = :sequence([:repeat(:step("x"), 3, 7), any_x, :step("y")])
+  var asked = List<Text>()
+  matches = pattern.search_from(["a"], (node, label, way) => {
+    asked.push("{node} {label} {way}")
+    neighbors_in(graph, node, label, way)
+  })
+
+  expect matches.nodes() == ["c"]
+  expect asked == ["a x forward", "b x forward", "b y forward", "a y forward"]
+}

@@ -8,6 +8,8 @@ pub type Search<Node: Key + Copy + Owned, Label: Key + Copy + Owned> {
   pub readonly automaton: Automaton<Node, Label>,
   // The nodes that have been met. A node's number is its position.
   pub readonly nodes: Map<Node, ()> = Map(),
+  // The neighbors that the caller gave for each node and link that it was asked about.
+  answers: Map<(u32, u32), List<u32>> = Map(),
   pub readonly trail: Trail = Trail.new(),
 }
 
@@ -20,12 +22,12 @@ pub fn Search.run<Node, Label, E>(
 ) -> Search<Node, Label> fails E {
   var search = Search { automaton }
   for origin in origins {
-    node = search.number(origin)
+    node = number(edit search.nodes, origin)
     search.trail.add_origin(Place { node, stage: first_stage })
   }
 
   last_place: Place? = if goal is some(node) {
-    Place { node: search.number(node), stage: last_stage }
+    Place { node: number(edit search.nodes, node), stage: last_stage }
   } else {
     none
   }
@@ -49,7 +51,11 @@ pub fn Search.run<Node, Label, E>(
 
 pub fn Search.node_at(self, visit: u32) -> read Node { @nodes.key_at(@trail.place(visit).node) }
 
-fn Search.number(edit self, node: Node) -> u32 { u32(@nodes.position_or_insert(node, ())) }
+fn number<Node: Key + Copy>(edit nodes: Map<Node, ()>, node: Node) -> u32 {
+  from node
+
+  u32(nodes.position_or_insert(node, ()))
+}
 
 fn Search.take_skips(edit self, visit: u32) {
   Place { node, stage } = @trail.place(visit)
@@ -66,9 +72,12 @@ fn Search.take_steps<Node, Label, E>(
 ) fails E {
   Place { node, stage } = @trail.place(visit)
   for step in @automaton.stages[stage].steps {
-    Link { label, direction } = @automaton.links.key_at(step.link)
-    for neighbor in neighbors(@nodes.key_at(node), label, direction) {
-      next = u32(@nodes.position_or_insert(neighbor, ()))
+    answer = @answers.get_or_insert_by((node, step.link), () => {
+      Link { label, direction } = @automaton.links.key_at(step.link)
+      neighbors(@nodes.key_at(node), label, direction).map(found => number(edit @nodes, found))
+    })
+
+    for next in answer {
       @trail.add_move(visit, step.link, Place { node: next, stage: step.to })
     }
   }
