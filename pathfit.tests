@@ -172,3 +172,17 @@ test "the neighbor function is asked only what the pattern needs, and each thing
   expect matches.nodes() == ["c"]
   expect asked == ["a x forward", "b x forward", "b y forward", "a y forward"]
 }
+
+test "a path of 200,000 edges is found, and comes back as a witness and as a subgraph" {
+  pattern: Pattern<Int, Text> = :zero_or_more(:step("next"))
+  matches = pattern.search_from([0], (node, _, _) => [(node + 1) % 200_001])
+  expect matches.nodes().size == 200_001
+  expect matches.witness(200_000)?.hops.size == 200_000
+  expect matches.subgraph().edges.size == 200_001
+}
+
+test "a pattern can be nested 200,000 deep" {
+  var pattern: Route = :step("x")
+  for _ in 0..100_000 { pattern = :reverse(:one_or_more(pattern)) }
+  expect from("a", pattern, "a-x-b b-x-c").nodes() == ["b", "c"]
+}

@@ -1,0 +1,38 @@
+// Times queries on large graphs.
+
+import pathfit { Direction, Pattern }
+
+type Link = near | far
+
+const node_count = 1_000_000
+
+// Each node has a `near` edge to the next one around a ring, and four `far` edges that scatter.
+fn neighbors(node: Int, label: Link, _direction: Direction) -> List<Int> {
+  match label {
+    :near => [(node + 1) % node_count]
+    :far => List.filled_by(4, i => (node * 7919 + i * 104_729 + 1) % node_count)
+  }
+}
+
+fn time(name: Str, pattern: Pattern<Int, Link>) {
+  began = Clock.monotonic()
+  matches = pattern.search_from([0], neighbors)
+  nodes = matches.nodes()
+  farthest = nodes.last() else panic("each pattern here has a match")
+  path = matches.witness(farthest) else panic("a match has a witness")
+  searched = Clock.monotonic()
+  Console.print(
+    "{name}: {nodes.size} nodes, up to {path.hops.size} edges away, in {(searched - began).ms()} ms"
+  )
+
+  edges = matches.subgraph().edges
+  Console.print("  subgraph: {edges.size} edges in {(Clock.monotonic() - searched).ms()} ms")
+}
+
+fn main() {
+  either: Pattern<Int, Link> = :choice([:step(:near), :step(:far)])
+  time("one long path", :zero_or_more(:step(:near)))
+  time("any edges", :zero_or_more(either))
+  time("in threes", :one_or_more(:repeat(either, 3, 3)))
+  time("a long count", :repeat(:step(:near), 1, node_count))
+}
