@@ -191,6 +191,6 @@ fn Matches.last_visits(self) -> List<u32> {
 }
 
 fn Matches.last_visit(self, node: Node) -> u32? {
-  place = Place { node: u32(try @search.nodes.position(node)), stage: last_stage }
+  place = Place { node: u32(try @search.atlas.nodes.position(node)), stage: last_stage }
   u32(try @search.trail.visits.position(place))
 }

@@ -1,17 +1,26 @@
 // Explores a graph and a pattern together, breadth first.
 
 import ../pathfit { Direction }
+import ./atlas { Atlas, Question }
 import ./automaton { Automaton, Link, first_stage, last_stage }
 import ./trail { Place, Trail }
 
+// The trail's visits are also the queue. `skipped` and `stepped` count the ones whose skips and
+// whose steps have been taken.
 pub type Search<Node: Key + Copy + Owned, Label: Key + Copy + Owned> {
   pub readonly automaton: Automaton<Node, Label>,
-  // The nodes that have been met. A node's number is its position.
-  pub readonly nodes: Map<Node, ()> = Map(),
-  // The neighbors that the caller gave for each node and link that it was asked about.
-  answers: Map<(u32, u32), List<u32>> = Map(),
-  pub readonly trail: Trail = Trail.new(),
+  pub readonly atlas: Atlas<Node>,
+  pub readonly trail: Trail,
+  skipped: Size = 0,
+  stepped: Size = 0,
 }
+  claim @stepped <= @skipped <= @trail.visits.size
+  claim if @skipped < @trail.visits.size {
+    @trail.is_within(@trail.visits.value_at(@skipped).distance)
+  }
+  claim if @stepped < @trail.visits.size {
+    @trail.is_within(@trail.visits.value_at(@stepped).distance + 1)
+  }
 
 // Visits every place that the origins lead to, or stops as soon as `goal` is found to match.
 pub fn Search.run<Node, Label, E>(
@@ -20,65 +29,93 @@ pub fn Search.run<Node, Label, E>(
   goal: Node?,
   neighbors: fn(Node, Label, Direction) -> List<Node> fails E,
 ) -> Search<Node, Label> fails E {
-  var search = Search { automaton }
-  for origin in origins {
-    node = number(edit search.nodes, origin)
-    search.trail.add_origin(Place { node, stage: first_stage })
-  }
-
-  last_place: Place? = if goal is some(node) {
-    Place { node: number(edit search.nodes, node), stage: last_stage }
-  } else {
-    none
-  }
-
-  // The visits are also the queue, and these count the ones whose skips and steps have been taken.
-  // A skip adds no edge, so all the skips that are due go before the next step.
-  var skipped: u32 = 0, stepped: u32 = 0
-  while stepped < search.trail.visits.size {
-    if skipped < search.trail.visits.size {
-      if search.trail.place(skipped) == last_place { break }
-      search.take_skips(skipped)
-      skipped += 1
+  var search = Search.new(automaton, origins)
+  while search.stepped < search.trail.visits.size {
+    // A skip adds no edge, so all the skips that are due go before the next step.
+    if search.skipped < search.trail.visits.size {
+      if goal is some(node) and search.is_match_of(u32(search.skipped), node) { break }
+      search.take_skips()
     } else {
-      search.take_steps(stepped, neighbors)
-      stepped += 1
+      search.ask(neighbors)
+      search.take_steps()
     }
   }
 
   search
 }
 
-pub fn Search.node_at(self, visit: u32) -> read Node { @nodes.key_at(@trail.place(visit).node) }
-
-fn number<Node: Key + Copy>(edit nodes: Map<Node, ()>, node: Node) -> u32 {
-  from node
-
-  u32(nodes.position_or_insert(node, ()))
+pub fn Search.node_at(self, visit: u32) -> read Node {
+  @atlas.nodes.key_at(@trail.place(visit).node)
 }
 
-fn Search.take_skips(edit self, visit: u32) {
+fn Search.is_match_of(self, visit: u32, node: Node) -> Bool {
+  @trail.place(visit).stage == last_stage and @node_at(visit) == node
+}
+
+fn Search.new(take automaton: Automaton<Node, Label>, origins: [Node]) -> Search<Node, Label> {
+  var atlas = Atlas<Node>.new(), trail = Trail.new()
+  for origin in origins {
+    invariant trail.is_within(0)
+
+    trail.add_origin(Place { node: atlas.number(origin), stage: first_stage })
+  }
+
+  Search { automaton, atlas, trail }
+}
+
+// Takes the skips of the next visit that's waiting for that.
+fn Search.take_skips(edit self) {
+  proved require @skipped < @trail.visits.size
+
+  visit = u32(@skipped)
   Place { node, stage } = @trail.place(visit)
   for skip in @automaton.stages[stage].skips {
-    if skip.condition is some(passes) and not passes(@nodes.key_at(node)) { continue }
+    invariant @trail.extends_at(old @trail, @trail.distance(visit))
+
+    if skip.condition is some(passes) and not passes(@atlas.nodes.key_at(node)) { continue }
     @trail.add_move(visit, none, Place { node, stage: skip.to })
+  }
+
+  @skipped += 1
+}
+
+// Gets the answers that `take_steps` is about to need.
+fn Search.ask<Node, Label, E>(
+  edit self,
+  neighbors: fn(Node, Label, Direction) -> List<Node> fails E,
+) fails E {
+  claim @skipped == old @skipped and @stepped == old @stepped and identical(@trail, old @trail)
+
+  Place { node, stage } = @trail.place(u32(@stepped))
+  for at in 0..@automaton.stages[stage].steps.size {
+    question = Question { node, link: @automaton.stages[stage].steps[at].link }
+    if @atlas.answers.has(question) { continue }
+    Link { label, direction } = @automaton.links.key_at(question.link)
+    @record(question, neighbors(@atlas.nodes.key_at(node), label, direction))
   }
 }
 
-fn Search.take_steps<Node, Label, E>(
-  edit self,
-  visit: u32,
-  neighbors: fn(Node, Label, Direction) -> List<Node> fails E,
-) fails E {
+fn Search.record(edit self, question: Question, neighbors: [Node]) {
+  proved require not @atlas.answers.has(question)
+
+  @atlas.record(question, neighbors)
+}
+
+// Takes the steps of the next visit that's waiting for that.
+fn Search.take_steps(edit self) {
+  proved require @stepped < @skipped and @skipped == @trail.visits.size
+
+  visit = u32(@stepped)
   Place { node, stage } = @trail.place(visit)
   for step in @automaton.stages[stage].steps {
-    answer = @answers.get_or_insert_by((node, step.link), () => {
-      Link { label, direction } = @automaton.links.key_at(step.link)
-      neighbors(@nodes.key_at(node), label, direction).map(found => number(edit @nodes, found))
-    })
+    invariant @trail.extends_at(old @trail, @trail.distance(visit) + 1)
 
-    for next in answer {
+    for next in @atlas.answers[Question { node, link: step.link }] {
+      invariant @trail.extends_at(old @trail, @trail.distance(visit) + 1)
+
       @trail.add_move(visit, step.link, Place { node: next, stage: step.to })
     }
   }
+
+  @stepped += 1
 }

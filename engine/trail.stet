@@ -12,10 +12,36 @@ pub data Move { from: u32, to: u32, link: u32? }
 // `distance` counts edges. `via` is the move that first led here, and an origin has none.
 pub data Visit { distance: u32, via: Size? }
 
+pub spec fn edge_count(link: u32?) -> Int {
+  if link is none { 0 } else { 1 }
+}
+
 pub type Trail {
   pub readonly visits: Map<Place, Visit> = Map(),
   pub readonly moves: List<Move> = [],
 }
+  claim every move in @moves { move.from < @visits.size and move.to < @visits.size }
+
+  // Each distance is that of a real series of moves, which goes back to an origin.
+  claim every at in 0..@visits.size {
+    visit = @visits.value_at(at)
+    if visit.via is some(via) {
+      via < @moves.size
+        and @moves[via].to == at
+        and @moves[via].from < at
+        and visit.distance
+          == @visits.value_at(@moves[via].from).distance + edge_count(@moves[via].link)
+    } else {
+      visit.distance == 0
+    }
+  }
+
+  // Visits are in order of distance.
+  claim every later in 0..@visits.size {
+    every earlier in 0..later {
+      @visits.value_at(earlier).distance <= @visits.value_at(later).distance
+    }
+  }
 
 pub fn Trail.new() -> Trail { Trail {} }
 
@@ -23,13 +49,36 @@ pub fn Trail.place(self, visit: u32) -> Place { @visits.key_at(visit) }
 
 pub fn Trail.distance(self, visit: u32) -> u32 { @visits.value_at(visit).distance }
 
+// Whether no visit is farther than this.
+pub spec fn Trail.is_within(self, distance: Int) -> Bool {
+  every at in 0..@visits.size { @visits.value_at(at).distance <= distance }
+}
+
+// Whether this is `earlier` with perhaps some more visits, all at the given distance.
+pub spec fn Trail.extends_at(self, earlier: Trail, distance: Int) -> Bool {
+  earlier.visits.size <= @visits.size and every at in 0..@visits.size {
+    if at < earlier.visits.size {
+      @visits.key_at(at) == earlier.visits.key_at(at)
+        and @visits.value_at(at) == earlier.visits.value_at(at)
+    } else {
+      @visits.value_at(at).distance == distance
+    }
+  }
+}
+
 pub fn Trail.add_origin(edit self, place: Place) {
+  proved require @is_within(0)
+  claim @is_within(0)
+
   _ = @visits.position_or_insert(place, Visit { distance: 0, via: none })
 }
 
 // Records a move, and visits its place unless that has been done. A first visit is never revised,
 // so moves have to come nearest first.
 pub fn Trail.add_move(edit self, from: u32, link: u32?, place: Place) {
+  proved require from < @visits.size and @is_within(@distance(from) + edge_count(link))
+  claim @extends_at(old self, (old self).distance(from) + edge_count(link))
+
   distance = @distance(from) + if link is none { 0 } else { 1 }
   to = @visits.position_or_insert(place, Visit { distance, via: @moves.size })
   @moves.push(Move { from, to: u32(to), link })
@@ -37,8 +86,21 @@ pub fn Trail.add_move(edit self, from: u32, link: u32?, place: Place) {
 
 // Returns the moves that first led to a visit, from the last one back to one that leaves an origin.
 pub fn Trail.moves_back_from(self, visit: u32) -> List<Move> {
+  claim terminates
+  claim result.sum(move => edge_count(move.link)) == @distance(visit)
+  claim every move in result { @moves.has(move) }
+  claim every i in 0..result.size {
+    result[i].to == if i == 0 { visit } else { result[i - 1].from }
+  }
+
+  claim @visits.value_at(result.last()?.from else visit).via is none
+
   var moves = List<Move>(), at = visit
   while @visits.value_at(at).via is some(via) {
+    decreases at
+    invariant at == (moves.last()?.from else visit)
+    invariant moves.sum(move => edge_count(move.link)) + @distance(at) == @distance(visit)
+
     moves.push(@moves[via])
     at = @moves[via].from
   }
@@ -50,5 +112,7 @@ pub fn Trail.moves_back_from(self, visit: u32) -> List<Move> {
 pub fn Trail.leads_to(self, goals: [u32]) -> List<Bool> {
   backward = Graph.from_edges(@visits.size, @moves.map(move => (Int(move.to), Int(move.from))))
     else panic("a subgraph can't be taken from a search of more than 2^30 visits or moves")
+
+  // allow(slow-guard): it checks each goal once, which costs less than the search that follows.
   backward.reached(goals.map(Int))
 }

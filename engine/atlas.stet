@@ -1,0 +1,56 @@
+// The part of the caller's graph that a search has seen. A node's number is its position in
+// `nodes`.
+
+// Asks which nodes a link leads to from a node.
+pub data Question { node: u32, link: u32 }
+
+pub type Atlas<Node: Key + Copy + Owned> {
+  pub readonly nodes: Map<Node, ()> = Map(),
+  pub readonly answers: Map<Question, List<u32>> = Map(),
+}
+  claim every _, answer in @answers {
+    every node in answer { node < @nodes.size }
+  }
+
+pub fn Atlas.new() -> Atlas<Node> { Atlas {} }
+
+// Returns a node's number, and gives it the next one if it's new.
+pub fn Atlas.number(edit self, node: Node) -> u32 {
+  from node
+
+  claim result < @nodes.size and @nodes.key_at(result) == node
+  claim @extends(old self) and identical(@answers, old @answers)
+
+  u32(@nodes.position_or_insert(node, ()))
+}
+
+pub fn Atlas.record(edit self, question: Question, neighbors: [Node]) {
+  proved require not @answers.has(question)
+  claim @answers.get(question) is some(answer)
+    and answer.size == neighbors.size
+    and every i, node in answer { @nodes.key_at(node) == neighbors[i] }
+  claim @extends(old self)
+
+  var answer = List<u32>()
+  for at, node in neighbors {
+    invariant @extends(old self) and identical(@answers, old @answers)
+    invariant answer.size == at and every i, number in answer {
+      number < @nodes.size and @nodes.key_at(number) == neighbors[i]
+    }
+
+    answer.push(@number(node))
+  }
+
+  @answers[question] = answer
+}
+
+// Whether every number and answer that `earlier` had is still the same.
+pub spec fn Atlas.extends(self, earlier: Atlas<Node>) -> Bool {
+  earlier.nodes.size <= @nodes.size
+    and (every node in 0..earlier.nodes.size {
+      identical(@nodes.key_at(node), earlier.nodes.key_at(node))
+    })
+    and every question: Question {
+      not earlier.answers.has(question) or @answers.get(question) == earlier.answers.get(question)
+    }
+}
