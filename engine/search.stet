@@ -1,8 +1,10 @@
 // Explores a graph and a pattern together, breadth first.
 
+part rules
+
 import ../pathfit { Direction }
 import ./atlas { Atlas, Question }
-import ./automaton { Automaton, Link, first_stage, last_stage }
+import ./automaton { Automaton, Link, Skip, Step, first_stage, last_stage }
 import ./trail { Place, Trail }
 
 // The trail's visits are also the queue. `skipped` and `stepped` count the ones whose skips and
@@ -11,6 +13,8 @@ pub type Search<Node: Key + Copy + Owned, Label: Key + Copy + Owned> {
   pub readonly automaton: Automaton<Node, Label>,
   pub readonly atlas: Atlas<Node>,
   pub readonly trail: Trail,
+  // The origins are numbered before any other node.
+  origin_count: Size,
   skipped: Size = 0,
   stepped: Size = 0,
 }
@@ -22,6 +26,9 @@ pub type Search<Node: Key + Copy + Owned, Label: Key + Copy + Owned> {
     @trail.is_within(@trail.visits.value_at(@stepped).distance + 1)
   }
 
+  claim @origin_count <= @atlas.nodes.size
+  claim is_sound(@automaton, @atlas, @origin_count, @trail)
+
 // Visits every place that the origins lead to, or stops as soon as `goal` is found to match.
 pub fn Search.run<Node, Label, E>(
   take automaton: Automaton<Node, Label>,
@@ -29,8 +36,14 @@ pub fn Search.run<Node, Label, E>(
   goal: Node?,
   neighbors: fn(Node, Label, Direction) -> List<Node> fails E,
 ) -> Search<Node, Label> fails E {
+  claim if succeeds {
+    identical(result.automaton, old automaton) and result.begins_at(origins)
+  }
+
   var search = Search.new(automaton, origins)
   while search.stepped < search.trail.visits.size {
+    invariant identical(search.automaton, old automaton) and search.begins_at(origins)
+
     // A skip adds no edge, so all the skips that are due go before the next step.
     if search.skipped < search.trail.visits.size {
       if goal is some(node) and search.is_match_of(u32(search.skipped), node) { break }
@@ -53,14 +66,21 @@ fn Search.is_match_of(self, visit: u32, node: Node) -> Bool {
 }
 
 fn Search.new(take automaton: Automaton<Node, Label>, origins: [Node]) -> Search<Node, Label> {
+  claim identical(result.automaton, old automaton) and result.begins_at(origins)
+
   var atlas = Atlas<Node>.new(), trail = Trail.new()
-  for origin in origins {
-    invariant trail.is_within(0)
+  for done, origin in origins {
+    invariant every node, _ in atlas.nodes { origins.has(node) }
+    invariant every node in origins[..done] { atlas.nodes.has(node) }
+    invariant trail.is_within(0) and trail.moves.is_empty()
+    invariant every at in 0..trail.visits.size {
+      is_origin(trail.visits.key_at(at), atlas.nodes.size)
+    }
 
     trail.add_origin(Place { node: atlas.number(origin), stage: first_stage })
   }
 
-  Search { automaton, atlas, trail }
+  Search { origin_count: atlas.nodes.size, automaton, atlas, trail }
 }
 
 // Takes the skips of the next visit that's waiting for that.
@@ -71,6 +91,7 @@ fn Search.take_skips(edit self) {
   Place { node, stage } = @trail.place(visit)
   for skip in @automaton.stages[stage].skips {
     invariant @trail.extends_at(old @trail, @trail.distance(visit))
+    invariant is_sound(@automaton, @atlas, @origin_count, @trail)
 
     if skip.condition is some(passes) and not passes(@atlas.nodes.key_at(node)) { continue }
     @trail.add_move(visit, none, Place { node, stage: skip.to })
@@ -85,9 +106,14 @@ fn Search.ask<Node, Label, E>(
   neighbors: fn(Node, Label, Direction) -> List<Node> fails E,
 ) fails E {
   claim @skipped == old @skipped and @stepped == old @stepped and identical(@trail, old @trail)
+  claim identical(@automaton, old @automaton)
+    and @origin_count == old @origin_count
+    and @atlas.extends(old @atlas)
 
   Place { node, stage } = @trail.place(u32(@stepped))
   for at in 0..@automaton.stages[stage].steps.size {
+    invariant @atlas.extends(old @atlas)
+
     question = Question { node, link: @automaton.stages[stage].steps[at].link }
     if @atlas.answers.has(question) { continue }
     Link { label, direction } = @automaton.links.key_at(question.link)
@@ -109,9 +135,11 @@ fn Search.take_steps(edit self) {
   Place { node, stage } = @trail.place(visit)
   for step in @automaton.stages[stage].steps {
     invariant @trail.extends_at(old @trail, @trail.distance(visit) + 1)
+    invariant is_sound(@automaton, @atlas, @origin_count, @trail)
 
     for next in @atlas.answers[Question { node, link: step.link }] {
       invariant @trail.extends_at(old @trail, @trail.distance(visit) + 1)
+      invariant is_sound(@automaton, @atlas, @origin_count, @trail)
 
       @trail.add_move(visit, step.link, Place { node: next, stage: step.to })
     }

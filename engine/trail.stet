@@ -68,7 +68,11 @@ pub spec fn Trail.extends_at(self, earlier: Trail, distance: Int) -> Bool {
 
 pub fn Trail.add_origin(edit self, place: Place) {
   proved require @is_within(0)
-  claim @is_within(0)
+  claim @is_within(0) and @moves == old @moves
+  claim every at in 0..@visits.size {
+    @visits.key_at(at) == place
+      or (at < old @visits.size and @visits.key_at(at) == (old @visits).key_at(at))
+  }
 
   _ = @visits.position_or_insert(place, Visit { distance: 0, via: none })
 }
