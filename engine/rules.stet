@@ -54,3 +54,109 @@ spec fn is_sound<Node: Key + Copy + Owned, Label: Key + Copy + Owned>(
       allows(automaton, atlas, visits.key_at(move.from), move.link, visits.key_at(move.to))
     }
 }
+
+spec fn reaches_by_skips<Node: Key + Copy + Owned>(
+  atlas: Atlas<Node>,
+  trail: Trail,
+  node: u32,
+  skips: [Skip<Node>],
+  distance: Int,
+) -> Bool {
+  node < atlas.nodes.size and every skip in skips {
+    if passes(skip, atlas.nodes.key_at(node)) {
+      trail.reaches(Place { node, stage: skip.to }, distance)
+    }
+  }
+}
+
+spec fn reaches_by_steps<Node: Key + Copy + Owned>(
+  atlas: Atlas<Node>,
+  trail: Trail,
+  node: u32,
+  steps: [Step],
+  distance: Int,
+) -> Bool {
+  every step in steps {
+    atlas.answers.get(Question { node, link: step.link }) is some(answer) and every next in answer {
+      trail.reaches(Place { node: next, stage: step.to }, distance)
+    }
+  }
+}
+
+// Whether every skip that's allowed from this visit leads to a visit that's no farther.
+spec fn has_taken_skips<Node: Key + Copy + Owned, Label: Key + Copy + Owned>(
+  automaton: Automaton<Node, Label>,
+  atlas: Atlas<Node>,
+  trail: Trail,
+  at: Int,
+) -> Bool {
+  (place, visit) = (trail.visits.key_at(at), trail.visits.value_at(at))
+  automaton.stages.get(place.stage) is some(stage)
+    and reaches_by_skips(atlas, trail, place.node, stage.skips, visit.distance)
+}
+
+// Whether each step from this visit was asked about, and leads to visits at most one edge farther.
+spec fn has_taken_steps<Node: Key + Copy + Owned, Label: Key + Copy + Owned>(
+  automaton: Automaton<Node, Label>,
+  atlas: Atlas<Node>,
+  trail: Trail,
+  at: Int,
+) -> Bool {
+  (place, visit) = (trail.visits.key_at(at), trail.visits.value_at(at))
+  automaton.stages.get(place.stage) is some(stage)
+    and reaches_by_steps(atlas, trail, place.node, stage.steps, visit.distance + 1)
+}
+
+pub spec fn Search.is_finished(self) -> Bool { @stepped == @trail.visits.size }
+
+// One move of a path through the graph and the pattern together.
+pub spec data Leg { link: u32?, to: Place }
+
+pub spec fn end_of(start: Place, legs: [Leg]) -> Place { legs.last()?.to else start }
+
+pub spec fn edges_in(legs: [Leg]) -> Int { legs.sum(leg => edge_count(leg.link)) }
+
+// Whether the path begins at an origin, and the pattern and the graph could allow each of its legs.
+// A node that the search never met, or a question that it never asked, rules nothing out.
+pub spec fn Search.could_follow(self, start: Place, legs: [Leg]) -> Bool {
+  leg = legs.last() else return is_origin(start, @origin_count)
+  earlier = legs[..legs.size - 1]
+  from = end_of(start, earlier)
+  is_unknown = if leg.link is some(link) {
+    not @atlas.answers.has(Question { node: from.node, link })
+      and @automaton.stages.get(from.stage) is some(stage)
+      and stage.steps.has(Step { link, to: leg.to.stage })
+  } else {
+    from.node >= @atlas.nodes.size
+  }
+
+  @could_follow(start, earlier)
+    and (is_unknown or allows(@automaton, @atlas, from, leg.link, leg.to))
+}
+
+// Wherever a path leads, the search has been there in as few edges. If it stopped early, it may not
+// have, but then the path is no shorter than anything that it found.
+pub proof fn no_path_is_missed<Node: Key + Copy + Owned, Label: Key + Copy + Owned>(
+  search: Search<Node, Label>,
+  start: Place,
+  legs: [Leg],
+) {
+  require search.could_follow(start, legs)
+  claim search.trail.reaches(end_of(start, legs), edges_in(legs))
+    or (not search.is_finished() and search.trail.is_within(edges_in(legs)))
+
+  if legs.last() is some(leg) {
+    earlier = legs[..legs.size - 1]
+    no_path_is_missed(search, start, earlier)
+    prove edges_in(legs) == edges_in(earlier) + edge_count(leg.link)
+    if search.trail.visits.position(end_of(start, earlier)) is some(at) {
+      prove if at < search.skipped {
+        has_taken_skips(search.automaton, search.atlas, search.trail, at)
+      }
+
+      prove if at < search.stepped {
+        has_taken_steps(search.automaton, search.atlas, search.trail, at)
+      }
+    }
+  }
+}

@@ -5,7 +5,7 @@ part rules
 import ../pathfit { Direction }
 import ./atlas { Atlas, Question }
 import ./automaton { Automaton, Link, Skip, Step, first_stage, last_stage }
-import ./trail { Place, Trail }
+import ./trail { Place, Trail, edge_count }
 
 // The trail's visits are also the queue. `skipped` and `stepped` count the ones whose skips and
 // whose steps have been taken.
@@ -28,6 +28,11 @@ pub type Search<Node: Key + Copy + Owned, Label: Key + Copy + Owned> {
 
   claim @origin_count <= @atlas.nodes.size
   claim is_sound(@automaton, @atlas, @origin_count, @trail)
+  claim every node in 0..@origin_count {
+    @trail.reaches(Place { node: u32(node), stage: first_stage }, 0)
+  }
+  claim every at in 0..@skipped { has_taken_skips(@automaton, @atlas, @trail, at) }
+  claim every at in 0..@stepped { has_taken_steps(@automaton, @atlas, @trail, at) }
 
 // Visits every place that the origins lead to, or stops as soon as `goal` is found to match.
 pub fn Search.run<Node, Label, E>(
@@ -36,6 +41,7 @@ pub fn Search.run<Node, Label, E>(
   goal: Node?,
   neighbors: fn(Node, Label, Direction) -> List<Node> fails E,
 ) -> Search<Node, Label> fails E {
+  claim if succeeds and goal is none { result.is_finished() }
   claim if succeeds {
     identical(result.automaton, old automaton) and result.begins_at(origins)
   }
@@ -72,6 +78,10 @@ fn Search.new(take automaton: Automaton<Node, Label>, origins: [Node]) -> Search
   for done, origin in origins {
     invariant every node, _ in atlas.nodes { origins.has(node) }
     invariant every node in origins[..done] { atlas.nodes.has(node) }
+    invariant every node in 0..atlas.nodes.size {
+      trail.reaches(Place { node: u32(node), stage: first_stage }, 0)
+    }
+
     invariant trail.is_within(0) and trail.moves.is_empty()
     invariant every at in 0..trail.visits.size {
       is_origin(trail.visits.key_at(at), atlas.nodes.size)
@@ -89,7 +99,10 @@ fn Search.take_skips(edit self) {
 
   visit = u32(@skipped)
   Place { node, stage } = @trail.place(visit)
-  for skip in @automaton.stages[stage].skips {
+  skips = @automaton.stages[stage].skips
+  for done, skip in skips {
+    invariant @trail.keeps(old @trail)
+    invariant reaches_by_skips(@atlas, @trail, node, skips[..done], @trail.distance(visit))
     invariant @trail.extends_at(old @trail, @trail.distance(visit))
     invariant is_sound(@automaton, @atlas, @origin_count, @trail)
 
@@ -133,12 +146,23 @@ fn Search.take_steps(edit self) {
 
   visit = u32(@stepped)
   Place { node, stage } = @trail.place(visit)
-  for step in @automaton.stages[stage].steps {
-    invariant @trail.extends_at(old @trail, @trail.distance(visit) + 1)
+  steps = @automaton.stages[stage].steps
+  spec distance = @trail.distance(visit) + 1
+  for done, step in steps {
+    invariant @trail.keeps(old @trail)
+    invariant reaches_by_steps(@atlas, @trail, node, steps[..done], distance)
+    invariant @trail.extends_at(old @trail, distance)
     invariant is_sound(@automaton, @atlas, @origin_count, @trail)
 
-    for next in @atlas.answers[Question { node, link: step.link }] {
-      invariant @trail.extends_at(old @trail, @trail.distance(visit) + 1)
+    answer = @atlas.answers[Question { node, link: step.link }]
+    for at, next in answer {
+      invariant @trail.keeps(old @trail)
+      invariant reaches_by_steps(@atlas, @trail, node, steps[..done], distance)
+      invariant every i in 0..at {
+        @trail.reaches(Place { node: answer[i], stage: step.to }, distance)
+      }
+
+      invariant @trail.extends_at(old @trail, distance)
       invariant is_sound(@automaton, @atlas, @origin_count, @trail)
 
       @trail.add_move(visit, step.link, Place { node: next, stage: step.to })

@@ -47,7 +47,22 @@ pub fn Trail.new() -> Trail { Trail {} }
 
 pub fn Trail.place(self, visit: u32) -> Place { @visits.key_at(visit) }
 
-pub fn Trail.distance(self, visit: u32) -> u32 { @visits.value_at(visit).distance }
+pub fn Trail.distance(self, visit: u32) -> u32 {
+  require visit < @visits.size
+
+  @visits.value_at(visit).distance
+}
+
+// Whether the place has been visited, at this distance or less.
+pub spec fn Trail.reaches(self, place: Place, distance: Int) -> Bool {
+  @visits.get(place) is some(visit) and visit.distance <= distance
+}
+
+pub spec fn Trail.keeps(self, earlier: Trail) -> Bool {
+  every place: Place {
+    not earlier.visits.has(place) or @visits.get(place) == earlier.visits.get(place)
+  }
+}
 
 // Whether no visit is farther than this.
 pub spec fn Trail.is_within(self, distance: Int) -> Bool {
@@ -68,6 +83,7 @@ pub spec fn Trail.extends_at(self, earlier: Trail, distance: Int) -> Bool {
 
 pub fn Trail.add_origin(edit self, place: Place) {
   proved require @is_within(0)
+  claim @reaches(place, 0) and @keeps(old self)
   claim @is_within(0) and @moves == old @moves
   claim every at in 0..@visits.size {
     @visits.key_at(at) == place
@@ -81,6 +97,7 @@ pub fn Trail.add_origin(edit self, place: Place) {
 // so moves have to come nearest first.
 pub fn Trail.add_move(edit self, from: u32, link: u32?, place: Place) {
   proved require from < @visits.size and @is_within(@distance(from) + edge_count(link))
+  claim @reaches(place, (old self).distance(from) + edge_count(link)) and @keeps(old self)
   claim @extends_at(old self, (old self).distance(from) + edge_count(link))
 
   distance = @distance(from) + if link is none { 0 } else { 1 }
@@ -90,6 +107,7 @@ pub fn Trail.add_move(edit self, from: u32, link: u32?, place: Place) {
 
 // Returns the moves that first led to a visit, from the last one back to one that leaves an origin.
 pub fn Trail.moves_back_from(self, visit: u32) -> List<Move> {
+  require visit < @visits.size
   claim terminates
   claim result.sum(move => edge_count(move.link)) == @distance(visit)
   claim every move in result { @moves.has(move) }
