@@ -3,8 +3,8 @@
 pub module
 
 import ./engine/automaton { Automaton, Link, last_stage }
-import ./engine/search { Search }
-import ./engine/trail { Place }
+import ./engine/search { Leg, Search, edges_in, end_of, no_path_is_missed }
+import ./engine/trail { Place, edge_count }
 
 // Which way an edge is followed. Forward is from its source to its target.
 pub type Direction = forward | backward
@@ -78,6 +78,8 @@ pub fn Pattern.search_from<Node: Key + Copy + Owned, Label: Key + Copy + Owned, 
   starts: [Node],
   neighbors: fn(Node, Label, Direction) -> List<Node> fails E,
 ) -> Matches<Node, Label> fails E {
+  claim if succeeds { result.is_complete_for(starts) }
+
   automaton = Automaton.new(self, :forward)
   Matches { search: Search.run(automaton, starts, none, neighbors), direction: :forward }
 }
@@ -89,6 +91,8 @@ pub fn Pattern.search_to<Node: Key + Copy + Owned, Label: Key + Copy + Owned, E>
   ends: [Node],
   neighbors: fn(Node, Label, Direction) -> List<Node> fails E,
 ) -> Matches<Node, Label> fails E {
+  claim if succeeds { result.is_complete_for(ends) }
+
   automaton = Automaton.new(self, :backward)
   Matches { search: Search.run(automaton, ends, none, neighbors), direction: :backward }
 }
@@ -112,8 +116,19 @@ pub type Matches<Node: Key + Copy + Owned, Label: Key + Copy + Owned> {
   direction: Direction,
 }
 
+spec fn Matches.is_complete_for(self, known: [Node]) -> Bool {
+  @search.begins_at(known) and @search.is_finished()
+}
+
 // Returns each matching node once, nearest first.
-pub fn Matches.nodes(self) -> List<Node> { @last_visits().map(visit => @search.node_at(visit)) }
+pub fn Matches.nodes(self) -> List<Node> {
+  claim every node: Node { result.has(node) == @has(node) }
+  claim every later in 0..result.size {
+    every earlier in 0..later { result[earlier] != result[later] }
+  }
+
+  @last_visits().map(visit => @search.node_at(visit))
+}
 
 pub fn Matches.has(self, node: Node) -> Bool { @last_visit(node) is not none }
 
@@ -122,6 +137,8 @@ pub fn Matches.distance(self, node: Node) -> Int? { @search.trail.distance(try @
 
 // Returns a path with the fewest edges that makes this node match, or none if it doesn't match.
 pub fn Matches.witness(self, node: Node) -> Witness<Node, Label>? {
+  claim result?.hops.size == @distance(node)
+
   @witness_of(try @last_visit(node))
 }
 
@@ -165,8 +182,14 @@ fn Matches.subgraph_of(self, goals: [u32]) -> Subgraph<Node, Label> {
 }
 
 fn Matches.witness_of(self, visit: u32) -> Witness<Node, Label> {
+  require visit < @search.trail.visits.size
+  claim result.hops.size == @search.trail.distance(visit)
+
   var hops = List<Hop<Node, Label>>(), origin = visit
-  for move in @search.trail.moves_back_from(visit) {
+  moves = @search.trail.moves_back_from(visit)
+  for done, move in moves {
+    invariant hops.size == moves[..done].sum(each => edge_count(each.link))
+
     origin = move.from
     Link { label, direction } = @search.automaton.links.key_at(move.link else continue)
     hops.push(match @direction {
@@ -182,6 +205,15 @@ fn Matches.witness_of(self, visit: u32) -> Witness<Node, Label> {
 
 // A node matches if it was visited at the pattern's last stage.
 fn Matches.last_visits(self) -> List<u32> {
+  claim every visit in result { visit < @search.trail.visits.size }
+  claim every visit in 0..@search.trail.visits.size {
+    result.has(u32(visit)) == (@search.trail.visits.key_at(visit).stage == last_stage)
+  }
+
+  claim every later in 0..result.size {
+    every earlier in 0..later { result[earlier] < result[later] }
+  }
+
   var visits = List<u32>()
   for visit in 0..u32(@search.trail.visits.size) {
     if @search.trail.place(visit).stage == last_stage { visits.push(visit) }
@@ -193,4 +225,28 @@ fn Matches.last_visits(self) -> List<u32> {
 fn Matches.last_visit(self, node: Node) -> u32? {
   place = Place { node: u32(try @search.atlas.nodes.position(node)), stage: last_stage }
   u32(try @search.trail.visits.position(place))
+}
+
+// If a path from a known node reaches the pattern's last stage, then the node where it ends
+// matches, and its distance is no more than that path's edges. The second part holds even for a
+// search that stopped early, as `shortest_path` does.
+internal proof fn no_match_is_missed<Node: Key + Copy + Owned, Label: Key + Copy + Owned>(
+  matches: Matches<Node, Label>,
+  start: Place,
+  legs: [Leg],
+) {
+  spec end = end_of(start, legs)
+  spec nodes = matches.search.atlas.nodes
+
+  require matches.search.could_follow(start, legs) and end.stage == last_stage
+
+  claim if matches.search.is_finished() {
+    end.node < nodes.size and matches.has(nodes.key_at(end.node))
+  }
+
+  claim if end.node < nodes.size and matches.distance(nodes.key_at(end.node)) is some(distance) {
+    distance <= edges_in(legs)
+  }
+
+  no_path_is_missed(matches.search, start, legs)
 }
