@@ -120,6 +120,28 @@ spec fn Matches.is_complete_for(self, known: [Node]) -> Bool {
   @search.begins_at(known) and @search.is_finished()
 }
 
+// Whether the path has a known node at the end where the search began, and `node` at the other.
+spec fn Matches.joins(self, path: Witness<Node, Label>, node: Node) -> Bool {
+  end = path.hops.last()?.to else path.start
+  match @direction {
+    :forward => @search.has_origin(path.start) and end == node
+    :backward => path.start == node and @search.has_origin(end)
+  }
+}
+
+spec fn Matches.is_in_graph(self, path: Witness<Node, Label>) -> Bool {
+  every i, hop in path.hops {
+    @has_hop(if i > 0 { path.hops[i - 1].to } else { path.start }, hop)
+  }
+}
+
+spec fn Matches.has_hop(self, from: Node, hop: Hop<Node, Label>) -> Bool {
+  match @direction {
+    :forward => @search.was_told(from, hop.label, hop.direction, hop.to)
+    :backward => @search.was_told(hop.to, hop.label, hop.direction.opposite(), from)
+  }
+}
+
 // Returns each matching node once, nearest first.
 pub fn Matches.nodes(self) -> List<Node> {
   claim every node: Node { result.has(node) == @has(node) }
@@ -138,6 +160,7 @@ pub fn Matches.distance(self, node: Node) -> Int? { @search.trail.distance(try @
 // Returns a path with the fewest edges that makes this node match, or none if it doesn't match.
 pub fn Matches.witness(self, node: Node) -> Witness<Node, Label>? {
   claim result?.hops.size == @distance(node)
+  claim if result is some(path) { @joins(path, node) and @is_in_graph(path) }
 
   @witness_of(try @last_visit(node))
 }
@@ -184,11 +207,26 @@ fn Matches.subgraph_of(self, goals: [u32]) -> Subgraph<Node, Label> {
 fn Matches.witness_of(self, visit: u32) -> Witness<Node, Label> {
   require visit < @search.trail.visits.size
   claim result.hops.size == @search.trail.distance(visit)
+  claim @joins(result, @search.node_at(visit)) and @is_in_graph(result)
 
   var hops = List<Hop<Node, Label>>(), origin = visit
   moves = @search.trail.moves_back_from(visit)
   for done, move in moves {
     invariant hops.size == moves[..done].sum(each => edge_count(each.link))
+    invariant origin == if done == 0 { visit } else { moves[done - 1].from }
+    invariant if @direction is :forward {
+      (hops.first()?.to else @search.node_at(origin)) == @search.node_at(visit)
+    } else {
+      (hops.last()?.to else @search.node_at(visit)) == @search.node_at(origin)
+    }
+
+    invariant every i, hop in hops {
+      if @direction is :forward {
+        @has_hop(if i + 1 < hops.size { hops[i + 1].to } else { @search.node_at(origin) }, hop)
+      } else {
+        @has_hop(if i > 0 { hops[i - 1].to } else { @search.node_at(visit) }, hop)
+      }
+    }
 
     origin = move.from
     Link { label, direction } = @search.automaton.links.key_at(move.link else continue)

@@ -13,9 +13,26 @@ spec fn is_origin(place: Place, origin_count: Int) -> Bool {
 // Whether the search's origins are exactly these nodes.
 pub spec fn Search.begins_at(self, origins: [Node]) -> Bool {
   (every node in 0..@origin_count { origins.has(@atlas.nodes.key_at(node)) })
-    and every origin in origins {
-      @atlas.nodes.position(origin) is some(node) and node < @origin_count
-    }
+    and every origin in origins { @has_origin(origin) }
+}
+
+pub spec fn Search.has_origin(self, node: Node) -> Bool {
+  @atlas.nodes.position(node) is some(number) and number < @origin_count
+}
+
+// Whether the neighbor function listed `to` when it was asked about the other three.
+pub spec fn Search.was_told(
+  self,
+  from: Node,
+  label: Label,
+  direction: Direction,
+  to: Node,
+) -> Bool {
+  @atlas.nodes.position(from) is some(node)
+    and @automaton.links.position(Link { label, direction }) is some(link)
+    and @atlas.answers.get(Question { node: u32(node), link: u32(link) }) is some(answer)
+    and @atlas.nodes.position(to) is some(next)
+    and answer.has(u32(next))
 }
 
 // Whether the pattern has this move, and the graph has the edge or the node passes the test.
