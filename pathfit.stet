@@ -33,9 +33,10 @@ pub type Pattern<Node: Owned, Label: Owned> =
   | optional(Pattern<Node, Label>)
   | zero_or_more(Pattern<Node, Label>)
   | one_or_more(Pattern<Node, Label>)
-  // `:repeat(pattern, least, most)` includes both counts, and fits nothing if `least > most`. It
-  // costs as much time and memory as writing the pattern out `most` times.
-  | repeat(Pattern<Node, Label>, Size, Size)
+  // `:repeat(pattern, least, most)` includes both counts, and fits nothing if `least > most`. For
+  // no upper limit, pass `none` and not a huge number, since a count costs as much time and memory
+  // as writing the pattern out that many times.
+  | repeat(Pattern<Node, Label>, Size, Size?)
 
 // One edge of a path, and the node that it leads to.
 pub data Hop<Node, Label> { label: Label, direction: Direction, to: Node }

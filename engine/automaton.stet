@@ -84,26 +84,59 @@ fn Automaton.lay(edit self, piece: Piece<Node, Label>) -> List<Piece<Node, Label
       @add_skip(hub, to)
       inner.push(Piece { pattern: body, direction, from: hub, to: hub })
     }
-    :one_or_more(body) => {
-      (before, after) = (@add_stage(), @add_stage())
-      @add_skip(from, before)
-      @add_skip(after, before)
-      @add_skip(after, to)
-      inner.push(Piece { pattern: body, direction, from: before, to: after })
-    }
-    :repeat(body, least, most) => {
-      var at = from
-      for count in 0..=most {
-        if count >= least { @add_skip(at, to) }
-        if count == most { break }
-        next = @add_stage()
-        inner.push(Piece { pattern: body, direction, from: at, to: next })
-        at = next
-      }
+    :one_or_more(body) => return @lay_at_least(Piece { ..piece, pattern: body }, 1)
+    :repeat(body, least, none) => return @lay_at_least(Piece { ..piece, pattern: body }, least)
+    :repeat(body, least, some(most)) => {
+      return @lay_between(Piece { ..piece, pattern: body }, least, most)
     }
   }
 
   inner
+}
+
+// The last copy that's required is also the one that loops. If the loop had a copy of its own, each
+// level of nested loops would double the automaton.
+fn Automaton.lay_at_least(
+  edit self,
+  body: Piece<Node, Label>,
+  least: Size,
+) -> List<Piece<Node, Label>> {
+  from body
+
+  if least == 0 { @add_skip(body.from, body.to) }
+  var copies = List<Piece<Node, Label>>(), at = body.from
+  for _ in 1..least {
+    next = @add_stage()
+    copies.push(Piece { ..body, from: at, to: next })
+    at = next
+  }
+
+  (before, after) = (@add_stage(), @add_stage())
+  @add_skip(at, before)
+  @add_skip(after, before)
+  @add_skip(after, body.to)
+  copies.push(Piece { ..body, from: before, to: after })
+  copies
+}
+
+fn Automaton.lay_between(
+  edit self,
+  body: Piece<Node, Label>,
+  least: Size,
+  most: Size,
+) -> List<Piece<Node, Label>> {
+  from body
+
+  if least == 0 { @add_skip(body.from, body.to) }
+  var copies = List<Piece<Node, Label>>(), at = body.from
+  for count in 1..=most {
+    next = @add_stage()
+    copies.push(Piece { ..body, from: at, to: next })
+    if count >= least { @add_skip(next, body.to) }
+    at = next
+  }
+
+  copies
 }
 
 fn Automaton.add_stage(edit self) -> u32 {

@@ -43,6 +43,8 @@ expect fitting(:one_or_more(:sequence([:step('a'), :step('b')]))) == ["ab", "aba
 expect fitting(:repeat(:step('a'), 0, 0)) == [""]
 expect fitting(:repeat(:step('a'), 1, 2)) == ["a", "aa"]
 expect fitting(:repeat(:step('a'), 2, 1)).is_empty()
+expect fitting(:repeat(:step('a'), 0, none)) == ["", "a", "aa", "aaa"]
+expect fitting(:repeat(:step('a'), 2, none)) == ["aa", "aaa"]
 
 test "a test applies to the node where it stands" {
   expect fitting(:sequence([:zero_or_more(:step('a')), :test(is_odd)])) == ["a", "aaa"]

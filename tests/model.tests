@@ -21,7 +21,7 @@ type Shape =
   | optional(Shape)
   | zero_or_more(Shape)
   | one_or_more(Shape)
-  | repeat(Shape, Count, Count)
+  | repeat(Shape, Count, Count?)
 
 fn differs(node: Int, other: Int) -> Bool { node != other }
 
@@ -155,7 +155,10 @@ fn World.fitting(self, shape: Shape) -> Paths {
     :optional(body) => either(empty, @fitting(body))
     :zero_or_more(body) => either(empty, closure(@fitting(body)))
     :one_or_more(body) => closure(@fitting(body))
-    :repeat(body, least, most) => {
+    :repeat(body, least, none) => {
+      @fitting(:sequence([:repeat(body, least, least), :zero_or_more(body)]))
+    }
+    :repeat(body, least, some(most)) => {
       once = @fitting(body)
       var paths = Paths(), exactly = copy empty
       for count in 0..=most {
@@ -269,13 +272,14 @@ fn random_shape(edit rng: random.Rng, depth: Int) -> Shape {
   }
 
   body = random_shape(edit rng, depth - 1)
-  match rng.below(10) {
+  match rng.below(11) {
     0 | 1 | 2 => :sequence([body, random_shape(edit rng, depth - 1)])
     3 | 4 => :choice([body, random_shape(edit rng, depth - 1)])
     5 => :reverse(body)
     6 => :optional(body)
     7 => :zero_or_more(body)
     8 => :one_or_more(body)
+    9 => :repeat(body, rng.below(4), none)
     else => :repeat(body, rng.below(3), rng.below(4))
   }
 }
