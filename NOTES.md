@@ -15,3 +15,15 @@
 5. A search of a finite graph ends, whatever loops the graph or the pattern has.
 6. The subgraph has every edge that takes part in a match, and no other.
 7. If my neighbor function fails, I get its failure, and never a partial answer.
+
+## Other rules
+- When several witnesses are equally short, any one may be returned. The same pattern and the same
+  answers, in the same order, always give the same one.
+- The package has no list of the graph's nodes, so a known node always counts as being in the graph.
+  It matches a pattern that needs no edges, and is then in the subgraph.
+- With several known nodes, a match's witness is the shortest from any of them.
+- An empty `:sequence` fits just the paths with no edges. An empty `:choice` fits nothing, and nor
+  does a `:repeat` whose least count is above its most.
+- The neighbor function's forward and backward answers are trusted to describe the same edges.
+- A search panics beyond 2^32 visits, and a subgraph beyond 2^30 visits or moves. Either takes tens
+  of gigabytes to reach.
