@@ -25,7 +25,7 @@ pub fn Atlas.number(edit self, node: Node) -> u32 {
 }
 
 pub fn Atlas.record(edit self, question: Question, neighbors: [Node]) {
-  proved require not @answers.has(question)
+  require not @answers.has(question)
   claim @answers.get(question) is some(answer)
     and answer.size == neighbors.size
     and every i, node in answer { @nodes.key_at(node) == neighbors[i] }

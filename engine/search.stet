@@ -19,6 +19,7 @@ pub type Search<Node: Key + Copy + Owned, Label: Key + Copy + Owned> {
   stepped: Size = 0,
 }
   claim @stepped <= @skipped <= @trail.visits.size
+  claim @trail.is_nearest_first()
   claim if @skipped < @trail.visits.size {
     @trail.is_within(@trail.visits.value_at(@skipped).distance)
   }
@@ -95,7 +96,7 @@ fn Search.new(take automaton: Automaton<Node, Label>, origins: [Node]) -> Search
 
 // Takes the skips of the next visit that's waiting for that.
 fn Search.take_skips(edit self) {
-  proved require @skipped < @trail.visits.size
+  require @skipped < @trail.visits.size
 
   visit = u32(@skipped)
   Place { node, stage } = @trail.place(visit)
@@ -135,14 +136,14 @@ fn Search.ask<Node, Label, E>(
 }
 
 fn Search.record(edit self, question: Question, neighbors: [Node]) {
-  proved require not @atlas.answers.has(question)
+  require not @atlas.answers.has(question)
 
   @atlas.record(question, neighbors)
 }
 
 // Takes the steps of the next visit that's waiting for that.
 fn Search.take_steps(edit self) {
-  proved require @stepped < @skipped and @skipped == @trail.visits.size
+  require @stepped < @skipped and @skipped == @trail.visits.size
 
   visit = u32(@stepped)
   Place { node, stage } = @trail.place(visit)

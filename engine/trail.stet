@@ -36,13 +36,6 @@ pub type Trail {
     }
   }
 
-  // Visits are in order of distance.
-  claim every later in 0..@visits.size {
-    every earlier in 0..later {
-      @visits.value_at(earlier).distance <= @visits.value_at(later).distance
-    }
-  }
-
 pub fn Trail.new() -> Trail { Trail {} }
 
 pub fn Trail.place(self, visit: u32) -> Place { @visits.key_at(visit) }
@@ -64,6 +57,14 @@ pub spec fn Trail.keeps(self, earlier: Trail) -> Bool {
   }
 }
 
+pub spec fn Trail.is_nearest_first(self) -> Bool {
+  every later in 0..@visits.size {
+    every earlier in 0..later {
+      @visits.value_at(earlier).distance <= @visits.value_at(later).distance
+    }
+  }
+}
+
 // Whether no visit is farther than this.
 pub spec fn Trail.is_within(self, distance: Int) -> Bool {
   every at in 0..@visits.size { @visits.value_at(at).distance <= distance }
@@ -82,9 +83,8 @@ pub spec fn Trail.extends_at(self, earlier: Trail, distance: Int) -> Bool {
 }
 
 pub fn Trail.add_origin(edit self, place: Place) {
-  proved require @is_within(0)
-  claim @reaches(place, 0) and @keeps(old self)
-  claim @is_within(0) and @moves == old @moves
+  claim if (old self).is_within(0) { @is_within(0) and @reaches(place, 0) }
+  claim @keeps(old self) and @moves == old @moves
   claim every at in 0..@visits.size {
     @visits.key_at(at) == place
       or (at < old @visits.size and @visits.key_at(at) == (old @visits).key_at(at))
@@ -96,9 +96,11 @@ pub fn Trail.add_origin(edit self, place: Place) {
 // Records a move, and visits its place unless that has been done. A first visit is never revised,
 // so moves have to come nearest first.
 pub fn Trail.add_move(edit self, from: u32, link: u32?, place: Place) {
-  proved require from < @visits.size and @is_within(@distance(from) + edge_count(link))
-  claim @reaches(place, (old self).distance(from) + edge_count(link)) and @keeps(old self)
-  claim @extends_at(old self, (old self).distance(from) + edge_count(link))
+  spec edges = (old self).distance(from) + edge_count(link)
+
+  require from < @visits.size
+  claim @extends_at(old self, edges) and @keeps(old self)
+  claim if (old self).is_within(edges) { @reaches(place, edges) }
 
   distance = @distance(from) + if link is none { 0 } else { 1 }
   to = @visits.position_or_insert(place, Visit { distance, via: @moves.size })
