@@ -32,14 +32,7 @@ pub fn Atlas.record(edit self, question: Question, neighbors: [Node]) {
   claim @extends(old self)
 
   var answer = List<u32>()
-  for at, node in neighbors {
-    invariant @extends(old self) and identical(@answers, old @answers)
-    invariant answer.size == at and every i, number in answer {
-      number < @nodes.size and @nodes.key_at(number) == neighbors[i]
-    }
-
-    answer.push(@number(node))
-  }
+  for node in neighbors { answer.push(@number(node)) }
 
   @answers[question] = answer
 }

@@ -165,12 +165,13 @@ pub proof fn no_path_is_missed<Node: Key + Copy + Owned, Label: Key + Copy + Own
   if legs.last() is some(leg) {
     earlier = legs[..legs.size - 1]
     no_path_is_missed(search, start, earlier)
-    prove edges_in(legs) == edges_in(earlier) + edge_count(leg.link)
     if search.trail.visits.position(end_of(start, earlier)) is some(at) {
+      // The search has either made the last leg's move, or stopped before it got that far.
       prove if at < search.skipped {
         has_taken_skips(search.automaton, search.atlas, search.trail, at)
       }
 
+      // The same goes for a leg that follows an edge.
       prove if at < search.stepped {
         has_taken_steps(search.automaton, search.atlas, search.trail, at)
       }

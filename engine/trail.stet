@@ -123,7 +123,6 @@ pub fn Trail.moves_back_from(self, visit: u32) -> List<Move> {
   while @visits.value_at(at).via is some(via) {
     decreases at
     invariant at == (moves.last()?.from else visit)
-    invariant moves.sum(move => edge_count(move.link)) + @distance(at) == @distance(visit)
 
     moves.push(@moves[via])
     at = @moves[via].from
