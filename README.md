@@ -45,7 +45,7 @@ Nodes and labels can be of any types that can be keys of a Map.
 | Pattern | What fits |
 |-|-|
 | `:step(label)`, `:back(label)` | One edge with that label, along its arrow or against it. |
-| `:test(passes)` | No edge, at a node that passes. It takes a named function, which can carry data, as in `:test(is_among(_, on_sale))`. |
+| `:test(passes)` | No edge, at a node that passes. It takes a named function, which can carry data, as in `:test(is_among(_, on_sale))`, but can't do input or output. |
 | `:sequence([p, q])` | Each in turn. |
 | `:choice([p, q])` | Any one of them. |
 | `:reverse(p)` | A path that fits p, walked from its end to its start. |
@@ -71,18 +71,19 @@ A path may use a node or an edge more than once.
 | `subgraph()` | The `nodes` and `edges` of all the paths that fit, and not just of the shortest. |
 | `subgraph_for(nodes)` | The same, for only the paths that make those nodes match. |
 
-A pattern becomes a set of stages, and the search visits each node at most once for each stage. So time and memory grow with the part of the graph that's reached, times the size of the pattern. In bench/main.stet, following any edges through a million nodes and five million edges takes about 2 seconds, and their subgraph takes 2 more.
+A pattern becomes a set of stages, and the search visits each node at most once for each stage. So time and memory grow with the part of the graph that's reached, times the size of the pattern. In bench/main.stet, following any edges through a million nodes and five million edges takes 2 to 3 seconds, and their subgraph takes as long again.
 
 ## What's proved
 The proofs take the pattern's stages as given, and take the graph to be the answers that a query has stored from the neighbor function. They're checked for nodes and labels that are numbers (proved.stet), and for calls that return.
 - `search_from` and `search_to` miss no node that a path through the stages leads to, and find no other.
 - No matching node is listed twice.
-- A witness joins a known node to the matching one, by edges that are in the graph.
-- No path through the stages has fewer edges than the witness, even when the search stopped early.
+- `witness(node)` joins a known node to the matching one, by edges that are in the graph.
+- No path through the stages has fewer edges than that witness.
 
 ## What's only tested
 - That the stages say what the pattern does, in both directions, and that a witness's labels fit the pattern.
-- The subgraph, the order of `nodes()`, and that `shortest_path` finds a path whenever there is one.
+- The subgraph, the order of `nodes()`, and that `witnesses()` lists the same paths as `witness`.
+- `shortest_path`, though it uses the same search, and stopping early is proved not to lengthen a witness.
 - That a search of a finite graph ends, whatever loops there are.
 - That the neighbor function is asked the right question, and only once, and that its failure is passed on.
 

@@ -19,6 +19,8 @@ pub type Search<Node: Key + Copy + Owned, Label: Key + Copy + Owned> {
   stepped: Size = 0,
 }
   claim @stepped <= @skipped <= @trail.visits.size
+
+  // Nothing has been visited beyond where the next move would lead, so a first visit is the best.
   claim @trail.is_nearest_first()
   claim if @skipped < @trail.visits.size {
     @trail.is_within(@trail.visits.value_at(@skipped).distance)
@@ -27,8 +29,11 @@ pub type Search<Node: Key + Copy + Owned, Label: Key + Copy + Owned> {
     @trail.is_within(@trail.visits.value_at(@stepped).distance + 1)
   }
 
+  // Every move that was made is allowed.
   claim @origin_count <= @atlas.nodes.size
   claim is_sound(@automaton, @atlas, @origin_count, @trail)
+
+  // No origin was left out, and nor was any move from a visit that has had its turn.
   claim every node in 0..@origin_count {
     @trail.reaches(Place { node: u32(node), stage: first_stage }, 0)
   }
@@ -135,6 +140,7 @@ fn Search.ask<Node, Label, E>(
   }
 }
 
+// This is apart from `ask` so that its proof doesn't have to be made for each neighbor function.
 fn Search.record(edit self, question: Question, neighbors: [Node]) {
   require not @atlas.answers.has(question)
 

@@ -51,6 +51,7 @@ pub spec fn Trail.reaches(self, place: Place, distance: Int) -> Bool {
   @visits.get(place) is some(visit) and visit.distance <= distance
 }
 
+// Whether each visit of `earlier` is still here, unchanged.
 pub spec fn Trail.keeps(self, earlier: Trail) -> Bool {
   every place: Place {
     not earlier.visits.has(place) or @visits.get(place) == earlier.visits.get(place)
