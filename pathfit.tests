@@ -80,6 +80,27 @@ test "a failure of the neighbor function is the query's failure" {
   }) fails Unreadable { node: "b" }
 }
 
+port Records {
+  neighbors(node: Str, label: Str, direction: Direction) -> found(List<Text>) | down
+}
+
+fn look_up(node: Text, label: Text, direction: Direction) -> List<Text> {
+  :found(nodes) = Records.neighbors(node, label, direction) else fail Unreadable { node }
+  nodes
+}
+
+test "a neighbor function can use a port, and reading the matches doesn't call it again" {
+  Records.neighbors.answer_next(:found(["a", "a"]))
+  Records.neighbors.answer_next(:found([]))
+  matches = any_x.search_to(["b"], look_up)
+  expect shown(matches) == ["b", "a -x-> b"] and written(matches.subgraph()) == "a-x-b"
+  expect Records.neighbors.calls.map(call => "{call.args.node} {call.args.direction}")
+    == ["b backward", "a backward"]
+
+  Records.neighbors.answer_next(:down)
+  expect any_x.shortest_path("a", "b", look_up) fails Unreadable { node: "a" }
+}
+
 fn shown(matches: Matches<Text, Text>) -> List<Text> { matches.witnesses().map(path => "{path}") }
 
 test "each match has a witness with the fewest edges" {
@@ -124,6 +145,16 @@ test "with both ends known, the search stops at the first path, even in an endle
 
   expect path.hops.map(hop => hop.to) == [2, 4, 5, 10]
   expect largest_asked <= 8
+}
+
+test "a node may be optional, and `none` is then a goal like any other" {
+  pattern: Pattern<Int?, Text> = :zero_or_more(:step("x"))
+  path = try pattern.shortest_path(1, none, (node, _, _) => {
+    number = node else fail Unreadable { node: "past the goal" }
+    [if number < 3 { number + 1 } else { none }]
+  })
+
+  expect path.hops.size == 3
 }
 
 test "a path from a node to itself has edges only if the pattern needs them" {

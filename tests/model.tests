@@ -305,3 +305,82 @@ test "queries with many matches agree with the model" {
   // This guards against a generator that only makes easy queries.
   expect long_witnesses > 300
 }
+
+type Call = search_from | search_to | shortest_path
+data Question { node: Int, label: Label, direction: Direction }
+data Unanswered { question: Question }
+
+// Makes one of the three calls, and lists its questions in `asked`. The neighbor function fails on
+// the question at position `fails_at`, and would answer if it were asked again.
+fn Query.ask(
+  self,
+  call: Call,
+  edit asked: List<Question>,
+  fails_at: Int?,
+) -> List<Witness<Int, Label>> {
+  (pattern, known) = (@shape.pattern(), @known.map(Int))
+  match call {
+    :search_from => {
+      pattern
+        .search_from(known, (n, l, way) => @answer(n, l, way, edit asked, fails_at))
+        .witnesses()
+    }
+    :search_to => {
+      pattern.search_to(known, (n, l, way) => @answer(n, l, way, edit asked, fails_at)).witnesses()
+    }
+    :shortest_path => {
+      (start, end) = (known.first() else 0, known.last() else 1)
+      found =
+        pattern.shortest_path(start, end, (n, l, way) => @answer(n, l, way, edit asked, fails_at))
+      if found is some(path) { [path] } else { [] }
+    }
+  }
+}
+
+fn Query.answer(
+  self,
+  node: Int,
+  label: Label,
+  direction: Direction,
+  edit asked: List<Question>,
+  fails_at: Int?,
+) -> List<Int> {
+  question = Question { node, label, direction }
+  asked.push(question)
+  if fails_at == asked.size - 1 { fail Unanswered { question } }
+  neighbors_in(@graph, node, label, direction)
+}
+
+// Returns how many questions the call asks.
+fn Query.check_questions(self, call: Call) -> Int {
+  var asked = List<Question>(), asked_again = List<Question>()
+  paths = @ask(call, edit asked, none)
+  expect Set.of(asked).size == asked.size
+
+  // Ties are broken the same way each time.
+  expect @ask(call, edit asked_again, none) == paths and asked_again == asked
+
+  // Whichever question fails, that's the call's failure, and nothing is asked after it.
+  for at, failing in asked {
+    var asked_before = List<Question>()
+    expect @ask(call, edit asked_before, at) fails Unanswered { question } and question == failing
+    expect asked_before == asked[..=at]
+  }
+
+  asked.size
+}
+
+test "a generated query asks nothing twice, and passes on any failure" (query: Query, call: Call) {
+  _ = query.check_questions(call)
+}
+
+test "queries with many questions ask nothing twice, and pass on any failure" {
+  call = each(Call.all)
+  var rng = random.new(2), long_queries = 0
+  for _ in 0..1000 {
+    if random_query(edit rng).check_questions(call) >= 6 { long_queries += 1 }
+  }
+
+  // This guards against a generator that only makes easy queries.
+  expect long_queries > 50
+}
