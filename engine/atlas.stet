@@ -26,15 +26,23 @@ pub fn Atlas.number(edit self, node: Node) -> u32 {
 
 pub fn Atlas.record(edit self, question: Question, neighbors: [Node]) {
   require not @answers.has(question)
-  claim @answers.get(question) is some(answer)
-    and answer.size == neighbors.size
-    and every i, node in answer { @nodes.key_at(node) == neighbors[i] }
+  claim @answers.get(question) is some(answer) and @numbers(neighbors, answer)
   claim @extends(old self)
+  claim @answers.size == old @answers.size + 1
+  claim every other: Question {
+    other == question or @answers.get(other) == (old @answers).get(other)
+  }
 
   var answer = List<u32>()
   for node in neighbors { answer.push(@number(node)) }
 
   @answers[question] = answer
+}
+
+// Whether `answer` has the number of each of these nodes, in order.
+pub spec fn Atlas.numbers(self, nodes: [Node], answer: [u32]) -> Bool {
+  answer.size == nodes.size
+    and every i, number in answer { number < @nodes.size and @nodes.key_at(number) == nodes[i] }
 }
 
 // Whether every number and answer that `earlier` had is still the same.

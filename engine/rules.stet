@@ -35,6 +35,20 @@ pub spec fn Search.was_told(
     and answer.has(u32(next))
 }
 
+// Whether each stored answer is just what the neighbor function returns for its question.
+pub spec fn Search.agrees_with<Node, Label, E>(
+  self,
+  neighbors: fn(Node, Label, Direction) -> List<Node> fails E,
+) -> Bool {
+  every question, answer in @atlas.answers {
+    question.node < @atlas.nodes.size and question.link < @automaton.links.size and {
+      Link { label, direction } = @automaton.links.key_at(question.link)
+      neighbors(@atlas.nodes.key_at(question.node), label, direction) returns listed
+        and @atlas.numbers(listed, answer)
+    }
+  }
+}
+
 // Whether the pattern has this move, and the graph has the edge or the node passes the test.
 pub spec fn allows<Node: Key + Copy + Owned, Label: Key + Copy + Owned>(
   automaton: Automaton<Node, Label>,

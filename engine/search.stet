@@ -52,8 +52,17 @@ pub fn Search.run<Node, Label, E>(
     identical(result.automaton, old automaton) and result.begins_at(origins)
   }
 
+  claim if succeeds { result.agrees_with(neighbors) }
+
+  // No failure is swallowed, and each call gives a new answer, so no question is asked twice.
+  claim if succeeds { call_neighbors never failed }
+  claim if succeeds { call_neighbors.calls.size == result.atlas.answers.size }
+
   var search = Search.new(automaton, origins)
   while search.stepped < search.trail.visits.size {
+    invariant search.agrees_with(neighbors)
+    invariant call_neighbors never failed
+    invariant call_neighbors.calls.size == search.atlas.answers.size
     invariant identical(search.automaton, old automaton) and search.begins_at(origins)
 
     // A skip adds no edge, so all the skips that are due go before the next step.
@@ -79,6 +88,7 @@ fn Search.is_match_of(self, visit: u32, node: Node) -> Bool {
 
 fn Search.new(take automaton: Automaton<Node, Label>, origins: [Node]) -> Search<Node, Label> {
   claim identical(result.automaton, old automaton) and result.begins_at(origins)
+  claim result.atlas.answers.is_empty()
 
   var atlas = Atlas<Node>.new(), trail = Trail.new()
   for done, origin in origins {
@@ -128,16 +138,34 @@ fn Search.ask<Node, Label, E>(
   claim identical(@automaton, old @automaton)
     and @origin_count == old @origin_count
     and @atlas.extends(old @atlas)
+  claim if (old self).agrees_with(neighbors) { @agrees_with(neighbors) }
+  claim if succeeds { call_neighbors never failed }
+  claim if succeeds {
+    @atlas.answers.size == old @atlas.answers.size + call_neighbors.calls.size
+  }
 
   Place { node, stage } = @trail.place(u32(@stepped))
   for at in 0..@automaton.stages[stage].steps.size {
     invariant @atlas.extends(old @atlas)
+    invariant if (old self).agrees_with(neighbors) { @agrees_with(neighbors) }
+    invariant call_neighbors never failed
+    invariant @atlas.answers.size == old @atlas.answers.size + call_neighbors.calls.size
 
     question = Question { node, link: @automaton.stages[stage].steps[at].link }
     if @atlas.answers.has(question) { continue }
     Link { label, direction } = @automaton.links.key_at(question.link)
-    @record(question, neighbors(@atlas.nodes.key_at(node), label, direction))
+    @record(question, call_neighbors(neighbors, @atlas.nodes.key_at(node), label, direction))
   }
+}
+
+// A claim can't count the calls of a parameter, so they all go through here.
+fn call_neighbors<Node, Label, E>(
+  neighbors: fn(Node, Label, Direction) -> List<Node> fails E,
+  node: Node,
+  label: Label,
+  direction: Direction,
+) -> List<Node> fails E {
+  neighbors(node, label, direction)
 }
 
 // This is apart from `ask` so that its proof doesn't have to be made for each neighbor function.
