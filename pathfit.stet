@@ -10,6 +10,8 @@ import ./engine/trail { Place, edge_count }
 pub type Direction = forward | backward
 
 pub fn Direction.opposite(self) -> Direction {
+  claim result != self
+
   match self {
     :forward => :backward
     :backward => :forward

@@ -1,0 +1,86 @@
+// What it means for a path to fit a pattern. It's written from the words on `Pattern`, and has no
+// stages in it. Nothing here runs.
+
+part proofs/walks
+
+import ./engine/automaton { Link }
+import ./pathfit { Pattern }
+
+// A path of any length. The edge `links[i]` leads from `nodes[i]` to `nodes[i + 1]`.
+pub spec data Walk<Node: Key + Copy + Owned, Label: Key + Copy + Owned> {
+  nodes: List<Node>,
+  links: List<Link<Label>>,
+} where nodes.size == links.size + 1
+
+pub spec fn Walk.size(self) -> Int { @links.size }
+
+// The same path, walked from its end to its start.
+pub spec fn Walk.reversed(self) -> Walk<Node, Label> {
+  Walk {
+    nodes: @nodes.reversed(),
+    links: @links.reversed().map(link => Link { ..link, direction: link.direction.opposite() }),
+  }
+}
+
+pub spec fn Walk.fits(self, pattern: Pattern<Node, Label>) -> Bool {
+  @fits_between(pattern, 0, @size())
+}
+
+// Whether the stretch from `nodes[from]` to `nodes[to]` fits the pattern.
+pub spec fn Walk.fits_between(self, pattern: Pattern<Node, Label>, from: Int, to: Int) -> Bool {
+  0 <= from <= to <= @size() and match pattern {
+    :step(label) => to == from + 1 and @links[from] == Link { label, direction: :forward }
+    :back(label) => to == from + 1 and @links[from] == Link { label, direction: :backward }
+    :test(passes) => to == from and passes(@nodes[from])
+    :sequence(parts) => @fits_in_turn(parts, 0, parts.size, from, to)
+    :choice(options) => any option in options { @fits_between(option, from, to) }
+    :reverse(body) => @reversed().fits_between(body, @size() - to, @size() - from)
+    :optional(body) => from == to or @fits_between(body, from, to)
+    :zero_or_more(body) => @fits_repeated(body, 0, none, from, to)
+    :one_or_more(body) => @fits_repeated(body, 1, none, from, to)
+    :repeat(body, least, most) => @fits_repeated(body, least, most, from, to)
+  }
+}
+
+// With no upper limit, it's enough to try one more repeat for each edge, since any others would be
+// empty. `any_count_will_do` in proofs/walks.stet proves that.
+pub spec fn Walk.fits_repeated(
+  self,
+  body: Pattern<Node, Label>,
+  least: Int,
+  most: Size?,
+  from: Int,
+  to: Int,
+) -> Bool {
+  last_count = if most is some(limit) { Int(limit) } else { least + to - from }
+  any count in least..=last_count { @fits_times(body, count, from, to) }
+}
+
+// Whether the stretch can be cut into pieces that fit `parts[first..end]`, one each.
+pub spec fn Walk.fits_in_turn(
+  self,
+  parts: [Pattern<Node, Label>],
+  first: Int,
+  end: Int,
+  from: Int,
+  to: Int,
+) -> Bool {
+  if not 0 <= first < end <= parts.size { return from == to }
+  any cut in from..=to {
+    @fits_in_turn(parts, first, end - 1, from, cut) and @fits_between(parts[end - 1], cut, to)
+  }
+}
+
+// Whether the stretch can be cut into `count` pieces that each fit `body`.
+pub spec fn Walk.fits_times(
+  self,
+  body: Pattern<Node, Label>,
+  count: Int,
+  from: Int,
+  to: Int,
+) -> Bool {
+  if count <= 0 { return from == to }
+  any cut in from..=to {
+    @fits_times(body, count - 1, from, cut) and @fits_between(body, cut, to)
+  }
+}
