@@ -1,7 +1,6 @@
 // A generic function is proved only for the types and functions that it's given. This gives the
 // queries any graph and any test on nodes, where the nodes and labels are numbers.
 
-import ./engine/reading
 import ./pathfit { Direction, Matches, Pattern, Witness }
 
 // A question that isn't listed makes the neighbor function fail.

@@ -1,7 +1,11 @@
 // Turns a pattern into numbered stages and the moves between them. A path fits the pattern exactly
 // when some series of moves along it leads from `first_stage` to `last_stage`.
 
+part marking, layers
+
+import ../meaning { Walk }
 import ../pathfit { Direction, Pattern }
+import ./reading { Count, Reading }
 
 pub const first_stage: u32 = 0
 pub const last_stage: u32 = 1
@@ -17,7 +21,7 @@ pub data Skip<Node> { condition: (fn(Node) -> Bool)?, to: u32 }
 
 pub data Stage<Node> { steps: List<Step> = [], skips: List<Skip<Node>> = [] }
 
-pub type Automaton<Node: Owned, Label: Key + Copy + Owned> {
+pub type Automaton<Node: Key + Copy + Owned, Label: Key + Copy + Owned> {
   pub readonly stages: List<Stage<Node>>,
   pub readonly links: Set<Link<Label>>,
 }
@@ -26,7 +30,7 @@ pub type Automaton<Node: Owned, Label: Key + Copy + Owned> {
 //
 // A piece never adds a move into `from` or out of `to`. That's what lets several pieces share a
 // stage without running into each other, and why each loop gets stages of its own.
-type Piece<Node: Owned, Label: Owned> {
+pub data Piece<Node: Owned, Label: Owned> {
   pattern: read Pattern<Node, Label>,
   direction: Direction,
   from: u32,
