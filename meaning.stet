@@ -4,7 +4,7 @@
 part proofs/walks
 
 import ./engine/automaton { Link }
-import ./pathfit { Pattern }
+import ./pathfit { Direction, Pattern }
 
 // A path of any length. The edge `links[i]` leads from `nodes[i]` to `nodes[i + 1]`.
 pub spec data Walk<Node: Key + Copy + Owned, Label: Key + Copy + Owned> {
@@ -20,6 +20,10 @@ pub spec fn Walk.reversed(self) -> Walk<Node, Label> {
     nodes: @nodes.reversed(),
     links: @links.reversed().map(link => Link { ..link, direction: link.direction.opposite() }),
   }
+}
+
+pub spec fn Walk.facing(self, direction: Direction) -> Walk<Node, Label> {
+  if direction is :forward { self } else { @reversed() }
 }
 
 pub spec fn Walk.fits(self, pattern: Pattern<Node, Label>) -> Bool {

@@ -25,12 +25,17 @@ pub type Automaton<Node: Key + Copy + Owned, Label: Key + Copy + Owned> {
   pub readonly stages: List<Stage<Node>>,
   pub readonly links: Set<Link<Label>>,
 }
+  claim @stages.size > last_stage
+  claim every stage in @stages {
+    (every skip in stage.skips { skip.to < @stages.size })
+      and every step in stage.steps { step.to < @stages.size and step.link < @links.size }
+  }
 
 // A part of the pattern that has yet to be laid between two stages.
 //
 // A piece never adds a move into `from` or out of `to`. That's what lets several pieces share a
 // stage without running into each other, and why each loop gets stages of its own.
-pub data Piece<Node: Owned, Label: Owned> {
+type Piece<Node: Owned, Label: Owned> {
   pattern: read Pattern<Node, Label>,
   direction: Direction,
   from: u32,
@@ -42,13 +47,28 @@ pub fn Automaton.new(
   pattern: Pattern<Node, Label>,
   direction: Direction,
 ) -> Automaton<Node, Label> {
+  claim result.reads(pattern, direction)
+
   var automaton = Automaton<Node, Label> { stages: [Stage {}, Stage {}], links: Set() }
 
   // A queue in place of recursion lets a pattern be nested to any depth.
   var pending = Deque<Piece<Node, Label>>()
   pending.push_back(Piece { pattern, direction, from: first_stage, to: last_stage })
+  proof automaton.begins_right(pending.items()[0])
   while pending.pop_front() is some(piece) {
-    for inner in automaton.lay(piece) { pending.push_back(inner) }
+    invariant automaton.has_ends_of(pending.items())
+    invariant automaton.reads_with(pending.items(), pattern, direction)
+
+    spec earlier = automaton
+    spec rest = pending.items()
+    pieces = automaton.lay(piece)
+    for done, inner in pieces {
+      invariant identical(pending.items(), rest + pieces[..done])
+
+      pending.push_back(inner)
+    }
+
+    proof automaton.reads_on(earlier, piece, rest, pieces, pattern, direction)
   }
 
   automaton
@@ -57,17 +77,36 @@ pub fn Automaton.new(
 // Adds the stages and moves of a piece's outermost layer, and returns the pieces inside it.
 fn Automaton.lay(edit self, piece: Piece<Node, Label>) -> List<Piece<Node, Label>> {
   from piece
+  spec base = old @stages.size
+
+  require piece.from < @stages.size and piece.to < @stages.size
+  claim @stages.size >= base and @has_ends_of(result)
+  claim @lays_out(old self, piece, result)
 
   Piece { pattern, direction, from, to } = piece
   var inner = List<Piece<Node, Label>>()
   match pattern {
     :step(label) => @add_step(from, Link { label, direction }, to)
     :back(label) => @add_step(from, Link { label, direction: direction.opposite() }, to)
-    :test(condition) => @stages[from].skips.push(Skip { condition, to })
+    :test(condition) => @add_test(from, condition, to)
     :sequence(parts) => {
       if parts.is_empty() { @add_skip(from, to) }
       var at = from
+      spec begun = self
       for index in 0..parts.size {
+        invariant @stages.size == base + min(index, max(parts.size - 1, 0))
+        invariant if index < parts.size { at == stage_in_line(from, base, index) }
+        invariant inner.size == index and every i, each in inner {
+          identical(each.pattern, parts[if direction is :forward { i } else { parts.size - 1 - i }])
+            and each.direction == direction
+            and each.from == stage_in_line(from, base, i)
+            and each.to == if i == parts.size - 1 { Int(to) } else { base + i }
+        }
+
+        invariant every marking: Marking<Node, Label> {
+          @is_closed(marking) == begun.is_closed(marking)
+        }
+
         position = if direction is :forward { index } else { parts.size - 1 - index }
         next = if index == parts.size - 1 { to } else { @add_stage() }
         inner.push(Piece { pattern: parts[position], direction, from: at, to: next })
@@ -106,10 +145,26 @@ fn Automaton.lay_at_least(
   least: Size,
 ) -> List<Piece<Node, Label>> {
   from body
+  spec base = old @stages.size
+
+  require body.from < @stages.size and body.to < @stages.size
+  claim @stages.size >= base and @has_ends_of(result)
+  claim every marking: Marking<Node, Label> {
+    (@is_closed(marking) and marking.carries_all(result))
+      == ((old self).is_closed(marking) and marking.obeys_at_least(body, base, least))
+  }
 
   if least == 0 { @add_skip(body.from, body.to) }
+  spec begun = self
   var copies = List<Piece<Node, Label>>(), at = body.from
-  for _ in 1..least {
+  for count in 1..least {
+    invariant copies.size == count - 1 and is_line(copies, body, base)
+    invariant @stages.size == base + copies.size
+      and at == stage_in_line(body.from, base, copies.size)
+    invariant every marking: Marking<Node, Label> {
+      @is_closed(marking) == begun.is_closed(marking)
+    }
+
     next = @add_stage()
     copies.push(Piece { ..body, from: at, to: next })
     at = next
@@ -130,10 +185,28 @@ fn Automaton.lay_between(
   most: Size,
 ) -> List<Piece<Node, Label>> {
   from body
+  spec base = old @stages.size
+
+  require body.from < @stages.size and body.to < @stages.size
+  claim @stages.size >= base and @has_ends_of(result)
+  claim every marking: Marking<Node, Label> {
+    (@is_closed(marking) and marking.carries_all(result))
+      == ((old self).is_closed(marking) and marking.obeys_between(body, base, least, most))
+  }
 
   if least == 0 { @add_skip(body.from, body.to) }
+  spec begun = self
   var copies = List<Piece<Node, Label>>(), at = body.from
-  for count in 1..=most {
+  for count in 1..most + 1 {
+    invariant copies.size == count - 1 and is_line(copies, body, base)
+    invariant @stages.size == base + copies.size
+      and at == stage_in_line(body.from, base, copies.size)
+    invariant every marking: Marking<Node, Label> {
+      @is_closed(marking)
+        == (begun.is_closed(marking)
+          and marking.all_flow(base + max(least, 1) - 1, @stages.size, body.to))
+    }
+
     next = @add_stage()
     copies.push(Piece { ..body, from: at, to: next })
     if count >= least { @add_skip(next, body.to) }
@@ -144,16 +217,42 @@ fn Automaton.lay_between(
 }
 
 fn Automaton.add_stage(edit self) -> u32 {
+  claim result == old @stages.size and @stages.size == old @stages.size + 1
+  claim every marking: Marking<Node, Label> { @is_closed(marking) == (old self).is_closed(marking) }
+
   stage = u32.of(@stages.size) else panic("a pattern can't have more than 2^32 stages")
   @stages.push(Stage {})
   stage
 }
 
 fn Automaton.add_skip(edit self, from: u32, to: u32) {
+  require from < @stages.size and to < @stages.size
+  claim @stages.size == old @stages.size
+  claim every marking: Marking<Node, Label> {
+    @is_closed(marking) == ((old self).is_closed(marking) and marking.flows(from, to))
+  }
+
   @stages[from].skips.push(Skip { condition: none, to })
 }
 
+fn Automaton.add_test(edit self, from: u32, take condition: fn(Node) -> Bool, to: u32) {
+  require from < @stages.size and to < @stages.size
+  claim @stages.size == old @stages.size
+  claim every marking: Marking<Node, Label> {
+    @is_closed(marking)
+      == ((old self).is_closed(marking) and marking.follows_skip(from, Skip { condition, to }))
+  }
+
+  @stages[from].skips.push(Skip { condition, to })
+}
+
 fn Automaton.add_step(edit self, from: u32, link: Link<Label>, to: u32) {
+  require from < @stages.size and to < @stages.size
+  claim @stages.size == old @stages.size
+  claim every marking: Marking<Node, Label> {
+    @is_closed(marking) == ((old self).is_closed(marking) and marking.follows_link(from, link, to))
+  }
+
   @links.add(link)
   position = @links.position(link) else panic("the link was just added")
   @stages[from].steps.push(Step { link: u32(position), to })

@@ -2,6 +2,82 @@
 
 part of automaton
 
+proof fn Automaton.begins_right(self, whole: Piece<Node, Label>) {
+  require every stage in @stages { stage.skips.is_empty() and stage.steps.is_empty() }
+  require whole.from == first_stage and whole.to == last_stage
+  claim @reads_with([whole], whole.pattern, whole.direction)
+
+  prove every walk: Walk<Node, Label> {
+    @accepts_with([whole], walk) == walk.facing(whole.direction).fits(whole.pattern)
+  } by {
+    reading = Reading { walk, pattern: whole.pattern, direction: whole.direction }
+    least = Marking.of(walk, 2, (stage, at) => if stage == first_stage {
+      at == 0
+    } else {
+      reading.spans(0, at)
+    })
+
+    prove reading.spans(0, walk.size()) == walk.facing(whole.direction).fits(whole.pattern)
+    prove @is_closed(least) and least.carries_all([whole]) and least.has(first_stage, 0)
+  }
+}
+
+// Laying a piece doesn't change which paths are accepted.
+proof fn Automaton.reads_on(
+  self,
+  earlier: Automaton<Node, Label>,
+  piece: Piece<Node, Label>,
+  rest: [Piece<Node, Label>],
+  inner: [Piece<Node, Label>],
+  pattern: Pattern<Node, Label>,
+  direction: Direction,
+) {
+  require earlier.has_ends_of([piece] + rest) and @lays_out(earlier, piece, inner)
+  require earlier.reads_with([piece] + rest, pattern, direction)
+  claim @reads_with(rest + inner, pattern, direction)
+
+  base = earlier.stages.size
+  prove every marking: Marking<Node, Label> {
+    if @is_closed(marking) and marking.carries_all(rest + inner) {
+      earlier.is_closed(marking) and marking.carries_all([piece] + rest)
+    }
+  } by {
+    prove marking.carries_all(inner) and marking.carries_all(rest)
+    marking.layer_loses_nothing(piece, base)
+  }
+
+  prove every marking: Marking<Node, Label> {
+    if earlier.is_closed(marking) and marking.carries_all([piece] + rest) {
+      more = marking.extended(piece, base)
+      more.agrees_below(marking, base) and @is_closed(more) and more.carries_all(rest + inner)
+    }
+  } by {
+    prove identical(([piece] + rest)[0], piece)
+    more = marking.extended(piece, base)
+    marking.layer_adds_nothing(piece, base)
+    earlier.ignores_later_stages(marking, more, [piece] + rest)
+    prove more.carries_all(inner) and more.carries_all(rest)
+  }
+
+  prove every walk: Walk<Node, Label> {
+    @accepts_with(rest + inner, walk) == earlier.accepts_with([piece] + rest, walk)
+  }
+}
+
+proof fn Automaton.ignores_later_stages(
+  self,
+  marking: Marking<Node, Label>,
+  more: Marking<Node, Label>,
+  pending: [Piece<Node, Label>],
+) {
+  require more.agrees_below(marking, @stages.size) and @has_ends_of(pending)
+  require @is_closed(marking) and marking.carries_all(pending)
+  claim @is_closed(more) and more.carries_all(pending)
+
+  unfold @is_closed(marking)
+  unfold @is_closed(more)
+}
+
 spec fn Marking.reading(self, piece: Piece<Node, Label>) -> Reading<Node, Label> {
   Reading { walk: @walk, pattern: piece.pattern, direction: piece.direction }
 }
@@ -16,7 +92,7 @@ spec fn Piece.open_count(self) -> Int? {
 }
 
 // No path that fits is lost: whatever obeys the layer carries the piece.
-pub proof fn Marking.layer_loses_nothing(self, piece: Piece<Node, Label>, base: Int) {
+proof fn Marking.layer_loses_nothing(self, piece: Piece<Node, Label>, base: Int) {
   require @obeys(piece, base)
   claim @carries_piece(piece)
 
@@ -155,7 +231,7 @@ spec fn Marking.extends(
 }
 
 // No other path gets in: whatever carries the piece obeys the layer, once its stages are marked.
-pub proof fn Marking.layer_adds_nothing(self, piece: Piece<Node, Label>, base: Int) {
+proof fn Marking.layer_adds_nothing(self, piece: Piece<Node, Label>, base: Int) {
   spec more = @extended(piece, base)
 
   require @carries_piece(piece) and piece.from < base and piece.to < base

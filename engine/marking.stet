@@ -37,6 +37,48 @@ pub spec fn Marking.of(
   }
 }
 
+// Whether the automaton accepts just the paths that fit the pattern, or with `:backward`, just
+// their reversals.
+pub spec fn Automaton.reads(self, pattern: Pattern<Node, Label>, direction: Direction) -> Bool {
+  every walk: Walk<Node, Label> { @accepts(walk) == walk.facing(direction).fits(pattern) }
+}
+
+pub spec fn Automaton.accepts(self, walk: Walk<Node, Label>) -> Bool { @leads(walk, last_stage) }
+
+// Whether some series of moves along the whole walk leads from the first stage to this one.
+pub spec fn Automaton.leads(self, walk: Walk<Node, Label>, stage: Int) -> Bool {
+  every marking: Marking<Node, Label> {
+    if identical(marking.walk, walk) and marking.has(first_stage, 0) and @is_closed(marking) {
+      marking.has(stage, walk.size())
+    }
+  }
+}
+
+pub spec fn Automaton.is_closed(self, marking: Marking<Node, Label>) -> Bool {
+  opaque
+  every from, stage in @stages {
+    (every skip in stage.skips { marking.follows_skip(from, skip) }) and every step in stage.steps {
+      marking.follows_link(from, @links.key_at(step.link), step.to)
+    }
+  }
+}
+
+pub spec fn passes<Node>(skip: Skip<Node>, node: Node) -> Bool {
+  if skip.condition is some(condition) { condition(node) } else { true }
+}
+
+spec fn Marking.follows_skip(self, from: Int, skip: Skip<Node>) -> Bool {
+  every at in 0..=@walk.size() {
+    if @has(from, at) and passes(skip, @walk.nodes[at]) { @has(skip.to, at) }
+  }
+}
+
+spec fn Marking.follows_link(self, from: Int, link: Link<Label>, to: Int) -> Bool {
+  every at in 0..@walk.size() {
+    if @has(from, at) and @walk.links[at] == link { @has(to, at + 1) }
+  }
+}
+
 // Whether each mark at one stage is at the other too.
 spec fn Marking.flows(self, from: Int, to: Int) -> Bool {
   every at in 0..=@walk.size() {
@@ -63,6 +105,10 @@ spec fn Marking.carries(
 
 spec fn Marking.carries_piece(self, piece: Piece<Node, Label>) -> Bool {
   @carries(piece.pattern, piece.direction, piece.from, piece.to)
+}
+
+spec fn Marking.carries_all(self, pieces: [Piece<Node, Label>]) -> Bool {
+  every piece in pieces { @carries_piece(piece) }
 }
 
 // Whether the two are the same, apart from the stages from `base` on.
@@ -116,7 +162,11 @@ spec fn Marking.obeys_between(
 ) -> Bool {
   (least > 0 or @flows(body.from, body.to))
     and @carries_line(body, base, most)
-    and every stage in base + max(least, 1) - 1..base + most { @flows(stage, body.to) }
+    and @all_flow(base + max(least, 1) - 1, base + most, body.to)
+}
+
+spec fn Marking.all_flow(self, first: Int, end: Int, to: Int) -> Bool {
+  every stage in first..end { @flows(stage, to) }
 }
 
 // Whether it carries `count` copies of the body, each to a new stage.
@@ -129,4 +179,61 @@ spec fn Marking.carries_line(self, body: Piece<Node, Label>, base: Int, count: I
 // The stage that follows `count` pieces that are laid end to end.
 spec fn stage_in_line(from: Int, base: Int, count: Int) -> Int {
   if count == 0 { from } else { base + count - 1 }
+}
+
+spec fn is_line<Node: Key + Copy + Owned, Label: Key + Copy + Owned>(
+  copies: [Piece<Node, Label>],
+  body: Piece<Node, Label>,
+  base: Int,
+) -> Bool {
+  every index, piece in copies {
+    identical(piece.pattern, body.pattern)
+      and piece.direction == body.direction
+      and piece.from == stage_in_line(body.from, base, index)
+      and piece.to == base + index
+  }
+}
+
+spec fn Automaton.has_ends_of(self, pieces: [Piece<Node, Label>]) -> Bool {
+  every piece in pieces { piece.from < @stages.size and piece.to < @stages.size }
+}
+
+// Whether this is `earlier` with one layer of the piece laid, leaving `inner` still to do.
+spec fn Automaton.lays_out(
+  self,
+  earlier: Automaton<Node, Label>,
+  piece: Piece<Node, Label>,
+  inner: [Piece<Node, Label>],
+) -> Bool {
+  every marking: Marking<Node, Label> {
+    (@is_closed(marking) and marking.carries_all(inner))
+      == (earlier.is_closed(marking) and marking.obeys(piece, earlier.stages.size))
+  }
+}
+
+// Like `reads`, for an automaton that's being built. Each pending piece counts as a move.
+spec fn Automaton.reads_with(
+  self,
+  pending: [Piece<Node, Label>],
+  pattern: Pattern<Node, Label>,
+  direction: Direction,
+) -> Bool {
+  every walk: Walk<Node, Label> {
+    @accepts_with(pending, walk) == walk.facing(direction).fits(pattern)
+  }
+}
+
+spec fn Automaton.accepts_with(
+  self,
+  pending: [Piece<Node, Label>],
+  walk: Walk<Node, Label>,
+) -> Bool {
+  every marking: Marking<Node, Label> {
+    if identical(marking.walk, walk)
+        and marking.has(first_stage, 0)
+        and @is_closed(marking)
+        and marking.carries_all(pending) {
+      marking.has(last_stage, walk.size())
+    }
+  }
 }

@@ -2,10 +2,6 @@
 
 part of search
 
-spec fn passes<Node>(skip: Skip<Node>, node: Node) -> Bool {
-  if skip.condition is some(condition) { condition(node) } else { true }
-}
-
 spec fn is_origin(place: Place, origin_count: Int) -> Bool {
   place.stage == first_stage and place.node < origin_count
 }

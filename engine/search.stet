@@ -4,7 +4,7 @@ part rules
 
 import ../pathfit { Direction }
 import ./atlas { Atlas, Question }
-import ./automaton { Automaton, Link, Skip, Step, first_stage, last_stage }
+import ./automaton { Automaton, Link, Skip, Step, first_stage, last_stage, passes }
 import ./trail { Place, Trail, edge_count }
 
 // The trail's visits are also the queue. `skipped` and `stepped` count the ones whose skips and
@@ -122,7 +122,7 @@ fn Search.take_skips(edit self) {
     invariant @trail.extends_at(old @trail, @trail.distance(visit))
     invariant is_sound(@automaton, @atlas, @origin_count, @trail)
 
-    if skip.condition is some(passes) and not passes(@atlas.nodes.key_at(node)) { continue }
+    if skip.condition is some(condition) and not condition(@atlas.nodes.key_at(node)) { continue }
     @trail.add_move(visit, none, Place { node, stage: skip.to })
   }
 
