@@ -4,7 +4,7 @@
 part proofs/walks
 
 import ./engine/automaton { Link }
-import ./pathfit { Direction, Pattern }
+import ./pathfit { Direction, Pattern, Witness }
 
 // A path of any length. The edge `links[i]` leads from `nodes[i]` to `nodes[i + 1]`.
 pub spec data Walk<Node: Key + Copy + Owned, Label: Key + Copy + Owned> {
@@ -13,6 +13,26 @@ pub spec data Walk<Node: Key + Copy + Owned, Label: Key + Copy + Owned> {
 } where nodes.size == links.size + 1
 
 pub spec fn Walk.size(self) -> Int { @links.size }
+
+pub spec fn Walk.start(self) -> Node { @nodes[0] }
+
+pub spec fn Walk.end(self) -> Node { @nodes[@size()] }
+
+pub spec fn Walk.of(witness: Witness<Node, Label>) -> Walk<Node, Label> {
+  Walk {
+    nodes: [witness.start] + witness.hops.map(hop => hop.to),
+    links: witness.hops.map(hop => Link { label: hop.label, direction: hop.direction }),
+  }
+}
+
+// The path with one more edge.
+pub spec fn Walk.then(self, link: Link<Label>, node: Node) -> Walk<Node, Label> {
+  Walk { nodes: @nodes + [node], links: @links + [link] }
+}
+
+pub spec fn Walk.is_prefix_of(self, longer: Walk<Node, Label>) -> Bool {
+  @nodes.is_prefix_of(longer.nodes) and @links.is_prefix_of(longer.links)
+}
 
 // The same path, walked from its end to its start.
 pub spec fn Walk.reversed(self) -> Walk<Node, Label> {

@@ -5,6 +5,7 @@ pub module
 import ./engine/automaton { Automaton, Link, last_stage }
 import ./engine/search { Leg, Search, edges_in, end_of, no_path_is_missed }
 import ./engine/trail { Place, edge_count }
+import ./meaning { Walk }
 
 // Which way an edge is followed. Forward is from its source to its target.
 pub type Direction = forward | backward
@@ -123,26 +124,10 @@ spec fn Matches.is_complete_for(self, known: [Node]) -> Bool {
   @search.begins_at(known) and @search.is_finished()
 }
 
-// Whether the path has a known node at the end where the search began, and `node` at the other.
-spec fn Matches.joins(self, path: Witness<Node, Label>, node: Node) -> Bool {
-  end = path.hops.last()?.to else path.start
-  match @direction {
-    :forward => @search.has_origin(path.start) and end == node
-    :backward => path.start == node and @search.has_origin(end)
-  }
-}
-
-spec fn Matches.is_in_graph(self, path: Witness<Node, Label>) -> Bool {
-  every i, hop in path.hops {
-    @has_hop(if i > 0 { path.hops[i - 1].to } else { path.start }, hop)
-  }
-}
-
-spec fn Matches.has_hop(self, from: Node, hop: Hop<Node, Label>) -> Bool {
-  match @direction {
-    :forward => @search.was_told(from, hop.label, hop.direction, hop.to)
-    :backward => @search.was_told(hop.to, hop.label, hop.direction.opposite(), from)
-  }
+// Whether the search, from its own end, has seen the path and accepts it, and it ends at `node`.
+internal spec fn Matches.has_found(self, path: Walk<Node, Label>, node: Node) -> Bool {
+  walk = path.facing(@direction)
+  @search.has_seen(walk) and @search.automaton.accepts(walk) and walk.end() == node
 }
 
 // Returns each matching node once, nearest first.
@@ -163,9 +148,11 @@ pub fn Matches.distance(self, node: Node) -> Int? { @search.trail.distance(try @
 // Returns a path with the fewest edges that makes this node match, or none if it doesn't match.
 pub fn Matches.witness(self, node: Node) -> Witness<Node, Label>? {
   claim result?.hops.size == @distance(node)
-  claim if result is some(path) { @joins(path, node) and @is_in_graph(path) }
+  claim if result is some(path) { @has_found(Walk.of(path), node) }
 
-  @witness_of(try @last_visit(node))
+  visit = try @last_visit(node)
+  proof @search.first_walk_arrives(visit)
+  @witness_of(visit)
 }
 
 // Returns a witness for each of `nodes()`, in that order. Each is written out in full, so if there
@@ -210,27 +197,18 @@ fn Matches.subgraph_of(self, goals: [u32]) -> Subgraph<Node, Label> {
 fn Matches.witness_of(self, visit: u32) -> Witness<Node, Label> {
   require visit < @search.trail.visits.size
   claim result.hops.size == @search.trail.distance(visit)
-  claim @joins(result, @search.node_at(visit)) and @is_in_graph(result)
+  claim identical(Walk.of(result).facing(@direction), @search.walk_to(visit))
 
+  spec whole = @search.walk_to(visit)
   var hops = List<Hop<Node, Label>>(), origin = visit
   moves = @search.trail.moves_back_from(visit)
   for done, move in moves {
-    invariant hops.size == moves[..done].sum(each => edge_count(each.link))
     invariant origin == if done == 0 { visit } else { moves[done - 1].from }
-    invariant if @direction is :forward {
-      (hops.first()?.to else @search.node_at(origin)) == @search.node_at(visit)
-    } else {
-      (hops.last()?.to else @search.node_at(visit)) == @search.node_at(origin)
-    }
+    invariant origin < @search.trail.visits.size and @search.walk_to(origin).is_prefix_of(whole)
+    invariant hops.size + @search.walk_to(origin).size() == whole.size()
+    invariant every i, hop in hops { @is_hop_of(hop, whole, whole.size() - 1 - i) }
 
-    invariant every i, hop in hops {
-      if @direction is :forward {
-        @has_hop(if i + 1 < hops.size { hops[i + 1].to } else { @search.node_at(origin) }, hop)
-      } else {
-        @has_hop(if i > 0 { hops[i - 1].to } else { @search.node_at(visit) }, hop)
-      }
-    }
-
+    prove identical(@search.walk_to(origin), @search.walk_after(@search.walk_to(move.from), move))
     origin = move.from
     Link { label, direction } = @search.automaton.links.key_at(move.link else continue)
     hops.push(match @direction {
@@ -242,6 +220,14 @@ fn Matches.witness_of(self, visit: u32) -> Witness<Node, Label> {
   if @direction is :backward { return Witness { start: @search.node_at(visit), hops } }
   hops.reverse()
   Witness { start: @search.node_at(origin), hops }
+}
+
+// Whether the hop is this edge of a path that's in the search's order.
+spec fn Matches.is_hop_of(self, hop: Hop<Node, Label>, walk: Walk<Node, Label>, at: Int) -> Bool {
+  0 <= at < walk.size() and hop.label == walk.links[at].label and match @direction {
+    :forward => hop.direction == walk.links[at].direction and hop.to == walk.nodes[at + 1]
+    :backward => hop.direction != walk.links[at].direction and hop.to == walk.nodes[at]
+  }
 }
 
 // A node matches if it was visited at the pattern's last stage.

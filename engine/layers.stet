@@ -299,3 +299,41 @@ proof fn Marking.arrives_in_time(self, piece: Piece<Node, Label>, count: Int, at
     @reading(piece).stops_in_time(count, start, at)
   }
 }
+
+pub proof fn Automaton.skip_leads_on(self, walk: Walk<Node, Label>, from: u32, to: u32) {
+  require from < @stages.size and @leads(walk, from)
+  require any skip in @stages[from].skips { skip.to == to and passes(skip, walk.end()) }
+  claim @leads(walk, to)
+
+  prove every marking: Marking<Node, Label> {
+    if @is_closed(marking) {
+      every skip in @stages[from].skips { marking.follows_skip(from, skip) }
+    }
+  } by {
+    unfold @is_closed(marking)
+  }
+}
+
+pub proof fn Automaton.step_leads_on(
+  self,
+  walk: Walk<Node, Label>,
+  from: u32,
+  step: Step,
+  node: Node,
+) {
+  require from < @stages.size and @stages[from].steps.has(step) and @leads(walk, from)
+  claim @leads(walk.then(@links.key_at(step.link), node), step.to)
+
+  longer = walk.then(@links.key_at(step.link), node)
+  prove every marking: Marking<Node, Label> {
+    if identical(marking.walk, longer) and marking.has(first_stage, 0) and @is_closed(marking) {
+      marking.has(step.to, longer.size())
+    }
+  } by {
+    shorter = Marking { ..marking, walk }
+    unfold @is_closed(marking)
+    unfold @is_closed(shorter)
+    prove @is_closed(shorter)
+    prove shorter.has(from, walk.size())
+  }
+}

@@ -16,17 +16,19 @@ pub spec fn Search.has_origin(self, node: Node) -> Bool {
   @atlas.nodes.position(node) is some(number) and number < @origin_count
 }
 
-// Whether the neighbor function listed `to` when it was asked about the other three.
-pub spec fn Search.was_told(
-  self,
-  from: Node,
-  label: Label,
-  direction: Direction,
-  to: Node,
-) -> Bool {
-  @atlas.nodes.position(from) is some(node)
-    and @automaton.links.position(Link { label, direction }) is some(link)
-    and @atlas.answers.get(Question { node: u32(node), link: u32(link) }) is some(answer)
+// The stored answer to the question of where a link leads from a node.
+spec fn Search.answer_to(self, from: Node, link: Link<Label>) -> [u32]? {
+  (node, number) = (try @atlas.nodes.position(from), try @automaton.links.position(link))
+  @atlas.answers.get(Question { node: u32(node), link: u32(number) })
+}
+
+pub spec fn Search.has_asked(self, from: Node, link: Link<Label>) -> Bool {
+  @answer_to(from, link) is not none
+}
+
+// Whether the stored answer lists `to`.
+pub spec fn Search.was_told(self, from: Node, link: Link<Label>, to: Node) -> Bool {
+  @answer_to(from, link) is some(answer)
     and @atlas.nodes.position(to) is some(next)
     and answer.has(u32(next))
 }

@@ -1,11 +1,12 @@
 // Explores a graph and a pattern together, breadth first.
 
-part rules
+part paths, rules
 
+import ../meaning { Walk }
 import ../pathfit { Direction }
 import ./atlas { Atlas, Question }
 import ./automaton { Automaton, Link, Skip, Step, first_stage, last_stage, passes }
-import ./trail { Place, Trail, edge_count }
+import ./trail { Move, Place, Trail, edge_count }
 
 // The trail's visits are also the queue. `skipped` and `stepped` count the ones whose skips and
 // whose steps have been taken.

@@ -113,7 +113,10 @@ pub fn Trail.moves_back_from(self, visit: u32) -> List<Move> {
   require visit < @visits.size
   claim terminates
   claim result.sum(move => edge_count(move.link)) == @distance(visit)
-  claim every move in result { @moves.has(move) }
+  claim every move in result {
+    move.to < @visits.size and @visits.value_at(move.to).via is some(via) and @moves[via] == move
+  }
+
   claim every i in 0..result.size {
     result[i].to == if i == 0 { visit } else { result[i - 1].from }
   }
