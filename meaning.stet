@@ -1,10 +1,74 @@
-// What it means for a path to fit a pattern. It's written from the words on `Pattern`, and has no
-// stages in it. Nothing here runs.
+// What it means for a path to fit a pattern, and for an answer to a query to be right. It's written
+// from the spec and the words on `Pattern`, and has no stages or search in it. Nothing here runs.
 
 part proofs/walks
 
 import ./engine/automaton { Link }
-import ./pathfit { Direction, Pattern, Witness }
+import ./pathfit { Direction, Edge, Pattern, Witness }
+
+// The known nodes are the starts if the direction is `:forward`, and otherwise the ends.
+pub spec data Query<Node: Key + Copy + Owned, Label: Key + Copy + Owned> {
+  pattern: Pattern<Node, Label>,
+  edges: List<Edge<Node, Label>>,
+  known: List<Node>,
+  direction: Direction,
+}
+
+// Whether the path is in the graph, fits the pattern, and joins a known node to this one.
+pub spec fn Query.makes_match(self, path: Walk<Node, Label>, node: Node) -> Bool {
+  path.is_in(@edges) and path.fits(@pattern) and match @direction {
+    :forward => @known.has(path.start()) and path.end() == node
+    :backward => path.start() == node and @known.has(path.end())
+  }
+}
+
+pub spec fn Query.matches(self, node: Node) -> Bool {
+  any path: Walk<Node, Label> { @makes_match(path, node) }
+}
+
+// Whether `found` makes the node match in the fewest edges, or is none and no path does.
+pub spec fn Query.has_best(self, found: Witness<Node, Label>?, node: Node) -> Bool {
+  witness = found else return not @matches(node)
+  @makes_match(Walk.of(witness), node) and every path: Walk<Node, Label> {
+    if @makes_match(path, node) { witness.hops.size <= path.size() }
+  }
+}
+
+// Whether the function lists just the neighbors that these edges give, in any order and with any
+// repeats. It may fail on any question.
+pub spec fn describes<Node: Key + Copy + Owned, Label: Key + Copy + Owned, E>(
+  neighbors: fn(Node, Label, Direction) -> List<Node> fails E,
+  edges: [Edge<Node, Label>],
+) -> Bool {
+  every from: Node {
+    every link: Link<Label> {
+      if neighbors(from, link.label, link.direction) returns listed {
+        lists_neighbors(listed, from, link, edges)
+      }
+    }
+  }
+}
+
+pub spec fn lists_neighbors<Node: Key + Copy + Owned, Label: Key + Copy + Owned>(
+  listed: [Node],
+  from: Node,
+  link: Link<Label>,
+  edges: [Edge<Node, Label>],
+) -> Bool {
+  every to: Node { listed.has(to) == edges.has(edge_along(from, link, to)) }
+}
+
+// The edge that a link follows from one node to another.
+pub spec fn edge_along<Node: Key + Copy + Owned, Label: Key + Copy + Owned>(
+  from: Node,
+  link: Link<Label>,
+  to: Node,
+) -> Edge<Node, Label> {
+  match link.direction {
+    :forward => Edge { source: from, label: link.label, target: to }
+    :backward => Edge { source: to, label: link.label, target: from }
+  }
+}
 
 // A path of any length. The edge `links[i]` leads from `nodes[i]` to `nodes[i + 1]`.
 pub spec data Walk<Node: Key + Copy + Owned, Label: Key + Copy + Owned> {
@@ -17,6 +81,16 @@ pub spec fn Walk.size(self) -> Int { @links.size }
 pub spec fn Walk.start(self) -> Node { @nodes[0] }
 
 pub spec fn Walk.end(self) -> Node { @nodes[@size()] }
+
+pub spec fn Walk.edge(self, at: Int) -> Edge<Node, Label> {
+  require 0 <= at < @size()
+
+  edge_along(@nodes[at], @links[at], @nodes[at + 1])
+}
+
+pub spec fn Walk.is_in(self, edges: [Edge<Node, Label>]) -> Bool {
+  every at in 0..@size() { edges.has(@edge(at)) }
+}
 
 pub spec fn Walk.of(witness: Witness<Node, Label>) -> Walk<Node, Label> {
   Walk {

@@ -2,10 +2,12 @@
 
 pub module
 
+part proofs/matches
+
 import ./engine/automaton { Automaton, Link, last_stage }
-import ./engine/search { Leg, Search, edges_in, end_of, no_path_is_missed }
-import ./engine/trail { Place, edge_count }
-import ./meaning { Walk }
+import ./engine/search { Search }
+import ./engine/trail { Place }
+import ./meaning { Query, Walk, describes }
 
 // Which way an edge is followed. Forward is from its source to its target.
 pub type Direction = forward | backward
@@ -83,6 +85,11 @@ pub fn Pattern.search_from<Node: Key + Copy + Owned, Label: Key + Copy + Owned, 
   neighbors: fn(Node, Label, Direction) -> List<Node> fails E,
 ) -> Matches<Node, Label> fails E {
   claim if succeeds { result.is_complete_for(starts) }
+  claim every edges: List<Edge<Node, Label>> {
+    if succeeds and describes(neighbors, edges) {
+      result.answers(Query { pattern: self, edges, known: starts, direction: :forward })
+    }
+  }
 
   automaton = Automaton.new(self, :forward)
   Matches { search: Search.run(automaton, starts, none, neighbors), direction: :forward }
@@ -96,6 +103,11 @@ pub fn Pattern.search_to<Node: Key + Copy + Owned, Label: Key + Copy + Owned, E>
   neighbors: fn(Node, Label, Direction) -> List<Node> fails E,
 ) -> Matches<Node, Label> fails E {
   claim if succeeds { result.is_complete_for(ends) }
+  claim every edges: List<Edge<Node, Label>> {
+    if succeeds and describes(neighbors, edges) {
+      result.answers(Query { pattern: self, edges, known: ends, direction: :backward })
+    }
+  }
 
   automaton = Automaton.new(self, :backward)
   Matches { search: Search.run(automaton, ends, none, neighbors), direction: :backward }
@@ -109,6 +121,12 @@ pub fn Pattern.shortest_path<Node: Key + Copy + Owned, Label: Key + Copy + Owned
   end: Node,
   neighbors: fn(Node, Label, Direction) -> List<Node> fails E,
 ) -> Witness<Node, Label>? fails E {
+  claim every edges: List<Edge<Node, Label>> {
+    if succeeds and describes(neighbors, edges) {
+      Query { pattern: self, edges, known: [start], direction: :forward }.has_best(result, end)
+    }
+  }
+
   search = Search.run(Automaton.new(self, :forward), [start], end, neighbors)
   Matches { search, direction: :forward }.witness(end)
 }
@@ -124,10 +142,9 @@ spec fn Matches.is_complete_for(self, known: [Node]) -> Bool {
   @search.begins_at(known) and @search.is_finished()
 }
 
-// Whether the search, from its own end, has seen the path and accepts it, and it ends at `node`.
-internal spec fn Matches.has_found(self, path: Walk<Node, Label>, node: Node) -> Bool {
-  walk = path.facing(@direction)
-  @search.has_seen(walk) and @search.automaton.accepts(walk) and walk.end() == node
+// Whether these are the matches of a finished search for this query.
+internal spec fn Matches.answers(self, query: Query<Node, Label>) -> Bool {
+  @is_about(query) and @search.is_finished()
 }
 
 // Returns each matching node once, nearest first.
@@ -140,7 +157,15 @@ pub fn Matches.nodes(self) -> List<Node> {
   @last_visits().map(visit => @search.node_at(visit))
 }
 
-pub fn Matches.has(self, node: Node) -> Bool { @last_visit(node) is not none }
+pub fn Matches.has(self, node: Node) -> Bool {
+  claim every query: Query<Node, Label> {
+    if @answers(query) { result == query.matches(node) }
+  } by {
+    @has_just_matches(query, node)
+  }
+
+  @last_visit(node) is not none
+}
 
 // Returns the fewest edges in a path that makes this node match, or none if it doesn't match.
 pub fn Matches.distance(self, node: Node) -> Int? { @search.trail.distance(try @last_visit(node)) }
@@ -149,6 +174,15 @@ pub fn Matches.distance(self, node: Node) -> Int? { @search.trail.distance(try @
 pub fn Matches.witness(self, node: Node) -> Witness<Node, Label>? {
   claim result?.hops.size == @distance(node)
   claim if result is some(path) { @has_found(Walk.of(path), node) }
+
+  // Even a search that stopped early has the best witness for each node that it found.
+  claim every query: Query<Node, Label> {
+    if @answers(query) or (@is_about(query) and @search.has_match(node)) {
+      query.has_best(result, node)
+    }
+  } by {
+    @finds_the_best(query, node, result)
+  }
 
   visit = try @last_visit(node)
   proof @search.first_walk_arrives(visit)
@@ -252,28 +286,4 @@ fn Matches.last_visits(self) -> List<u32> {
 fn Matches.last_visit(self, node: Node) -> u32? {
   place = Place { node: u32(try @search.atlas.nodes.position(node)), stage: last_stage }
   u32(try @search.trail.visits.position(place))
-}
-
-// If a path from a known node reaches the pattern's last stage, then the node where it ends
-// matches, and its distance is no more than that path's edges. The second part holds even for a
-// search that stopped early, as `shortest_path` does.
-internal proof fn no_match_is_missed<Node: Key + Copy + Owned, Label: Key + Copy + Owned>(
-  matches: Matches<Node, Label>,
-  start: Place,
-  legs: [Leg],
-) {
-  spec end = end_of(start, legs)
-  spec nodes = matches.search.atlas.nodes
-
-  require matches.search.could_follow(start, legs) and end.stage == last_stage
-
-  claim if matches.search.is_finished() {
-    end.node < nodes.size and matches.has(nodes.key_at(end.node))
-  }
-
-  claim if end.node < nodes.size and matches.distance(nodes.key_at(end.node)) is some(distance) {
-    distance <= edges_in(legs)
-  }
-
-  no_path_is_missed(matches.search, start, legs)
 }

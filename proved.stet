@@ -1,7 +1,9 @@
 // A generic function is proved only for the types and functions that it's given. This gives the
 // queries any graph and any test on nodes, where the nodes and labels are numbers.
 
-import ./pathfit { Direction, Matches, Pattern, Witness }
+import ./engine/automaton { Link }
+import ./meaning { Query, lists_neighbors }
+import ./pathfit { Direction, Edge, Matches, Pattern, Witness }
 
 // A question that isn't listed makes the neighbor function fail.
 pub type Graph = Map<(Int, Int, Direction), List<Int>>
@@ -35,4 +37,49 @@ pub fn shortest_path(
 
 pub fn nodes_and_witness(matches: Matches<Int, Int>, node: Int) -> (List<Int>, Witness<Int, Int>?) {
   (matches.nodes(), matches.witness(node))
+}
+
+// The queries' claims ask for a neighbor function that describes a graph. This one does, for any
+// list of edges, so the claims below it hold with no such condition.
+fn neighbors_among(
+  edges: [Edge<Int, Int>],
+  node: Int,
+  label: Int,
+  direction: Direction,
+) -> List<Int> {
+  claim lists_neighbors(result, node, Link { label, direction }, edges)
+
+  edges.filter_map(edge => match direction {
+    :forward if edge.label == label and edge.source == node => edge.target
+    :backward if edge.label == label and edge.target == node => edge.source
+    else => none
+  })
+}
+
+pub fn search_among(
+  pattern: Pattern<Int, Int>,
+  edges: [Edge<Int, Int>],
+  known: [Int],
+  direction: Direction,
+) -> Matches<Int, Int> {
+  claim result.answers(Query { pattern, edges, known, direction })
+
+  match direction {
+    :forward =>
+      pattern.search_from(known, (node, label, way) => neighbors_among(edges, node, label, way))
+    :backward =>
+      pattern.search_to(known, (node, label, way) => neighbors_among(edges, node, label, way))
+  }
+}
+
+pub fn witness_among(
+  pattern: Pattern<Int, Int>,
+  edges: [Edge<Int, Int>],
+  known: [Int],
+  direction: Direction,
+  node: Int,
+) -> Witness<Int, Int>? {
+  claim Query { pattern, edges, known, direction }.has_best(result, node)
+
+  search_among(pattern, edges, known, direction).witness(node)
 }

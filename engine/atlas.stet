@@ -41,8 +41,26 @@ pub fn Atlas.record(edit self, question: Question, neighbors: [Node]) {
 
 // Whether `answer` has the number of each of these nodes, in order.
 pub spec fn Atlas.numbers(self, nodes: [Node], answer: [u32]) -> Bool {
+  opaque
+
+  claim if result {
+    every node: Node { nodes.has(node) == @lists(answer, node) }
+  }
+
   answer.size == nodes.size
     and every i, number in answer { number < @nodes.size and @nodes.key_at(number) == nodes[i] }
+}
+
+pub spec fn Atlas.lists(self, answer: [u32], node: Node) -> Bool {
+  @nodes.position(node) is some(number) and answer.has(u32(number))
+}
+
+pub proof fn Atlas.still_numbers(self, earlier: Atlas<Node>, nodes: [Node], answer: [u32]) {
+  about @extends(earlier), earlier.numbers(nodes, answer)
+
+  require @extends(earlier) and earlier.numbers(nodes, answer)
+
+  claim @numbers(nodes, answer)
 }
 
 // Whether every number and answer that `earlier` had is still the same.

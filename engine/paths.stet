@@ -59,3 +59,107 @@ proof fn Search.move_arrives(self, walk: Walk<Node, Label>, move: Move) {
     @automaton.skip_leads_on(walk, from.stage, to.stage)
   }
 }
+
+// Whether each stored answer lists just the neighbors that these edges give.
+pub spec fn Search.is_true_to(self, edges: [Edge<Node, Label>]) -> Bool {
+  are_true_to(@automaton.links, @atlas, edges)
+}
+
+spec fn are_true_to<Node: Key + Copy + Owned, Label: Key + Copy + Owned>(
+  links: Set<Link<Label>>,
+  atlas: Atlas<Node>,
+  edges: [Edge<Node, Label>],
+) -> Bool {
+  opaque
+  every question, answer in atlas.answers {
+    question.node < atlas.nodes.size and question.link < links.size and {
+      (from, link) = (atlas.nodes.key_at(question.node), links.key_at(question.link))
+      every to: Node {
+        atlas.lists(answer, to) == edges.has(edge_along(from, link, to))
+      }
+    }
+  }
+}
+
+// Whether the path begins at an origin, and no stored answer leaves out one of its edges. A
+// question that was never asked rules nothing out.
+pub spec fn Search.could_see(self, walk: Walk<Node, Label>) -> Bool {
+  @has_origin(walk.start()) and every i, link in walk.links {
+    if @has_asked(walk.nodes[i], link) { @was_told(walk.nodes[i], link, walk.nodes[i + 1]) }
+  }
+}
+
+pub proof fn Search.sees_the_graph(self, walk: Walk<Node, Label>, edges: [Edge<Node, Label>]) {
+  require @is_true_to(edges)
+  claim if @has_seen(walk) { walk.is_in(edges) }
+  claim if @has_origin(walk.start()) and walk.is_in(edges) { @could_see(walk) }
+}
+
+// Whether the search has been here in this many edges or fewer. If it stopped early, it may not
+// have, but then it has been nowhere farther.
+pub spec fn Search.covers(self, node: Node, stage: Int, distance: Int) -> Bool {
+  (@visit_at(node, stage) is some(visit) and @trail.distance(visit) <= distance)
+    or (not @is_finished() and @trail.is_within(distance))
+}
+
+pub proof fn Search.misses_no_path(self, walk: Walk<Node, Label>) {
+  require @could_see(walk) and @automaton.accepts(walk)
+  claim @covers(walk.end(), last_stage, walk.size())
+
+  marking = Marking.of(walk, @automaton.stages.size, (stage, at) => {
+    walk.nodes.get(at) is some(node) and @covers(node, stage, at)
+  })
+
+  prove every from, stage in @automaton.stages {
+    every index, skip in stage.skips {
+      every at in 0..=walk.size() {
+        if marking.has(from, at) and passes(skip, walk.nodes[at]) { marking.has(skip.to, at) }
+      }
+    }
+  } by {
+    @covers_skip(walk.nodes[at], from, index, at)
+  }
+
+  prove every from, stage in @automaton.stages {
+    every step in stage.steps {
+      every at in 0..walk.size() {
+        if marking.has(from, at) and walk.links[at] == @automaton.links.key_at(step.link) {
+          marking.has(step.to, at + 1)
+        }
+      }
+    }
+  } by {
+    @covers_step(walk.nodes[at], from, step, walk.nodes[at + 1], at)
+  }
+
+  unfold @automaton.is_closed(marking)
+  prove @automaton.is_closed(marking) and marking.has(first_stage, 0)
+}
+
+proof fn Search.covers_skip(self, node: Node, stage: Int, index: Int, distance: Int) {
+  spec skip = @automaton.stages[stage].skips[index]
+
+  require 0 <= stage < @automaton.stages.size and 0 <= index < @automaton.stages[stage].skips.size
+  require passes(skip, node) and @covers(node, stage, distance)
+
+  claim @covers(node, skip.to, distance)
+
+  if @visit_at(node, stage) is some(visit) and visit < @skipped {
+    prove has_taken_skips(@automaton, @atlas, @trail, visit)
+  }
+}
+
+proof fn Search.covers_step(self, node: Node, stage: Int, step: Step, next: Node, distance: Int) {
+  spec link = @automaton.links.key_at(step.link)
+
+  require 0 <= stage < @automaton.stages.size and @automaton.stages[stage].steps.has(step)
+  require if @has_asked(node, link) { @was_told(node, link, next) }
+  require @covers(node, stage, distance)
+
+  claim @covers(next, step.to, distance + 1)
+
+  if @visit_at(node, stage) is some(visit) and visit < @stepped {
+    prove has_taken_steps(@automaton, @atlas, @trail, visit)
+    prove @has_asked(node, link)
+  }
+}

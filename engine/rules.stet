@@ -28,9 +28,7 @@ pub spec fn Search.has_asked(self, from: Node, link: Link<Label>) -> Bool {
 
 // Whether the stored answer lists `to`.
 pub spec fn Search.was_told(self, from: Node, link: Link<Label>, to: Node) -> Bool {
-  @answer_to(from, link) is some(answer)
-    and @atlas.nodes.position(to) is some(next)
-    and answer.has(u32(next))
+  @answer_to(from, link) is some(answer) and @atlas.lists(answer, to)
 }
 
 // Whether each stored answer is just what the neighbor function returns for its question.
@@ -138,55 +136,10 @@ spec fn has_taken_steps<Node: Key + Copy + Owned, Label: Key + Copy + Owned>(
 
 pub spec fn Search.is_finished(self) -> Bool { @stepped == @trail.visits.size }
 
-// One move of a path through the graph and the pattern together.
-pub spec data Leg { link: u32?, to: Place }
+// Whether the node has been visited at the pattern's last stage.
+pub spec fn Search.has_match(self, node: Node) -> Bool { @visit_at(node, last_stage) is not none }
 
-pub spec fn end_of(start: Place, legs: [Leg]) -> Place { legs.last()?.to else start }
-
-pub spec fn edges_in(legs: [Leg]) -> Int { legs.sum(leg => edge_count(leg.link)) }
-
-// Whether the path begins at an origin, and the pattern and the graph could allow each of its legs.
-// A node that the search never met, or a question that it never asked, rules nothing out.
-pub spec fn Search.could_follow(self, start: Place, legs: [Leg]) -> Bool {
-  leg = legs.last() else return is_origin(start, @origin_count)
-  earlier = legs[..legs.size - 1]
-  from = end_of(start, earlier)
-  is_unknown = if leg.link is some(link) {
-    not @atlas.answers.has(Question { node: from.node, link })
-      and @automaton.stages.get(from.stage) is some(stage)
-      and stage.steps.has(Step { link, to: leg.to.stage })
-  } else {
-    from.node >= @atlas.nodes.size
-  }
-
-  @could_follow(start, earlier)
-    and (is_unknown or allows(@automaton, @atlas, from, leg.link, leg.to))
-}
-
-// Wherever a path leads, the search has been there in as few edges. If it stopped early, it may not
-// have, but then the path is no shorter than anything that it found.
-pub proof fn no_path_is_missed<Node: Key + Copy + Owned, Label: Key + Copy + Owned>(
-  search: Search<Node, Label>,
-  start: Place,
-  legs: [Leg],
-) {
-  require search.could_follow(start, legs)
-  claim search.trail.reaches(end_of(start, legs), edges_in(legs))
-    or (not search.is_finished() and search.trail.is_within(edges_in(legs)))
-
-  if legs.last() is some(leg) {
-    earlier = legs[..legs.size - 1]
-    no_path_is_missed(search, start, earlier)
-    if search.trail.visits.position(end_of(start, earlier)) is some(at) {
-      // The search has either made the last leg's move, or stopped before it got that far.
-      prove if at < search.skipped {
-        has_taken_skips(search.automaton, search.atlas, search.trail, at)
-      }
-
-      // The same goes for a leg that follows an edge.
-      prove if at < search.stepped {
-        has_taken_steps(search.automaton, search.atlas, search.trail, at)
-      }
-    }
-  }
+pub spec fn Search.visit_at(self, node: Node, stage: Int) -> u32? {
+  place = Place { node: u32(try @atlas.nodes.position(node)), stage: try u32.of(stage) }
+  u32(try @trail.visits.position(place))
 }

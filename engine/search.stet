@@ -2,10 +2,10 @@
 
 part paths, rules
 
-import ../meaning { Walk }
-import ../pathfit { Direction }
+import ../meaning { Walk, describes, edge_along, lists_neighbors }
+import ../pathfit { Direction, Edge }
 import ./atlas { Atlas, Question }
-import ./automaton { Automaton, Link, Skip, Step, first_stage, last_stage, passes }
+import ./automaton { Automaton, Link, Marking, Skip, Step, first_stage, last_stage, passes }
 import ./trail { Move, Place, Trail, edge_count }
 
 // The trail's visits are also the queue. `skipped` and `stepped` count the ones whose skips and
@@ -48,12 +48,18 @@ pub fn Search.run<Node, Label, E>(
   goal: Node?,
   neighbors: fn(Node, Label, Direction) -> List<Node> fails E,
 ) -> Search<Node, Label> fails E {
-  claim if succeeds and goal is none { result.is_finished() }
+  claim if succeeds {
+    result.is_finished() or (goal is some(node) and result.has_match(node))
+  }
+
   claim if succeeds {
     identical(result.automaton, old automaton) and result.begins_at(origins)
   }
 
   claim if succeeds { result.agrees_with(neighbors) }
+  claim every edges: List<Edge<Node, Label>> {
+    if succeeds and describes(neighbors, edges) { result.is_true_to(edges) }
+  }
 
   // No failure is swallowed, and each call gives a new answer, so no question is asked twice.
   claim if succeeds { call_neighbors never failed }
@@ -62,6 +68,10 @@ pub fn Search.run<Node, Label, E>(
   var search = Search.new(automaton, origins)
   while search.stepped < search.trail.visits.size {
     invariant search.agrees_with(neighbors)
+    invariant every edges: List<Edge<Node, Label>> {
+      if describes(neighbors, edges) { search.is_true_to(edges) }
+    }
+
     invariant call_neighbors never failed
     invariant call_neighbors.calls.size == search.atlas.answers.size
     invariant identical(search.automaton, old automaton) and search.begins_at(origins)
@@ -140,6 +150,10 @@ fn Search.ask<Node, Label, E>(
     and @origin_count == old @origin_count
     and @atlas.extends(old @atlas)
   claim if (old self).agrees_with(neighbors) { @agrees_with(neighbors) }
+  claim every edges: List<Edge<Node, Label>> {
+    if describes(neighbors, edges) and (old self).is_true_to(edges) { @is_true_to(edges) }
+  }
+
   claim if succeeds { call_neighbors never failed }
   claim if succeeds {
     @atlas.answers.size == old @atlas.answers.size + call_neighbors.calls.size
@@ -149,6 +163,10 @@ fn Search.ask<Node, Label, E>(
   for at in 0..@automaton.stages[stage].steps.size {
     invariant @atlas.extends(old @atlas)
     invariant if (old self).agrees_with(neighbors) { @agrees_with(neighbors) }
+    invariant every edges: List<Edge<Node, Label>> {
+      if describes(neighbors, edges) and (old self).is_true_to(edges) { @is_true_to(edges) }
+    }
+
     invariant call_neighbors never failed
     invariant @atlas.answers.size == old @atlas.answers.size + call_neighbors.calls.size
 
@@ -171,7 +189,16 @@ fn call_neighbors<Node, Label, E>(
 
 // This is apart from `ask` so that its proof doesn't have to be made for each neighbor function.
 fn Search.record(edit self, question: Question, neighbors: [Node]) {
+  spec from = (old @atlas).nodes.key_at(question.node)
+  spec link = (old @automaton).links.key_at(question.link)
+
   require not @atlas.answers.has(question)
+  require question.node < @atlas.nodes.size and question.link < @automaton.links.size
+  claim every edges: List<Edge<Node, Label>> {
+    if (old self).is_true_to(edges) and lists_neighbors(neighbors, from, link, edges) {
+      @is_true_to(edges)
+    }
+  }
 
   @atlas.record(question, neighbors)
 }

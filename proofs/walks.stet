@@ -4,6 +4,13 @@ part of meaning
 
 pub proof fn Walk.reverses_back(self) { claim identical(@reversed().reversed(), self) }
 
+pub proof fn Walk.reverses_in(self, edges: [Edge<Node, Label>]) {
+  claim @reversed().is_in(edges) == @is_in(edges)
+
+  prove every at in 0..@size() { @reversed().edge(at) == @edge(@size() - 1 - at) }
+  prove every at in 0..@size() { @edge(at) == @reversed().edge(@size() - 1 - at) }
+}
+
 // The limit on the count in `fits_repeated` leaves no path out.
 pub proof fn Walk.any_count_will_do(
   self,
