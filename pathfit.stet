@@ -154,6 +154,12 @@ pub fn Matches.nodes(self) -> List<Node> {
     every earlier in 0..later { result[earlier] != result[later] }
   }
 
+  claim every later in 1..result.size {
+    @distance(result[later - 1]) is some(nearer)
+      and @distance(result[later]) is some(farther)
+      and nearer <= farther
+  }
+
   @last_visits().map(visit => @search.node_at(visit))
 }
 
@@ -192,6 +198,9 @@ pub fn Matches.witness(self, node: Node) -> Witness<Node, Label>? {
 // Returns a witness for each of `nodes()`, in that order. Each is written out in full, so if there
 // are many long ones, ask for one at a time.
 pub fn Matches.witnesses(self) -> List<Witness<Node, Label>> {
+  claim result.size == @nodes().size
+  claim every at, node in @nodes() { @witness(node) == result[at] }
+
   @last_visits().map(visit => @witness_of(visit))
 }
 

@@ -39,6 +39,8 @@ pub fn nodes_and_witness(matches: Matches<Int, Int>, node: Int) -> (List<Int>, W
   (matches.nodes(), matches.witness(node))
 }
 
+pub fn witnesses(matches: Matches<Int, Int>) -> List<Witness<Int, Int>> { matches.witnesses() }
+
 // The queries' claims ask for a neighbor function that describes a graph. This one does, for any
 // list of edges, so the claims below it hold with no such condition.
 fn neighbors_among(
