@@ -85,13 +85,14 @@ spec fn is_sound<Node: Key + Copy + Owned, Label: Key + Copy + Owned>(
 spec fn reaches_by_skips<Node: Key + Copy + Owned>(
   atlas: Atlas<Node>,
   trail: Trail,
+  from: u32,
   node: u32,
   skips: [Skip<Node>],
   distance: Int,
 ) -> Bool {
   node < atlas.nodes.size and every skip in skips {
     if passes(skip, atlas.nodes.key_at(node)) {
-      trail.reaches(Place { node, stage: skip.to }, distance)
+      trail.has_moved(from, none, Place { node, stage: skip.to }, distance)
     }
   }
 }
@@ -99,18 +100,19 @@ spec fn reaches_by_skips<Node: Key + Copy + Owned>(
 spec fn reaches_by_steps<Node: Key + Copy + Owned>(
   atlas: Atlas<Node>,
   trail: Trail,
+  from: u32,
   node: u32,
   steps: [Step],
   distance: Int,
 ) -> Bool {
   every step in steps {
     atlas.answers.get(Question { node, link: step.link }) is some(answer) and every next in answer {
-      trail.reaches(Place { node: next, stage: step.to }, distance)
+      trail.has_moved(from, step.link, Place { node: next, stage: step.to }, distance)
     }
   }
 }
 
-// Whether every skip that's allowed from this visit leads to a visit that's no farther.
+// Whether every skip that's allowed from this visit was recorded, and leads no farther.
 spec fn has_taken_skips<Node: Key + Copy + Owned, Label: Key + Copy + Owned>(
   automaton: Automaton<Node, Label>,
   atlas: Atlas<Node>,
@@ -119,10 +121,10 @@ spec fn has_taken_skips<Node: Key + Copy + Owned, Label: Key + Copy + Owned>(
 ) -> Bool {
   (place, visit) = (trail.visits.key_at(at), trail.visits.value_at(at))
   automaton.stages.get(place.stage) is some(stage)
-    and reaches_by_skips(atlas, trail, place.node, stage.skips, visit.distance)
+    and reaches_by_skips(atlas, trail, u32(at), place.node, stage.skips, visit.distance)
 }
 
-// Whether each step from this visit was asked about, and leads to visits at most one edge farther.
+// Whether each step from this visit was asked about and recorded, and leads at most one edge on.
 spec fn has_taken_steps<Node: Key + Copy + Owned, Label: Key + Copy + Owned>(
   automaton: Automaton<Node, Label>,
   atlas: Atlas<Node>,
@@ -131,7 +133,7 @@ spec fn has_taken_steps<Node: Key + Copy + Owned, Label: Key + Copy + Owned>(
 ) -> Bool {
   (place, visit) = (trail.visits.key_at(at), trail.visits.value_at(at))
   automaton.stages.get(place.stage) is some(stage)
-    and reaches_by_steps(atlas, trail, place.node, stage.steps, visit.distance + 1)
+    and reaches_by_steps(atlas, trail, u32(at), place.node, stage.steps, visit.distance + 1)
 }
 
 pub spec fn Search.is_finished(self) -> Bool { @stepped == @trail.visits.size }

@@ -128,8 +128,8 @@ fn Search.take_skips(edit self) {
   Place { node, stage } = @trail.place(visit)
   skips = @automaton.stages[stage].skips
   for done, skip in skips {
-    invariant @trail.keeps(old @trail)
-    invariant reaches_by_skips(@atlas, @trail, node, skips[..done], @trail.distance(visit))
+    invariant @trail.keeps(old @trail) and @trail.keeps_moves(old @trail)
+    invariant reaches_by_skips(@atlas, @trail, visit, node, skips[..done], @trail.distance(visit))
     invariant @trail.extends_at(old @trail, @trail.distance(visit))
     invariant is_sound(@automaton, @atlas, @origin_count, @trail)
 
@@ -212,17 +212,17 @@ fn Search.take_steps(edit self) {
   steps = @automaton.stages[stage].steps
   spec distance = @trail.distance(visit) + 1
   for done, step in steps {
-    invariant @trail.keeps(old @trail)
-    invariant reaches_by_steps(@atlas, @trail, node, steps[..done], distance)
+    invariant @trail.keeps(old @trail) and @trail.keeps_moves(old @trail)
+    invariant reaches_by_steps(@atlas, @trail, visit, node, steps[..done], distance)
     invariant @trail.extends_at(old @trail, distance)
     invariant is_sound(@automaton, @atlas, @origin_count, @trail)
 
     answer = @atlas.answers[Question { node, link: step.link }]
     for at, next in answer {
-      invariant @trail.keeps(old @trail)
-      invariant reaches_by_steps(@atlas, @trail, node, steps[..done], distance)
+      invariant @trail.keeps(old @trail) and @trail.keeps_moves(old @trail)
+      invariant reaches_by_steps(@atlas, @trail, visit, node, steps[..done], distance)
       invariant every i in 0..at {
-        @trail.reaches(Place { node: answer[i], stage: step.to }, distance)
+        @trail.has_moved(visit, step.link, Place { node: answer[i], stage: step.to }, distance)
       }
 
       invariant @trail.extends_at(old @trail, distance)

@@ -51,6 +51,29 @@ pub spec fn Trail.reaches(self, place: Place, distance: Int) -> Bool {
   @visits.get(place) is some(visit) and visit.distance <= distance
 }
 
+// Whether a move has been recorded from this visit to that place.
+pub spec fn Trail.has_move(self, from: u32, link: u32?, place: Place) -> Bool {
+  opaque
+  any move in @moves {
+    move.from == from and move.link == link and @visits.key_at(move.to) == place
+  }
+}
+
+// Whether the move has been recorded, and its place is no farther than `distance`.
+pub spec fn Trail.has_moved(self, from: u32, link: u32?, place: Place, distance: Int) -> Bool {
+  @has_move(from, link, place) and @reaches(place, distance)
+}
+
+pub spec fn Trail.keeps_moves(self, earlier: Trail) -> Bool {
+  every from: u32 {
+    every link: u32? {
+      every place: Place {
+        not earlier.has_move(from, link, place) or @has_move(from, link, place)
+      }
+    }
+  }
+}
+
 // Whether each visit of `earlier` is still here, unchanged.
 pub spec fn Trail.keeps(self, earlier: Trail) -> Bool {
   every place: Place {
@@ -102,6 +125,7 @@ pub fn Trail.add_move(edit self, from: u32, link: u32?, place: Place) {
   require from < @visits.size
   claim @extends_at(old self, edges) and @keeps(old self)
   claim if (old self).is_within(edges) { @reaches(place, edges) }
+  claim @has_move(from, link, place) and @keeps_moves(old self)
 
   distance = @distance(from) + if link is none { 0 } else { 1 }
   to = @visits.position_or_insert(place, Visit { distance, via: @moves.size })
@@ -135,11 +159,64 @@ pub fn Trail.moves_back_from(self, visit: u32) -> List<Move> {
   moves
 }
 
+// Whether some series of at most `count` moves leads from the visit to one of `goals`.
+pub spec fn Trail.leads_within(self, visit: u32, goals: [u32], count: Int) -> Bool {
+  decreases max(count, 0)
+
+  goals.has(visit)
+    or (count > 0 and any move in @moves {
+      move.from == visit and @leads_within(move.to, goals, count - 1)
+    })
+}
+
+// Whether the flags are set for just the visits that lead to one of `goals`.
+pub spec fn Trail.flags_paths_to(self, goals: [u32], flags: [Bool]) -> Bool {
+  flags.size == @visits.size
+    and (every goal in goals { goal < flags.size and flags[goal] })
+    and (every move in @moves {
+      if flags[move.to] { flags[move.from] }
+    })
+    and every visit, flag in flags {
+      if flag {
+        any count: Size { @leads_within(u32(visit), goals, count) }
+      }
+    }
+}
+
 // Says for each visit whether some series of moves leads from it to one of `goals`.
 pub fn Trail.leads_to(self, goals: [u32]) -> List<Bool> {
+  claim @flags_paths_to(goals, result)
+
   backward = Graph.from_edges(@visits.size, @moves.map(move => (Int(move.to), Int(move.from))))
     else panic("a subgraph can't be taken from a search of more than 2^30 visits or moves")
 
+  // This is `Graph.reached`, but in the form that claims what it finds.
+  var flags = List.filled(@visits.size, false)
+
   // allow(slow-guard): it checks each goal once, which costs less than the search that follows.
-  backward.reached(goals.map(Int))
+  order = backward.mark_reached(edit flags, goals.map(Int), (_, _) => true)
+  prove every i, visit in order {
+    visit < @visits.size
+      and (goals.has(visit) or any j in 0..i {
+        any move in @moves { move.from == visit and move.to == order[j] }
+      })
+  }
+
+  proof @lead_in_order(goals, order, order.size)
+  flags
+}
+
+// Each of these visits leads to a goal, since it is one or has a move to an earlier visit.
+proof fn Trail.lead_in_order(self, goals: [u32], order: [u32], count: Int) {
+  require 0 <= count <= order.size
+  require every i, visit in order {
+    goals.has(visit) or any j in 0..i {
+      any move in @moves { move.from == visit and move.to == order[j] }
+    }
+  }
+
+  decreases count
+  claim every i in 0..count { @leads_within(order[i], goals, count) }
+
+  if count > 0 { @lead_in_order(goals, order, count - 1) }
 }
