@@ -4,7 +4,7 @@
 part proofs/walks
 
 import ./engine/automaton { Link }
-import ./pathfit { Direction, Edge, Pattern, Witness }
+import ./pathfit { Direction, Edge, Pattern, Subgraph, Witness }
 
 // The known nodes are the starts if the direction is `:forward`, and otherwise the ends.
 pub spec data Query<Node: Key + Copy + Owned, Label: Key + Copy + Owned> {
@@ -32,6 +32,26 @@ pub spec fn Query.has_best(self, found: Witness<Node, Label>?, node: Node) -> Bo
   @makes_match(Walk.of(witness), node) and every path: Walk<Node, Label> {
     if @makes_match(path, node) { witness.hops.size <= path.size() }
   }
+}
+
+// Whether some path that makes `matched` match goes through this node.
+pub spec fn Query.uses_node(self, matched: Node, node: Node) -> Bool {
+  any path: Walk<Node, Label> { @makes_match(path, matched) and path.nodes.has(node) }
+}
+
+// Whether some path that makes `matched` match follows this edge, in either direction.
+pub spec fn Query.uses_edge(self, matched: Node, edge: Edge<Node, Label>) -> Bool {
+  any path: Walk<Node, Label> { @makes_match(path, matched) and path.has_edge(edge) }
+}
+
+// Whether it has just the nodes and edges of the paths that make one of `wanted` match.
+pub spec fn Query.has_subgraph(self, subgraph: Subgraph<Node, Label>, wanted: [Node]) -> Bool {
+  (every node: Node {
+    subgraph.nodes.has(node) == any matched in wanted { @uses_node(matched, node) }
+  })
+    and every edge: Edge<Node, Label> {
+      subgraph.edges.has(edge) == any matched in wanted { @uses_edge(matched, edge) }
+    }
 }
 
 // Whether the function lists just the neighbors that these edges give, in any order and with any
@@ -86,6 +106,10 @@ pub spec fn Walk.edge(self, at: Int) -> Edge<Node, Label> {
   require 0 <= at < @size()
 
   edge_along(@nodes[at], @links[at], @nodes[at + 1])
+}
+
+pub spec fn Walk.has_edge(self, edge: Edge<Node, Label>) -> Bool {
+  any at in 0..@size() { @edge(at) == edge }
 }
 
 pub spec fn Walk.is_in(self, edges: [Edge<Node, Label>]) -> Bool {

@@ -160,6 +160,9 @@ pub fn Matches.nodes(self) -> List<Node> {
       and nearer <= farther
   }
 
+  // `subgraph` relies on this.
+  claim @are_goals_for(@last_visits(), result)
+
   @last_visits().map(visit => @search.node_at(visit))
 }
 
@@ -205,24 +208,61 @@ pub fn Matches.witnesses(self) -> List<Witness<Node, Label>> {
 }
 
 // Returns the nodes and edges of all the paths that fit, and not just of the shortest ones.
-pub fn Matches.subgraph(self) -> Subgraph<Node, Label> { @subgraph_of(@last_visits()) }
+pub fn Matches.subgraph(self) -> Subgraph<Node, Label> {
+  claim every query: Query<Node, Label> {
+    if @answers(query) { query.has_subgraph(result, @nodes()) }
+  }
+
+  claim result.has_no_repeats()
+
+  @subgraph_of(@last_visits())
+}
 
 // Like `subgraph`, for only the paths that make one of `nodes` match.
 pub fn Matches.subgraph_for(self, nodes: [Node]) -> Subgraph<Node, Label> {
+  claim every query: Query<Node, Label> {
+    if @answers(query) { query.has_subgraph(result, nodes) }
+  }
+
+  claim result.has_no_repeats()
+
   @subgraph_of(nodes.filter_map(node => @last_visit(node)))
+}
+
+spec fn Subgraph.has_no_repeats<Node: Key + Copy + Owned, Label: Key + Copy + Owned>(self) -> Bool {
+  @nodes.all_distinct(node => node) and @edges.all_distinct(edge => edge)
 }
 
 // An origin leads to every visit, so a visit is on a path that fits if it leads to one of `goals`.
 fn Matches.subgraph_of(self, goals: [u32]) -> Subgraph<Node, Label> {
+  claim every query: Query<Node, Label> {
+    every wanted: List<Node> {
+      if @answers(query) and @are_goals_for(goals, wanted) { query.has_subgraph(result, wanted) }
+    }
+  }
+
+  claim result.has_no_repeats()
+
   trail = @search.trail
   is_on_path = trail.leads_to(goals)
 
   var nodes = Set<Node>(), edges = Set<Edge<Node, Label>>()
   for visit in 0..u32(trail.visits.size) {
+    invariant every node: Node {
+      nodes.has(node)
+        == any done in 0..visit { is_on_path[done] and @search.node_at(u32(done)) == node }
+    }
+
     if is_on_path[visit] { nodes.add(@search.node_at(visit)) }
   }
 
-  for move in trail.moves {
+  for at, move in trail.moves {
+    invariant every edge: Edge<Node, Label> {
+      edges.has(edge) == any done in 0..at {
+        is_on_path[trail.moves[done].to] and @search.edge_of(trail.moves[done]) == edge
+      }
+    }
+
     if not is_on_path[move.to] { continue }
     Link { label, direction } = @search.automaton.links.key_at(move.link else continue)
     (source, target) = if direction is :forward {
@@ -234,7 +274,24 @@ fn Matches.subgraph_of(self, goals: [u32]) -> Subgraph<Node, Label> {
     edges.put(Edge { source: @search.node_at(source), label, target: @search.node_at(target) })
   }
 
-  Subgraph { nodes: nodes.into_list(), edges: edges.into_list() }
+  subgraph = Subgraph { nodes: nodes.into_list(), edges: edges.into_list() }
+  prove every node: Node {
+    subgraph.nodes.has(node) == @search.flags_node(is_on_path, node)
+  }
+
+  prove every edge: Edge<Node, Label> {
+    subgraph.edges.has(edge) == @search.flags_edge(is_on_path, edge)
+  }
+
+  prove every query: Query<Node, Label> {
+    every wanted: List<Node> {
+      if @answers(query) and @are_goals_for(goals, wanted) { query.has_subgraph(subgraph, wanted) }
+    }
+  } by {
+    @flags_what_is_used(query, wanted, goals, is_on_path)
+  }
+
+  subgraph
 }
 
 fn Matches.witness_of(self, visit: u32) -> Witness<Node, Label> {

@@ -3,7 +3,7 @@
 
 import ./engine/automaton { Link }
 import ./meaning { Query, lists_neighbors }
-import ./pathfit { Direction, Edge, Matches, Pattern, Witness }
+import ./pathfit { Direction, Edge, Matches, Pattern, Subgraph, Witness }
 
 // A question that isn't listed makes the neighbor function fail.
 pub type Graph = Map<(Int, Int, Direction), List<Int>>
@@ -40,6 +40,13 @@ pub fn nodes_and_witness(matches: Matches<Int, Int>, node: Int) -> (List<Int>, W
 }
 
 pub fn witnesses(matches: Matches<Int, Int>) -> List<Witness<Int, Int>> { matches.witnesses() }
+
+pub fn subgraphs(
+  matches: Matches<Int, Int>,
+  nodes: [Int],
+) -> (Subgraph<Int, Int>, Subgraph<Int, Int>) {
+  (matches.subgraph(), matches.subgraph_for(nodes))
+}
 
 // The queries' claims ask for a neighbor function that describes a graph. This one does, for any
 // list of edges, so the claims below it hold with no such condition.

@@ -46,7 +46,7 @@ pub proof fn Search.first_walk_arrives(self, visit: u32) {
   }
 }
 
-proof fn Search.move_arrives(self, walk: Walk<Node, Label>, move: Move) {
+pub proof fn Search.move_arrives(self, walk: Walk<Node, Label>, move: Move) {
   require @trail.moves.has(move) and @arrives(walk, move.from)
   claim @arrives(@walk_after(walk, move), move.to)
 

@@ -1,6 +1,6 @@
 // Explores a graph and a pattern together, breadth first.
 
-part paths, rules
+part paths, rules, subgraphs
 
 import ../meaning { Walk, describes, edge_along, lists_neighbors }
 import ../pathfit { Direction, Edge }

@@ -103,3 +103,137 @@ proof fn Matches.finds_the_best(
     @misses_no_match(query, path, node)
   }
 }
+
+// Whether `goals` are the visits that make the wanted nodes match.
+spec fn Matches.are_goals_for(self, goals: [u32], wanted: [Node]) -> Bool {
+  (every goal in goals {
+    any node in wanted { @search.visit_at(node, last_stage) == goal }
+  })
+    and every node in wanted {
+      if @search.visit_at(node, last_stage) is some(goal) { goals.has(goal) }
+    }
+}
+
+proof fn Matches.flags_what_is_used(
+  self,
+  query: Query<Node, Label>,
+  wanted: [Node],
+  goals: [u32],
+  flags: [Bool],
+) {
+  require @answers(query)
+    and @are_goals_for(goals, wanted)
+    and @search.trail.flags_paths_to(goals, flags)
+  claim every node: Node {
+    @search.flags_node(flags, node) == any matched in wanted { query.uses_node(matched, node) }
+  }
+
+  claim every edge: Edge<Node, Label> {
+    @search.flags_edge(flags, edge) == any matched in wanted { query.uses_edge(matched, edge) }
+  }
+
+  prove every matched in wanted {
+    every path: Walk<Node, Label> {
+      if query.makes_match(path, matched) { @flags_all_of(flags, path) }
+    }
+  } by {
+    @flags_a_match(query, path, matched, goals, flags)
+  }
+
+  prove every visit in 0..@search.trail.visits.size {
+    if flags[visit] {
+      any matched in wanted { query.uses_node(matched, @search.node_at(u32(visit))) }
+    }
+  } by {
+    walk = @search.walk_to(u32(visit))
+    @search.first_walk_arrives(u32(visit))
+    @search.flagged_visit_finishes(walk, u32(visit), goals, flags)
+    @uses_what_can_finish(query, wanted, goals, walk)
+  }
+
+  prove every move in @search.trail.moves {
+    if flags[move.to] and @search.edge_of(move) is some(edge) {
+      any matched in wanted { query.uses_edge(matched, edge) }
+    }
+  } by {
+    walk = @search.walk_after(@search.walk_to(move.from), move)
+    @search.first_walk_arrives(move.from)
+    @search.move_arrives(@search.walk_to(move.from), move)
+    @search.flagged_visit_finishes(walk, move.to, goals, flags)
+    @uses_what_can_finish(query, wanted, goals, walk)
+    prove walk.size() > 0 and @search.edge_of(move) == walk.edge(walk.size() - 1)
+  }
+}
+
+spec fn Matches.flags_all_of(self, flags: [Bool], path: Walk<Node, Label>) -> Bool {
+  (every node: Node {
+    if path.nodes.has(node) { @search.flags_node(flags, node) }
+  })
+    and every edge: Edge<Node, Label> {
+      if path.has_edge(edge) { @search.flags_edge(flags, edge) }
+    }
+}
+
+proof fn Matches.flags_a_match(
+  self,
+  query: Query<Node, Label>,
+  path: Walk<Node, Label>,
+  node: Node,
+  goals: [u32],
+  flags: [Bool],
+) {
+  require @answers(query)
+    and query.makes_match(path, node)
+    and @search.trail.flags_paths_to(goals, flags)
+  require if @search.visit_at(node, last_stage) is some(goal) { goals.has(goal) }
+  claim @flags_all_of(flags, path)
+
+  walk = path.facing(@direction)
+  @sees_match_as(query, path, node)
+  @misses_no_match(query, path, node)
+  @search.sees_the_graph(walk, query.edges)
+  @search.flags_every_path(walk, goals, flags)
+  prove @flags_all_of(flags, walk)
+  path.reverses_parts()
+}
+
+// A path that can go on to a goal ends with a node and an edge that a match uses.
+proof fn Matches.uses_what_can_finish(
+  self,
+  query: Query<Node, Label>,
+  wanted: [Node],
+  goals: [u32],
+  walk: Walk<Node, Label>,
+) {
+  require @is_about(query) and @are_goals_for(goals, wanted) and @search.can_finish(walk, goals)
+  claim any matched in wanted { @uses_last_of(query, matched, walk) }
+
+  prove every whole: Walk<Node, Label> {
+    every goal in goals {
+      if walk.is_prefix_of(whole) and @search.arrives(whole, goal) {
+        wanted.has(whole.end()) and @uses_last_of(query, whole.end(), walk)
+      }
+    }
+  } by {
+    path = whole.facing(@direction)
+    whole.reverses_back()
+    whole.reverses_parts()
+    prove wanted.has(whole.end()) and @search.trail.place(goal).stage == last_stage
+    @finds_only_matches(query, path, whole.end())
+    prove whole.nodes[walk.size()] == walk.end() and path.nodes.has(walk.end())
+    if walk.size() > 0 {
+      prove whole.edge(walk.size() - 1) == walk.edge(walk.size() - 1)
+      prove whole.has_edge(walk.edge(walk.size() - 1)) and path.has_edge(walk.edge(walk.size() - 1))
+    }
+  }
+}
+
+spec fn Matches.uses_last_of(
+  self,
+  query: Query<Node, Label>,
+  matched: Node,
+  walk: Walk<Node, Label>,
+) -> Bool {
+  query.uses_node(matched, walk.end())
+    and if walk.size() > 0 { query.uses_edge(matched, walk.edge(walk.size() - 1)) }
+}

@@ -1,0 +1,183 @@
+// Shows that the visits and moves that lead to a goal are just those of the paths that end at one.
+// Nothing here runs.
+
+part of search
+
+pub spec fn Search.edge_of(self, move: Move) -> Edge<Node, Label>? {
+  link = try move.link
+  if link >= @automaton.links.size or max(move.from, move.to) >= @trail.visits.size { return none }
+  edge_along(@node_at(move.from), @automaton.links.key_at(link), @node_at(move.to))
+}
+
+pub spec fn Search.flags_node(self, flags: [Bool], node: Node) -> Bool {
+  any visit in 0..@trail.visits.size { flags.get(visit) == true and @node_at(u32(visit)) == node }
+}
+
+pub spec fn Search.flags_edge(self, flags: [Bool], edge: Edge<Node, Label>) -> Bool {
+  any move in @trail.moves { flags.get(move.to) == true and @edge_of(move) == edge }
+}
+
+// Whether the path is the first part of one that arrives at a goal.
+pub spec fn Search.can_finish(self, walk: Walk<Node, Label>, goals: [u32]) -> Bool {
+  any whole: Walk<Node, Label> {
+    walk.is_prefix_of(whole) and any goal in goals { @arrives(whole, goal) }
+  }
+}
+
+pub proof fn Search.flagged_visit_finishes(
+  self,
+  walk: Walk<Node, Label>,
+  visit: u32,
+  goals: [u32],
+  flags: [Bool],
+) {
+  require @trail.flags_paths_to(goals, flags) and @arrives(walk, visit) and flags[visit]
+  claim @can_finish(walk, goals)
+
+  prove every count: Size {
+    if @trail.leads_within(visit, goals, count) { @can_finish(walk, goals) }
+  } by {
+    @finishes_within(walk, visit, goals, count)
+  }
+}
+
+proof fn Search.finishes_within(
+  self,
+  walk: Walk<Node, Label>,
+  visit: u32,
+  goals: [u32],
+  count: Int,
+) {
+  require @arrives(walk, visit) and @trail.leads_within(visit, goals, count)
+  decreases max(count, 0)
+  claim @can_finish(walk, goals)
+
+  if goals.has(visit) {
+    prove walk.is_prefix_of(walk)
+  } else {
+    prove every move in @trail.moves {
+      if move.from == visit and @trail.leads_within(move.to, goals, count - 1) {
+        @can_finish(walk, goals)
+      }
+    } by {
+      @move_arrives(walk, move)
+      @finishes_within(@walk_after(walk, move), move.to, goals, count - 1)
+      prove walk.is_prefix_of(@walk_after(walk, move))
+    }
+  }
+}
+
+// Whether the path's first `count` edges are flagged, and so are the nodes up to there.
+pub spec fn Search.flags_walk(self, flags: [Bool], walk: Walk<Node, Label>, count: Int) -> Bool {
+  0 <= count <= walk.size()
+    and (every at in 0..=count { @flags_node(flags, walk.nodes[at]) })
+    and every at in 0..count { @flags_edge(flags, walk.edge(at)) }
+}
+
+// Whether the search has been here, and if that leads to a goal, the path so far is flagged.
+spec fn Search.tracks(self, flags: [Bool], walk: Walk<Node, Label>, stage: Int, at: Int) -> Bool {
+  opaque
+  walk.nodes.get(at) is some(node)
+    and @visit_at(node, stage) is some(visit)
+    and if flags.get(visit) == true { @flags_walk(flags, walk, at) }
+}
+
+pub proof fn Search.flags_every_path(self, walk: Walk<Node, Label>, goals: [u32], flags: [Bool]) {
+  require @is_finished() and @trail.flags_paths_to(goals, flags)
+  require @could_see(walk) and @automaton.accepts(walk)
+  require @visit_at(walk.end(), last_stage) is some(goal) and goals.has(goal)
+  claim @flags_walk(flags, walk, walk.size())
+
+  marking = Marking.of(walk, @automaton.stages.size, (stage, at) => @tracks(flags, walk, stage, at))
+
+  prove every from, stage in @automaton.stages {
+    every index, skip in stage.skips {
+      every at in 0..=walk.size() {
+        if marking.has(from, at) and passes(skip, walk.nodes[at]) { marking.has(skip.to, at) }
+      }
+    }
+  } by {
+    @tracks_skip(goals, flags, walk, from, index, at)
+  }
+
+  prove every from, stage in @automaton.stages {
+    every step in stage.steps {
+      every at in 0..walk.size() {
+        if marking.has(from, at) and walk.links[at] == @automaton.links.key_at(step.link) {
+          marking.has(step.to, at + 1)
+        }
+      }
+    }
+  } by {
+    @tracks_step(goals, flags, walk, from, step, at)
+  }
+
+  unfold @automaton.is_closed(marking)
+  @tracks_origin(flags, walk)
+  prove @automaton.is_closed(marking) and marking.has(first_stage, 0)
+  prove @tracks(flags, walk, last_stage, walk.size())
+}
+
+proof fn Search.tracks_origin(self, flags: [Bool], walk: Walk<Node, Label>) {
+  require @has_origin(walk.start())
+  claim @tracks(flags, walk, first_stage, 0)
+
+  if @atlas.nodes.position(walk.start()) is some(node) {
+    prove @trail.reaches(Place { node: u32(node), stage: first_stage }, 0)
+  }
+}
+
+proof fn Search.tracks_skip(
+  self,
+  goals: [u32],
+  flags: [Bool],
+  walk: Walk<Node, Label>,
+  stage: Int,
+  index: Int,
+  at: Int,
+) {
+  spec skip = @automaton.stages[stage].skips[index]
+
+  require 0 <= stage < @automaton.stages.size and 0 <= index < @automaton.stages[stage].skips.size
+  require @is_finished() and @trail.flags_paths_to(goals, flags)
+  require @tracks(flags, walk, stage, at) and passes(skip, walk.nodes[at])
+
+  claim @tracks(flags, walk, skip.to, at)
+
+  if @visit_at(walk.nodes[at], stage) is some(visit) {
+    place = Place { node: @trail.place(visit).node, stage: skip.to }
+    prove has_taken_skips(@automaton, @atlas, @trail, visit)
+    prove @trail.has_move(visit, none, place)
+    unfold @trail.has_move(visit, none, place)
+  }
+}
+
+proof fn Search.tracks_step(
+  self,
+  goals: [u32],
+  flags: [Bool],
+  walk: Walk<Node, Label>,
+  stage: Int,
+  step: Step,
+  at: Int,
+) {
+  require 0 <= stage < @automaton.stages.size and @automaton.stages[stage].steps.has(step)
+  require @is_finished() and @trail.flags_paths_to(goals, flags) and @could_see(walk)
+  require 0 <= at < walk.size() and walk.links[at] == @automaton.links.key_at(step.link)
+  require @tracks(flags, walk, stage, at)
+  claim @tracks(flags, walk, step.to, at + 1)
+
+  if @visit_at(walk.nodes[at], stage) is some(visit) {
+    prove has_taken_steps(@automaton, @atlas, @trail, visit)
+    prove @has_asked(walk.nodes[at], walk.links[at])
+    prove @was_told(walk.nodes[at], walk.links[at], walk.nodes[at + 1])
+    place = Place { node: u32(@atlas.nodes.position(walk.nodes[at + 1]) else 0), stage: step.to }
+    prove @trail.has_move(visit, step.link, place)
+    unfold @trail.has_move(visit, step.link, place)
+    prove any move in @trail.moves {
+      move.from == visit
+        and @visit_at(walk.nodes[at + 1], step.to) == move.to
+        and @edge_of(move) == walk.edge(at)
+    }
+  }
+}
