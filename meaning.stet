@@ -78,6 +78,28 @@ pub spec fn lists_neighbors<Node: Key + Copy + Owned, Label: Key + Copy + Owned>
   every to: Node { listed.has(to) == edges.has(edge_along(from, link, to)) }
 }
 
+// Whether these nodes are all that a search from `known` could meet, so that the graph is finite.
+pub spec fn encloses<Node: Key + Copy + Owned, Label: Key + Copy + Owned, E>(
+  nodes: [Node],
+  known: [Node],
+  neighbors: fn(Node, Label, Direction) -> List<Node> fails E,
+) -> Bool {
+  (every node in known { nodes.has(node) }) and is_closed_under(nodes, neighbors)
+}
+
+pub spec fn is_closed_under<Node: Key + Copy + Owned, Label: Key + Copy + Owned, E>(
+  nodes: [Node],
+  neighbors: fn(Node, Label, Direction) -> List<Node> fails E,
+) -> Bool {
+  every from in nodes {
+    every link: Link<Label> {
+      if neighbors(from, link.label, link.direction) returns listed {
+        every to in listed { nodes.has(to) }
+      }
+    }
+  }
+}
+
 // The edge that a link follows from one node to another.
 pub spec fn edge_along<Node: Key + Copy + Owned, Label: Key + Copy + Owned>(
   from: Node,

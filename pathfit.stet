@@ -84,6 +84,7 @@ pub fn Pattern.search_from<Node: Key + Copy + Owned, Label: Key + Copy + Owned, 
   starts: [Node],
   neighbors: fn(Node, Label, Direction) -> List<Node> fails E,
 ) -> Matches<Node, Label> fails E {
+  claim terminates
   claim if succeeds { result.is_complete_for(starts) }
   claim every edges: List<Edge<Node, Label>> {
     if succeeds and describes(neighbors, edges) {
@@ -102,6 +103,7 @@ pub fn Pattern.search_to<Node: Key + Copy + Owned, Label: Key + Copy + Owned, E>
   ends: [Node],
   neighbors: fn(Node, Label, Direction) -> List<Node> fails E,
 ) -> Matches<Node, Label> fails E {
+  claim terminates
   claim if succeeds { result.is_complete_for(ends) }
   claim every edges: List<Edge<Node, Label>> {
     if succeeds and describes(neighbors, edges) {
@@ -121,6 +123,7 @@ pub fn Pattern.shortest_path<Node: Key + Copy + Owned, Label: Key + Copy + Owned
   end: Node,
   neighbors: fn(Node, Label, Direction) -> List<Node> fails E,
 ) -> Witness<Node, Label>? fails E {
+  claim terminates
   claim every edges: List<Edge<Node, Label>> {
     if succeeds and describes(neighbors, edges) {
       Query { pattern: self, edges, known: [start], direction: :forward }.has_best(result, end)

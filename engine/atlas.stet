@@ -28,6 +28,11 @@ pub fn Atlas.record(edit self, question: Question, neighbors: [Node]) {
   require not @answers.has(question)
   claim @answers.get(question) is some(answer) and @numbers(neighbors, answer)
   claim @extends(old self)
+  claim every node, _ in @nodes { (old @nodes).has(node) or neighbors.has(node) }
+  claim every _, answer in old @answers {
+    every node: Node { @lists(answer, node) == (old self).lists(answer, node) }
+  }
+
   claim @answers.size == old @answers.size + 1
   claim every other: Question {
     other == question or @answers.get(other) == (old @answers).get(other)
@@ -49,6 +54,11 @@ pub spec fn Atlas.numbers(self, nodes: [Node], answer: [u32]) -> Bool {
 
   answer.size == nodes.size
     and every i, number in answer { number < @nodes.size and @nodes.key_at(number) == nodes[i] }
+}
+
+pub spec fn Atlas.is_among(self, nodes: [Node]) -> Bool {
+  opaque
+  every node, _ in @nodes { nodes.has(node) }
 }
 
 pub spec fn Atlas.lists(self, answer: [u32], node: Node) -> Bool {

@@ -48,6 +48,7 @@ pub fn Automaton.new(
   direction: Direction,
 ) -> Automaton<Node, Label> {
   claim result.reads(pattern, direction)
+  claim terminates
 
   var automaton = Automaton<Node, Label> { stages: [Stage {}, Stage {}], links: Set() }
 
@@ -56,6 +57,7 @@ pub fn Automaton.new(
   pending.push_back(Piece { pattern, direction, from: first_stage, to: last_stage })
   proof automaton.begins_right(pending.items()[0])
   while pending.pop_front() is some(piece) {
+    decreases work_in(pending.items())
     invariant automaton.has_ends_of(pending.items())
     invariant automaton.reads_with(pending.items(), pattern, direction)
 
@@ -82,6 +84,7 @@ fn Automaton.lay(edit self, piece: Piece<Node, Label>) -> List<Piece<Node, Label
   require piece.from < @stages.size and piece.to < @stages.size
   claim @stages.size >= base and @has_ends_of(result)
   claim @lays_out(old self, piece, result)
+  claim work_in(result) < piece_count(piece.pattern)
 
   Piece { pattern, direction, from, to } = piece
   var inner = List<Piece<Node, Label>>()
@@ -96,6 +99,11 @@ fn Automaton.lay(edit self, piece: Piece<Node, Label>) -> List<Piece<Node, Label
       for index in 0..parts.size {
         invariant @stages.size == base + min(index, max(parts.size - 1, 0))
         invariant if index < parts.size { at == stage_in_line(from, base, index) }
+        invariant if direction is :forward { work_in(inner) == pieces_in(parts[..index]) }
+        invariant if direction is :backward {
+          work_in(inner) + pieces_in(parts[..parts.size - index]) == pieces_in(parts)
+        }
+
         invariant inner.size == index and every i, each in inner {
           identical(each.pattern, parts[if direction is :forward { i } else { parts.size - 1 - i }])
             and each.direction == direction
@@ -149,6 +157,7 @@ fn Automaton.lay_at_least(
 
   require body.from < @stages.size and body.to < @stages.size
   claim @stages.size >= base and @has_ends_of(result)
+  claim work_in(result) == max(least, 1) * piece_count(body.pattern)
   claim every marking: Marking<Node, Label> {
     (@is_closed(marking) and marking.carries_all(result))
       == ((old self).is_closed(marking) and marking.obeys_at_least(body, base, least))
@@ -159,6 +168,7 @@ fn Automaton.lay_at_least(
   var copies = List<Piece<Node, Label>>(), at = body.from
   for count in 1..least {
     invariant copies.size == count - 1 and is_line(copies, body, base)
+    invariant work_in(copies) == copies.size * piece_count(body.pattern)
     invariant @stages.size == base + copies.size
       and at == stage_in_line(body.from, base, copies.size)
     invariant every marking: Marking<Node, Label> {
@@ -189,6 +199,7 @@ fn Automaton.lay_between(
 
   require body.from < @stages.size and body.to < @stages.size
   claim @stages.size >= base and @has_ends_of(result)
+  claim work_in(result) == most * piece_count(body.pattern)
   claim every marking: Marking<Node, Label> {
     (@is_closed(marking) and marking.carries_all(result))
       == ((old self).is_closed(marking) and marking.obeys_between(body, base, least, most))
@@ -199,6 +210,7 @@ fn Automaton.lay_between(
   var copies = List<Piece<Node, Label>>(), at = body.from
   for count in 1..most + 1 {
     invariant copies.size == count - 1 and is_line(copies, body, base)
+    invariant work_in(copies) == copies.size * piece_count(body.pattern)
     invariant @stages.size == base + copies.size
       and at == stage_in_line(body.from, base, copies.size)
     invariant every marking: Marking<Node, Label> {

@@ -237,3 +237,29 @@ spec fn Automaton.accepts_with(
     }
   }
 }
+
+// How many pieces it takes to lay the pattern, counting itself.
+spec fn piece_count<Node: Key + Copy + Owned, Label: Key + Copy + Owned>(
+  pattern: Pattern<Node, Label>,
+) -> Int {
+  claim result >= 1
+
+  1 + match pattern {
+    :step(_) | :back(_) | :test(_) => 0
+    :sequence(parts) | :choice(parts) => parts.sum(part => piece_count(part))
+    :reverse(body) | :optional(body) | :zero_or_more(body) | :one_or_more(body) => piece_count(body)
+    :repeat(body, least, most) => (most else max(least, 1)) * piece_count(body)
+  }
+}
+
+spec fn work_in<Node: Key + Copy + Owned, Label: Key + Copy + Owned>(
+  pieces: [Piece<Node, Label>],
+) -> Int {
+  pieces.sum(piece => piece_count(piece.pattern))
+}
+
+spec fn pieces_in<Node: Key + Copy + Owned, Label: Key + Copy + Owned>(
+  patterns: [Pattern<Node, Label>],
+) -> Int {
+  patterns.sum(pattern => piece_count(pattern))
+}

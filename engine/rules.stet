@@ -73,7 +73,9 @@ spec fn is_sound<Node: Key + Copy + Owned, Label: Key + Copy + Owned>(
   trail: Trail,
 ) -> Bool {
   visits = trail.visits
-  (every at in 0..visits.size { visits.key_at(at).node < atlas.nodes.size })
+  (every at in 0..visits.size {
+    visits.key_at(at).node < atlas.nodes.size and visits.key_at(at).stage < automaton.stages.size
+  })
     and (every at in 0..visits.size {
       if visits.value_at(at).via is none { is_origin(visits.key_at(at), origin_count) }
     })
@@ -136,6 +138,21 @@ spec fn has_taken_steps<Node: Key + Copy + Owned, Label: Key + Copy + Owned>(
     and reaches_by_steps(atlas, trail, u32(at), place.node, stage.steps, visit.distance + 1)
 }
 
+spec fn Search.has_answers_for(self, visit: Int) -> Bool {
+  0 <= visit < @trail.visits.size and {
+    Place { node, stage } = @trail.visits.key_at(visit)
+    every step in @automaton.stages[stage].steps {
+      @atlas.answers.has(Question { node, link: step.link })
+    }
+  }
+}
+
+spec fn Search.knows_the_same_as(self, earlier: Search<Node, Label>) -> Bool {
+  identical(@automaton, earlier.automaton)
+    and identical(@atlas, earlier.atlas)
+    and @origin_count == earlier.origin_count
+}
+
 pub spec fn Search.is_finished(self) -> Bool { @stepped == @trail.visits.size }
 
 // Whether the node has been visited at the pattern's last stage.
@@ -144,4 +161,19 @@ pub spec fn Search.has_match(self, node: Node) -> Bool { @visit_at(node, last_st
 pub spec fn Search.visit_at(self, node: Node, stage: Int) -> u32? {
   place = Place { node: u32(try @atlas.nodes.position(node)), stage: try u32.of(stage) }
   u32(try @trail.visits.position(place))
+}
+
+// Each visit is of a different pair of a node and a stage.
+proof fn Search.has_few_visits(self, nodes: [Node]) {
+  require @atlas.is_among(nodes)
+  claim @trail.visits.size <= nodes.size * @automaton.stages.size
+
+  (node_count, stage_count) = (@atlas.nodes.size, @automaton.stages.size)
+  pigeonhole(@atlas.nodes.keys(), node => node, nodes)
+  pigeonhole_in_range(
+    @trail.visits.keys(),
+    place => Int(place.node) * stage_count + place.stage,
+    0,
+    node_count * stage_count,
+  )
 }

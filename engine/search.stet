@@ -2,7 +2,7 @@
 
 part paths, rules, subgraphs
 
-import ../meaning { Walk, describes, edge_along, lists_neighbors }
+import ../meaning { Walk, describes, edge_along, encloses, is_closed_under, lists_neighbors }
 import ../pathfit { Direction, Edge }
 import ./atlas { Atlas, Question }
 import ./automaton { Automaton, Link, Marking, Skip, Step, first_stage, last_stage, passes }
@@ -65,8 +65,29 @@ pub fn Search.run<Node, Label, E>(
   claim if succeeds { call_neighbors never failed }
   claim if succeeds { call_neighbors.calls.size == result.atlas.answers.size }
 
+  // An endless graph ends the search too, by a panic when the trail is full. So the second claim
+  // adds that a finite one gives each node at most one turn for each stage. It holds at every turn,
+  // and not just for calls that return.
+  claim terminates
+  claim before Search.take_skips(_) {
+    every nodes: List<Node> {
+      if encloses(nodes, origins, neighbors) {
+        Search.take_skips.calls.size < nodes.size * automaton.stages.size
+      }
+    }
+  }
+
+  claim before Search.take_steps(_) { Search.take_steps.calls.size < Search.take_skips.calls.size }
+
   var search = Search.new(automaton, origins)
   while search.stepped < search.trail.visits.size {
+    decreases (1 << 33) - search.skipped - search.stepped
+    invariant Search.take_skips.calls.size == search.skipped
+    invariant Search.take_steps.calls.size == search.stepped
+    invariant every nodes: List<Node> {
+      if encloses(nodes, origins, neighbors) { search.atlas.is_among(nodes) }
+    }
+
     invariant search.agrees_with(neighbors)
     invariant every edges: List<Edge<Node, Label>> {
       if describes(neighbors, edges) { search.is_true_to(edges) }
@@ -79,6 +100,14 @@ pub fn Search.run<Node, Label, E>(
     // A skip adds no edge, so all the skips that are due go before the next step.
     if search.skipped < search.trail.visits.size {
       if goal is some(node) and search.is_match_of(u32(search.skipped), node) { break }
+      prove every nodes: List<Node> {
+        if search.atlas.is_among(nodes) {
+          search.trail.visits.size <= nodes.size * search.automaton.stages.size
+        }
+      } by {
+        search.has_few_visits(nodes)
+      }
+
       search.take_skips()
     } else {
       search.ask(neighbors)
@@ -99,7 +128,8 @@ fn Search.is_match_of(self, visit: u32, node: Node) -> Bool {
 
 fn Search.new(take automaton: Automaton<Node, Label>, origins: [Node]) -> Search<Node, Label> {
   claim identical(result.automaton, old automaton) and result.begins_at(origins)
-  claim result.atlas.answers.is_empty()
+  claim result.atlas.answers.is_empty() and result.atlas.is_among(origins)
+  claim result.skipped == 0 and result.stepped == 0
 
   var atlas = Atlas<Node>.new(), trail = Trail.new()
   for done, origin in origins {
@@ -123,6 +153,7 @@ fn Search.new(take automaton: Automaton<Node, Label>, origins: [Node]) -> Search
 // Takes the skips of the next visit that's waiting for that.
 fn Search.take_skips(edit self) {
   require @skipped < @trail.visits.size
+  claim @skipped == old @skipped + 1 and @stepped == old @stepped and @knows_the_same_as(old self)
 
   visit = u32(@skipped)
   Place { node, stage } = @trail.place(visit)
@@ -154,17 +185,33 @@ fn Search.ask<Node, Label, E>(
     if describes(neighbors, edges) and (old self).is_true_to(edges) { @is_true_to(edges) }
   }
 
+  claim every nodes: List<Node> {
+    if is_closed_under(nodes, neighbors) and (old @atlas).is_among(nodes) { @atlas.is_among(nodes) }
+  }
+
   claim if succeeds { call_neighbors never failed }
   claim if succeeds {
     @atlas.answers.size == old @atlas.answers.size + call_neighbors.calls.size
   }
 
+  claim if succeeds { @has_answers_for(@stepped) }
+
   Place { node, stage } = @trail.place(u32(@stepped))
   for at in 0..@automaton.stages[stage].steps.size {
+    invariant every step in @automaton.stages[stage].steps[..at] {
+      @atlas.answers.has(Question { node, link: step.link })
+    }
+
     invariant @atlas.extends(old @atlas)
     invariant if (old self).agrees_with(neighbors) { @agrees_with(neighbors) }
     invariant every edges: List<Edge<Node, Label>> {
       if describes(neighbors, edges) and (old self).is_true_to(edges) { @is_true_to(edges) }
+    }
+
+    invariant every nodes: List<Node> {
+      if is_closed_under(nodes, neighbors) and (old @atlas).is_among(nodes) {
+        @atlas.is_among(nodes)
+      }
     }
 
     invariant call_neighbors never failed
@@ -200,12 +247,19 @@ fn Search.record(edit self, question: Question, neighbors: [Node]) {
     }
   }
 
+  claim every nodes: List<Node> {
+    if (old @atlas).is_among(nodes) and (every node in neighbors { nodes.has(node) }) {
+      @atlas.is_among(nodes)
+    }
+  }
+
   @atlas.record(question, neighbors)
 }
 
 // Takes the steps of the next visit that's waiting for that.
 fn Search.take_steps(edit self) {
   require @stepped < @skipped and @skipped == @trail.visits.size
+  claim @stepped == old @stepped + 1 and @skipped == old @skipped and @knows_the_same_as(old self)
 
   visit = u32(@stepped)
   Place { node, stage } = @trail.place(visit)
