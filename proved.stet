@@ -2,8 +2,9 @@
 // queries any graph and any test on nodes, where the nodes and labels are numbers.
 
 import ./engine/automaton { Link }
+import ./engine/trail { Trail }
 import ./meaning { Query, lists_neighbors }
-import ./pathfit { Direction, Edge, Matches, Pattern, Subgraph, Witness }
+import ./pathfit { Direction, Edge, Matches, Pattern, Witness }
 
 // A question that isn't listed makes the neighbor function fail.
 pub type Graph = Map<(Int, Int, Direction), List<Int>>
@@ -35,17 +36,14 @@ pub fn shortest_path(
   pattern.shortest_path(start, end, (node, label, way) => neighbors_in(graph, node, label, way))
 }
 
-pub fn nodes_and_witness(matches: Matches<Int, Int>, node: Int) -> (List<Int>, Witness<Int, Int>?) {
-  (matches.nodes(), matches.witness(node))
-}
+// Reading the matches always ends, and panics only at the subgraph's limit on size.
+pub fn read_all(matches: Matches<Int, Int>, node: Int, nodes: [Int]) {
+  claim terminates
+  claim never panics except [Trail.leads_to]
 
-pub fn witnesses(matches: Matches<Int, Int>) -> List<Witness<Int, Int>> { matches.witnesses() }
-
-pub fn subgraphs(
-  matches: Matches<Int, Int>,
-  nodes: [Int],
-) -> (Subgraph<Int, Int>, Subgraph<Int, Int>) {
-  (matches.subgraph(), matches.subgraph_for(nodes))
+  _ = (matches.nodes(), matches.has(node), matches.distance(node))
+  _ = (matches.witness(node), matches.witnesses())
+  _ = (matches.subgraph(), matches.subgraph_for(nodes))
 }
 
 // The queries' claims ask for a neighbor function that describes a graph. This one does, for any

@@ -49,6 +49,7 @@ pub fn Automaton.new(
 ) -> Automaton<Node, Label> {
   claim result.reads(pattern, direction)
   claim terminates
+  claim never panics except [Automaton.add_stage]
 
   var automaton = Automaton<Node, Label> { stages: [Stage {}, Stage {}], links: Set() }
 
