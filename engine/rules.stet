@@ -36,13 +36,49 @@ pub spec fn Search.agrees_with<Node, Label, E>(
   self,
   neighbors: fn(Node, Label, Direction) -> List<Node> fails E,
 ) -> Bool {
-  every question, answer in @atlas.answers {
-    question.node < @atlas.nodes.size and question.link < @automaton.links.size and {
-      Link { label, direction } = @automaton.links.key_at(question.link)
-      neighbors(@atlas.nodes.key_at(question.node), label, direction) returns listed
-        and @atlas.numbers(listed, answer)
+  are_answers_of(neighbors, @automaton.links, @atlas)
+}
+
+spec fn are_answers_of<Node: Key + Copy + Owned, Label: Key + Copy + Owned, E>(
+  neighbors: fn(Node, Label, Direction) -> List<Node> fails E,
+  links: Set<Link<Label>>,
+  atlas: Atlas<Node>,
+) -> Bool {
+  opaque
+  every question, answer in atlas.answers {
+    question.node < atlas.nodes.size and question.link < links.size and {
+      Link { label, direction } = links.key_at(question.link)
+      neighbors(atlas.nodes.key_at(question.node), label, direction) returns listed
+        and atlas.numbers(listed, answer)
     }
   }
+}
+
+// Whether all that has changed is that the atlas has grown.
+spec fn Search.has_only_learned_since(self, earlier: Search<Node, Label>) -> Bool {
+  @skipped == earlier.skipped
+    and @stepped == earlier.stepped
+    and @origin_count == earlier.origin_count
+    and identical(@trail, earlier.trail)
+    and identical(@automaton, earlier.automaton)
+    and @atlas.extends(earlier.atlas)
+}
+
+// Whether what's new in the atlas came from the neighbor function.
+spec fn Search.learned_from<Node, Label, E>(
+  self,
+  neighbors: fn(Node, Label, Direction) -> List<Node> fails E,
+  earlier: Search<Node, Label>,
+) -> Bool {
+  (not earlier.agrees_with(neighbors) or @agrees_with(neighbors))
+    and (every edges: List<Edge<Node, Label>> {
+      if describes(neighbors, edges) and earlier.is_true_to(edges) { @is_true_to(edges) }
+    })
+    and every nodes: List<Node> {
+      if is_closed_under(nodes, neighbors) and earlier.atlas.is_among(nodes) {
+        @atlas.is_among(nodes)
+      }
+    }
 }
 
 // Whether the pattern has this move, and the graph has the edge or the node passes the test.

@@ -176,52 +176,46 @@ fn Search.ask<Node, Label, E>(
   edit self,
   neighbors: fn(Node, Label, Direction) -> List<Node> fails E,
 ) fails E {
-  claim @skipped == old @skipped and @stepped == old @stepped and identical(@trail, old @trail)
-  claim identical(@automaton, old @automaton)
-    and @origin_count == old @origin_count
-    and @atlas.extends(old @atlas)
-  claim if (old self).agrees_with(neighbors) { @agrees_with(neighbors) }
-  claim every edges: List<Edge<Node, Label>> {
-    if describes(neighbors, edges) and (old self).is_true_to(edges) { @is_true_to(edges) }
-  }
-
-  claim every nodes: List<Node> {
-    if is_closed_under(nodes, neighbors) and (old @atlas).is_among(nodes) { @atlas.is_among(nodes) }
-  }
-
+  claim @has_only_learned_since(old self) and @learned_from(neighbors, old self)
+  claim if succeeds { @has_answers_for(@stepped) }
   claim if succeeds { call_neighbors never failed }
   claim if succeeds {
     @atlas.answers.size == old @atlas.answers.size + call_neighbors.calls.size
   }
 
-  claim if succeeds { @has_answers_for(@stepped) }
-
   Place { node, stage } = @trail.place(u32(@stepped))
   for at in 0..@automaton.stages[stage].steps.size {
+    invariant @has_only_learned_since(old self) and @learned_from(neighbors, old self)
     invariant every step in @automaton.stages[stage].steps[..at] {
       @atlas.answers.has(Question { node, link: step.link })
-    }
-
-    invariant @atlas.extends(old @atlas)
-    invariant if (old self).agrees_with(neighbors) { @agrees_with(neighbors) }
-    invariant every edges: List<Edge<Node, Label>> {
-      if describes(neighbors, edges) and (old self).is_true_to(edges) { @is_true_to(edges) }
-    }
-
-    invariant every nodes: List<Node> {
-      if is_closed_under(nodes, neighbors) and (old @atlas).is_among(nodes) {
-        @atlas.is_among(nodes)
-      }
     }
 
     invariant call_neighbors never failed
     invariant @atlas.answers.size == old @atlas.answers.size + call_neighbors.calls.size
 
     question = Question { node, link: @automaton.stages[stage].steps[at].link }
-    if @atlas.answers.has(question) { continue }
-    Link { label, direction } = @automaton.links.key_at(question.link)
-    @record(question, call_neighbors(neighbors, @atlas.nodes.key_at(node), label, direction))
+    if not @atlas.answers.has(question) { @ask_one(question, neighbors) }
   }
+}
+
+fn Search.ask_one<Node, Label, E>(
+  edit self,
+  question: Question,
+  neighbors: fn(Node, Label, Direction) -> List<Node> fails E,
+) fails E {
+  require not @atlas.answers.has(question)
+  require question.node < @atlas.nodes.size and question.link < @automaton.links.size
+  claim @has_only_learned_since(old self) and @learned_from(neighbors, old self)
+  claim if succeeds {
+    @atlas.answers.has(question) and @atlas.answers.size == old @atlas.answers.size + 1
+  }
+
+  claim if succeeds {
+    call_neighbors never failed and call_neighbors.calls.size == 1
+  }
+
+  Link { label, direction } = @automaton.links.key_at(question.link)
+  @record(question, call_neighbors(neighbors, @atlas.nodes.key_at(question.node), label, direction))
 }
 
 // A claim can't count the calls of a parameter, so they all go through here.
@@ -234,13 +228,20 @@ fn call_neighbors<Node, Label, E>(
   neighbors(node, label, direction)
 }
 
-// This is apart from `ask` so that its proof doesn't have to be made for each neighbor function.
+// This is apart from `ask_one` so that its proof doesn't have to be made for each neighbor
+// function.
 fn Search.record(edit self, question: Question, neighbors: [Node]) {
   spec from = (old @atlas).nodes.key_at(question.node)
   spec link = (old @automaton).links.key_at(question.link)
 
   require not @atlas.answers.has(question)
   require question.node < @atlas.nodes.size and question.link < @automaton.links.size
+  claim @has_only_learned_since(old self) and @atlas.answers.size == old @atlas.answers.size + 1
+  claim @atlas.answers.get(question) is some(answer) and @atlas.numbers(neighbors, answer)
+  claim every other: Question {
+    other == question or @atlas.answers.get(other) == (old @atlas).answers.get(other)
+  }
+
   claim every edges: List<Edge<Node, Label>> {
     if (old self).is_true_to(edges) and lists_neighbors(neighbors, from, link, edges) {
       @is_true_to(edges)
