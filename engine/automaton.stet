@@ -60,6 +60,8 @@ pub fn Automaton.new(
   while pending.pop_front() is some(piece) {
     decreases work_in(pending.items())
     invariant automaton.has_ends_of(pending.items())
+
+    // If each pending piece is taken as one move, the automaton already reads the pattern.
     invariant automaton.reads_with(pending.items(), pattern, direction)
 
     spec earlier = automaton
@@ -169,7 +171,6 @@ fn Automaton.lay_at_least(
   var copies = List<Piece<Node, Label>>(), at = body.from
   for count in 1..least {
     invariant copies.size == count - 1 and is_line(copies, body, base)
-    invariant work_in(copies) == copies.size * piece_count(body.pattern)
     invariant @stages.size == base + copies.size
       and at == stage_in_line(body.from, base, copies.size)
     invariant every marking: Marking<Node, Label> {
@@ -211,7 +212,6 @@ fn Automaton.lay_between(
   var copies = List<Piece<Node, Label>>(), at = body.from
   for count in 1..most + 1 {
     invariant copies.size == count - 1 and is_line(copies, body, base)
-    invariant work_in(copies) == copies.size * piece_count(body.pattern)
     invariant @stages.size == base + copies.size
       and at == stage_in_line(body.from, base, copies.size)
     invariant every marking: Marking<Node, Label> {

@@ -42,7 +42,6 @@ proof fn Automaton.reads_on(
       earlier.is_closed(marking) and marking.carries_all([piece] + rest)
     }
   } by {
-    prove marking.carries_all(inner) and marking.carries_all(rest)
     marking.layer_loses_nothing(piece, base)
   }
 
@@ -52,11 +51,9 @@ proof fn Automaton.reads_on(
       more.agrees_below(marking, base) and @is_closed(more) and more.carries_all(rest + inner)
     }
   } by {
-    prove identical(([piece] + rest)[0], piece)
     more = marking.extended(piece, base)
     marking.layer_adds_nothing(piece, base)
     earlier.ignores_later_stages(marking, more, [piece] + rest)
-    prove more.carries_all(inner) and more.carries_all(rest)
   }
 
   prove every walk: Walk<Node, Label> {
@@ -73,9 +70,6 @@ proof fn Automaton.ignores_later_stages(
   require more.agrees_below(marking, @stages.size) and @has_ends_of(pending)
   require @is_closed(marking) and marking.carries_all(pending)
   claim @is_closed(more) and more.carries_all(pending)
-
-  unfold @is_closed(marking)
-  unfold @is_closed(more)
 }
 
 spec fn Marking.reading(self, piece: Piece<Node, Label>) -> Reading<Node, Label> {
@@ -238,7 +232,6 @@ proof fn Marking.layer_adds_nothing(self, piece: Piece<Node, Label>, base: Int) 
 
   claim more.agrees_below(self, base) and more.obeys(piece, base)
 
-  prove more.extends(self, piece, base)
   if @reading(piece).is_series() {
     @series_adds_nothing(more, piece, base)
   } else {
@@ -304,14 +297,6 @@ pub proof fn Automaton.skip_leads_on(self, walk: Walk<Node, Label>, from: u32, t
   require from < @stages.size and @leads(walk, from)
   require any skip in @stages[from].skips { skip.to == to and passes(skip, walk.end()) }
   claim @leads(walk, to)
-
-  prove every marking: Marking<Node, Label> {
-    if @is_closed(marking) {
-      every skip in @stages[from].skips { marking.follows_skip(from, skip) }
-    }
-  } by {
-    unfold @is_closed(marking)
-  }
 }
 
 pub proof fn Automaton.step_leads_on(

@@ -56,6 +56,7 @@ pub proof fn Search.move_arrives(self, walk: Walk<Node, Label>, move: Move) {
     @automaton.step_leads_on(walk, from.stage, Step { link, to: to.stage }, @node_at(move.to))
     prove @was_told(walk.end(), @automaton.links.key_at(link), @node_at(move.to))
   } else {
+    // A skip leaves the path as it is, and only changes its stage.
     @automaton.skip_leads_on(walk, from.stage, to.stage)
   }
 }
@@ -143,10 +144,6 @@ proof fn Search.covers_skip(self, node: Node, stage: Int, index: Int, distance: 
   require passes(skip, node) and @covers(node, stage, distance)
 
   claim @covers(node, skip.to, distance)
-
-  if @visit_at(node, stage) is some(visit) and visit < @skipped {
-    prove has_taken_skips(@automaton, @atlas, @trail, visit)
-  }
 }
 
 proof fn Search.covers_step(self, node: Node, stage: Int, step: Step, next: Node, distance: Int) {
@@ -160,6 +157,5 @@ proof fn Search.covers_step(self, node: Node, stage: Int, step: Step, next: Node
 
   if @visit_at(node, stage) is some(visit) and visit < @stepped {
     prove has_taken_steps(@automaton, @atlas, @trail, visit)
-    prove @has_asked(node, link)
   }
 }

@@ -186,12 +186,6 @@ fn Search.ask<Node, Label, E>(
   Place { node, stage } = @trail.place(u32(@stepped))
   for at in 0..@automaton.stages[stage].steps.size {
     invariant @has_only_learned_since(old self) and @learned_from(neighbors, old self)
-    invariant every step in @automaton.stages[stage].steps[..at] {
-      @atlas.answers.has(Question { node, link: step.link })
-    }
-
-    invariant call_neighbors never failed
-    invariant @atlas.answers.size == old @atlas.answers.size + call_neighbors.calls.size
 
     question = Question { node, link: @automaton.stages[stage].steps[at].link }
     if not @atlas.answers.has(question) { @ask_one(question, neighbors) }

@@ -52,9 +52,7 @@ proof fn Search.finishes_within(
   decreases max(count, 0)
   claim @can_finish(walk, goals)
 
-  if goals.has(visit) {
-    prove walk.is_prefix_of(walk)
-  } else {
+  if not goals.has(visit) {
     prove every move in @trail.moves {
       if move.from == visit and @trail.leads_within(move.to, goals, count - 1) {
         @can_finish(walk, goals)
@@ -62,7 +60,6 @@ proof fn Search.finishes_within(
     } by {
       @move_arrives(walk, move)
       @finishes_within(@walk_after(walk, move), move.to, goals, count - 1)
-      prove walk.is_prefix_of(@walk_after(walk, move))
     }
   }
 }
@@ -114,17 +111,11 @@ pub proof fn Search.flags_every_path(self, walk: Walk<Node, Label>, goals: [u32]
 
   unfold @automaton.is_closed(marking)
   @tracks_origin(flags, walk)
-  prove @automaton.is_closed(marking) and marking.has(first_stage, 0)
-  prove @tracks(flags, walk, last_stage, walk.size())
 }
 
 proof fn Search.tracks_origin(self, flags: [Bool], walk: Walk<Node, Label>) {
   require @has_origin(walk.start())
   claim @tracks(flags, walk, first_stage, 0)
-
-  if @atlas.nodes.position(walk.start()) is some(node) {
-    prove @trail.reaches(Place { node: u32(node), stage: first_stage }, 0)
-  }
 }
 
 proof fn Search.tracks_skip(
@@ -143,13 +134,6 @@ proof fn Search.tracks_skip(
   require @tracks(flags, walk, stage, at) and passes(skip, walk.nodes[at])
 
   claim @tracks(flags, walk, skip.to, at)
-
-  if @visit_at(walk.nodes[at], stage) is some(visit) {
-    place = Place { node: @trail.place(visit).node, stage: skip.to }
-    prove has_taken_skips(@automaton, @atlas, @trail, visit)
-    prove @trail.has_move(visit, none, place)
-    unfold @trail.has_move(visit, none, place)
-  }
 }
 
 proof fn Search.tracks_step(
@@ -168,12 +152,8 @@ proof fn Search.tracks_step(
   claim @tracks(flags, walk, step.to, at + 1)
 
   if @visit_at(walk.nodes[at], stage) is some(visit) {
-    prove has_taken_steps(@automaton, @atlas, @trail, visit)
-    prove @has_asked(walk.nodes[at], walk.links[at])
-    prove @was_told(walk.nodes[at], walk.links[at], walk.nodes[at + 1])
     place = Place { node: u32(@atlas.nodes.position(walk.nodes[at + 1]) else 0), stage: step.to }
     prove @trail.has_move(visit, step.link, place)
-    unfold @trail.has_move(visit, step.link, place)
     prove any move in @trail.moves {
       move.from == visit
         and @visit_at(walk.nodes[at + 1], step.to) == move.to

@@ -47,6 +47,8 @@ proof fn Matches.finds_only_matches(
   claim query.makes_match(path, node)
 
   @sees_match_as(query, path, node)
+
+  // This is where the stored answers are traded for the graph's own edges.
   @search.sees_the_graph(path.facing(@direction), query.edges)
 }
 
@@ -62,7 +64,6 @@ proof fn Matches.misses_no_match(
   claim if @distance(node) is some(distance) { distance <= path.size() }
 
   @sees_match_as(query, path, node)
-  @search.sees_the_graph(path.facing(@direction), query.edges)
   @search.misses_no_path(path.facing(@direction))
 }
 
@@ -191,9 +192,7 @@ proof fn Matches.flags_a_match(
   walk = path.facing(@direction)
   @sees_match_as(query, path, node)
   @misses_no_match(query, path, node)
-  @search.sees_the_graph(walk, query.edges)
   @search.flags_every_path(walk, goals, flags)
-  prove @flags_all_of(flags, walk)
   path.reverses_parts()
 }
 
@@ -218,12 +217,10 @@ proof fn Matches.uses_what_can_finish(
     path = whole.facing(@direction)
     whole.reverses_back()
     whole.reverses_parts()
-    prove wanted.has(whole.end()) and @search.trail.place(goal).stage == last_stage
     @finds_only_matches(query, path, whole.end())
     prove whole.nodes[walk.size()] == walk.end() and path.nodes.has(walk.end())
     if walk.size() > 0 {
       prove whole.edge(walk.size() - 1) == walk.edge(walk.size() - 1)
-      prove whole.has_edge(walk.edge(walk.size() - 1)) and path.has_edge(walk.edge(walk.size() - 1))
     }
   }
 }

@@ -6,20 +6,11 @@ pub proof fn Walk.reverses_back(self) { claim identical(@reversed().reversed(), 
 
 pub proof fn Walk.reverses_in(self, edges: [Edge<Node, Label>]) {
   claim @reversed().is_in(edges) == @is_in(edges)
-
-  @reverses_edges()
 }
 
 pub proof fn Walk.reverses_parts(self) {
   claim every node: Node { @reversed().nodes.has(node) == @nodes.has(node) }
   claim every edge: Edge<Node, Label> { @reversed().has_edge(edge) == @has_edge(edge) }
-
-  @reverses_edges()
-}
-
-proof fn Walk.reverses_edges(self) {
-  claim every at in 0..@size() { @reversed().edge(at) == @edge(@size() - 1 - at) }
-  claim every at in 0..@size() { @edge(at) == @reversed().edge(@size() - 1 - at) }
 }
 
 // The limit on the count in `fits_repeated` leaves no path out.
