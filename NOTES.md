@@ -15,6 +15,7 @@
 5. A search of a finite graph ends, whatever loops the graph or the pattern has.
 6. The subgraph has every edge that takes part in a match, and no other.
 7. If my neighbor function fails, I get its failure, and never a partial answer.
+8. A query never asks my neighbor function the same thing twice.
 
 ## Other rules
 - When several witnesses are equally short, any one may be returned. The same pattern and the same

@@ -74,17 +74,31 @@ A path may use a node or an edge more than once.
 A pattern becomes a set of stages, and the search visits each node at most once for each stage. So time and memory grow with the part of the graph that's reached, times the size of the pattern. In bench/main.stet, following any edges through a million nodes and five million edges takes 2 to 3 seconds, and their subgraph takes as long again.
 
 ## What's proved
-The proofs take the pattern's stages as given, and take the graph to be the answers that a query has stored from the neighbor function. They're checked for nodes and labels that are numbers (proved.stet), and for calls that return.
-- `search_from` and `search_to` miss no node that a path through the stages leads to, and find no other.
-- No matching node is listed twice.
-- `witness(node)` joins a known node to the matching one, by edges that are in the graph.
-- No path through the stages has fewer edges than that witness.
+meaning.stet says what it is for a path to fit a pattern and for an answer to be right, with no stages or search in it. The proofs tie the queries to that.
+
+For any pattern and any finite graph, from either end:
+- `nodes()` and `has` give every node that a fitting path leads to, and no other. `nodes()` lists each once, nearest first.
+- `witness(node)` is a path in the graph that joins a known node to that one, and fits the pattern. No such path has fewer edges, and `distance(node)` is its number of edges. Both are none only if there's no such path. `witnesses()` lists the same paths.
+- `shortest_path` returns such a path, or none only if there isn't one, although it stops early.
+- `subgraph()` and `subgraph_for` have every node and edge of the matching paths, once each, and no others.
+- An answer is never partial, even if the neighbor function fails on some questions.
+
+Of the search that all three queries run:
+- It ends, whatever loops the graph and the pattern have. It gives each node that it can reach at most one turn for each stage.
+- If it succeeds, each answer that it stored is just what the neighbor function returned, no call of that function failed, and there was only one call for each question that it stored.
+- Turning a pattern into stages ends, and so does reading the matches. Neither panics, short of 2^32 stages or the subgraph's limit in NOTES.md.
+
+Where the proofs stop:
+- They're checked for nodes and labels that are numbers, with any graph and any test of whether a node is in a list (proved.stet), and for the demo's and the benchmark's own queries. Other types run the same generic code.
+- The first list takes it that the neighbor function's forward and backward answers describe the same edges.
+- A claim about what the neighbor function returns leaves out one that uses a port or changes a variable. Such a function is only tested.
+- A claim about an answer covers the calls that return. The neighbor function and the node tests are taken to end, and memory not to run out.
 
 ## What's only tested
-- That the stages say what the pattern does, in both directions, and that a witness's labels fit the pattern.
-- The subgraph, the order of `nodes()`, and that `witnesses()` lists the same paths as `witness`.
-- `shortest_path`, though it uses the same search, and stopping early is proved not to lengthen a witness.
-- That a search of a finite graph ends, whatever loops there are.
-- That the neighbor function is asked the right question, and only once, and that its failure is passed on.
+- That the failure you get is the one that your neighbor function gave, that nothing is asked after it, and that nothing was asked twice before it.
+- That the neighbor function is asked only what the pattern leads to, and that `shortest_path` stops early, even in an endless graph.
+- That the search itself doesn't panic. Its lookups are checked at run time.
+- That the same query gives the same witnesses each time.
+- How many stages a pattern takes, a witness's `end()`, and how a witness is shown.
 
-tests/model.tests compares thousands of random queries with a slow model that has no stages and does no search.
+tests/model.tests compares thousands of random queries with a slow model that has no stages and does no search. It also runs all three queries with a neighbor function that fails at each question in turn.

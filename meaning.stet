@@ -145,15 +145,6 @@ pub spec fn Walk.of(witness: Witness<Node, Label>) -> Walk<Node, Label> {
   }
 }
 
-// The path with one more edge.
-pub spec fn Walk.then(self, link: Link<Label>, node: Node) -> Walk<Node, Label> {
-  Walk { nodes: @nodes + [node], links: @links + [link] }
-}
-
-pub spec fn Walk.is_prefix_of(self, longer: Walk<Node, Label>) -> Bool {
-  @nodes.is_prefix_of(longer.nodes) and @links.is_prefix_of(longer.links)
-}
-
 // The same path, walked from its end to its start.
 pub spec fn Walk.reversed(self) -> Walk<Node, Label> {
   Walk {

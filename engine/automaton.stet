@@ -1,5 +1,6 @@
 // Turns a pattern into numbered stages and the moves between them. A path fits the pattern exactly
-// when some series of moves along it leads from `first_stage` to `last_stage`.
+// when some series of moves along it leads from `first_stage` to `last_stage`. marking.stet says
+// that precisely, and layers.stet proves it.
 
 part marking, layers
 

@@ -1,4 +1,5 @@
-// Shows that the layer that `lay` makes for a piece means neither more nor less than the piece.
+// Shows that the layer that `lay` makes for a piece means neither more nor less than the piece,
+// so that laying all the pieces gives an automaton that reads the pattern.
 
 part of automaton
 

@@ -1,6 +1,15 @@
-// Lemmas about reversals, sequences and repeats.
+// Helpers for proofs about paths, and lemmas about reversals, sequences and repeats.
 
 part of meaning
+
+// The path with one more edge.
+pub spec fn Walk.then(self, link: Link<Label>, node: Node) -> Walk<Node, Label> {
+  Walk { nodes: @nodes + [node], links: @links + [link] }
+}
+
+pub spec fn Walk.is_prefix_of(self, longer: Walk<Node, Label>) -> Bool {
+  @nodes.is_prefix_of(longer.nodes) and @links.is_prefix_of(longer.links)
+}
 
 pub proof fn Walk.reverses_back(self) { claim identical(@reversed().reversed(), self) }
 
