@@ -84,7 +84,7 @@ For any pattern and any finite graph, from either end:
 - An answer is never partial, even if the neighbor function fails on some questions.
 
 Of the search that all three queries run:
-- It ends, whatever loops the graph and the pattern have. It gives each node that it can reach at most one turn for each stage.
+- On a finite graph it ends, whatever loops the graph and the pattern have. It gives each node that it can reach at most one turn for each stage.
 - If it succeeds, each answer that it stored is just what the neighbor function returned, no call of that function failed, and there was only one call for each question that it stored.
 - Turning a pattern into stages ends, and so does reading the matches. Neither panics, short of 2^32 stages or the subgraph's limit in NOTES.md.
 

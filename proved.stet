@@ -2,7 +2,7 @@
 // queries any graph and any test on nodes, where the nodes and labels are numbers.
 
 import ./engine/automaton { Link }
-import ./engine/trail { Trail }
+import ./engine/trail { too_large_for_a_subgraph }
 import ./meaning { Query, lists_neighbors }
 import ./pathfit { Direction, Edge, Matches, Pattern, Witness }
 
@@ -39,7 +39,7 @@ pub fn shortest_path(
 // Reading the matches always ends, and panics only at the subgraph's limit on size.
 pub fn read_all(matches: Matches<Int, Int>, node: Int, nodes: [Int]) {
   claim terminates
-  claim never panics except [Trail.leads_to]
+  claim never panics except [too_large_for_a_subgraph]
 
   _ = (matches.nodes(), matches.has(node), matches.distance(node))
   _ = (matches.witness(node), matches.witnesses())

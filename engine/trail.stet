@@ -185,10 +185,12 @@ pub spec fn Trail.flags_paths_to(self, goals: [u32], flags: [Bool]) -> Bool {
 
 // Says for each visit whether some series of moves leads from it to one of `goals`.
 pub fn Trail.leads_to(self, goals: [u32]) -> List<Bool> {
+  require every goal in goals { goal < @visits.size }
   claim @flags_paths_to(goals, result)
+  claim never panics except [too_large_for_a_subgraph]
 
   backward = Graph.from_edges(@visits.size, @moves.map(move => (Int(move.to), Int(move.from))))
-    else panic("a subgraph can't be taken from a search of more than 2^30 visits or moves")
+    else too_large_for_a_subgraph()
 
   // This is `Graph.reached`, but in the form that claims what it finds.
   var flags = List.filled(@visits.size, false)
@@ -204,6 +206,10 @@ pub fn Trail.leads_to(self, goals: [u32]) -> List<Bool> {
 
   proof @lead_in_order(goals, order, order.size)
   flags
+}
+
+pub fn too_large_for_a_subgraph() -> never {
+  panic("a subgraph can't be taken from a search of more than 2^30 visits or moves")
 }
 
 // Each of these visits leads to a goal, since it is one or has a move to an earlier visit.
