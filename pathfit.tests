@@ -204,6 +204,16 @@ test "the neighbor function is asked only what the pattern needs, and each thing
   expect asked == ["a x forward", "b x forward", "b y forward", "a y forward"]
 }
 
+test "a repeat that has no count to choose from asks nothing, so it can't fail the query" {
+  pattern: Route = :choice([:step("y"), :repeat(:step("x"), 3, 2)])
+  matches = pattern.search_from(["a"], (node, label, _) => {
+    if label == "x" { fail Unreadable { node } }
+    ["b"]
+  })
+
+  expect matches.nodes() == ["b"]
+}
+
 test "a path of 200,000 edges is found, and comes back as a witness and as a subgraph" {
   pattern: Pattern<Int, Text> = :zero_or_more(:step("next"))
   matches = pattern.search_from([0], (node, _, _) => [(node + 1) % 200_001])
