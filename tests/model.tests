@@ -171,6 +171,67 @@ fn World.fitting(self, shape: Shape) -> Paths {
   }
 }
 
+data Question { node: Int, label: Label, direction: Direction }
+
+// Reads a pattern from some positions, and returns where that can end. With `:backward`, it's read
+// from its end to its start. Each kind of edge that's looked for on the way goes in `needed`.
+fn World.follow(
+  self,
+  shape: Shape,
+  direction: Direction,
+  from: Set<Int>,
+  edit needed: Set<Question>,
+) -> Set<Int> {
+  opposite: Direction = if direction is :forward { :backward } else { :forward }
+  match shape {
+    :step(label) => {
+      for at in from { needed.add(Question { node: @nodes[at], label, direction }) }
+      hops =
+        @hops.filter(((at, name, way, _)) => from.has(at) and name == label and way == direction)
+      Set.of(hops.map(hop => hop.3))
+    }
+    :back(label) => @follow(:step(label), opposite, from, edit needed)
+    :is_not(other) => from.filter(at => @nodes[at] != other)
+    :sequence(parts) => {
+      var ends = copy from
+      for part in if direction is :forward { parts } else { parts.reversed() } {
+        ends = @follow(part, direction, ends, edit needed)
+      }
+
+      ends
+    }
+    :choice(options) => {
+      var ends = Set<Int>()
+      for option in options { ends.add_all(@follow(option, direction, from, edit needed)) }
+      ends
+    }
+    :reverse(body) => @follow(body, opposite, from, edit needed)
+    :optional(body) => from.union(@follow(body, direction, from, edit needed))
+    :zero_or_more(body) => {
+      var ends = copy from, newest = copy from
+      while not newest.is_empty() {
+        newest = @follow(body, direction, newest, edit needed).difference(ends)
+        ends.add_all(newest)
+      }
+
+      ends
+    }
+    :one_or_more(body) => @follow(:repeat(body, 1, none), direction, from, edit needed)
+    :repeat(body, least, none) => {
+      ends = @follow(:repeat(body, least, least), direction, from, edit needed)
+      @follow(:zero_or_more(body), direction, ends, edit needed)
+    }
+    :repeat(body, least, some(most)) => {
+      var ends = Set<Int>()
+      for count in least..=most {
+        ends.add_all(@follow(:sequence(List.filled(count, body)), direction, from, edit needed))
+      }
+
+      ends
+    }
+  }
+}
+
 // Whether the path is in the graph, and fits the pattern with all of its edges.
 fn is_witness(path: Witness<Int, Label>, shape: Shape, graph: [Arrow]) -> Bool {
   line = World.of_path(path)
@@ -307,7 +368,6 @@ test "queries with many matches agree with the model" {
 }
 
 type Call = search_from | search_to | shortest_path
-data Question { node: Int, label: Label, direction: Direction }
 data Unanswered { question: Question }
 
 // Makes one of the three calls, and lists its questions in `asked`. The neighbor function fails on
@@ -351,11 +411,25 @@ fn Query.answer(
   neighbors_in(@graph, node, label, direction)
 }
 
+// The questions that the pattern leads to, from the end where the call begins.
+fn Query.needed(self, call: Call) -> Set<Question> {
+  known = if call is :shortest_path { [@known.first() else 0] } else { @known }
+  direction: Direction = if call is :search_to { :backward } else { :forward }
+  var needed = Set<Question>()
+  _ = World.of_graph(@graph).follow(@shape, direction, Set.of(known.map(Int)), edit needed)
+  needed
+}
+
 // Returns how many questions the call asks.
 fn Query.check_questions(self, call: Call) -> Int {
   var asked = List<Question>(), asked_again = List<Question>()
   paths = @ask(call, edit asked, none)
   expect Set.of(asked).size == asked.size
+
+  // It asks just what the pattern leads to, except that `shortest_path` stops once it has a path.
+  needed = @needed(call)
+  expect needed.has_all(Set.of(asked))
+  expect asked.size == needed.size or (call is :shortest_path and not paths.is_empty())
 
   // Ties are broken the same way each time.
   expect @ask(call, edit asked_again, none) == paths and asked_again == asked
@@ -370,11 +444,14 @@ fn Query.check_questions(self, call: Call) -> Int {
   asked.size
 }
 
-test "a generated query asks nothing twice, and passes on any failure" (query: Query, call: Call) {
+test "a generated query asks what it needs once, and passes on any failure" (
+  query: Query,
+  call: Call,
+) {
   _ = query.check_questions(call)
 }
 
-test "queries with many questions ask nothing twice, and pass on any failure" {
+test "queries with many questions ask what they need once, and pass on any failure" {
   call = each(Call.all)
   var rng = random.new(2), long_queries = 0
   for _ in 0..1000 {
