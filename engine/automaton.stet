@@ -141,6 +141,8 @@ fn Automaton.lay(edit self, piece: Piece<Node, Label>) -> List<Piece<Node, Label
     }
     :one_or_more(body) => return @lay_at_least(Piece { ..piece, pattern: body }, 1)
     :repeat(body, least, none) => return @lay_at_least(Piece { ..piece, pattern: body }, least)
+    // This fits nothing, and copies of the body would only send the search down a dead end.
+    :repeat(_, least, some(most)) if least > most => {}
     :repeat(body, least, some(most)) => {
       return @lay_between(Piece { ..piece, pattern: body }, least, most)
     }

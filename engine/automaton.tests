@@ -62,6 +62,11 @@ test "a loop doesn't run into the choice beside it" {
   expect fitting(:choice([:one_or_more(:step('a')), :step('b')])) == ["a", "b", "aa", "aaa"]
 }
 
+test "a repeat that fits nothing takes no stages, however large its counts" {
+  pattern: Letters = :repeat(:step('a'), 1_000_001, 1_000_000)
+  expect Automaton.new(pattern, :forward).stages.size == 2
+}
+
 test "nested loops take two stages each" {
   var pattern: Letters = :step('a')
   for _ in 0..100 { pattern = :one_or_more(pattern) }

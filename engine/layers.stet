@@ -164,7 +164,7 @@ proof fn Marking.series_leads_on(
   require @obeys(piece, base) and @has(piece.from, start) and reading.is_series()
   require count >= 0 and reading.has_read(count, start, end)
   require if piece.pattern is :sequence(parts) { count <= parts.size }
-  require if piece.pattern is :repeat(_, _, some(most)) { count <= most }
+  require if piece.pattern is :repeat(_, least, some(most)) { count <= most and least <= most }
   decreases count
 
   claim @has(piece.stage_after(base, count), end)
@@ -200,7 +200,7 @@ spec fn Piece.stage_count(self) -> Int {
   match @pattern {
     :sequence(parts) => max(parts.size - 1, 0)
     :zero_or_more(_) => 1
-    :repeat(_, _, some(most)) => most
+    :repeat(_, least, some(most)) => if least > most { 0 } else { most }
     else => if @open_count() is some(least) { least + 1 } else { 0 }
   }
 }

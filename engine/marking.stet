@@ -138,7 +138,7 @@ spec fn Marking.obeys(self, piece: Piece<Node, Label>, base: Int) -> Bool {
     :one_or_more(body) => @obeys_at_least(Piece { ..piece, pattern: body }, base, 1)
     :repeat(body, least, none) => @obeys_at_least(Piece { ..piece, pattern: body }, base, least)
     :repeat(body, least, some(most)) =>
-      @obeys_between(Piece { ..piece, pattern: body }, base, least, most)
+      least > most or @obeys_between(Piece { ..piece, pattern: body }, base, least, most)
   }
 }
 
