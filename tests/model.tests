@@ -63,23 +63,23 @@ data World {
 
 fn World.of_graph(graph: [Arrow]) -> World {
   var world = World { nodes: [0, 1, 2, 3, 4], hops: [] }
-  for Arrow { source, label, target } in graph { world.join(source, label, :forward, target) }
-  world
-}
-
-fn World.of_path(path: Witness<Int, Label>) -> World {
-  var world = World { nodes: [path.start], hops: [] }
-  for at, hop in path.hops {
-    world.nodes.push(hop.to)
-    world.join(at, hop.label, hop.direction, at + 1)
+  for Arrow { source, label, target } in graph {
+    world.hops.push((source, label, :forward, target))
+    world.hops.push((target, label, :backward, source))
   }
 
   world
 }
 
-fn World.join(edit self, from: Int, label: Label, direction: Direction, to: Int) {
-  @hops.push((from, label, direction, to))
-  @hops.push((to, label, if direction is :forward { :backward } else { :forward }, from))
+// The line only leads onward, so whatever reaches its end has taken each hop once.
+fn World.of_path(path: Witness<Int, Label>) -> World {
+  var world = World { nodes: [path.start], hops: [] }
+  for at, hop in path.hops {
+    world.nodes.push(hop.to)
+    world.hops.push((at, hop.label, hop.direction, at + 1))
+  }
+
+  world
 }
 
 fn World.single_hops(self, label: Label, direction: Direction) -> Paths {
@@ -234,11 +234,11 @@ fn World.follow(
 
 // Whether the path is in the graph, and fits the pattern with all of its edges.
 fn is_witness(path: Witness<Int, Label>, shape: Shape, graph: [Arrow]) -> Bool {
-  line = World.of_path(path)
-  hops = World.of_graph(graph).hops
+  (line, hops) = (World.of_path(path), World.of_graph(graph).hops)
+  var needed = Set<Question>()
   line.hops.all(
     ((from, label, way, to)) => hops.has((line.nodes[from], label, way, line.nodes[to]))
-  ) and line.fitting(shape).get((0, path.hops.size))?.size == path.hops.size
+  ) and line.follow(shape, :forward, Set.of([0]), edit needed).has(path.hops.size)
 }
 
 // A query whose known nodes are its starts if it runs forward, and otherwise its ends.
@@ -319,6 +319,14 @@ fn Query.check_matches(self) {
 }
 
 test "a generated query agrees with the model" (query: Query) { query.check() }
+
+test "a query whose witnesses have 50 edges agrees with the model" {
+  shape: Shape = :sequence(List.filled(50, :one_or_more(:one_or_more(:reverse(:back(:x))))))
+  graph = [(2, 1), (2, 4), (0, 2), (4, 1), (4, 2), (3, 2), (3, 3), (4, 0)].map(
+    ((source, target)) => Arrow { source, label: :x, target }
+  )
+  Query { shape, graph, known: [2], direction: :forward }.check()
+}
 
 // Generated values lean toward empty lists, and so toward queries that match nothing. These lean
 // toward long paths.
