@@ -78,7 +78,7 @@ meaning.stet says what it is for a path to fit a pattern and for an answer to be
 
 For any pattern and any finite graph, from either end:
 - `nodes()` and `has` give every node that a fitting path leads to, and no other. `nodes()` lists each once, nearest first.
-- `witness(node)` is a path in the graph that joins a known node to that one, and fits the pattern. No such path has fewer edges, and `distance(node)` is its number of edges. Both are none only if there's no such path. `witnesses()` lists the same paths.
+- `witness(node)` is a path in the graph that joins a known node to that one, and fits the pattern. No such path has fewer edges, and `distance(node)` is its number of edges. Both are none only if there's no such path. `witnesses()` lists the same paths, and a path's `end()` is its last node.
 - `shortest_path` returns such a path, or none only if there isn't one, although it stops early.
 - `subgraph()` and `subgraph_for` have every node and edge of the matching paths, once each, and no others.
 - An answer is never partial, even if the neighbor function fails on some questions.
@@ -86,7 +86,8 @@ For any pattern and any finite graph, from either end:
 Of the search that all three queries run:
 - On a finite graph it ends, whatever loops the graph and the pattern have. It gives each node that it can reach at most one turn for each stage.
 - If it succeeds, each answer that it stored is just what the neighbor function returned, no call of that function failed, and there was only one call for each question that it stored.
-- Turning a pattern into stages ends, and so does reading the matches. Neither panics, short of 2^32 stages or the subgraph's limit in NOTES.md.
+- Turning a pattern into stages ends. With its counts written out, the pattern takes at most two stages for each of its parts, and one more. That doesn't panic unless there are 2^31 parts.
+- Reading the matches ends. It doesn't panic, except for a subgraph of a search that's beyond the limit in NOTES.md.
 
 Where the proofs stop:
 - They're checked for nodes and labels that are numbers, with any graph and any test of whether a node is in a list (proved.stet), and for the demo's and the benchmark's own queries. Other types run the same generic code.
@@ -99,6 +100,6 @@ Where the proofs stop:
 - That the neighbor function is asked only what the pattern leads to, and that `shortest_path` stops early, even in an endless graph.
 - That the search itself doesn't panic. Its lookups are checked at run time.
 - That the same query gives the same witnesses each time.
-- How many stages a pattern takes, a witness's `end()`, and how a witness is shown.
+- How a witness is shown.
 
 tests/model.tests compares thousands of random queries with a slow model that has no stages and does no search. It also runs all three queries with a neighbor function that fails at each question in turn.

@@ -50,6 +50,8 @@ pub data Hop<Node, Label> { label: Label, direction: Direction, to: Node }
 pub data Witness<Node, Label> { start: Node, hops: List<Hop<Node, Label>> }
 
 pub fn Witness.end(self) -> read Node {
+  claim identical(result, ([@start] + @hops.map(hop => hop.to))[@hops.size])
+
   if @hops.last() is some(hop) { hop.to } else { @start }
 }
 

@@ -50,7 +50,9 @@ pub fn Automaton.new(
 ) -> Automaton<Node, Label> {
   claim result.reads(pattern, direction)
   claim terminates
-  claim never panics except [Automaton.add_stage]
+  claim result.stages.size <= 2 * piece_count(pattern) + 1
+  claim never panics except [too_many_stages]
+  claim before too_many_stages() { piece_count(pattern) >= 1 << 31 }
 
   var automaton = Automaton<Node, Label> { stages: [Stage {}, Stage {}], links: Set() }
 
@@ -61,6 +63,8 @@ pub fn Automaton.new(
   while pending.pop_front() is some(piece) {
     decreases work_in(pending.items())
     invariant automaton.has_ends_of(pending.items())
+    invariant automaton.stages.size + 2 * work_in(pending.items()) - pending.size
+      <= 2 * piece_count(pattern) + 1
 
     // If each pending piece is taken as one move, the automaton already reads the pattern.
     invariant automaton.reads_with(pending.items(), pattern, direction)
@@ -89,6 +93,7 @@ fn Automaton.lay(edit self, piece: Piece<Node, Label>) -> List<Piece<Node, Label
   claim @stages.size >= base and @has_ends_of(result)
   claim @lays_out(old self, piece, result)
   claim work_in(result) < piece_count(piece.pattern)
+  claim @stages.size <= base + result.size + 1
 
   Piece { pattern, direction, from, to } = piece
   var inner = List<Piece<Node, Label>>()
@@ -164,6 +169,7 @@ fn Automaton.lay_at_least(
   require body.from < @stages.size and body.to < @stages.size
   claim @stages.size >= base and @has_ends_of(result)
   claim work_in(result) == max(least, 1) * piece_count(body.pattern)
+  claim @stages.size == base + result.size + 1
   claim every marking: Marking<Node, Label> {
     (@is_closed(marking) and marking.carries_all(result))
       == ((old self).is_closed(marking) and marking.obeys_at_least(body, base, least))
@@ -205,6 +211,7 @@ fn Automaton.lay_between(
   require body.from < @stages.size and body.to < @stages.size
   claim @stages.size >= base and @has_ends_of(result)
   claim work_in(result) == most * piece_count(body.pattern)
+  claim @stages.size == base + result.size
   claim every marking: Marking<Node, Label> {
     (@is_closed(marking) and marking.carries_all(result))
       == ((old self).is_closed(marking) and marking.obeys_between(body, base, least, most))
@@ -236,10 +243,12 @@ fn Automaton.add_stage(edit self) -> u32 {
   claim result == old @stages.size and @stages.size == old @stages.size + 1
   claim every marking: Marking<Node, Label> { @is_closed(marking) == (old self).is_closed(marking) }
 
-  stage = u32.of(@stages.size) else panic("a pattern can't have more than 2^32 stages")
+  stage = u32.of(@stages.size) else too_many_stages()
   @stages.push(Stage {})
   stage
 }
+
+pub fn too_many_stages() -> never { panic("a pattern can't have more than 2^32 stages") }
 
 fn Automaton.add_skip(edit self, from: u32, to: u32) {
   require from < @stages.size and to < @stages.size

@@ -248,6 +248,7 @@ spec fn piece_count<Node: Key + Copy + Owned, Label: Key + Copy + Owned>(
     :step(_) | :back(_) | :test(_) => 0
     :sequence(parts) | :choice(parts) => parts.sum(part => piece_count(part))
     :reverse(body) | :optional(body) | :zero_or_more(body) | :one_or_more(body) => piece_count(body)
+    :repeat(_, least, some(most)) if least > most => 0
     :repeat(body, least, most) => (most else max(least, 1)) * piece_count(body)
   }
 }

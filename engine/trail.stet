@@ -188,6 +188,7 @@ pub fn Trail.leads_to(self, goals: [u32]) -> List<Bool> {
   require every goal in goals { goal < @visits.size }
   claim @flags_paths_to(goals, result)
   claim never panics except [too_large_for_a_subgraph]
+  claim before too_large_for_a_subgraph() { max(@visits.size, @moves.size) > 1 << 30 }
 
   backward = Graph.from_edges(@visits.size, @moves.map(move => (Int(move.to), Int(move.from))))
     else too_large_for_a_subgraph()
