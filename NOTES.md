@@ -26,5 +26,5 @@
 - An empty `:sequence` fits just the paths with no edges. An empty `:choice` fits nothing, and nor
   does a `:repeat` whose least count is above its most.
 - The neighbor function's forward and backward answers are trusted to describe the same edges.
-- A search panics beyond 2^32 visits, and a subgraph beyond 2^30 visits or moves. Either takes tens
-  of gigabytes to reach.
+- A search runs out of room at 2^32 visits. A pattern panics beyond 2^32 stages, and a subgraph
+  beyond 2^30 visits or moves. Each takes more than ten gigabytes to reach.

@@ -84,21 +84,22 @@ For any pattern and any finite graph, from either end:
 - An answer is never partial, even if the neighbor function fails on some questions.
 
 Of the search that all three queries run:
-- On a finite graph it ends, whatever loops the graph and the pattern have. It gives each node that it can reach at most one turn for each stage.
-- If it succeeds, each answer that it stored is just what the neighbor function returned, no call of that function failed, and there was only one call for each question that it stored.
+- On a finite graph it ends, whatever loops the graph and the pattern have. It takes no more turns than the graph's nodes times the pattern's stages.
+- It doesn't panic, unless the neighbor function or a node test does.
+- It fails just when the neighbor function does, with that same failure, and asks nothing after that.
+- If it succeeds, each answer that it stored is just what the neighbor function returned, and there was only one call for each question that it stored.
 - Turning a pattern into stages ends. With its counts written out, the pattern takes at most two stages for each of its parts, and one more. That doesn't panic unless there are 2^31 parts.
 - Reading the matches ends. It doesn't panic, except for a subgraph of a search that's beyond the limit in NOTES.md.
 
 Where the proofs stop:
-- They're checked for nodes and labels that are numbers, with any graph and any test of whether a node is in a list (proved.stet), and for the demo's and the benchmark's own queries. Other types run the same generic code.
-- The first list takes it that the neighbor function's forward and backward answers describe the same edges.
+- They're checked for nodes and labels that are numbers, with any graph and any test of whether a node is in a list (proved.stet). Other types, neighbor functions and tests run the same generic code.
+- The first list takes it that the neighbor function's forward and backward answers describe the same edges, and that those could be listed. So it says nothing of a function that ignores the direction, as the benchmark's does.
 - A claim about what the neighbor function returns leaves out one that uses a port or changes a variable. Such a function is only tested.
-- A claim about an answer covers the calls that return. The neighbor function and the node tests are taken to end, and memory not to run out.
+- A claim about an answer covers the calls that return. The neighbor function and the node tests are taken to end, and memory not to run out. A search that fills its 2^32 visits counts as out of memory.
 
 ## What's only tested
-- That the failure you get is the one that your neighbor function gave, that nothing is asked after it, and that nothing was asked twice before it.
+- That a query that fails asked nothing twice before it did.
 - That the neighbor function is asked only what the pattern leads to, and that `shortest_path` stops early, even in an endless graph.
-- That the search itself doesn't panic. Its lookups are checked at run time.
 - That the same query gives the same witnesses each time.
 - How a witness is shown.
 

@@ -1,7 +1,8 @@
 // A generic function is proved only for the types and functions that it's given. This gives the
 // queries any graph and any test on nodes, where the nodes and labels are numbers.
 
-import ./engine/automaton { Link }
+import ./engine/automaton { Link, too_many_stages }
+import ./engine/search
 import ./engine/trail { too_large_for_a_subgraph }
 import ./meaning { Query, lists_neighbors }
 import ./pathfit { Direction, Edge, Matches, Pattern, Witness }
@@ -9,31 +10,45 @@ import ./pathfit { Direction, Edge, Matches, Pattern, Witness }
 // A question that isn't listed makes the neighbor function fail.
 pub type Graph = Map<(Int, Int, Direction), List<Int>>
 
-pub data Unlisted {}
+pub data Unlisted { question: (Int, Int, Direction) }
 
 fn neighbors_in(graph: Graph, node: Int, label: Int, direction: Direction) -> List<Int> {
-  graph.get((node, label, direction)) else fail Unlisted {}
+  graph.get((node, label, direction)) else fail Unlisted { question: (node, label, direction) }
 }
 
 fn is_among(node: Int, nodes: [Int]) -> Bool { nodes.has(node) }
 
 pub fn any_test(nodes: List<Int>) -> Pattern<Int, Int> { :test(is_among(_, nodes)) }
 
-pub fn search_from(pattern: Pattern<Int, Int>, starts: [Int], graph: Graph) -> Matches<Int, Int> {
-  pattern.search_from(starts, (node, label, way) => neighbors_in(graph, node, label, way))
-}
+pub type Call = search_from(List<Int>) | search_to(List<Int>) | shortest_path(Int, Int)
 
-pub fn search_to(pattern: Pattern<Int, Int>, ends: [Int], graph: Graph) -> Matches<Int, Int> {
-  pattern.search_to(ends, (node, label, way) => neighbors_in(graph, node, label, way))
-}
+pub fn query(pattern: Pattern<Int, Int>, call: Call, graph: Graph) {
+  claim never panics except [too_many_stages]
 
-pub fn shortest_path(
-  pattern: Pattern<Int, Int>,
-  start: Int,
-  end: Int,
-  graph: Graph,
-) -> Witness<Int, Int>? {
-  pattern.shortest_path(start, end, (node, label, way) => neighbors_in(graph, node, label, way))
+  // A query fails just when the neighbor function does, with that same failure, and then asks
+  // nothing more.
+  claim fails == (neighbors_in failed _)
+  claim every neighbors_in failed given { fails Unlisted(own) and own == given }
+  claim before neighbors_in(_, _, _, _) { neighbors_in never failed }
+
+  // The search's claims count calls of `call_neighbors`, so this ties them to the real calls.
+  claim neighbors_in.calls.size == search.call_neighbors.calls.size
+
+  match call {
+    :search_from(starts) => {
+      _ = pattern.search_from(starts, (node, label, way) => neighbors_in(graph, node, label, way))
+    }
+    :search_to(ends) => {
+      _ = pattern.search_to(ends, (node, label, way) => neighbors_in(graph, node, label, way))
+    }
+    :shortest_path(start, end) => {
+      _ = pattern.shortest_path(
+        start,
+        end,
+        (node, label, way) => neighbors_in(graph, node, label, way),
+      )
+    }
+  }
 }
 
 // Reading the matches always ends, and panics only at the subgraph's limit on size.

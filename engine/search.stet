@@ -65,8 +65,8 @@ pub fn Search.run<Node, Label, E>(
   claim if succeeds { call_neighbors never failed }
   claim if succeeds { call_neighbors.calls.size == result.atlas.answers.size }
 
-  // An endless graph ends the search too, by a panic when the trail is full. So the second claim
-  // adds that a finite one gives each node at most one turn for each stage. It holds at every turn,
+  // An endless graph ends the search too, when the trail runs out of room. So the second claim adds
+  // that a finite one takes no more turns than its nodes times the stages. It holds at every turn,
   // and not just for calls that return.
   claim terminates
   claim before Search.take_skips(_) {
@@ -176,6 +176,7 @@ fn Search.ask<Node, Label, E>(
   edit self,
   neighbors: fn(Node, Label, Direction) -> List<Node> fails E,
 ) fails E {
+  require @stepped < @trail.visits.size
   claim @has_only_learned_since(old self) and @learned_from(neighbors, old self)
   claim if succeeds { @has_answers_for(@stepped) }
   claim if succeeds { call_neighbors never failed }
@@ -254,6 +255,8 @@ fn Search.record(edit self, question: Question, neighbors: [Node]) {
 // Takes the steps of the next visit that's waiting for that.
 fn Search.take_steps(edit self) {
   require @stepped < @skipped and @skipped == @trail.visits.size
+  proved require @has_answers_for(@stepped)
+  claim never panics
   claim @stepped == old @stepped + 1 and @skipped == old @skipped and @knows_the_same_as(old self)
 
   visit = u32(@stepped)

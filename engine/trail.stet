@@ -22,6 +22,9 @@ pub type Trail {
 }
   claim every move in @moves { move.from < @visits.size and move.to < @visits.size }
 
+  // A first path never repeats a visit, so one more edge can't overflow its distance.
+  claim every at in 0..@visits.size { @visits.value_at(at).distance <= at }
+
   // Each distance is that of a real series of moves, which goes back to an origin.
   claim every at in 0..@visits.size {
     visit = @visits.value_at(at)
