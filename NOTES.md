@@ -1,6 +1,12 @@
 # Notes
 
 ## Open questions about the spec
+- **Does "a search always ends" cover a repeat with a huge count?** Today it doesn't, in practice.
+  A count is written out before the search begins, so `:repeat(p, 1, 1_000_000_000)` uses up the
+  machine's memory even on a graph of one edge, and the caller can't catch that. One alternative is
+  a limit on a pattern's size, which the caller sets and which fails the query at once. Queries
+  could then fail in a new way. The other is to count repeats during the search, which would make
+  a huge most count cheap on a graph with no loops, but means a new search and new proofs.
 - **Can a path use a node or an edge twice?** The spec says that a node is revisited when another
   stage of the pattern needs it, so it can. A trip out along an edge and back counts as two edges,
   and an edge is in the subgraph if any such path that fits uses it, however long the path is.
@@ -15,7 +21,7 @@
 5. A search of a finite graph ends, whatever loops the graph or the pattern has.
 6. The subgraph has every edge that takes part in a match, and no other.
 7. If my neighbor function fails, I get its failure, and never a partial answer.
-8. A query never asks my neighbor function the same thing twice.
+8. A query asks my neighbor function only what the pattern leads to, and never the same thing twice.
 
 ## Other rules
 - When several witnesses are equally short, any one may be returned. The same pattern and the same
@@ -24,7 +30,8 @@
   It matches a pattern that needs no edges, and is then in the subgraph.
 - With several known nodes, a match's witness is the shortest from any of them.
 - An empty `:sequence` fits just the paths with no edges. An empty `:choice` fits nothing, and nor
-  does a `:repeat` whose least count is above its most.
+  does a `:repeat` whose least count is above its most. Nothing inside such a repeat is asked
+  about, but the parts that come before it, from the known end, still are.
 - The neighbor function's forward and backward answers are trusted to describe the same edges.
 - A search runs out of room at 2^32 visits. A pattern panics beyond 2^32 stages, and a subgraph
   beyond 2^30 visits or moves. Each takes more than ten gigabytes to reach.

@@ -54,6 +54,10 @@ Nodes and labels can be of any types that can be keys of a Map.
 
 A path may use a node or an edge more than once.
 
+Two things can cost far more than they seem to:
+- **A large count.** `:repeat(p, 1, 10_000_000)` takes 6 seconds and 3 GB on a ring of three nodes, and a count of a billion runs out of memory on any graph. Nested counts multiply. For no upper limit pass `none`, and limit any count that comes from outside.
+- **A test's data.** Each query copies it, and again for each count of a repeat around the test. Carry large data in a Frozen, as the demo does, and it's shared.
+
 ## Queries
 | If you know | Call | It returns |
 |-|-|-|
@@ -61,7 +65,7 @@ A path may use a node or an edge more than once.
 | Where they end | `pattern.search_to(ends, neighbors)` | `Matches`, of the nodes where they start |
 | Both | `pattern.shortest_path(start, end, neighbors)` | A `Witness`, or none. It stops as soon as it has one |
 
-`neighbors` can be a closure, and can read a database or fail. A query never asks it the same thing twice, and passes on its failure, which is also how to cut a long search short.
+`neighbors` can be a closure, and can read a database or fail. A query never asks it the same thing twice, and passes on its failure, which is also how to cut a long search short. That can't stop the work of a large count, which may need no new questions.
 
 | `Matches` has | It returns |
 |-|-|
@@ -69,7 +73,7 @@ A path may use a node or an edge more than once.
 | `distance(node)` | The fewest edges in a path that makes the node match. |
 | `witness(node)`, `witnesses()` | Such a path, for one node or for each. It has a `start`, `hops` and an `end()`, in the pattern's order. |
 | `subgraph()` | The `nodes` and `edges` of all the paths that fit, and not just of the shortest. |
-| `subgraph_for(nodes)` | The same, for only the paths that make those nodes match. |
+| `subgraph_for(nodes)` | The same, for only the paths that make those nodes match. Each call goes through the whole search. |
 
 A pattern becomes a set of stages, and the search visits each node at most once for each stage. So time and memory grow with the part of the graph that's reached, times the size of the pattern. In bench/main.stet, following any edges through a million nodes and five million edges takes 2 to 3 seconds, and their subgraph takes as long again.
 
@@ -99,8 +103,8 @@ Where the proofs stop:
 
 ## What's only tested
 - That a query that fails asked nothing twice before it did.
-- That the neighbor function is asked only what the pattern leads to, and that `shortest_path` stops early, even in an endless graph.
+- That the neighbor function is asked just what the pattern leads to, and that `shortest_path` stops early, even in an endless graph.
 - That the same query gives the same witnesses each time.
 - How a witness is shown.
 
-tests/model.tests compares thousands of random queries with a slow model that has no stages and does no search. It also runs all three queries with a neighbor function that fails at each question in turn.
+tests/model.tests compares thousands of random queries with a slow model that has no stages and does no search. It also compares the questions that all three queries ask with the ones that the pattern leads to, and runs them with a neighbor function that fails at each question in turn.

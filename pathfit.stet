@@ -27,7 +27,8 @@ pub type Pattern<Node: Owned, Label: Owned> =
   | step(Label)
   // One edge with this label, from its target to its source.
   | back(Label)
-  // No edge, at a node that passes the test.
+  // No edge, at a node that passes the test. Each query copies the data that the test carries, and
+  // again for each count of a `:repeat`, so put large data in a Frozen.
   | test(fn(Node) -> Bool)
   // Each pattern in turn. With none, it fits just the paths that have no edges.
   | sequence(List<Pattern<Node, Label>>)
@@ -223,7 +224,8 @@ pub fn Matches.subgraph(self) -> Subgraph<Node, Label> {
   @subgraph_of(@last_visits())
 }
 
-// Like `subgraph`, for only the paths that make one of `nodes` match.
+// Like `subgraph`, for only the paths that make one of `nodes` match. Each call goes through
+// the whole search, however few they are.
 pub fn Matches.subgraph_for(self, nodes: [Node]) -> Subgraph<Node, Label> {
   claim every query: Query<Node, Label> {
     if @answers(query) { query.has_subgraph(result, nodes) }

@@ -26,7 +26,7 @@ fn neighbors(node: Text, label: Link, direction: Direction) -> List<Text> {
   })
 }
 
-fn is_among(node: Text, names: [Text]) -> Bool { names.has(node) }
+fn is_among(node: Text, names: Frozen<Set<Text>>) -> Bool { names.has(node) }
 
 fn main() {
   goes_into: Pattern<Text, Link> = :sequence([:step(:supplies), :zero_or_more(:step(:part_of))])
@@ -46,7 +46,9 @@ fn main() {
   }
 
   Console.print("Do Birch and Corso meet in a product that's on sale?")
-  on_sale: List<Text> = ["bike", "cart"]
+
+  // A query copies what a test carries, unless it's Frozen.
+  on_sale = Frozen.of(Set<Text>.of(["bike", "cart"]))
   meets: Pattern<Text, Link> =
     :sequence([goes_into, :test(is_among(_, on_sale)), :reverse(goes_into)])
   if meets.shortest_path("Birch", "Corso", neighbors) is some(path) { Console.print("  {path}") }
