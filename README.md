@@ -55,7 +55,7 @@ Nodes and labels can be of any types that can be keys of a Map.
 A path may use a node or an edge more than once.
 
 Two things can cost far more than they seem to:
-- **A large count.** `:repeat(p, 1, 10_000_000)` takes 6 seconds and 3 GB on a ring of three nodes, and a count of a billion runs out of memory on any graph. Nested counts multiply. For no upper limit pass `none`, and limit any count that comes from outside.
+- **A large count.** `:repeat(p, 1, 10_000_000)` takes 6 seconds and 3 GB on a ring of three nodes, and a count of a billion would take over 100 GB on any graph. Nested counts multiply. For no upper limit pass `none`, and limit any count that comes from outside.
 - **A test's data.** Each query copies it, and again for each count of a repeat around the test. Carry large data in a Frozen, as the demo does, and it's shared.
 
 ## Queries

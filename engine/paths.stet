@@ -51,10 +51,8 @@ pub proof fn Search.move_arrives(self, walk: Walk<Node, Label>, move: Move) {
   claim @arrives(@walk_after(walk, move), move.to)
 
   (from, to) = (@trail.place(move.from), @trail.place(move.to))
-  prove allows(@automaton, @atlas, from, move.link, to)
   if move.link is some(link) {
     @automaton.step_leads_on(walk, from.stage, Step { link, to: to.stage }, @node_at(move.to))
-    prove @was_told(walk.end(), @automaton.links.key_at(link), @node_at(move.to))
   } else {
     // A skip leaves the path as it is, and only changes its stage.
     @automaton.skip_leads_on(walk, from.stage, to.stage)

@@ -154,10 +154,5 @@ proof fn Search.tracks_step(
   if @visit_at(walk.nodes[at], stage) is some(visit) {
     place = Place { node: u32(@atlas.nodes.position(walk.nodes[at + 1]) else 0), stage: step.to }
     prove @trail.has_move(visit, step.link, place)
-    prove any move in @trail.moves {
-      move.from == visit
-        and @visit_at(walk.nodes[at + 1], step.to) == move.to
-        and @edge_of(move) == walk.edge(at)
-    }
   }
 }
