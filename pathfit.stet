@@ -4,10 +4,11 @@ pub module
 
 part proofs/matches
 
+import cost
 import ./engine/automaton { Automaton, Link, last_stage }
 import ./engine/search { Search }
 import ./engine/trail { Place }
-import ./meaning { Query, Walk, describes }
+import ./meaning { Query, Walk, describes, is_too_large, parts_in, size_of }
 
 // Which way an edge is followed. Forward is from its source to its target.
 pub type Direction = forward | backward
@@ -43,6 +44,70 @@ pub type Pattern<Node: Owned, Label: Owned> =
   // no upper limit, pass `none` and not a huge number, since a count costs as much time and memory
   // as writing the pattern out that many times.
   | repeat(Pattern<Node, Label>, Size, Size?)
+
+pub const max_pattern_size = 1_000_000
+
+// Returns how many parts the pattern has with its counts written out, or none if that's above
+// `max_pattern_size`. It looks at each part at most once, so a large count costs nothing here.
+pub fn Pattern.size<Node: Key + Copy + Owned, Label: Key + Copy + Owned>(self) -> Int? {
+  claim (result is none) == is_too_large(self)
+  claim if result is some(size) { size == size_of(self) }
+  claim cost.steps() <= 10 * parts_in(self)
+  claim never panics
+
+  // A list in place of recursion lets a pattern be nested to any depth.
+  var size = 0, pending: List<Copies<Node, Label>> = [Copies { pattern: self, count: 1 }]
+  while pending.pop() is some(Copies { pattern, count }) {
+    decreases max_pattern_size - size
+    invariant 0 <= size <= max_pattern_size and size + size_of_all(pending) == size_of(self)
+    invariant every copies in pending { copies.count >= 1 }
+    invariant cost.steps() + steps_for(pending) <= 10 * parts_in(self)
+
+    if count > max_pattern_size - size { return none }
+    size += count
+    match pattern {
+      :step(_) | :back(_) | :test(_) => {}
+      :sequence(parts) | :choice(parts) => {
+        spec rest = size_of_all(pending)
+        spec steps = cost.steps() + steps_for(pending)
+        for done, part in parts {
+          invariant size_of_all(pending) == rest + count * parts[..done].sum(each => size_of(each))
+          invariant cost.steps() + steps_for(pending)
+            <= steps + 10 * parts[..done].sum(each => parts_in(each))
+
+          pending.push(Copies { pattern: part, count })
+        }
+      }
+      :reverse(body) | :optional(body) | :zero_or_more(body) | :one_or_more(body) => {
+        pending.push(Copies { pattern: body, count })
+      }
+      // These have no copies of the body, however large it is.
+      :repeat(_, least, some(most)) if least > most or most == 0 => {}
+      :repeat(body, least, most) => {
+        body_count = count.checked_mul(most else max(least, 1)) else return none
+        pending.push(Copies { pattern: body, count: body_count })
+      }
+    }
+  }
+
+  size
+}
+
+// A part of a pattern, and how many times the repeats around it write it out.
+type Copies<Node: Owned, Label: Owned> { pattern: read Pattern<Node, Label>, count: Int }
+
+spec fn size_of_all<Node: Key + Copy + Owned, Label: Key + Copy + Owned>(
+  pending: [Copies<Node, Label>],
+) -> Int {
+  pending.sum(copies => copies.count * size_of(copies.pattern))
+}
+
+// Each part is allowed five steps to be pushed, which these have had, and five more to be counted.
+spec fn steps_for<Node: Key + Copy + Owned, Label: Key + Copy + Owned>(
+  pending: [Copies<Node, Label>],
+) -> Int {
+  pending.sum(copies => 10 * parts_in(copies.pattern) - 5)
+}
 
 // One edge of a path, and the node that it leads to.
 pub data Hop<Node, Label> { label: Label, direction: Direction, to: Node }

@@ -4,7 +4,7 @@
 
 part marking, layers
 
-import ../meaning { Walk }
+import ../meaning { Walk, size_of }
 import ../pathfit { Direction, Pattern }
 import ./reading { Count, Reading }
 
@@ -50,9 +50,9 @@ pub fn Automaton.new(
 ) -> Automaton<Node, Label> {
   claim result.reads(pattern, direction)
   claim terminates
-  claim result.stages.size <= 2 * piece_count(pattern) + 1
+  claim result.stages.size <= 2 * size_of(pattern) + 1
   claim never panics except [too_many_stages]
-  claim before too_many_stages() { piece_count(pattern) >= 1 << 31 }
+  claim before too_many_stages() { size_of(pattern) >= 1 << 31 }
 
   var automaton = Automaton<Node, Label> { stages: [Stage {}, Stage {}], links: Set() }
 
@@ -64,7 +64,7 @@ pub fn Automaton.new(
     decreases work_in(pending.items())
     invariant automaton.has_ends_of(pending.items())
     invariant automaton.stages.size + 2 * work_in(pending.items()) - pending.size
-      <= 2 * piece_count(pattern) + 1
+      <= 2 * size_of(pattern) + 1
 
     // If each pending piece is taken as one move, the automaton already reads the pattern.
     invariant automaton.reads_with(pending.items(), pattern, direction)
@@ -92,7 +92,7 @@ fn Automaton.lay(edit self, piece: Piece<Node, Label>) -> List<Piece<Node, Label
   require piece.from < @stages.size and piece.to < @stages.size
   claim @stages.size >= base and @has_ends_of(result)
   claim @lays_out(old self, piece, result)
-  claim work_in(result) < piece_count(piece.pattern)
+  claim work_in(result) < size_of(piece.pattern)
   claim @stages.size <= base + result.size + 1
 
   Piece { pattern, direction, from, to } = piece
@@ -168,7 +168,7 @@ fn Automaton.lay_at_least(
 
   require body.from < @stages.size and body.to < @stages.size
   claim @stages.size >= base and @has_ends_of(result)
-  claim work_in(result) == max(least, 1) * piece_count(body.pattern)
+  claim work_in(result) == max(least, 1) * size_of(body.pattern)
   claim @stages.size == base + result.size + 1
   claim every marking: Marking<Node, Label> {
     (@is_closed(marking) and marking.carries_all(result))
@@ -210,7 +210,7 @@ fn Automaton.lay_between(
 
   require body.from < @stages.size and body.to < @stages.size
   claim @stages.size >= base and @has_ends_of(result)
-  claim work_in(result) == most * piece_count(body.pattern)
+  claim work_in(result) == most * size_of(body.pattern)
   claim @stages.size == base + result.size
   claim every marking: Marking<Node, Label> {
     (@is_closed(marking) and marking.carries_all(result))

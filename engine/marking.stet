@@ -238,29 +238,15 @@ spec fn Automaton.accepts_with(
   }
 }
 
-// How many pieces it takes to lay the pattern, counting itself.
-spec fn piece_count<Node: Key + Copy + Owned, Label: Key + Copy + Owned>(
-  pattern: Pattern<Node, Label>,
-) -> Int {
-  claim result >= 1
-
-  1 + match pattern {
-    :step(_) | :back(_) | :test(_) => 0
-    :sequence(parts) | :choice(parts) => parts.sum(part => piece_count(part))
-    :reverse(body) | :optional(body) | :zero_or_more(body) | :one_or_more(body) => piece_count(body)
-    :repeat(_, least, some(most)) if least > most => 0
-    :repeat(body, least, most) => (most else max(least, 1)) * piece_count(body)
-  }
-}
-
+// How many pieces it takes to lay these, counting themselves.
 spec fn work_in<Node: Key + Copy + Owned, Label: Key + Copy + Owned>(
   pieces: [Piece<Node, Label>],
 ) -> Int {
-  pieces.sum(piece => piece_count(piece.pattern))
+  pieces.sum(piece => size_of(piece.pattern))
 }
 
 spec fn pieces_in<Node: Key + Copy + Owned, Label: Key + Copy + Owned>(
   patterns: [Pattern<Node, Label>],
 ) -> Int {
-  patterns.sum(pattern => piece_count(pattern))
+  patterns.sum(pattern => size_of(pattern))
 }

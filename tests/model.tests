@@ -40,6 +40,17 @@ fn Shape.pattern(self) -> Pattern<Int, Label> {
   }
 }
 
+fn Shape.size(self) -> Int {
+  match self {
+    :step(_) | :back(_) | :is_not(_) => 1
+    :sequence(parts) | :choice(parts) => 1 + parts.sum(part => part.size())
+    :reverse(body) | :optional(body) | :zero_or_more(body) | :one_or_more(body) => 1 + body.size()
+    :repeat(body, 0, none) => 1 + body.size()
+    :repeat(body, least, none) => 1 + body.size() * least
+    :repeat(body, least, some(most)) => if least > most { 1 } else { 1 + body.size() * most }
+  }
+}
+
 fn neighbors_in(graph: [Arrow], node: Int, label: Label, direction: Direction) -> List<Int> {
   graph.filter_map(arrow => match direction {
     :forward if arrow.label == label and arrow.source == node => Int(arrow.target)
@@ -260,6 +271,7 @@ fn Query.oriented(self, start: Int, end: Int) -> (Int, Int) {
 fn Query.is_known(self, node: Int) -> Bool { @known.any(known => known == node) }
 
 fn Query.check(self) {
+  expect @shape.pattern().size() == @shape.size()
   @check_matches()
   @check_shortest_paths()
 

@@ -1,0 +1,72 @@
+// Tests a pattern's size, and the limit on it.
+
+import pathfit { Pattern, max_pattern_size }
+
+type Route = Pattern<Text, Text>
+
+const x: Route = :step("x")
+const billion = 1_000_000_000
+const largest_count = 1 << 56
+
+fn x_times(least: Size, most: Size?) -> Route { :repeat(x, least, most) }
+
+// Step x inside `depth` repeats, each from 1 to `most`.
+fn nested(depth: Int, most: Size) -> Route {
+  var pattern = copy x
+  for _ in 0..depth { pattern = :repeat(pattern, 1, most) }
+  pattern
+}
+
+fn passes(_node: Text) -> Bool { true }
+
+fn mixed() -> Route {
+  :sequence([x, :repeat(:choice([x, :back("x")]), 2, 5), :repeat(:test(passes), 0, none)])
+}
+
+fn size(pattern: Route) -> Int? { pattern.size() }
+
+test "a pattern's size is its number of parts, with the counts written out" {
+  expect size(mixed()) == 20
+  expect size(x_times(3, none)) == 4
+  expect size(:reverse(:one_or_more(x))) == 3
+  expect size(:optional(:zero_or_more(:choice([])))) == 3
+  expect size(nested(2, 100)) == 10_101
+}
+
+test "a repeat with no copies has size 1, whatever is in it" {
+  expect size(:repeat(x_times(1, billion), 0, 0)) == 1
+  expect size(:repeat(x_times(1, billion), 3, 2)) == 1
+  expect size(x_times(largest_count, billion)) == 1
+}
+
+test "the largest size is a million" {
+  expect max_pattern_size == 1_000_000
+  expect size(x_times(1, 999_999)) == 1_000_000
+  expect size(x_times(999_999, none)) == 1_000_000
+  expect size(:sequence(List.filled(999_999, x))) == 1_000_000
+  expect size(:sequence(List.filled(1_000_000, x))) is none
+}
+
+fn too_large() -> List<Route> {
+  [
+    x_times(1, billion),
+    x_times(1, 1_000_000),
+    x_times(billion, none),
+    nested(3, 100),
+    nested(3, 1000),
+    nested(4, largest_count),
+    :sequence([x_times(0, 600_000), x_times(0, 600_000)]),
+    :repeat(:sequence([]), 1, billion),
+    :repeat(x_times(1, largest_count), 1, 999_999),
+  ]
+}
+
+test "a pattern above the limit has no size" {
+  for pattern in too_large() { expect pattern.size() is none }
+}
+
+test "repeats can be nested 200,000 deep" {
+  expect size(nested(200_000, 1)) == 200_001
+  expect size(nested(200_000, 2)) is none
+  expect size(nested(200_000, largest_count)) is none
+}
