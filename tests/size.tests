@@ -1,6 +1,6 @@
 // Tests a pattern's size, and the limit on it.
 
-import pathfit { Pattern, max_pattern_size }
+import pathfit { Direction, Pattern, max_pattern_size }
 
 type Route = Pattern<Text, Text>
 
@@ -69,4 +69,30 @@ test "repeats can be nested 200,000 deep" {
   expect size(nested(200_000, 1)) == 200_001
   expect size(nested(200_000, 2)) is none
   expect size(nested(200_000, largest_count)) is none
+}
+
+// The graph is the one edge a -x-> b.
+fn one_edge(node: Text, label: Text, direction: Direction) -> List<Text> {
+  match (node, label, direction) {
+    ("a", "x", :forward) => ["b"]
+    ("b", "x", :backward) => ["a"]
+    else => []
+  }
+}
+
+data Unreadable {}
+
+fn never_asked(_node: Text, _label: Text, _direction: Direction) -> List<Text> fails Unreadable {
+  panic("the neighbor function was called")
+}
+
+test "a count of a billion is refused with nothing asked, and the program goes on" {
+  pattern = x_times(1, billion)
+  expect pattern.search_from(["a"], never_asked) fails _
+  expect pattern.search_to(["b"], never_asked) fails _
+  expect pattern.search_from([], never_asked) fails _
+  expect pattern.shortest_path("a", "b", never_asked) fails _
+
+  matches = Route.one_or_more(x).search_from(["a"], one_edge)
+  expect matches.nodes() == ["b"] and matches.distance("b") == 1
 }
