@@ -1,10 +1,10 @@
 // A generic function is proved only for the types and functions that it's given. This gives the
 // queries any graph and any test on nodes, where the nodes and labels are numbers.
 
-import ./engine/automaton { Link, too_many_stages }
+import ./engine/automaton { Link }
 import ./engine/search
 import ./engine/trail { too_large_for_a_subgraph }
-import ./meaning { Query, lists_neighbors }
+import ./meaning { Query, is_too_large, lists_neighbors }
 import ./pathfit { Direction, Edge, Matches, Pattern, Witness }
 
 // A question that isn't listed makes the neighbor function fail.
@@ -23,11 +23,15 @@ pub fn any_test(nodes: List<Int>) -> Pattern<Int, Int> { :test(is_among(_, nodes
 pub type Call = search_from(List<Int>) | search_to(List<Int>) | shortest_path(Int, Int)
 
 pub fn query(pattern: Pattern<Int, Int>, call: Call, graph: Graph) {
-  claim never panics except [too_many_stages]
+  claim never panics
 
-  // A query fails just when the neighbor function does, with that same failure, and then asks
-  // nothing more.
-  claim fails == (neighbors_in failed _)
+  // A pattern above the limit is refused before any of it is written out, or anything is asked.
+  claim if is_too_large(pattern) { fails and automaton.Automaton.lay never called }
+  claim if is_too_large(pattern) { neighbors_in never called and is_among never called }
+
+  // Any other query fails just when the neighbor function does, with that same failure, and then
+  // asks nothing more.
+  claim if not is_too_large(pattern) { fails == (neighbors_in failed _) }
   claim every neighbors_in failed given { fails Unlisted(own) and own == given }
   claim before neighbors_in(_, _, _, _) { neighbors_in never failed }
 

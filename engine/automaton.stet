@@ -4,7 +4,7 @@
 
 part marking, layers
 
-import ../meaning { Walk, size_of }
+import ../meaning { Walk, is_too_large, size_of }
 import ../pathfit { Direction, Pattern }
 import ./reading { Count, Reading }
 
@@ -51,8 +51,10 @@ pub fn Automaton.new(
   claim result.reads(pattern, direction)
   claim terminates
   claim result.stages.size <= 2 * size_of(pattern) + 1
-  claim never panics except [too_many_stages]
-  claim before too_many_stages() { size_of(pattern) >= 1 << 31 }
+  claim never panics
+
+  // Running out of memory breaks no claim, so this says that a large pattern is never begun.
+  claim before Automaton.lay(_) { not is_too_large(pattern) }
 
   var automaton = Automaton<Node, Label> { stages: [Stage {}, Stage {}], links: Set() }
 
