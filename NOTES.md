@@ -1,17 +1,7 @@
 # Notes
 
 ## Open questions about the spec
-- **Does "a search always ends" cover a repeat with a huge count?** Today it doesn't, in practice.
-  A count is written out before the search begins, so `:repeat(p, 1, 1_000_000_000)` uses up the
-  machine's memory even on a graph of one edge, and the caller can't catch that. One alternative is
-  a limit on a pattern's size, which the caller sets and which fails the query at once. Queries
-  could then fail in a new way. The other is to count repeats during the search, which would make
-  a huge most count cheap on a graph with no loops, but means a new search and new proofs.
-- **Can a path use a node or an edge twice?** The spec says that a node is revisited when another
-  stage of the pattern needs it, so it can. A trip out along an edge and back counts as two edges,
-  and an edge is in the subgraph if any such path that fits uses it, however long the path is.
-- **Are two edges with the same ends and label different edges?** The neighbor function can't tell
-  them apart, so they count as one.
+None.
 
 ## Rules that must always hold
 1. A query finds every node that a fitting path leads to, and no other, from whichever end I ask.
@@ -22,8 +12,15 @@
 6. The subgraph has every edge that takes part in a match, and no other.
 7. If my neighbor function fails, I get its failure, and never a partial answer.
 8. A query asks my neighbor function only what the pattern leads to, and never the same thing twice.
+9. No count, however large, makes a query crash while it prepares the pattern. A pattern whose size
+   is above 1,000,000 is refused at once, and nothing is asked.
+10. A pattern within that limit is never refused. Its query fails just when my neighbor function
+    does, with that same failure.
 
 ## Other rules
+- A path may use a node or an edge more than once. A trip out along an edge and back counts as two
+  edges, and an edge is in the subgraph if any path that fits uses it, however long the path is.
+- Two edges with the same ends and label count as one.
 - When several witnesses are equally short, any one may be returned. The same pattern and the same
   answers, in the same order, always give the same one.
 - The package has no list of the graph's nodes, so a known node always counts as being in the graph.
@@ -33,5 +30,5 @@
   does a `:repeat` whose least count is above its most. Nothing inside such a repeat is asked
   about, but the parts that come before it, from the known end, still are.
 - The neighbor function's forward and backward answers are trusted to describe the same edges.
-- A search runs out of room at 2^32 visits. A pattern panics beyond 2^32 stages, and a subgraph
-  beyond 2^30 visits or moves. Each takes more than ten gigabytes to reach.
+- A search runs out of room at 2^32 visits. A subgraph panics beyond 2^30 visits or moves. Each
+  takes more than ten gigabytes to reach.

@@ -54,9 +54,29 @@ Nodes and labels can be of any types that can be keys of a Map.
 
 A path may use a node or an edge more than once.
 
-Two things can cost far more than they seem to:
-- **A large count.** `:repeat(p, 1, 10_000_000)` takes 6 seconds and 3 GB on a ring of three nodes, and a count of a billion would take over 100 GB on any graph. Nested counts multiply. For no upper limit pass `none`, and limit any count that comes from outside.
-- **A test's data.** Each query copies it, and again for each count of a repeat around the test. Carry large data in a Frozen, as the demo does, and it's shared.
+Each query copies a test's data, and again for each count of a repeat around the test. Carry large data in a Frozen, as the demo does, and it's shared.
+
+## The limit on a pattern's size
+A pattern's size is its number of parts, with the counts written out.
+
+| Pattern | Its size |
+|-|-|
+| A step, a backward step or a test | 1 |
+| A sequence, a choice, a reversal, an optional, a zero-or-more or a one-or-more | 1, plus the size of each pattern in it |
+| `:repeat(p, least, most)` | 1, plus the size of p times `most`. It's just 1 if `least` is above `most` |
+| `:repeat(p, least, none)` | 1, plus the size of p times `least`, or times 1 if that's 0 |
+
+So nested counts multiply. For no upper limit pass `none`, and not a huge number.
+
+All three queries refuse a pattern whose size is above 1,000,000, which is `max_pattern_size`. They fail with `PatternTooLarge` before they call the neighbor function or any node test, whatever the graph and the known nodes are. A refusal's time and memory don't grow with the counts.
+
+**On a large graph, hold patterns that come from outside to a lower limit of your own,** since a search's memory still grows with the nodes that it reaches times the pattern's size. Even on one node, a pattern at the limit can take 400 MB. `pattern.size()` returns the size without running a query, or none if it's above 1,000,000.
+
+```stet
+if pattern.size() is not some(size) or size > 200 { fail SearchTooComplex {} }
+```
+
+To handle just the refusal, write `catch PatternTooLarge(refusal) { … }` after the query. The neighbor function's failures keep their own types. If that function runs a query itself, have it turn a refusal into a failure of its own, since the compiler won't let you catch one by name that could be either query's.
 
 ## Queries
 | If you know | Call | It returns |
@@ -80,7 +100,11 @@ A pattern becomes a set of stages, and the search visits each node at most once 
 ## What's proved
 meaning.stet says what it is for a path to fit a pattern and for an answer to be right, with no stages or search in it. The proofs tie the queries to that.
 
-For any pattern and any finite graph, from either end:
+Of the limit, for any pattern:
+- `size()` returns the size that's defined above, and is none just when that's above 1,000,000. It doesn't panic, and takes at most ten steps for each part as it's written, whatever the counts are.
+- A query fails with `PatternTooLarge` if the pattern is above the limit. It writes out no part of the pattern, starts no search and never calls the neighbor function.
+
+For any pattern within the limit and any finite graph, from either end:
 - `nodes()` and `has` give every node that a fitting path leads to, and no other. `nodes()` lists each once, nearest first.
 - `witness(node)` is a path in the graph that joins a known node to that one, and fits the pattern. No such path has fewer edges, and `distance(node)` is its number of edges. Both are none only if there's no such path. `witnesses()` lists the same paths, and a path's `end()` is its last node.
 - `shortest_path` returns such a path, or none only if there isn't one, although it stops early.
@@ -90,9 +114,9 @@ For any pattern and any finite graph, from either end:
 Of the search that all three queries run:
 - On a finite graph it ends, whatever loops the graph and the pattern have. It takes no more turns than the graph's nodes times the pattern's stages.
 - It doesn't panic, unless the neighbor function or a node test does.
-- It fails just when the neighbor function does, with that same failure, and asks nothing after that.
+- A pattern within the limit is never refused. Its query fails just when the neighbor function does, with that same failure, and asks nothing after that.
 - If it succeeds, each answer that it stored is just what the neighbor function returned, and there was only one call for each question that it stored.
-- Turning a pattern into stages ends. With its counts written out, the pattern takes at most two stages for each of its parts, and one more. That doesn't panic unless there are 2^31 parts.
+- Turning a pattern into stages ends, and doesn't panic. The stages number at most twice the pattern's size, and one more.
 - Reading the matches ends. It doesn't panic, except for a subgraph of a search that's beyond the limit in NOTES.md.
 
 Where the proofs stop:
@@ -105,6 +129,7 @@ Where the proofs stop:
 - That a query that fails asked nothing twice before it did.
 - That the neighbor function is asked just what the pattern leads to, and that `shortest_path` stops early, even in an endless graph.
 - That the same query gives the same witnesses each time.
-- How a witness is shown.
+- That a refused query calls no node test.
+- How a witness and a refusal are shown.
 
 tests/model.tests compares thousands of random queries with a slow model that has no stages and does no search. It also compares the questions that all three queries ask with the ones that the pattern leads to, and runs them with a neighbor function that fails at each question in turn.

@@ -42,10 +42,19 @@ pub type Pattern<Node: Owned, Label: Owned> =
   | one_or_more(Pattern<Node, Label>)
   // `:repeat(pattern, least, most)` includes both counts, and fits nothing if `least > most`. For
   // no upper limit, pass `none` and not a huge number, since a count costs as much time and memory
-  // as writing the pattern out that many times.
+  // as writing the pattern out that many times, and adds as much to its `size()`.
   | repeat(Pattern<Node, Label>, Size, Size?)
 
 pub const max_pattern_size = 1_000_000
+
+// How a query fails if its pattern's size is above `max_pattern_size`.
+pub data PatternTooLarge {}
+
+pub PatternTooLarge is Shown {
+  fn text(self) -> LogLine {
+    "the pattern has more than {max_pattern_size} parts, with its counts written out"
+  }
+}
 
 // Returns how many parts the pattern has with its counts written out, or none if that's above
 // `max_pattern_size`. It looks at each part at most once, so a large count costs nothing here.
@@ -146,12 +155,13 @@ pub data Subgraph<Node, Label> { nodes: List<Node>, edges: List<Edge<Node, Label
 //
 // `neighbors(node, label, :forward)` lists the targets of the node's edges with that label, and
 // `:backward` lists the sources of the ones that lead to it. A query asks each question at most
-// once, and fails if `neighbors` does.
+// once, and fails if `neighbors` does. If the pattern has no `size()`, it fails with
+// PatternTooLarge before it asks anything.
 pub fn Pattern.search_from<Node: Key + Copy + Owned, Label: Key + Copy + Owned, E>(
   self,
   starts: [Node],
   neighbors: fn(Node, Label, Direction) -> List<Node> fails E,
-) -> Matches<Node, Label> fails E {
+) -> Matches<Node, Label> fails PatternTooLarge | E {
   claim terminates
   claim if succeeds { result.is_complete_for(starts) }
   claim every edges: List<Edge<Node, Label>> {
@@ -170,7 +180,7 @@ pub fn Pattern.search_to<Node: Key + Copy + Owned, Label: Key + Copy + Owned, E>
   self,
   ends: [Node],
   neighbors: fn(Node, Label, Direction) -> List<Node> fails E,
-) -> Matches<Node, Label> fails E {
+) -> Matches<Node, Label> fails PatternTooLarge | E {
   claim terminates
   claim if succeeds { result.is_complete_for(ends) }
   claim every edges: List<Edge<Node, Label>> {
@@ -190,7 +200,7 @@ pub fn Pattern.shortest_path<Node: Key + Copy + Owned, Label: Key + Copy + Owned
   start: Node,
   end: Node,
   neighbors: fn(Node, Label, Direction) -> List<Node> fails E,
-) -> Witness<Node, Label>? fails E {
+) -> Witness<Node, Label>? fails PatternTooLarge | E {
   claim terminates
   claim every edges: List<Edge<Node, Label>> {
     if succeeds and describes(neighbors, edges) {

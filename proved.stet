@@ -5,7 +5,7 @@ import ./engine/automaton { Link }
 import ./engine/search
 import ./engine/trail { too_large_for_a_subgraph }
 import ./meaning { Query, is_too_large, lists_neighbors }
-import ./pathfit { Direction, Edge, Matches, Pattern, Witness }
+import ./pathfit { Direction, Edge, Matches, Pattern, PatternTooLarge, Witness }
 
 // A question that isn't listed makes the neighbor function fail.
 pub type Graph = Map<(Int, Int, Direction), List<Int>>
@@ -26,8 +26,12 @@ pub fn query(pattern: Pattern<Int, Int>, call: Call, graph: Graph) {
   claim never panics
 
   // A pattern above the limit is refused before any of it is written out, or anything is asked.
-  claim if is_too_large(pattern) { fails and automaton.Automaton.lay never called }
-  claim if is_too_large(pattern) { neighbors_in never called and is_among never called }
+  claim if is_too_large(pattern) {
+    fails PatternTooLarge(_) and automaton.Automaton.lay never called
+  }
+
+  claim before neighbors_in(_, _, _, _) { not is_too_large(pattern) }
+  claim before search.Search.run(_) { not is_too_large(pattern) }
 
   // Any other query fails just when the neighbor function does, with that same failure, and then
   // asks nothing more.
@@ -88,7 +92,8 @@ pub fn search_among(
   known: [Int],
   direction: Direction,
 ) -> Matches<Int, Int> {
-  claim result.answers(Query { pattern, edges, known, direction })
+  claim if succeeds { result.answers(Query { pattern, edges, known, direction }) }
+  claim fails == is_too_large(pattern)
 
   match direction {
     :forward =>
@@ -105,7 +110,11 @@ pub fn witness_among(
   direction: Direction,
   node: Int,
 ) -> Witness<Int, Int>? {
-  claim Query { pattern, edges, known, direction }.has_best(result, node)
+  claim if succeeds {
+    Query { pattern, edges, known, direction }.has_best(result, node)
+  }
+
+  claim fails == is_too_large(pattern)
 
   search_among(pattern, edges, known, direction).witness(node)
 }

@@ -1,6 +1,6 @@
 // Times queries on large graphs.
 
-import pathfit { Direction, Pattern }
+import pathfit { Direction, Pattern, max_pattern_size }
 
 type Link = near | far
 
@@ -34,5 +34,5 @@ fn main() {
   time("one long path", :zero_or_more(:step(:near)))
   time("any edges", :zero_or_more(either))
   time("in threes", :one_or_more(:repeat(either, 3, 3)))
-  time("a long count", :repeat(:step(:near), 1, node_count))
+  time("a long count", :repeat(:step(:near), 1, max_pattern_size - 1))
 }

@@ -5,7 +5,7 @@
 part marking, layers
 
 import ../meaning { Walk, is_too_large, size_of }
-import ../pathfit { Direction, Pattern }
+import ../pathfit { Direction, Pattern, PatternTooLarge }
 import ./reading { Count, Reading }
 
 pub const first_stage: u32 = 0
@@ -44,17 +44,18 @@ type Piece<Node: Owned, Label: Owned> {
 }
 
 // With `:backward`, the automaton reads a path from its end to its start.
-pub fn Automaton.new(
-  pattern: Pattern<Node, Label>,
-  direction: Direction,
-) -> Automaton<Node, Label> {
-  claim result.reads(pattern, direction)
+pub fn Automaton.new(pattern: Pattern<Node, Label>, direction: Direction) -> Automaton<Node, Label>
+    fails PatternTooLarge {
+  claim fails == is_too_large(pattern)
+  claim if succeeds { result.reads(pattern, direction) }
   claim terminates
-  claim result.stages.size <= 2 * size_of(pattern) + 1
+  claim if succeeds { result.stages.size <= 2 * size_of(pattern) + 1 }
   claim never panics
 
   // Running out of memory breaks no claim, so this says that a large pattern is never begun.
   claim before Automaton.lay(_) { not is_too_large(pattern) }
+
+  if pattern.size() is none { fail PatternTooLarge {} }
 
   var automaton = Automaton<Node, Label> { stages: [Stage {}, Stage {}], links: Set() }
 
@@ -92,6 +93,8 @@ fn Automaton.lay(edit self, piece: Piece<Node, Label>) -> List<Piece<Node, Label
   spec base = old @stages.size
 
   require piece.from < @stages.size and piece.to < @stages.size
+  proved require @stages.size + size_of(piece.pattern) < 1 << 32
+  claim never panics
   claim @stages.size >= base and @has_ends_of(result)
   claim @lays_out(old self, piece, result)
   claim work_in(result) < size_of(piece.pattern)
@@ -245,12 +248,10 @@ fn Automaton.add_stage(edit self) -> u32 {
   claim result == old @stages.size and @stages.size == old @stages.size + 1
   claim every marking: Marking<Node, Label> { @is_closed(marking) == (old self).is_closed(marking) }
 
-  stage = u32.of(@stages.size) else too_many_stages()
+  stage = u32(@stages.size)
   @stages.push(Stage {})
   stage
 }
-
-pub fn too_many_stages() -> never { panic("a pattern can't have more than 2^32 stages") }
 
 fn Automaton.add_skip(edit self, from: u32, to: u32) {
   require from < @stages.size and to < @stages.size

@@ -1,6 +1,6 @@
 // Tests a pattern's size, and the limit on it.
 
-import pathfit { Direction, Pattern, max_pattern_size }
+import pathfit { Direction, Pattern, PatternTooLarge, max_pattern_size }
 
 type Route = Pattern<Text, Text>
 
@@ -80,19 +80,70 @@ fn one_edge(node: Text, label: Text, direction: Direction) -> List<Text> {
   }
 }
 
-data Unreadable {}
-
-fn never_asked(_node: Text, _label: Text, _direction: Direction) -> List<Text> fails Unreadable {
+fn never_asked(_node: Text, _label: Text, _direction: Direction) -> List<Text> {
   panic("the neighbor function was called")
 }
 
+fn never_tested(_node: Text) -> Bool { panic("a node test was called") }
+
+fn expect_refused(pattern: Route) {
+  expect pattern.search_from(["a"], never_asked) fails PatternTooLarge {}
+  expect pattern.search_to(["b"], never_asked) fails PatternTooLarge {}
+  expect pattern.search_from([], never_asked) fails PatternTooLarge {}
+  expect pattern.shortest_path("a", "b", never_asked) fails PatternTooLarge {}
+}
+
 test "a count of a billion is refused with nothing asked, and the program goes on" {
-  pattern = x_times(1, billion)
-  expect pattern.search_from(["a"], never_asked) fails _
-  expect pattern.search_to(["b"], never_asked) fails _
-  expect pattern.search_from([], never_asked) fails _
-  expect pattern.shortest_path("a", "b", never_asked) fails _
+  expect_refused(x_times(1, billion))
 
   matches = Route.one_or_more(x).search_from(["a"], one_edge)
   expect matches.nodes() == ["b"] and matches.distance("b") == 1
+}
+
+test "any pattern above the limit is refused, even if the search would never reach its count" {
+  for pattern in too_large() {
+    expect_refused(pattern)
+    expect_refused(:sequence([:test(never_tested), pattern, :test(never_tested)]))
+    expect_refused(:sequence([:choice([]), pattern, :choice([])]))
+    expect_refused(:choice([x, :reverse(pattern)]))
+  }
+
+  expect_refused(nested(200_000, largest_count))
+}
+
+test "a pattern that's just at the limit is searched" {
+  pattern = x_times(1, 999_999)
+  expect pattern.search_from(["a"], one_edge).witnesses().map(path => "{path}") == ["a -x-> b"]
+  expect pattern.search_to(["b"], one_edge).nodes() == ["a"]
+  expect pattern.shortest_path("a", "b", one_edge)?.hops.size == 1
+}
+
+test "a pattern with several kinds of repeat is searched" {
+  matches = mixed().search_from(["a"], one_edge)
+  expect matches.nodes().map(node => (node, matches.distance(node))) == [("b", 3), ("a", 4)]
+}
+
+test "a huge count that's never written out isn't refused, and asks nothing" {
+  matches = Route.repeat(x_times(1, billion), 0, 0).search_from(["a"], never_asked)
+  expect matches.nodes() == ["a"] and matches.distance("a") == 0
+  expect Route.repeat(x_times(1, billion), 3, 2).search_from(["a"], never_asked).nodes().is_empty()
+}
+
+data Unreadable { node: Text }
+
+fn outcome(pattern: Route) -> Text {
+  _ = pattern.search_from(["a"], (node, _, _) => fail Unreadable { node }) catch problem {
+    return match problem {
+      Unreadable(own) => "can't read {own.node}"
+      PatternTooLarge(refusal) => "{refusal}"
+    }
+  }
+
+  "searched"
+}
+
+test "a refusal can be told from the neighbor function's failure, and gives the limit" {
+  expect outcome(x_times(1, 5)) == "can't read a"
+  expect outcome(x_times(1, 1_000_000))
+    == "the pattern has more than 1000000 parts, with its counts written out"
 }
