@@ -101,7 +101,7 @@ A pattern becomes a set of stages, and the search visits each node at most once 
 meaning.stet says what it is for a path to fit a pattern and for an answer to be right, with no stages or search in it. The proofs tie the queries to that.
 
 Of the limit, for any pattern:
-- `size()` returns the size that's defined above, and is none just when that's above 1,000,000. It doesn't panic, and takes at most ten steps for each part as it's written, whatever the counts are.
+- `size()` returns the size that's defined above, and is none just when that's above 1,000,000. It ends, and doesn't panic.
 - A query fails with `PatternTooLarge` if the pattern is above the limit. It writes out no part of the pattern, starts no search and never calls the neighbor function.
 
 For any pattern within the limit and any finite graph, from either end:
@@ -129,7 +129,7 @@ Where the proofs stop:
 - That a query that fails asked nothing twice before it did.
 - That the neighbor function is asked just what the pattern leads to, and that `shortest_path` stops early, even in an endless graph.
 - That the same query gives the same witnesses each time.
-- That a refused query calls no node test.
+- That a refused query calls no node test, and that `size()` and a refusal are quick however large the counts are.
 - How a witness and a refusal are shown.
 
 tests/model.tests compares thousands of random queries with a slow model that has no stages and does no search. It also compares the questions that all three queries ask with the ones that the pattern leads to, and runs them with a neighbor function that fails at each question in turn.

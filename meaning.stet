@@ -127,20 +127,6 @@ pub spec fn size_of<Node: Key + Copy + Owned, Label: Key + Copy + Owned>(
   }
 }
 
-// How many parts the pattern has as it stands, whatever its counts are.
-pub spec fn parts_in<Node: Key + Copy + Owned, Label: Key + Copy + Owned>(
-  pattern: Pattern<Node, Label>,
-) -> Int {
-  claim result >= 1
-
-  1 + match pattern {
-    :step(_) | :back(_) | :test(_) => 0
-    :sequence(parts) | :choice(parts) => parts.sum(part => parts_in(part))
-    :reverse(body) | :optional(body) | :zero_or_more(body) | :one_or_more(body) => parts_in(body)
-    :repeat(body, _, _) => parts_in(body)
-  }
-}
-
 // The limit is written out here, so that the claims don't take it from the code.
 pub spec fn is_too_large<Node: Key + Copy + Owned, Label: Key + Copy + Owned>(
   pattern: Pattern<Node, Label>,

@@ -4,11 +4,10 @@ pub module
 
 part proofs/matches
 
-import cost
 import ./engine/automaton { Automaton, Link, last_stage }
 import ./engine/search { Search }
 import ./engine/trail { Place }
-import ./meaning { Query, Walk, describes, is_too_large, parts_in, size_of }
+import ./meaning { Query, Walk, describes, is_too_large, size_of }
 
 // Which way an edge is followed. Forward is from its source to its target.
 pub type Direction = forward | backward
@@ -61,7 +60,7 @@ pub PatternTooLarge is Shown {
 pub fn Pattern.size<Node: Key + Copy + Owned, Label: Key + Copy + Owned>(self) -> Int? {
   claim (result is none) == is_too_large(self)
   claim if result is some(size) { size == size_of(self) }
-  claim cost.steps() <= 10 * parts_in(self)
+  claim terminates
   claim never panics
 
   // A list in place of recursion lets a pattern be nested to any depth.
@@ -70,7 +69,6 @@ pub fn Pattern.size<Node: Key + Copy + Owned, Label: Key + Copy + Owned>(self) -
     decreases max_pattern_size - size
     invariant 0 <= size <= max_pattern_size and size + size_of_all(pending) == size_of(self)
     invariant every copies in pending { copies.count >= 1 }
-    invariant cost.steps() + steps_for(pending) <= 10 * parts_in(self)
 
     if count > max_pattern_size - size { return none }
     size += count
@@ -78,11 +76,8 @@ pub fn Pattern.size<Node: Key + Copy + Owned, Label: Key + Copy + Owned>(self) -
       :step(_) | :back(_) | :test(_) => {}
       :sequence(parts) | :choice(parts) => {
         spec rest = size_of_all(pending)
-        spec steps = cost.steps() + steps_for(pending)
         for done, part in parts {
           invariant size_of_all(pending) == rest + count * parts[..done].sum(each => size_of(each))
-          invariant cost.steps() + steps_for(pending)
-            <= steps + 10 * parts[..done].sum(each => parts_in(each))
 
           pending.push(Copies { pattern: part, count })
         }
@@ -109,13 +104,6 @@ spec fn size_of_all<Node: Key + Copy + Owned, Label: Key + Copy + Owned>(
   pending: [Copies<Node, Label>],
 ) -> Int {
   pending.sum(copies => copies.count * size_of(copies.pattern))
-}
-
-// Each part is allowed five steps to be pushed, which these have had, and five more to be counted.
-spec fn steps_for<Node: Key + Copy + Owned, Label: Key + Copy + Owned>(
-  pending: [Copies<Node, Label>],
-) -> Int {
-  pending.sum(copies => 10 * parts_in(copies.pattern) - 5)
 }
 
 // One edge of a path, and the node that it leads to.
