@@ -4,22 +4,35 @@
 None.
 
 ## Rules that must always hold
+If I limit the edges, only the paths within that limit count in these rules. Rules 1 and 6 are about
+a search that's finished.
+
 1. A query finds every node that a fitting path leads to, and no other, from whichever end I ask.
 2. No matching node is listed twice.
 3. A witness is a real path in my graph, it joins the two ends, and it fits my pattern.
 4. No path that fits has fewer edges than the witness.
 5. A search of a finite graph ends, whatever loops the graph or the pattern has.
 6. The subgraph has every edge that takes part in a match, and no other.
-7. If my neighbor function fails, I get its failure, and never a partial answer.
-8. A query asks my neighbor function only what the pattern leads to, and never the same thing twice.
+7. If my neighbor function fails, I get its failure, and never a partial answer. If I was carrying a
+   search on, I still have it, unfinished, with every answer given so far.
+8. A query asks my neighbor function only what the pattern leads to, in fewer edges than my limit.
+   It never asks the same thing twice, unless the question failed and I carry on.
 9. No count, however large, makes a query crash while it prepares the pattern. A pattern whose size
-   is above 1,000,000 is refused at once, and nothing is asked.
+   is above 1,000,000 is refused at once, whatever my limits are, and nothing is asked.
 10. A pattern within that limit is never refused. Its query fails just when my neighbor function
-    does, with that same failure.
+    does, with that same failure. Reaching one of my limits isn't a failure.
+11. A limit never makes an answer wrong. A search says that it's finished, that a node doesn't match
+    or that there's no path only when that's so.
+12. An unfinished search has the first matches of the finished one, with the same distances and
+    witnesses, and has no subgraph. No match still to come is nearer than it says.
+13. However I cut a search up, carrying it to the end gives the same matches, witnesses and subgraph
+    as one call with the same limit on edges.
+14. No search goes over a limit that I gave it.
 
 ## Other rules
 - A path may use a node or an edge more than once. A trip out along an edge and back counts as two
-  edges, and an edge is in the subgraph if any path that fits uses it, however long the path is.
+  edges, and an edge is in the subgraph if any path that fits uses it, however long the path is,
+  up to my limit on edges.
 - Two edges with the same ends and label count as one.
 - When several witnesses are equally short, any one may be returned. The same pattern and the same
   answers, in the same order, always give the same one.
@@ -30,5 +43,12 @@ None.
   does a `:repeat` whose least count is above its most. Nothing inside such a repeat is asked
   about, but the parts that come before it, from the known end, still are.
 - The neighbor function's forward and backward answers are trusted to describe the same edges.
+- A search that reaches its limit on matches is unfinished even if there are no more, and even if
+  the limit is 0 and it has no known nodes.
+- Where the pattern offers several steps from a node, a search asks about them all before it follows
+  any. If the limit on questions stops it among them, it keeps those answers, but the matches that
+  they lead to come only when I carry on.
+- The number of edges that any match still to come must have is a lower bound. It doesn't promise
+  that a match has that many, or that there's one at all.
 - A search runs out of room at 2^32 visits. A subgraph panics beyond 2^30 visits or moves. Each
   takes more than ten gigabytes to reach.
