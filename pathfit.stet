@@ -2,11 +2,10 @@
 
 pub module
 
-part proofs/matches
+part limits, proofs/matches
 
-import ./engine/automaton { Automaton, Link, last_stage }
+import ./engine/automaton { Automaton, Link }
 import ./engine/search { Search }
-import ./engine/trail { Place }
 import ./meaning { Query, Walk, describes, is_too_large, size_of }
 
 // Which way an edge is followed. Forward is from its source to its target.
@@ -202,18 +201,19 @@ pub fn Pattern.shortest_path<Node: Key + Copy + Owned, Label: Key + Copy + Owned
 
 // The answer to a query. It holds all that it needs, so reading it never goes back to the graph.
 pub type Matches<Node: Key + Copy + Owned, Label: Key + Copy + Owned> {
+  // A caller only gets Matches whose search is finished. Others stay inside this module.
   search: Search<Node, Label>,
   // This is `:backward` if the search began at the pattern's end.
   direction: Direction,
 }
 
 spec fn Matches.is_complete_for(self, known: [Node]) -> Bool {
-  @search.begins_at(known) and @search.is_finished()
+  @search.begins_at(known) and @search.is_finished
 }
 
 // Whether these are the matches of a finished search for this query.
 internal spec fn Matches.answers(self, query: Query<Node, Label>) -> Bool {
-  @is_about(query) and @search.is_finished()
+  @is_about(query) and @search.is_finished
 }
 
 // Returns each matching node once, nearest first.
@@ -230,9 +230,9 @@ pub fn Matches.nodes(self) -> List<Node> {
   }
 
   // `subgraph` relies on this.
-  claim @are_goals_for(@last_visits(), result)
+  claim @are_goals_for(@search.found, result)
 
-  @last_visits().map(visit => @search.node_at(visit))
+  @search.found.map(visit => @search.node_at(visit))
 }
 
 pub fn Matches.has(self, node: Node) -> Bool {
@@ -242,11 +242,13 @@ pub fn Matches.has(self, node: Node) -> Bool {
     @has_just_matches(query, node)
   }
 
-  @last_visit(node) is not none
+  @search.match_of(node) is not none
 }
 
 // Returns the fewest edges in a path that makes this node match, or none if it doesn't match.
-pub fn Matches.distance(self, node: Node) -> Int? { @search.trail.distance(try @last_visit(node)) }
+pub fn Matches.distance(self, node: Node) -> Int? {
+  @search.trail.distance(try @search.match_of(node))
+}
 
 // Returns a path with the fewest edges that makes this node match, or none if it doesn't match.
 pub fn Matches.witness(self, node: Node) -> Witness<Node, Label>? {
@@ -262,7 +264,7 @@ pub fn Matches.witness(self, node: Node) -> Witness<Node, Label>? {
     @finds_the_best(query, node, result)
   }
 
-  visit = try @last_visit(node)
+  visit = try @search.match_of(node)
   proof @search.first_walk_arrives(visit)
   @witness_of(visit)
 }
@@ -273,7 +275,7 @@ pub fn Matches.witnesses(self) -> List<Witness<Node, Label>> {
   claim result.size == @nodes().size
   claim every at, node in @nodes() { @witness(node) == result[at] }
 
-  @last_visits().map(visit => @witness_of(visit))
+  @search.found.map(visit => @witness_of(visit))
 }
 
 // Returns the nodes and edges of all the paths that fit, and not just of the shortest ones.
@@ -284,7 +286,7 @@ pub fn Matches.subgraph(self) -> Subgraph<Node, Label> {
 
   claim result.has_no_repeats()
 
-  @subgraph_of(@last_visits())
+  @subgraph_of(@search.found)
 }
 
 // Like `subgraph`, for only the paths that make one of `nodes` match. Each call goes through
@@ -296,7 +298,7 @@ pub fn Matches.subgraph_for(self, nodes: [Node]) -> Subgraph<Node, Label> {
 
   claim result.has_no_repeats()
 
-  @subgraph_of(nodes.filter_map(node => @last_visit(node)))
+  @subgraph_of(nodes.filter_map(node => @search.match_of(node)))
 }
 
 spec fn Subgraph.has_no_repeats<Node: Key + Copy + Owned, Label: Key + Copy + Owned>(self) -> Bool {
@@ -398,28 +400,4 @@ spec fn Matches.is_hop_of(self, hop: Hop<Node, Label>, walk: Walk<Node, Label>, 
     :forward => hop.direction == walk.links[at].direction and hop.to == walk.nodes[at + 1]
     :backward => hop.direction != walk.links[at].direction and hop.to == walk.nodes[at]
   }
-}
-
-// A node matches if it was visited at the pattern's last stage.
-fn Matches.last_visits(self) -> List<u32> {
-  claim every visit in result { visit < @search.trail.visits.size }
-  claim every visit in 0..@search.trail.visits.size {
-    result.has(u32(visit)) == (@search.trail.visits.key_at(visit).stage == last_stage)
-  }
-
-  claim every later in 0..result.size {
-    every earlier in 0..later { result[earlier] < result[later] }
-  }
-
-  var visits = List<u32>()
-  for visit in 0..u32(@search.trail.visits.size) {
-    if @search.trail.place(visit).stage == last_stage { visits.push(visit) }
-  }
-
-  visits
-}
-
-fn Matches.last_visit(self, node: Node) -> u32? {
-  place = Place { node: u32(try @search.atlas.nodes.position(node)), stage: last_stage }
-  u32(try @search.trail.visits.position(place))
 }

@@ -98,7 +98,7 @@ pub proof fn Search.sees_the_graph(self, walk: Walk<Node, Label>, edges: [Edge<N
 // have, but then it has been nowhere farther.
 pub spec fn Search.covers(self, node: Node, stage: Int, distance: Int) -> Bool {
   (@visit_at(node, stage) is some(visit) and @trail.distance(visit) <= distance)
-    or (not @is_finished() and @trail.is_within(distance))
+    or (not @is_finished and @trail.is_within(distance))
 }
 
 pub proof fn Search.misses_no_path(self, walk: Walk<Node, Label>) {

@@ -189,10 +189,19 @@ spec fn Search.knows_the_same_as(self, earlier: Search<Node, Label>) -> Bool {
     and @origin_count == earlier.origin_count
 }
 
-pub spec fn Search.is_finished(self) -> Bool { @stepped == @trail.visits.size }
+// Whether `found` has just those of the first `count` visits that are at the last stage, in order.
+spec fn lists_matches(found: [u32], trail: Trail, count: Int) -> Bool {
+  count <= trail.visits.size
+    and (every visit in found { visit < count })
+    and (every visit in 0..count {
+      found.has(u32(visit)) == (trail.visits.key_at(visit).stage == last_stage)
+    })
+    and every later in 0..found.size {
+      every earlier in 0..later { found[earlier] < found[later] }
+    }
+}
 
-// Whether the node has been visited at the pattern's last stage.
-pub spec fn Search.has_match(self, node: Node) -> Bool { @visit_at(node, last_stage) is not none }
+pub spec fn Search.has_match(self, node: Node) -> Bool { @match_of(node) is not none }
 
 pub spec fn Search.visit_at(self, node: Node, stage: Int) -> u32? {
   place = Place { node: u32(try @atlas.nodes.position(node)), stage: try u32.of(stage) }

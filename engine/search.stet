@@ -14,12 +14,17 @@ pub type Search<Node: Key + Copy + Owned, Label: Key + Copy + Owned> {
   pub readonly automaton: Automaton<Node, Label>,
   pub readonly atlas: Atlas<Node>,
   pub readonly trail: Trail,
+  // The visits at the pattern's last stage that have had their turn. Each is a match.
+  pub readonly found: List<u32> = [],
+  pub readonly is_finished: Bool = false,
   // The origins are numbered before any other node.
   origin_count: Size,
   skipped: Size = 0,
   stepped: Size = 0,
 }
   claim @stepped <= @skipped <= @trail.visits.size
+  claim if @is_finished { @stepped == @trail.visits.size }
+  claim lists_matches(@found, @trail, @skipped)
 
   // Nothing has been visited beyond where the next move would lead, so a first visit is the best.
   claim @trail.is_nearest_first()
@@ -49,7 +54,7 @@ pub fn Search.run<Node, Label, E>(
   neighbors: fn(Node, Label, Direction) -> List<Node> fails E,
 ) -> Search<Node, Label> fails E {
   claim if succeeds {
-    result.is_finished() or (goal is some(node) and result.has_match(node))
+    result.is_finished or (goal is some(node) and result.has_match(node))
   }
 
   claim if succeeds {
@@ -80,42 +85,69 @@ pub fn Search.run<Node, Label, E>(
   claim before Search.take_steps(_) { Search.take_steps.calls.size < Search.take_skips.calls.size }
 
   var search = Search.new(automaton, origins)
-  while search.stepped < search.trail.visits.size {
-    decreases (1 << 33) - search.skipped - search.stepped
-    invariant Search.take_skips.calls.size == search.skipped
-    invariant Search.take_steps.calls.size == search.stepped
-    invariant every nodes: List<Node> {
-      if encloses(nodes, origins, neighbors) { search.atlas.is_among(nodes) }
-    }
+  search.carry_on(goal, none, neighbors)
+  search
+}
 
-    invariant search.agrees_with(neighbors)
-    invariant every edges: List<Edge<Node, Label>> {
-      if describes(neighbors, edges) { search.is_true_to(edges) }
-    }
+// Goes on from where the search stopped, until it's finished, has found `goal` or has found
+// `most_matches` more. A failure of the neighbor function leaves it ready to go on again.
+pub fn Search.carry_on<Node, Label, E>(
+  edit self,
+  goal: Node?,
+  most_matches: Int?,
+  neighbors: fn(Node, Label, Direction) -> List<Node> fails E,
+) fails E {
+  claim terminates
 
+  found_before = @found.size
+  while not @is_finished and is_below(@found.size - found_before, most_matches) {
+    decreases (1 << 33) - @skipped - @stepped
+    invariant Search.take_skips.calls.size == @skipped - old @skipped
+    invariant Search.take_steps.calls.size == @stepped - old @stepped
+    invariant @learned_from(neighbors, old self)
     invariant call_neighbors never failed
-    invariant call_neighbors.calls.size == search.atlas.answers.size
-    invariant identical(search.automaton, old automaton) and search.begins_at(origins)
+    invariant call_neighbors.calls.size == @atlas.answers.size - old @atlas.answers.size
 
     // A skip adds no edge, so all the skips that are due go before the next step.
-    if search.skipped < search.trail.visits.size {
-      if goal is some(node) and search.is_match_of(u32(search.skipped), node) { break }
+    if @skipped < @trail.visits.size {
       prove every nodes: List<Node> {
-        if search.atlas.is_among(nodes) {
-          search.trail.visits.size <= nodes.size * search.automaton.stages.size
-        }
+        if @atlas.is_among(nodes) { @trail.visits.size <= nodes.size * @automaton.stages.size }
       } by {
-        search.has_few_visits(nodes)
+        @has_few_visits(nodes)
       }
 
-      search.take_skips()
+      @take_skips()
+      if goal is some(node) and @is_match_of(u32(@skipped - 1), node) { return }
+    } else if @stepped < @trail.visits.size {
+      @ask(neighbors)
+      @take_steps()
     } else {
-      search.ask(neighbors)
-      search.take_steps()
+      @is_finished = true
+      return
     }
   }
+}
 
-  search
+fn is_below(count: Int, limit: Int?) -> Bool {
+  if limit is some(most) { count < most } else { true }
+}
+
+// Returns a number of edges that any match that isn't in `found` yet must have.
+pub fn Search.least_edges_to_come(self) -> Int {
+  if @skipped < @trail.visits.size { return @trail.distance(u32(@skipped)) }
+  if @stepped < @trail.visits.size { return Int(@trail.distance(u32(@stepped))) + 1 }
+
+  // Only a search with no origins gets here unfinished.
+  0
+}
+
+// Returns the visit that makes this node match, if that has been found.
+pub fn Search.match_of(self, node: Node) -> u32? {
+  place = Place { node: u32(try @atlas.nodes.position(node)), stage: last_stage }
+  visit = try @trail.visits.position(place)
+
+  // One step can lead to many matches, so the trail may have more than the limit allows.
+  if visit < @skipped { u32(visit) } else { none }
 }
 
 pub fn Search.node_at(self, visit: u32) -> read Node {
@@ -126,10 +158,10 @@ fn Search.is_match_of(self, visit: u32, node: Node) -> Bool {
   @trail.place(visit).stage == last_stage and @node_at(visit) == node
 }
 
-fn Search.new(take automaton: Automaton<Node, Label>, origins: [Node]) -> Search<Node, Label> {
+pub fn Search.new(take automaton: Automaton<Node, Label>, origins: [Node]) -> Search<Node, Label> {
   claim identical(result.automaton, old automaton) and result.begins_at(origins)
   claim result.atlas.answers.is_empty() and result.atlas.is_among(origins)
-  claim result.skipped == 0 and result.stepped == 0
+  claim result.skipped == 0 and result.stepped == 0 and not result.is_finished
 
   var atlas = Atlas<Node>.new(), trail = Trail.new()
   for done, origin in origins {
@@ -168,6 +200,7 @@ fn Search.take_skips(edit self) {
     @trail.add_move(visit, none, Place { node, stage: skip.to })
   }
 
+  if stage == last_stage { @found.push(visit) }
   @skipped += 1
 }
 

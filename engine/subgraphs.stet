@@ -80,7 +80,7 @@ spec fn Search.tracks(self, flags: [Bool], walk: Walk<Node, Label>, stage: Int, 
 }
 
 pub proof fn Search.flags_every_path(self, walk: Walk<Node, Label>, goals: [u32], flags: [Bool]) {
-  require @is_finished() and @trail.flags_paths_to(goals, flags)
+  require @is_finished and @trail.flags_paths_to(goals, flags)
   require @could_see(walk) and @automaton.accepts(walk)
   require @visit_at(walk.end(), last_stage) is some(goal) and goals.has(goal)
   claim @flags_walk(flags, walk, walk.size())
@@ -130,7 +130,7 @@ proof fn Search.tracks_skip(
   spec skip = @automaton.stages[stage].skips[index]
 
   require 0 <= stage < @automaton.stages.size and 0 <= index < @automaton.stages[stage].skips.size
-  require @is_finished() and @trail.flags_paths_to(goals, flags)
+  require @is_finished and @trail.flags_paths_to(goals, flags)
   require @tracks(flags, walk, stage, at) and passes(skip, walk.nodes[at])
 
   claim @tracks(flags, walk, skip.to, at)
@@ -146,7 +146,7 @@ proof fn Search.tracks_step(
   at: Int,
 ) {
   require 0 <= stage < @automaton.stages.size and @automaton.stages[stage].steps.has(step)
-  require @is_finished() and @trail.flags_paths_to(goals, flags) and @could_see(walk)
+  require @is_finished and @trail.flags_paths_to(goals, flags) and @could_see(walk)
   require 0 <= at < walk.size() and walk.links[at] == @automaton.links.key_at(step.link)
   require @tracks(flags, walk, stage, at)
   claim @tracks(flags, walk, step.to, at + 1)

@@ -60,7 +60,7 @@ proof fn Matches.misses_no_match(
   node: Node,
 ) {
   require @is_about(query) and query.makes_match(path, node)
-  claim if @search.is_finished() { @search.has_match(node) }
+  claim if @search.is_finished { @search.has_match(node) }
   claim if @distance(node) is some(distance) { distance <= path.size() }
 
   @sees_match_as(query, path, node)
@@ -77,7 +77,7 @@ proof fn Matches.has_just_matches(self, query: Query<Node, Label>, node: Node) {
     @misses_no_match(query, path, node)
   }
 
-  if @last_visit(node) is some(visit) {
+  if @search.match_of(node) is some(visit) {
     @search.first_walk_arrives(visit)
     @search.walk_to(visit).reverses_back()
     @finds_only_matches(query, @search.walk_to(visit).facing(@direction), node)
@@ -90,7 +90,7 @@ proof fn Matches.finds_the_best(
   node: Node,
   found: Witness<Node, Label>?,
 ) {
-  require @is_about(query) and (@search.is_finished() or @search.has_match(node))
+  require @is_about(query) and (@search.is_finished or @search.has_match(node))
   require found?.hops.size == @distance(node)
   require if found is some(witness) { @has_found(Walk.of(witness), node) }
   claim query.has_best(found, node)
@@ -108,10 +108,10 @@ proof fn Matches.finds_the_best(
 // Whether `goals` are the visits that make the wanted nodes match.
 spec fn Matches.are_goals_for(self, goals: [u32], wanted: [Node]) -> Bool {
   (every goal in goals {
-    any node in wanted { @search.visit_at(node, last_stage) == goal }
+    any node in wanted { @search.match_of(node) == goal }
   })
     and every node in wanted {
-      if @search.visit_at(node, last_stage) is some(goal) { goals.has(goal) }
+      if @search.match_of(node) is some(goal) { goals.has(goal) }
     }
 }
 
@@ -186,7 +186,7 @@ proof fn Matches.flags_a_match(
   require @answers(query)
     and query.makes_match(path, node)
     and @search.trail.flags_paths_to(goals, flags)
-  require if @search.visit_at(node, last_stage) is some(goal) { goals.has(goal) }
+  require if @search.match_of(node) is some(goal) { goals.has(goal) }
   claim @flags_all_of(flags, path)
 
   walk = path.facing(@direction)

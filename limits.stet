@@ -1,0 +1,115 @@
+// Queries that stop at the caller's limits, and can be carried on later.
+
+part of pathfit
+
+pub type Limit = Int where it >= 0
+
+// What a search can say about a node.
+pub type Finding<T> =
+  | found(T)
+  // No path fits. Only a finished search says this.
+  | no_match
+  // The search is unfinished, and hasn't found the node so far.
+  | not_known_yet
+
+// Like `search_from`, but it stops as soon as it has `most_matches`, and is then unfinished.
+pub fn Pattern.limited_search_from<Node: Key + Copy + Owned, Label: Key + Copy + Owned, E>(
+  self,
+  starts: [Node],
+  neighbors: fn(Node, Label, Direction) -> List<Node> fails E,
+  most_matches: Limit? = none,
+) -> LimitedSearch<Node, Label> fails PatternTooLarge | E {
+  var search = LimitedSearch { so_far: Matches.begin(self, starts, :forward) }
+  search.carry_on(neighbors, most_matches)
+  search
+}
+
+// Like `search_to`, with the limits of `limited_search_from`.
+pub fn Pattern.limited_search_to<Node: Key + Copy + Owned, Label: Key + Copy + Owned, E>(
+  self,
+  ends: [Node],
+  neighbors: fn(Node, Label, Direction) -> List<Node> fails E,
+  most_matches: Limit? = none,
+) -> LimitedSearch<Node, Label> fails PatternTooLarge | E {
+  var search = LimitedSearch { so_far: Matches.begin(self, ends, :backward) }
+  search.carry_on(neighbors, most_matches)
+  search
+}
+
+// Sets up a search that hasn't found or asked anything yet.
+fn Matches.begin(
+  pattern: Pattern<Node, Label>,
+  known: [Node],
+  direction: Direction,
+) -> Matches<Node, Label> fails PatternTooLarge {
+  Matches { search: Search.new(Automaton.new(pattern, direction), known), direction }
+}
+
+fn Matches.finding<Node, Label, T>(self, take found: T?) -> Finding<T> {
+  if take found is some(value) { return :found(value) }
+  if @search.is_finished { :no_match } else { :not_known_yet }
+}
+
+fn Matches.least_edges_to_come(self) -> Int? {
+  if @search.is_finished { none } else { @search.least_edges_to_come() }
+}
+
+// A search that may be unfinished. Its matches so far are the first ones of the finished answer,
+// with the same distances and witnesses.
+pub type LimitedSearch<Node: Key + Copy + Owned, Label: Key + Copy + Owned> {
+  so_far: Matches<Node, Label>,
+}
+
+// Searches on from where it stopped, for at most `most_matches` more. `neighbors` has to describe
+// the same graph as before. This does nothing to a finished search.
+pub fn LimitedSearch.carry_on<Node, Label, E>(
+  edit self,
+  neighbors: fn(Node, Label, Direction) -> List<Node> fails E,
+  most_matches: Limit? = none,
+) fails E {
+  @so_far.search.carry_on(none, most_matches, neighbors)
+}
+
+pub fn LimitedSearch.is_finished(self) -> Bool { @so_far.search.is_finished }
+
+// Returns how many matches it has so far.
+pub fn LimitedSearch.count(self) -> Size { @so_far.search.found.size }
+
+// Returns the matches so far, nearest first, without the first `skip` of them. It takes no time for
+// the ones that it skips, so pass an earlier `count()` to read just what's new.
+pub fn LimitedSearch.nodes(self, skip: Size = 0) -> List<Node> {
+  @found_after(skip).map(visit => @so_far.search.node_at(visit))
+}
+
+// Returns a witness for each of `nodes(skip)`, in that order.
+pub fn LimitedSearch.witnesses(self, skip: Size = 0) -> List<Witness<Node, Label>> {
+  @found_after(skip).map(visit => @so_far.witness_of(visit))
+}
+
+fn LimitedSearch.found_after(self, skip: Size) -> [u32] {
+  @so_far.search.found[min(skip, @count())..]
+}
+
+// Says whether this node matches, and if so, the fewest edges in a path that makes it match.
+pub fn LimitedSearch.distance(self, node: Node) -> Finding<Int> {
+  @so_far.finding(@so_far.distance(node))
+}
+
+// Says whether this node matches, and if so, gives such a path.
+pub fn LimitedSearch.witness(self, node: Node) -> Finding<Witness<Node, Label>> {
+  @so_far.finding(@so_far.witness(node))
+}
+
+// Returns a number of edges that any match still to come must have, or none if it's finished. It's
+// never below the last match's distance.
+pub fn LimitedSearch.least_edges_to_come(self) -> Int? { @so_far.least_edges_to_come() }
+
+// Like `Matches.subgraph`, but it's none while the search is unfinished, as edges could be missing.
+pub fn LimitedSearch.subgraph(self) -> Subgraph<Node, Label>? {
+  if @is_finished() { @so_far.subgraph() } else { none }
+}
+
+// Like `Matches.subgraph_for`, but it's none while the search is unfinished.
+pub fn LimitedSearch.subgraph_for(self, nodes: [Node]) -> Subgraph<Node, Label>? {
+  if @is_finished() { @so_far.subgraph_for(nodes) } else { none }
+}

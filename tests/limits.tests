@@ -1,0 +1,130 @@
+// Tests the limits on a search, and carrying a search on.
+
+import pathfit { Direction, Edge, LimitedSearch, Pattern, Subgraph }
+
+type Route = Pattern<Text, Text>
+
+const x: Route = :step("x")
+const some_x: Route = :one_or_more(x)
+const any_x: Route = :zero_or_more(x)
+
+const arrows: List<(Text, Text)> = [
+  ("a", "b"),
+  ("a", "c"),
+  ("b", "d"),
+  ("c", "e"),
+  ("e", "d"),
+  ("d", "a"),
+]
+
+// The graph has the arrows above, each with the label x.
+fn neighbors(node: Text, label: Text, direction: Direction) -> List<Text> {
+  if label != "x" { return [] }
+  arrows.filter_map(((source, target)) => match direction {
+    :forward if source == node => target
+    :backward if target == node => source
+    else => none
+  })
+}
+
+// Answers as `neighbors` does, and adds the node's letter to `asked`.
+fn noting(edit asked: Text, node: Text, label: Text, direction: Direction) -> List<Text> {
+  asked.add(node)
+  neighbors(node, label, direction)
+}
+
+fn never_asked(_node: Text, _label: Text, _direction: Direction) -> List<Text> {
+  panic("the neighbor function was called")
+}
+
+// Shows each match with its distance, as in "b1 c1 d2".
+fn listed(search: LimitedSearch<Text, Text>) -> Text {
+  var words = List<Text>()
+  for node in search.nodes() {
+    :found(distance) = search.distance(node) else panic("a match has a distance")
+    words.push("{node}{distance}")
+  }
+
+  words.join(" ")
+}
+
+// Shows each edge by its ends, as in "ab bd".
+fn written(subgraph: Subgraph<Text, Text>?) -> Text? {
+  (try subgraph).edges.map(edge => "{edge.source}{edge.target}").sorted().join(" ")
+}
+
+fn expect_as_with_no_limits(search: LimitedSearch<Text, Text>) {
+  whole = some_x.search_from(["a"], neighbors)
+  expect search.is_finished() and search.least_edges_to_come() is none
+  expect listed(search) == "b1 c1 d2 e2 a3" and search.witnesses() == whole.witnesses()
+  expect search.subgraph() == whole.subgraph() and written(search.subgraph()) == "ab ac bd ce da ed"
+  expect search.distance("z") == :no_match and search.witness("z") == :no_match
+}
+
+test "a search stops at its limit on matches, and is carried on from there" {
+  var asked = ""
+  var search =
+    some_x.limited_search_from(["a"], (n, l, way) => noting(edit asked, n, l, way), most_matches: 1)
+  expect not search.is_finished() and listed(search) == "b1" and asked == "a"
+  expect search.distance("c") == :not_known_yet and search.witness("c") == :not_known_yet
+  expect search.least_edges_to_come() == 1
+  expect search.subgraph() is none and search.subgraph_for(["b"]) is none
+
+  search.carry_on((n, l, way) => noting(edit asked, n, l, way), most_matches: 2)
+  expect listed(search) == "b1 c1 d2" and asked == "ab"
+  expect search.nodes(skip: 1) == ["c", "d"] and search.nodes(skip: 9).is_empty()
+  expect search.witnesses(skip: 2).map(path => "{path}") == ["a -x-> b -x-> d"]
+
+  search.carry_on((n, l, way) => noting(edit asked, n, l, way))
+  expect_as_with_no_limits(search)
+  expect asked == "abcde"
+}
+
+test "with at most 0 matches, a search is unfinished and asks nothing" {
+  starts: List<Text> = each(["a"], [])
+  var search = each(some_x, any_x).limited_search_from(starts, never_asked, most_matches: 0)
+  search.carry_on(never_asked, most_matches: 0)
+  expect not search.is_finished() and search.count() == 0 and search.distance("a") == :not_known_yet
+  expect search.least_edges_to_come() == 0
+}
+
+test "a match that one step found along with the last one is still not known yet" {
+  search = x.limited_search_to(["d"], neighbors, most_matches: 1)
+  expect listed(search) == "b1" and search.distance("e") == :not_known_yet
+}
+
+test "a search that reaches its limit on matches is unfinished, even if it has them all" {
+  var search = some_x.limited_search_from(["a"], neighbors, most_matches: 5)
+  expect not search.is_finished() and search.count() == 5
+
+  var asked = ""
+  search.carry_on((n, l, way) => noting(edit asked, n, l, way), most_matches: 1)
+  expect_as_with_no_limits(search)
+  expect asked == "e"
+}
+
+test "carrying on a finished search changes nothing" {
+  var search = some_x.limited_search_from(["a"], neighbors)
+  search.carry_on(never_asked, most_matches: each(none, 0, 1))
+  expect_as_with_no_limits(search)
+}
+
+const counting: Pattern<Int, Text> = :one_or_more(:step("x"))
+
+// The graph is endless, with an edge from each number to the next.
+fn next_number(edit questions: Int, number: Int) -> List<Int> {
+  questions += 1
+  [number + 1]
+}
+
+test "100,000 matches are fetched one at a time, with no work done twice" {
+  var questions = 0
+  var search =
+    counting.limited_search_from([0], (n, _, _) => next_number(edit questions, n), most_matches: 1)
+  for count in 1..100_000 {
+    search.carry_on((n, _, _) => next_number(edit questions, n), most_matches: 1)
+    expect search.nodes(skip: count) == [count + 1]
+  }
+
+  expect search.nodes() == List.filled_by(100_000, i => i + 1) and questions == 100_000
+}
