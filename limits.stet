@@ -12,15 +12,17 @@ pub type Finding<T> =
   // The search is unfinished, and hasn't found the node so far.
   | not_known_yet
 
-// Like `search_from`, but it stops as soon as it has `most_matches`, and is then unfinished.
+// Like `search_from`, but it stops, unfinished, as soon as it has `most_matches`, or when it has
+// called `neighbors` `most_questions` times and needs one more answer.
 pub fn Pattern.limited_search_from<Node: Key + Copy + Owned, Label: Key + Copy + Owned, E>(
   self,
   starts: [Node],
   neighbors: fn(Node, Label, Direction) -> List<Node> fails E,
   most_matches: Limit? = none,
+  most_questions: Limit? = none,
 ) -> LimitedSearch<Node, Label> fails PatternTooLarge | E {
   var search = LimitedSearch { so_far: Matches.begin(self, starts, :forward) }
-  search.carry_on(neighbors, most_matches)
+  search.carry_on(neighbors, most_matches, most_questions)
   search
 }
 
@@ -30,9 +32,10 @@ pub fn Pattern.limited_search_to<Node: Key + Copy + Owned, Label: Key + Copy + O
   ends: [Node],
   neighbors: fn(Node, Label, Direction) -> List<Node> fails E,
   most_matches: Limit? = none,
+  most_questions: Limit? = none,
 ) -> LimitedSearch<Node, Label> fails PatternTooLarge | E {
   var search = LimitedSearch { so_far: Matches.begin(self, ends, :backward) }
-  search.carry_on(neighbors, most_matches)
+  search.carry_on(neighbors, most_matches, most_questions)
   search
 }
 
@@ -60,14 +63,16 @@ pub type LimitedSearch<Node: Key + Copy + Owned, Label: Key + Copy + Owned> {
   so_far: Matches<Node, Label>,
 }
 
-// Searches on from where it stopped, for at most `most_matches` more. `neighbors` has to describe
-// the same graph as before. This does nothing to a finished search.
+// Searches on from where it stopped, with limits on the further matches and questions. `neighbors`
+// has to describe the same graph as before. If it fails, the search keeps every answer and match so
+// far, and can be carried on again. This does nothing to a finished search.
 pub fn LimitedSearch.carry_on<Node, Label, E>(
   edit self,
   neighbors: fn(Node, Label, Direction) -> List<Node> fails E,
   most_matches: Limit? = none,
+  most_questions: Limit? = none,
 ) fails E {
-  @so_far.search.carry_on(none, most_matches, neighbors)
+  @so_far.search.carry_on(none, most_matches, most_questions, neighbors)
 }
 
 pub fn LimitedSearch.is_finished(self) -> Bool { @so_far.search.is_finished }

@@ -174,6 +174,25 @@ spec fn has_taken_steps<Node: Key + Copy + Owned, Label: Key + Copy + Owned>(
     and reaches_by_steps(atlas, trail, u32(at), place.node, stage.steps, visit.distance + 1)
 }
 
+// Whether the first `count` steps from this visit have answers.
+spec fn has_answers<Node: Key + Copy + Owned, Label: Key + Copy + Owned>(
+  automaton: Automaton<Node, Label>,
+  atlas: Atlas<Node>,
+  trail: Trail,
+  at: Int,
+  count: Int,
+) -> Bool {
+  if count == 0 { return true }
+  0 <= at < trail.visits.size and {
+    place = trail.visits.key_at(at)
+    automaton.stages.get(place.stage) is some(stage)
+      and count <= stage.steps.size
+      and every i in 0..count {
+        atlas.answers.has(Question { node: place.node, link: stage.steps[i].link })
+      }
+  }
+}
+
 spec fn Search.has_answers_for(self, visit: Int) -> Bool {
   0 <= visit < @trail.visits.size and {
     Place { node, stage } = @trail.visits.key_at(visit)

@@ -9,7 +9,7 @@ import ./automaton { Automaton, Link, Marking, Skip, Step, first_stage, last_sta
 import ./trail { Move, Place, Trail, edge_count }
 
 // The trail's visits are also the queue. `skipped` and `stepped` count the ones whose skips and
-// whose steps have been taken.
+// whose steps have been taken. The next one's first `answered` steps are known to have answers.
 pub type Search<Node: Key + Copy + Owned, Label: Key + Copy + Owned> {
   pub readonly automaton: Automaton<Node, Label>,
   pub readonly atlas: Atlas<Node>,
@@ -21,9 +21,11 @@ pub type Search<Node: Key + Copy + Owned, Label: Key + Copy + Owned> {
   origin_count: Size,
   skipped: Size = 0,
   stepped: Size = 0,
+  answered: Size = 0,
 }
   claim @stepped <= @skipped <= @trail.visits.size
   claim if @is_finished { @stepped == @trail.visits.size }
+  claim has_answers(@automaton, @atlas, @trail, @stepped, @answered)
   claim lists_matches(@found, @trail, @skipped)
 
   // Nothing has been visited beyond where the next move would lead, so a first visit is the best.
@@ -85,23 +87,25 @@ pub fn Search.run<Node, Label, E>(
   claim before Search.take_steps(_) { Search.take_steps.calls.size < Search.take_skips.calls.size }
 
   var search = Search.new(automaton, origins)
-  search.carry_on(goal, none, neighbors)
+  search.carry_on(goal, none, none, neighbors)
   search
 }
 
-// Goes on from where the search stopped, until it's finished, has found `goal` or has found
-// `most_matches` more. A failure of the neighbor function leaves it ready to go on again.
+// Goes on from where the search stopped, until it's finished, has found `goal`, has found
+// `most_matches` more, or needs more than `most_questions` new answers. A failure of the neighbor
+// function leaves it ready to go on again.
 pub fn Search.carry_on<Node, Label, E>(
   edit self,
   goal: Node?,
   most_matches: Int?,
+  most_questions: Int?,
   neighbors: fn(Node, Label, Direction) -> List<Node> fails E,
 ) fails E {
   claim terminates
 
-  found_before = @found.size
+  (found_before, answers_before) = (@found.size, @atlas.answers.size)
   while not @is_finished and is_below(@found.size - found_before, most_matches) {
-    decreases (1 << 33) - @skipped - @stepped
+    decreases (1 << 34) - @skipped - @stepped - @atlas.answers.size
     invariant Search.take_skips.calls.size == @skipped - old @skipped
     invariant Search.take_steps.calls.size == @stepped - old @stepped
     invariant @learned_from(neighbors, old self)
@@ -118,12 +122,14 @@ pub fn Search.carry_on<Node, Label, E>(
 
       @take_skips()
       if goal is some(node) and @is_match_of(u32(@skipped - 1), node) { return }
-    } else if @stepped < @trail.visits.size {
-      @ask(neighbors)
-      @take_steps()
-    } else {
+    } else if @stepped == @trail.visits.size {
       @is_finished = true
       return
+    } else if @next_question() is some(question) {
+      if not is_below(@atlas.answers.size - answers_before, most_questions) { return }
+      @ask_one(question, neighbors)
+    } else {
+      @take_steps()
     }
   }
 }
@@ -204,26 +210,28 @@ fn Search.take_skips(edit self) {
   @skipped += 1
 }
 
-// Gets the answers that `take_steps` is about to need.
-fn Search.ask<Node, Label, E>(
-  edit self,
-  neighbors: fn(Node, Label, Direction) -> List<Node> fails E,
-) fails E {
+// Returns the next question that `take_steps` needs an answer to, if there is one. It keeps its
+// place, so that a search that stops at each of a stage's many steps doesn't go over them again.
+fn Search.next_question(edit self) -> Question? {
   require @stepped < @trail.visits.size
-  claim @has_only_learned_since(old self) and @learned_from(neighbors, old self)
-  claim if succeeds { @has_answers_for(@stepped) }
-  claim if succeeds { call_neighbors never failed }
-  claim if succeeds {
-    @atlas.answers.size == old @atlas.answers.size + call_neighbors.calls.size
+  claim terminates
+  claim identical(self, Search { ..old self, answered: @answered })
+  claim if result is some(question) {
+    question.node < @atlas.nodes.size
+      and question.link < @automaton.links.size
+      and not @atlas.answers.has(question)
+  } else {
+    @has_answers_for(@stepped)
   }
 
   Place { node, stage } = @trail.place(u32(@stepped))
-  for at in 0..@automaton.stages[stage].steps.size {
-    invariant @has_only_learned_since(old self) and @learned_from(neighbors, old self)
-
-    question = Question { node, link: @automaton.stages[stage].steps[at].link }
-    if not @atlas.answers.has(question) { @ask_one(question, neighbors) }
+  while @automaton.stages[stage].steps.get(@answered) is some(step) {
+    question = Question { node, link: step.link }
+    if not @atlas.answers.has(question) { return question }
+    @answered += 1
   }
+
+  none
 }
 
 fn Search.ask_one<Node, Label, E>(
@@ -318,4 +326,5 @@ fn Search.take_steps(edit self) {
   }
 
   @stepped += 1
+  @answered = 0
 }

@@ -1,6 +1,6 @@
 // Tests the limits on a search, and carrying a search on.
 
-import pathfit { Direction, Edge, LimitedSearch, Pattern, Subgraph }
+import pathfit { Direction, Edge, LimitedSearch, Pattern, PatternTooLarge, Subgraph }
 
 type Route = Pattern<Text, Text>
 
@@ -107,6 +107,58 @@ test "carrying on a finished search changes nothing" {
   var search = some_x.limited_search_from(["a"], neighbors)
   search.carry_on(never_asked, most_matches: each(none, 0, 1))
   expect_as_with_no_limits(search)
+}
+
+test "a search stops at its limit on questions, with all that the answers so far give" {
+  var asked = ""
+  search = some_x.limited_search_from(
+    ["a"],
+    (n, l, way) => noting(edit asked, n, l, way),
+    most_questions: 3,
+  )
+
+  expect not search.is_finished() and listed(search) == "b1 c1 d2 e2" and asked == "abc"
+  expect search.least_edges_to_come() == 3 and search.distance("a") == :not_known_yet
+  expect search.subgraph() is none
+}
+
+test "a search that needs no more answers is finished, though it has used all its questions" {
+  expect_as_with_no_limits(some_x.limited_search_from(["a"], neighbors, most_questions: 5))
+}
+
+test "a pattern above the size limit is refused, whatever the limits are" {
+  pattern: Route = :repeat(x, 1, 1_000_000)
+  expect pattern.limited_search_from(["a"], never_asked, most_questions: 0) fails PatternTooLarge {}
+  expect pattern.limited_search_to(["a"], never_asked, most_matches: 0) fails PatternTooLarge {}
+}
+
+data Unreadable { node: Text }
+
+fn failing_on_c(node: Text, label: Text, direction: Direction) -> List<Text> {
+  if node == "c" { fail Unreadable { node } }
+  neighbors(node, label, direction)
+}
+
+test "a failure while carrying on loses nothing, and only that question is asked again" {
+  var search = some_x.limited_search_from(["a"], neighbors, most_questions: 1)
+  expect search.carry_on(failing_on_c) fails Unreadable { node: "c" }
+  expect not search.is_finished() and listed(search) == "b1 c1 d2"
+
+  var asked = ""
+  search.carry_on((n, l, way) => noting(edit asked, n, l, way))
+  expect_as_with_no_limits(search)
+  expect asked == "cde"
+}
+
+test "a choice of 200,000 steps is asked about one question at a time, with no work done twice" {
+  pattern: Pattern<Int, Int> = :choice(List.filled_by(200_000, label => :step(label)))
+  var search = pattern.limited_search_from([0], (_, label, _) => [label], most_questions: 0)
+  for _ in 0..200_000 {
+    expect not search.is_finished()
+    search.carry_on((_, label, _) => [label], most_questions: 1)
+  }
+
+  expect search.is_finished() and search.nodes() == List.filled_by(200_000, label => label)
 }
 
 const counting: Pattern<Int, Text> = :one_or_more(:step("x"))
