@@ -316,26 +316,27 @@ fn Matches.subgraph_of(self, goals: [u32]) -> Subgraph<Node, Label> {
   claim result.has_no_repeats()
 
   trail = @search.trail
-  is_on_path = trail.leads_to(goals)
+  left = trail.edges_to(goals)
 
   var nodes = Set<Node>(), edges = Set<Edge<Node, Label>>()
   for visit in 0..u32(trail.visits.size) {
     invariant every node: Node {
-      nodes.has(node)
-        == any done in 0..visit { is_on_path[done] and @search.node_at(u32(done)) == node }
+      nodes.has(node) == any done in 0..visit {
+        left[done] is not none and @search.node_at(u32(done)) == node
+      }
     }
 
-    if is_on_path[visit] { nodes.add(@search.node_at(visit)) }
+    if left[visit] is not none { nodes.add(@search.node_at(visit)) }
   }
 
   for at, move in trail.moves {
     invariant every edge: Edge<Node, Label> {
       edges.has(edge) == any done in 0..at {
-        is_on_path[trail.moves[done].to] and @search.edge_of(trail.moves[done]) == edge
+        left[trail.moves[done].to] is not none and @search.edge_of(trail.moves[done]) == edge
       }
     }
 
-    if not is_on_path[move.to] { continue }
+    if left[move.to] is none { continue }
     Link { label, direction } = @search.automaton.links.key_at(move.link else continue)
     (source, target) = if direction is :forward {
       (move.from, move.to)
@@ -347,20 +348,16 @@ fn Matches.subgraph_of(self, goals: [u32]) -> Subgraph<Node, Label> {
   }
 
   subgraph = Subgraph { nodes: nodes.into_list(), edges: edges.into_list() }
-  prove every node: Node {
-    subgraph.nodes.has(node) == @search.flags_node(is_on_path, node)
-  }
+  prove every node: Node { subgraph.nodes.has(node) == @search.flags_node(left, node) }
 
-  prove every edge: Edge<Node, Label> {
-    subgraph.edges.has(edge) == @search.flags_edge(is_on_path, edge)
-  }
+  prove every edge: Edge<Node, Label> { subgraph.edges.has(edge) == @search.flags_edge(left, edge) }
 
   prove every query: Query<Node, Label> {
     every wanted: List<Node> {
       if @answers(query) and @are_goals_for(goals, wanted) { query.has_subgraph(subgraph, wanted) }
     }
   } by {
-    @flags_what_is_used(query, wanted, goals, is_on_path)
+    @flags_what_is_used(query, wanted, goals, left)
   }
 
   subgraph

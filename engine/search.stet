@@ -6,7 +6,7 @@ import ../meaning { Walk, describes, edge_along, encloses, is_closed_under, list
 import ../pathfit { Direction, Edge }
 import ./atlas { Atlas, Question }
 import ./automaton { Automaton, Link, Marking, Skip, Step, first_stage, last_stage, passes }
-import ./trail { Move, Place, Trail, edge_count }
+import ./trail { Move, Moves, Place, Trail, edge_count }
 
 // The trail's visits are also the queue. `skipped` and `stepped` count the ones whose skips and
 // whose steps have been taken. The next one's first `answered` steps are known to have answers.

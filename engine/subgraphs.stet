@@ -9,12 +9,16 @@ pub spec fn Search.edge_of(self, move: Move) -> Edge<Node, Label>? {
   edge_along(@node_at(move.from), @automaton.links.key_at(link), @node_at(move.to))
 }
 
-pub spec fn Search.flags_node(self, flags: [Bool], node: Node) -> Bool {
-  any visit in 0..@trail.visits.size { flags.get(visit) == true and @node_at(u32(visit)) == node }
+pub spec fn Search.is_on_path(self, left: [u32?], visit: Int) -> Bool {
+  0 <= visit < left.size and left[visit] is not none
 }
 
-pub spec fn Search.flags_edge(self, flags: [Bool], edge: Edge<Node, Label>) -> Bool {
-  any move in @trail.moves { flags.get(move.to) == true and @edge_of(move) == edge }
+pub spec fn Search.flags_node(self, left: [u32?], node: Node) -> Bool {
+  any visit in 0..@trail.visits.size { @is_on_path(left, visit) and @node_at(u32(visit)) == node }
+}
+
+pub spec fn Search.flags_edge(self, left: [u32?], edge: Edge<Node, Label>) -> Bool {
+  any move in @trail.moves { @is_on_path(left, move.to) and @edge_of(move) == edge }
 }
 
 // Whether the path is the first part of one that arrives at a goal.
@@ -29,15 +33,17 @@ pub proof fn Search.flagged_visit_finishes(
   walk: Walk<Node, Label>,
   visit: u32,
   goals: [u32],
-  flags: [Bool],
+  left: [u32?],
 ) {
-  require @trail.flags_paths_to(goals, flags) and @arrives(walk, visit) and flags[visit]
+  require @trail.counts_edges_to(goals, left) and @arrives(walk, visit) and left[visit] is not none
   claim @can_finish(walk, goals)
 
-  prove every count: Size {
-    if @trail.leads_within(visit, goals, count) { @can_finish(walk, goals) }
-  } by {
-    @finishes_within(walk, visit, goals, count)
+  if left[visit] is some(edges) {
+    prove every moves: Moves {
+      if @trail.leads_within(visit, goals, edges, moves.count) { @can_finish(walk, goals) }
+    } by {
+      @finishes_within(walk, visit, goals, edges, moves.count)
+    }
   }
 }
 
@@ -46,46 +52,54 @@ proof fn Search.finishes_within(
   walk: Walk<Node, Label>,
   visit: u32,
   goals: [u32],
+  edges: Int,
   count: Int,
 ) {
-  require @arrives(walk, visit) and @trail.leads_within(visit, goals, count)
+  require @arrives(walk, visit) and @trail.leads_within(visit, goals, edges, count)
   decreases max(count, 0)
   claim @can_finish(walk, goals)
 
   if not goals.has(visit) {
     prove every move in @trail.moves {
-      if move.from == visit and @trail.leads_within(move.to, goals, count - 1) {
+      if move.from == visit
+          and @trail.leads_within(move.to, goals, edges - edge_count(move.link), count - 1) {
         @can_finish(walk, goals)
       }
     } by {
       @move_arrives(walk, move)
-      @finishes_within(@walk_after(walk, move), move.to, goals, count - 1)
+      @finishes_within(
+        @walk_after(walk, move),
+        move.to,
+        goals,
+        edges - edge_count(move.link),
+        count - 1,
+      )
     }
   }
 }
 
 // Whether the path's first `count` edges are flagged, and so are the nodes up to there.
-pub spec fn Search.flags_walk(self, flags: [Bool], walk: Walk<Node, Label>, count: Int) -> Bool {
+pub spec fn Search.flags_walk(self, left: [u32?], walk: Walk<Node, Label>, count: Int) -> Bool {
   0 <= count <= walk.size()
-    and (every at in 0..=count { @flags_node(flags, walk.nodes[at]) })
-    and every at in 0..count { @flags_edge(flags, walk.edge(at)) }
+    and (every at in 0..=count { @flags_node(left, walk.nodes[at]) })
+    and every at in 0..count { @flags_edge(left, walk.edge(at)) }
 }
 
 // Whether the search has been here, and if that leads to a goal, the path so far is flagged.
-spec fn Search.tracks(self, flags: [Bool], walk: Walk<Node, Label>, stage: Int, at: Int) -> Bool {
+spec fn Search.tracks(self, left: [u32?], walk: Walk<Node, Label>, stage: Int, at: Int) -> Bool {
   opaque
   walk.nodes.get(at) is some(node)
     and @visit_at(node, stage) is some(visit)
-    and if flags.get(visit) == true { @flags_walk(flags, walk, at) }
+    and if @is_on_path(left, visit) { @flags_walk(left, walk, at) }
 }
 
-pub proof fn Search.flags_every_path(self, walk: Walk<Node, Label>, goals: [u32], flags: [Bool]) {
-  require @is_finished and @trail.flags_paths_to(goals, flags)
+pub proof fn Search.flags_every_path(self, walk: Walk<Node, Label>, goals: [u32], left: [u32?]) {
+  require @is_finished and @trail.counts_edges_to(goals, left)
   require @could_see(walk) and @automaton.accepts(walk)
   require @visit_at(walk.end(), last_stage) is some(goal) and goals.has(goal)
-  claim @flags_walk(flags, walk, walk.size())
+  claim @flags_walk(left, walk, walk.size())
 
-  marking = Marking.of(walk, @automaton.stages.size, (stage, at) => @tracks(flags, walk, stage, at))
+  marking = Marking.of(walk, @automaton.stages.size, (stage, at) => @tracks(left, walk, stage, at))
 
   prove every from, stage in @automaton.stages {
     every index, skip in stage.skips {
@@ -94,7 +108,7 @@ pub proof fn Search.flags_every_path(self, walk: Walk<Node, Label>, goals: [u32]
       }
     }
   } by {
-    @tracks_skip(goals, flags, walk, from, index, at)
+    @tracks_skip(goals, left, walk, from, index, at)
   }
 
   prove every from, stage in @automaton.stages {
@@ -106,22 +120,22 @@ pub proof fn Search.flags_every_path(self, walk: Walk<Node, Label>, goals: [u32]
       }
     }
   } by {
-    @tracks_step(goals, flags, walk, from, step, at)
+    @tracks_step(goals, left, walk, from, step, at)
   }
 
   unfold @automaton.is_closed(marking)
-  @tracks_origin(flags, walk)
+  @tracks_origin(left, walk)
 }
 
-proof fn Search.tracks_origin(self, flags: [Bool], walk: Walk<Node, Label>) {
+proof fn Search.tracks_origin(self, left: [u32?], walk: Walk<Node, Label>) {
   require @has_origin(walk.start())
-  claim @tracks(flags, walk, first_stage, 0)
+  claim @tracks(left, walk, first_stage, 0)
 }
 
 proof fn Search.tracks_skip(
   self,
   goals: [u32],
-  flags: [Bool],
+  left: [u32?],
   walk: Walk<Node, Label>,
   stage: Int,
   index: Int,
@@ -130,26 +144,26 @@ proof fn Search.tracks_skip(
   spec skip = @automaton.stages[stage].skips[index]
 
   require 0 <= stage < @automaton.stages.size and 0 <= index < @automaton.stages[stage].skips.size
-  require @is_finished and @trail.flags_paths_to(goals, flags)
-  require @tracks(flags, walk, stage, at) and passes(skip, walk.nodes[at])
+  require @is_finished and @trail.counts_edges_to(goals, left)
+  require @tracks(left, walk, stage, at) and passes(skip, walk.nodes[at])
 
-  claim @tracks(flags, walk, skip.to, at)
+  claim @tracks(left, walk, skip.to, at)
 }
 
 proof fn Search.tracks_step(
   self,
   goals: [u32],
-  flags: [Bool],
+  left: [u32?],
   walk: Walk<Node, Label>,
   stage: Int,
   step: Step,
   at: Int,
 ) {
   require 0 <= stage < @automaton.stages.size and @automaton.stages[stage].steps.has(step)
-  require @is_finished and @trail.flags_paths_to(goals, flags) and @could_see(walk)
+  require @is_finished and @trail.counts_edges_to(goals, left) and @could_see(walk)
   require 0 <= at < walk.size() and walk.links[at] == @automaton.links.key_at(step.link)
-  require @tracks(flags, walk, stage, at)
-  claim @tracks(flags, walk, step.to, at + 1)
+  require @tracks(left, walk, stage, at)
+  claim @tracks(left, walk, step.to, at + 1)
 
   if @visit_at(walk.nodes[at], stage) is some(visit) {
     place = Place { node: u32(@atlas.nodes.position(walk.nodes[at + 1]) else 0), stage: step.to }

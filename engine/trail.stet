@@ -162,71 +162,83 @@ pub fn Trail.moves_back_from(self, visit: u32) -> List<Move> {
   moves
 }
 
-// Whether some series of at most `count` moves leads from the visit to one of `goals`.
-pub spec fn Trail.leads_within(self, visit: u32, goals: [u32], count: Int) -> Bool {
+// Whether some series of at most `count` moves, and at most `edges` edges, leads from the visit to
+// one of `goals`.
+pub spec fn Trail.leads_within(self, visit: u32, goals: [u32], edges: Int, count: Int) -> Bool {
   decreases max(count, 0)
 
-  goals.has(visit)
+  (edges >= 0 and goals.has(visit))
     or (count > 0 and any move in @moves {
-      move.from == visit and @leads_within(move.to, goals, count - 1)
+      move.from == visit and @leads_within(move.to, goals, edges - edge_count(move.link), count - 1)
     })
 }
 
-// Whether the flags are set for just the visits that lead to one of `goals`.
-pub spec fn Trail.flags_paths_to(self, goals: [u32], flags: [Bool]) -> Bool {
-  flags.size == @visits.size
-    and (every goal in goals { goal < flags.size and flags[goal] })
+pub spec data Moves { count: Int }
+
+pub spec fn Trail.leads_to(self, visit: u32, goals: [u32], edges: Int) -> Bool {
+  opaque
+  any moves: Moves { @leads_within(visit, goals, edges, moves.count) }
+}
+
+// Whether `left` gives each visit the fewest edges that lead from it to one of `goals`.
+pub spec fn Trail.counts_edges_to(self, goals: [u32], left: [u32?]) -> Bool {
+  left.size == @visits.size
+    and (every goal in goals { is_at_most(left, goal, 0) })
     and (every move in @moves {
-      if flags[move.to] { flags[move.from] }
+      if left[move.to] is some(edges) { is_at_most(left, move.from, edges + edge_count(move.link)) }
     })
-    and every visit, flag in flags {
-      if flag {
-        any count: Size { @leads_within(u32(visit), goals, count) }
-      }
+    and every visit in 0..left.size {
+      if left[visit] is some(edges) { @leads_to(u32(visit), goals, edges) }
     }
 }
 
-// Says for each visit whether some series of moves leads from it to one of `goals`.
-pub fn Trail.leads_to(self, goals: [u32]) -> List<Bool> {
+pub spec fn is_at_most(left: [u32?], visit: Int, most: Int) -> Bool {
+  0 <= visit < left.size and left[visit] is some(edges) and edges <= most
+}
+
+// Gives each visit the fewest edges in a series of moves from it to one of `goals`, or none if
+// there's no such series.
+pub fn Trail.edges_to(self, goals: [u32]) -> List<u32?> {
   require every goal in goals { goal < @visits.size }
-  claim @flags_paths_to(goals, result)
+  claim @counts_edges_to(goals, result)
   claim never panics except [too_large_for_a_subgraph]
   claim before too_large_for_a_subgraph() { max(@visits.size, @moves.size) > 1 << 30 }
 
-  backward = Graph.from_edges(@visits.size, @moves.map(move => (Int(move.to), Int(move.from))))
-    else too_large_for_a_subgraph()
+  (skips, steps) = @moves_backward()
+  var left = List<u32?>.filled(@visits.size, none), is_reached = List.filled(@visits.size, false)
 
-  // This is `Graph.reached`, but in the form that claims what it finds.
-  var flags = List.filled(@visits.size, false)
+  // Each layer has the visits that are one edge farther from the goals than the last.
+  var starts = goals.map(Int), edges: u32 = 0
+  while not starts.is_empty() {
+    // allow(slow-guard): it checks each start once, which costs less than the search that follows.
+    layer = skips.mark_reached(edit is_reached, starts, (_, _) => true)
+    starts.clear()
+    for visit in layer {
+      left[visit] = edges
+      for from in steps.successors(visit) {
+        if not is_reached[from] { starts.push(from) }
+      }
+    }
 
-  // allow(slow-guard): it checks each goal once, which costs less than the search that follows.
-  order = backward.mark_reached(edit flags, goals.map(Int), (_, _) => true)
-  prove every i, visit in order {
-    visit < @visits.size
-      and (goals.has(visit) or any j in 0..i {
-        any move in @moves { move.from == visit and move.to == order[j] }
-      })
+    edges += 1
   }
 
-  proof @lead_in_order(goals, order, order.size)
-  flags
+  left
+}
+
+// Returns the moves that follow no edge and the ones that do, each turned around.
+fn Trail.moves_backward(self) -> (Graph, Graph) {
+  var skips = List<(Int, Int)>(), steps = List<(Int, Int)>()
+  for Move { from, to, link } in @moves {
+    if link is none { skips.push((to, from)) } else { steps.push((to, from)) }
+  }
+
+  (
+    Graph.from_edges(@visits.size, skips) else too_large_for_a_subgraph(),
+    Graph.from_edges(@visits.size, steps) else too_large_for_a_subgraph(),
+  )
 }
 
 pub fn too_large_for_a_subgraph() -> never {
   panic("a subgraph can't be taken from a search of more than 2^30 visits or moves")
-}
-
-// Each of these visits leads to a goal, since it is one or has a move to an earlier visit.
-proof fn Trail.lead_in_order(self, goals: [u32], order: [u32], count: Int) {
-  require 0 <= count <= order.size
-  require every i, visit in order {
-    goals.has(visit) or any j in 0..i {
-      any move in @moves { move.from == visit and move.to == order[j] }
-    }
-  }
-
-  decreases count
-  claim every i in 0..count { @leads_within(order[i], goals, count) }
-
-  if count > 0 { @lead_in_order(goals, order, count - 1) }
 }

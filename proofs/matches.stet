@@ -120,58 +120,58 @@ proof fn Matches.flags_what_is_used(
   query: Query<Node, Label>,
   wanted: [Node],
   goals: [u32],
-  flags: [Bool],
+  left: [u32?],
 ) {
   require @answers(query)
     and @are_goals_for(goals, wanted)
-    and @search.trail.flags_paths_to(goals, flags)
+    and @search.trail.counts_edges_to(goals, left)
   claim every node: Node {
-    @search.flags_node(flags, node) == any matched in wanted { query.uses_node(matched, node) }
+    @search.flags_node(left, node) == any matched in wanted { query.uses_node(matched, node) }
   }
 
   claim every edge: Edge<Node, Label> {
-    @search.flags_edge(flags, edge) == any matched in wanted { query.uses_edge(matched, edge) }
+    @search.flags_edge(left, edge) == any matched in wanted { query.uses_edge(matched, edge) }
   }
 
   prove every matched in wanted {
     every path: Walk<Node, Label> {
-      if query.makes_match(path, matched) { @flags_all_of(flags, path) }
+      if query.makes_match(path, matched) { @flags_all_of(left, path) }
     }
   } by {
-    @flags_a_match(query, path, matched, goals, flags)
+    @flags_a_match(query, path, matched, goals, left)
   }
 
   prove every visit in 0..@search.trail.visits.size {
-    if flags[visit] {
+    if left[visit] is not none {
       any matched in wanted { query.uses_node(matched, @search.node_at(u32(visit))) }
     }
   } by {
     walk = @search.walk_to(u32(visit))
     @search.first_walk_arrives(u32(visit))
-    @search.flagged_visit_finishes(walk, u32(visit), goals, flags)
+    @search.flagged_visit_finishes(walk, u32(visit), goals, left)
     @uses_what_can_finish(query, wanted, goals, walk)
   }
 
   prove every move in @search.trail.moves {
-    if flags[move.to] and @search.edge_of(move) is some(edge) {
+    if left[move.to] is not none and @search.edge_of(move) is some(edge) {
       any matched in wanted { query.uses_edge(matched, edge) }
     }
   } by {
     walk = @search.walk_after(@search.walk_to(move.from), move)
     @search.first_walk_arrives(move.from)
     @search.move_arrives(@search.walk_to(move.from), move)
-    @search.flagged_visit_finishes(walk, move.to, goals, flags)
+    @search.flagged_visit_finishes(walk, move.to, goals, left)
     @uses_what_can_finish(query, wanted, goals, walk)
     prove walk.size() > 0 and @search.edge_of(move) == walk.edge(walk.size() - 1)
   }
 }
 
-spec fn Matches.flags_all_of(self, flags: [Bool], path: Walk<Node, Label>) -> Bool {
+spec fn Matches.flags_all_of(self, left: [u32?], path: Walk<Node, Label>) -> Bool {
   (every node: Node {
-    if path.nodes.has(node) { @search.flags_node(flags, node) }
+    if path.nodes.has(node) { @search.flags_node(left, node) }
   })
     and every edge: Edge<Node, Label> {
-      if path.has_edge(edge) { @search.flags_edge(flags, edge) }
+      if path.has_edge(edge) { @search.flags_edge(left, edge) }
     }
 }
 
@@ -181,18 +181,18 @@ proof fn Matches.flags_a_match(
   path: Walk<Node, Label>,
   node: Node,
   goals: [u32],
-  flags: [Bool],
+  left: [u32?],
 ) {
   require @answers(query)
     and query.makes_match(path, node)
-    and @search.trail.flags_paths_to(goals, flags)
+    and @search.trail.counts_edges_to(goals, left)
   require if @search.match_of(node) is some(goal) { goals.has(goal) }
-  claim @flags_all_of(flags, path)
+  claim @flags_all_of(left, path)
 
   walk = path.facing(@direction)
   @sees_match_as(query, path, node)
   @misses_no_match(query, path, node)
-  @search.flags_every_path(walk, goals, flags)
+  @search.flags_every_path(walk, goals, left)
   path.reverses_parts()
 }
 
