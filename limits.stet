@@ -7,21 +7,24 @@ pub type Limit = Int where it >= 0
 // What a search can say about a node.
 pub type Finding<T> =
   | found(T)
-  // No path fits. Only a finished search says this.
+  // No path fits within the limit on edges. Only a finished search says this.
   | no_match
   // The search is unfinished, and hasn't found the node so far.
   | not_known_yet
 
-// Like `search_from`, but it stops, unfinished, as soon as it has `most_matches`, or when it has
-// called `neighbors` `most_questions` times and needs one more answer.
+// Like `search_from`, with any of three limits. Reaching one isn't a failure.
+// - Only paths with at most `most_edges` in all count, now and when the search is carried on.
+// - It stops, unfinished, as soon as it has `most_matches`.
+// - It stops, unfinished, if it has called `neighbors` `most_questions` times and needs to again.
 pub fn Pattern.limited_search_from<Node: Key + Copy + Owned, Label: Key + Copy + Owned, E>(
   self,
   starts: [Node],
   neighbors: fn(Node, Label, Direction) -> List<Node> fails E,
+  most_edges: Limit? = none,
   most_matches: Limit? = none,
   most_questions: Limit? = none,
 ) -> LimitedSearch<Node, Label> fails PatternTooLarge | E {
-  var search = LimitedSearch { so_far: Matches.begin(self, starts, :forward) }
+  var search = LimitedSearch { so_far: Matches.begin(self, starts, :forward, most_edges) }
   search.carry_on(neighbors, most_matches, most_questions)
   search
 }
@@ -31,10 +34,11 @@ pub fn Pattern.limited_search_to<Node: Key + Copy + Owned, Label: Key + Copy + O
   self,
   ends: [Node],
   neighbors: fn(Node, Label, Direction) -> List<Node> fails E,
+  most_edges: Limit? = none,
   most_matches: Limit? = none,
   most_questions: Limit? = none,
 ) -> LimitedSearch<Node, Label> fails PatternTooLarge | E {
-  var search = LimitedSearch { so_far: Matches.begin(self, ends, :backward) }
+  var search = LimitedSearch { so_far: Matches.begin(self, ends, :backward, most_edges) }
   search.carry_on(neighbors, most_matches, most_questions)
   search
 }
@@ -44,8 +48,9 @@ fn Matches.begin(
   pattern: Pattern<Node, Label>,
   known: [Node],
   direction: Direction,
+  most_edges: Limit?,
 ) -> Matches<Node, Label> fails PatternTooLarge {
-  Matches { search: Search.new(Automaton.new(pattern, direction), known), direction }
+  Matches { search: Search.new(Automaton.new(pattern, direction), known, most_edges), direction }
 }
 
 fn Matches.finding<Node, Label, T>(self, take found: T?) -> Finding<T> {

@@ -12,14 +12,24 @@ pub spec data Query<Node: Key + Copy + Owned, Label: Key + Copy + Owned> {
   edges: List<Edge<Node, Label>>,
   known: List<Node>,
   direction: Direction,
+  most_edges: Int? = none,
 }
 
-// Whether the path is in the graph, fits the pattern, and joins a known node to this one.
+// Whether a count is within a limit, if there is one.
+pub spec fn is_allowed(count: Int, limit: Int?) -> Bool {
+  if limit is some(most) { count <= most } else { true }
+}
+
+// Whether the path is within the limit on edges, is in the graph, fits the pattern, and joins a
+// known node to this one.
 pub spec fn Query.makes_match(self, path: Walk<Node, Label>, node: Node) -> Bool {
-  path.is_in(@edges) and path.fits(@pattern) and match @direction {
-    :forward => @known.has(path.start()) and path.end() == node
-    :backward => path.start() == node and @known.has(path.end())
-  }
+  is_allowed(path.size(), @most_edges)
+    and path.is_in(@edges)
+    and path.fits(@pattern)
+    and match @direction {
+      :forward => @known.has(path.start()) and path.end() == node
+      :backward => path.start() == node and @known.has(path.end())
+    }
 }
 
 pub spec fn Query.matches(self, node: Node) -> Bool {

@@ -306,6 +306,7 @@ spec fn Subgraph.has_no_repeats<Node: Key + Copy + Owned, Label: Key + Copy + Ow
 }
 
 // An origin leads to every visit, so a visit is on a path that fits if it leads to one of `goals`.
+// The shortest such path takes the best way to the visit, and then the best way on from it.
 fn Matches.subgraph_of(self, goals: [u32]) -> Subgraph<Node, Label> {
   claim every query: Query<Node, Label> {
     every wanted: List<Node> {
@@ -322,22 +323,22 @@ fn Matches.subgraph_of(self, goals: [u32]) -> Subgraph<Node, Label> {
   for visit in 0..u32(trail.visits.size) {
     invariant every node: Node {
       nodes.has(node) == any done in 0..visit {
-        left[done] is not none and @search.node_at(u32(done)) == node
+        @search.flags_visit(left, done) and @search.node_at(u32(done)) == node
       }
     }
 
-    if left[visit] is not none { nodes.add(@search.node_at(visit)) }
+    if @search.is_on_path(left, visit, trail.distance(visit)) { nodes.add(@search.node_at(visit)) }
   }
 
   for at, move in trail.moves {
     invariant every edge: Edge<Node, Label> {
       edges.has(edge) == any done in 0..at {
-        left[trail.moves[done].to] is not none and @search.edge_of(trail.moves[done]) == edge
+        @search.flags_move(left, trail.moves[done]) and @search.edge_of(trail.moves[done]) == edge
       }
     }
 
-    if left[move.to] is none { continue }
     Link { label, direction } = @search.automaton.links.key_at(move.link else continue)
+    if not @search.is_on_path(left, move.to, Int(trail.distance(move.from)) + 1) { continue }
     (source, target) = if direction is :forward {
       (move.from, move.to)
     } else {

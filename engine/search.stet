@@ -2,7 +2,9 @@
 
 part paths, rules, subgraphs
 
-import ../meaning { Walk, describes, edge_along, encloses, is_closed_under, lists_neighbors }
+import ../meaning {
+  Walk, describes, edge_along, encloses, is_allowed, is_closed_under, lists_neighbors,
+}
 import ../pathfit { Direction, Edge }
 import ./atlas { Atlas, Question }
 import ./automaton { Automaton, Link, Marking, Skip, Step, first_stage, last_stage, passes }
@@ -12,6 +14,8 @@ import ./trail { Move, Moves, Place, Trail, edge_count }
 // whose steps have been taken. The next one's first `answered` steps are known to have answers.
 pub type Search<Node: Key + Copy + Owned, Label: Key + Copy + Owned> {
   pub readonly automaton: Automaton<Node, Label>,
+  // Only paths with at most this many edges count.
+  pub readonly most_edges: Int?,
   pub readonly atlas: Atlas<Node>,
   pub readonly trail: Trail,
   // The visits at the pattern's last stage that have had their turn. Each is a match.
@@ -24,7 +28,9 @@ pub type Search<Node: Key + Copy + Owned, Label: Key + Copy + Owned> {
   answered: Size = 0,
 }
   claim @stepped <= @skipped <= @trail.visits.size
-  claim if @is_finished { @stepped == @trail.visits.size }
+  claim if @is_finished {
+    @skipped == @trail.visits.size and not can_step(@trail, @stepped, @most_edges)
+  }
   claim has_answers(@automaton, @atlas, @trail, @stepped, @answered)
   claim lists_matches(@found, @trail, @skipped)
 
@@ -36,6 +42,9 @@ pub type Search<Node: Key + Copy + Owned, Label: Key + Copy + Owned> {
   claim if @stepped < @trail.visits.size {
     @trail.is_within(@trail.visits.value_at(@stepped).distance + 1)
   }
+
+  // Nor has anything been visited beyond the limit.
+  claim if @most_edges is some(most) { most >= 0 and @trail.is_within(most) }
 
   // Every move that was made is allowed.
   claim @origin_count <= @atlas.nodes.size
@@ -60,7 +69,9 @@ pub fn Search.run<Node, Label, E>(
   }
 
   claim if succeeds {
-    identical(result.automaton, old automaton) and result.begins_at(origins)
+    identical(result.automaton, old automaton)
+      and result.begins_at(origins)
+      and result.most_edges is none
   }
 
   claim if succeeds { result.agrees_with(neighbors) }
@@ -86,7 +97,7 @@ pub fn Search.run<Node, Label, E>(
 
   claim before Search.take_steps(_) { Search.take_steps.calls.size < Search.take_skips.calls.size }
 
-  var search = Search.new(automaton, origins)
+  var search = Search.new(automaton, origins, none)
   search.carry_on(goal, none, none, neighbors)
   search
 }
@@ -122,7 +133,7 @@ pub fn Search.carry_on<Node, Label, E>(
 
       @take_skips()
       if goal is some(node) and @is_match_of(u32(@skipped - 1), node) { return }
-    } else if @stepped == @trail.visits.size {
+    } else if not can_step(@trail, @stepped, @most_edges) {
       @is_finished = true
       return
     } else if @next_question() is some(question) {
@@ -132,6 +143,11 @@ pub fn Search.carry_on<Node, Label, E>(
       @take_steps()
     }
   }
+}
+
+// Visits come nearest first, so if this one has no edge to spare, no later one has.
+fn can_step(trail: Trail, visit: Size, most_edges: Int?) -> Bool {
+  visit < trail.visits.size and is_below(trail.distance(u32(visit)), most_edges)
 }
 
 fn is_below(count: Int, limit: Int?) -> Bool {
@@ -156,6 +172,15 @@ pub fn Search.match_of(self, node: Node) -> u32? {
   if visit < @skipped { u32(visit) } else { none }
 }
 
+// Whether a path that comes to a visit in this many edges can go on to a goal within the limit.
+// `left` is what `Trail.edges_to` returned for the goals.
+pub fn Search.is_on_path(self, left: [u32?], visit: u32, edges: Size) -> Bool {
+  claim result == @goes_on(left, visit, edges)
+
+  more = left[visit] else return false
+  if @most_edges is some(most) { edges + more <= most } else { true }
+}
+
 pub fn Search.node_at(self, visit: u32) -> read Node {
   @atlas.nodes.key_at(@trail.place(visit).node)
 }
@@ -164,7 +189,13 @@ fn Search.is_match_of(self, visit: u32, node: Node) -> Bool {
   @trail.place(visit).stage == last_stage and @node_at(visit) == node
 }
 
-pub fn Search.new(take automaton: Automaton<Node, Label>, origins: [Node]) -> Search<Node, Label> {
+pub fn Search.new(
+  take automaton: Automaton<Node, Label>,
+  origins: [Node],
+  most_edges: Int?,
+) -> Search<Node, Label> {
+  require if most_edges is some(most) { most >= 0 }
+  claim result.most_edges == most_edges
   claim identical(result.automaton, old automaton) and result.begins_at(origins)
   claim result.atlas.answers.is_empty() and result.atlas.is_among(origins)
   claim result.skipped == 0 and result.stepped == 0 and not result.is_finished
@@ -185,7 +216,7 @@ pub fn Search.new(take automaton: Automaton<Node, Label>, origins: [Node]) -> Se
     trail.add_origin(Place { node: atlas.number(origin), stage: first_stage })
   }
 
-  Search { origin_count: atlas.nodes.size, automaton, atlas, trail }
+  Search { origin_count: atlas.nodes.size, automaton, most_edges, atlas, trail }
 }
 
 // Takes the skips of the next visit that's waiting for that.
@@ -296,6 +327,7 @@ fn Search.record(edit self, question: Question, neighbors: [Node]) {
 // Takes the steps of the next visit that's waiting for that.
 fn Search.take_steps(edit self) {
   require @stepped < @skipped and @skipped == @trail.visits.size
+  proved require can_step(@trail, @stepped, @most_edges)
   proved require @has_answers_for(@stepped)
   claim never panics
   claim @stepped == old @stepped + 1 and @skipped == old @skipped and @knows_the_same_as(old self)

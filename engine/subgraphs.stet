@@ -9,16 +9,26 @@ pub spec fn Search.edge_of(self, move: Move) -> Edge<Node, Label>? {
   edge_along(@node_at(move.from), @automaton.links.key_at(link), @node_at(move.to))
 }
 
-pub spec fn Search.is_on_path(self, left: [u32?], visit: Int) -> Bool {
-  0 <= visit < left.size and left[visit] is not none
+// Whether a path that comes to a visit in this many edges can go on to a goal within the limit.
+pub spec fn Search.goes_on(self, left: [u32?], visit: Int, edges: Int) -> Bool {
+  0 <= visit < left.size and left[visit] is some(more) and is_allowed(edges + more, @most_edges)
+}
+
+pub spec fn Search.flags_visit(self, left: [u32?], visit: Int) -> Bool {
+  0 <= visit < @trail.visits.size and @goes_on(left, visit, @trail.visits.value_at(visit).distance)
+}
+
+pub spec fn Search.flags_move(self, left: [u32?], move: Move) -> Bool {
+  move.from < @trail.visits.size
+    and @goes_on(left, move.to, @trail.visits.value_at(move.from).distance + 1)
 }
 
 pub spec fn Search.flags_node(self, left: [u32?], node: Node) -> Bool {
-  any visit in 0..@trail.visits.size { @is_on_path(left, visit) and @node_at(u32(visit)) == node }
+  any visit in 0..@trail.visits.size { @flags_visit(left, visit) and @node_at(u32(visit)) == node }
 }
 
 pub spec fn Search.flags_edge(self, left: [u32?], edge: Edge<Node, Label>) -> Bool {
-  any move in @trail.moves { @is_on_path(left, move.to) and @edge_of(move) == edge }
+  any move in @trail.moves { @flags_move(left, move) and @edge_of(move) == edge }
 }
 
 // Whether the path is the first part of one that arrives at a goal.
@@ -90,7 +100,7 @@ spec fn Search.tracks(self, left: [u32?], walk: Walk<Node, Label>, stage: Int, a
   opaque
   walk.nodes.get(at) is some(node)
     and @visit_at(node, stage) is some(visit)
-    and if @is_on_path(left, visit) { @flags_walk(left, walk, at) }
+    and if @goes_on(left, visit, at) { @flags_walk(left, walk, at) }
 }
 
 pub proof fn Search.flags_every_path(self, walk: Walk<Node, Label>, goals: [u32], left: [u32?]) {

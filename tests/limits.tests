@@ -1,6 +1,6 @@
 // Tests the limits on a search, and carrying a search on.
 
-import pathfit { Direction, Edge, LimitedSearch, Pattern, PatternTooLarge, Subgraph }
+import pathfit { Direction, LimitedSearch, Pattern, PatternTooLarge, Subgraph }
 
 type Route = Pattern<Text, Text>
 
@@ -161,12 +161,67 @@ test "a choice of 200,000 steps is asked about one question at a time, with no w
   expect search.is_finished() and search.nodes() == List.filled_by(200_000, label => label)
 }
 
+test "with at most 2 edges, the search is finished, and asks nothing that's farther" {
+  var asked = ""
+  search =
+    some_x.limited_search_from(["a"], (n, l, way) => noting(edit asked, n, l, way), most_edges: 2)
+  expect search.is_finished() and listed(search) == "b1 c1 d2 e2" and asked == "abc"
+  expect search.distance("a") == :no_match and written(search.subgraph()) == "ab ac bd ce"
+}
+
+test "with at most 0 edges, nothing is asked, and only a path with no edges fits" {
+  search = some_x.limited_search_from(["a"], never_asked, most_edges: 0)
+  expect search.is_finished() and search.subgraph() == Subgraph { nodes: [], edges: [] }
+  expect listed(search) == ""
+  expect listed(any_x.limited_search_from(["a"], never_asked, most_edges: 0)) == "a0"
+}
+
+test "limits that are far beyond the graph change nothing" {
+  most = each(1 << 56, Int.max_value())
+  expect_as_with_no_limits(some_x.limited_search_from(["a"], neighbors, most_edges: most))
+  expect_as_with_no_limits(some_x.limited_search_from(["a"], neighbors, most, most, most))
+}
+
+test "the subgraph has a detour or a loop only if a whole path through it is within the limit" {
+  (most_edges, edges) =
+    each((2, "ab bd"), (3, "ab ac bd ce ed"), (4, "ab ac bd ce ed"), (5, "ab ac bd ce da ed"))
+  expect written(some_x.limited_search_from(["a"], neighbors, most_edges).subgraph_for(["d"]))
+    == edges
+  expect written(some_x.limited_search_to(["d"], neighbors, most_edges).subgraph_for(["a"]))
+    == edges
+}
+
+test "the limit on edges is on their total, across two loops" {
+  pattern: Route = :sequence([some_x, :one_or_more(:back("x"))])
+  expect listed(pattern.limited_search_from(["b"], neighbors, most_edges: 2)) == "b2 e2"
+
+  search = pattern.limited_search_from(["b"], neighbors, most_edges: 3)
+  expect listed(search).words().list().sorted() == ["a3", "b2", "c3", "d3", "e2"]
+}
+
+test "the limit on edges holds alongside the others, and when the search is carried on" {
+  expect some_x.limited_search_from(["a"], neighbors, most_edges: 2, most_questions: 3)
+    .is_finished()
+
+  var search = some_x.limited_search_from(["a"], neighbors, most_edges: 2, most_matches: 1)
+  search.carry_on(neighbors)
+  expect search.is_finished() and listed(search) == "b1 c1 d2 e2"
+}
+
 const counting: Pattern<Int, Text> = :one_or_more(:step("x"))
 
 // The graph is endless, with an edge from each number to the next.
 fn next_number(edit questions: Int, number: Int) -> List<Int> {
   questions += 1
   [number + 1]
+}
+
+test "a limit on edges finishes a search of an endless graph" {
+  var questions = 0
+  search =
+    counting.limited_search_from([0], (n, _, _) => next_number(edit questions, n), most_edges: 1000)
+  expect search.is_finished() and search.nodes() == List.filled_by(1000, i => i + 1)
+  expect questions == 1000
 }
 
 test "100,000 matches are fetched one at a time, with no work done twice" {
