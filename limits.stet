@@ -4,7 +4,7 @@ part of pathfit
 
 pub type Limit = Int where it >= 0
 
-// What a search can say about a node.
+// What a search can say about a node, or about the path between two.
 pub type Finding<T> =
   | found(T)
   // No path fits within the limit on edges. Only a finished search says this.
@@ -43,6 +43,20 @@ pub fn Pattern.limited_search_to<Node: Key + Copy + Owned, Label: Key + Copy + O
   search
 }
 
+// Like `shortest_path`, with the limits on edges and on questions of `limited_search_from`.
+pub fn Pattern.limited_shortest_path<Node: Key + Copy + Owned, Label: Key + Copy + Owned, E>(
+  self,
+  start: Node,
+  take end: Node,
+  neighbors: fn(Node, Label, Direction) -> List<Node> fails E,
+  most_edges: Limit? = none,
+  most_questions: Limit? = none,
+) -> PathSearch<Node, Label> fails PatternTooLarge | E {
+  var search = PathSearch { so_far: Matches.begin(self, [start], :forward, most_edges), end }
+  search.carry_on(neighbors, most_questions)
+  search
+}
+
 // Sets up a search that hasn't found or asked anything yet.
 fn Matches.begin(
   pattern: Pattern<Node, Label>,
@@ -56,10 +70,6 @@ fn Matches.begin(
 fn Matches.finding<Node, Label, T>(self, take found: T?) -> Finding<T> {
   if take found is some(value) { return :found(value) }
   if @search.is_finished { :no_match } else { :not_known_yet }
-}
-
-fn Matches.least_edges_to_come(self) -> Int? {
-  if @search.is_finished { none } else { @search.least_edges_to_come() }
 }
 
 // A search that may be unfinished. Its matches so far are the first ones of the finished answer,
@@ -112,7 +122,9 @@ pub fn LimitedSearch.witness(self, node: Node) -> Finding<Witness<Node, Label>> 
 
 // Returns a number of edges that any match still to come must have, or none if it's finished. It's
 // never below the last match's distance.
-pub fn LimitedSearch.least_edges_to_come(self) -> Int? { @so_far.least_edges_to_come() }
+pub fn LimitedSearch.least_edges_to_come(self) -> Int? {
+  if @is_finished() { none } else { @so_far.search.least_edges_to_come() }
+}
 
 // Like `Matches.subgraph`, but it's none while the search is unfinished, as edges could be missing.
 pub fn LimitedSearch.subgraph(self) -> Subgraph<Node, Label>? {
@@ -122,4 +134,33 @@ pub fn LimitedSearch.subgraph(self) -> Subgraph<Node, Label>? {
 // Like `Matches.subgraph_for`, but it's none while the search is unfinished.
 pub fn LimitedSearch.subgraph_for(self, nodes: [Node]) -> Subgraph<Node, Label>? {
   if @is_finished() { @so_far.subgraph_for(nodes) } else { none }
+}
+
+// A search for a shortest path, which may be unfinished.
+pub type PathSearch<Node: Key + Copy + Owned, Label: Key + Copy + Owned> {
+  so_far: Matches<Node, Label>,
+  end: Node,
+}
+
+// Like `LimitedSearch.carry_on`, but it stops as soon as it has the path.
+pub fn PathSearch.carry_on<Node, Label, E>(
+  edit self,
+  neighbors: fn(Node, Label, Direction) -> List<Node> fails E,
+  most_questions: Limit? = none,
+) fails E {
+  if not @is_finished() {
+    @so_far.search.carry_on(@end, none, most_questions, neighbors)
+  }
+}
+
+// Returns whether it has the path, or knows that there's none.
+pub fn PathSearch.is_finished(self) -> Bool { @so_far.search.is_finished or @so_far.has(@end) }
+
+pub fn PathSearch.path(self) -> Finding<Witness<Node, Label>> {
+  @so_far.finding(@so_far.witness(@end))
+}
+
+// Returns a number of edges that the path must have, if there is one, or none if it's finished.
+pub fn PathSearch.least_edges_to_come(self) -> Int? {
+  if @is_finished() { none } else { @so_far.search.least_edges_to_come() }
 }

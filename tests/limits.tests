@@ -130,6 +130,12 @@ test "a pattern above the size limit is refused, whatever the limits are" {
   pattern: Route = :repeat(x, 1, 1_000_000)
   expect pattern.limited_search_from(["a"], never_asked, most_questions: 0) fails PatternTooLarge {}
   expect pattern.limited_search_to(["a"], never_asked, most_matches: 0) fails PatternTooLarge {}
+  expect pattern.limited_shortest_path(
+    "a",
+    "b",
+    never_asked,
+    most_edges: 0,
+  ) fails PatternTooLarge {}
 }
 
 data Unreadable { node: Text }
@@ -206,6 +212,31 @@ test "the limit on edges holds alongside the others, and when the search is carr
   var search = some_x.limited_search_from(["a"], neighbors, most_edges: 2, most_matches: 1)
   search.carry_on(neighbors)
   expect search.is_finished() and listed(search) == "b1 c1 d2 e2"
+}
+
+test "there's no path if the shortest has more edges than the limit" {
+  search = some_x.limited_shortest_path("a", "e", neighbors, most_edges: 1)
+  expect search.is_finished() and search.path() == :no_match
+}
+
+test "a path that's not known yet is found by carrying on, and then nothing more is asked" {
+  var search = some_x.limited_shortest_path("a", "e", neighbors, most_questions: 1)
+  expect not search.is_finished() and search.path() == :not_known_yet
+  expect search.least_edges_to_come() == 2
+  expect search.carry_on(failing_on_c) fails Unreadable { node: "c" }
+
+  var asked = ""
+  search.carry_on((n, l, way) => noting(edit asked, n, l, way))
+  search.carry_on(never_asked)
+  expect search.path() is :found(path) and "{path}" == "a -x-> c -x-> e"
+  expect search.is_finished() and search.least_edges_to_come() is none and asked == "c"
+}
+
+test "a search for a path can be carried on to a node that's `none`" {
+  pattern: Pattern<Int?, Text> = :zero_or_more(:step("x"))
+  var search = pattern.limited_shortest_path(1, none, (_, _, _) => [2], most_questions: 1)
+  search.carry_on((node, _, _) => if node is none { panic("past the goal") } else { [none] })
+  expect search.path() is :found(path) and path.hops.size == 2
 }
 
 const counting: Pattern<Int, Text> = :one_or_more(:step("x"))
