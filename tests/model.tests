@@ -1,7 +1,7 @@
 // Compares the package with a slow model that's written from the spec's words. The model works out
 // what a pattern means by joining sets of paths, and has no stages, queue or search.
 
-import pathfit { Direction, Edge, Matches, Pattern, Subgraph, Witness }
+import pathfit { Direction, Edge, Finding, LimitedSearch, Matches, Pattern, Subgraph, Witness }
 import random
 
 // With so few nodes and labels, a random graph is full of loops and of paths that tie.
@@ -59,13 +59,14 @@ fn neighbors_in(graph: [Arrow], node: Int, label: Label, direction: Direction) -
   })
 }
 
-// Some paths with the same ends: the fewest edges in one of them, and all the edges that they use.
-data Bundle { size: Int, edges: Set<Edge<Int, Label>> }
+// Some paths with the same ends: the fewest edges in one of them, and all the edges that they use,
+// each with the fewest edges in a path that uses it.
+data Bundle { size: Int, edges: Map<Edge<Int, Label>, Int> }
 
 // The bundle for each pair of ends that some paths join.
 type Paths = Map<(Int, Int), Bundle>
 
-// What a pattern is laid over. It's either a graph, or the line of a single path.
+// What a pattern is laid over. It's a graph, its short paths, or the line of a single path.
 data World {
   // The graph's node at each position.
   nodes: List<Int>,
@@ -77,6 +78,19 @@ fn World.of_graph(graph: [Arrow]) -> World {
   for Arrow { source, label, target } in graph {
     world.hops.push((source, label, :forward, target))
     world.hops.push((target, label, :backward, source))
+  }
+
+  world
+}
+
+// Has a copy of the graph's nodes for each count of edges below `count`. Each hop leads to the next
+// copy, so no path from the first copy has as many edges as that.
+fn World.of_short_paths(graph: [Arrow], count: Int) -> World {
+  var world = World { nodes: List.filled_by(5 * count, at => at % 5), hops: [] }
+  for edges in 1..count {
+    for (from, label, way, to) in World.of_graph(graph).hops {
+      world.hops.push((5 * (edges - 1) + from, label, way, 5 * edges + to))
+    }
   }
 
   world
@@ -98,7 +112,10 @@ fn World.single_hops(self, label: Label, direction: Direction) -> Paths {
   for (from, name, way, to) in @hops {
     if name != label or way != direction { continue }
     (source, target) = if direction is :forward { (from, to) } else { (to, from) }
-    paths[(from, to)] = Bundle { size: 1, edges: Set.of([Edge { source, label, target }]) }
+    paths[(from, to)] = Bundle {
+      size: 1,
+      edges: Map.of_pairs([(Edge { source, label, target }, 1)]),
+    }
   }
 
   paths
@@ -107,7 +124,7 @@ fn World.single_hops(self, label: Label, direction: Direction) -> Paths {
 fn World.stays(self, is_allowed: fn(Int) -> Bool) -> Paths {
   var paths = Paths()
   for at, node in @nodes {
-    if is_allowed(node) { paths[(at, at)] = Bundle { size: 0, edges: Set() } }
+    if is_allowed(node) { paths[(at, at)] = Bundle { size: 0, edges: Map() } }
   }
 
   paths
@@ -116,7 +133,15 @@ fn World.stays(self, is_allowed: fn(Int) -> Bool) -> Paths {
 fn include(edit paths: Paths, ends: (Int, Int), bundle: Bundle) {
   edit all = paths.get_or_insert(ends, bundle)
   all.size = min(all.size, bundle.size)
-  all.edges.add_all(bundle.edges)
+  all.add_edges(bundle, 0)
+}
+
+// Adds the other bundle's edges, for paths that are longer than its own by `extra`.
+fn Bundle.add_edges(edit self, other: Bundle, extra: Int) {
+  for edge, size in other.edges {
+    edit fewest = @edges.get_or_insert(edge, size + extra)
+    fewest = min(fewest, size + extra)
+  }
 }
 
 fn either(take paths: Paths, others: Paths) -> Paths {
@@ -129,7 +154,9 @@ fn joined(firsts: Paths, seconds: Paths) -> Paths {
   for (start, middle), first in firsts {
     for (next, end), second in seconds {
       if middle != next { continue }
-      both = Bundle { size: first.size + second.size, edges: first.edges.union(second.edges) }
+      var both = Bundle { size: first.size + second.size, edges: Map() }
+      both.add_edges(first, second.size)
+      both.add_edges(second, first.size)
       include(edit paths, (start, end), both)
     }
   }
@@ -282,13 +309,22 @@ fn Query.check(self) {
   @check_subgraph(matches.subgraph_for([1, 0, 1, 9]), [0, 1])
 }
 
-fn Query.check_subgraph(self, subgraph: Subgraph<Int, Label>, wanted: [Int]) {
+fn is_within(count: Int, limit: Int?) -> Bool { count <= (limit else count) }
+
+fn Query.check_subgraph(
+  self,
+  subgraph: Subgraph<Int, Label>,
+  wanted: [Int],
+  most_edges: Int? = none,
+) {
   var nodes = Set<Int>(), edges = Set<Edge<Int, Label>>()
   for (start, end), bundle in World.of_graph(@graph).fitting(@shape) {
     (known, found) = @oriented(start, end)
     if not @is_known(known) or not wanted.has(found) { continue }
-    nodes.add(start)
-    edges.add_all(bundle.edges)
+    if is_within(bundle.size, most_edges) { nodes.add(start) }
+    for edge, size in bundle.edges {
+      if is_within(size, most_edges) { edges.add(edge) }
+    }
   }
 
   for edge in edges { nodes.extend([edge.source, edge.target]) }
@@ -308,14 +344,18 @@ fn Query.check_shortest_paths(self) {
   }
 }
 
-fn Query.check_matches(self) {
+fn Query.distances(self) -> Map<Int, Int> {
   var expected = Map<Int, Int>()
   for (start, end), Bundle { size, .. } in World.of_graph(@graph).fitting(@shape) {
     (known, found) = @oriented(start, end)
     if @is_known(known) { expected[found] = min(expected.get(found) else size, size) }
   }
 
-  matches = @run()
+  expected
+}
+
+fn Query.check_matches(self) {
+  (expected, matches) = (@distances(), @run())
   expect matches.nodes().sorted() == expected.keys().sorted()
   expect matches.nodes().map(node => expected[node]).is_sorted()
   expect matches.witnesses() == matches.nodes().filter_map(node => matches.witness(node))
@@ -431,12 +471,20 @@ fn Query.answer(
   neighbors_in(@graph, node, label, direction)
 }
 
-// The questions that the pattern leads to, from the end where the call begins.
-fn Query.needed(self, call: Call) -> Set<Question> {
+// The questions that the pattern leads to, from the end where the call begins, in fewer edges than
+// any limit.
+fn Query.needed(self, call: Call, most_edges: Int? = none) -> Set<Question> {
+  if most_edges == 0 { return Set() }
+  world = if most_edges is some(most) {
+    World.of_short_paths(@graph, most)
+  } else {
+    World.of_graph(@graph)
+  }
+
   known = if call is :shortest_path { [@known.first() else 0] } else { @known }
   direction: Direction = if call is :search_to { :backward } else { :forward }
   var needed = Set<Question>()
-  _ = World.of_graph(@graph).follow(@shape, direction, Set.of(known.map(Int)), edit needed)
+  _ = world.follow(@shape, direction, Set.of(known.map(Int)), edit needed)
   needed
 }
 
@@ -480,4 +528,77 @@ test "queries with many questions ask what they need once, and pass on any failu
 
   // This guards against a generator that only makes easy queries.
   expect long_queries > 50
+}
+
+type EdgeLimit = Int where 0 <= it <= 8
+
+fn Query.call(self) -> Call {
+  if @direction is :forward { :search_from } else { :search_to }
+}
+
+// Begins a search, and lists its questions in `asked`.
+fn Query.limited(
+  self,
+  edit asked: List<Question>,
+  most_edges: EdgeLimit?,
+  most_matches: Count? = none,
+  most_questions: Count? = none,
+) -> LimitedSearch<Int, Label> {
+  (pattern, known) = (@shape.pattern(), @known.map(Int))
+  match @direction {
+    :forward => pattern.limited_search_from(
+      known,
+      (n, l, way) => @answer(n, l, way, edit asked, none),
+      most_edges,
+      most_matches,
+      most_questions,
+    )
+    :backward => pattern.limited_search_to(
+      known,
+      (n, l, way) => @answer(n, l, way, edit asked, none),
+      most_edges,
+      most_matches,
+      most_questions,
+    )
+  }
+}
+
+fn finding_of<T>(take found: T?) -> Finding<T> {
+  if take found is some(value) { :found(value) } else { :no_match }
+}
+
+fn Query.check_edge_limit(self, most_edges: EdgeLimit) {
+  var asked = List<Question>()
+  search = @limited(edit asked, most_edges)
+  expect search.is_finished()
+  expect Set.of(asked) == @needed(@call(), most_edges) and Set.of(asked).size == asked.size
+
+  (expected, whole) = (@distances().filter((_, distance) => distance <= most_edges), @run())
+  expect search.nodes().sorted() == expected.keys().sorted()
+  expect search.witnesses() == whole.witnesses().first_items(search.count())
+  @check_subgraph(search.subgraph() else panic("it is finished"), [0, 1, 2, 3, 4], most_edges)
+  for node in 0..5 {
+    expect search.distance(node) == finding_of(expected.get(node))
+    @check_subgraph(search.subgraph_for([node]) else panic("it is finished"), [node], most_edges)
+  }
+}
+
+test "a generated query with a limit on edges agrees with the model" (
+  query: Query,
+  most_edges: EdgeLimit,
+) {
+  query.check_edge_limit(most_edges)
+}
+
+test "queries whose limit on edges cuts the subgraph agree with the model" {
+  var rng = random.new(3), cut_queries = 0, asked = List<Question>()
+  for _ in 0..2000 {
+    (query, most_edges) = (random_query(edit rng), rng.below(7))
+    query.check_edge_limit(most_edges)
+    kept = query.limited(edit asked, most_edges).subgraph()?.edges.size else 0
+    if 0 < kept < query.run().subgraph().edges.size { cut_queries += 1 }
+  }
+
+  // This guards against a generator that only makes easy queries.
+  expect cut_queries > 100
 }
