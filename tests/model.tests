@@ -602,3 +602,159 @@ test "queries whose limit on edges cuts the subgraph agree with the model" {
   // This guards against a generator that only makes easy queries.
   expect cut_queries > 100
 }
+
+// One call that carries a search on. Its neighbor function fails after `fails_after` answers.
+data Turn { most_matches: Count?, most_questions: Count?, fails_after: Count? }
+
+const unlimited_turn = Turn { most_matches: none, most_questions: none, fails_after: none }
+
+// Checks what one call asked, and takes out a question that failed, as it may be asked again.
+fn Turn.check_questions(self, edit asked: List<Question>, before: Int, failed: Question?) {
+  expect is_within(asked.size - before, @most_questions)
+  if failed is not none { expect asked.pop() == failed }
+}
+
+// Checks what any search says, finished or not, against the one that was made in a single call.
+fn check_so_far(search: LimitedSearch<Int, Label>, whole: LimitedSearch<Int, Label>) {
+  (count, paths) = (search.count(), whole.witnesses())
+  expect search.nodes() == whole.nodes()[..count] and search.witnesses() == paths[..count]
+  for node in 0..5 {
+    if search.is_finished() or search.nodes().has(node) {
+      expect search.witness(node) == whole.witness(node)
+      expect search.distance(node) == whole.distance(node)
+    } else {
+      expect search.witness(node) == :not_known_yet and search.distance(node) == :not_known_yet
+    }
+  }
+
+  expect search.subgraph() == if search.is_finished() { whole.subgraph() } else { none }
+  expect search.subgraph_for([3])
+    == if search.is_finished() { whole.subgraph_for([3]) } else { none }
+  expect (search.least_edges_to_come() is none) == search.is_finished()
+  least = search.least_edges_to_come() else return
+  expect paths[..count].all(path => path.hops.size <= least)
+  expect paths[count..].all(path => path.hops.size >= least)
+}
+
+// Begins with the limits of `first`, takes each turn, and then finishes. Returns how many calls
+// left the search unfinished.
+fn Query.check_cuts(self, most_edges: EdgeLimit?, first: Turn, turns: [Turn]) -> Int {
+  var asked_in_all = List<Question>(), asked = List<Question>(), stops = 0
+  whole = @limited(edit asked_in_all, most_edges)
+  var search = @limited(edit asked, most_edges, first.most_matches, first.most_questions)
+  for at, turn in [first] + turns + [unlimited_turn] {
+    (had, before) = if at == 0 { (0, 0) } else { (search.count(), asked.size) }
+    was_finished = at > 0 and search.is_finished()
+    fails_at = turn.fails_after.map(count => before + count)
+    var failed: Question? = none
+    if at > 0 {
+      search.carry_on(
+        (n, l, way) => @answer(n, l, way, edit asked, fails_at),
+        turn.most_matches,
+        turn.most_questions,
+      ) catch e {
+        failed = e.question
+      }
+    }
+
+    turn.check_questions(edit asked, before, failed)
+    expect asked == asked_in_all.first_items(asked.size)
+    expect is_within(search.count() - had, turn.most_matches)
+    expect search.nodes(skip: had) == search.nodes()[had..]
+    check_so_far(search, whole)
+    if not search.is_finished() { stops += 1 }
+
+    if was_finished {
+      expect search.is_finished() and asked.size == before
+    } else if search.count() - had == turn.most_matches {
+      expect not search.is_finished()
+      last = search.witnesses(skip: had).last()?.hops.size
+      expect if last is none {
+        asked.size == before
+      } else {
+        @needed(@call(), last).has_all(Set.of(asked))
+      }
+    } else if failed is not none {
+      expect not search.is_finished()
+    } else if not search.is_finished() {
+      // It has used up its questions, and needs another.
+      expect asked.size - before == turn.most_questions and asked.size < asked_in_all.size
+    }
+  }
+
+  expect search.is_finished() and search.count() == whole.count() and asked == asked_in_all
+  stops
+}
+
+fn Query.check_path_cuts(self, most_edges: EdgeLimit?, turns: [Turn]) {
+  (pattern, start, end) = (@shape.pattern(), @known.first() else 0, @known.last() else 1)
+  var asked_with_no_limits = List<Question>(), asked = List<Question>()
+  paths = @ask(:shortest_path, edit asked_with_no_limits, none)
+  best = paths.filter(path => is_within(path.hops.size, most_edges)).first()
+  needed = @needed(:shortest_path, most_edges)
+  asked_in_all = asked_with_no_limits.filter(question => needed.has(question))
+
+  var search = pattern.limited_shortest_path(
+    start,
+    end,
+    (n, l, way) => @answer(n, l, way, edit asked, none),
+    most_edges,
+    most_questions: 0,
+  )
+  expect asked.is_empty()
+  for turn in turns + [unlimited_turn] {
+    before = asked.size
+    fails_at = turn.fails_after.map(count => before + count)
+    var failed: Question? = none
+    search.carry_on(
+      (n, l, way) => @answer(n, l, way, edit asked, fails_at),
+      turn.most_questions,
+    ) catch e {
+      failed = e.question
+    }
+
+    turn.check_questions(edit asked, before, failed)
+    expect asked == asked_in_all.first_items(asked.size)
+    expect search.is_finished() == (asked.size == asked_in_all.size)
+    expect search.is_finished() or failed is not none or asked.size - before == turn.most_questions
+    expect search.path() == if search.is_finished() { finding_of(best) } else { :not_known_yet }
+    expect (search.least_edges_to_come() is none) == search.is_finished()
+    if search.least_edges_to_come() is some(least) { expect is_within(least, best?.hops.size) }
+  }
+}
+
+test "a generated search gives the same answer however it's cut up" (
+  query: Query,
+  most_edges: EdgeLimit?,
+  first: Turn,
+  turns: List<Turn>,
+) {
+  _ = query.check_cuts(most_edges, first, turns)
+  query.check_path_cuts(most_edges, turns)
+}
+
+fn random_count(edit rng: random.Rng) -> Count? {
+  if rng.below(3) == 0 { none } else { rng.below(3) }
+}
+
+fn random_turn(edit rng: random.Rng) -> Turn {
+  Turn {
+    most_matches: random_count(edit rng),
+    most_questions: random_count(edit rng),
+    fails_after: random_count(edit rng),
+  }
+}
+
+test "searches that stop many times give the same answer as one call" {
+  var rng = random.new(4), long_searches = 0
+  for _ in 0..2000 {
+    (query, first) = (random_query(edit rng), random_turn(edit rng))
+    most_edges: EdgeLimit? = if rng.below(2) == 0 { none } else { rng.below(7) }
+    turns = List.filled_by(rng.below(16), _ => random_turn(edit rng))
+    if query.check_cuts(most_edges, first, turns) >= 6 { long_searches += 1 }
+    query.check_path_cuts(most_edges, turns)
+  }
+
+  // This guards against a generator that only makes easy queries.
+  expect long_searches > 200
+}
