@@ -139,6 +139,7 @@ pub fn Search.carry_on<Node, Label, E>(
     } else if @next_question() is some(question) {
       if not is_below(@atlas.answers.size - answers_before, most_questions) { return }
       @ask_one(question, neighbors)
+      @answered += 1
     } else {
       @take_steps()
     }
