@@ -6,7 +6,8 @@ part limits, proofs/matches
 
 import ./engine/automaton { Automaton, Link }
 import ./engine/search { Search }
-import ./meaning { Query, Walk, describes, is_too_large, size_of }
+import ./engine/trail { too_large_for_a_subgraph }
+import ./meaning { Query, Walk, describes, is_allowed, is_too_large, size_of }
 
 // Which way an edge is followed. Forward is from its source to its target.
 pub type Direction = forward | backward
@@ -286,6 +287,7 @@ pub fn Matches.subgraph(self) -> Subgraph<Node, Label> {
 
   claim result.has_no_repeats()
 
+  prove every goal in @search.found { goal < @search.trail.visits.size }
   @subgraph_of(@search.found)
 }
 
@@ -308,6 +310,8 @@ spec fn Subgraph.has_no_repeats<Node: Key + Copy + Owned, Label: Key + Copy + Ow
 // An origin leads to every visit, so a visit is on a path that fits if it leads to one of `goals`.
 // The shortest such path takes the best way to the visit, and then the best way on from it.
 fn Matches.subgraph_of(self, goals: [u32]) -> Subgraph<Node, Label> {
+  proved require every goal in goals { goal < @search.trail.visits.size }
+  claim never panics except [too_large_for_a_subgraph]
   claim every query: Query<Node, Label> {
     every wanted: List<Node> {
       if @answers(query) and @are_goals_for(goals, wanted) { query.has_subgraph(result, wanted) }

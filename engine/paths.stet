@@ -94,15 +94,17 @@ pub proof fn Search.sees_the_graph(self, walk: Walk<Node, Label>, edges: [Edge<N
   claim if @has_origin(walk.start()) and walk.is_in(edges) { @could_see(walk) }
 }
 
-// Whether the search has been here in this many edges or fewer. If it stopped early, it may not
-// have, but then it has been nowhere farther.
+// Whether the search has been here in this many edges or fewer, and the visit has had its turn. If
+// it's unfinished, that may be still to come, but then it hasn't ruled out a match this near.
 pub spec fn Search.covers(self, node: Node, stage: Int, distance: Int) -> Bool {
-  (@visit_at(node, stage) is some(visit) and @trail.distance(visit) <= distance)
-    or (not @is_finished and @trail.is_within(distance))
+  (@visit_at(node, stage) is some(visit)
+      and visit < @skipped
+      and @trail.distance(visit) <= distance)
+    or (not @is_finished and @least_edges_to_come() <= distance)
 }
 
 pub proof fn Search.misses_no_path(self, walk: Walk<Node, Label>) {
-  require @could_see(walk) and @automaton.accepts(walk)
+  require @could_see(walk) and @automaton.accepts(walk) and is_allowed(walk.size(), @most_edges)
   claim @covers(walk.end(), last_stage, walk.size())
 
   marking = Marking.of(walk, @automaton.stages.size, (stage, at) => {
@@ -149,7 +151,7 @@ proof fn Search.covers_step(self, node: Node, stage: Int, step: Step, next: Node
 
   require 0 <= stage < @automaton.stages.size and @automaton.stages[stage].steps.has(step)
   require if @has_asked(node, link) { @was_told(node, link, next) }
-  require @covers(node, stage, distance)
+  require @covers(node, stage, distance) and is_allowed(distance + 1, @most_edges)
 
   claim @covers(next, step.to, distance + 1)
 

@@ -54,13 +54,21 @@ spec fn are_answers_of<Node: Key + Copy + Owned, Label: Key + Copy + Owned, E>(
   }
 }
 
-// Whether all that has changed is that the atlas has grown.
+// Whether it has found and visited nothing new, though the atlas may have grown.
 spec fn Search.has_only_learned_since(self, earlier: Search<Node, Label>) -> Bool {
   @skipped == earlier.skipped
     and @stepped == earlier.stepped
-    and @origin_count == earlier.origin_count
+    and @found == earlier.found
+    and @is_finished == earlier.is_finished
     and identical(@trail, earlier.trail)
-    and identical(@automaton, earlier.automaton)
+    and @goes_on_from(earlier)
+}
+
+// Whether it has the same pattern, origins and limit on edges, and all of the earlier answers.
+pub spec fn Search.goes_on_from(self, earlier: Search<Node, Label>) -> Bool {
+  identical(@automaton, earlier.automaton)
+    and @origin_count == earlier.origin_count
+    and @most_edges == earlier.most_edges
     and @atlas.extends(earlier.atlas)
 }
 
@@ -193,6 +201,28 @@ spec fn has_answers<Node: Key + Copy + Owned, Label: Key + Copy + Owned>(
   }
 }
 
+// Whether the next step to be taken has this question, and there's no answer to it yet.
+spec fn Search.needs(self, question: Question) -> Bool {
+  question.node < @atlas.nodes.size
+    and question.link < @automaton.links.size
+    and not @atlas.answers.has(question)
+    and @stepped < @trail.visits.size
+    and {
+      Place { node, stage } = @trail.visits.key_at(@stepped)
+      @automaton.stages[stage].steps.get(@answered) is some(step)
+        and question == Question { node, link: step.link }
+    }
+}
+
+pub spec fn Search.needs_answer(self) -> Bool {
+  any question: Question { @needs(question) }
+}
+
+// Whether it has reached a limit on matches that was given when it had `found_before`.
+pub spec fn Search.has_enough(self, found_before: Int, most_matches: Int?) -> Bool {
+  most_matches is some(most) and @found.size == found_before + most
+}
+
 spec fn Search.has_answers_for(self, visit: Int) -> Bool {
   0 <= visit < @trail.visits.size and {
     Place { node, stage } = @trail.visits.key_at(visit)
@@ -206,6 +236,7 @@ spec fn Search.knows_the_same_as(self, earlier: Search<Node, Label>) -> Bool {
   identical(@automaton, earlier.automaton)
     and identical(@atlas, earlier.atlas)
     and @origin_count == earlier.origin_count
+    and @most_edges == earlier.most_edges
 }
 
 // Whether `found` has just those of the first `count` visits that are at the last stage, in order.

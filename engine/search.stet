@@ -5,7 +5,7 @@ part paths, rules, subgraphs
 import ../meaning {
   Walk, describes, edge_along, encloses, is_allowed, is_closed_under, lists_neighbors,
 }
-import ../pathfit { Direction, Edge }
+import ../pathfit { Direction, Edge, Limit }
 import ./atlas { Atlas, Question }
 import ./automaton { Automaton, Link, Marking, Skip, Step, first_stage, last_stage, passes }
 import ./trail { Move, Moves, Place, Trail, edge_count }
@@ -15,7 +15,7 @@ import ./trail { Move, Moves, Place, Trail, edge_count }
 pub type Search<Node: Key + Copy + Owned, Label: Key + Copy + Owned> {
   pub readonly automaton: Automaton<Node, Label>,
   // Only paths with at most this many edges count.
-  pub readonly most_edges: Int?,
+  pub readonly most_edges: Limit?,
   pub readonly atlas: Atlas<Node>,
   pub readonly trail: Trail,
   // The visits at the pattern's last stage that have had their turn. Each is a match.
@@ -44,7 +44,7 @@ pub type Search<Node: Key + Copy + Owned, Label: Key + Copy + Owned> {
   }
 
   // Nor has anything been visited beyond the limit.
-  claim if @most_edges is some(most) { most >= 0 and @trail.is_within(most) }
+  claim if @most_edges is some(most) { @trail.is_within(most) }
 
   // Every move that was made is allowed.
   claim @origin_count <= @atlas.nodes.size
@@ -108,20 +108,74 @@ pub fn Search.run<Node, Label, E>(
 pub fn Search.carry_on<Node, Label, E>(
   edit self,
   goal: Node?,
-  most_matches: Int?,
-  most_questions: Int?,
+  most_matches: Limit?,
+  most_questions: Limit?,
   neighbors: fn(Node, Label, Direction) -> List<Node> fails E,
 ) fails E {
+  // Even if it fails, it's still the same search, and has lost no answer.
+  claim @goes_on_from(old self) and @learned_from(neighbors, old self)
+  claim if old @is_finished { identical(self, old self) and call_neighbors never called }
+
+  // It stays within its limits, and stops only for one of the reasons above.
+  claim is_allowed(@found.size - old @found.size, most_matches)
+  claim is_allowed(call_neighbors.calls.size, most_questions)
+  claim if not old @is_finished and @has_enough(old @found.size, most_matches) { not @is_finished }
+  claim if succeeds {
+    @is_finished
+      or (goal is some(node) and @has_match(node))
+      or @has_enough(old @found.size, most_matches)
+      or (most_questions is some(most) and call_neighbors.calls.size == most and @needs_answer())
+  }
+
+  // No failure is swallowed, and each other call gives a new answer, so no question that has been
+  // answered is asked again.
+  claim if succeeds { call_neighbors never failed }
+  claim old @atlas.answers.size + call_neighbors.calls.size
+    == @atlas.answers.size + if fails { 1 } else { 0 }
+
   claim terminates
 
+  if @is_finished { return }
   (found_before, answers_before) = (@found.size, @atlas.answers.size)
-  while not @is_finished and is_below(@found.size - found_before, most_matches) {
-    decreases (1 << 34) - @skipped - @stepped - @atlas.answers.size
+  while @advance(goal, found_before, most_matches) is some(question) {
+    decreases (1 << 32) - @atlas.answers.size
     invariant Search.take_skips.calls.size == @skipped - old @skipped
     invariant Search.take_steps.calls.size == @stepped - old @stepped
-    invariant @learned_from(neighbors, old self)
+    invariant @goes_on_from(old self) and @learned_from(neighbors, old self) and not @is_finished
+    invariant is_allowed(@found.size - found_before, most_matches)
+    invariant is_allowed(@atlas.answers.size - answers_before, most_questions)
     invariant call_neighbors never failed
-    invariant call_neighbors.calls.size == @atlas.answers.size - old @atlas.answers.size
+    invariant call_neighbors.calls.size == @atlas.answers.size - answers_before
+
+    if not is_below(@atlas.answers.size - answers_before, most_questions) { return }
+    @ask_one(question, neighbors)
+  }
+}
+
+// Goes as far as it can with the answers that it has, and returns the question that it needs next.
+// It returns none if it's finished, has found `goal`, or has `most_matches` since `found_before`.
+fn Search.advance(edit self, goal: Node?, found_before: Size, most_matches: Limit?) -> Question? {
+  proved require not @is_finished and is_allowed(@found.size - found_before, most_matches)
+  claim terminates
+  claim @knows_the_same_as(old self) and is_allowed(@found.size - found_before, most_matches)
+  claim if result is some(question) {
+    @needs(question) and not @is_finished
+  } else {
+    @is_finished
+      or (goal is some(node) and @has_match(node))
+      or @has_enough(found_before, most_matches)
+  }
+
+  claim if @has_enough(found_before, most_matches) { not @is_finished }
+  claim Search.take_skips.calls.size == @skipped - old @skipped
+  claim Search.take_steps.calls.size == @stepped - old @stepped
+
+  while is_below(@found.size - found_before, most_matches) {
+    decreases (1 << 33) - @skipped - @stepped
+    invariant Search.take_skips.calls.size == @skipped - old @skipped
+    invariant Search.take_steps.calls.size == @stepped - old @stepped
+    invariant @knows_the_same_as(old self) and not @is_finished
+    invariant is_allowed(@found.size - found_before, most_matches)
 
     // A skip adds no edge, so all the skips that are due go before the next step.
     if @skipped < @trail.visits.size {
@@ -132,36 +186,37 @@ pub fn Search.carry_on<Node, Label, E>(
       }
 
       @take_skips()
-      if goal is some(node) and @is_match_of(u32(@skipped - 1), node) { return }
-    } else if not can_step(@trail, @stepped, @most_edges) {
-      @is_finished = true
-      return
-    } else if @next_question() is some(question) {
-      if not is_below(@atlas.answers.size - answers_before, most_questions) { return }
-      @ask_one(question, neighbors)
-      @answered += 1
-    } else {
+      if goal is some(node) and @is_match_of(u32(@skipped - 1), node) { break }
+    } else if can_step(@trail, @stepped, @most_edges) {
+      if @next_question() is some(question) { return question }
       @take_steps()
+    } else {
+      @is_finished = true
+      break
     }
   }
+
+  none
 }
 
 // Visits come nearest first, so if this one has no edge to spare, no later one has.
-fn can_step(trail: Trail, visit: Size, most_edges: Int?) -> Bool {
+fn can_step(trail: Trail, visit: Size, most_edges: Limit?) -> Bool {
   visit < trail.visits.size and is_below(trail.distance(u32(visit)), most_edges)
 }
 
-fn is_below(count: Int, limit: Int?) -> Bool {
+fn is_below(count: Int, limit: Limit?) -> Bool {
   if limit is some(most) { count < most } else { true }
 }
 
 // Returns a number of edges that any match that isn't in `found` yet must have.
 pub fn Search.least_edges_to_come(self) -> Int {
+  claim every visit in 0..@skipped { @is_finished or @trail.distance(u32(visit)) <= result }
+
   if @skipped < @trail.visits.size { return @trail.distance(u32(@skipped)) }
   if @stepped < @trail.visits.size { return Int(@trail.distance(u32(@stepped))) + 1 }
 
-  // Only a search with no origins gets here unfinished.
-  0
+  // No match is left to come, so any number will do that isn't below a distance.
+  @trail.visits.size
 }
 
 // Returns the visit that makes this node match, if that has been found.
@@ -176,6 +231,7 @@ pub fn Search.match_of(self, node: Node) -> u32? {
 // Whether a path that comes to a visit in this many edges can go on to a goal within the limit.
 // `left` is what `Trail.edges_to` returned for the goals.
 pub fn Search.is_on_path(self, left: [u32?], visit: u32, edges: Size) -> Bool {
+  require visit < left.size
   claim result == @goes_on(left, visit, edges)
 
   more = left[visit] else return false
@@ -193,9 +249,8 @@ fn Search.is_match_of(self, visit: u32, node: Node) -> Bool {
 pub fn Search.new(
   take automaton: Automaton<Node, Label>,
   origins: [Node],
-  most_edges: Int?,
+  most_edges: Limit?,
 ) -> Search<Node, Label> {
-  require if most_edges is some(most) { most >= 0 }
   claim result.most_edges == most_edges
   claim identical(result.automaton, old automaton) and result.begins_at(origins)
   claim result.atlas.answers.is_empty() and result.atlas.is_among(origins)
@@ -224,6 +279,8 @@ pub fn Search.new(
 fn Search.take_skips(edit self) {
   require @skipped < @trail.visits.size
   claim @skipped == old @skipped + 1 and @stepped == old @stepped and @knows_the_same_as(old self)
+  claim @trail.visits.key_at(old @skipped) == (old @trail).visits.key_at(old @skipped)
+  claim old @found.size <= @found.size <= old @found.size + 1 and @is_finished == old @is_finished
 
   visit = u32(@skipped)
   Place { node, stage } = @trail.place(visit)
@@ -248,16 +305,13 @@ fn Search.next_question(edit self) -> Question? {
   require @stepped < @trail.visits.size
   claim terminates
   claim identical(self, Search { ..old self, answered: @answered })
-  claim if result is some(question) {
-    question.node < @atlas.nodes.size
-      and question.link < @automaton.links.size
-      and not @atlas.answers.has(question)
-  } else {
-    @has_answers_for(@stepped)
-  }
+  claim if result is some(question) { @needs(question) } else { @has_answers_for(@stepped) }
 
   Place { node, stage } = @trail.place(u32(@stepped))
   while @automaton.stages[stage].steps.get(@answered) is some(step) {
+    decreases @automaton.stages[stage].steps.size - @answered
+    invariant has_answers(@automaton, @atlas, @trail, @stepped, @answered)
+
     question = Question { node, link: step.link }
     if not @atlas.answers.has(question) { return question }
     @answered += 1
@@ -271,16 +325,15 @@ fn Search.ask_one<Node, Label, E>(
   question: Question,
   neighbors: fn(Node, Label, Direction) -> List<Node> fails E,
 ) fails E {
-  require not @atlas.answers.has(question)
-  require question.node < @atlas.nodes.size and question.link < @automaton.links.size
+  proved require @needs(question)
   claim @has_only_learned_since(old self) and @learned_from(neighbors, old self)
   claim if succeeds {
     @atlas.answers.has(question) and @atlas.answers.size == old @atlas.answers.size + 1
   }
 
-  claim if succeeds {
-    call_neighbors never failed and call_neighbors.calls.size == 1
-  }
+  claim if fails { identical(self, old self) }
+  claim call_neighbors.calls.size == 1
+  claim if succeeds { call_neighbors never failed }
 
   Link { label, direction } = @automaton.links.key_at(question.link)
   @record(question, call_neighbors(neighbors, @atlas.nodes.key_at(question.node), label, direction))
@@ -302,8 +355,7 @@ fn Search.record(edit self, question: Question, neighbors: [Node]) {
   spec from = (old @atlas).nodes.key_at(question.node)
   spec link = (old @automaton).links.key_at(question.link)
 
-  require not @atlas.answers.has(question)
-  require question.node < @atlas.nodes.size and question.link < @automaton.links.size
+  proved require @needs(question)
   claim @has_only_learned_since(old self) and @atlas.answers.size == old @atlas.answers.size + 1
   claim @atlas.answers.get(question) is some(answer) and @atlas.numbers(neighbors, answer)
   claim every other: Question {
@@ -323,6 +375,7 @@ fn Search.record(edit self, question: Question, neighbors: [Node]) {
   }
 
   @atlas.record(question, neighbors)
+  @answered += 1
 }
 
 // Takes the steps of the next visit that's waiting for that.
@@ -332,6 +385,7 @@ fn Search.take_steps(edit self) {
   proved require @has_answers_for(@stepped)
   claim never panics
   claim @stepped == old @stepped + 1 and @skipped == old @skipped and @knows_the_same_as(old self)
+  claim @found == old @found and @is_finished == old @is_finished
 
   visit = u32(@stepped)
   Place { node, stage } = @trail.place(visit)

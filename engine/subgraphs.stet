@@ -34,7 +34,9 @@ pub spec fn Search.flags_edge(self, left: [u32?], edge: Edge<Node, Label>) -> Bo
 // Whether the path is the first part of one that arrives at a goal.
 pub spec fn Search.can_finish(self, walk: Walk<Node, Label>, goals: [u32]) -> Bool {
   any whole: Walk<Node, Label> {
-    walk.is_prefix_of(whole) and any goal in goals { @arrives(whole, goal) }
+    walk.is_prefix_of(whole)
+      and is_allowed(whole.size(), @most_edges)
+      and any goal in goals { @arrives(whole, goal) }
   }
 }
 
@@ -45,7 +47,9 @@ pub proof fn Search.flagged_visit_finishes(
   goals: [u32],
   left: [u32?],
 ) {
-  require @trail.counts_edges_to(goals, left) and @arrives(walk, visit) and left[visit] is not none
+  require @trail.counts_edges_to(goals, left)
+    and @arrives(walk, visit)
+    and @goes_on(left, visit, walk.size())
   claim @can_finish(walk, goals)
 
   if left[visit] is some(edges) {
@@ -66,10 +70,11 @@ proof fn Search.finishes_within(
   count: Int,
 ) {
   require @arrives(walk, visit) and @trail.leads_within(visit, goals, edges, count)
+  require is_allowed(walk.size() + edges, @most_edges)
   decreases max(count, 0)
   claim @can_finish(walk, goals)
 
-  if not goals.has(visit) {
+  if edges < 0 or not goals.has(visit) {
     prove every move in @trail.moves {
       if move.from == visit
           and @trail.leads_within(move.to, goals, edges - edge_count(move.link), count - 1) {
@@ -100,12 +105,13 @@ spec fn Search.tracks(self, left: [u32?], walk: Walk<Node, Label>, stage: Int, a
   opaque
   walk.nodes.get(at) is some(node)
     and @visit_at(node, stage) is some(visit)
+    and @trail.distance(visit) <= at
     and if @goes_on(left, visit, at) { @flags_walk(left, walk, at) }
 }
 
 pub proof fn Search.flags_every_path(self, walk: Walk<Node, Label>, goals: [u32], left: [u32?]) {
   require @is_finished and @trail.counts_edges_to(goals, left)
-  require @could_see(walk) and @automaton.accepts(walk)
+  require @could_see(walk) and @automaton.accepts(walk) and is_allowed(walk.size(), @most_edges)
   require @visit_at(walk.end(), last_stage) is some(goal) and goals.has(goal)
   claim @flags_walk(left, walk, walk.size())
 
@@ -172,7 +178,7 @@ proof fn Search.tracks_step(
   require 0 <= stage < @automaton.stages.size and @automaton.stages[stage].steps.has(step)
   require @is_finished and @trail.counts_edges_to(goals, left) and @could_see(walk)
   require 0 <= at < walk.size() and walk.links[at] == @automaton.links.key_at(step.link)
-  require @tracks(left, walk, stage, at)
+  require @tracks(left, walk, stage, at) and is_allowed(walk.size(), @most_edges)
   claim @tracks(left, walk, step.to, at + 1)
 
   if @visit_at(walk.nodes[at], stage) is some(visit) {

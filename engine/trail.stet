@@ -209,14 +209,52 @@ pub fn Trail.edges_to(self, goals: [u32]) -> List<u32?> {
 
   // Each layer has the visits that are one edge farther from the goals than the last.
   var starts = goals.map(Int), edges: u32 = 0
+  prove every goal in goals { @leads_to(goal, goals, 0) } by { @goal_leads(goal, goals) }
   while not starts.is_empty() {
-    // allow(slow-guard): it checks each start once, which costs less than the search that follows.
-    layer = skips.mark_reached(edit is_reached, starts, (_, _) => true)
-    starts.clear()
-    for visit in layer {
+    decreases is_reached.count(flag => not flag)
+    invariant left.size == @visits.size and is_reached.size == @visits.size
+    invariant edges + is_reached.count(flag => not flag) <= @visits.size
+    invariant every visit in 0..left.size {
+      if left[visit] is some(count) {
+        is_reached[visit] and count < edges and @leads_to(u32(visit), goals, count)
+      } else {
+        not is_reached[visit]
+      }
+    }
+
+    invariant every start in starts {
+      0 <= start < left.size and not is_reached[start] and @leads_to(u32(start), goals, edges)
+    }
+
+    invariant every goal in goals {
+      is_at_most(left, goal, 0) or (edges == 0 and starts.has(goal))
+    }
+
+    invariant every move in @moves {
+      if left[move.to] is some(count) {
+        is_at_most(left, move.from, count + edge_count(move.link))
+          or (move.link is not none and count + 1 == edges and starts.has(move.from))
+      }
+    }
+
+    layer = @mark_layer(skips, edit is_reached, starts)
+    proof @lead_in_order(goals, edges, starts, layer, layer.size)
+
+    spec earlier = left
+    for done, visit in layer {
+      invariant left.size == earlier.size and every other in 0..left.size {
+        left[other] == if layer[..done].has(u32(other)) { edges } else { earlier[other] }
+      }
+
       left[visit] = edges
-      for from in steps.successors(visit) {
-        if not is_reached[from] { starts.push(from) }
+    }
+
+    starts = @steps_into(steps, layer, is_reached)
+    prove every start in starts { @leads_to(u32(start), goals, edges + 1) } by {
+      prove every to in layer {
+        if @joins(start, to, 1) { @leads_to(u32(start), goals, edges + 1) }
+      } by {
+        @move_leads(u32(start), to, 1, goals, edges)
       }
     }
 
@@ -226,10 +264,40 @@ pub fn Trail.edges_to(self, goals: [u32]) -> List<u32?> {
   left
 }
 
+// Whether the graph has just the moves that follow this many edges, each turned around.
+spec fn Trail.is_turned_into(self, graph: Graph, edges: Int) -> Bool {
+  graph.node_count == @visits.size
+    and (every move in @moves {
+      if edge_count(move.link) == edges { graph.successors(move.to).has(move.from) }
+    })
+    and every to in 0..@visits.size {
+      every from in graph.successors(to) { @joins(from, to, edges) }
+    }
+}
+
+// Whether a move that follows this many edges leads from one visit to the other.
+spec fn Trail.joins(self, from: Int, to: Int, edges: Int) -> Bool {
+  any move in @moves {
+    move.from == from and move.to == to and edge_count(move.link) == edges
+  }
+}
+
 // Returns the moves that follow no edge and the ones that do, each turned around.
 fn Trail.moves_backward(self) -> (Graph, Graph) {
+  claim @is_turned_into(result.0, 0) and @is_turned_into(result.1, 1)
+  claim never panics except [too_large_for_a_subgraph]
+  claim before too_large_for_a_subgraph() { max(@visits.size, @moves.size) > 1 << 30 }
+
   var skips = List<(Int, Int)>(), steps = List<(Int, Int)>()
-  for Move { from, to, link } in @moves {
+  for done, Move { from, to, link } in @moves {
+    invariant skips.size + steps.size == done
+    invariant every pair in skips { @joins(pair.1, pair.0, 0) }
+    invariant every pair in steps { @joins(pair.1, pair.0, 1) }
+    invariant every move in @moves[..done] {
+      pair = (Int(move.to), Int(move.from))
+      if move.link is none { skips.has(pair) } else { steps.has(pair) }
+    }
+
     if link is none { skips.push((to, from)) } else { steps.push((to, from)) }
   }
 
@@ -239,6 +307,116 @@ fn Trail.moves_backward(self) -> (Graph, Graph) {
   )
 }
 
+// Whether each visit is one of `starts`, or has a skip to one that comes before it.
+spec fn Trail.skips_in_order(self, layer: [u32], starts: [Int]) -> Bool {
+  every i, visit in layer {
+    starts.has(visit) or any j in 0..i { @joins(visit, layer[j], 0) }
+  }
+}
+
+// Marks `starts` and the visits that lead to them by skips alone, and returns the newly marked.
+fn Trail.mark_layer(self, skips: Graph, edit is_reached: [Bool], starts: [Int]) -> List<u32> {
+  proved require @is_turned_into(skips, 0) and is_reached.size == @visits.size
+  proved require every start in starts { 0 <= start < is_reached.size and not is_reached[start] }
+  claim never panics
+  claim every visit in result { visit < is_reached.size and not (old is_reached)[visit] }
+  claim every visit in 0..is_reached.size {
+    is_reached[visit] == ((old is_reached)[visit] or result.has(u32(visit)))
+  }
+
+  claim every start in starts { result.has(u32(start)) }
+  claim starts.is_empty()
+    or is_reached.count(flag => not flag) < (old is_reached).count(flag => not flag)
+  claim @skips_in_order(result, starts)
+  claim every move in @moves {
+    if move.link is none and result.has(move.to) { is_reached[move.from] }
+  }
+
+  // allow(slow-guard): it checks each start once, which costs less than the search that follows.
+  skips.mark_reached(edit is_reached, starts, (_, _) => true)
+}
+
+// Returns the visits that aren't marked yet, and have a step into the layer.
+fn Trail.steps_into(self, steps: Graph, layer: [u32], is_reached: [Bool]) -> List<Int> {
+  proved require @is_turned_into(steps, 1) and is_reached.size == @visits.size
+  proved require every visit in layer { visit < @visits.size }
+  claim never panics
+  claim every from in result {
+    0 <= from < is_reached.size and not is_reached[from] and any to in layer { @joins(from, to, 1) }
+  }
+
+  claim every move in @moves {
+    if move.link is not none and layer.has(move.to) {
+      is_reached[move.from] or result.has(move.from)
+    }
+  }
+
+  var starts = List<Int>()
+  for done, visit in layer {
+    invariant every from in starts {
+      0 <= from < is_reached.size
+        and not is_reached[from]
+        and any to in layer { @joins(from, to, 1) }
+    }
+
+    invariant every to in layer[..done] {
+      every from in steps.successors(to) { is_reached[from] or starts.has(from) }
+    }
+
+    for from in steps.successors(visit) {
+      if not is_reached[from] { starts.push(from) }
+    }
+  }
+
+  starts
+}
+
 pub fn too_large_for_a_subgraph() -> never {
   panic("a subgraph can't be taken from a search of more than 2^30 visits or moves")
+}
+
+proof fn Trail.goal_leads(self, goal: u32, goals: [u32]) {
+  require goals.has(goal)
+  claim @leads_to(goal, goals, 0)
+
+  prove @leads_within(goal, goals, 0, Moves { count: 0 }.count)
+}
+
+proof fn Trail.move_leads(self, from: u32, to: u32, added: Int, goals: [u32], edges: Int) {
+  require @joins(from, to, added) and @leads_to(to, goals, edges)
+  claim @leads_to(from, goals, edges + added)
+
+  prove every moves: Moves {
+    if @leads_within(to, goals, edges, moves.count) { @leads_to(from, goals, edges + added) }
+  } by {
+    more = Moves { count: max(moves.count, 0) + 1 }
+    prove @leads_within(from, goals, edges + added, more.count)
+  }
+}
+
+// A skip adds no edge, so each of a layer's visits is as near to a goal as its starts are.
+proof fn Trail.lead_in_order(
+  self,
+  goals: [u32],
+  edges: Int,
+  starts: [Int],
+  layer: [u32],
+  count: Int,
+) {
+  require 0 <= count <= layer.size and @skips_in_order(layer, starts)
+  require every visit in layer {
+    if starts.has(visit) { @leads_to(visit, goals, edges) }
+  }
+
+  decreases count
+  claim every i in 0..count { @leads_to(layer[i], goals, edges) }
+
+  if count > 0 {
+    @lead_in_order(goals, edges, starts, layer, count - 1)
+    prove every j in 0..count - 1 {
+      if @joins(layer[count - 1], layer[j], 0) { @leads_to(layer[count - 1], goals, edges) }
+    } by {
+      @move_leads(layer[count - 1], layer[j], 0, goals, edges)
+    }
+  }
 }

@@ -5,6 +5,7 @@ part of pathfit
 // Whether the search is of this query's pattern, graph and known nodes. It may have stopped early.
 spec fn Matches.is_about(self, query: Query<Node, Label>) -> Bool {
   @direction == query.direction
+    and @search.most_edges == query.most_edges
     and @search.automaton.reads(query.pattern, @direction)
     and @search.begins_at(query.known)
     and @search.is_true_to(query.edges)
@@ -13,7 +14,10 @@ spec fn Matches.is_about(self, query: Query<Node, Label>) -> Bool {
 // Whether the search, from its own end, has seen the path and accepts it, and it ends at `node`.
 spec fn Matches.has_found(self, path: Walk<Node, Label>, node: Node) -> Bool {
   walk = path.facing(@direction)
-  @search.has_seen(walk) and @search.automaton.accepts(walk) and walk.end() == node
+  @search.has_seen(walk)
+    and @search.automaton.accepts(walk)
+    and walk.end() == node
+    and is_allowed(walk.size(), @search.most_edges)
 }
 
 // What a path that makes a node match looks like from the end where the search began.
@@ -29,6 +33,7 @@ proof fn Matches.sees_match_as(
 
   claim query.makes_match(path, node)
     == (@search.has_origin(walk.start())
+      and is_allowed(walk.size(), @search.most_edges)
       and walk.is_in(query.edges)
       and @search.automaton.accepts(walk)
       and walk.end() == node)
@@ -52,7 +57,6 @@ proof fn Matches.finds_only_matches(
   @search.sees_the_graph(path.facing(@direction), query.edges)
 }
 
-// The second claim holds even for a search that stopped early, as `shortest_path` does.
 proof fn Matches.misses_no_match(
   self,
   query: Query<Node, Label>,
@@ -60,7 +64,8 @@ proof fn Matches.misses_no_match(
   node: Node,
 ) {
   require @is_about(query) and query.makes_match(path, node)
-  claim if @search.is_finished { @search.has_match(node) }
+  claim @search.has_match(node)
+    or (not @search.is_finished and @search.least_edges_to_come() <= path.size())
   claim if @distance(node) is some(distance) { distance <= path.size() }
 
   @sees_match_as(query, path, node)
@@ -142,7 +147,7 @@ proof fn Matches.flags_what_is_used(
   }
 
   prove every visit in 0..@search.trail.visits.size {
-    if left[visit] is not none {
+    if @search.flags_visit(left, visit) {
       any matched in wanted { query.uses_node(matched, @search.node_at(u32(visit))) }
     }
   } by {
@@ -153,7 +158,7 @@ proof fn Matches.flags_what_is_used(
   }
 
   prove every move in @search.trail.moves {
-    if left[move.to] is not none and @search.edge_of(move) is some(edge) {
+    if @search.flags_move(left, move) and @search.edge_of(move) is some(edge) {
       any matched in wanted { query.uses_edge(matched, edge) }
     }
   } by {
@@ -209,7 +214,9 @@ proof fn Matches.uses_what_can_finish(
 
   prove every whole: Walk<Node, Label> {
     every goal in goals {
-      if walk.is_prefix_of(whole) and @search.arrives(whole, goal) {
+      if walk.is_prefix_of(whole)
+          and is_allowed(whole.size(), @search.most_edges)
+          and @search.arrives(whole, goal) {
         wanted.has(whole.end()) and @uses_last_of(query, whole.end(), walk)
       }
     }
