@@ -24,6 +24,20 @@ pub fn Pattern.limited_search_from<Node: Key + Copy + Owned, Label: Key + Copy +
   most_matches: Limit? = none,
   most_questions: Limit? = none,
 ) -> LimitedSearch<Node, Label> fails PatternTooLarge | E {
+  claim if succeeds { is_allowed(result.count(), most_matches) }
+  claim terminates
+  claim every edges: List<Edge<Node, Label>> {
+    if succeeds and describes(neighbors, edges) {
+      result.is_about(Query {
+        pattern: self,
+        edges,
+        known: starts,
+        direction: :forward,
+        most_edges,
+      })
+    }
+  }
+
   var search = LimitedSearch { so_far: Matches.begin(self, starts, :forward, most_edges) }
   search.carry_on(neighbors, most_matches, most_questions)
   search
@@ -38,6 +52,14 @@ pub fn Pattern.limited_search_to<Node: Key + Copy + Owned, Label: Key + Copy + O
   most_matches: Limit? = none,
   most_questions: Limit? = none,
 ) -> LimitedSearch<Node, Label> fails PatternTooLarge | E {
+  claim if succeeds { is_allowed(result.count(), most_matches) }
+  claim terminates
+  claim every edges: List<Edge<Node, Label>> {
+    if succeeds and describes(neighbors, edges) {
+      result.is_about(Query { pattern: self, edges, known: ends, direction: :backward, most_edges })
+    }
+  }
+
   var search = LimitedSearch { so_far: Matches.begin(self, ends, :backward, most_edges) }
   search.carry_on(neighbors, most_matches, most_questions)
   search
@@ -52,6 +74,20 @@ pub fn Pattern.limited_shortest_path<Node: Key + Copy + Owned, Label: Key + Copy
   most_edges: Limit? = none,
   most_questions: Limit? = none,
 ) -> PathSearch<Node, Label> fails PatternTooLarge | E {
+  claim if succeeds { identical(result.end, old end) }
+  claim terminates
+  claim every edges: List<Edge<Node, Label>> {
+    if succeeds and describes(neighbors, edges) {
+      result.is_about(Query {
+        pattern: self,
+        edges,
+        known: [start],
+        direction: :forward,
+        most_edges,
+      })
+    }
+  }
+
   var search = PathSearch { so_far: Matches.begin(self, [start], :forward, most_edges), end }
   search.carry_on(neighbors, most_questions)
   search
@@ -64,6 +100,17 @@ fn Matches.begin(
   direction: Direction,
   most_edges: Limit?,
 ) -> Matches<Node, Label> fails PatternTooLarge {
+  claim fails == is_too_large(pattern)
+  claim if succeeds {
+    result.search.found.is_empty() and not result.search.is_finished
+  }
+
+  claim every edges: List<Edge<Node, Label>> {
+    if succeeds {
+      result.is_about(Query { pattern, edges, known, direction, most_edges })
+    }
+  }
+
   Matches { search: Search.new(Automaton.new(pattern, direction), known, most_edges), direction }
 }
 
@@ -78,6 +125,11 @@ pub type LimitedSearch<Node: Key + Copy + Owned, Label: Key + Copy + Owned> {
   so_far: Matches<Node, Label>,
 }
 
+// Whether it's a search for this query. The claims below say what that tells you of its answers.
+internal spec fn LimitedSearch.is_about(self, query: Query<Node, Label>) -> Bool {
+  @so_far.is_about(query)
+}
+
 // Searches on from where it stopped, with limits on the further matches and questions. `neighbors`
 // has to describe the same graph as before. If it fails, the search keeps every answer and match so
 // far, and can be carried on again. This does nothing to a finished search.
@@ -87,6 +139,21 @@ pub fn LimitedSearch.carry_on<Node, Label, E>(
   most_matches: Limit? = none,
   most_questions: Limit? = none,
 ) fails E {
+  claim terminates
+  claim every edges: List<Edge<Node, Label>> {
+    every query: Query<Node, Label> {
+      if describes(neighbors, edges)
+          and identical(query.edges, edges)
+          and (old self).is_about(query) {
+        @is_about(query)
+      }
+    }
+  }
+
+  claim if (old self).is_finished() { identical(self, old self) }
+  claim is_allowed(@count() - (old self).count(), most_matches)
+  claim if succeeds and most_matches is none and most_questions is none { @is_finished() }
+
   @so_far.search.carry_on(none, most_matches, most_questions, neighbors)
 }
 
@@ -98,11 +165,15 @@ pub fn LimitedSearch.count(self) -> Size { @so_far.search.found.size }
 // Returns the matches so far, nearest first, without the first `skip` of them. It takes no time for
 // the ones that it skips, so pass an earlier `count()` to read just what's new.
 pub fn LimitedSearch.nodes(self, skip: Size = 0) -> List<Node> {
+  claim result == @so_far.nodes()[min(skip, @count())..]
+
   @found_after(skip).map(visit => @so_far.search.node_at(visit))
 }
 
 // Returns a witness for each of `nodes(skip)`, in that order.
 pub fn LimitedSearch.witnesses(self, skip: Size = 0) -> List<Witness<Node, Label>> {
+  claim result == @so_far.witnesses()[min(skip, @count())..]
+
   @found_after(skip).map(visit => @so_far.witness_of(visit))
 }
 
@@ -112,27 +183,66 @@ fn LimitedSearch.found_after(self, skip: Size) -> [u32] {
 
 // Says whether this node matches, and if so, the fewest edges in a path that makes it match.
 pub fn LimitedSearch.distance(self, node: Node) -> Finding<Int> {
+  claim match @witness(node) {
+    :found(path) => result is :found(distance) and distance == path.hops.size
+    :no_match => result is :no_match
+    :not_known_yet => result is :not_known_yet
+  }
+
   @so_far.finding(@so_far.distance(node))
 }
 
 // Says whether this node matches, and if so, gives such a path.
 pub fn LimitedSearch.witness(self, node: Node) -> Finding<Witness<Node, Label>> {
+  claim (result is :found(_)) == @nodes().has(node)
+  claim (result is :not_known_yet) == (not @is_finished() and not @nodes().has(node))
+  claim every query: Query<Node, Label> {
+    if @is_about(query) { query.bears_out(result, node) }
+  }
+
   @so_far.finding(@so_far.witness(node))
 }
 
 // Returns a number of edges that any match still to come must have, or none if it's finished. It's
 // never below the last match's distance.
 pub fn LimitedSearch.least_edges_to_come(self) -> Int? {
+  claim (result is none) == @is_finished()
+  claim every node: Node {
+    if result is some(least) and @distance(node) is :found(distance) { distance <= least }
+  }
+
+  claim every query: Query<Node, Label> {
+    every node: Node {
+      if @is_about(query) and result is some(least) and not @nodes().has(node) {
+        query.needs_at_least(least, node)
+      }
+    }
+  } by {
+    @so_far.misses_no_nearer_match(query, node)
+  }
+
   if @is_finished() { none } else { @so_far.search.least_edges_to_come() }
 }
 
 // Like `Matches.subgraph`, but it's none while the search is unfinished, as edges could be missing.
 pub fn LimitedSearch.subgraph(self) -> Subgraph<Node, Label>? {
+  claim (result is none) == not @is_finished()
+  claim if result is some(subgraph) { subgraph.has_no_repeats() }
+  claim every query: Query<Node, Label> {
+    if @is_about(query) and result is some(subgraph) { query.has_subgraph(subgraph, @nodes()) }
+  }
+
   if @is_finished() { @so_far.subgraph() } else { none }
 }
 
 // Like `Matches.subgraph_for`, but it's none while the search is unfinished.
 pub fn LimitedSearch.subgraph_for(self, nodes: [Node]) -> Subgraph<Node, Label>? {
+  claim (result is none) == not @is_finished()
+  claim if result is some(subgraph) { subgraph.has_no_repeats() }
+  claim every query: Query<Node, Label> {
+    if @is_about(query) and result is some(subgraph) { query.has_subgraph(subgraph, nodes) }
+  }
+
   if @is_finished() { @so_far.subgraph_for(nodes) } else { none }
 }
 
@@ -142,12 +252,31 @@ pub type PathSearch<Node: Key + Copy + Owned, Label: Key + Copy + Owned> {
   end: Node,
 }
 
+internal spec fn PathSearch.is_about(self, query: Query<Node, Label>) -> Bool {
+  @so_far.is_about(query)
+}
+
 // Like `LimitedSearch.carry_on`, but it stops as soon as it has the path.
 pub fn PathSearch.carry_on<Node, Label, E>(
   edit self,
   neighbors: fn(Node, Label, Direction) -> List<Node> fails E,
   most_questions: Limit? = none,
 ) fails E {
+  claim terminates
+  claim every edges: List<Edge<Node, Label>> {
+    every query: Query<Node, Label> {
+      if describes(neighbors, edges)
+          and identical(query.edges, edges)
+          and (old self).is_about(query) {
+        @is_about(query)
+      }
+    }
+  }
+
+  claim if (old self).is_finished() { identical(self, old self) }
+  claim identical(@end, old @end)
+  claim if succeeds and most_questions is none { @is_finished() }
+
   if not @is_finished() {
     @so_far.search.carry_on(@end, none, most_questions, neighbors)
   }
@@ -157,10 +286,22 @@ pub fn PathSearch.carry_on<Node, Label, E>(
 pub fn PathSearch.is_finished(self) -> Bool { @so_far.search.is_finished or @so_far.has(@end) }
 
 pub fn PathSearch.path(self) -> Finding<Witness<Node, Label>> {
+  claim (result is :not_known_yet) == not @is_finished()
+  claim every query: Query<Node, Label> {
+    if @is_about(query) { query.bears_out(result, @end) }
+  }
+
   @so_far.finding(@so_far.witness(@end))
 }
 
 // Returns a number of edges that the path must have, if there is one, or none if it's finished.
 pub fn PathSearch.least_edges_to_come(self) -> Int? {
+  claim (result is none) == @is_finished()
+  claim every query: Query<Node, Label> {
+    if @is_about(query) and result is some(least) { query.needs_at_least(least, @end) }
+  } by {
+    @so_far.misses_no_nearer_match(query, @end)
+  }
+
   if @is_finished() { none } else { @so_far.search.least_edges_to_come() }
 }

@@ -4,7 +4,7 @@
 part proofs/walks
 
 import ./engine/automaton { Link }
-import ./pathfit { Direction, Edge, Pattern, Subgraph, Witness }
+import ./pathfit { Direction, Edge, Finding, Pattern, Subgraph, Witness }
 
 // The known nodes are the starts if the direction is `:forward`, and otherwise the ends.
 pub spec data Query<Node: Key + Copy + Owned, Label: Key + Copy + Owned> {
@@ -41,6 +41,22 @@ pub spec fn Query.has_best(self, found: Witness<Node, Label>?, node: Node) -> Bo
   witness = found else return not @matches(node)
   @makes_match(Walk.of(witness), node) and every path: Walk<Node, Label> {
     if @makes_match(path, node) { witness.hops.size <= path.size() }
+  }
+}
+
+// Whether what a search says about a node is true.
+pub spec fn Query.bears_out(self, finding: Finding<Witness<Node, Label>>, node: Node) -> Bool {
+  match finding {
+    :found(witness) => @has_best(witness, node)
+    :no_match => not @matches(node)
+    :not_known_yet => true
+  }
+}
+
+// Whether no path with fewer edges than this makes the node match.
+pub spec fn Query.needs_at_least(self, edges: Int, node: Node) -> Bool {
+  every path: Walk<Node, Label> {
+    if @makes_match(path, node) { path.size() >= edges }
   }
 }
 

@@ -254,7 +254,10 @@ pub fn Search.new(
   claim result.most_edges == most_edges
   claim identical(result.automaton, old automaton) and result.begins_at(origins)
   claim result.atlas.answers.is_empty() and result.atlas.is_among(origins)
-  claim result.skipped == 0 and result.stepped == 0 and not result.is_finished
+  claim result.skipped == 0
+    and result.stepped == 0
+    and not result.is_finished
+    and result.found.is_empty()
 
   var atlas = Atlas<Node>.new(), trail = Trail.new()
   for done, origin in origins {

@@ -72,6 +72,17 @@ proof fn Matches.misses_no_match(
   @search.misses_no_path(path.facing(@direction))
 }
 
+proof fn Matches.misses_no_nearer_match(self, query: Query<Node, Label>, node: Node) {
+  require @is_about(query) and not @search.has_match(node)
+  claim query.needs_at_least(@search.least_edges_to_come(), node)
+
+  prove every path: Walk<Node, Label> {
+    if query.makes_match(path, node) { path.size() >= @search.least_edges_to_come() }
+  } by {
+    @misses_no_match(query, path, node)
+  }
+}
+
 proof fn Matches.has_just_matches(self, query: Query<Node, Label>, node: Node) {
   require @answers(query)
   claim @search.has_match(node) == query.matches(node)
