@@ -287,7 +287,6 @@ pub fn Matches.subgraph(self) -> Subgraph<Node, Label> {
 
   claim result.has_no_repeats()
 
-  prove every goal in @search.found { goal < @search.trail.visits.size }
   @subgraph_of(@search.found)
 }
 

@@ -4,8 +4,10 @@
 import ./engine/automaton { Link }
 import ./engine/search
 import ./engine/trail { too_large_for_a_subgraph }
-import ./meaning { Query, is_too_large, lists_neighbors }
-import ./pathfit { Direction, Edge, Matches, Pattern, PatternTooLarge, Witness }
+import ./meaning { Query, is_allowed, is_too_large, lists_neighbors }
+import ./pathfit {
+  Direction, Edge, Limit, LimitedSearch, Matches, PathSearch, Pattern, PatternTooLarge, Witness,
+}
 
 // A question that isn't listed makes the neighbor function fail.
 pub type Graph = Map<(Int, Int, Direction), List<Int>>
@@ -59,6 +61,86 @@ pub fn query(pattern: Pattern<Int, Int>, call: Call, graph: Graph) {
   }
 }
 
+pub data Limits { edges: Limit?, matches: Limit?, questions: Limit? }
+
+// Limits change nothing about when a query fails, so reaching one isn't a failure.
+pub fn limited_query(pattern: Pattern<Int, Int>, call: Call, graph: Graph, most: Limits) {
+  claim never panics
+
+  claim if is_too_large(pattern) {
+    fails PatternTooLarge(_) and automaton.Automaton.lay never called
+  }
+
+  claim before neighbors_in(_, _, _, _) { not is_too_large(pattern) }
+  claim before search.Search.carry_on(_) { not is_too_large(pattern) }
+
+  claim if not is_too_large(pattern) { fails == (neighbors_in failed _) }
+  claim every neighbors_in failed given { fails Unlisted(own) and own == given }
+  claim before neighbors_in(_, _, _, _) { neighbors_in never failed }
+
+  claim neighbors_in.calls.size == search.call_neighbors.calls.size
+  claim is_allowed(search.call_neighbors.calls.size, most.questions)
+
+  match call {
+    :search_from(starts) => {
+      _ = pattern.limited_search_from(
+        starts,
+        (node, label, way) => neighbors_in(graph, node, label, way),
+        most.edges,
+        most.matches,
+        most.questions,
+      )
+    }
+    :search_to(ends) => {
+      _ = pattern.limited_search_to(
+        ends,
+        (node, label, way) => neighbors_in(graph, node, label, way),
+        most.edges,
+        most.matches,
+        most.questions,
+      )
+    }
+    :shortest_path(start, end) => limited_path(pattern, start, end, graph, most)
+  }
+}
+
+// This is apart from `limited_query` only to keep the proof of its claim short.
+fn limited_path(pattern: Pattern<Int, Int>, start: Int, end: Int, graph: Graph, most: Limits) {
+  claim neighbors_in.calls.size == search.call_neighbors.calls.size
+
+  _ = pattern.limited_shortest_path(
+    start,
+    end,
+    (node, label, way) => neighbors_in(graph, node, label, way),
+    most.edges,
+    most.questions,
+  )
+}
+
+pub type Begun = matches(LimitedSearch<Int, Int>) | path(PathSearch<Int, Int>)
+
+// The same goes for carrying on any search, whatever has happened to it before.
+pub fn carry_on(edit begun: Begun, graph: Graph, most_matches: Limit?, most_questions: Limit?) {
+  claim never panics
+
+  claim fails == (neighbors_in failed _)
+  claim every neighbors_in failed given { fails Unlisted(own) and own == given }
+  claim before neighbors_in(_, _, _, _) { neighbors_in never failed }
+
+  claim neighbors_in.calls.size == search.call_neighbors.calls.size
+  claim is_allowed(search.call_neighbors.calls.size, most_questions)
+
+  match edit begun {
+    :matches(so_far) => so_far.carry_on(
+      (node, label, way) => neighbors_in(graph, node, label, way),
+      most_matches,
+      most_questions,
+    )
+    :path(so_far) =>
+      so_far.carry_on((node, label, way) => neighbors_in(graph, node, label, way), most_questions)
+  }
+}
+
 // Reading the matches always ends, and panics only at the subgraph's limit on size.
 pub fn read_all(matches: Matches<Int, Int>, node: Int, nodes: [Int]) {
   claim terminates
@@ -67,6 +149,20 @@ pub fn read_all(matches: Matches<Int, Int>, node: Int, nodes: [Int]) {
   _ = (matches.nodes(), matches.has(node), matches.distance(node))
   _ = (matches.witness(node), matches.witnesses())
   _ = (matches.subgraph(), matches.subgraph_for(nodes))
+}
+
+pub fn read_so_far(begun: Begun, node: Int, nodes: [Int], skip: Size) {
+  claim terminates
+  claim never panics except [too_large_for_a_subgraph]
+
+  match begun {
+    :matches(so_far) => {
+      _ = (so_far.is_finished(), so_far.count(), so_far.least_edges_to_come())
+      _ = (so_far.nodes(skip), so_far.witnesses(skip), so_far.distance(node), so_far.witness(node))
+      _ = (so_far.subgraph(), so_far.subgraph_for(nodes))
+    }
+    :path(so_far) => _ = (so_far.is_finished(), so_far.path(), so_far.least_edges_to_come())
+  }
 }
 
 // The queries' claims ask for a neighbor function that describes a graph. This one does, for any
@@ -117,4 +213,38 @@ pub fn witness_among(
   claim fails == is_too_large(pattern)
 
   search_among(pattern, edges, known, direction).witness(node)
+}
+
+// However a search is cut up, it stays a search for the same query, and a last call finishes it.
+pub fn search_in_turns(
+  pattern: Pattern<Int, Int>,
+  edges: List<Edge<Int, Int>>,
+  starts: [Int],
+  most: Limits,
+  turns: [(Limit?, Limit?)],
+) -> LimitedSearch<Int, Int> {
+  spec asked = Query { pattern, edges, known: starts, direction: :forward, most_edges: most.edges }
+
+  claim if succeeds { result.is_about(asked) and result.is_finished() }
+  claim fails == is_too_large(pattern)
+
+  var so_far = pattern.limited_search_from(
+    starts,
+    (node, label, way) => neighbors_among(edges, node, label, way),
+    most.edges,
+    most.matches,
+    most.questions,
+  )
+  for (most_matches, most_questions) in turns {
+    invariant so_far.is_about(asked)
+
+    so_far.carry_on(
+      (node, label, way) => neighbors_among(edges, node, label, way),
+      most_matches,
+      most_questions,
+    )
+  }
+
+  so_far.carry_on((node, label, way) => neighbors_among(edges, node, label, way))
+  so_far
 }

@@ -332,9 +332,10 @@ fn Search.ask_one<Node, Label, E>(
   claim @has_only_learned_since(old self) and @learned_from(neighbors, old self)
   claim if succeeds {
     @atlas.answers.has(question) and @atlas.answers.size == old @atlas.answers.size + 1
+  } else {
+    identical(self, old self)
   }
 
-  claim if fails { identical(self, old self) }
   claim call_neighbors.calls.size == 1
   claim if succeeds { call_neighbors never failed }
 
