@@ -322,6 +322,10 @@ fn Matches.subgraph_of(self, goals: [u32]) -> Subgraph<Node, Label> {
   trail = @search.trail
   left = trail.edges_to(goals)
 
+  // With no limit, these flags are all that a move needs, and they're quicker to read at random.
+  leads_on = left.map(edges_left => edges_left is not none)
+  is_limited = @search.most_edges is not none
+
   var nodes = Set<Node>(), edges = Set<Edge<Node, Label>>()
   for visit in 0..u32(trail.visits.size) {
     invariant every node: Node {
@@ -341,7 +345,11 @@ fn Matches.subgraph_of(self, goals: [u32]) -> Subgraph<Node, Label> {
     }
 
     Link { label, direction } = @search.automaton.links.key_at(move.link else continue)
-    if not @search.is_on_path(left, move.to, Int(trail.distance(move.from)) + 1) { continue }
+    if not leads_on[move.to] { continue }
+    if is_limited and not @search.is_on_path(left, move.to, Int(trail.distance(move.from)) + 1) {
+      continue
+    }
+
     (source, target) = if direction is :forward {
       (move.from, move.to)
     } else {

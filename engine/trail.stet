@@ -289,6 +289,10 @@ fn Trail.moves_backward(self) -> (Graph, Graph) {
   claim before too_large_for_a_subgraph() { max(@visits.size, @moves.size) > 1 << 30 }
 
   var skips = List<(Int, Int)>(), steps = List<(Int, Int)>()
+
+  // This saves copying the lists as they grow. Room that's never written takes no memory.
+  skips.reserve(@moves.size)
+  steps.reserve(@moves.size)
   for done, Move { from, to, link } in @moves {
     invariant skips.size + steps.size == done
     invariant every pair in skips { @joins(pair.1, pair.0, 0) }
