@@ -29,10 +29,23 @@ fn time(name: Str, pattern: Pattern<Int, Link>) {
   Console.print("  subgraph: {edges.size} edges in {(Clock.monotonic() - searched).ms()} ms")
 }
 
+fn time_in_pages(name: Str, pattern: Pattern<Int, Link>, most_edges: Size) {
+  began = Clock.monotonic()
+  var search = pattern.limited_search_from([0], neighbors, most_edges, most_matches: 20)
+  while not search.is_finished() { search.carry_on(neighbors, most_matches: 20) }
+  searched = Clock.monotonic()
+  Console.print("{name}: {search.count()} nodes, 20 at a time, in {(searched - began).ms()} ms")
+
+  edges = (search.subgraph() else panic("the search is finished")).edges
+  Console.print("  subgraph: {edges.size} edges in {(Clock.monotonic() - searched).ms()} ms")
+}
+
 fn main() {
   either: Pattern<Int, Link> = :choice([:step(:near), :step(:far)])
   time("one long path", :zero_or_more(:step(:near)))
   time("any edges", :zero_or_more(either))
   time("in threes", :one_or_more(:repeat(either, 3, 3)))
   time("a long count", :repeat(:step(:near), 1, max_pattern_size - 1))
+  time_in_pages("within 10 edges", :one_or_more(either), 10)
+  time_in_pages("within 100 edges", :one_or_more(either), 100)
 }
