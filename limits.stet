@@ -25,6 +25,10 @@ pub fn Pattern.limited_search_from<Node: Key + Copy + Owned, Label: Key + Copy +
   most_questions: Limit? = none,
 ) -> LimitedSearch<Node, Label> fails PatternTooLarge | E {
   claim if succeeds { is_allowed(result.count(), most_matches) }
+  claim if succeeds {
+    result.is_finished() or result.so_far.is_at_limit(0, 0, most_matches, most_questions)
+  }
+
   claim terminates
   claim every edges: List<Edge<Node, Label>> {
     if succeeds and describes(neighbors, edges) {
@@ -53,6 +57,10 @@ pub fn Pattern.limited_search_to<Node: Key + Copy + Owned, Label: Key + Copy + O
   most_questions: Limit? = none,
 ) -> LimitedSearch<Node, Label> fails PatternTooLarge | E {
   claim if succeeds { is_allowed(result.count(), most_matches) }
+  claim if succeeds {
+    result.is_finished() or result.so_far.is_at_limit(0, 0, most_matches, most_questions)
+  }
+
   claim terminates
   claim every edges: List<Edge<Node, Label>> {
     if succeeds and describes(neighbors, edges) {
@@ -75,6 +83,10 @@ pub fn Pattern.limited_shortest_path<Node: Key + Copy + Owned, Label: Key + Copy
   most_questions: Limit? = none,
 ) -> PathSearch<Node, Label> fails PatternTooLarge | E {
   claim if succeeds { identical(result.end, old end) }
+  claim if succeeds {
+    result.is_finished() or result.so_far.is_at_limit(0, 0, none, most_questions)
+  }
+
   claim terminates
   claim every edges: List<Edge<Node, Label>> {
     if succeeds and describes(neighbors, edges) {
@@ -102,7 +114,9 @@ fn Matches.begin(
 ) -> Matches<Node, Label> fails PatternTooLarge {
   claim fails == is_too_large(pattern)
   claim if succeeds {
-    result.search.found.is_empty() and not result.search.is_finished
+    result.search.found.is_empty()
+      and result.search.atlas.answers.is_empty()
+      and not result.search.is_finished
   }
 
   claim every edges: List<Edge<Node, Label>> {
@@ -112,6 +126,20 @@ fn Matches.begin(
   }
 
   Matches { search: Search.new(Automaton.new(pattern, direction), known, most_edges), direction }
+}
+
+// Whether a limit has stopped a call that began with these numbers of matches and answers.
+spec fn Matches.is_at_limit(
+  self,
+  matches: Int,
+  answers: Int,
+  most_matches: Int?,
+  most_questions: Int?,
+) -> Bool {
+  @search.has_enough(matches, most_matches)
+    or (most_questions is some(most)
+      and @search.atlas.answers.size == answers + most
+      and @search.needs_answer())
 }
 
 fn Matches.finding<Node, Label, T>(self, take found: T?) -> Finding<T> {
@@ -152,7 +180,16 @@ pub fn LimitedSearch.carry_on<Node, Label, E>(
 
   claim if (old self).is_finished() { identical(self, old self) }
   claim is_allowed(@count() - (old self).count(), most_matches)
-  claim if succeeds and most_matches is none and most_questions is none { @is_finished() }
+  claim @so_far.search.goes_on_from(old @so_far.search)
+  claim if succeeds {
+    @is_finished()
+      or @so_far.is_at_limit(
+        (old self).count(),
+        old @so_far.search.atlas.answers.size,
+        most_matches,
+        most_questions,
+      )
+  }
 
   @so_far.search.carry_on(none, most_matches, most_questions, neighbors)
 }
@@ -275,7 +312,11 @@ pub fn PathSearch.carry_on<Node, Label, E>(
 
   claim if (old self).is_finished() { identical(self, old self) }
   claim identical(@end, old @end)
-  claim if succeeds and most_questions is none { @is_finished() }
+  claim @so_far.search.goes_on_from(old @so_far.search)
+  claim if succeeds {
+    @is_finished()
+      or @so_far.is_at_limit(0, old @so_far.search.atlas.answers.size, none, most_questions)
+  }
 
   if not @is_finished() {
     @so_far.search.carry_on(@end, none, most_questions, neighbors)
