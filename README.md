@@ -68,7 +68,7 @@ A pattern's size is its number of parts, with the counts written out.
 
 So nested counts multiply. For no upper limit pass `none`, and not a huge number.
 
-All three queries refuse a pattern whose size is above 1,000,000, which is `max_pattern_size`. They fail with `PatternTooLarge` before they call the neighbor function or any node test, whatever the graph and the known nodes are. A refusal's time and memory don't grow with the counts.
+All three queries refuse a pattern whose size is above 1,000,000, which is `max_pattern_size`. They fail with `PatternTooLarge` before they call the neighbor function or any node test, whatever the graph, the known nodes and your limits are. A refusal's time and memory don't grow with the counts.
 
 **On a large graph, hold patterns that come from outside to a lower limit of your own,** since a search's memory still grows with the nodes that it reaches times the pattern's size. Even on one node, a pattern at the limit can take 400 MB. `pattern.size()` returns the size without running a query, or none if it's above 1,000,000.
 
@@ -85,7 +85,7 @@ To handle just the refusal, write `catch PatternTooLarge(refusal) { … }` after
 | Where they end | `pattern.search_to(ends, neighbors)` | `Matches`, of the nodes where they start |
 | Both | `pattern.shortest_path(start, end, neighbors)` | A `Witness`, or none. It stops as soon as it has one |
 
-`neighbors` can be a closure, and can read a database or fail. A query never asks it the same thing twice, and passes on its failure, which is also how to cut a long search short. That can't stop the work of a large count, which may need no new questions.
+`neighbors` can be a closure, and can read a database or fail. A query never asks it the same thing twice, and passes on its failure. To cut a long search short, give it limits, as the next section shows.
 
 | `Matches` has | It returns |
 |-|-|
@@ -96,6 +96,48 @@ To handle just the refusal, write `catch PatternTooLarge(refusal) { … }` after
 | `subgraph_for(nodes)` | The same, for only the paths that make those nodes match. Each call goes through the whole search. |
 
 A pattern becomes a set of stages, and the search visits each node at most once for each stage. So time and memory grow with the part of the graph that's reached, times the size of the pattern. In bench/main.stet, following any edges through a million nodes and five million edges takes 2 to 3 seconds, and their subgraph takes as long again.
+
+## Limiting a search, and carrying it on
+Each query has a form that takes limits. A limit is a whole number from 0 up, any of them can be left out, and reaching one isn't a failure. This fetches the matches within 100 links, a page of 20 at a time:
+
+```stet
+var search = goes_into.limited_search_from(["Acme"], neighbors, most_edges: 100, most_matches: 20)
+var shown = 0
+loop {
+  for node in search.nodes(skip: shown) { Console.print(node) }
+  shown = search.count()
+  if search.is_finished() { break }
+  search.carry_on(neighbors, most_matches: 20)
+}
+```
+
+A search that fills its page is unfinished even if there are no more matches, so the last page may be empty.
+
+| Call | Its limits | It returns |
+|-|-|-|
+| `pattern.limited_search_from(starts, neighbors)` | `most_edges`, `most_matches`, `most_questions` | A `LimitedSearch` |
+| `pattern.limited_search_to(ends, neighbors)` | The same | A `LimitedSearch` |
+| `pattern.limited_shortest_path(start, end, neighbors)` | `most_edges`, `most_questions` | A `PathSearch` |
+
+| Limit | What it does |
+|-|-|
+| `most_edges` | Only paths with at most that many edges in all count, for the matches and for the subgraph. Nothing is asked unless the pattern leads to it in fewer. A large number costs nothing, so prefer this to a counted repeat. |
+| `most_matches` | The search stops, unfinished, as soon as it has that many. |
+| `most_questions` | `neighbors` is called at most that many times. The search stops, unfinished, only if it needs one more answer. That doesn't bound the work of a large count, which may need no new questions. |
+
+| `LimitedSearch` has | It returns |
+|-|-|
+| `is_finished()`, `count()` | Whether it has all the matches, and how many it has. |
+| `nodes()`, `witnesses()` | The matches so far, which are the first ones of the finished answer. `skip: n` leaves out the first n, and takes no time for them. |
+| `distance(node)`, `witness(node)` | A `Finding`, which is `:found(…)`, `:no_match` or `:not_known_yet`. Only a finished search says `:no_match`. |
+| `least_edges_to_come()` | A number of edges that any match still to come must have, or none if it's finished. It's never below the last match's distance. |
+| `subgraph()`, `subgraph_for(nodes)` | The subgraph, or none if it's unfinished. |
+
+A `PathSearch` has `is_finished()`, `least_edges_to_come()` and `path()`, which is a `Finding` too.
+
+`search.carry_on(neighbors)` goes on from where either kind stopped, and does nothing to a finished search. Pass a neighbor function for the same graph, and any fresh limits on further matches and questions. The limit on edges stays as it began. However you cut a search up, it ends with the same matches, witnesses and subgraph, and no answered question is asked again.
+
+If `neighbors` fails during `carry_on`, you get its failure and keep the search, which may have gained matches before then. Carry on again, and only the question that failed is repeated. A failure in the first call leaves you no search, so if that matters, begin with `most_questions: 0`.
 
 ## What's proved
 meaning.stet says what it is for a path to fit a pattern and for an answer to be right, with no stages or search in it. The proofs tie the queries to that.
@@ -111,25 +153,36 @@ For any pattern within the limit and any finite graph, from either end:
 - `subgraph()` and `subgraph_for` have every node and edge of the matching paths, once each, and no others.
 - An answer is never partial, even if the neighbor function fails on some questions.
 
-Of the search that all three queries run:
-- On a finite graph it ends, whatever loops the graph and the pattern have. It takes no more turns than the graph's nodes times the pattern's stages.
+Of a limited search, at every stop, however often it has been carried on and whichever of those calls failed:
+- Each match so far is a real one, with a shortest witness, and they're listed once each, nearest first. No witness has more edges than the limit.
+- It says `:no_match` only if no path within the limit on edges makes the node match, and `:not_known_yet` just when it's unfinished and hasn't found the node. So a finished search has every match. The same goes for `path()`.
+- No match that's still to come has fewer edges than `least_edges_to_come()`, and no match so far has more.
+- It has a subgraph just when it's finished, and that has just the nodes and edges of the matching paths within the limit.
+- A call finds no more matches and asks no more questions than its limits allow. It stops unfinished only when it fails, reaches its limit on matches, or has used up its questions and needs another.
+- Carrying on loses no stored answer, even if it fails, and each question that's answered is a new one. It changes nothing in a finished search.
+
+Of the search that all the queries run:
+- On a finite graph it ends, whatever loops the graph and the pattern have. A query with no limits takes no more turns than the graph's nodes times the pattern's stages.
 - It doesn't panic, unless the neighbor function or a node test does.
-- A pattern within the limit is never refused. Its query fails just when the neighbor function does, with that same failure, and asks nothing after that.
+- A pattern within the limit is never refused. Its query, or a call that carries it on, fails just when the neighbor function does, with that same failure, and asks nothing after that.
 - If it succeeds, each answer that it stored is just what the neighbor function returned, and there was only one call for each question that it stored.
 - Turning a pattern into stages ends, and doesn't panic. The stages number at most twice the pattern's size, and one more.
 - Reading the matches ends. It doesn't panic, except for a subgraph of a search that's beyond the limit in NOTES.md.
 
 Where the proofs stop:
 - They're checked for nodes and labels that are numbers, with any graph and any test of whether a node is in a list (proved.stet). Other types, neighbor functions and tests run the same generic code.
-- The first list takes it that the neighbor function's forward and backward answers describe the same edges, and that those could be listed. So it says nothing of a function that ignores the direction, as the benchmark's does.
+- The claims about matches and paths take it that the neighbor function's forward and backward answers describe the same edges in every call, and that those could be listed. So they say nothing of a function that ignores the direction, as the benchmark's does.
 - A claim about what the neighbor function returns leaves out one that uses a port or changes a variable. Such a function is only tested.
 - A claim about an answer covers the calls that return. The neighbor function and the node tests are taken to end, and memory not to run out. A search that fills its 2^32 visits counts as out of memory.
 
 ## What's only tested
 - That a query that fails asked nothing twice before it did.
+- That a search that's cut up has its matches in the same order, with the very same witnesses, as one call.
+- That nothing is asked beyond the limit on edges, or beyond the last match when the limit on matches is reached.
+- That carrying on redoes no work, and that a large limit on edges costs nothing.
 - That the neighbor function is asked just what the pattern leads to, and that `shortest_path` stops early, even in an endless graph.
 - That the same query gives the same witnesses each time.
 - That a refused query calls no node test, and that `size()` and a refusal are quick however large the counts are.
 - How a witness and a refusal are shown.
 
-tests/model.tests compares thousands of random queries with a slow model that has no stages and does no search. It also compares the questions that all three queries ask with the ones that the pattern leads to, and runs them with a neighbor function that fails at each question in turn.
+tests/model.tests compares thousands of random queries with a slow model that has no stages and does no search. It also compares the questions that all three queries ask with the ones that the pattern leads to, and runs them with a neighbor function that fails at each question in turn. It checks limits on edges against the same model, and cuts searches up with random limits and failures.
