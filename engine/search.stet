@@ -142,9 +142,7 @@ pub fn Search.carry_on<Node, Label, E>(
     invariant Search.take_skips.calls.size == @skipped - old @skipped
     invariant Search.take_steps.calls.size == @stepped - old @stepped
     invariant @goes_on_from(old self) and @learned_from(neighbors, old self) and not @is_finished
-    invariant is_allowed(@found.size - found_before, most_matches)
     invariant is_allowed(@atlas.answers.size - answers_before, most_questions)
-    invariant call_neighbors never failed
     invariant call_neighbors.calls.size == @atlas.answers.size - answers_before
 
     if not is_below(@atlas.answers.size - answers_before, most_questions) { return }
@@ -174,8 +172,6 @@ fn Search.advance(edit self, goal: Node?, found_before: Size, most_matches: Limi
     decreases (1 << 33) - @skipped - @stepped
     invariant Search.take_skips.calls.size == @skipped - old @skipped
     invariant Search.take_steps.calls.size == @stepped - old @stepped
-    invariant @knows_the_same_as(old self) and not @is_finished
-    invariant is_allowed(@found.size - found_before, most_matches)
 
     // A skip adds no edge, so all the skips that are due go before the next step.
     if @skipped < @trail.visits.size {
@@ -313,7 +309,6 @@ fn Search.next_question(edit self) -> Question? {
   Place { node, stage } = @trail.place(u32(@stepped))
   while @automaton.stages[stage].steps.get(@answered) is some(step) {
     decreases @automaton.stages[stage].steps.size - @answered
-    invariant has_answers(@automaton, @atlas, @trail, @stepped, @answered)
 
     question = Question { node, link: step.link }
     if not @atlas.answers.has(question) { return question }

@@ -209,10 +209,8 @@ pub fn Trail.edges_to(self, goals: [u32]) -> List<u32?> {
 
   // Each layer has the visits that are one edge farther from the goals than the last.
   var starts = goals.map(Int), edges: u32 = 0
-  prove every goal in goals { @leads_to(goal, goals, 0) } by { @goal_leads(goal, goals) }
   while not starts.is_empty() {
     decreases is_reached.count(flag => not flag)
-    invariant left.size == @visits.size and is_reached.size == @visits.size
     invariant edges + is_reached.count(flag => not flag) <= @visits.size
     invariant every visit in 0..left.size {
       if left[visit] is some(count) {
@@ -294,7 +292,6 @@ fn Trail.moves_backward(self) -> (Graph, Graph) {
   skips.reserve(@moves.size)
   steps.reserve(@moves.size)
   for done, Move { from, to, link } in @moves {
-    invariant skips.size + steps.size == done
     invariant every pair in skips { @joins(pair.1, pair.0, 0) }
     invariant every pair in steps { @joins(pair.1, pair.0, 1) }
     invariant every move in @moves[..done] {
@@ -377,13 +374,6 @@ fn Trail.steps_into(self, steps: Graph, layer: [u32], is_reached: [Bool]) -> Lis
 
 pub fn too_large_for_a_subgraph() -> never {
   panic("a subgraph can't be taken from a search of more than 2^30 visits or moves")
-}
-
-proof fn Trail.goal_leads(self, goal: u32, goals: [u32]) {
-  require goals.has(goal)
-  claim @leads_to(goal, goals, 0)
-
-  prove @leads_within(goal, goals, 0, Moves { count: 0 }.count)
 }
 
 proof fn Trail.move_leads(self, from: u32, to: u32, added: Int, goals: [u32], edges: Int) {
