@@ -1,5 +1,6 @@
 // Shows that the visits and moves that lead to a goal are just those of the paths that end at one.
-// Nothing here runs.
+// `left` has the edges from each visit to a goal, and flags the ones that the subgraph takes: those
+// with a way to a goal within the limit on edges. Nothing here runs.
 
 part of search
 
