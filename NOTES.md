@@ -26,8 +26,12 @@ a search that's finished.
 12. An unfinished search has the first matches of the finished one, with the same distances and
     witnesses, and has no subgraph. No match still to come is nearer than it says.
 13. However I cut a search up, carrying it to the end gives the same matches, witnesses and subgraph
-    as one call with the same limit on edges.
+    as one call with the same limit on edges and the same order.
 14. No search goes over a limit that I gave it.
+15. Matches are listed nearest first. If I give an order, those that are equally near are in that
+    order, and those that it puts level stay as they'd be without it.
+16. An order never changes whether a node matches, its distance or its witness, or what's in the
+    subgraph.
 
 ## Other rules
 - A path may use a node or an edge more than once. A trip out along an edge and back counts as two
@@ -48,6 +52,11 @@ a search that's finished.
 - Where the pattern offers several steps from a node, a search asks about them all before it follows
   any. If the limit on questions stops it among them, it keeps those answers, but the matches that
   they lead to come only when I carry on.
+- Because of rule 12, a search with an order lists no match at a distance until it knows all of
+  them. So one match can take all the questions that lead to that distance, and a limit on questions
+  or a failure that comes among them holds back every match there. A match that's held back, by that
+  or by the limit on matches, isn't counted and is "not known yet".
+- An order that isn't consistent changes only how the matches that are equally near are listed.
 - The number of edges that any match still to come must have is a lower bound. It doesn't promise
   that a match has that many, or that there's one at all.
 - A search runs out of room at 2^32 visits. A subgraph panics beyond 2^30 visits or moves. Each
