@@ -125,7 +125,8 @@ fn Matches.begin(
     }
   }
 
-  Matches { search: Search.new(Automaton.new(pattern, direction), known, most_edges), direction }
+  search = Search.new(Automaton.new(pattern, direction), known, most_edges, none)
+  Matches { search, direction }
 }
 
 // Whether a limit has stopped a call that began with these numbers of matches and answers.

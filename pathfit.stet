@@ -44,6 +44,11 @@ pub type Pattern<Node: Owned, Label: Owned> =
   // as writing the pattern out that many times, and adds as much to its `size()`.
   | repeat(Pattern<Node, Label>, Size, Size?)
 
+// Says whether the first node comes before the second, as `<` does. It's a named function, which
+// can carry data, and is trusted to be consistent. Each search copies that data once, so put large
+// data in a Frozen.
+pub type Order<Node> = fn(Node, Node) -> Bool
+
 pub const max_pattern_size = 1_000_000
 
 // How a query fails if its pattern's size is above `max_pattern_size`.
@@ -145,10 +150,14 @@ pub data Subgraph<Node, Label> { nodes: List<Node>, edges: List<Edge<Node, Label
 // `:backward` lists the sources of the ones that lead to it. A query asks each question at most
 // once, and fails if `neighbors` does. If the pattern has no `size()`, it fails with
 // PatternTooLarge before it asks anything.
+//
+// Matches that are equally near are listed in `order`, if there is one. Any that it puts level stay
+// as they'd be without it.
 pub fn Pattern.search_from<Node: Key + Copy + Owned, Label: Key + Copy + Owned, E>(
   self,
   starts: [Node],
   neighbors: fn(Node, Label, Direction) -> List<Node> fails E,
+  take order: Order<Node>? = none,
 ) -> Matches<Node, Label> fails PatternTooLarge | E {
   claim terminates
   claim if succeeds { result.is_complete_for(starts) }
@@ -159,7 +168,7 @@ pub fn Pattern.search_from<Node: Key + Copy + Owned, Label: Key + Copy + Owned, 
   }
 
   automaton = Automaton.new(self, :forward)
-  Matches { search: Search.run(automaton, starts, none, neighbors), direction: :forward }
+  Matches { search: Search.run(automaton, starts, none, order, neighbors), direction: :forward }
 }
 
 // Finds the nodes where a path that fits can begin, if it finishes at one of `ends`. Its witnesses
@@ -168,6 +177,7 @@ pub fn Pattern.search_to<Node: Key + Copy + Owned, Label: Key + Copy + Owned, E>
   self,
   ends: [Node],
   neighbors: fn(Node, Label, Direction) -> List<Node> fails E,
+  take order: Order<Node>? = none,
 ) -> Matches<Node, Label> fails PatternTooLarge | E {
   claim terminates
   claim if succeeds { result.is_complete_for(ends) }
@@ -178,7 +188,7 @@ pub fn Pattern.search_to<Node: Key + Copy + Owned, Label: Key + Copy + Owned, E>
   }
 
   automaton = Automaton.new(self, :backward)
-  Matches { search: Search.run(automaton, ends, none, neighbors), direction: :backward }
+  Matches { search: Search.run(automaton, ends, none, order, neighbors), direction: :backward }
 }
 
 // Returns a path from `start` to `end` that fits in the fewest edges, or none if no path fits. It
@@ -196,7 +206,7 @@ pub fn Pattern.shortest_path<Node: Key + Copy + Owned, Label: Key + Copy + Owned
     }
   }
 
-  search = Search.run(Automaton.new(self, :forward), [start], end, neighbors)
+  search = Search.run(Automaton.new(self, :forward), [start], end, none, neighbors)
   Matches { search, direction: :forward }.witness(end)
 }
 
@@ -217,7 +227,7 @@ internal spec fn Matches.answers(self, query: Query<Node, Label>) -> Bool {
   @is_about(query) and @search.is_finished
 }
 
-// Returns each matching node once, nearest first.
+// Returns each matching node once, nearest first, and then in the search's order if it has one.
 pub fn Matches.nodes(self) -> List<Node> {
   claim every node: Node { result.has(node) == @has(node) }
   claim every later in 0..result.size {

@@ -5,20 +5,25 @@ part paths, rules, subgraphs
 import ../meaning {
   Walk, describes, edge_along, encloses, is_allowed, is_closed_under, lists_neighbors,
 }
-import ../pathfit { Direction, Edge, Limit }
+import ../pathfit { Direction, Edge, Limit, Order }
 import ./atlas { Atlas, Question }
 import ./automaton { Automaton, Link, Marking, Skip, Step, first_stage, last_stage, passes }
 import ./trail { Move, Moves, Place, Trail, edge_count }
 
 // The trail's visits are also the queue. `skipped` and `stepped` count the ones whose skips and
 // whose steps have been taken. The next one's first `answered` steps are known to have answers.
+//
+// `ranked` counts the visits whose matches have their place in the list. With no order, that's all
+// that have had their skips taken. With one, it goes up by a layer at a time, which is all the
+// visits at one distance. The order has no say in what's visited or asked.
 pub type Search<Node: Key + Copy + Owned, Label: Key + Copy + Owned> {
   pub readonly automaton: Automaton<Node, Label>,
   // Only paths with at most this many edges count.
   pub readonly most_edges: Limit?,
+  pub readonly order: Order<Node>?,
   pub readonly atlas: Atlas<Node>,
   pub readonly trail: Trail,
-  // The visits at the pattern's last stage that have had their turn. Each is a match.
+  // The matches that have been listed. Each is a visit at the pattern's last stage.
   pub readonly found: List<u32> = [],
   pub readonly is_finished: Bool = false,
   // The origins are numbered before any other node.
@@ -26,6 +31,9 @@ pub type Search<Node: Key + Copy + Owned, Label: Key + Copy + Owned> {
   skipped: Size = 0,
   stepped: Size = 0,
   answered: Size = 0,
+  ranked: Size = 0,
+  // The ranked matches that aren't in `found` yet, with the next one last.
+  waiting: Set<u32> = Set(),
 }
   claim @stepped <= @skipped <= @trail.visits.size
   claim if @is_finished {
@@ -62,6 +70,7 @@ pub fn Search.run<Node, Label, E>(
   take automaton: Automaton<Node, Label>,
   origins: [Node],
   goal: Node?,
+  take order: Order<Node>?,
   neighbors: fn(Node, Label, Direction) -> List<Node> fails E,
 ) -> Search<Node, Label> fails E {
   claim if succeeds {
@@ -97,7 +106,7 @@ pub fn Search.run<Node, Label, E>(
 
   claim before Search.take_steps(_) { Search.take_steps.calls.size < Search.take_skips.calls.size }
 
-  var search = Search.new(automaton, origins, none)
+  var search = Search.new(automaton, origins, none, order)
   search.carry_on(goal, none, none, neighbors)
   search
 }
@@ -183,6 +192,11 @@ fn Search.advance(edit self, goal: Node?, found_before: Size, most_matches: Limi
 
       @take_skips()
       if goal is some(node) and @is_match_of(u32(@skipped - 1), node) { break }
+    } else if not @waiting.is_empty() {
+      @list_next()
+    } else if @ranked < @skipped and @ranked <= @stepped {
+      // Every step from the nearer layers has been taken, so the newest one is whole.
+      @rank_layer()
     } else if can_step(@trail, @stepped, @most_edges) {
       if @next_question() is some(question) { return question }
       @take_steps()
@@ -221,7 +235,7 @@ pub fn Search.match_of(self, node: Node) -> u32? {
   visit = try @trail.visits.position(place)
 
   // One step can lead to many matches, so the trail may have more than the limit allows.
-  if visit < @skipped { u32(visit) } else { none }
+  if visit < @ranked and not @waiting.has(u32(visit)) { u32(visit) } else { none }
 }
 
 // Whether a path that comes to a visit in this many edges can go on to a goal within the limit.
@@ -246,6 +260,7 @@ pub fn Search.new(
   take automaton: Automaton<Node, Label>,
   origins: [Node],
   most_edges: Limit?,
+  take order: Order<Node>?,
 ) -> Search<Node, Label> {
   claim result.most_edges == most_edges
   claim identical(result.automaton, old automaton) and result.begins_at(origins)
@@ -271,7 +286,7 @@ pub fn Search.new(
     trail.add_origin(Place { node: atlas.number(origin), stage: first_stage })
   }
 
-  Search { origin_count: atlas.nodes.size, automaton, most_edges, atlas, trail }
+  Search { origin_count: atlas.nodes.size, automaton, most_edges, order, atlas, trail }
 }
 
 // Takes the skips of the next visit that's waiting for that.
@@ -294,8 +309,34 @@ fn Search.take_skips(edit self) {
     @trail.add_move(visit, none, Place { node, stage: skip.to })
   }
 
-  if stage == last_stage { @found.push(visit) }
   @skipped += 1
+  if @order is none {
+    if stage == last_stage { @found.push(visit) }
+    @ranked = @skipped
+  }
+}
+
+// Puts the matches of the newest layer in order, to wait for their turn in the list.
+fn Search.rank_layer(edit self) {
+  order = @order else panic("with no order, each visit is ranked as it has its turn")
+  var matches = List<u32>()
+  for visit in u32(@ranked)..u32(@skipped) {
+    if @trail.place(visit).stage == last_stage { matches.push(visit) }
+  }
+
+  // The sort is stable, so level matches stay in the order that they were visited.
+  matches.sort_with((a, b) => order(@node_at(a), @node_at(b)))
+  matches.reverse()
+  @waiting = Set.of(matches)
+  @ranked = @skipped
+}
+
+fn Search.list_next(edit self) {
+  require not @waiting.is_empty()
+
+  visit = @waiting.key_at(@waiting.size - 1)
+  @waiting.swap_remove(visit)
+  @found.push(visit)
 }
 
 // Returns the next question that `take_steps` needs an answer to, if there is one. It keeps its
