@@ -16,6 +16,9 @@ pub type Finding<T> =
 // - Only paths with at most `most_edges` in all count, now and when the search is carried on.
 // - It stops, unfinished, as soon as it has `most_matches`.
 // - It stops, unfinished, if it has called `neighbors` `most_questions` times and needs to again.
+//
+// The `order` stays when the search is carried on. With one, no match is listed until all that are
+// as near are known, since any of those could come before it.
 pub fn Pattern.limited_search_from<Node: Key + Copy + Owned, Label: Key + Copy + Owned, E>(
   self,
   starts: [Node],
@@ -23,6 +26,7 @@ pub fn Pattern.limited_search_from<Node: Key + Copy + Owned, Label: Key + Copy +
   most_edges: Limit? = none,
   most_matches: Limit? = none,
   most_questions: Limit? = none,
+  take order: Order<Node>? = none,
 ) -> LimitedSearch<Node, Label> fails PatternTooLarge | E {
   claim if succeeds { is_allowed(result.count(), most_matches) }
   claim if succeeds {
@@ -42,12 +46,12 @@ pub fn Pattern.limited_search_from<Node: Key + Copy + Owned, Label: Key + Copy +
     }
   }
 
-  var search = LimitedSearch { so_far: Matches.begin(self, starts, :forward, most_edges) }
+  var search = LimitedSearch { so_far: Matches.begin(self, starts, :forward, most_edges, order) }
   search.carry_on(neighbors, most_matches, most_questions)
   search
 }
 
-// Like `search_to`, with the limits of `limited_search_from`.
+// Like `search_to`, with the limits and the order of `limited_search_from`.
 pub fn Pattern.limited_search_to<Node: Key + Copy + Owned, Label: Key + Copy + Owned, E>(
   self,
   ends: [Node],
@@ -55,6 +59,7 @@ pub fn Pattern.limited_search_to<Node: Key + Copy + Owned, Label: Key + Copy + O
   most_edges: Limit? = none,
   most_matches: Limit? = none,
   most_questions: Limit? = none,
+  take order: Order<Node>? = none,
 ) -> LimitedSearch<Node, Label> fails PatternTooLarge | E {
   claim if succeeds { is_allowed(result.count(), most_matches) }
   claim if succeeds {
@@ -68,7 +73,7 @@ pub fn Pattern.limited_search_to<Node: Key + Copy + Owned, Label: Key + Copy + O
     }
   }
 
-  var search = LimitedSearch { so_far: Matches.begin(self, ends, :backward, most_edges) }
+  var search = LimitedSearch { so_far: Matches.begin(self, ends, :backward, most_edges, order) }
   search.carry_on(neighbors, most_matches, most_questions)
   search
 }
@@ -100,7 +105,7 @@ pub fn Pattern.limited_shortest_path<Node: Key + Copy + Owned, Label: Key + Copy
     }
   }
 
-  var search = PathSearch { so_far: Matches.begin(self, [start], :forward, most_edges), end }
+  var search = PathSearch { so_far: Matches.begin(self, [start], :forward, most_edges, none), end }
   search.carry_on(neighbors, most_questions)
   search
 }
@@ -111,6 +116,7 @@ fn Matches.begin(
   known: [Node],
   direction: Direction,
   most_edges: Limit?,
+  take order: Order<Node>?,
 ) -> Matches<Node, Label> fails PatternTooLarge {
   claim fails == is_too_large(pattern)
   claim if succeeds {
@@ -125,7 +131,7 @@ fn Matches.begin(
     }
   }
 
-  search = Search.new(Automaton.new(pattern, direction), known, most_edges, none)
+  search = Search.new(Automaton.new(pattern, direction), known, most_edges, order)
   Matches { search, direction }
 }
 

@@ -222,7 +222,8 @@ fn is_below(count: Int, limit: Limit?) -> Bool {
 pub fn Search.least_edges_to_come(self) -> Int {
   claim every visit in 0..@skipped { @is_finished or @trail.distance(u32(visit)) <= result }
 
-  if @skipped < @trail.visits.size { return @trail.distance(u32(@skipped)) }
+  if not @waiting.is_empty() { return @trail.distance(@waiting.key_at(0)) }
+  if @ranked < @trail.visits.size { return @trail.distance(u32(@ranked)) }
   if @stepped < @trail.visits.size { return Int(@trail.distance(u32(@stepped))) + 1 }
 
   // No match is left to come, so any number will do that isn't below a distance.

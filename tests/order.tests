@@ -68,6 +68,84 @@ test "known nodes that match with no edges are in order too" {
   expect matches.nodes().join(" ") == "d e f a b c"
 }
 
+// Answers as `neighbors` does, and adds the node's letter to `asked`.
+fn noting(edit asked: Text, node: Text, label: Text, direction: Direction) -> List<Text> {
+  asked.add(node)
+  neighbors(node, label, direction)
+}
+
+test "with at most 2 edges, a search in order is finished, and asks nothing that's farther" {
+  var asked = ""
+  search = some_x.limited_search_from(
+    ["a"],
+    (n, l, way) => noting(edit asked, n, l, way),
+    most_edges: 2,
+    order: by_name,
+  )
+
+  expect search.is_finished() and search.nodes().join(" ") == "b c d e f"
+  expect search.distance("a") == :no_match and asked == "acb"
+}
+
+test "known nodes come first and in order, with a limit on edges" {
+  search = any_x.limited_search_from(["f", "e", "d"], neighbors, most_edges: 1, order: by_name)
+  expect search.nodes().join(" ") == "d e f a"
+}
+
+test "the order stays when a search is carried on" {
+  var search = some_x.limited_search_from(["a"], neighbors, most_questions: 0, order: by_name)
+  expect not search.is_finished() and search.count() == 0
+
+  search.carry_on(neighbors)
+  expect search.nodes().join(" ") == "b c d e f a" and search.nodes(skip: 2).join(" ") == "d e f a"
+  expect search.witnesses(skip: 2).map(path => path.end()).join(" ") == "d e f a"
+}
+
+test "a limit on matches gives the first ones in order, and not the first that were met" {
+  var asked = ""
+  var search = some_x.limited_search_from(
+    ["a"],
+    (n, l, way) => noting(edit asked, n, l, way),
+    most_matches: 1,
+    order: by_name,
+  )
+
+  expect search.nodes() == ["b"] and search.distance("c") == :not_known_yet and asked == "a"
+  expect search.least_edges_to_come() == 1
+
+  search.carry_on((n, l, way) => noting(edit asked, n, l, way), most_matches: 2)
+  expect search.nodes().join(" ") == "b c d" and asked == "acb"
+  expect search.witness("e") == :not_known_yet and search.least_edges_to_come() == 2
+
+  back = some_x.limited_search_to(["e", "d"], neighbors, most_matches: 1, order: by_name)
+  expect back.nodes() == ["b"]
+}
+
+test "a limit on questions holds back a match that another could still come before" {
+  var search = some_x.limited_search_from(["a"], neighbors, most_questions: 2, order: by_name)
+  expect search.nodes().join(" ") == "b c" and search.count() == 2
+  expect search.distance("e") == :not_known_yet and search.least_edges_to_come() == 2
+
+  search.carry_on(neighbors, most_questions: 1)
+  expect search.nodes().join(" ") == "b c d e f" and search.least_edges_to_come() == 3
+}
+
+data Unreadable { node: Text }
+
+fn failing_on_b(node: Text, label: Text, direction: Direction) -> List<Text> {
+  if node == "b" { fail Unreadable { node } }
+  neighbors(node, label, direction)
+}
+
+test "a failure holds such a match back too, and doesn't lose it" {
+  var search = some_x.limited_search_from(["a"], neighbors, most_questions: 0, order: by_name)
+  expect search.carry_on(failing_on_b) fails Unreadable { node: "b" }
+  expect search.nodes().join(" ") == "b c" and search.distance("e") == :not_known_yet
+
+  search.carry_on(neighbors)
+  expect search.is_finished() and search.nodes().join(" ") == "b c d e f a"
+}
+
 data Site { height: Int }
 
 test "with no order, the nodes needn't be of a kind that can be sorted" {
@@ -88,4 +166,31 @@ fn fan(node: Int, _label: Text, _direction: Direction) -> List<Int> {
 test "200,000 matches that are equally near are put in order" {
   matches = counting.search_from([0], fan, order: lowest_first)
   expect matches.nodes() == List.filled_by(200_000, i => i + 1)
+}
+
+test "200,000 matches that are equally near are fetched one at a time, and sorted just once" {
+  var search = counting.limited_search_from([0], fan, most_matches: 0, order: lowest_first)
+  for count in 0..200_000 {
+    search.carry_on(fan, most_matches: 1)
+    expect search.nodes(skip: count) == [count + 1]
+    expect search.distance(count + 2) == :not_known_yet
+  }
+}
+
+fn by_rank(a: Int, b: Int, ranks: List<Int>) -> Bool { ranks[a] < ranks[b] }
+
+// Each pair of numbers leads to the next pair, and the graph is endless.
+fn next_pair(node: Int, _label: Text, _direction: Direction) -> List<Int> {
+  first = node - node % 2 + 2
+  [first, first + 1]
+}
+
+test "an order's data isn't copied for each distance, or each time that the search goes on" {
+  ranks = List.filled_by(1_000_000, node => -node)
+  var search =
+    counting.limited_search_from([0], next_pair, most_matches: 0, order: by_rank(_, _, ranks))
+  for pair in 1..=100_000 {
+    search.carry_on(next_pair, most_matches: 2)
+    expect search.nodes(skip: 2 * pair - 2) == [2 * pair + 1, 2 * pair]
+  }
 }
