@@ -1,7 +1,9 @@
 // Compares the package with a slow model that's written from the spec's words. The model works out
 // what a pattern means by joining sets of paths, and has no stages, queue or search.
 
-import pathfit { Direction, Edge, Finding, LimitedSearch, Matches, Pattern, Subgraph, Witness }
+import pathfit {
+  Direction, Edge, Finding, LimitedSearch, Matches, Order, Pattern, Subgraph, Witness,
+}
 import random
 
 // With so few nodes and labels, a random graph is full of loops and of paths that tie.
@@ -280,13 +282,28 @@ fn is_witness(path: Witness<Int, Label>, shape: Shape, graph: [Arrow]) -> Bool {
 }
 
 // A query whose known nodes are its starts if it runs forward, and otherwise its ends.
-data Query { shape: Shape, graph: List<Arrow>, known: List<Node>, direction: Direction }
+data Query {
+  shape: Shape,
+  graph: List<Arrow>,
+  known: List<Node>,
+  direction: Direction,
+  ranks: Ranks? = none,
+}
+
+// A number for each node, to order them by. There are fewer numbers than nodes, so some are level.
+type Ranks = [Count; 5]
+
+fn by_rank(a: Int, b: Int, ranks: Ranks) -> Bool { ranks[a] < ranks[b] }
+
+fn Query.order(self) -> Order<Int>? { by_rank(_, _, try @ranks) }
 
 fn Query.run(self) -> Matches<Int, Label> {
   (pattern, known) = (@shape.pattern(), @known.map(Int))
   match @direction {
-    :forward => pattern.search_from(known, (n, label, way) => neighbors_in(@graph, n, label, way))
-    :backward => pattern.search_to(known, (n, label, way) => neighbors_in(@graph, n, label, way))
+    :forward =>
+      pattern.search_from(known, (n, label, way) => neighbors_in(@graph, n, label, way), @order())
+    :backward =>
+      pattern.search_to(known, (n, label, way) => neighbors_in(@graph, n, label, way), @order())
   }
 }
 
@@ -442,11 +459,13 @@ fn Query.ask(
   match call {
     :search_from => {
       pattern
-        .search_from(known, (n, l, way) => @answer(n, l, way, edit asked, fails_at))
+        .search_from(known, (n, l, way) => @answer(n, l, way, edit asked, fails_at), @order())
         .witnesses()
     }
     :search_to => {
-      pattern.search_to(known, (n, l, way) => @answer(n, l, way, edit asked, fails_at)).witnesses()
+      pattern
+        .search_to(known, (n, l, way) => @answer(n, l, way, edit asked, fails_at), @order())
+        .witnesses()
     }
     :shortest_path => {
       (start, end) = (known.first() else 0, known.last() else 1)
@@ -552,6 +571,7 @@ fn Query.limited(
       most_edges,
       most_matches,
       most_questions,
+      @order(),
     )
     :backward => pattern.limited_search_to(
       known,
@@ -559,6 +579,7 @@ fn Query.limited(
       most_edges,
       most_matches,
       most_questions,
+      @order(),
     )
   }
 }
@@ -757,4 +778,65 @@ test "searches that stop many times give the same answer as one call" {
 
   // This guards against a generator that only makes easy queries.
   expect long_searches > 200
+}
+
+// Compares a search in order with the same search in none. Returns whether their lists differ.
+fn Query.check_order(self, ranks: Ranks, most_edges: EdgeLimit?) -> Bool {
+  var asked = List<Question>(), asked_in_order = List<Question>()
+  plain = Query { ..self, ranks: none }.limited(edit asked, most_edges)
+  ordered = Query { ..self, ranks }.limited(edit asked_in_order, most_edges)
+  (distances, nodes) = (@distances(), plain.nodes())
+
+  // The sort is stable, so level nodes are expected as they are with no order.
+  expect ordered.nodes() == nodes.sorted_by(node => (distances[node], ranks[node]))
+  expect ordered.witnesses().map(finding_of) == ordered.nodes().map(node => plain.witness(node))
+  for node in 0..5 { expect ordered.distance(node) == plain.distance(node) }
+  expect ordered.subgraph() == plain.subgraph() and asked_in_order == asked
+  ordered.nodes() != nodes
+}
+
+test "a generated order changes only how the matches are listed" (
+  query: Query,
+  ranks: Ranks,
+  most_edges: EdgeLimit?,
+) {
+  _ = query.check_order(ranks, most_edges)
+}
+
+test "searches in order agree with the model, however they're cut up" {
+  var rng = random.new(5), reordered = 0
+  for _ in 0..2000 {
+    ranks: Ranks = [rng.below(4), rng.below(4), rng.below(4), rng.below(4), rng.below(4)]
+    query = Query { ..random_query(edit rng), ranks }
+    most_edges: EdgeLimit? = if rng.below(2) == 0 { none } else { rng.below(7) }
+    if query.check_order(ranks, most_edges) { reordered += 1 }
+
+    query.check()
+    query.check_edge_limit(most_edges else 8)
+    _ = query.check_questions(query.call())
+    turns = List.filled_by(rng.below(16), _ => random_turn(edit rng))
+    _ = query.check_cuts(most_edges, random_turn(edit rng), turns)
+  }
+
+  // This guards against a generator that only makes easy queries.
+  expect reordered > 200
+}
+
+fn is_among_pairs(a: Int, b: Int, pairs: List<(Node, Node)>) -> Bool {
+  pairs.any(pair => pair.0 == a and pair.1 == b)
+}
+
+test "even an order that isn't consistent loses no match, and lists them nearest first" (
+  query: Query,
+  pairs: List<(Node, Node)>,
+) {
+  expected = Query { ..query, direction: :forward }.distances()
+  matches = query.shape.pattern().search_from(
+    query.known.map(Int),
+    (n, label, way) => neighbors_in(query.graph, n, label, way),
+    order: is_among_pairs(_, _, pairs),
+  )
+
+  expect matches.nodes().sorted() == expected.keys().sorted()
+  expect matches.nodes().map(node => expected[node]).is_sorted()
 }
