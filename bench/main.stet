@@ -1,6 +1,6 @@
 // Times queries on large graphs.
 
-import pathfit { Direction, Pattern, max_pattern_size }
+import pathfit { Direction, Order, Pattern, max_pattern_size }
 
 type Link = near | far
 
@@ -14,9 +14,11 @@ fn neighbors(node: Int, label: Link, _direction: Direction) -> List<Int> {
   }
 }
 
-fn time(name: Str, pattern: Pattern<Int, Link>) {
+fn lowest_first(a: Int, b: Int) -> Bool { a < b }
+
+fn time(name: Str, pattern: Pattern<Int, Link>, take order: Order<Int>? = none) {
   began = Clock.monotonic()
-  matches = pattern.search_from([0], neighbors)
+  matches = pattern.search_from([0], neighbors, order)
   nodes = matches.nodes()
   farthest = nodes.last() else panic("each pattern here has a match")
   path = matches.witness(farthest) else panic("a match has a witness")
@@ -29,9 +31,15 @@ fn time(name: Str, pattern: Pattern<Int, Link>) {
   Console.print("  subgraph: {edges.size} edges in {(Clock.monotonic() - searched).ms()} ms")
 }
 
-fn time_in_pages(name: Str, pattern: Pattern<Int, Link>, most_edges: Size) {
+fn time_in_pages(
+  name: Str,
+  pattern: Pattern<Int, Link>,
+  most_edges: Size,
+  take order: Order<Int>? = none,
+) {
   began = Clock.monotonic()
-  var search = pattern.limited_search_from([0], neighbors, most_edges, most_matches: 20)
+  var search =
+    pattern.limited_search_from([0], neighbors, most_edges, most_matches: 20, order: order)
   while not search.is_finished() { search.carry_on(neighbors, most_matches: 20) }
   searched = Clock.monotonic()
   Console.print("{name}: {search.count()} nodes, 20 at a time, in {(searched - began).ms()} ms")
@@ -48,4 +56,7 @@ fn main() {
   time("a long count", :repeat(:step(:near), 1, max_pattern_size - 1))
   time_in_pages("within 10 edges", :one_or_more(either), 10)
   time_in_pages("within 100 edges", :one_or_more(either), 100)
+  time("one long path, in order", :zero_or_more(:step(:near)), lowest_first)
+  time("any edges, in order", :zero_or_more(either), lowest_first)
+  time_in_pages("within 100 edges, in order", :one_or_more(either), 100, lowest_first)
 }
