@@ -1,12 +1,13 @@
 // A generic function is proved only for the types and functions that it's given. This gives the
-// queries any graph and any test on nodes, where the nodes and labels are numbers.
+// queries any graph, any test on nodes and any order, where the nodes and labels are numbers.
 
 import ./engine/automaton { Link }
 import ./engine/search
 import ./engine/trail { too_large_for_a_subgraph }
 import ./meaning { Query, is_allowed, is_too_large, lists_neighbors }
 import ./pathfit {
-  Direction, Edge, Limit, LimitedSearch, Matches, PathSearch, Pattern, PatternTooLarge, Witness,
+  Direction, Edge, Limit, LimitedSearch, Matches, Order, PathSearch, Pattern, PatternTooLarge,
+  Witness,
 }
 
 // A question that isn't listed makes the neighbor function fail.
@@ -22,7 +23,17 @@ fn is_among(node: Int, nodes: [Int]) -> Bool { nodes.has(node) }
 
 pub fn any_test(nodes: List<Int>) -> Pattern<Int, Int> { :test(is_among(_, nodes)) }
 
-pub type Call = search_from(List<Int>) | search_to(List<Int>) | shortest_path(Int, Int)
+// The nodes that aren't listed are level with those of rank 0.
+fn by_rank(a: Int, b: Int, ranks: Map<Int, Int>) -> Bool {
+  (ranks.get(a) else 0) < (ranks.get(b) else 0)
+}
+
+pub fn any_order(ranks: Map<Int, Int>) -> Order<Int> { by_rank(_, _, ranks) }
+
+pub type Call =
+  | search_from(List<Int>, Order<Int>?)
+  | search_to(List<Int>, Order<Int>?)
+  | shortest_path(Int, Int)
 
 pub fn query(pattern: Pattern<Int, Int>, call: Call, graph: Graph) {
   claim never panics
@@ -45,11 +56,19 @@ pub fn query(pattern: Pattern<Int, Int>, call: Call, graph: Graph) {
   claim neighbors_in.calls.size == search.call_neighbors.calls.size
 
   match call {
-    :search_from(starts) => {
-      _ = pattern.search_from(starts, (node, label, way) => neighbors_in(graph, node, label, way))
+    :search_from(starts, order) => {
+      _ = pattern.search_from(
+        starts,
+        (node, label, way) => neighbors_in(graph, node, label, way),
+        order,
+      )
     }
-    :search_to(ends) => {
-      _ = pattern.search_to(ends, (node, label, way) => neighbors_in(graph, node, label, way))
+    :search_to(ends, order) => {
+      _ = pattern.search_to(
+        ends,
+        (node, label, way) => neighbors_in(graph, node, label, way),
+        order,
+      )
     }
     :shortest_path(start, end) => {
       _ = pattern.shortest_path(
@@ -82,22 +101,24 @@ pub fn limited_query(pattern: Pattern<Int, Int>, call: Call, graph: Graph, most:
   claim is_allowed(search.call_neighbors.calls.size, most.questions)
 
   match call {
-    :search_from(starts) => {
+    :search_from(starts, order) => {
       _ = pattern.limited_search_from(
         starts,
         (node, label, way) => neighbors_in(graph, node, label, way),
         most.edges,
         most.matches,
         most.questions,
+        order,
       )
     }
-    :search_to(ends) => {
+    :search_to(ends, order) => {
       _ = pattern.limited_search_to(
         ends,
         (node, label, way) => neighbors_in(graph, node, label, way),
         most.edges,
         most.matches,
         most.questions,
+        order,
       )
     }
     :shortest_path(start, end) => limited_path(pattern, start, end, graph, most)
@@ -187,15 +208,22 @@ pub fn search_among(
   edges: [Edge<Int, Int>],
   known: [Int],
   direction: Direction,
+  order: Order<Int>?,
 ) -> Matches<Int, Int> {
   claim if succeeds { result.answers(Query { pattern, edges, known, direction }) }
   claim fails == is_too_large(pattern)
 
   match direction {
-    :forward =>
-      pattern.search_from(known, (node, label, way) => neighbors_among(edges, node, label, way))
-    :backward =>
-      pattern.search_to(known, (node, label, way) => neighbors_among(edges, node, label, way))
+    :forward => pattern.search_from(
+      known,
+      (node, label, way) => neighbors_among(edges, node, label, way),
+      order,
+    )
+    :backward => pattern.search_to(
+      known,
+      (node, label, way) => neighbors_among(edges, node, label, way),
+      order,
+    )
   }
 }
 
@@ -204,6 +232,7 @@ pub fn witness_among(
   edges: [Edge<Int, Int>],
   known: [Int],
   direction: Direction,
+  order: Order<Int>?,
   node: Int,
 ) -> Witness<Int, Int>? {
   claim if succeeds {
@@ -212,7 +241,7 @@ pub fn witness_among(
 
   claim fails == is_too_large(pattern)
 
-  search_among(pattern, edges, known, direction).witness(node)
+  search_among(pattern, edges, known, direction, order).witness(node)
 }
 
 // However a search is cut up, it stays a search for the same query, and a last call finishes it.
@@ -221,6 +250,7 @@ pub fn search_in_turns(
   edges: List<Edge<Int, Int>>,
   starts: [Int],
   most: Limits,
+  order: Order<Int>?,
   turns: [(Limit?, Limit?)],
 ) -> LimitedSearch<Int, Int> {
   spec asked = Query { pattern, edges, known: starts, direction: :forward, most_edges: most.edges }
@@ -234,6 +264,7 @@ pub fn search_in_turns(
     most.edges,
     most.matches,
     most.questions,
+    order,
   )
   for (most_matches, most_questions) in turns {
     invariant so_far.is_about(asked)

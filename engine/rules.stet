@@ -58,17 +58,21 @@ spec fn are_answers_of<Node: Key + Copy + Owned, Label: Key + Copy + Owned, E>(
 spec fn Search.has_only_learned_since(self, earlier: Search<Node, Label>) -> Bool {
   @skipped == earlier.skipped
     and @stepped == earlier.stepped
+    and @ranked == earlier.ranked
     and @found == earlier.found
+    and identical(@waiting, earlier.waiting)
     and @is_finished == earlier.is_finished
     and identical(@trail, earlier.trail)
     and @goes_on_from(earlier)
 }
 
-// Whether it has the same pattern, origins and limit on edges, and all of the earlier answers.
+// Whether it has the same pattern, origins, limit on edges and order, and all of the earlier
+// answers.
 pub spec fn Search.goes_on_from(self, earlier: Search<Node, Label>) -> Bool {
   identical(@automaton, earlier.automaton)
     and @origin_count == earlier.origin_count
     and @most_edges == earlier.most_edges
+    and identical(@order, earlier.order)
     and @atlas.extends(earlier.atlas)
 }
 
@@ -237,18 +241,46 @@ spec fn Search.knows_the_same_as(self, earlier: Search<Node, Label>) -> Bool {
     and identical(@atlas, earlier.atlas)
     and @origin_count == earlier.origin_count
     and @most_edges == earlier.most_edges
+    and identical(@order, earlier.order)
 }
 
-// Whether `found` has just those of the first `count` visits that are at the last stage, in order.
-spec fn lists_matches(found: [u32], trail: Trail, count: Int) -> Bool {
+// Whether each of the first `count` visits that's at the last stage is either found or waiting, and
+// no other is. They come once each and nearest first, and only the newest layer's can be waiting.
+spec fn lists_matches(found: [u32], waiting: Set<u32>, trail: Trail, count: Int) -> Bool {
   count <= trail.visits.size
-    and (every visit in found { visit < count })
+    and (every visit in found { visit < count and not waiting.has(visit) })
+    and (every visit in waiting {
+      visit < count
+        and count == trail.visits.size
+        and trail.distance(visit) == trail.distance(u32(count - 1))
+    })
     and (every visit in 0..count {
-      found.has(u32(visit)) == (trail.visits.key_at(visit).stage == last_stage)
+      (found.has(u32(visit)) or waiting.has(u32(visit)))
+        == (trail.visits.key_at(visit).stage == last_stage)
     })
     and every later in 0..found.size {
-      every earlier in 0..later { found[earlier] < found[later] }
+      every earlier in 0..later {
+        found[earlier] != found[later]
+          and trail.distance(found[earlier]) <= trail.distance(found[later])
+      }
     }
+}
+
+// Whether the first `count` visits are whole layers, so that no other visit is or will be as near,
+// and the rest are all in the next layer.
+spec fn ends_a_layer(trail: Trail, count: Int, stepped: Int) -> Bool {
+  visits = trail.visits
+  0 <= stepped <= count <= visits.size
+    and (count == visits.size or trail.is_within(visits.value_at(count).distance))
+    and (count == 0
+      or count == visits.size
+      or visits.value_at(count - 1).distance < visits.value_at(count).distance)
+    and (stepped == count
+      or visits.value_at(count - 1).distance == visits.value_at(stepped).distance)
+}
+
+spec fn Search.is_unranked_match(self, visit: u32) -> Bool {
+  @ranked <= visit < @skipped and @trail.place(visit).stage == last_stage
 }
 
 pub spec fn Search.has_match(self, node: Node) -> Bool { @match_of(node) is not none }

@@ -35,12 +35,19 @@ pub type Search<Node: Key + Copy + Owned, Label: Key + Copy + Owned> {
   // The ranked matches that aren't in `found` yet, with the next one last.
   waiting: Set<u32> = Set(),
 }
-  claim @stepped <= @skipped <= @trail.visits.size
+  claim @stepped <= @ranked <= @skipped <= @trail.visits.size
   claim if @is_finished {
-    @skipped == @trail.visits.size and not can_step(@trail, @stepped, @most_edges)
+    @ranked == @trail.visits.size
+      and @waiting.is_empty()
+      and not can_step(@trail, @stepped, @most_edges)
   }
   claim has_answers(@automaton, @atlas, @trail, @stepped, @answered)
-  claim lists_matches(@found, @trail, @skipped)
+  claim lists_matches(@found, @waiting, @trail, @ranked)
+  claim if @order is none {
+    @ranked == @skipped and @waiting.is_empty()
+  } else {
+    ends_a_layer(@trail, @ranked, @stepped)
+  }
 
   // Nothing has been visited beyond where the next move would lead, so a first visit is the best.
   claim @trail.is_nearest_first()
@@ -65,7 +72,8 @@ pub type Search<Node: Key + Copy + Owned, Label: Key + Copy + Owned> {
   claim every at in 0..@skipped { has_taken_skips(@automaton, @atlas, @trail, at) }
   claim every at in 0..@stepped { has_taken_steps(@automaton, @atlas, @trail, at) }
 
-// Visits every place that the origins lead to, or stops as soon as `goal` is found to match.
+// Visits every place that the origins lead to, or stops as soon as `goal` is found to match. Only a
+// search with no order stops at a goal.
 pub fn Search.run<Node, Label, E>(
   take automaton: Automaton<Node, Label>,
   origins: [Node],
@@ -81,6 +89,7 @@ pub fn Search.run<Node, Label, E>(
     identical(result.automaton, old automaton)
       and result.begins_at(origins)
       and result.most_edges is none
+      and identical(result.order, old order)
   }
 
   claim if succeeds { result.agrees_with(neighbors) }
@@ -133,7 +142,9 @@ pub fn Search.carry_on<Node, Label, E>(
     @is_finished
       or (goal is some(node) and @has_match(node))
       or @has_enough(old @found.size, most_matches)
-      or (most_questions is some(most) and call_neighbors.calls.size == most and @needs_answer())
+      or (most_questions is some(most)
+        and @atlas.answers.size == old @atlas.answers.size + most
+        and @needs_answer())
   }
 
   // No failure is swallowed, and each other call gives a new answer, so no question that has been
@@ -178,7 +189,7 @@ fn Search.advance(edit self, goal: Node?, found_before: Size, most_matches: Limi
   claim Search.take_steps.calls.size == @stepped - old @stepped
 
   while is_below(@found.size - found_before, most_matches) {
-    decreases (1 << 33) - @skipped - @stepped
+    decreases (1 << 34) - @skipped - @stepped - 2 * @ranked + @waiting.size
     invariant Search.take_skips.calls.size == @skipped - old @skipped
     invariant Search.take_steps.calls.size == @stepped - old @stepped
 
@@ -191,7 +202,7 @@ fn Search.advance(edit self, goal: Node?, found_before: Size, most_matches: Limi
       }
 
       @take_skips()
-      if goal is some(node) and @is_match_of(u32(@skipped - 1), node) { break }
+      if goal is some(node) and @order is none and @is_match_of(u32(@skipped - 1), node) { break }
     } else if not @waiting.is_empty() {
       @list_next()
     } else if @ranked < @skipped and @ranked <= @stepped {
@@ -263,7 +274,7 @@ pub fn Search.new(
   most_edges: Limit?,
   take order: Order<Node>?,
 ) -> Search<Node, Label> {
-  claim result.most_edges == most_edges
+  claim result.most_edges == most_edges and identical(result.order, old order)
   claim identical(result.automaton, old automaton) and result.begins_at(origins)
   claim result.atlas.answers.is_empty() and result.atlas.is_among(origins)
   claim result.skipped == 0
@@ -296,6 +307,7 @@ fn Search.take_skips(edit self) {
   claim @skipped == old @skipped + 1 and @stepped == old @stepped and @knows_the_same_as(old self)
   claim @trail.visits.key_at(old @skipped) == (old @trail).visits.key_at(old @skipped)
   claim old @found.size <= @found.size <= old @found.size + 1 and @is_finished == old @is_finished
+  claim @ranked >= old @ranked and @waiting.is_empty()
 
   visit = u32(@skipped)
   Place { node, stage } = @trail.place(visit)
@@ -319,21 +331,52 @@ fn Search.take_skips(edit self) {
 
 // Puts the matches of the newest layer in order, to wait for their turn in the list.
 fn Search.rank_layer(edit self) {
-  order = @order else panic("with no order, each visit is ranked as it has its turn")
-  var matches = List<u32>()
-  for visit in u32(@ranked)..u32(@skipped) {
-    if @trail.place(visit).stage == last_stage { matches.push(visit) }
+  proved require @stepped == @ranked < @skipped and @skipped == @trail.visits.size
+  proved require @waiting.is_empty()
+  claim identical(self, Search { ..old self, ranked: @skipped, waiting: @waiting })
+  claim @waiting.size <= @skipped - old @ranked
+
+  var matches = @unranked_matches()
+  prove every visit in matches {
+    visit < @trail.visits.size and @trail.place(visit).node < @atlas.nodes.size
   }
 
   // The sort is stable, so level matches stay in the order that they were visited.
-  matches.sort_with((a, b) => order(@node_at(a), @node_at(b)))
-  matches.reverse()
-  @waiting = Set.of(matches)
+  matches.sort_with((a, b) => @comes_before(a, b))
+  prove every visit: u32 { matches.has(visit) == @is_unranked_match(visit) }
+
+  @waiting = Set.of(matches.reversed())
+  prove every visit: u32 { @waiting.has(visit) == matches.has(visit) }
+
   @ranked = @skipped
+}
+
+// This allows for no order, or else the sort couldn't be proved in a program that never gives one.
+fn Search.comes_before(self, visit: u32, other: u32) -> Bool {
+  @order is some(before) and before(@node_at(visit), @node_at(other))
+}
+
+fn Search.unranked_matches(self) -> List<u32> {
+  claim result.size <= @skipped - @ranked
+  claim every visit: u32 { result.has(visit) == @is_unranked_match(visit) }
+
+  var matches = List<u32>()
+  for visit in u32(@ranked)..u32(@skipped) {
+    invariant matches.size <= visit - @ranked
+    invariant every other: u32 {
+      matches.has(other) == (other < visit and @is_unranked_match(other))
+    }
+
+    if @trail.place(visit).stage == last_stage { matches.push(visit) }
+  }
+
+  matches
 }
 
 fn Search.list_next(edit self) {
   require not @waiting.is_empty()
+  claim identical(self, Search { ..old self, found: @found, waiting: @waiting })
+  claim @found.size == old @found.size + 1 and @waiting.size == old @waiting.size - 1
 
   visit = @waiting.key_at(@waiting.size - 1)
   @waiting.swap_remove(visit)
@@ -421,12 +464,14 @@ fn Search.record(edit self, question: Question, neighbors: [Node]) {
 
 // Takes the steps of the next visit that's waiting for that.
 fn Search.take_steps(edit self) {
-  require @stepped < @skipped and @skipped == @trail.visits.size
+  require @stepped < @ranked and @skipped == @trail.visits.size
+  proved require @waiting.is_empty()
   proved require can_step(@trail, @stepped, @most_edges)
   proved require @has_answers_for(@stepped)
   claim never panics
   claim @stepped == old @stepped + 1 and @skipped == old @skipped and @knows_the_same_as(old self)
   claim @found == old @found and @is_finished == old @is_finished
+  claim @ranked == old @ranked and @waiting.is_empty()
 
   visit = u32(@stepped)
   Place { node, stage } = @trail.place(visit)
