@@ -28,6 +28,7 @@ pub fn Pattern.limited_search_from<Node: Key + Copy + Owned, Label: Key + Copy +
   most_questions: Limit? = none,
   take order: Order<Node>? = none,
 ) -> LimitedSearch<Node, Label> fails PatternTooLarge | E {
+  claim if succeeds { result.so_far.has_order(old order) }
   claim if succeeds { is_allowed(result.count(), most_matches) }
   claim if succeeds {
     result.is_finished() or result.so_far.is_at_limit(0, 0, most_matches, most_questions)
@@ -61,6 +62,7 @@ pub fn Pattern.limited_search_to<Node: Key + Copy + Owned, Label: Key + Copy + O
   most_questions: Limit? = none,
   take order: Order<Node>? = none,
 ) -> LimitedSearch<Node, Label> fails PatternTooLarge | E {
+  claim if succeeds { result.so_far.has_order(old order) }
   claim if succeeds { is_allowed(result.count(), most_matches) }
   claim if succeeds {
     result.is_finished() or result.so_far.is_at_limit(0, 0, most_matches, most_questions)
@@ -123,6 +125,7 @@ fn Matches.begin(
     result.search.found.is_empty()
       and result.search.atlas.answers.is_empty()
       and not result.search.is_finished
+      and result.has_order(old order)
   }
 
   claim every edges: List<Edge<Node, Label>> {
@@ -210,6 +213,22 @@ pub fn LimitedSearch.count(self) -> Size { @so_far.search.found.size }
 // the ones that it skips, so pass an earlier `count()` to read just what's new.
 pub fn LimitedSearch.nodes(self, skip: Size = 0) -> List<Node> {
   claim result == @so_far.nodes()[min(skip, @count())..]
+
+  // With an order, a match is listed only once every match that's as near has been sorted with it.
+  claim every query: Query<Node, Label> {
+    every node: Node {
+      every listed in result {
+        if @is_about(query)
+            and @so_far.search.order is not none
+            and not @so_far.search.has_ranked(node)
+            and @so_far.distance(listed) is some(distance) {
+          query.needs_at_least(distance + 1, node)
+        }
+      }
+    }
+  } by {
+    @so_far.ranks_whole_layers(query, node, listed)
+  }
 
   @found_after(skip).map(visit => @so_far.search.node_at(visit))
 }

@@ -160,7 +160,10 @@ pub fn Pattern.search_from<Node: Key + Copy + Owned, Label: Key + Copy + Owned, 
   take order: Order<Node>? = none,
 ) -> Matches<Node, Label> fails PatternTooLarge | E {
   claim terminates
-  claim if succeeds { result.is_complete_for(starts) }
+  claim if succeeds {
+    result.is_complete_for(starts) and result.has_order(old order)
+  }
+
   claim every edges: List<Edge<Node, Label>> {
     if succeeds and describes(neighbors, edges) {
       result.answers(Query { pattern: self, edges, known: starts, direction: :forward })
@@ -180,7 +183,7 @@ pub fn Pattern.search_to<Node: Key + Copy + Owned, Label: Key + Copy + Owned, E>
   take order: Order<Node>? = none,
 ) -> Matches<Node, Label> fails PatternTooLarge | E {
   claim terminates
-  claim if succeeds { result.is_complete_for(ends) }
+  claim if succeeds { result.is_complete_for(ends) and result.has_order(old order) }
   claim every edges: List<Edge<Node, Label>> {
     if succeeds and describes(neighbors, edges) {
       result.answers(Query { pattern: self, edges, known: ends, direction: :backward })
@@ -220,6 +223,10 @@ pub type Matches<Node: Key + Copy + Owned, Label: Key + Copy + Owned> {
 
 spec fn Matches.is_complete_for(self, known: [Node]) -> Bool {
   @search.begins_at(known) and @search.is_finished
+}
+
+internal spec fn Matches.has_order(self, order: Order<Node>?) -> Bool {
+  identical(@search.order, order)
 }
 
 // Whether these are the matches of a finished search for this query.

@@ -28,7 +28,37 @@ fn by_rank(a: Int, b: Int, ranks: Map<Int, Int>) -> Bool {
   (ranks.get(a) else 0) < (ranks.get(b) else 0)
 }
 
-pub fn any_order(ranks: Map<Int, Int>) -> Order<Int> { by_rank(_, _, ranks) }
+pub fn any_order(ranks: Map<Int, Int>) -> Order<Int> {
+  // The claim below asks for an order that's consistent, and any of these is.
+  claim is_consistent(result)
+
+  by_rank(_, _, ranks)
+}
+
+// No two nodes each come before the other, and if one comes before another, any node comes after
+// the first or before the second.
+spec fn is_consistent(before: Order<Int>) -> Bool {
+  every a: Int {
+    every b: Int {
+      not before(a, b) or (not before(b, a) and every c: Int { before(a, c) or before(c, b) })
+    }
+  }
+}
+
+// The matches at one distance are sorted in the search's order, and any that are level stay in the
+// order that they were visited.
+pub fn sorted_layer(so_far: search.Search<Int, Int>) -> List<u32> {
+  claim if so_far.order is some(before) and is_consistent(before) {
+    every later in 0..result.size {
+      every earlier in 0..later {
+        (first, second) = (so_far.node_at(result[earlier]), so_far.node_at(result[later]))
+        not before(second, first) and (before(first, second) or result[earlier] < result[later])
+      }
+    }
+  }
+
+  so_far.sorted_layer()
+}
 
 pub type Call =
   | search_from(List<Int>, Order<Int>?)
@@ -210,7 +240,10 @@ pub fn search_among(
   direction: Direction,
   order: Order<Int>?,
 ) -> Matches<Int, Int> {
-  claim if succeeds { result.answers(Query { pattern, edges, known, direction }) }
+  claim if succeeds {
+    result.answers(Query { pattern, edges, known, direction }) and result.has_order(order)
+  }
+
   claim fails == is_too_large(pattern)
 
   match direction {

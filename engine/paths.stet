@@ -100,7 +100,14 @@ pub spec fn Search.covers(self, node: Node, stage: Int, distance: Int) -> Bool {
   (@visit_at(node, stage) is some(visit)
       and visit < @skipped
       and @trail.distance(visit) <= distance)
-    or (not @is_finished and @least_edges_to_come() <= distance)
+    or (not @is_finished and @frontier() <= distance)
+}
+
+// A number of edges that any visit that's still to have its turn must have.
+pub spec fn Search.frontier(self) -> Int {
+  if @skipped < @trail.visits.size { return @trail.distance(u32(@skipped)) }
+  if @stepped < @trail.visits.size { return Int(@trail.distance(u32(@stepped))) + 1 }
+  @trail.visits.size
 }
 
 pub proof fn Search.misses_no_path(self, walk: Walk<Node, Label>) {

@@ -279,8 +279,19 @@ spec fn ends_a_layer(trail: Trail, count: Int, stepped: Int) -> Bool {
       or visits.value_at(count - 1).distance == visits.value_at(stepped).distance)
 }
 
+spec fn is_rising(visits: [u32]) -> Bool {
+  every later in 0..visits.size {
+    every earlier in 0..later { visits[earlier] < visits[later] }
+  }
+}
+
 spec fn Search.is_unranked_match(self, visit: u32) -> Bool {
   @ranked <= visit < @skipped and @trail.place(visit).stage == last_stage
+}
+
+// Whether the node's match has its place in the list, though it may still be waiting.
+pub spec fn Search.has_ranked(self, node: Node) -> Bool {
+  @visit_at(node, last_stage) is some(visit) and visit < @ranked
 }
 
 pub spec fn Search.has_match(self, node: Node) -> Bool { @match_of(node) is not none }

@@ -44,7 +44,7 @@ pub type Search<Node: Key + Copy + Owned, Label: Key + Copy + Owned> {
   claim has_answers(@automaton, @atlas, @trail, @stepped, @answered)
   claim lists_matches(@found, @waiting, @trail, @ranked)
   claim if @order is none {
-    @ranked == @skipped and @waiting.is_empty()
+    @ranked == @skipped and @waiting.is_empty() and is_rising(@found)
   } else {
     ends_a_layer(@trail, @ranked, @stepped)
   }
@@ -232,6 +232,7 @@ fn is_below(count: Int, limit: Limit?) -> Bool {
 // Returns a number of edges that any match that isn't in `found` yet must have.
 pub fn Search.least_edges_to_come(self) -> Int {
   claim every visit in 0..@skipped { @is_finished or @trail.distance(u32(visit)) <= result }
+  claim result <= @frontier()
 
   if not @waiting.is_empty() { return @trail.distance(@waiting.key_at(0)) }
   if @ranked < @trail.visits.size { return @trail.distance(u32(@ranked)) }
@@ -336,6 +337,19 @@ fn Search.rank_layer(edit self) {
   claim identical(self, Search { ..old self, ranked: @skipped, waiting: @waiting })
   claim @waiting.size <= @skipped - old @ranked
 
+  matches = @sorted_layer()
+  @waiting = Set.of(matches.reversed())
+  prove every visit: u32 { @waiting.has(visit) == matches.has(visit) }
+
+  @ranked = @skipped
+}
+
+// Returns the newest layer's matches in order. The claim that they are is in proved.stet, since one
+// that calls the order can't be proved in a program that imports this and never gives an order.
+pub fn Search.sorted_layer(self) -> List<u32> {
+  claim result.size <= @skipped - @ranked
+  claim every visit: u32 { result.has(visit) == @is_unranked_match(visit) }
+
   var matches = @unranked_matches()
   prove every visit in matches {
     visit < @trail.visits.size and @trail.place(visit).node < @atlas.nodes.size
@@ -345,10 +359,7 @@ fn Search.rank_layer(edit self) {
   matches.sort_with((a, b) => @comes_before(a, b))
   prove every visit: u32 { matches.has(visit) == @is_unranked_match(visit) }
 
-  @waiting = Set.of(matches.reversed())
-  prove every visit: u32 { @waiting.has(visit) == matches.has(visit) }
-
-  @ranked = @skipped
+  matches
 }
 
 // This allows for no order, or else the sort couldn't be proved in a program that never gives one.
@@ -359,10 +370,11 @@ fn Search.comes_before(self, visit: u32, other: u32) -> Bool {
 fn Search.unranked_matches(self) -> List<u32> {
   claim result.size <= @skipped - @ranked
   claim every visit: u32 { result.has(visit) == @is_unranked_match(visit) }
+  claim is_rising(result)
 
   var matches = List<u32>()
   for visit in u32(@ranked)..u32(@skipped) {
-    invariant matches.size <= visit - @ranked
+    invariant matches.size <= visit - @ranked and is_rising(matches)
     invariant every other: u32 {
       matches.has(other) == (other < visit and @is_unranked_match(other))
     }

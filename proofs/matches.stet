@@ -83,6 +83,21 @@ proof fn Matches.misses_no_nearer_match(self, query: Query<Node, Label>, node: N
   }
 }
 
+proof fn Matches.ranks_whole_layers(self, query: Query<Node, Label>, node: Node, listed: Node) {
+  require @is_about(query) and @search.order is not none
+  require @search.has_match(listed) and not @search.has_ranked(node)
+  claim @distance(listed) is some(distance) and query.needs_at_least(distance + 1, node)
+
+  prove every path: Walk<Node, Label> {
+    if query.makes_match(path, node) {
+      @distance(listed) is some(distance) and distance < path.size()
+    }
+  } by {
+    @sees_match_as(query, path, node)
+    @search.misses_no_path(path.facing(@direction))
+  }
+}
+
 proof fn Matches.has_just_matches(self, query: Query<Node, Label>, node: Node) {
   require @answers(query)
   claim @search.has_match(node) == query.matches(node)
