@@ -54,6 +54,29 @@ spec fn are_answers_of<Node: Key + Copy + Owned, Label: Key + Copy + Owned, E>(
   }
 }
 
+// An atlas that gains one answer of the neighbor function's still has only those.
+proof fn adds_an_answer<Node: Key + Copy + Owned, Label: Key + Copy + Owned, E>(
+  neighbors: fn(Node, Label, Direction) -> List<Node> fails E,
+  links: Set<Link<Label>>,
+  earlier: Atlas<Node>,
+  atlas: Atlas<Node>,
+  question: Question,
+) {
+  spec link = links.key_at(question.link)
+
+  require question.node < earlier.nodes.size and question.link < links.size
+  require are_answers_of(neighbors, links, earlier) and atlas.extends(earlier)
+  require every other: Question {
+    other == question or atlas.answers.get(other) == earlier.answers.get(other)
+  }
+
+  require atlas.answers.get(question) is some(answer)
+    and neighbors(earlier.nodes.key_at(question.node), link.label, link.direction) returns listed
+    and atlas.numbers(listed, answer)
+
+  claim are_answers_of(neighbors, links, atlas)
+}
+
 // Whether it has found and visited nothing new, though the atlas may have grown.
 spec fn Search.has_only_learned_since(self, earlier: Search<Node, Label>) -> Bool {
   @skipped == earlier.skipped

@@ -433,6 +433,11 @@ fn Search.ask_one<Node, Label, E>(
 
   Link { label, direction } = @automaton.links.key_at(question.link)
   @record(question, call_neighbors(neighbors, @atlas.nodes.key_at(question.node), label, direction))
+
+  // Without this step the proof takes minutes, and is near the prover's limit.
+  prove if (old self).agrees_with(neighbors) { @agrees_with(neighbors) } by {
+    adds_an_answer(neighbors, @automaton.links, old @atlas, @atlas, question)
+  }
 }
 
 // A claim can't count the calls of a parameter, so they all go through here.
