@@ -214,22 +214,6 @@ pub fn LimitedSearch.count(self) -> Size { @so_far.search.found.size }
 pub fn LimitedSearch.nodes(self, skip: Size = 0) -> List<Node> {
   claim result == @so_far.nodes()[min(skip, @count())..]
 
-  // With an order, a match is listed only once every match that's as near has been sorted with it.
-  claim every query: Query<Node, Label> {
-    every node: Node {
-      every listed in result {
-        if @is_about(query)
-            and @so_far.search.order is not none
-            and not @so_far.search.has_ranked(node)
-            and @so_far.distance(listed) is some(distance) {
-          query.needs_at_least(distance + 1, node)
-        }
-      }
-    }
-  } by {
-    @so_far.ranks_whole_layers(query, node, listed)
-  }
-
   @found_after(skip).map(visit => @so_far.search.node_at(visit))
 }
 

@@ -83,7 +83,13 @@ proof fn Matches.misses_no_nearer_match(self, query: Query<Node, Label>, node: N
   }
 }
 
-proof fn Matches.ranks_whole_layers(self, query: Query<Node, Label>, node: Node, listed: Node) {
+// With an order, a match is listed only once every match that's as near has been sorted with it.
+internal proof fn Matches.ranks_whole_layers(
+  self,
+  query: Query<Node, Label>,
+  node: Node,
+  listed: Node,
+) {
   require @is_about(query) and @search.order is not none
   require @search.has_match(listed) and not @search.has_ranked(node)
   claim @distance(listed) is some(distance) and query.needs_at_least(distance + 1, node)
