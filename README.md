@@ -97,6 +97,22 @@ To handle just the refusal, write `catch PatternTooLarge(refusal) { … }` after
 
 A pattern becomes a set of stages, and the search visits each node at most once for each stage. So time and memory grow with the part of the graph that's reached, times the size of the pattern. In bench/main.stet, following any edges through a million nodes and five million edges takes 2 to 3 seconds, and their subgraph takes as long again.
 
+## Listing matches in your own order
+Matches that are equally near come in the order that the search meets them, which depends on how `neighbors` lists them. To choose it yourself, pass an `order` to `search_from`, `search_to` or their limited forms:
+
+```stet
+fn by_name(a: Text, b: Text) -> Bool { a < b }
+
+fn print_affected(goes_into: Pattern<Text, Link>) {
+  affected = goes_into.search_from(["Acme"], neighbors, order: by_name)
+  Console.print(affected.nodes().join(", "))  // Nearest first, and then by name.
+}
+```
+
+An `Order` says whether its first node comes before its second, so compare with `<` or `>`, and not `<=` or `>=`. It's trusted to be consistent. Like a test, it's a named function that can carry data, as in `order: by_rank(_, _, ranks)`, but can't do input or output. A search copies that data once, unless it's in a Frozen.
+
+Matches are still nearest first, and nodes that the order puts level stay as they'd be without it. `witnesses()` follows `nodes()`. An order doesn't change which nodes match, their distances or witnesses, or what's in the subgraph. It costs one sort of the matches at each distance, which adds about a second to the benchmark's million nodes.
+
 ## Limiting a search, and carrying it on
 Each query has a form that takes limits. A limit is a whole number from 0 up, any of them can be left out, and reaching one isn't a failure. This fetches the matches within 100 links, a page of 20 at a time:
 
@@ -135,7 +151,9 @@ A search that fills its page is unfinished even if there are no more matches, so
 
 A `PathSearch` has `is_finished()`, `least_edges_to_come()` and `path()`, which is a `Finding` too.
 
-`search.carry_on(neighbors)` goes on from where either kind stopped, and does nothing to a finished search. Pass a neighbor function for the same graph, and any fresh limits on further matches and questions. The limit on edges stays as it began. However you cut a search up, it ends with the same matches, witnesses and subgraph, and no answered question is asked again.
+`search.carry_on(neighbors)` goes on from where either kind stopped, and does nothing to a finished search. Pass a neighbor function for the same graph, and any fresh limits on further matches and questions. The limit on edges and any order stay as they began. However you cut a search up, it ends with the same matches, witnesses and subgraph, and no answered question is asked again.
+
+With an order, a search lists no match at a distance until it knows all that are as near, since any of them could come first. So a page of one match can take all the questions that lead to its distance, and a call that's stopped among those lists none of them yet.
 
 If `neighbors` fails during `carry_on`, you get its failure and keep the search, which may have gained matches before then. Carry on again, and only the question that failed is repeated. A failure in the first call leaves you no search, so if that matters, begin with `most_questions: 0`.
 
@@ -146,7 +164,7 @@ Of the limit, for any pattern:
 - `size()` returns the size that's defined above, and is none just when that's above 1,000,000. It ends, and doesn't panic.
 - A query fails with `PatternTooLarge` if the pattern is above the limit. It writes out no part of the pattern, starts no search and never calls the neighbor function.
 
-For any pattern within the limit and any finite graph, from either end:
+For any pattern within the limit and any finite graph, from either end, with any order or none:
 - `nodes()` and `has` give every node that a fitting path leads to, and no other. `nodes()` lists each once, nearest first.
 - `witness(node)` is a path in the graph that joins a known node to that one, and fits the pattern. No such path has fewer edges, and `distance(node)` is its number of edges. Both are none only if there's no such path. `witnesses()` lists the same paths, and a path's `end()` is its last node.
 - `shortest_path` returns such a path, or none only if there isn't one, although it stops early.
@@ -155,6 +173,7 @@ For any pattern within the limit and any finite graph, from either end:
 
 Of a limited search, at every stop, however often it has been carried on and whichever of those calls failed:
 - Each match so far is a real one, with a shortest witness, and they're listed once each, nearest first. No witness has more edges than the limit.
+- With an order, a match is listed only once every match that's as near has been found and sorted.
 - It says `:no_match` only if no path within the limit on edges makes the node match, and `:not_known_yet` just when it's unfinished and hasn't found the node. So a finished search has every match. The same goes for `path()`.
 - No match that's still to come has fewer edges than `least_edges_to_come()`, and no match so far has more.
 - It has a subgraph just when it's finished, and that has just the nodes and edges of the matching paths within the limit.
@@ -163,26 +182,30 @@ Of a limited search, at every stop, however often it has been carried on and whi
 
 Of the search that all the queries run:
 - On a finite graph it ends, whatever loops the graph and the pattern have. A query with no limits takes no more turns than the graph's nodes times the pattern's stages.
-- It doesn't panic, unless the neighbor function or a node test does.
+- It doesn't panic, unless the neighbor function, a node test or the order does.
+- Sorting the matches at one distance loses none, and puts them in the order if that's consistent, with level ones as the search met them. That the list then follows the sort is only tested.
 - A pattern within the limit is never refused. Its query, or a call that carries it on, fails just when the neighbor function does, with that same failure, and asks nothing after that.
 - If it succeeds, each answer that it stored is just what the neighbor function returned, and there was only one call for each question that it stored.
 - Turning a pattern into stages ends, and doesn't panic. The stages number at most twice the pattern's size, and one more.
 - Reading the matches ends. It doesn't panic, except for a subgraph of a search that's beyond the limit in NOTES.md.
 
 Where the proofs stop:
-- They're checked for nodes and labels that are numbers, with any graph and any test of whether a node is in a list (proved.stet). Other types, neighbor functions and tests run the same generic code.
+- They're checked for nodes and labels that are numbers, with any graph, any test of whether a node is in a list, and any order by a number for each node (proved.stet). Other types, neighbor functions, tests and orders run the same generic code.
 - The claims about matches and paths take it that the neighbor function's forward and backward answers describe the same edges in every call, and that those could be listed. So they say nothing of a function that ignores the direction, as the benchmark's does.
 - A claim about what the neighbor function returns leaves out one that uses a port or changes a variable. Such a function is only tested.
-- A claim about an answer covers the calls that return. The neighbor function and the node tests are taken to end, and memory not to run out. A search that fills its 2^32 visits counts as out of memory.
+- A claim about an answer covers the calls that return. The neighbor function, the node tests and the order are taken to end, and memory not to run out. A search that fills its 2^32 visits counts as out of memory.
 
 ## What's only tested
 - That a query that fails asked nothing twice before it did.
 - That a search that's cut up has its matches in the same order, with the very same witnesses, as one call.
-- That nothing is asked beyond the limit on edges, or beyond the last match when the limit on matches is reached.
+- That `nodes()` lists the matches at each distance as they were sorted, however the search is cut up.
+- That a search with an order has the very same witnesses as one without, asks the same questions, and lists level nodes as that one does.
+- That an order's matches are listed as soon as all that are as near are known.
+- That nothing is asked beyond the limit on edges, or beyond the last match's distance when the limit on matches is reached.
 - That carrying on redoes no work, and that a large limit on edges costs nothing.
 - That the neighbor function is asked just what the pattern leads to, and that `shortest_path` stops early, even in an endless graph.
 - That the same query gives the same witnesses each time.
 - That a refused query calls no node test, and that `size()` and a refusal are quick however large the counts are.
 - How a witness and a refusal are shown.
 
-tests/model.tests compares thousands of random queries with a slow model that has no stages and does no search. It also compares the questions that all three queries ask with the ones that the pattern leads to, and runs them with a neighbor function that fails at each question in turn. It checks limits on edges against the same model, and cuts searches up with random limits and failures.
+tests/model.tests compares thousands of random queries with a slow model that has no stages and does no search. It also compares the questions that all three queries ask with the ones that the pattern leads to, and runs them with a neighbor function that fails at each question in turn. It checks limits on edges against the same model, and cuts searches up with random limits and failures. It does all that with random orders too, and compares each of those searches with the same one in no order.
