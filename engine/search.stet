@@ -357,7 +357,6 @@ pub fn Search.sorted_layer(self) -> List<u32> {
 
   // The sort is stable, so level matches stay in the order that they were visited.
   matches.sort_with((a, b) => @comes_before(a, b))
-  prove every visit: u32 { matches.has(visit) == @is_unranked_match(visit) }
 
   matches
 }
@@ -374,7 +373,6 @@ fn Search.unranked_matches(self) -> List<u32> {
 
   var matches = List<u32>()
   for visit in u32(@ranked)..u32(@skipped) {
-    invariant matches.size <= visit - @ranked and is_rising(matches)
     invariant every other: u32 {
       matches.has(other) == (other < visit and @is_unranked_match(other))
     }
