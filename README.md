@@ -70,7 +70,7 @@ So nested counts multiply. For no upper limit pass `none`, and not a huge number
 
 All three queries refuse a pattern whose size is above 1,000,000, which is `max_pattern_size`. They fail with `PatternTooLarge` before they call the neighbor function or any node test, whatever the graph, the known nodes and your limits are. A refusal's time and memory don't grow with the counts.
 
-**On a large graph, hold patterns that come from outside to a lower limit of your own,** since a search's memory still grows with the nodes that it reaches times the pattern's size. Even on one node, a pattern at the limit can take 400 MB. `pattern.size()` returns the size without running a query, or none if it's above 1,000,000.
+**On a large graph, hold patterns that come from outside to a lower limit of your own,** since a search's memory still grows with the nodes and edges that it reaches, times the pattern's size. Even on one node, a pattern at the limit can take 400 MB. `pattern.size()` returns the size without running a query, or none if it's above 1,000,000.
 
 ```stet
 if pattern.size() is not some(size) or size > 200 { fail SearchTooComplex {} }
@@ -160,45 +160,45 @@ If `neighbors` fails during `carry_on`, you get its failure and keep the search,
 ## What's proved
 meaning.stet says what it is for a path to fit a pattern and for an answer to be right, with no stages or search in it. The proofs tie the queries to that.
 
-Of the limit, for any pattern:
+**The proofs about answers cover a neighbor function that only works its answer out from data in memory.** One that reads a database or a file, or changes a variable, runs the same search, but is only tested.
+
+The limit on a pattern's size:
 - `size()` returns the size that's defined above, and is none just when that's above 1,000,000. It ends, and doesn't panic.
-- A query fails with `PatternTooLarge` if the pattern is above the limit. It writes out no part of the pattern, starts no search and never calls the neighbor function.
+- A query fails with `PatternTooLarge` just when the pattern is above the limit. It does so before it prepares the pattern or calls the neighbor function.
 
-For any pattern within the limit and any finite graph, from either end, with any order or none:
+A query with no limits, from either end, with or without an order:
 - `nodes()` and `has` give every node that a fitting path leads to, and no other. `nodes()` lists each once, nearest first.
-- `witness(node)` is a path in the graph that joins a known node to that one, and fits the pattern. No such path has fewer edges, and `distance(node)` is its number of edges. Both are none only if there's no such path. `witnesses()` lists the same paths, and a path's `end()` is its last node.
-- `shortest_path` returns such a path, or none only if there isn't one, although it stops early.
+- `witness(node)` is a path in the graph that joins a known node to that one, and fits the pattern. No such path has fewer edges, and `distance(node)` is its number of edges. Both are none only if there's no such path. `witnesses()` lists the same paths in the order of `nodes()`, and a path's `end()` is its last node.
+- `shortest_path` returns such a path, or none only if there isn't one.
 - `subgraph()` and `subgraph_for` have every node and edge of the matching paths, once each, and no others.
-- An answer is never partial, even if the neighbor function fails on some questions.
 
-Of a limited search, at every stop, however often it has been carried on and whichever of those calls failed:
+A limited search, at every stop, however often it has been carried on and whichever of those calls failed:
 - Each match so far is a real one, with a shortest witness, and they're listed once each, nearest first. No witness has more edges than the limit.
-- With an order, a match is listed only once every match that's as near has been found and sorted.
-- It says `:no_match` only if no path within the limit on edges makes the node match, and `:not_known_yet` just when it's unfinished and hasn't found the node. So a finished search has every match. The same goes for `path()`.
+- It says `:no_match` only if no path within the limit on edges makes the node match, and `:not_known_yet` just when it's unfinished and hasn't listed the node. So a finished search has every match. The same goes for `path()`.
 - No match that's still to come has fewer edges than `least_edges_to_come()`, and no match so far has more.
 - It has a subgraph just when it's finished, and that has just the nodes and edges of the matching paths within the limit.
-- A call finds no more matches and asks no more questions than its limits allow. It stops unfinished only when it fails, reaches its limit on matches, or has used up its questions and needs another.
-- Carrying on loses no stored answer, even if it fails, and each question that's answered is a new one. It changes nothing in a finished search.
+- A call finds no more matches and asks no more questions than its limits allow. It stops unfinished only when it fails or reaches one of those two limits. That a search which has used up its questions really needs another is only tested.
+- Carrying on never asks a question that has been answered, even after a failure, and changes nothing in a finished search. That earlier matches keep their places, so that pages neither skip nor repeat one, is only tested.
 
-Of the search that all the queries run:
-- On a finite graph it ends, whatever loops the graph and the pattern have. A query with no limits takes no more turns than the graph's nodes times the pattern's stages.
+An order:
+- **That equally near matches are listed in your order is only tested.** Two parts of it are proved. No match is listed until all that are as near have been found. And the routine that sorts them loses none, follows a consistent order, and keeps level nodes as the search met them.
+
+Every query:
+- On a finite graph it ends, whatever loops the graph and the pattern have. With no limits, it visits each node at most once for each of the pattern's stages. There are at most twice as many stages as the pattern's size, plus one.
+- Unless its pattern is refused, it fails just when the neighbor function does, with that same failure, and asks nothing after that. So a failure is never passed off as a complete answer. The same goes for `carry_on`.
+- If it succeeds, it has asked each question only once.
 - It doesn't panic, unless the neighbor function, a node test or the order does.
-- Sorting the matches at one distance loses none, and puts them in the order if that's consistent, with level ones as the search met them. That the list then follows the sort is only tested.
-- A pattern within the limit is never refused. Its query, or a call that carries it on, fails just when the neighbor function does, with that same failure, and asks nothing after that.
-- If it succeeds, each answer that it stored is just what the neighbor function returned, and there was only one call for each question that it stored.
-- Turning a pattern into stages ends, and doesn't panic. The stages number at most twice the pattern's size, and one more.
 - Reading the matches ends. It doesn't panic, except for a subgraph of a search that's beyond the limit in NOTES.md.
 
 Where the proofs stop:
-- They're checked for nodes and labels that are numbers, with any graph, any test of whether a node is in a list, and any order by a number for each node (proved.stet). Other types, neighbor functions, tests and orders run the same generic code.
-- The claims about matches and paths take it that the neighbor function's forward and backward answers describe the same edges in every call, and that those could be listed. So they say nothing of a function that ignores the direction, as the benchmark's does.
-- A claim about what the neighbor function returns leaves out one that uses a port or changes a variable. Such a function is only tested.
-- A claim about an answer covers the calls that return. The neighbor function, the node tests and the order are taken to end, and memory not to run out. A search that fills its 2^32 visits counts as out of memory.
+- They're checked for nodes and labels that are numbers, with any graph, any test of whether a node is in a list, and any order by a number for each node (proved.stet). Other types, tests and orders run the same generic code.
+- They take it that the neighbor function describes one finite graph, with the same edges forward and backward, and that the graph doesn't change between calls. Nothing checks that, so a search that's carried on after a change can give a path that never existed.
+- They take it that the neighbor function, the node tests and the order end, and that memory doesn't run out. A search that needs more than 2^32 visits counts as out of memory.
 
 ## What's only tested
+Besides what's marked so above:
 - That a query that fails asked nothing twice before it did.
-- That a search that's cut up has its matches in the same order, with the very same witnesses, as one call.
-- That `nodes()` lists the matches at each distance as they were sorted, however the search is cut up.
+- That a search that's cut up has, at every stop, the first matches of a single call, in the same order and with the very same witnesses.
 - That a search with an order has the very same witnesses as one without, asks the same questions, and lists level nodes as that one does.
 - That an order's matches are listed as soon as all that are as near are known.
 - That nothing is asked beyond the limit on edges, or beyond the last match's distance when the limit on matches is reached.
