@@ -5,6 +5,7 @@ import pathfit {
   Direction, Edge, Finding, LimitedSearch, Matches, Order, Pattern, Subgraph, Witness,
 }
 import random
+import runtime
 
 // With so few nodes and labels, a random graph is full of loops and of paths that tie.
 type Node = Int where 0 <= it < 5
@@ -25,20 +26,21 @@ type Shape =
   | one_or_more(Shape)
   | repeat(Shape, Count, Count?)
 
-fn differs(node: Int, other: Int) -> Bool { node != other }
+fn differs(node: Int, other: Int, _ballast: [Int]) -> Bool { node != other }
 
-fn Shape.pattern(self) -> Pattern<Int, Label> {
+// Each test carries a copy of the ballast, which has no say in its answers.
+fn Shape.pattern(self, ballast: [Int] = []) -> Pattern<Int, Label> {
   match self {
     :step(label) => :step(label)
     :back(label) => :back(label)
-    :is_not(node) => :test(differs(_, node))
-    :sequence(parts) => :sequence(parts.map(part => part.pattern()))
-    :choice(options) => :choice(options.map(option => option.pattern()))
-    :reverse(body) => :reverse(body.pattern())
-    :optional(body) => :optional(body.pattern())
-    :zero_or_more(body) => :zero_or_more(body.pattern())
-    :one_or_more(body) => :one_or_more(body.pattern())
-    :repeat(body, least, most) => :repeat(body.pattern(), least, most)
+    :is_not(node) => :test(differs(_, node, ballast))
+    :sequence(parts) => :sequence(parts.map(part => part.pattern(ballast)))
+    :choice(options) => :choice(options.map(option => option.pattern(ballast)))
+    :reverse(body) => :reverse(body.pattern(ballast))
+    :optional(body) => :optional(body.pattern(ballast))
+    :zero_or_more(body) => :zero_or_more(body.pattern(ballast))
+    :one_or_more(body) => :one_or_more(body.pattern(ballast))
+    :repeat(body, least, most) => :repeat(body.pattern(ballast), least, most)
   }
 }
 
@@ -839,4 +841,42 @@ test "even an order that isn't consistent loses no match, and lists them nearest
 
   expect matches.nodes().sorted() == expected.keys().sorted()
   expect matches.nodes().map(node => expected[node]).is_sorted()
+}
+
+// Returns the work that a call does, copying included, as the test runner counts it. Unlike a time,
+// that's the same on any machine.
+fn work_of<E>(call: fn() fails E) -> Int fails E {
+  before = runtime.read(:test_steps) else panic("a native test counts its steps")
+  call()
+  (runtime.read(:test_steps) else panic("a native test counts its steps")) - before
+}
+
+// Returns the work of copying the pattern once, and the work of a query with it.
+fn Query.work_with(self, ballast: [Int], call: Call) -> (Int, Int) {
+  (pattern, known) = (@shape.pattern(ballast), @known.map(Int))
+  var copies = List<Pattern<Int, Label>>()
+  copying = work_of(() => copies.push(pattern))
+  searching = work_of(() => match call {
+    :search_from => _ = pattern.search_from(known, (n, l, way) => neighbors_in(@graph, n, l, way))
+    :search_to => _ = pattern.search_to(known, (n, l, way) => neighbors_in(@graph, n, l, way))
+    :shortest_path =>
+      _ = pattern.shortest_path(0, 1, (n, l, way) => neighbors_in(@graph, n, l, way))
+  })
+
+  (copying, searching)
+}
+
+test "whatever the counts are, a query's tests cost it no more than one copy of their data" {
+  call = each(Call.all)
+  var rng = random.new(6), counted_queries = 0
+  for _ in 0..1000 {
+    query = random_query(edit rng)
+    (light_copy, light_search) = query.work_with([0], call)
+    (heavy_copy, heavy_search) = query.work_with(List.filled(1000, 0), call)
+    expect heavy_search - light_search <= heavy_copy - light_copy
+    if heavy_copy > light_copy and query.shape is :repeat(_, 2..=3, none) { counted_queries += 1 }
+  }
+
+  // This guards against a generator that only makes easy queries.
+  expect counted_queries > 5
 }
