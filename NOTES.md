@@ -17,8 +17,9 @@ a search that's finished.
    search on, I still have it, unfinished, with every answer given so far.
 8. A query asks my neighbor function only what the pattern leads to, in fewer edges than my limit.
    It never asks the same thing twice, unless the question failed and I carry on.
-9. No count, however large, makes a query crash while it prepares the pattern. A pattern whose size
-   is above 1,000,000 is refused at once, whatever my limits are, and nothing is asked.
+9. No count, however large, makes a query crash while it prepares the pattern, whatever data its
+   tests carry. A pattern whose size is above 1,000,000 is refused at once, whatever my limits are,
+   and nothing is asked.
 10. A pattern within that limit is never refused. Its query fails just when my neighbor function
     does, with that same failure. Reaching one of my limits isn't a failure.
 11. A limit never makes an answer wrong. A search says that it's finished, that a node doesn't match

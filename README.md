@@ -54,7 +54,7 @@ Nodes and labels can be of any types that can be keys of a Map.
 
 A path may use a node or an edge more than once.
 
-Each query copies a test's data, and again for each count of a repeat around the test. Carry large data in a Frozen, as the demo does, and it's shared.
+A query copies a test's data once for each place where you wrote the test, whatever the counts around it are. To save even that copy, carry the data in a Frozen, as the demo does.
 
 ## The limit on a pattern's size
 A pattern's size is its number of parts, with the counts written out.

@@ -27,8 +27,8 @@ pub type Pattern<Node: Owned, Label: Owned> =
   | step(Label)
   // One edge with this label, from its target to its source.
   | back(Label)
-  // No edge, at a node that passes the test. Each query copies the data that the test carries, and
-  // again for each count of a `:repeat`, so put large data in a Frozen.
+  // No edge, at a node that passes the test. Each query copies the data that the test carries
+  // once, whatever the counts around it are. Data in a Frozen isn't copied at all.
   | test(fn(Node) -> Bool)
   // Each pattern in turn. With none, it fits just the paths that have no edges.
   | sequence(List<Pattern<Node, Label>>)

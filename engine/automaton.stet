@@ -6,6 +6,7 @@ part marking, layers
 
 import ../meaning { Walk, is_too_large, size_of }
 import ../pathfit { Direction, Pattern, PatternTooLarge }
+import ./outline { Part, Test, has_part, is_outline, outline_of }
 import ./reading { Count, Reading }
 
 pub const first_stage: u32 = 0
@@ -17,19 +18,23 @@ pub data Link<Label> { label: Label, direction: Direction }
 // A move that follows one edge. `link` is a position in the automaton's `links`.
 pub data Step { link: u32, to: u32 }
 
-// A move that stays at its node, if the node passes the test.
-pub data Skip<Node> { condition: (fn(Node) -> Bool)?, to: u32 }
+// A move that stays at its node, if the node passes the test. `test` is a position in the
+// automaton's `tests`.
+pub data Skip { test: u32?, to: u32 }
 
-pub data Stage<Node> { steps: List<Step> = [], skips: List<Skip<Node>> = [] }
+pub data Stage { steps: List<Step> = [], skips: List<Skip> = [] }
 
 pub type Automaton<Node: Key + Copy + Owned, Label: Key + Copy + Owned> {
-  pub readonly stages: List<Stage<Node>>,
+  pub readonly stages: List<Stage>,
   pub readonly links: Set<Link<Label>>,
+  // Skips share these by position and not in a Frozen, which a caller's constant couldn't hold.
+  pub readonly tests: List<Test<Node>>,
 }
   claim @stages.size > last_stage
   claim every stage in @stages {
-    (every skip in stage.skips { skip.to < @stages.size })
-      and every step in stage.steps { step.to < @stages.size and step.link < @links.size }
+    (every skip in stage.skips {
+      skip.to < @stages.size and if skip.test is some(test) { test < @tests.size }
+    }) and every step in stage.steps { step.to < @stages.size and step.link < @links.size }
   }
 
 // A part of the pattern that has yet to be laid between two stages.
@@ -38,6 +43,8 @@ pub type Automaton<Node: Key + Copy + Owned, Label: Key + Copy + Owned> {
 // stage without running into each other, and why each loop gets stages of its own.
 type Piece<Node: Owned, Label: Owned> {
   pattern: read Pattern<Node, Label>,
+  // The pattern's number in the outline, which is the same for all of its copies.
+  part: Int,
   direction: Direction,
   from: u32,
   to: u32,
@@ -57,15 +64,17 @@ pub fn Automaton.new(pattern: Pattern<Node, Label>, direction: Direction) -> Aut
 
   if pattern.size() is none { fail PatternTooLarge {} }
 
-  var automaton = Automaton<Node, Label> { stages: [Stage {}, Stage {}], links: Set() }
+  (outline, tests) = outline_of(pattern)
+  var automaton = Automaton<Node, Label> { stages: [Stage {}, Stage {}], links: Set(), tests }
 
   // A queue in place of recursion lets a pattern be nested to any depth.
   var pending = Deque<Piece<Node, Label>>()
-  pending.push_back(Piece { pattern, direction, from: first_stage, to: last_stage })
+  pending.push_back(Piece { pattern, part: 0, direction, from: first_stage, to: last_stage })
   proof automaton.begins_right(pending.items()[0])
   while pending.pop_front() is some(piece) {
     decreases work_in(pending.items())
     invariant automaton.has_ends_of(pending.items())
+    invariant is_outline(outline, automaton.tests) and are_parts_of(outline, pending.items())
     invariant automaton.stages.size + 2 * work_in(pending.items()) - pending.size
       <= 2 * size_of(pattern) + 1
 
@@ -74,7 +83,7 @@ pub fn Automaton.new(pattern: Pattern<Node, Label>, direction: Direction) -> Aut
 
     spec earlier = automaton
     spec rest = pending.items()
-    pieces = automaton.lay(piece)
+    pieces = automaton.lay(piece, outline)
     for done, inner in pieces {
       invariant identical(pending.items(), rest + pieces[..done])
 
@@ -88,24 +97,31 @@ pub fn Automaton.new(pattern: Pattern<Node, Label>, direction: Direction) -> Aut
 }
 
 // Adds the stages and moves of a piece's outermost layer, and returns the pieces inside it.
-fn Automaton.lay(edit self, piece: Piece<Node, Label>) -> List<Piece<Node, Label>> {
+fn Automaton.lay(
+  edit self,
+  piece: Piece<Node, Label>,
+  outline: [Part<Node, Label>],
+) -> List<Piece<Node, Label>> {
   from piece
   spec base = old @stages.size
 
   require piece.from < @stages.size and piece.to < @stages.size
   proved require @stages.size + size_of(piece.pattern) < 1 << 32
+  proved require is_outline(outline, @tests) and has_part(outline, piece.part, piece.pattern)
   claim never panics
+  claim identical(@tests, old @tests) and are_parts_of(outline, result)
   claim @stages.size >= base and @has_ends_of(result)
   claim @lays_out(old self, piece, result)
   claim work_in(result) < size_of(piece.pattern)
   claim @stages.size <= base + result.size + 1
 
-  Piece { pattern, direction, from, to } = piece
+  Piece { pattern, part: _, direction, from, to } = piece
+  part = Int(outline[piece.part].first_inner)
   var inner = List<Piece<Node, Label>>()
   match pattern {
     :step(label) => @add_step(from, Link { label, direction }, to)
     :back(label) => @add_step(from, Link { label, direction: direction.opposite() }, to)
-    :test(condition) => @add_test(from, condition, to)
+    :test(_) => @add_test(from, outline[piece.part].test, to)
     :sequence(parts) => {
       if parts.is_empty() { @add_skip(from, to) }
       var at = from
@@ -120,6 +136,7 @@ fn Automaton.lay(edit self, piece: Piece<Node, Label>) -> List<Piece<Node, Label
 
         invariant inner.size == index and every i, each in inner {
           identical(each.pattern, parts[if direction is :forward { i } else { parts.size - 1 - i }])
+            and has_part(outline, each.part, each.pattern)
             and each.direction == direction
             and each.from == stage_in_line(from, base, i)
             and each.to == if i == parts.size - 1 { Int(to) } else { base + i }
@@ -131,30 +148,41 @@ fn Automaton.lay(edit self, piece: Piece<Node, Label>) -> List<Piece<Node, Label
 
         position = if direction is :forward { index } else { parts.size - 1 - index }
         next = if index == parts.size - 1 { to } else { @add_stage() }
-        inner.push(Piece { pattern: parts[position], direction, from: at, to: next })
+        inner.push(Piece {
+          pattern: parts[position],
+          part: part + position,
+          direction,
+          from: at,
+          to: next,
+        })
+
         at = next
       }
     }
     :choice(options) => {
-      for option in options { inner.push(Piece { ..piece, pattern: option }) }
+      for index, option in options {
+        inner.push(Piece { ..piece, pattern: option, part: part + index })
+      }
     }
-    :reverse(body) => inner.push(Piece { pattern: body, direction: direction.opposite(), from, to })
+    :reverse(body) =>
+      inner.push(Piece { pattern: body, part, direction: direction.opposite(), from, to })
     :optional(body) => {
       @add_skip(from, to)
-      inner.push(Piece { ..piece, pattern: body })
+      inner.push(Piece { ..piece, pattern: body, part })
     }
     :zero_or_more(body) => {
       hub = @add_stage()
       @add_skip(from, hub)
       @add_skip(hub, to)
-      inner.push(Piece { pattern: body, direction, from: hub, to: hub })
+      inner.push(Piece { pattern: body, part, direction, from: hub, to: hub })
     }
-    :one_or_more(body) => return @lay_at_least(Piece { ..piece, pattern: body }, 1)
-    :repeat(body, least, none) => return @lay_at_least(Piece { ..piece, pattern: body }, least)
+    :one_or_more(body) => return @lay_at_least(Piece { ..piece, pattern: body, part }, 1)
+    :repeat(body, least, none) =>
+      return @lay_at_least(Piece { ..piece, pattern: body, part }, least)
     // This fits nothing, and copies of the body would only send the search down a dead end.
     :repeat(_, least, some(most)) if least > most => {}
     :repeat(body, least, some(most)) => {
-      return @lay_between(Piece { ..piece, pattern: body }, least, most)
+      return @lay_between(Piece { ..piece, pattern: body, part }, least, most)
     }
   }
 
@@ -173,6 +201,10 @@ fn Automaton.lay_at_least(
 
   require body.from < @stages.size and body.to < @stages.size
   claim @stages.size >= base and @has_ends_of(result)
+  claim every piece in result {
+    piece.part == body.part and identical(piece.pattern, body.pattern)
+  }
+
   claim work_in(result) == max(least, 1) * size_of(body.pattern)
   claim @stages.size == base + result.size + 1
   claim every marking: Marking<Node, Label> {
@@ -215,6 +247,10 @@ fn Automaton.lay_between(
 
   require body.from < @stages.size and body.to < @stages.size
   claim @stages.size >= base and @has_ends_of(result)
+  claim every piece in result {
+    piece.part == body.part and identical(piece.pattern, body.pattern)
+  }
+
   claim work_in(result) == most * size_of(body.pattern)
   claim @stages.size == base + result.size
   claim every marking: Marking<Node, Label> {
@@ -260,18 +296,18 @@ fn Automaton.add_skip(edit self, from: u32, to: u32) {
     @is_closed(marking) == ((old self).is_closed(marking) and marking.flows(from, to))
   }
 
-  @stages[from].skips.push(Skip { condition: none, to })
+  @stages[from].skips.push(Skip { test: none, to })
 }
 
-fn Automaton.add_test(edit self, from: u32, take condition: fn(Node) -> Bool, to: u32) {
-  require from < @stages.size and to < @stages.size
+fn Automaton.add_test(edit self, from: u32, test: u32, to: u32) {
+  require from < @stages.size and to < @stages.size and test < @tests.size
   claim @stages.size == old @stages.size
   claim every marking: Marking<Node, Label> {
     @is_closed(marking)
-      == ((old self).is_closed(marking) and marking.follows_skip(from, Skip { condition, to }))
+      == ((old self).is_closed(marking) and marking.follows_skip(@tests, from, Skip { test, to }))
   }
 
-  @stages[from].skips.push(Skip { condition, to })
+  @stages[from].skips.push(Skip { test, to })
 }
 
 fn Automaton.add_step(edit self, from: u32, link: Link<Label>, to: u32) {

@@ -9,7 +9,7 @@ fn fits(pattern: Letters, word: Str, direction: Direction = :forward) -> Bool {
   while pending.pop() is some((node, stage)) {
     if not seen.add((node, stage)) { continue }
     for skip in automaton.stages[stage].skips {
-      if skip.condition is some(passes) and not passes(node) { continue }
+      if skip.test is some(test) and not automaton.tests[test](node) { continue }
       pending.push((node, skip.to))
     }
 

@@ -296,7 +296,7 @@ proof fn Marking.arrives_in_time(self, piece: Piece<Node, Label>, count: Int, at
 
 pub proof fn Automaton.skip_leads_on(self, walk: Walk<Node, Label>, from: u32, to: u32) {
   require from < @stages.size and @leads(walk, from)
-  require any skip in @stages[from].skips { skip.to == to and passes(skip, walk.end()) }
+  require any skip in @stages[from].skips { skip.to == to and passes(@tests, skip, walk.end()) }
   claim @leads(walk, to)
 }
 

@@ -57,19 +57,20 @@ pub spec fn Automaton.leads(self, walk: Walk<Node, Label>, stage: Int) -> Bool {
 pub spec fn Automaton.is_closed(self, marking: Marking<Node, Label>) -> Bool {
   opaque
   every from, stage in @stages {
-    (every skip in stage.skips { marking.follows_skip(from, skip) }) and every step in stage.steps {
-      marking.follows_link(from, @links.key_at(step.link), step.to)
-    }
+    (every skip in stage.skips { marking.follows_skip(@tests, from, skip) })
+      and every step in stage.steps {
+        marking.follows_link(from, @links.key_at(step.link), step.to)
+      }
   }
 }
 
-pub spec fn passes<Node>(skip: Skip<Node>, node: Node) -> Bool {
-  if skip.condition is some(condition) { condition(node) } else { true }
+pub spec fn passes<Node>(tests: [Test<Node>], skip: Skip, node: Node) -> Bool {
+  if skip.test is some(test) { test < tests.size and tests[test](node) } else { true }
 }
 
-spec fn Marking.follows_skip(self, from: Int, skip: Skip<Node>) -> Bool {
+spec fn Marking.follows_skip(self, tests: [Test<Node>], from: Int, skip: Skip) -> Bool {
   every at in 0..=@walk.size() {
-    if @has(from, at) and passes(skip, @walk.nodes[at]) { @has(skip.to, at) }
+    if @has(from, at) and passes(tests, skip, @walk.nodes[at]) { @has(skip.to, at) }
   }
 }
 
@@ -121,7 +122,7 @@ spec fn Marking.agrees_below(self, other: Marking<Node, Label>, base: Int) -> Bo
 // What's asked of a marking by the moves and the inner pieces that `lay` makes for a piece, if it
 // numbers its new stages from `base`.
 spec fn Marking.obeys(self, piece: Piece<Node, Label>, base: Int) -> Bool {
-  Piece { pattern, direction, from, to } = piece
+  Piece { pattern, part: _, direction, from, to } = piece
   match pattern {
     :step(_) | :back(_) | :test(_) => @carries_piece(piece)
     :sequence(parts) => (if parts.is_empty() { @flows(from, to) } else { true })
@@ -188,10 +189,18 @@ spec fn is_line<Node: Key + Copy + Owned, Label: Key + Copy + Owned>(
 ) -> Bool {
   every index, piece in copies {
     identical(piece.pattern, body.pattern)
+      and piece.part == body.part
       and piece.direction == body.direction
       and piece.from == stage_in_line(body.from, base, index)
       and piece.to == base + index
   }
+}
+
+spec fn are_parts_of<Node: Key + Copy + Owned, Label: Key + Copy + Owned>(
+  outline: [Part<Node, Label>],
+  pieces: [Piece<Node, Label>],
+) -> Bool {
+  every piece in pieces { has_part(outline, piece.part, piece.pattern) }
 }
 
 spec fn Automaton.has_ends_of(self, pieces: [Piece<Node, Label>]) -> Bool {

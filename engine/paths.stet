@@ -121,7 +121,9 @@ pub proof fn Search.misses_no_path(self, walk: Walk<Node, Label>) {
   prove every from, stage in @automaton.stages {
     every index, skip in stage.skips {
       every at in 0..=walk.size() {
-        if marking.has(from, at) and passes(skip, walk.nodes[at]) { marking.has(skip.to, at) }
+        if marking.has(from, at) and passes(@automaton.tests, skip, walk.nodes[at]) {
+          marking.has(skip.to, at)
+        }
       }
     }
   } by {
@@ -148,7 +150,7 @@ proof fn Search.covers_skip(self, node: Node, stage: Int, index: Int, distance: 
   spec skip = @automaton.stages[stage].skips[index]
 
   require 0 <= stage < @automaton.stages.size and 0 <= index < @automaton.stages[stage].skips.size
-  require passes(skip, node) and @covers(node, stage, distance)
+  require passes(@automaton.tests, skip, node) and @covers(node, stage, distance)
 
   claim @covers(node, skip.to, distance)
 }

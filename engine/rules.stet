@@ -131,7 +131,7 @@ pub spec fn allows<Node: Key + Copy + Owned, Label: Key + Copy + Owned>(
       and answer.has(to.node)
   } else {
     to.node == from.node and from.node < atlas.nodes.size and any skip in stage.skips {
-      skip.to == to.stage and passes(skip, atlas.nodes.key_at(from.node))
+      skip.to == to.stage and passes(automaton.tests, skip, atlas.nodes.key_at(from.node))
     }
   }
 }
@@ -156,15 +156,16 @@ spec fn is_sound<Node: Key + Copy + Owned, Label: Key + Copy + Owned>(
 }
 
 spec fn reaches_by_skips<Node: Key + Copy + Owned>(
+  tests: [Test<Node>],
   atlas: Atlas<Node>,
   trail: Trail,
   from: u32,
   node: u32,
-  skips: [Skip<Node>],
+  skips: [Skip],
   distance: Int,
 ) -> Bool {
   node < atlas.nodes.size and every skip in skips {
-    if passes(skip, atlas.nodes.key_at(node)) {
+    if passes(tests, skip, atlas.nodes.key_at(node)) {
       trail.has_moved(from, none, Place { node, stage: skip.to }, distance)
     }
   }
@@ -194,7 +195,15 @@ spec fn has_taken_skips<Node: Key + Copy + Owned, Label: Key + Copy + Owned>(
 ) -> Bool {
   (place, visit) = (trail.visits.key_at(at), trail.visits.value_at(at))
   automaton.stages.get(place.stage) is some(stage)
-    and reaches_by_skips(atlas, trail, u32(at), place.node, stage.skips, visit.distance)
+    and reaches_by_skips(
+      automaton.tests,
+      atlas,
+      trail,
+      u32(at),
+      place.node,
+      stage.skips,
+      visit.distance,
+    )
 }
 
 // Whether each step from this visit was asked about and recorded, and leads at most one edge on.

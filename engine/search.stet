@@ -8,6 +8,7 @@ import ../meaning {
 import ../pathfit { Direction, Edge, Limit, Order }
 import ./atlas { Atlas, Question }
 import ./automaton { Automaton, Link, Marking, Skip, Step, first_stage, last_stage, passes }
+import ./outline { Test }
 import ./trail { Move, Moves, Place, Trail, edge_count }
 
 // The trail's visits are also the queue. `skipped` and `stepped` count the ones whose skips and
@@ -315,11 +316,22 @@ fn Search.take_skips(edit self) {
   skips = @automaton.stages[stage].skips
   for done, skip in skips {
     invariant @trail.keeps(old @trail) and @trail.keeps_moves(old @trail)
-    invariant reaches_by_skips(@atlas, @trail, visit, node, skips[..done], @trail.distance(visit))
+    invariant reaches_by_skips(
+      @automaton.tests,
+      @atlas,
+      @trail,
+      visit,
+      node,
+      skips[..done],
+      @trail.distance(visit),
+    )
     invariant @trail.extends_at(old @trail, @trail.distance(visit))
     invariant is_sound(@automaton, @atlas, @origin_count, @trail)
 
-    if skip.condition is some(condition) and not condition(@atlas.nodes.key_at(node)) { continue }
+    if skip.test is some(test) and not @automaton.tests[test](@atlas.nodes.key_at(node)) {
+      continue
+    }
+
     @trail.add_move(visit, none, Place { node, stage: skip.to })
   }
 

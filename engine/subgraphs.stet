@@ -121,7 +121,9 @@ pub proof fn Search.flags_every_path(self, walk: Walk<Node, Label>, goals: [u32]
   prove every from, stage in @automaton.stages {
     every index, skip in stage.skips {
       every at in 0..=walk.size() {
-        if marking.has(from, at) and passes(skip, walk.nodes[at]) { marking.has(skip.to, at) }
+        if marking.has(from, at) and passes(@automaton.tests, skip, walk.nodes[at]) {
+          marking.has(skip.to, at)
+        }
       }
     }
   } by {
@@ -162,7 +164,7 @@ proof fn Search.tracks_skip(
 
   require 0 <= stage < @automaton.stages.size and 0 <= index < @automaton.stages[stage].skips.size
   require @is_finished and @trail.counts_edges_to(goals, left)
-  require @tracks(left, walk, stage, at) and passes(skip, walk.nodes[at])
+  require @tracks(left, walk, stage, at) and passes(@automaton.tests, skip, walk.nodes[at])
 
   claim @tracks(left, walk, skip.to, at)
 }
