@@ -35,3 +35,27 @@ test "two tests inside a large count each keep their own set" {
   expect pattern.search_from([0], two_nodes).nodes().is_empty()
   expect pattern.search_to([0], two_nodes).nodes().is_empty()
 }
+
+// Each node from 0 to 11,110 has ten children.
+fn tree(node: Int, _label: Text, _direction: Direction) -> List<Int> {
+  if node <= 11_110 { List.filled_by(10, i => 10 * node + 1 + i) } else { [] }
+}
+
+test "each of 111,110 matches has its own subgraph" {
+  matches = Route.one_or_more(x).search_from([0], tree)
+  nodes = matches.nodes()
+  expect nodes.size == 111_110
+  expect nodes.sum(node => matches.subgraph_for([node]).edges.size) == 543_210
+
+  last = matches.subgraph_for([111_110])
+  expect last.nodes == [0, 10, 110, 1110, 11_110, 111_110]
+  expect last.edges.map(edge => (edge.source, edge.target))
+    == [(0, 10), (10, 110), (110, 1110), (1110, 11_110), (11_110, 111_110)]
+}
+
+test "each match of a limited search that's finished has its own subgraph" {
+  search = Route.one_or_more(x).limited_search_from([0], tree, most_edges: 4)
+  expect search.count() == 11_110
+  subgraphs = search.nodes().filter_map(node => search.subgraph_for([node]))
+  expect subgraphs.sum(subgraph => subgraph.edges.size) == 43_210
+}
