@@ -880,3 +880,29 @@ test "whatever the counts are, a query's tests cost it no more than one copy of 
   // This guards against a generator that only makes easy queries.
   expect counted_queries > 5
 }
+
+// Searches several copies of the graph at once, and returns the work of reading the subgraph for
+// each node of the first. No edge joins the copies, so the others don't lead to those nodes.
+fn Query.work_of_subgraphs(self, copies: Int, most_edges: EdgeLimit?) -> Int {
+  known = List.filled_by(copies, at => @known.map(node => 5 * at + node)).join([])
+  search = @shape.pattern().limited_search_from(
+    known,
+    (n, l, way) => neighbors_in(@graph, n % 5, l, way).map(next => n - n % 5 + next),
+    most_edges,
+  )
+
+  work_of(() => {
+    for node in 0..5 { _ = search.subgraph_for([node]) }
+  })
+}
+
+test "the work of a subgraph doesn't grow with the rest of the search" {
+  var rng = random.new(7)
+  for _ in 0..500 {
+    query = random_query(edit rng)
+    most_edges: EdgeLimit? = if rng.below(2) == 0 { none } else { rng.below(7) }
+
+    // The work isn't quite the same, since other keys collide in the hash tables.
+    expect query.work_of_subgraphs(50, most_edges) <= 2 * query.work_of_subgraphs(1, most_edges)
+  }
+}
