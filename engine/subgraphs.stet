@@ -48,7 +48,7 @@ pub proof fn Search.flagged_visit_finishes(
   goals: [u32],
   left: [u32?],
 ) {
-  require @trail.counts_edges_to(goals, left)
+  require @trail.counts_edges_to(goals, left, @most_edges)
     and @arrives(walk, visit)
     and @goes_on(left, visit, walk.size())
   claim @can_finish(walk, goals)
@@ -111,7 +111,7 @@ spec fn Search.tracks(self, left: [u32?], walk: Walk<Node, Label>, stage: Int, a
 }
 
 pub proof fn Search.flags_every_path(self, walk: Walk<Node, Label>, goals: [u32], left: [u32?]) {
-  require @is_finished and @trail.counts_edges_to(goals, left)
+  require @is_finished and @trail.counts_edges_to(goals, left, @most_edges)
   require @could_see(walk) and @automaton.accepts(walk) and is_allowed(walk.size(), @most_edges)
   require @visit_at(walk.end(), last_stage) is some(goal) and goals.has(goal)
   claim @flags_walk(left, walk, walk.size())
@@ -163,7 +163,7 @@ proof fn Search.tracks_skip(
   spec skip = @automaton.stages[stage].skips[index]
 
   require 0 <= stage < @automaton.stages.size and 0 <= index < @automaton.stages[stage].skips.size
-  require @is_finished and @trail.counts_edges_to(goals, left)
+  require @is_finished and @trail.counts_edges_to(goals, left, @most_edges)
   require @tracks(left, walk, stage, at) and passes(@automaton.tests, skip, walk.nodes[at])
 
   claim @tracks(left, walk, skip.to, at)
@@ -179,7 +179,7 @@ proof fn Search.tracks_step(
   at: Int,
 ) {
   require 0 <= stage < @automaton.stages.size and @automaton.stages[stage].steps.has(step)
-  require @is_finished and @trail.counts_edges_to(goals, left) and @could_see(walk)
+  require @is_finished and @trail.counts_edges_to(goals, left, @most_edges) and @could_see(walk)
   require 0 <= at < walk.size() and walk.links[at] == @automaton.links.key_at(step.link)
   require @tracks(left, walk, stage, at) and is_allowed(walk.size(), @most_edges)
   claim @tracks(left, walk, step.to, at + 1)

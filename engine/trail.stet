@@ -1,7 +1,10 @@
 // The record of a search: the places that it has visited, and the moves that it made between them.
 // Nodes, stages and links are all numbers here, and a visit's number is its position.
 
+part arrivals
+
 import graph { Graph }
+import ../meaning { is_allowed }
 
 // A node at one stage of the pattern.
 pub data Place { node: u32, stage: u32 }
@@ -92,6 +95,30 @@ pub spec fn Trail.is_nearest_first(self) -> Bool {
   }
 }
 
+// The edges in a path that takes the best way to a move, and then makes it.
+pub spec fn Trail.distance_after(self, move: Move) -> Int {
+  edge_count(move.link) + if move.from < @visits.size { @distance(move.from) } else { 0 }
+}
+
+// Whether a path can make this move, and go on for this many edges within the limit.
+pub spec fn Trail.has_room(self, move: Move, edges: Int, most_edges: Int?) -> Bool {
+  is_allowed(@distance_after(move) + edges, most_edges)
+}
+
+pub spec fn Trail.has_moves_nearest_first(self) -> Bool {
+  opaque
+  every later in 0..@moves.size {
+    every earlier in 0..later {
+      @distance_after(@moves[earlier]) <= @distance_after(@moves[later])
+    }
+  }
+}
+
+pub spec fn Trail.last_move_distance(self) -> Int {
+  opaque
+  if @moves.last() is some(move) { @distance_after(move) } else { 0 }
+}
+
 // Whether no visit is farther than this.
 pub spec fn Trail.is_within(self, distance: Int) -> Bool {
   every at in 0..@visits.size { @visits.value_at(at).distance <= distance }
@@ -129,6 +156,10 @@ pub fn Trail.add_move(edit self, from: u32, link: u32?, place: Place) {
   claim @extends_at(old self, edges) and @keeps(old self)
   claim if (old self).is_within(edges) { @reaches(place, edges) }
   claim @has_move(from, link, place) and @keeps_moves(old self)
+  claim @last_move_distance() == edges
+  claim if (old self).has_moves_nearest_first() and (old self).last_move_distance() <= edges {
+    @has_moves_nearest_first()
+  }
 
   distance = @distance(from) + if link is none { 0 } else { 1 }
   to = @visits.position_or_insert(place, Visit { distance, via: @moves.size })
@@ -180,12 +211,15 @@ pub spec fn Trail.leads_to(self, visit: u32, goals: [u32], edges: Int) -> Bool {
   any moves: Moves { @leads_within(visit, goals, edges, moves.count) }
 }
 
-// Whether `left` gives each visit the fewest edges that lead from it to one of `goals`.
-pub spec fn Trail.counts_edges_to(self, goals: [u32], left: [u32?]) -> Bool {
+// Whether `left` gives each visit the fewest edges that lead from it to one of `goals`. It may
+// leave out the moves that no path within the limit has room for.
+pub spec fn Trail.counts_edges_to(self, goals: [u32], left: [u32?], most_edges: Int?) -> Bool {
   left.size == @visits.size
     and (every goal in goals { is_at_most(left, goal, 0) })
     and (every move in @moves {
-      if left[move.to] is some(edges) { is_at_most(left, move.from, edges + edge_count(move.link)) }
+      if left[move.to] is some(edges) and @has_room(move, edges, most_edges) {
+        is_at_most(left, move.from, edges + edge_count(move.link))
+      }
     })
     and every visit in 0..left.size {
       if left[visit] is some(edges) { @leads_to(u32(visit), goals, edges) }
@@ -200,7 +234,7 @@ pub spec fn is_at_most(left: [u32?], visit: Int, most: Int) -> Bool {
 // there's no such series.
 pub fn Trail.edges_to(self, goals: [u32]) -> List<u32?> {
   require every goal in goals { goal < @visits.size }
-  claim @counts_edges_to(goals, result)
+  claim @counts_edges_to(goals, result, none)
   claim never panics except [too_large_for_a_subgraph]
   claim before too_large_for_a_subgraph() { max(@visits.size, @moves.size) > 1 << 30 }
 

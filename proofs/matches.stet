@@ -161,7 +161,7 @@ proof fn Matches.flags_what_is_used(
 ) {
   require @answers(query)
     and @are_goals_for(goals, wanted)
-    and @search.trail.counts_edges_to(goals, left)
+    and @search.trail.counts_edges_to(goals, left, @search.most_edges)
   claim every node: Node {
     @search.flags_node(left, node) == any matched in wanted { query.uses_node(matched, node) }
   }
@@ -222,7 +222,7 @@ proof fn Matches.flags_a_match(
 ) {
   require @answers(query)
     and query.makes_match(path, node)
-    and @search.trail.counts_edges_to(goals, left)
+    and @search.trail.counts_edges_to(goals, left, @search.most_edges)
   require if @search.match_of(node) is some(goal) { goals.has(goal) }
   claim @flags_all_of(left, path)
 
