@@ -12,7 +12,8 @@ a search that's finished.
 3. A witness is a real path in my graph, it joins the two ends, and it fits my pattern.
 4. No path that fits has fewer edges than the witness.
 5. A search of a finite graph ends, whatever loops the graph or the pattern has.
-6. The subgraph has every edge that takes part in a match, and no other.
+6. The subgraph has every edge that takes part in a match, and no other. The subgraph for some
+   matches has every edge that takes part in those, and no other, however I get it.
 7. If my neighbor function fails, I get its failure, and never a partial answer. If I was carrying a
    search on, I still have it, unfinished, with every answer given so far.
 8. A query asks my neighbor function only what the pattern leads to, in fewer edges than my limit.

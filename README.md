@@ -93,9 +93,26 @@ To handle just the refusal, write `catch PatternTooLarge(refusal) { … }` after
 | `distance(node)` | The fewest edges in a path that makes the node match. |
 | `witness(node)`, `witnesses()` | Such a path, for one node or for each. It has a `start`, `hops` and an `end()`, in the pattern's order. |
 | `subgraph()` | The `nodes` and `edges` of all the paths that fit, and not just of the shortest. |
-| `subgraph_for(nodes)` | The same, for only the paths that make those nodes match. Each call goes through the whole search. |
+| `subgraph_for(nodes)` | The same, for only the paths that make those nodes match. Each call goes through the whole search, unless you've prepared for it, as below. |
 
 A pattern becomes a set of stages, and the search visits each node at most once for each stage. So time and memory grow with the part of the graph that's reached, times the size of the pattern. In bench/main.stet, following any edges through a million nodes and five million edges takes 2 to 3 seconds, and their subgraph takes as long again.
+
+## A subgraph for each match
+If you want many subgraphs from one search, call `prepare_subgraphs()` first:
+
+```stet
+fn print_links(goes_into: Pattern<Text, Link>) {
+  var affected = goes_into.search_from(["Acme"], neighbors)
+  affected.prepare_subgraphs()
+  for product in affected.nodes() {
+    Console.print("{product}: {affected.subgraph_for([product]).edges.size} links")
+  }
+}
+```
+
+That goes through the search once, in less time than `subgraph()` takes, and keeps an index with the matches. Each `subgraph_for` then takes time only for the part of the search that leads to its nodes, and gives the same nodes and edges, in the same order. For a single subgraph, it isn't worth preparing.
+
+A `LimitedSearch` has `prepare_subgraphs()` too. Call it once the search is finished, since it does nothing before then.
 
 ## Listing matches in your own order
 Matches that are equally near come in the order that the search meets them, which depends on how `neighbors` lists them. To choose it yourself, pass an `order` to `search_from`, `search_to` or their limited forms:
@@ -170,13 +187,13 @@ A query with no limits, from either end, with or without an order:
 - `nodes()` and `has` give every node that a fitting path leads to, and no other. `nodes()` lists each once, nearest first.
 - `witness(node)` is a path in the graph that joins a known node to that one, and fits the pattern. No such path has fewer edges, and `distance(node)` is its number of edges. Both are none only if there's no such path. `witnesses()` lists the same paths in the order of `nodes()`, and a path's `end()` is its last node.
 - `shortest_path` returns such a path, or none only if there isn't one.
-- `subgraph()` and `subgraph_for` have every node and edge of the matching paths, once each, and no others.
+- `subgraph()` and `subgraph_for` have every node and edge of the matching paths, once each, and no others, with or without `prepare_subgraphs()`.
 
 A limited search, at every stop, however often it has been carried on and whichever of those calls failed:
 - Each match so far is a real one, with a shortest witness, and they're listed once each, nearest first. No witness has more edges than the limit.
 - It says `:no_match` only if no path within the limit on edges makes the node match, and `:not_known_yet` just when it's unfinished and hasn't listed the node. So a finished search has every match. The same goes for `path()`.
 - No match that's still to come has fewer edges than `least_edges_to_come()`, and no match so far has more.
-- It has a subgraph just when it's finished, and that has just the nodes and edges of the matching paths within the limit.
+- It has a subgraph just when it's finished, and that has just the nodes and edges of the matching paths within the limit, with or without `prepare_subgraphs()`.
 - A call finds no more matches and asks no more questions than its limits allow. It stops unfinished only when it fails or reaches one of those two limits. That a search which has used up its questions really needs another is only tested.
 - Carrying on never asks a question that has been answered, even after a failure, and changes nothing in a finished search. That earlier matches keep their places, so that pages neither skip nor repeat one, is only tested.
 
@@ -204,6 +221,8 @@ Besides what's marked so above:
 - That nothing is asked beyond the limit on edges, or beyond the last match's distance when the limit on matches is reached.
 - That carrying on redoes no work, and that a large limit on edges costs nothing.
 - That the neighbor function is asked just what the pattern leads to, and that `shortest_path` stops early, even in an endless graph.
+- That a query copies a test's data only once, whatever the counts are.
+- That a prepared `subgraph_for` does no work for the rest of the search, and lists its nodes and edges in the same order as an unprepared one.
 - That the same query gives the same witnesses each time.
 - That a refused query calls no node test, and that `size()` and a refusal are quick however large the counts are.
 - How a witness and a refusal are shown.

@@ -293,6 +293,13 @@ pub fn LimitedSearch.subgraph_for(self, nodes: [Node]) -> Subgraph<Node, Label>?
   if @is_finished() { @so_far.subgraph_for(nodes) } else { none }
 }
 
+// Like `Matches.prepare_subgraphs`, but it does nothing while the search is unfinished.
+pub fn LimitedSearch.prepare_subgraphs(edit self) {
+  claim identical(@so_far.search, old @so_far.search) and @so_far.direction == old @so_far.direction
+
+  @so_far.prepare_subgraphs()
+}
+
 // A search for a shortest path, which may be unfinished.
 pub type PathSearch<Node: Key + Copy + Owned, Label: Key + Copy + Owned> {
   so_far: Matches<Node, Label>,

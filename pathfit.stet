@@ -6,7 +6,7 @@ part limits, proofs/matches
 
 import ./engine/automaton { Automaton, Link }
 import ./engine/search { Search }
-import ./engine/trail { too_large_for_a_subgraph }
+import ./engine/trail { Arrivals, too_large_for_a_subgraph }
 import ./meaning { Query, Walk, describes, is_allowed, is_too_large, size_of }
 
 // Which way an edge is followed. Forward is from its source to its target.
@@ -219,7 +219,12 @@ pub type Matches<Node: Key + Copy + Owned, Label: Key + Copy + Owned> {
   search: Search<Node, Label>,
   // This is `:backward` if the search began at the pattern's end.
   direction: Direction,
+  // Only `prepare_subgraphs` makes this index, so other searches don't pay for it.
+  arrivals: Arrivals? = none,
 }
+  claim if @arrivals is some(arrivals) {
+    @search.is_finished and @search.trail.is_indexed_by(arrivals)
+  }
 
 spec fn Matches.is_complete_for(self, known: [Node]) -> Bool {
   @search.begins_at(known) and @search.is_finished
@@ -308,7 +313,7 @@ pub fn Matches.subgraph(self) -> Subgraph<Node, Label> {
 }
 
 // Like `subgraph`, for only the paths that make one of `nodes` match. Each call goes through
-// the whole search, however few they are.
+// the whole search, however few they are, unless `prepare_subgraphs` has been called.
 pub fn Matches.subgraph_for(self, nodes: [Node]) -> Subgraph<Node, Label> {
   claim every query: Query<Node, Label> {
     if @answers(query) { query.has_subgraph(result, nodes) }
@@ -316,7 +321,20 @@ pub fn Matches.subgraph_for(self, nodes: [Node]) -> Subgraph<Node, Label> {
 
   claim result.has_no_repeats()
 
-  @subgraph_of(nodes.filter_map(node => @search.match_of(node)))
+  goals = nodes.filter_map(node => @search.match_of(node))
+  if @arrivals is some(arrivals) {
+    @traced_subgraph_of(goals, arrivals)
+  } else {
+    @subgraph_of(goals)
+  }
+}
+
+// Goes through the whole search once, so that each later `subgraph_for` takes time only for the
+// part that leads to its nodes. It changes no answer.
+pub fn Matches.prepare_subgraphs(edit self) {
+  claim identical(@search, old @search) and @direction == old @direction
+
+  if @arrivals is none and @search.is_finished { @arrivals = @search.trail.arrivals() }
 }
 
 spec fn Subgraph.has_no_repeats<Node: Key + Copy + Owned, Label: Key + Copy + Owned>(self) -> Bool {
@@ -361,22 +379,52 @@ fn Matches.subgraph_of(self, goals: [u32]) -> Subgraph<Node, Label> {
       }
     }
 
-    Link { label, direction } = @search.automaton.links.key_at(move.link else continue)
-    if not leads_on[move.to] { continue }
+    if move.link is none or not leads_on[move.to] { continue }
     if is_limited and not @search.is_on_path(left, move.to, Int(trail.distance(move.from)) + 1) {
       continue
     }
 
-    (source, target) = if direction is :forward {
-      (move.from, move.to)
-    } else {
-      (move.to, move.from)
-    }
-
-    edges.put(Edge { source: @search.node_at(source), label, target: @search.node_at(target) })
+    if take @search.edge_followed_by(move) is some(edge) { edges.put(edge) }
   }
 
   subgraph = Subgraph { nodes: nodes.into_list(), edges: edges.into_list() }
+  prove every node: Node { subgraph.nodes.has(node) == @search.flags_node(left, node) }
+
+  prove every edge: Edge<Node, Label> { subgraph.edges.has(edge) == @search.flags_edge(left, edge) }
+
+  prove every query: Query<Node, Label> {
+    every wanted: List<Node> {
+      if @answers(query) and @are_goals_for(goals, wanted) { query.has_subgraph(subgraph, wanted) }
+    }
+  } by {
+    @flags_what_is_used(query, wanted, goals, left)
+  }
+
+  subgraph
+}
+
+// Like `subgraph_of`, but it looks only at the visits and moves that are on those paths.
+fn Matches.traced_subgraph_of(self, goals: [u32], arrivals: Arrivals) -> Subgraph<Node, Label> {
+  proved require every goal in goals { goal < @search.trail.visits.size }
+  proved require @search.trail.is_indexed_by(arrivals)
+  claim never panics
+  claim every query: Query<Node, Label> {
+    every wanted: List<Node> {
+      if @answers(query) and @are_goals_for(goals, wanted) { query.has_subgraph(result, wanted) }
+    }
+  }
+
+  claim result.has_no_repeats()
+
+  trail = @search.trail
+  (visits, moves) = trail.trace_back(arrivals, goals, @search.most_edges)
+
+  // The sorts put the nodes and edges in the order that `subgraph_of` does.
+  nodes = Set.of(visits.keys().sorted().map(visit => copy @search.node_at(visit)))
+  edges = Set.of(moves.sorted().filter_map(at => @search.edge_followed_by(trail.moves[at])))
+  subgraph = Subgraph { nodes: nodes.into_list(), edges: edges.into_list() }
+
+  spec left = trail.spread(visits)
   prove every node: Node { subgraph.nodes.has(node) == @search.flags_node(left, node) }
 
   prove every edge: Edge<Node, Label> { subgraph.edges.has(edge) == @search.flags_edge(left, edge) }

@@ -191,6 +191,29 @@ test "the subgraph can be limited to the paths between two nodes" {
   expect matches.subgraph_for(["z"]) == Subgraph { nodes: [], edges: [] }
 }
 
+const diamond = "a-x-b a-x-c b-x-d c-x-d d-x-e e-x-d a-x-f"
+
+test "a match's subgraph has the loops that lead back to it, whether or not that was prepared" {
+  var matches = from("a", :one_or_more(:step("x")), diamond)
+  if each(false, true) { matches.prepare_subgraphs() }
+  first = matches.subgraph_for(["d"])
+  expect written(first) == "a-x-b a-x-c b-x-d c-x-d d-x-e e-x-d"
+  expect written(matches.subgraph_for(["f"])) == "a-x-f"
+  expect matches.subgraph_for(["a"]) == Subgraph { nodes: [], edges: [] }
+  expect matches.subgraph_for(["d"]) == first
+}
+
+test "a match's subgraph keeps to the limit on edges, whether or not that was prepared" {
+  var limited = Route.one_or_more(:step("x")).limited_search_from(
+    ["a"],
+    (node, label, way) => neighbors_in(diamond, node, label, way),
+    most_edges: 3,
+  )
+  if each(false, true) { limited.prepare_subgraphs() }
+  expect written(try limited.subgraph_for(["d"])) == "a-x-b a-x-c b-x-d c-x-d"
+  expect written(try limited.subgraph_for(["e"])) == "a-x-b a-x-c b-x-d c-x-d d-x-e"
+}
+
 test "the neighbor function is asked only what the pattern needs, and each thing once" {
   graph = "a-x-b b-x-a b-y-c a-z-d"
   pattern: Route = :sequence([:repeat(:step("x"), 3, 7), any_x, :step("y")])

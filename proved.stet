@@ -216,6 +216,19 @@ pub fn read_so_far(begun: Begun, node: Int, nodes: [Int], skip: Size) {
   }
 }
 
+// Preparing subgraphs ends too, and leaves the same search for the same query.
+pub fn prepare(edit matches: Matches<Int, Int>, edit so_far: LimitedSearch<Int, Int>) {
+  claim terminates
+  claim never panics
+  claim every asked: Query<Int, Int> {
+    matches.answers(asked) == (old matches).answers(asked)
+      and so_far.is_about(asked) == (old so_far).is_about(asked)
+  }
+
+  matches.prepare_subgraphs()
+  so_far.prepare_subgraphs()
+}
+
 // The queries' claims ask for a neighbor function that describes a graph. This one does, for any
 // list of edges, so the claims below it hold with no such condition.
 fn neighbors_among(

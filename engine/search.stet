@@ -62,6 +62,15 @@ pub type Search<Node: Key + Copy + Owned, Label: Key + Copy + Owned> {
   // Nor has anything been visited beyond the limit.
   claim if @most_edges is some(most) { @trail.is_within(most) }
 
+  // The moves were made nearest first too.
+  claim @trail.has_moves_nearest_first()
+  claim if @skipped < @trail.visits.size {
+    @trail.last_move_distance() <= @trail.visits.value_at(@skipped).distance
+  }
+  claim if @stepped < @trail.visits.size {
+    @trail.last_move_distance() <= @trail.visits.value_at(@stepped).distance + 1
+  }
+
   // Every move that was made is allowed.
   claim @origin_count <= @atlas.nodes.size
   claim is_sound(@automaton, @atlas, @origin_count, @trail)
@@ -266,6 +275,15 @@ pub fn Search.node_at(self, visit: u32) -> read Node {
   @atlas.nodes.key_at(@trail.place(visit).node)
 }
 
+// Returns the edge as the graph has it, or none if the move is a skip.
+pub fn Search.edge_followed_by(self, move: Move) -> Edge<Node, Label>? {
+  claim result == @edge_of(move)
+
+  Link { label, direction } = @automaton.links.key_at(try move.link)
+  (source, target) = if direction is :forward { (move.from, move.to) } else { (move.to, move.from) }
+  Edge { source: @node_at(source), label, target: @node_at(target) }
+}
+
 fn Search.is_match_of(self, visit: u32, node: Node) -> Bool {
   @trail.place(visit).stage == last_stage and @node_at(visit) == node
 }
@@ -326,6 +344,8 @@ fn Search.take_skips(edit self) {
       @trail.distance(visit),
     )
     invariant @trail.extends_at(old @trail, @trail.distance(visit))
+    invariant @trail.has_moves_nearest_first()
+      and @trail.last_move_distance() <= @trail.distance(visit)
     invariant is_sound(@automaton, @atlas, @origin_count, @trail)
 
     if skip.test is some(test) and not @automaton.tests[test](@atlas.nodes.key_at(node)) {
@@ -508,6 +528,7 @@ fn Search.take_steps(edit self) {
     invariant @trail.keeps(old @trail) and @trail.keeps_moves(old @trail)
     invariant reaches_by_steps(@atlas, @trail, visit, node, steps[..done], distance)
     invariant @trail.extends_at(old @trail, distance)
+    invariant @trail.has_moves_nearest_first() and @trail.last_move_distance() <= distance
     invariant is_sound(@automaton, @atlas, @origin_count, @trail)
 
     answer = @atlas.answers[Question { node, link: step.link }]
@@ -519,6 +540,7 @@ fn Search.take_steps(edit self) {
       }
 
       invariant @trail.extends_at(old @trail, distance)
+      invariant @trail.has_moves_nearest_first() and @trail.last_move_distance() <= distance
       invariant is_sound(@automaton, @atlas, @origin_count, @trail)
 
       @trail.add_move(visit, step.link, Place { node: next, stage: step.to })

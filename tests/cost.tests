@@ -42,7 +42,8 @@ fn tree(node: Int, _label: Text, _direction: Direction) -> List<Int> {
 }
 
 test "each of 111,110 matches has its own subgraph" {
-  matches = Route.one_or_more(x).search_from([0], tree)
+  var matches = Route.one_or_more(x).search_from([0], tree)
+  matches.prepare_subgraphs()
   nodes = matches.nodes()
   expect nodes.size == 111_110
   expect nodes.sum(node => matches.subgraph_for([node]).edges.size) == 543_210
@@ -54,8 +55,25 @@ test "each of 111,110 matches has its own subgraph" {
 }
 
 test "each match of a limited search that's finished has its own subgraph" {
-  search = Route.one_or_more(x).limited_search_from([0], tree, most_edges: 4)
+  var search = Route.one_or_more(x).limited_search_from([0], tree, most_edges: 4)
+  search.prepare_subgraphs()
   expect search.count() == 11_110
   subgraphs = search.nodes().filter_map(node => search.subgraph_for([node]))
   expect subgraphs.sum(subgraph => subgraph.edges.size) == 43_210
+}
+
+test "a subgraph spends no work on edges that only paths beyond the limit would use" {
+  // Node 1 is a hub. It has 50,000 edges out, and 50,000 in that are too late to go on from.
+  var search = Route.one_or_more(x).limited_search_from(
+    [0],
+    (node, _, _) => match node {
+      0 => List.filled_by(50_001, i => i + 1)
+      1 => List.filled_by(50_000, i => -1 - i)
+      else => [1]
+    },
+    most_edges: 2,
+  )
+
+  search.prepare_subgraphs()
+  for node in -50_000..0 { expect search.subgraph_for([node])?.nodes == [0, 1, node] }
 }

@@ -326,7 +326,15 @@ fn Query.check(self) {
   @check_subgraph(matches.subgraph_for([]), [])
   @check_subgraph(matches.subgraph_for([3]), [3])
   @check_subgraph(matches.subgraph_for([1, 0, 1, 9]), [0, 1])
+
+  var prepared = copy matches
+  prepared.prepare_subgraphs()
+  for nodes in selections {
+    expect prepared.subgraph_for(nodes) == matches.subgraph_for(nodes)
+  }
 }
+
+const selections: List<List<Int>> = [[], [0], [1], [2], [3], [4], [1, 0, 1, 9], [4, 3, 2, 1, 0]]
 
 fn is_within(count: Int, limit: Int?) -> Bool { count <= (limit else count) }
 
@@ -604,6 +612,12 @@ fn Query.check_edge_limit(self, most_edges: EdgeLimit) {
     expect search.distance(node) == finding_of(expected.get(node))
     @check_subgraph(search.subgraph_for([node]) else panic("it is finished"), [node], most_edges)
   }
+
+  var prepared = copy search
+  prepared.prepare_subgraphs()
+  for nodes in selections {
+    expect prepared.subgraph_for(nodes) == search.subgraph_for(nodes)
+  }
 }
 
 test "a generated query with a limit on edges agrees with the model" (
@@ -684,6 +698,7 @@ fn Query.check_cuts(self, most_edges: EdgeLimit?, first: Turn, turns: [Turn]) ->
     expect asked == asked_in_all.first_items(asked.size)
     expect is_within(search.count() - had, turn.most_matches)
     expect search.nodes(skip: had) == search.nodes()[had..]
+    if at % 2 == 0 { search.prepare_subgraphs() }
     check_so_far(search, whole)
     if not search.is_finished() { stops += 1 }
 
@@ -885,12 +900,13 @@ test "whatever the counts are, a query's tests cost it no more than one copy of 
 // each node of the first. No edge joins the copies, so the others don't lead to those nodes.
 fn Query.work_of_subgraphs(self, copies: Int, most_edges: EdgeLimit?) -> Int {
   known = List.filled_by(copies, at => @known.map(node => 5 * at + node)).join([])
-  search = @shape.pattern().limited_search_from(
+  var search = @shape.pattern().limited_search_from(
     known,
     (n, l, way) => neighbors_in(@graph, n % 5, l, way).map(next => n - n % 5 + next),
     most_edges,
   )
 
+  search.prepare_subgraphs()
   work_of(() => {
     for node in 0..5 { _ = search.subgraph_for([node]) }
   })
