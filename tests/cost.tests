@@ -77,3 +77,28 @@ test "a subgraph spends no work on edges that only paths beyond the limit would 
   search.prepare_subgraphs()
   for node in -50_000..0 { expect search.subgraph_for([node])?.nodes == [0, 1, node] }
 }
+
+const many_skips: Route = :repeat(:optional(:step("y")), 100_000, 100_000)
+
+// Node 0 has x edges to the numbers from 1 to 100,000, or from them if that's what is asked.
+fn star(node: Int, label: Text, _direction: Direction) -> List<Int> {
+  if node == 0 and label == "x" { List.filled_by(100_000, i => i + 1) } else { [] }
+}
+
+test "short witnesses of a large pattern can be read all at once, or one at a time" {
+  matches = Route.sequence([many_skips, x]).search_from([0], star)
+  paths = matches.witnesses()
+  expect paths.map(path => "{path}") == List.filled_by(100_000, i => "0 -x-> {i + 1}")
+  for at, path in paths { expect matches.witness(at + 1) == path }
+}
+
+test "short witnesses of a large pattern can be read in pages, back from the end" {
+  var search = Route.sequence([x, many_skips]).limited_search_to([0], star, most_matches: 100)
+  var paths = search.witnesses()
+  while not search.is_finished() {
+    search.carry_on(star, most_matches: 100)
+    paths.append(search.witnesses(skip: paths.size))
+  }
+
+  expect paths.map(path => "{path}") == List.filled_by(100_000, i => "{i + 1} -x-> 0")
+}
