@@ -922,3 +922,38 @@ test "the work of a subgraph doesn't grow with the rest of the search" {
     expect query.work_of_subgraphs(50, most_edges) <= 2 * query.work_of_subgraphs(1, most_edges)
   }
 }
+
+// Repeats the pattern with this many parts that need no edge before and after it, and returns the
+// work of reading the witnesses in each kind of query.
+fn Query.work_of_witnesses(self, padding: Int) -> List<Int> {
+  fillers: List<Shape> = [:sequence([]), :optional(:is_not(0)), :zero_or_more(:choice([]))]
+  filler: Shape = :sequence(List.filled_by(padding, at => fillers[at % 3]))
+  padded = Query { ..self, shape: :one_or_more(:sequence([filler, @shape, filler])) }
+
+  var asked = List<Question>()
+  (matches, search) = (padded.run(), padded.limited(edit asked, 8))
+  to_one = padded.shape.pattern()
+    .limited_shortest_path(0, 1, (n, l, way) => neighbors_in(@graph, n, l, way))
+  [
+    work_of(() => { _ = matches.witnesses() }),
+    work_of(() => {
+      for node in matches.nodes() { _ = matches.witness(node) }
+    }),
+    work_of(() => { _ = search.witnesses() }),
+    work_of(() => {
+      for node in search.nodes() { _ = search.witness(node) }
+    }),
+    work_of(() => { _ = to_one.path() }),
+  ]
+}
+
+test "the work of reading a witness doesn't grow with the pattern" {
+  var rng = random.new(8)
+  for _ in 0..300 {
+    query = random_query(edit rng)
+    (small, large) = (query.work_of_witnesses(1), query.work_of_witnesses(300))
+
+    // Here too, looking a node up can meet other collisions.
+    for way in 0..small.size { expect large[way] <= 2 * small[way] }
+  }
+}
