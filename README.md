@@ -91,7 +91,7 @@ To handle just the refusal, write `catch PatternTooLarge(refusal) { … }` after
 |-|-|
 | `nodes()`, `has(node)` | The matching nodes, nearest first, or whether this is one. |
 | `distance(node)` | The fewest edges in a path that makes the node match. |
-| `witness(node)`, `witnesses()` | Such a path, for one node or for each. It has a `start`, `hops` and an `end()`, in the pattern's order. |
+| `witness(node)`, `witnesses()` | Such a path, for one node or for each. It has a `start`, `hops` and an `end()`, in the pattern's order. The time to read one depends on its edges, and not on the pattern's size. |
 | `subgraph()` | The `nodes` and `edges` of all the paths that fit, and not just of the shortest. |
 | `subgraph_for(nodes)` | The same, for only the paths that make those nodes match. Each call goes through the whole search, unless you've prepared for it, as below. |
 
@@ -223,6 +223,7 @@ Besides what's marked so above:
 - That the neighbor function is asked just what the pattern leads to, and that `shortest_path` stops early, even in an endless graph.
 - That a query copies a test's data only once, whatever the counts are.
 - That a prepared `subgraph_for` does no work for the rest of the search, and lists its nodes and edges in the same order as an unprepared one.
+- That the work of reading a witness doesn't grow with the pattern.
 - That the same query gives the same witnesses each time.
 - That a refused query calls no node test, and that `size()` and a refusal are quick however large the counts are.
 - How a witness and a refusal are shown.

@@ -34,6 +34,15 @@ pub spec fn Search.walk_to(self, visit: u32) -> Walk<Node, Label> {
   @walk_after(@walk_to(@trail.moves[via].from), @trail.moves[via])
 }
 
+// The skips after a landing add nothing to the path.
+pub proof fn Search.walks_as_to_landing(self, visit: u32) {
+  require visit < @trail.visits.size
+  decreases visit
+  claim identical(@walk_to(visit), @walk_to(@trail.landing(visit)))
+
+  if @trail.visits.value_at(visit).via is some(via) { @walks_as_to_landing(@trail.moves[via].from) }
+}
+
 pub proof fn Search.first_walk_arrives(self, visit: u32) {
   require visit < @trail.visits.size
   decreases visit

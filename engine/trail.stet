@@ -13,7 +13,9 @@ pub data Place { node: u32, stage: u32 }
 pub data Move { from: u32, to: u32, link: u32? }
 
 // `distance` counts edges. `via` is the move that first led here, and an origin has none.
-pub data Visit { distance: u32, via: Size? }
+// `landing` is the visit where that path last came to this node, before any skips that it took
+// there. It's the visit itself unless `via` is a skip.
+pub data Visit { distance: u32, landing: u32, via: Size? }
 
 pub spec fn edge_count(link: u32?) -> Int {
   if link is none { 0 } else { 1 }
@@ -42,6 +44,20 @@ pub type Trail {
     }
   }
 
+  claim every at in 0..@visits.size { has_landing(@visits, @moves, at) }
+
+spec fn has_landing(visits: Map<Place, Visit>, moves: [Move], at: Int) -> Bool {
+  Visit { distance, landing, via } = visits.value_at(at)
+  if via is some(position) and moves.get(position) is some(move) and move.link is none {
+    landing <= move.from < at
+      and landing == visits.value_at(move.from).landing
+      and landing == visits.value_at(landing).landing
+      and distance == visits.value_at(landing).distance
+  } else {
+    landing == at
+  }
+}
+
 pub fn Trail.new() -> Trail { Trail {} }
 
 pub fn Trail.place(self, visit: u32) -> Place { @visits.key_at(visit) }
@@ -50,6 +66,12 @@ pub fn Trail.distance(self, visit: u32) -> u32 {
   require visit < @visits.size
 
   @visits.value_at(visit).distance
+}
+
+pub fn Trail.landing(self, visit: u32) -> u32 {
+  require visit < @visits.size
+
+  @visits.value_at(visit).landing
 }
 
 // Whether the place has been visited, at this distance or less.
@@ -144,7 +166,11 @@ pub fn Trail.add_origin(edit self, place: Place) {
       or (at < old @visits.size and @visits.key_at(at) == (old @visits).key_at(at))
   }
 
-  _ = @visits.position_or_insert(place, Visit { distance: 0, via: none })
+  _ = @visits.position_or_insert(place, Visit {
+    distance: 0,
+    landing: u32(@visits.size),
+    via: none,
+  })
 }
 
 // Records a move, and visits its place unless that has been done. A first visit is never revised,
@@ -162,32 +188,35 @@ pub fn Trail.add_move(edit self, from: u32, link: u32?, place: Place) {
   }
 
   distance = @distance(from) + if link is none { 0 } else { 1 }
-  to = @visits.position_or_insert(place, Visit { distance, via: @moves.size })
+  landing = if link is none { @landing(from) } else { u32(@visits.size) }
+  to = @visits.position_or_insert(place, Visit { distance, landing, via: @moves.size })
   @moves.push(Move { from, to: u32(to), link })
 }
 
-// Returns the moves that first led to a visit, from the last one back to one that leaves an origin.
-pub fn Trail.moves_back_from(self, visit: u32) -> List<Move> {
+// Returns the moves that follow an edge on the first way to a visit, from the last to the first. It
+// takes no time for the skips between them.
+pub fn Trail.steps_back_from(self, visit: u32) -> List<Move> {
   require visit < @visits.size
   claim terminates
-  claim result.sum(move => edge_count(move.link)) == @distance(visit)
+  claim result.size == @distance(visit) and every move in result { move.link is not none }
   claim every move in result {
     move.to < @visits.size and @visits.value_at(move.to).via is some(via) and @moves[via] == move
   }
 
   claim every i in 0..result.size {
-    result[i].to == if i == 0 { visit } else { result[i - 1].from }
+    result[i].to == @landing(if i == 0 { visit } else { result[i - 1].from })
   }
 
-  claim @visits.value_at(result.last()?.from else visit).via is none
+  claim @visits.value_at(@landing(result.last()?.from else visit)).via is none
 
-  var moves = List<Move>(), at = visit
+  var moves = List<Move>(), at = @landing(visit)
+  moves.reserve(@distance(visit))
   while @visits.value_at(at).via is some(via) {
     decreases at
-    invariant at == (moves.last()?.from else visit)
+    invariant at == @landing(moves.last()?.from else visit)
 
     moves.push(@moves[via])
-    at = @moves[via].from
+    at = @landing(@moves[via].from)
   }
 
   moves
