@@ -44,7 +44,7 @@ pub type Automaton<Node: Key + Copy + Owned, Label: Key + Copy + Owned> {
 type Piece<Node: Owned, Label: Owned> {
   pattern: read Pattern<Node, Label>,
   // The pattern's number in the outline, which is the same for all of its copies.
-  part: Int,
+  part: u32,
   direction: Direction,
   from: u32,
   to: u32,
@@ -116,7 +116,7 @@ fn Automaton.lay(
   claim @stages.size <= base + result.size + 1
 
   Piece { pattern, part: _, direction, from, to } = piece
-  part = Int(outline[piece.part].first_inner)
+  part = outline[piece.part].first_inner
   var inner = List<Piece<Node, Label>>()
   match pattern {
     :step(label) => @add_step(from, Link { label, direction }, to)
@@ -150,7 +150,7 @@ fn Automaton.lay(
         next = if index == parts.size - 1 { to } else { @add_stage() }
         inner.push(Piece {
           pattern: parts[position],
-          part: part + position,
+          part: part + u32(position),
           direction,
           from: at,
           to: next,
@@ -161,7 +161,7 @@ fn Automaton.lay(
     }
     :choice(options) => {
       for index, option in options {
-        inner.push(Piece { ..piece, pattern: option, part: part + index })
+        inner.push(Piece { ..piece, pattern: option, part: part + u32(index) })
       }
     }
     :reverse(body) =>

@@ -60,7 +60,7 @@ pub spec fn is_outline<Node: Key + Copy + Owned, Label: Key + Copy + Owned>(
   parts: [Part<Node, Label>],
   tests: [Test<Node>],
 ) -> Bool {
-  every part in parts { part.is_linked(parts, tests) }
+  parts.size < 1 << 32 and every part in parts { part.is_linked(parts, tests) }
 }
 
 // Whether the part's numbers lead to what's inside it. A body that has no copies is left out.

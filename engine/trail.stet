@@ -209,14 +209,20 @@ pub fn Trail.steps_back_from(self, visit: u32) -> List<Move> {
 
   claim @visits.value_at(@landing(result.last()?.from else visit)).via is none
 
-  var moves = List<Move>(), at = @landing(visit)
+  var moves = List<Move>(), at = visit
   moves.reserve(@distance(visit))
   while @visits.value_at(at).via is some(via) {
     decreases at
-    invariant at == @landing(moves.last()?.from else visit)
+    invariant at < @visits.size and moves.size + @distance(at) == @distance(visit)
+    invariant @landing(at) == @landing(moves.last()?.from else visit)
 
-    moves.push(@moves[via])
-    at = @landing(@moves[via].from)
+    move = @moves[via]
+    if move.link is none {
+      at = @landing(at)
+    } else {
+      moves.push(move)
+      at = move.from
+    }
   }
 
   moves
