@@ -417,15 +417,19 @@ fn Matches.traced_subgraph_of(self, goals: [u32], arrivals: Arrivals) -> Subgrap
   claim result.has_no_repeats()
 
   trail = @search.trail
-  (visits, moves) = trail.trace_back(arrivals, goals, @search.most_edges)
+  (counts, moves) = trail.trace_back(arrivals, goals, @search.most_edges)
 
   // The sorts put the nodes and edges in the order that `subgraph_of` does.
-  nodes = Set.of(visits.keys().sorted().map(visit => copy @search.node_at(visit)))
-  edges = Set.of(moves.sorted().filter_map(at => @search.edge_followed_by(trail.moves[at])))
-  subgraph = Subgraph { nodes: nodes.into_list(), edges: edges.into_list() }
+  visits = counts.keys().sorted()
+  subgraph = Subgraph {
+    nodes: @search.nodes_at(visits),
+    edges: @search.edges_followed_by(moves.sorted()),
+  }
 
-  spec left = trail.spread(visits)
-  prove every node: Node { subgraph.nodes.has(node) == @search.flags_node(left, node) }
+  spec left = trail.spread(counts)
+  prove every node: Node { subgraph.nodes.has(node) == @search.flags_node(left, node) } by {
+    @search.flags_counted_nodes(counts, visits, node)
+  }
 
   prove every edge: Edge<Node, Label> { subgraph.edges.has(edge) == @search.flags_edge(left, edge) }
 

@@ -29,31 +29,55 @@ pub fn outline_of<Node: Key + Copy + Owned, Label: Key + Copy + Owned>(
   while done < parts.size {
     decreases size_of(whole) - done
     invariant 0 <= done <= parts.size and done + size_of_all(parts[done..]) <= size_of(whole)
-    invariant has_part(parts, 0, whole)
+    invariant tests.size <= done and has_part(parts, 0, whole)
     invariant every at in 0..done { parts[at].is_linked(parts, tests) }
 
-    pattern = parts[done].pattern
-    parts[done] = Part { pattern, first_inner: u32(parts.size), test: u32(tests.size) }
-    match pattern {
-      :step(_) | :back(_) => {}
-      :test(condition) => tests.push(condition)
-      :sequence(patterns) | :choice(patterns) => {
-        for inner in patterns { parts.push(Part { pattern: inner }) }
-      }
-      :repeat(_, least, some(most)) if least > most or most == 0 => {}
-      :reverse(body)
-          | :optional(body)
-          | :zero_or_more(body)
-          | :one_or_more(body)
-          | :repeat(body, _, _) => {
-        parts.push(Part { pattern: body })
-      }
-    }
-
+    spec earlier = parts
+    part = add_contents(parts[done].pattern, edit parts, edit tests)
+    parts[done] = part
+    prove identical(parts[done + 1..], earlier[done + 1..] + parts[earlier.size..])
+    prove identical(earlier[done..], [earlier[done]] + earlier[done + 1..])
     done += 1
   }
 
   (parts, tests)
+}
+
+// Adds the parts or the test that are directly inside a pattern, and returns where they are.
+fn add_contents<Node: Key + Copy + Owned, Label: Key + Copy + Owned>(
+  take pattern: read Pattern<Node, Label>,
+  edit parts: List<Part<Node, Label>>,
+  edit tests: List<Test<Node>>,
+) -> Part<Node, Label> {
+  proved require max(parts.size, tests.size) < 1 << 32
+  claim never panics
+  claim identical(result.pattern, old pattern) and result.is_linked(parts, tests)
+  claim old parts.size <= parts.size and identical(parts[..old parts.size], old parts)
+  claim old tests.size <= tests.size <= old tests.size + 1
+    and identical(tests[..old tests.size], old tests)
+  claim size_of_all(parts[old parts.size..]) < size_of(old pattern)
+
+  part = Part { pattern, first_inner: u32(parts.size), test: u32(tests.size) }
+  match pattern {
+    :step(_) | :back(_) => {}
+    :test(condition) => tests.push(condition)
+    :sequence(patterns) | :choice(patterns) => {
+      for done, inner in patterns {
+        invariant parts.size == part.first_inner + done
+        invariant size_of_all(parts[part.first_inner..])
+          == patterns[..done].sum(each => size_of(each))
+
+        parts.push(Part { pattern: inner })
+      }
+    }
+    :repeat(_, least, some(most)) if least > most or most == 0 => {}
+    :repeat(body, _, _) => parts.push(Part { pattern: body })
+    :reverse(body) | :optional(body) | :zero_or_more(body) | :one_or_more(body) => {
+      parts.push(Part { pattern: body })
+    }
+  }
+
+  part
 }
 
 pub spec fn is_outline<Node: Key + Copy + Owned, Label: Key + Copy + Owned>(

@@ -218,6 +218,21 @@ spec fn has_taken_steps<Node: Key + Copy + Owned, Label: Key + Copy + Owned>(
     and reaches_by_steps(atlas, trail, u32(at), place.node, stage.steps, visit.distance + 1)
 }
 
+// The steps that were taken from a visit stay taken as the trail grows.
+proof fn keeps_steps<Node: Key + Copy + Owned, Label: Key + Copy + Owned>(
+  automaton: Automaton<Node, Label>,
+  atlas: Atlas<Node>,
+  earlier: Trail,
+  trail: Trail,
+  at: Int,
+) {
+  require 0 <= at < earlier.visits.size <= trail.visits.size
+  require trail.visits.key_at(at) == earlier.visits.key_at(at)
+  require trail.keeps(earlier) and trail.keeps_moves(earlier)
+  require has_taken_steps(automaton, atlas, earlier, at)
+  claim has_taken_steps(automaton, atlas, trail, at)
+}
+
 // Whether the first `count` steps from this visit have answers.
 spec fn has_answers<Node: Key + Copy + Owned, Label: Key + Copy + Owned>(
   automaton: Automaton<Node, Label>,

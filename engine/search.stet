@@ -284,6 +284,48 @@ pub fn Search.edge_followed_by(self, move: Move) -> Edge<Node, Label>? {
   Edge { source: @node_at(source), label, target: @node_at(target) }
 }
 
+// Returns the nodes of these visits, once each.
+pub fn Search.nodes_at(self, visits: [u32]) -> List<Node> {
+  proved require every visit in visits { visit < @trail.visits.size }
+  claim every node: Node {
+    result.has(node) == any visit in visits { @node_at(visit) == node }
+  }
+
+  claim result.all_distinct(node => node)
+
+  var nodes = Set<Node>()
+  for done, visit in visits {
+    invariant every node: Node {
+      nodes.has(node) == any i in 0..done { @node_at(visits[i]) == node }
+    }
+
+    nodes.add(@node_at(visit))
+  }
+
+  nodes.into_list()
+}
+
+// Returns the edges of the moves at these positions in the trail, once each.
+pub fn Search.edges_followed_by(self, moves: [Size]) -> List<Edge<Node, Label>> {
+  proved require every at in moves { at < @trail.moves.size }
+  claim every edge: Edge<Node, Label> {
+    result.has(edge) == any at in moves { @edge_of(@trail.moves[at]) == edge }
+  }
+
+  claim result.all_distinct(edge => edge)
+
+  var edges = Set<Edge<Node, Label>>()
+  for done, at in moves {
+    invariant every edge: Edge<Node, Label> {
+      edges.has(edge) == any i in 0..done { @edge_of(@trail.moves[moves[i]]) == edge }
+    }
+
+    if take @edge_followed_by(@trail.moves[at]) is some(edge) { edges.put(edge) }
+  }
+
+  edges.into_list()
+}
+
 fn Search.is_match_of(self, visit: u32, node: Node) -> Bool {
   @trail.place(visit).stage == last_stage and @node_at(visit) == node
 }
@@ -547,6 +589,11 @@ fn Search.take_steps(edit self) {
     }
   }
 
+  prove every at in 0..@stepped { has_taken_steps(@automaton, @atlas, @trail, at) } by {
+    keeps_steps(@automaton, @atlas, old @trail, @trail, at)
+  }
+
+  prove has_taken_steps(@automaton, @atlas, @trail, visit)
   @stepped += 1
   @answered = 0
 }

@@ -32,6 +32,24 @@ pub spec fn Search.flags_edge(self, left: [u32?], edge: Edge<Node, Label>) -> Bo
   any move in @trail.moves { @flags_move(left, move) and @edge_of(move) == edge }
 }
 
+// If every count is within the limit, the flagged visits are just the ones that have a count.
+pub proof fn Search.flags_counted_nodes(self, counts: Map<u32, u32>, visits: [u32], node: Node) {
+  spec left = @trail.spread(counts)
+
+  require every visit, edges in counts {
+    visit < @trail.visits.size and is_allowed(@trail.distance(visit) + edges, @most_edges)
+  }
+
+  require every visit: u32 { visits.has(visit) == counts.has(visit) }
+
+  claim @flags_node(left, node) == any visit in visits { @node_at(visit) == node }
+
+  prove every visit in visits { @flags_visit(left, visit) }
+  prove every visit in 0..@trail.visits.size {
+    if @flags_visit(left, visit) { visits.has(u32(visit)) }
+  }
+}
+
 // Whether the path is the first part of one that arrives at a goal.
 pub spec fn Search.can_finish(self, walk: Walk<Node, Label>, goals: [u32]) -> Bool {
   any whole: Walk<Node, Label> {

@@ -44,6 +44,7 @@ pub type Trail {
     }
   }
 
+  // A skip keeps the landing of the visit that it leaves.
   claim every at in 0..@visits.size { has_landing(@visits, @moves, at) }
 
 spec fn has_landing(visits: Map<Place, Visit>, moves: [Move], at: Int) -> Bool {
