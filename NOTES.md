@@ -39,6 +39,8 @@ a search that's finished.
 - A path may use a node or an edge more than once. A trip out along an edge and back counts as two
   edges, and an edge is in the subgraph if any path that fits uses it, however long the path is,
   up to my limit on edges.
+- A test must have an answer for any node, and can't rely on another test or a step to guard it. A
+  search from the ends can't know what comes before a node.
 - Two edges with the same ends and label count as one.
 - When several witnesses are equally short, any one may be returned. The same pattern and the same
   answers, in the same order, always give the same one.

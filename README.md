@@ -54,6 +54,19 @@ Nodes and labels can be of any types that can be keys of a Map.
 
 A path may use a node or an edge more than once.
 
+**A test must have an answer for any node.** It can't rely on another test or a step to guard it, since a search from the ends meets a pattern's parts last to first, and can't know what comes before a node. So put a guard and its lookup in one test:
+
+```stet
+// Only parts have a weight.
+fn is_heavy_part(node: Text, weights: Map<Text, Int>) -> Bool {
+  node.starts_with("part") and weights[node] > 5
+}
+
+fn supplies_heavy_part(weights: Map<Text, Int>) -> Pattern<Text, Link> {
+  :sequence([:step(:supplies), :test(is_heavy_part(_, weights))])
+}
+```
+
 A query copies a test's data once for each place where you wrote the test, whatever the counts around it are. To save even that copy, carry the data in a Frozen, as the demo does.
 
 ## The limit on a pattern's size

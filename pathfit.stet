@@ -27,7 +27,8 @@ pub type Pattern<Node: Owned, Label: Owned> =
   | step(Label)
   // One edge with this label, from its target to its source.
   | back(Label)
-  // No edge, at a node that passes the test. Each query copies the data that the test carries
+  // No edge, at a node that passes the test. A test must have an answer for any node, and can't
+  // rely on another test or a step to guard it. Each query copies the data that the test carries
   // once, whatever the counts around it are. Data in a Frozen isn't copied at all.
   | test(fn(Node) -> Bool)
   // Each pattern in turn. With none, it fits just the paths that have no edges.

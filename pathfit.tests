@@ -135,6 +135,21 @@ test "a test stays at its own end of a step when the search runs backward" {
   expect to("a", pattern, "b-x-a").nodes() == ["b"]
 }
 
+fn is_heavy_part(node: Text, weights: Map<Text, Int>) -> Bool {
+  node.starts_with("part") and weights[node] > 5
+}
+
+test "a test that has its own guard works from either end" {
+  graph = "Acme-x-part1 Acme-x-advice"
+  weights = Map<Text, Int>.of_pairs([("part1", 9)])
+  pattern: Route = :sequence([:step("x"), :test(is_heavy_part(_, weights))])
+  expect from("Acme", pattern, graph).nodes() == ["part1"]
+
+  matches =
+    pattern.search_to(["part1", "advice"], (n, label, way) => neighbors_in(graph, n, label, way))
+  expect matches.nodes() == ["Acme"] and shown(matches) == ["Acme -x-> part1"]
+}
+
 test "with both ends known, the search stops at the first path, even in an endless graph" {
   pattern: Pattern<Int, Text> = :zero_or_more(:choice([:step("double"), :step("add one")]))
   var largest_asked = 0
