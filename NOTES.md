@@ -63,5 +63,5 @@ a search that's finished.
 - An order that isn't consistent changes only how the matches that are equally near are listed.
 - The number of edges that any match still to come must have is a lower bound. It doesn't promise
   that a match has that many, or that there's one at all.
-- A search runs out of room at 2^32 visits. A subgraph panics beyond 2^30 visits or moves. Each
+- A search runs out of room at 2^32 visits. A subgraph can panic beyond 2^30 visits or moves. Each
   takes more than ten gigabytes to reach.

@@ -217,8 +217,10 @@ Every query:
 - On a finite graph it ends, whatever loops the graph and the pattern have. With no limits, it visits each node at most once for each of the pattern's stages. There are at most twice as many stages as the pattern's size, plus one.
 - Unless its pattern is refused, it fails just when the neighbor function does, with that same failure, and asks nothing after that. So a failure is never passed off as a complete answer. The same goes for `carry_on`.
 - If it succeeds, it has asked each question only once.
-- It doesn't panic, unless the neighbor function, a node test or the order does.
-- Reading the matches ends. It doesn't panic, except for a subgraph of a search that's beyond the limit in NOTES.md.
+- In the package's own calls, whose nodes and labels are numbers, it doesn't panic, unless the neighbor function, a node test or the order does.
+- Reading the matches ends, and so does preparing subgraphs. In those same calls neither panics, except for a subgraph of a search that's beyond the limit in NOTES.md.
+
+**Your own program doesn't inherit those proofs about panics,** whether its nodes are text or numbers. Under `must not panic`, the compiler rejects it at the query and where it reads the matches. Put `must only panic explicitly` at the top of your file instead. That proves the indexes, sums and other guards in your own code, and leaves the package's to be checked as it runs.
 
 Where the proofs stop:
 - They're checked for nodes and labels that are numbers, with any graph, any test of whether a node is in a list, and any order by a number for each node (proved.stet). Other types, tests and orders run the same generic code.
