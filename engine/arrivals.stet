@@ -67,7 +67,6 @@ fn Trail.moves_into(
   while next is some(at) {
     decreases @moves.size - (next else @moves.size)
     invariant if next is some(due) { due < @moves.size and @moves[due].to == visit }
-    invariant every done in moves { done < @moves.size }
     invariant every other, move in @moves {
       moves.has(other)
         == (other < (next else @moves.size)

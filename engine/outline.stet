@@ -36,7 +36,6 @@ pub fn outline_of<Node: Key + Copy + Owned, Label: Key + Copy + Owned>(
     part = add_contents(parts[done].pattern, edit parts, edit tests)
     parts[done] = part
     prove identical(parts[done + 1..], earlier[done + 1..] + parts[earlier.size..])
-    prove identical(earlier[done..], [earlier[done]] + earlier[done + 1..])
     done += 1
   }
 
@@ -62,13 +61,7 @@ fn add_contents<Node: Key + Copy + Owned, Label: Key + Copy + Owned>(
     :step(_) | :back(_) => {}
     :test(condition) => tests.push(condition)
     :sequence(patterns) | :choice(patterns) => {
-      for done, inner in patterns {
-        invariant parts.size == part.first_inner + done
-        invariant size_of_all(parts[part.first_inner..])
-          == patterns[..done].sum(each => size_of(each))
-
-        parts.push(Part { pattern: inner })
-      }
+      for inner in patterns { parts.push(Part { pattern: inner }) }
     }
     :repeat(_, least, some(most)) if least > most or most == 0 => {}
     :repeat(body, _, _) => parts.push(Part { pattern: body })

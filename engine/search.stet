@@ -447,10 +447,6 @@ fn Search.unranked_matches(self) -> List<u32> {
 
   var matches = List<u32>()
   for visit in u32(@ranked)..u32(@skipped) {
-    invariant every other: u32 {
-      matches.has(other) == (other < visit and @is_unranked_match(other))
-    }
-
     if @trail.place(visit).stage == last_stage { matches.push(visit) }
   }
 

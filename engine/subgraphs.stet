@@ -43,11 +43,6 @@ pub proof fn Search.flags_counted_nodes(self, counts: Map<u32, u32>, visits: [u3
   require every visit: u32 { visits.has(visit) == counts.has(visit) }
 
   claim @flags_node(left, node) == any visit in visits { @node_at(visit) == node }
-
-  prove every visit in visits { @flags_visit(left, visit) }
-  prove every visit in 0..@trail.visits.size {
-    if @flags_visit(left, visit) { visits.has(u32(visit)) }
-  }
 }
 
 // Whether the path is the first part of one that arrives at a goal.
