@@ -48,6 +48,20 @@ fn time_in_pages(
   Console.print("  subgraph: {edges.size} edges in {(Clock.monotonic() - searched).ms()} ms")
 }
 
+// In this tree, each node has ten children.
+fn time_each_subgraph() {
+  var matches = Pattern<Int, Link>.one_or_more(:step(:near)).search_from([0], (node, _, _) => {
+    if node < node_count / 10 { List.filled_by(10, i => 10 * node + 1 + i) } else { [] }
+  })
+
+  began = Clock.monotonic()
+  matches.prepare_subgraphs()
+  prepared = Clock.monotonic()
+  edges = matches.nodes().sum(node => matches.subgraph_for([node]).edges.size)
+  Console.print("a tree: subgraphs prepared in {(prepared - began).ms()} ms")
+  Console.print("  one for each match: {edges} edges in {(Clock.monotonic() - prepared).ms()} ms")
+}
+
 fn main() {
   either: Pattern<Int, Link> = :choice([:step(:near), :step(:far)])
   time("one long path", :zero_or_more(:step(:near)))
@@ -59,4 +73,5 @@ fn main() {
   time("one long path, in order", :zero_or_more(:step(:near)), lowest_first)
   time("any edges, in order", :zero_or_more(either), lowest_first)
   time_in_pages("within 100 edges, in order", :one_or_more(either), 100, lowest_first)
+  time_each_subgraph()
 }
