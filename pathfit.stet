@@ -453,14 +453,12 @@ fn Matches.witness_of(self, visit: u32) -> Witness<Node, Label> {
   spec whole = @search.walk_to(visit)
   var hops = List<Hop<Node, Label>>(), origin = visit
   moves = @search.trail.steps_back_from(visit)
-  hops.reserve(moves.size)
   for done, move in moves {
     invariant origin == if done == 0 { visit } else { moves[done - 1].from }
     invariant origin < @search.trail.visits.size and @search.walk_to(origin).is_prefix_of(whole)
     invariant hops.size + @search.walk_to(origin).size() == whole.size()
     invariant every i, hop in hops { @is_hop_of(hop, whole, whole.size() - 1 - i) }
 
-    proof @search.walks_as_to_landing(origin)
     prove identical(@search.walk_to(origin), @search.walk_after(@search.walk_to(move.from), move))
     origin = move.from
     link = move.link else panic("a step follows an edge")
@@ -471,7 +469,6 @@ fn Matches.witness_of(self, visit: u32) -> Witness<Node, Label> {
     })
   }
 
-  proof @search.walks_as_to_landing(origin)
   if @direction is :backward { return Witness { start: @search.node_at(visit), hops } }
   hops.reverse()
   Witness { start: @search.node_at(origin), hops }

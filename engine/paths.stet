@@ -30,17 +30,8 @@ pub spec fn Search.walk_to(self, visit: u32) -> Walk<Node, Label> {
   decreases visit
   claim result.size() == @trail.distance(visit) and result.end() == @node_at(visit)
 
-  via = @trail.visits.value_at(visit).via else return Walk { nodes: [@node_at(visit)], links: [] }
-  @walk_after(@walk_to(@trail.moves[via].from), @trail.moves[via])
-}
-
-// The skips after a landing add nothing to the path.
-pub proof fn Search.walks_as_to_landing(self, visit: u32) {
-  require visit < @trail.visits.size
-  decreases visit
-  claim identical(@walk_to(visit), @walk_to(@trail.landing(visit)))
-
-  if @trail.visits.value_at(visit).via is some(via) { @walks_as_to_landing(@trail.moves[via].from) }
+  step = @trail.last_step(visit) else return Walk { nodes: [@node_at(visit)], links: [] }
+  @walk_after(@walk_to(@trail.moves[step].from), @trail.moves[step])
 }
 
 pub proof fn Search.first_walk_arrives(self, visit: u32) {
@@ -48,10 +39,12 @@ pub proof fn Search.first_walk_arrives(self, visit: u32) {
   decreases visit
   claim @arrives(@walk_to(visit), visit)
 
-  if @trail.visits.value_at(visit).via is some(via) {
-    move = @trail.moves[via]
+  prove every position, move in @trail.moves {
+    if @trail.is_way_into(position, visit) { @arrives(@walk_to(visit), visit) }
+  } by {
     @first_walk_arrives(move.from)
     @move_arrives(@walk_to(move.from), move)
+    prove identical(@walk_to(visit), @walk_after(@walk_to(move.from), move))
   }
 }
 

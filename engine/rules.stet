@@ -148,7 +148,8 @@ spec fn is_sound<Node: Key + Copy + Owned, Label: Key + Copy + Owned>(
     visits.key_at(at).node < atlas.nodes.size and visits.key_at(at).stage < automaton.stages.size
   })
     and (every at in 0..visits.size {
-      if visits.value_at(at).via is none { is_origin(visits.key_at(at), origin_count) }
+      trail.has_way_into(at)
+        or (visits.value_at(at).last_step is none and is_origin(visits.key_at(at), origin_count))
     })
     and every move in trail.moves {
       allows(automaton, atlas, visits.key_at(move.from), move.link, visits.key_at(move.to))

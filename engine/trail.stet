@@ -12,10 +12,9 @@ pub data Place { node: u32, stage: u32 }
 // A move from one visit to another. It follows an edge if it has a link.
 pub data Move { from: u32, to: u32, link: u32? }
 
-// `distance` counts edges. `via` is the move that first led here, and an origin has none.
-// `landing` is the visit where that path last came to this node, before any skips that it took
-// there. It's the visit itself unless `via` is a skip.
-pub data Visit { distance: u32, landing: u32, via: Size? }
+// `distance` counts the edges of the path that first led here, and `last_step` is the move that
+// followed the last of them. So that path can be read back without going through its skips.
+pub data Visit { distance: u32, last_step: Size? }
 
 pub spec fn edge_count(link: u32?) -> Int {
   if link is none { 0 } else { 1 }
@@ -30,34 +29,19 @@ pub type Trail {
   // A first path never repeats a visit, so one more edge can't overflow its distance.
   claim every at in 0..@visits.size { @visits.value_at(at).distance <= at }
 
-  // Each distance is that of a real series of moves, which goes back to an origin.
+  // Each distance is that of a real series of steps.
   claim every at in 0..@visits.size {
     visit = @visits.value_at(at)
-    if visit.via is some(via) {
-      via < @moves.size
-        and @moves[via].to == at
-        and @moves[via].from < at
-        and visit.distance
-          == @visits.value_at(@moves[via].from).distance + edge_count(@moves[via].link)
+    if visit.last_step is some(step) {
+      step < @moves.size
+        and @moves[step].link is not none
+        and @moves[step].from < at
+        and @visits.key_at(@moves[step].to).node == @visits.key_at(at).node
+        and visit.distance == @visits.value_at(@moves[step].from).distance + 1
     } else {
       visit.distance == 0
     }
   }
-
-  // A skip keeps the landing of the visit that it leaves.
-  claim every at in 0..@visits.size { has_landing(@visits, @moves, at) }
-
-spec fn has_landing(visits: Map<Place, Visit>, moves: [Move], at: Int) -> Bool {
-  Visit { distance, landing, via } = visits.value_at(at)
-  if via is some(position) and moves.get(position) is some(move) and move.link is none {
-    landing <= move.from < at
-      and landing == visits.value_at(move.from).landing
-      and landing == visits.value_at(landing).landing
-      and distance == visits.value_at(landing).distance
-  } else {
-    landing == at
-  }
-}
 
 pub fn Trail.new() -> Trail { Trail {} }
 
@@ -69,10 +53,27 @@ pub fn Trail.distance(self, visit: u32) -> u32 {
   @visits.value_at(visit).distance
 }
 
-pub fn Trail.landing(self, visit: u32) -> u32 {
+pub fn Trail.last_step(self, visit: u32) -> Size? {
   require visit < @visits.size
 
-  @visits.value_at(visit).landing
+  @visits.value_at(visit).last_step
+}
+
+// Whether this move comes to the visit from an earlier one, and accounts for its last step.
+pub spec fn Trail.is_way_into(self, position: Int, visit: Int) -> Bool {
+  @moves.get(position) is some(Move { from, to, link })
+    and to == visit
+    and from < to
+    and if link is none {
+      @last_step(to) == @last_step(from)
+    } else {
+      @last_step(to) is some(step) and step == position
+    }
+}
+
+pub spec fn Trail.has_way_into(self, visit: Int) -> Bool {
+  opaque
+  any position in 0..@moves.size { @is_way_into(position, visit) }
 }
 
 // Whether the place has been visited, at this distance or less.
@@ -167,11 +168,7 @@ pub fn Trail.add_origin(edit self, place: Place) {
       or (at < old @visits.size and @visits.key_at(at) == (old @visits).key_at(at))
   }
 
-  _ = @visits.position_or_insert(place, Visit {
-    distance: 0,
-    landing: u32(@visits.size),
-    via: none,
-  })
+  _ = @visits.position_or_insert(place, Visit { distance: 0, last_step: none })
 }
 
 // Records a move, and visits its place unless that has been done. A first visit is never revised,
@@ -180,18 +177,24 @@ pub fn Trail.add_move(edit self, from: u32, link: u32?, place: Place) {
   spec edges = (old self).distance(from) + edge_count(link)
 
   require from < @visits.size
+  proved require link is not none or place.node == @place(from).node
   claim @extends_at(old self, edges) and @keeps(old self)
   claim if (old self).is_within(edges) { @reaches(place, edges) }
   claim @has_move(from, link, place) and @keeps_moves(old self)
+  claim every at in 0..@visits.size {
+    if at >= old @visits.size or (old self).has_way_into(at) { @has_way_into(at) }
+  }
+
   claim @last_move_distance() == edges
   claim if (old self).has_moves_nearest_first() and (old self).last_move_distance() <= edges {
     @has_moves_nearest_first()
   }
 
   distance = @distance(from) + if link is none { 0 } else { 1 }
-  landing = if link is none { @landing(from) } else { u32(@visits.size) }
-  to = @visits.position_or_insert(place, Visit { distance, landing, via: @moves.size })
+  last_step: Size? = if link is none { @last_step(from) } else { @moves.size }
+  to = @visits.position_or_insert(place, Visit { distance, last_step })
   @moves.push(Move { from, to: u32(to), link })
+  prove if to >= old @visits.size { @is_way_into(old @moves.size, to) }
 }
 
 // Returns the moves that follow an edge on the first way to a visit, from the last to the first. It
@@ -199,31 +202,23 @@ pub fn Trail.add_move(edit self, from: u32, link: u32?, place: Place) {
 pub fn Trail.steps_back_from(self, visit: u32) -> List<Move> {
   require visit < @visits.size
   claim terminates
-  claim result.size == @distance(visit) and every move in result { move.link is not none }
-  claim every move in result {
-    move.to < @visits.size and @visits.value_at(move.to).via is some(via) and @moves[via] == move
+  claim result.size == @distance(visit)
+  claim every move in result { @moves.has(move) and move.link is not none }
+  claim every i, move in result {
+    @last_step(if i == 0 { visit } else { result[i - 1].from }) is some(step)
+      and @moves[step] == move
   }
 
-  claim every i in 0..result.size {
-    result[i].to == @landing(if i == 0 { visit } else { result[i - 1].from })
-  }
-
-  claim @visits.value_at(@landing(result.last()?.from else visit)).via is none
+  claim @last_step(result.last()?.from else visit) is none
 
   var moves = List<Move>(), at = visit
-  moves.reserve(@distance(visit))
-  while @visits.value_at(at).via is some(via) {
+  while @last_step(at) is some(step) {
     decreases at
+    invariant at == (moves.last()?.from else visit)
     invariant at < @visits.size and moves.size + @distance(at) == @distance(visit)
-    invariant @landing(at) == @landing(moves.last()?.from else visit)
 
-    move = @moves[via]
-    if move.link is none {
-      at = @landing(at)
-    } else {
-      moves.push(move)
-      at = move.from
-    }
+    moves.push(@moves[step])
+    at = @moves[step].from
   }
 
   moves

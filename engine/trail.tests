@@ -3,7 +3,7 @@ fn trail_of(moves: [(u32, Int, u32)]) -> Trail {
   var trail = Trail.new()
   trail.add_origin(Place { node: 0, stage: 0 })
   for (from, edges, to) in moves {
-    trail.add_move(from, if edges == 0 { none } else { 0 }, Place { node: to, stage: 0 })
+    trail.add_move(from, if edges == 0 { none } else { 0 }, Place { node: 0, stage: to })
   }
 
   trail
