@@ -16,6 +16,7 @@ pub fn Trail.arrivals(self) -> Arrivals {
 
   var first = List<Size?>.filled(@visits.size, none), next = List<Size?>.filled(@moves.size, none)
   for at, move in reverse @moves {
+    // Each move goes in front of the later ones, so a list is in the order that they were made.
     invariant @is_indexed_from(at, first, next)
 
     next[at] = first[move.to]

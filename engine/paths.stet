@@ -44,7 +44,6 @@ pub proof fn Search.first_walk_arrives(self, visit: u32) {
   } by {
     @first_walk_arrives(move.from)
     @move_arrives(@walk_to(move.from), move)
-    prove identical(@walk_to(visit), @walk_after(@walk_to(move.from), move))
   }
 }
 
