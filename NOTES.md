@@ -34,6 +34,11 @@ a search that's finished.
     order, and those that it puts level stay as they'd be without it.
 16. An order never changes whether a node matches, its distance or its witness, or what's in the
     subgraph.
+17. If my program imports the package and has no claims of its own, it's proved and released in a few
+    seconds, without proving any of the package's claims. That goes for any nodes, labels, tests and
+    order, even a test or an order whose lookup could panic.
+18. If my program could be released with an earlier version of the package, it can be released
+    unchanged with this one.
 
 ## Other rules
 - A path may use a node or an edge more than once. A trip out along an edge and back counts as two

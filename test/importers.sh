@@ -19,6 +19,14 @@ mkdir "$work/new"
   cd "$work/new" && stet new app tool empty && cd app && stet add "$package" local/pathfit
 ) || exit 1
 
+# A release that proves none of the package's claims can't be refused or slowed by them, whatever
+# the program's types, tests and order are.
+check_nothing_was_proved() {
+  grep -q '^claims: [0-9]*, not proved here' out/main.report && return
+  echo "The release had to prove claims of the package's. See rule 17 in NOTES.md."
+  return 1
+}
+
 try_program() (
   program=$1
   folder=$work/$(basename "$program" .txt)
@@ -27,6 +35,7 @@ try_program() (
     cd "$folder/app" &&
     cp "$program" src/main.stet &&
     stet release --time-limit $time_limit &&
+    check_nothing_was_proved &&
     stet prove --time-limit $time_limit &&
     out/main >../printed &&
     sed -n 's|^// prints: ||p' "$program" | diff - ../printed
@@ -41,6 +50,15 @@ cat >>"$work/readme.txt" <<END
 END
 
 status=0
+
+# A release looks only at the code that its program reaches, so one program has to reach it all.
+for name in $(sed -nE 's/^pub (inline )?fn ([A-Za-z]+\.)?([a-z_0-9]+).*/\3/p' pathfit.stet limits.stet); do
+  if ! grep -q "\b$name(" test/importers/every_call.txt; then
+    echo "FAILED: every_call doesn't call $name"
+    status=1
+  fi
+done
+
 for program in "$package"/test/importers/*.txt "$work/readme.txt"; do
   if ! try_program "$program" >"$work/log" 2>&1; then
     echo "FAILED: $(basename "$program" .txt)"
