@@ -2,11 +2,10 @@
 // when some series of moves along it leads from `first_stage` to `last_stage`. marking.stet says
 // that precisely, and layers.stet proves it.
 
-part marking, layers
+part outline, marking, layers
 
 import ../meaning { Walk, is_too_large, size_of }
 import ../pathfit { Direction, Pattern, PatternTooLarge }
-import ./outline { Part, Test, has_part, is_outline, outline_of }
 import ./reading { Count, Reading }
 
 pub const first_stage: u32 = 0

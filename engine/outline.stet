@@ -1,13 +1,12 @@
 // Numbers the parts of a pattern as it's written, without writing out its counts. That lets all the
 // copies of a test refer to one stored function, and so share the data that it carries.
 
-import ../meaning { size_of }
-import ../pathfit { Pattern }
+part of automaton
 
 pub type Test<Node> = fn(Node) -> Bool
 
 // A part's number is its position in the outline.
-pub data Part<Node: Owned, Label: Owned> {
+data Part<Node: Owned, Label: Owned> {
   pattern: read Pattern<Node, Label>,
   // The parts directly inside this one are numbered in turn, from here.
   first_inner: u32 = 0,
@@ -16,7 +15,7 @@ pub data Part<Node: Owned, Label: Owned> {
 }
 
 // Returns the pattern's parts, with the whole of it first, and one copy of each of their tests.
-pub fn outline_of<Node: Key + Copy + Owned, Label: Key + Copy + Owned>(
+fn outline_of<Node: Key + Copy + Owned, Label: Key + Copy + Owned>(
   whole: Pattern<Node, Label>,
 ) -> (List<Part<Node, Label>>, List<Test<Node>>) {
   proved require size_of(whole) < 1 << 32
@@ -73,7 +72,7 @@ fn add_contents<Node: Key + Copy + Owned, Label: Key + Copy + Owned>(
   part
 }
 
-pub spec fn is_outline<Node: Key + Copy + Owned, Label: Key + Copy + Owned>(
+spec fn is_outline<Node: Key + Copy + Owned, Label: Key + Copy + Owned>(
   parts: [Part<Node, Label>],
   tests: [Test<Node>],
 ) -> Bool {
@@ -81,7 +80,7 @@ pub spec fn is_outline<Node: Key + Copy + Owned, Label: Key + Copy + Owned>(
 }
 
 // Whether the part's numbers lead to what's inside it. A body that has no copies is left out.
-pub spec fn Part.is_linked<Node: Key + Copy + Owned, Label: Key + Copy + Owned>(
+spec fn Part.is_linked<Node: Key + Copy + Owned, Label: Key + Copy + Owned>(
   self,
   parts: [Part<Node, Label>],
   tests: [Test<Node>],
@@ -103,7 +102,7 @@ pub spec fn Part.is_linked<Node: Key + Copy + Owned, Label: Key + Copy + Owned>(
   }
 }
 
-pub spec fn has_part<Node: Key + Copy + Owned, Label: Key + Copy + Owned>(
+spec fn has_part<Node: Key + Copy + Owned, Label: Key + Copy + Owned>(
   parts: [Part<Node, Label>],
   number: Int,
   pattern: Pattern<Node, Label>,

@@ -7,8 +7,7 @@ import ../meaning {
 }
 import ../pathfit { Direction, Edge, Limit, Order }
 import ./atlas { Atlas, Question }
-import ./automaton { Automaton, Link, Marking, Skip, Step, first_stage, last_stage, passes }
-import ./outline { Test }
+import ./automaton { Automaton, Link, Marking, Skip, Step, Test, first_stage, last_stage, passes }
 import ./trail { Move, Moves, Place, Trail, edge_count }
 
 // The trail's visits are also the queue. `skipped` and `stepped` count the ones whose skips and

@@ -177,7 +177,7 @@ pub fn Trail.add_move(edit self, from: u32, link: u32?, place: Place) {
   spec edges = (old self).distance(from) + edge_count(link)
 
   require from < @visits.size
-  proved require link is not none or place.node == @place(from).node
+  require link is not none or place.node == @place(from).node
   claim @extends_at(old self, edges) and @keeps(old self)
   claim if (old self).is_within(edges) { @reaches(place, edges) }
   claim @has_move(from, link, place) and @keeps_moves(old self)
