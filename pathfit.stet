@@ -2,11 +2,11 @@
 
 pub module
 
-part limits, proofs/matches
+part limits, arrivals, proofs/matches
 
 import ./engine/automaton { Automaton, Link }
 import ./engine/search { Search }
-import ./engine/trail { Arrivals, too_large_for_a_subgraph }
+import ./engine/trail { Move, Trail, edge_count, too_large_for_a_subgraph }
 import ./meaning { Query, Walk, describes, is_allowed, is_too_large, size_of }
 
 // Which way an edge is followed. Forward is from its source to its target.
@@ -223,9 +223,7 @@ pub type Matches<Node: Key + Copy + Owned, Label: Key + Copy + Owned> {
   // Only `prepare_subgraphs` makes this index, so other searches don't pay for it.
   arrivals: Arrivals? = none,
 }
-  claim if @arrivals is some(arrivals) {
-    @search.is_finished and @search.trail.is_indexed_by(arrivals)
-  }
+  claim if @arrivals is some(arrivals) { @search.is_finished and arrivals.indexes(@search.trail) }
 
 spec fn Matches.is_complete_for(self, known: [Node]) -> Bool {
   @search.begins_at(known) and @search.is_finished
@@ -335,7 +333,7 @@ pub fn Matches.subgraph_for(self, nodes: [Node]) -> Subgraph<Node, Label> {
 pub fn Matches.prepare_subgraphs(edit self) {
   claim identical(@search, old @search) and @direction == old @direction
 
-  if @arrivals is none and @search.is_finished { @arrivals = @search.trail.arrivals() }
+  if @arrivals is none and @search.is_finished { @arrivals = Arrivals.new(@search.trail) }
 }
 
 spec fn Subgraph.has_no_repeats<Node: Key + Copy + Owned, Label: Key + Copy + Owned>(self) -> Bool {
@@ -407,7 +405,7 @@ fn Matches.subgraph_of(self, goals: [u32]) -> Subgraph<Node, Label> {
 // Like `subgraph_of`, but it looks only at the visits and moves that are on those paths.
 fn Matches.traced_subgraph_of(self, goals: [u32], arrivals: Arrivals) -> Subgraph<Node, Label> {
   proved require every goal in goals { goal < @search.trail.visits.size }
-  proved require @search.trail.is_indexed_by(arrivals)
+  proved require arrivals.indexes(@search.trail)
   claim never panics
   claim every query: Query<Node, Label> {
     every wanted: List<Node> {
@@ -418,7 +416,7 @@ fn Matches.traced_subgraph_of(self, goals: [u32], arrivals: Arrivals) -> Subgrap
   claim result.has_no_repeats()
 
   trail = @search.trail
-  (counts, moves) = trail.trace_back(arrivals, goals, @search.most_edges)
+  (counts, moves) = arrivals.trace_back(trail, goals, @search.most_edges)
 
   // The sorts put the nodes and edges in the order that `subgraph_of` does.
   visits = counts.keys().sorted()

@@ -285,7 +285,7 @@ pub fn Search.edge_followed_by(self, move: Move) -> Edge<Node, Label>? {
 
 // Returns the nodes of these visits, once each.
 pub fn Search.nodes_at(self, visits: [u32]) -> List<Node> {
-  proved require every visit in visits { visit < @trail.visits.size }
+  require every visit in visits { visit < @trail.visits.size }
   claim every node: Node {
     result.has(node) == any visit in visits { @node_at(visit) == node }
   }
@@ -306,7 +306,7 @@ pub fn Search.nodes_at(self, visits: [u32]) -> List<Node> {
 
 // Returns the edges of the moves at these positions in the trail, once each.
 pub fn Search.edges_followed_by(self, moves: [Size]) -> List<Edge<Node, Label>> {
-  proved require every at in moves { at < @trail.moves.size }
+  require every at in moves { at < @trail.moves.size }
   claim every edge: Edge<Node, Label> {
     result.has(edge) == any at in moves { @edge_of(@trail.moves[at]) == edge }
   }

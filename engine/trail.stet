@@ -1,8 +1,6 @@
 // The record of a search: the places that it has visited, and the moves that it made between them.
 // Nodes, stages and links are all numbers here, and a visit's number is its position.
 
-part arrivals
-
 import graph { Graph }
 import ../meaning { is_allowed }
 
@@ -257,6 +255,16 @@ pub spec fn Trail.counts_edges_to(self, goals: [u32], left: [u32?], most_edges: 
     }
 }
 
+// The counts as `edges_to` gives them, with an item for every visit.
+pub spec fn Trail.spread(self, left: Map<u32, u32>) -> [u32?] {
+  opaque
+
+  claim result.size == @visits.size
+  claim every visit in 0..@visits.size { result[visit] == left.get(u32(visit)) }
+
+  range_list(0, @visits.size).map(visit => left.get(u32(visit)))
+}
+
 pub spec fn is_at_most(left: [u32?], visit: Int, most: Int) -> Bool {
   0 <= visit < left.size and left[visit] is some(edges) and edges <= most
 }
@@ -441,7 +449,7 @@ pub fn too_large_for_a_subgraph() -> never {
   panic("a subgraph can't be taken from a search of more than 2^30 visits or moves")
 }
 
-proof fn Trail.move_leads(self, from: u32, to: u32, added: Int, goals: [u32], edges: Int) {
+pub proof fn Trail.move_leads(self, from: u32, to: u32, added: Int, goals: [u32], edges: Int) {
   require @joins(from, to, added) and @leads_to(to, goals, edges)
   claim @leads_to(from, goals, edges + added)
 

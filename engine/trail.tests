@@ -1,5 +1,5 @@
 // Makes a trail with these moves, as (from, edges, to). Each has to leave a visit that's been made.
-fn trail_of(moves: [(u32, Int, u32)]) -> Trail {
+pub fn trail_of(moves: [(u32, Int, u32)]) -> Trail {
   var trail = Trail.new()
   trail.add_origin(Place { node: 0, stage: 0 })
   for (from, edges, to) in moves {
@@ -20,19 +20,4 @@ test "a dead end has no way to a goal" {
   trail = trail_of([(0, 1, 1), (0, 1, 2), (2, 1, 2)])
   expect trail.edges_to([1]) == [1, 0, none]
   expect trail.edges_to([]) == [none, none, none]
-}
-
-// Returns each visit's edges to a goal, and the moves that are on the way.
-fn Trail.toward(self, goals: [u32], most_edges: Int?) -> (List<u32?>, List<Size>) {
-  (left, moves) = @trace_back(@arrivals(), goals, most_edges)
-  (List.filled_by(@visits.size, visit => left.get(u32(visit))), moves.sorted())
-}
-
-test "an index leads back from a goal along just the moves that fit within the limit" {
-  trail = trail_of([(0, 0, 1), (0, 1, 2), (1, 1, 3), (1, 1, 4), (2, 1, 3), (3, 1, 0)])
-  expect trail.toward([3], none) == ([1, 1, 1, 0, none], [0, 1, 2, 4, 5])
-  expect trail.toward([3], 3) == trail.toward([3], none)
-  expect trail.toward([3], 2) == ([1, 1, 1, 0, none], [0, 1, 2, 4])
-  expect trail.toward([3, 3], 1) == ([1, 1, none, 0, none], [0, 2])
-  expect trail.toward([], none) == ([none, none, none, none, none], [])
 }

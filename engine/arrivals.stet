@@ -1,220 +1,0 @@
-// Follows a trail back from some goals, and looks only at the part that leads to them.
-// `Trail.edges_to` needs no index, and is quicker when that part is most of the trail.
-
-part of trail
-
-// An index of the moves into each visit, as a linked list of positions in the trail's `moves`.
-pub type Arrivals {
-  // For each visit, the first move into it.
-  first: List<Size?>,
-  // For each move, the next one into the same visit.
-  next: List<Size?>,
-}
-
-pub fn Trail.arrivals(self) -> Arrivals {
-  claim @is_indexed_by(result)
-
-  var first = List<Size?>.filled(@visits.size, none), next = List<Size?>.filled(@moves.size, none)
-  for at, move in reverse @moves {
-    // Each move goes in front of the later ones, so a list is in the order that they were made.
-    invariant @is_indexed_from(at, first, next)
-
-    next[at] = first[move.to]
-    first[move.to] = at
-  }
-
-  Arrivals { first, next }
-}
-
-pub spec fn Trail.is_indexed_by(self, arrivals: Arrivals) -> Bool {
-  opaque
-  @is_indexed_from(0, arrivals.first, arrivals.next)
-}
-
-// Whether these lists link up all the moves from `start` on.
-spec fn Trail.is_indexed_from(self, start: Int, first: [Size?], next: [Size?]) -> Bool {
-  start >= 0
-    and first.size == @visits.size
-    and next.size == @moves.size
-    and (every visit in 0..first.size { @is_first_into(visit, start, first[visit]) })
-    and every at in start..next.size { @is_first_into(@moves[at].to, at + 1, next[at]) }
-}
-
-// Whether `found` is the first move into the visit from `start` on, or is none and there isn't one.
-spec fn Trail.is_first_into(self, visit: Int, start: Int, found: Size?) -> Bool {
-  (if found is some(at) { start <= at < @moves.size and @moves[at].to == visit } else { true })
-    and every at, move in @moves {
-      if at >= start and move.to == visit { found is some(first) and first <= at }
-    }
-}
-
-// Returns the moves into a visit that leave room for `edges_left` more edges within the limit.
-fn Trail.moves_into(
-  self,
-  arrivals: Arrivals,
-  visit: u32,
-  edges_left: u32,
-  most_edges: Int?,
-) -> List<Size> {
-  proved require @is_indexed_by(arrivals) and @has_moves_nearest_first() and visit < @visits.size
-  claim terminates
-  claim never panics
-  claim every at in result { at < @moves.size }
-  claim every at, move in @moves {
-    result.has(at) == (move.to == visit and @has_room(move, edges_left, most_edges))
-  }
-
-  var moves = List<Size>(), next = arrivals.first[visit]
-  while next is some(at) {
-    decreases @moves.size - (next else @moves.size)
-    invariant if next is some(due) { due < @moves.size and @moves[due].to == visit }
-    invariant every other, move in @moves {
-      moves.has(other)
-        == (other < (next else @moves.size)
-          and move.to == visit
-          and @has_room(move, edges_left, most_edges))
-    }
-
-    // Moves come nearest first, so if this one has no room, no later one has.
-    Move { from, to: _, link } = @moves[at]
-    edges = Int(@distance(from)) + edges_left + if link is none { 0 } else { 1 }
-    if most_edges is some(most) and edges > most { break }
-    moves.push(at)
-    next = arrivals.next[at]
-  }
-
-  moves
-}
-
-// Returns the visits and the moves of the paths that come to one of `goals` within the limit. Each
-// visit has the fewest edges that lead on from it to a goal.
-pub fn Trail.trace_back(
-  self,
-  arrivals: Arrivals,
-  goals: [u32],
-  most_edges: Int?,
-) -> (Map<u32, u32>, List<Size>) {
-  proved require @is_indexed_by(arrivals) and @has_moves_nearest_first()
-  proved require every goal in goals {
-    goal < @visits.size and is_allowed(@distance(goal), most_edges)
-  }
-
-  claim terminates
-  claim never panics
-  claim every visit, edges in result.0 { @is_on_the_way(visit, edges, goals, most_edges) }
-  claim @counts_edges_to(goals, @spread(result.0), most_edges)
-  claim @are_moves_toward(result.0, result.1, most_edges)
-
-  var left = Map<u32, u32>(), moves = List<Size>()
-
-  // Each layer has the visits that are one edge farther from the goals than the last.
-  var layer = copy goals, edges: u32 = 0
-  loop {
-    decreases (1 << 32) - edges
-    invariant edges <= left.size
-    invariant every visit, count in left {
-      count <= edges and @is_on_the_way(visit, count, goals, most_edges)
-    }
-
-    invariant every visit in layer { @is_on_the_way(visit, edges, goals, most_edges) }
-    invariant every goal in goals { left.get(goal) == 0 or (edges == 0 and layer.has(goal)) }
-    invariant @misses_no_move(left, layer, [], edges, most_edges)
-    invariant @are_moves_toward(left, moves, most_edges)
-
-    var farther = List<u32>()
-    while layer.pop() is some(visit) {
-      decreases ((1 << 32) - left.size, layer.size)
-      invariant edges <= left.size and (farther.is_empty() or edges < left.size)
-      invariant every other, count in left {
-        count <= edges and @is_on_the_way(other, count, goals, most_edges)
-      }
-
-      invariant every other in layer { @is_on_the_way(other, edges, goals, most_edges) }
-      invariant every other in farther { @is_on_the_way(other, edges + 1, goals, most_edges) }
-      invariant every goal in goals { left.get(goal) == 0 or (edges == 0 and layer.has(goal)) }
-      invariant @misses_no_move(left, layer, farther, edges, most_edges)
-      invariant @are_moves_toward(left, moves, most_edges)
-
-      if left.has(visit) { continue }
-      arriving = @moves_into(arrivals, visit, edges, most_edges)
-      spec earlier = (layer, farther)
-      for done, at in arriving {
-        invariant every other in earlier.0 { layer.has(other) }
-        invariant every other in earlier.1 { farther.has(other) }
-        invariant every i in 0..done {
-          move = @moves[arriving[i]]
-          if move.link is none { layer.has(move.from) } else { farther.has(move.from) }
-        }
-
-        invariant every other in layer { @is_on_the_way(other, edges, goals, most_edges) }
-        invariant every other in farther { @is_on_the_way(other, edges + 1, goals, most_edges) }
-
-        Move { from, to: _, link } = @moves[at]
-        proof @move_leads(from, visit, edge_count(link), goals, edges)
-        if link is none { layer.push(from) } else { farther.push(from) }
-      }
-
-      left[visit] = edges
-      moves.extend(arriving)
-    }
-
-    if farther.is_empty() { return (left, moves) }
-    layer = farther
-    edges += 1
-  }
-}
-
-// Whether these are just the moves that go to a counted visit, and have room for its count.
-pub spec fn Trail.are_moves_toward(
-  self,
-  left: Map<u32, u32>,
-  moves: [Size],
-  most_edges: Int?,
-) -> Bool {
-  (every at in moves { at < @moves.size }) and every at, move in @moves {
-    moves.has(at) == (left.get(move.to) is some(edges) and @has_room(move, edges, most_edges))
-  }
-}
-
-// Whether this many edges lead from the visit to a goal, and its distance leaves room for them.
-pub spec fn Trail.is_on_the_way(
-  self,
-  visit: u32,
-  edges: Int,
-  goals: [u32],
-  most_edges: Int?,
-) -> Bool {
-  visit < @visits.size
-    and is_allowed(@distance(visit) + edges, most_edges)
-    and @leads_to(visit, goals, edges)
-}
-
-// Whether each move that has room, and goes to a counted visit, comes from one that's counted or is
-// waiting in the right layer.
-spec fn Trail.misses_no_move(
-  self,
-  left: Map<u32, u32>,
-  layer: [u32],
-  farther: [u32],
-  edges: Int,
-  most_edges: Int?,
-) -> Bool {
-  every move in @moves {
-    if left.get(move.to) is some(count) and @has_room(move, count, most_edges) {
-      through = count + edge_count(move.link)
-      (left.get(move.from) is some(best) and best <= through)
-        or (through == edges and layer.has(move.from))
-        or (through == edges + 1 and farther.has(move.from))
-    }
-  }
-}
-
-// The counts as `edges_to` gives them, with an item for every visit.
-pub spec fn Trail.spread(self, left: Map<u32, u32>) -> [u32?] {
-  opaque
-
-  claim result.size == @visits.size
-  claim every visit in 0..@visits.size { result[visit] == left.get(u32(visit)) }
-
-  range_list(0, @visits.size).map(visit => left.get(u32(visit)))
-}
