@@ -95,6 +95,13 @@ pub fn Automaton.new(pattern: Pattern<Node, Label>, direction: Direction) -> Aut
   automaton
 }
 
+// This is apart from the search so that the search's proofs needn't look inside a caller's test.
+pub fn Automaton.can_take(self, skip: Skip, node: Node) -> Bool {
+  claim result == passes(@tests, skip, node)
+
+  if skip.test is some(test) { @tests[test](node) } else { true }
+}
+
 // Adds the stages and moves of a piece's outermost layer, and returns the pieces inside it.
 fn Automaton.lay(
   edit self,

@@ -65,6 +65,7 @@ pub spec fn Automaton.is_closed(self, marking: Marking<Node, Label>) -> Bool {
 }
 
 pub spec fn passes<Node>(tests: [Test<Node>], skip: Skip, node: Node) -> Bool {
+  opaque
   if skip.test is some(test) { test < tests.size and tests[test](node) } else { true }
 }
 

@@ -85,17 +85,36 @@ pub spec data Count { parts: Int }
 
 pub proof fn Reading.has_a_count(self, from: Int, to: Int) {
   require @is_series() and @spans(from, to)
-  claim any count: Count {
-    @may_stop_after(count.parts) and @has_read(count.parts, from, to)
+  claim @is_read_in_parts(from, to)
+
+  last = match @pattern {
+    :sequence(parts) => parts.size
+    :repeat(_, _, some(most)) => most
+    :repeat(_, least, none) => least + to - from
+    else => 1 + to - from
   }
 
-  prove every count: Count {
-    if @may_stop_after(count.parts) {
-      @has_read(count.parts, from, to) == @fits_first(count.parts, from, to)
-    }
-  } by {
-    @agrees_with_meaning(count.parts, from, to)
+  prove any count in 0..=last { @may_stop_after(count) and @fits_first(count, from, to) } by {
+    cases @pattern
   }
+
+  prove every count in 0..=last {
+    if @may_stop_after(count) and @fits_first(count, from, to) { @is_read_in_parts(from, to) }
+  } by {
+    @agrees_with_meaning(count, from, to)
+    @count_will_do(Count { parts: count }, from, to)
+  }
+}
+
+pub spec fn Reading.is_read_in_parts(self, from: Int, to: Int) -> Bool {
+  any count: Count {
+    @may_stop_after(count.parts) and @has_read(count.parts, from, to)
+  }
+}
+
+proof fn Reading.count_will_do(self, count: Count, from: Int, to: Int) {
+  require @may_stop_after(count.parts) and @has_read(count.parts, from, to)
+  claim @is_read_in_parts(from, to)
 }
 
 // What `has_read` stands for, in the words of meaning.stet.

@@ -139,8 +139,10 @@ pub fn Search.carry_on<Node, Label, E>(
   most_questions: Limit?,
   neighbors: fn(Node, Label, Direction) -> List<Node> fails E,
 ) fails E {
-  // Even if it fails, it's still the same search, and has lost no answer.
-  claim @goes_on_from(old self) and @learned_from(neighbors, old self)
+  // Even if it fails, it's still the same search, and has lost no answer. These are two claims,
+  // since one that calls `neighbors` is of no use to an importer whose function has effects.
+  claim @goes_on_from(old self)
+  claim @learned_from(neighbors, old self)
   claim if old @is_finished { identical(self, old self) and call_neighbors never called }
 
   // It stays within its limits, and stops only for one of the reasons above.
@@ -170,7 +172,8 @@ pub fn Search.carry_on<Node, Label, E>(
     decreases (1 << 32) - @atlas.answers.size
     invariant Search.take_skips.calls.size == @skipped - old @skipped
     invariant Search.take_steps.calls.size == @stepped - old @stepped
-    invariant @goes_on_from(old self) and @learned_from(neighbors, old self) and not @is_finished
+    invariant @goes_on_from(old self) and not @is_finished
+    invariant @learned_from(neighbors, old self)
     invariant is_allowed(@atlas.answers.size - answers_before, most_questions)
     invariant call_neighbors.calls.size == @atlas.answers.size - answers_before
 
@@ -389,10 +392,7 @@ fn Search.take_skips(edit self) {
       and @trail.last_move_distance() <= @trail.distance(visit)
     invariant is_sound(@automaton, @atlas, @origin_count, @trail)
 
-    if skip.test is some(test) and not @automaton.tests[test](@atlas.nodes.key_at(node)) {
-      continue
-    }
-
+    if not @automaton.can_take(skip, @atlas.nodes.key_at(node)) { continue }
     @trail.add_move(visit, none, Place { node, stage: skip.to })
   }
 
@@ -488,7 +488,8 @@ fn Search.ask_one<Node, Label, E>(
   neighbors: fn(Node, Label, Direction) -> List<Node> fails E,
 ) fails E {
   proved require @needs(question)
-  claim @has_only_learned_since(old self) and @learned_from(neighbors, old self)
+  claim @has_only_learned_since(old self)
+  claim @learned_from(neighbors, old self)
   claim if succeeds {
     @atlas.answers.has(question) and @atlas.answers.size == old @atlas.answers.size + 1
   } else {
