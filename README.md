@@ -187,6 +187,11 @@ With an order, a search lists no match at a distance until it knows all that are
 
 If `neighbors` fails during `carry_on`, you get its failure and keep the search, which may have gained matches before then. Carry on again, and only the question that failed is repeated. A failure in the first call leaves you no search, so if that matters, begin with `most_questions: 0`.
 
+## Releasing your program
+If your program has no claims of its own, releasing it proves none of the package's, and takes a few seconds. That goes for any nodes, labels, tests and order.
+
+If it has any claim at all, the compiler proves some of the package's again, for your types and tests, which takes about half a minute the first time. It does the same under `must only panic explicitly` if it can't otherwise prove a guard of yours. Such a release is refused if one of your node tests could panic, so write `weights.get(node) is some(weight) and weight > 5` there, and not `weights[node] > 5`.
+
 ## What's proved
 meaning.stet says what it is for a path to fit a pattern and for an answer to be right, with no stages or search in it. The proofs tie the queries to that.
 
@@ -242,5 +247,6 @@ Besides what's marked so above:
 - That the same query gives the same witnesses each time.
 - That a refused query calls no node test, and that `size()` and a refusal are quick however large the counts are.
 - How a witness and a refusal are shown.
+- That a program which imports the package can be released. test/importers.sh adds the package to new projects, and releases and runs programs that make every public call. slow/importers_with_claims.sh does so for programs that have a claim.
 
 tests/model.tests compares thousands of random queries with a slow model that has no stages and does no search. It also compares the questions that all three queries ask with the ones that the pattern leads to, and runs them with a neighbor function that fails at each question in turn. It checks limits on edges against the same model, and cuts searches up with random limits and failures. It does all that with random orders too, and compares each of those searches with the same one in no order.
