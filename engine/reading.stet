@@ -94,10 +94,12 @@ pub proof fn Reading.has_a_count(self, from: Int, to: Int) {
     else => 1 + to - from
   }
 
+  // meaning.stet has a count in this range. Without these steps, some importers' proofs miss it.
   prove any count in 0..=last { @may_stop_after(count) and @fits_first(count, from, to) } by {
     cases @pattern
   }
 
+  // Whichever count that is, it will do as the Count.
   prove every count in 0..=last {
     if @may_stop_after(count) and @fits_first(count, from, to) { @is_read_in_parts(from, to) }
   } by {
