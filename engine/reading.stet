@@ -96,14 +96,16 @@ pub proof fn Reading.has_a_count(self, from: Int, to: Int) {
 
   // meaning.stet has a count in this range. Without these steps, some importers' proofs miss it.
   prove any count in 0..=last { @may_stop_after(count) and @fits_first(count, from, to) } by {
+    // Each kind of series has its own rule there.
     cases @pattern
   }
 
-  // Whichever count that is, it will do as the Count.
   prove every count in 0..=last {
     if @may_stop_after(count) and @fits_first(count, from, to) { @is_read_in_parts(from, to) }
   } by {
     @agrees_with_meaning(count, from, to)
+
+    // This names the Count, so that the prover needn't guess it.
     @count_will_do(Count { parts: count }, from, to)
   }
 }

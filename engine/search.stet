@@ -174,6 +174,8 @@ pub fn Search.carry_on<Node, Label, E>(
     invariant Search.take_steps.calls.size == @stepped - old @stepped
     invariant @goes_on_from(old self) and not @is_finished
     invariant @learned_from(neighbors, old self)
+
+    // Each call gives one answer, so limiting the answers limits the questions.
     invariant is_allowed(@atlas.answers.size - answers_before, most_questions)
     invariant call_neighbors.calls.size == @atlas.answers.size - answers_before
 
