@@ -176,7 +176,7 @@ A search that fills its page is unfinished even if there are no more matches, so
 | `is_finished()`, `count()` | Whether it has all the matches, and how many it has. |
 | `nodes()`, `witnesses()` | The matches so far, which are the first ones of the finished answer. `skip: n` leaves out the first n, and takes no time for them. |
 | `distance(node)`, `witness(node)` | A `Finding`, which is `:found(…)`, `:no_match` or `:not_known_yet`. Only a finished search says `:no_match`. |
-| `least_edges_to_come()` | A number of edges that any match still to come must have, or none if it's finished. It's never below the last match's distance. |
+| `least_edges_to_come()` | A number of edges that any match still to come must have, or none if it's finished. It's never below the last match's distance. It doesn't promise that a match has that many, or that there's one at all. |
 | `subgraph()`, `subgraph_for(nodes)` | The subgraph, or none if it's unfinished. |
 
 A `PathSearch` has `is_finished()`, `least_edges_to_come()` and `path()`, which is a `Finding` too.
@@ -223,14 +223,14 @@ Every query:
 - Unless its pattern is refused, it fails just when the neighbor function does, with that same failure, and asks nothing after that. So a failure is never passed off as a complete answer. The same goes for `carry_on`.
 - If it succeeds, it has asked each question only once.
 - In the package's own calls, whose nodes and labels are numbers, it doesn't panic, unless the neighbor function, a node test or the order does.
-- Reading the matches ends, and so does preparing subgraphs. In those same calls neither panics, except for a subgraph of a search that's beyond the limit in NOTES.md.
+- Reading the matches ends, and so does preparing subgraphs. In those same calls neither panics, except for a subgraph of a search with more than 2^30 visits or moves.
 
 **Your own program doesn't inherit those proofs about panics,** whether its nodes are text or numbers. Under `must not panic`, the compiler rejects it at the query and where it reads the matches. Put `must only panic explicitly` at the top of your file instead. That proves the indexes, sums and other guards in your own code, and leaves the package's to be checked as it runs.
 
 Where the proofs stop:
 - They're checked for nodes and labels that are numbers, with any graph, any test of whether a node is in a list, and any order by a number for each node (proved.stet). Other types, tests and orders run the same generic code.
 - They take it that the neighbor function describes one finite graph, with the same edges forward and backward, and that the graph doesn't change between calls. Nothing checks that, so a search that's carried on after a change can give a path that never existed.
-- They take it that the neighbor function, the node tests and the order end, and that memory doesn't run out. A search that needs more than 2^32 visits counts as out of memory.
+- They take it that the neighbor function, the node tests and the order end, and that memory doesn't run out. A search that needs more than 2^32 visits counts as out of memory. That limit and the subgraph's each take more than ten gigabytes to reach.
 
 ## What's only tested
 Besides what's marked so above:
