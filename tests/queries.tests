@@ -1,3 +1,7 @@
+// Tests the queries that take no limits, with their witnesses and subgraphs.
+
+import pathfit { Direction, Hop, Matches, Pattern, Subgraph, Witness }
+
 type Route = Pattern<Text, Text>
 
 // Returns a node's neighbors in a graph that's written as "a-x-b b-y-c".
