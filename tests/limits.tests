@@ -1,40 +1,14 @@
 // Tests the limits on a search, and carrying a search on.
 
 import pathfit { Direction, LimitedSearch, Pattern, PatternTooLarge, Subgraph }
+import ./helpers {
+  Route, Unreadable, any_x, failing_on, neighbors_in, never_asked, noting, some_x, x,
+}
 
-type Route = Pattern<Text, Text>
+const graph = "a-x-b a-x-c b-x-d c-x-e e-x-d d-x-a"
 
-const x: Route = :step("x")
-const some_x: Route = :one_or_more(x)
-const any_x: Route = :zero_or_more(x)
-
-const arrows: List<(Text, Text)> = [
-  ("a", "b"),
-  ("a", "c"),
-  ("b", "d"),
-  ("c", "e"),
-  ("e", "d"),
-  ("d", "a"),
-]
-
-// The graph has the arrows above, each with the label x.
 fn neighbors(node: Text, label: Text, direction: Direction) -> List<Text> {
-  if label != "x" { return [] }
-  arrows.filter_map(((source, target)) => match direction {
-    :forward if source == node => target
-    :backward if target == node => source
-    else => none
-  })
-}
-
-// Answers as `neighbors` does, and adds the node's letter to `asked`.
-fn noting(edit asked: Text, node: Text, label: Text, direction: Direction) -> List<Text> {
-  asked.add(node)
-  neighbors(node, label, direction)
-}
-
-fn never_asked(_node: Text, _label: Text, _direction: Direction) -> List<Text> {
-  panic("the neighbor function was called")
+  neighbors_in(graph, node, label, direction)
 }
 
 // Shows each match with its distance, as in "b1 c1 d2".
@@ -63,19 +37,22 @@ fn expect_as_with_no_limits(search: LimitedSearch<Text, Text>) {
 
 test "a search stops at its limit on matches, and is carried on from there" {
   var asked = ""
-  var search =
-    some_x.limited_search_from(["a"], (n, l, way) => noting(edit asked, n, l, way), most_matches: 1)
+  var search = some_x.limited_search_from(
+    ["a"],
+    (n, l, way) => noting(edit asked, graph, n, l, way),
+    most_matches: 1,
+  )
   expect not search.is_finished() and listed(search) == "b1" and asked == "a"
   expect search.distance("c") == :not_known_yet and search.witness("c") == :not_known_yet
   expect search.least_edges_to_come() == 1
   expect search.subgraph() is none and search.subgraph_for(["b"]) is none
 
-  search.carry_on((n, l, way) => noting(edit asked, n, l, way), most_matches: 2)
+  search.carry_on((n, l, way) => noting(edit asked, graph, n, l, way), most_matches: 2)
   expect listed(search) == "b1 c1 d2" and asked == "ab"
   expect search.nodes(skip: 1) == ["c", "d"] and search.nodes(skip: 9).is_empty()
   expect search.witnesses(skip: 2).map(path => "{path}") == ["a -x-> b -x-> d"]
 
-  search.carry_on((n, l, way) => noting(edit asked, n, l, way))
+  search.carry_on((n, l, way) => noting(edit asked, graph, n, l, way))
   expect_as_with_no_limits(search)
   expect asked == "abcde"
 }
@@ -98,7 +75,7 @@ test "a search that reaches its limit on matches is unfinished, even if it has t
   expect not search.is_finished() and search.count() == 5
 
   var asked = ""
-  search.carry_on((n, l, way) => noting(edit asked, n, l, way), most_matches: 1)
+  search.carry_on((n, l, way) => noting(edit asked, graph, n, l, way), most_matches: 1)
   expect_as_with_no_limits(search)
   expect asked == "e"
 }
@@ -113,7 +90,7 @@ test "a search stops at its limit on questions, with all that the answers so far
   var asked = ""
   search = some_x.limited_search_from(
     ["a"],
-    (n, l, way) => noting(edit asked, n, l, way),
+    (n, l, way) => noting(edit asked, graph, n, l, way),
     most_questions: 3,
   )
 
@@ -138,20 +115,16 @@ test "a pattern above the size limit is refused, whatever the limits are" {
   ) fails PatternTooLarge {}
 }
 
-data Unreadable { node: Text }
-
-fn failing_on_c(node: Text, label: Text, direction: Direction) -> List<Text> {
-  if node == "c" { fail Unreadable { node } }
-  neighbors(node, label, direction)
-}
-
 test "a failure while carrying on loses nothing, and only that question is asked again" {
   var search = some_x.limited_search_from(["a"], neighbors, most_questions: 1)
-  expect search.carry_on(failing_on_c) fails Unreadable { node: "c" }
+  expect search.carry_on((n, l, way) => failing_on("c", graph, n, l, way)) fails Unreadable {
+    node: "c",
+  }
+
   expect not search.is_finished() and listed(search) == "b1 c1 d2"
 
   var asked = ""
-  search.carry_on((n, l, way) => noting(edit asked, n, l, way))
+  search.carry_on((n, l, way) => noting(edit asked, graph, n, l, way))
   expect_as_with_no_limits(search)
   expect asked == "cde"
 }
@@ -169,8 +142,11 @@ test "a choice of 200,000 steps is asked about one question at a time, with no w
 
 test "with at most 2 edges, the search is finished, and asks nothing that's farther" {
   var asked = ""
-  search =
-    some_x.limited_search_from(["a"], (n, l, way) => noting(edit asked, n, l, way), most_edges: 2)
+  search = some_x.limited_search_from(
+    ["a"],
+    (n, l, way) => noting(edit asked, graph, n, l, way),
+    most_edges: 2,
+  )
   expect search.is_finished() and listed(search) == "b1 c1 d2 e2" and asked == "abc"
   expect search.distance("a") == :no_match and written(search.subgraph()) == "ab ac bd ce"
 }
@@ -223,10 +199,12 @@ test "a path that's not known yet is found by carrying on, and then nothing more
   var search = some_x.limited_shortest_path("a", "e", neighbors, most_questions: 1)
   expect not search.is_finished() and search.path() == :not_known_yet
   expect search.least_edges_to_come() == 2
-  expect search.carry_on(failing_on_c) fails Unreadable { node: "c" }
+  expect search.carry_on((n, l, way) => failing_on("c", graph, n, l, way)) fails Unreadable {
+    node: "c",
+  }
 
   var asked = ""
-  search.carry_on((n, l, way) => noting(edit asked, n, l, way))
+  search.carry_on((n, l, way) => noting(edit asked, graph, n, l, way))
   search.carry_on(never_asked)
   expect search.path() is :found(path) and "{path}" == "a -x-> c -x-> e"
   expect search.is_finished() and search.least_edges_to_come() is none and asked == "c"

@@ -1,30 +1,12 @@
 // Tests listing the matches that are equally near in the caller's order.
 
 import pathfit { Direction, Pattern }
+import ./helpers { Unreadable, any_x, failing_on, neighbors_in, noting, some_x }
 
-type Route = Pattern<Text, Text>
+const graph = "a-x-c a-x-b b-x-f b-x-d c-x-e e-x-a"
 
-const x: Route = :step("x")
-const some_x: Route = :one_or_more(x)
-const any_x: Route = :zero_or_more(x)
-
-const arrows: List<(Text, Text)> = [
-  ("a", "c"),
-  ("a", "b"),
-  ("b", "f"),
-  ("b", "d"),
-  ("c", "e"),
-  ("e", "a"),
-]
-
-// The graph has the arrows above, each with the label x.
 fn neighbors(node: Text, label: Text, direction: Direction) -> List<Text> {
-  if label != "x" { return [] }
-  arrows.filter_map(((source, target)) => match direction {
-    :forward if source == node => target
-    :backward if target == node => source
-    else => none
-  })
+  neighbors_in(graph, node, label, direction)
 }
 
 fn by_name(a: Text, b: Text) -> Bool { a < b }
@@ -42,8 +24,8 @@ test "matches are nearest first, and then in order of name, or in the opposite o
   matches = some_x.search_from(["a"], neighbors, order: by_name)
   expect matches.nodes().join(" ") == "b c d e f a"
   expect "{matches.witnesses()[2]}" == "a -x-> b -x-> d"
-  expect matches.subgraph().edges.map(edge => (edge.source, edge.target)).sorted()
-    == arrows.sorted()
+  expect matches.subgraph().edges.map(edge => "{edge.source}{edge.target}").sorted()
+    == ["ab", "ac", "bd", "bf", "ce", "ea"]
 
   expect some_x.search_from(["a"], neighbors, order: against_name).nodes().join(" ")
     == "c b f e d a"
@@ -68,17 +50,11 @@ test "known nodes that match with no edges are in order too" {
   expect matches.nodes().join(" ") == "d e f a b c"
 }
 
-// Answers as `neighbors` does, and adds the node's letter to `asked`.
-fn noting(edit asked: Text, node: Text, label: Text, direction: Direction) -> List<Text> {
-  asked.add(node)
-  neighbors(node, label, direction)
-}
-
 test "with at most 2 edges, a search in order is finished, and asks nothing that's farther" {
   var asked = ""
   search = some_x.limited_search_from(
     ["a"],
-    (n, l, way) => noting(edit asked, n, l, way),
+    (n, l, way) => noting(edit asked, graph, n, l, way),
     most_edges: 2,
     order: by_name,
   )
@@ -105,7 +81,7 @@ test "a limit on matches gives the first ones in order, and not the first that w
   var asked = ""
   var search = some_x.limited_search_from(
     ["a"],
-    (n, l, way) => noting(edit asked, n, l, way),
+    (n, l, way) => noting(edit asked, graph, n, l, way),
     most_matches: 1,
     order: by_name,
   )
@@ -113,7 +89,7 @@ test "a limit on matches gives the first ones in order, and not the first that w
   expect search.nodes() == ["b"] and search.distance("c") == :not_known_yet and asked == "a"
   expect search.least_edges_to_come() == 1
 
-  search.carry_on((n, l, way) => noting(edit asked, n, l, way), most_matches: 2)
+  search.carry_on((n, l, way) => noting(edit asked, graph, n, l, way), most_matches: 2)
   expect search.nodes().join(" ") == "b c d" and asked == "acb"
   expect search.witness("e") == :not_known_yet and search.least_edges_to_come() == 2
 
@@ -130,16 +106,12 @@ test "a limit on questions holds back a match that another could still come befo
   expect search.nodes().join(" ") == "b c d e f" and search.least_edges_to_come() == 3
 }
 
-data Unreadable { node: Text }
-
-fn failing_on_b(node: Text, label: Text, direction: Direction) -> List<Text> {
-  if node == "b" { fail Unreadable { node } }
-  neighbors(node, label, direction)
-}
-
 test "a failure holds such a match back too, and doesn't lose it" {
   var search = some_x.limited_search_from(["a"], neighbors, most_questions: 0, order: by_name)
-  expect search.carry_on(failing_on_b) fails Unreadable { node: "b" }
+  expect search.carry_on((n, l, way) => failing_on("b", graph, n, l, way)) fails Unreadable {
+    node: "b",
+  }
+
   expect search.nodes().join(" ") == "b c" and search.distance("e") == :not_known_yet
 
   search.carry_on(neighbors)

@@ -1,20 +1,7 @@
 // Tests the queries that take no limits, with their witnesses and subgraphs.
 
 import pathfit { Direction, Hop, Matches, Pattern, Subgraph, Witness }
-
-type Route = Pattern<Text, Text>
-
-// Returns a node's neighbors in a graph that's written as "a-x-b b-y-c".
-fn neighbors_in(graph: Str, node: Str, label: Str, direction: Direction) -> List<Text> {
-  var found = List<Text>()
-  for edge in graph.words() {
-    [source, name, target] = edge.split('-').list() else panic("an edge has three parts")
-    (near, far) = if direction is :forward { (source, target) } else { (target, source) }
-    if near == node and name == label { found.push(far) }
-  }
-
-  found
-}
+import ./helpers { Route, Unreadable, any_x, neighbors_in }
 
 fn from(start: Text, pattern: Route, graph: Str) -> Matches<Text, Text> {
   pattern.search_from([start], (node, label, way) => neighbors_in(graph, node, label, way))
@@ -23,8 +10,6 @@ fn from(start: Text, pattern: Route, graph: Str) -> Matches<Text, Text> {
 fn to(end: Text, pattern: Route, graph: Str) -> Matches<Text, Text> {
   pattern.search_to([end], (node, label, way) => neighbors_in(graph, node, label, way))
 }
-
-const any_x: Route = :zero_or_more(:step("x"))
 
 test "one supplier link, and then any number of part-of links" {
   graph = "acme-supplies-bolt bolt-part_of-wheel wheel-part_of-bike acme-part_of-group"
@@ -74,8 +59,6 @@ test "with several starts, each match is listed once, at its least distance" {
   expect matches.nodes() == ["b", "c"] and matches.distance("c") == 1
   expect any_x.search_from([], (_, _, _) => ["a"]).nodes().is_empty()
 }
-
-data Unreadable { node: Text }
 
 test "a failure of the neighbor function is the query's failure" {
   expect any_x.search_from(["a"], (node, _, _) => {

@@ -1,10 +1,8 @@
 // Tests a pattern's size, and the limit on it.
 
 import pathfit { Direction, Pattern, PatternTooLarge, max_pattern_size }
+import ./helpers { Route, Unreadable, neighbors_in, never_asked, x }
 
-type Route = Pattern<Text, Text>
-
-const x: Route = :step("x")
 const billion = 1_000_000_000
 const largest_count = 1 << 56
 
@@ -71,17 +69,8 @@ test "repeats can be nested 200,000 deep" {
   expect size(nested(200_000, largest_count)) is none
 }
 
-// The graph is the one edge a -x-> b.
 fn one_edge(node: Text, label: Text, direction: Direction) -> List<Text> {
-  match (node, label, direction) {
-    ("a", "x", :forward) => ["b"]
-    ("b", "x", :backward) => ["a"]
-    else => []
-  }
-}
-
-fn never_asked(_node: Text, _label: Text, _direction: Direction) -> List<Text> {
-  panic("the neighbor function was called")
+  neighbors_in("a-x-b", node, label, direction)
 }
 
 fn never_tested(_node: Text) -> Bool { panic("a node test was called") }
@@ -128,8 +117,6 @@ test "a huge count that's never written out isn't refused, and asks nothing" {
   expect matches.nodes() == ["a"] and matches.distance("a") == 0
   expect Route.repeat(x_times(1, billion), 3, 2).search_from(["a"], never_asked).nodes().is_empty()
 }
-
-data Unreadable { node: Text }
 
 fn outcome(pattern: Route) -> Text {
   _ = pattern.search_from(["a"], (node, _, _) => fail Unreadable { node }) catch problem {
