@@ -1,6 +1,6 @@
 // The patterns and neighbor functions that several test files use. Nodes and labels are text.
 
-import pathfit { Direction, Pattern }
+import pathfit { Direction, Pattern, Subgraph }
 
 pub type Route = Pattern<Text, Text>
 
@@ -32,6 +32,18 @@ pub fn noting(
   neighbors_in(graph, node, label, direction)
 }
 
+// Like `noting`, but it adds the whole question, as in "a x forward".
+pub fn noting_questions(
+  edit asked: List<Text>,
+  graph: Str,
+  node: Str,
+  label: Str,
+  direction: Direction,
+) -> List<Text> {
+  asked.push("{node} {label} {direction}")
+  neighbors_in(graph, node, label, direction)
+}
+
 pub data Unreadable { node: Text }
 
 // Answers as `neighbors_in` does, except that it fails if it's asked about the node `broken`.
@@ -48,4 +60,9 @@ pub fn failing_on(
 
 pub fn never_asked(_node: Text, _label: Text, _direction: Direction) -> List<Text> {
   panic("the neighbor function was called")
+}
+
+// Writes the edges as `neighbors_in` reads them, in alphabetical order.
+pub fn written(subgraph: Subgraph<Text, Text>) -> Text {
+  subgraph.edges.map(edge => "{edge.source}-{edge.label}-{edge.target}").sorted().join(" ")
 }

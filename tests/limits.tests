@@ -2,7 +2,8 @@
 
 import pathfit { Direction, LimitedSearch, Pattern, PatternTooLarge, Subgraph }
 import ./helpers {
-  Route, Unreadable, any_x, failing_on, neighbors_in, never_asked, noting, some_x, x,
+  Route, Unreadable, any_x, failing_on, neighbors_in, never_asked, noting, noting_questions, some_x,
+  written, x,
 }
 
 const graph = "a-x-b a-x-c b-x-d c-x-e e-x-d d-x-a"
@@ -22,16 +23,12 @@ fn listed(search: LimitedSearch<Text, Text>) -> Text {
   words.join(" ")
 }
 
-// Shows each edge by its ends, as in "ab bd".
-fn written(subgraph: Subgraph<Text, Text>?) -> Text? {
-  (try subgraph).edges.map(edge => "{edge.source}{edge.target}").sorted().join(" ")
-}
-
 fn expect_as_with_no_limits(search: LimitedSearch<Text, Text>) {
   whole = some_x.search_from(["a"], neighbors)
   expect search.is_finished() and search.least_edges_to_come() is none
   expect listed(search) == "b1 c1 d2 e2 a3" and search.witnesses() == whole.witnesses()
-  expect search.subgraph() == whole.subgraph() and written(search.subgraph()) == "ab ac bd ce da ed"
+  expect search.subgraph() == whole.subgraph()
+  expect written(try search.subgraph()) == "a-x-b a-x-c b-x-d c-x-e d-x-a e-x-d"
   expect search.distance("z") == :no_match and search.witness("z") == :no_match
 }
 
@@ -99,6 +96,22 @@ test "a search stops at its limit on questions, with all that the answers so far
   expect search.subgraph() is none
 }
 
+test "a search that stops among the steps from one node has no match until it has asked them all" {
+  fork = "a-x-b a-y-c"
+  var asked = List<Text>()
+  var search = Route.choice([x, :step("y")]).limited_search_from(
+    ["a"],
+    (n, l, way) => noting_questions(edit asked, fork, n, l, way),
+    most_questions: 1,
+  )
+
+  expect not search.is_finished() and search.count() == 0 and asked == ["a x forward"]
+
+  search.carry_on((n, l, way) => noting_questions(edit asked, fork, n, l, way), most_questions: 1)
+  expect search.is_finished() and search.nodes() == ["b", "c"]
+  expect asked == ["a x forward", "a y forward"]
+}
+
 test "a search that needs no more answers is finished, though it has used all its questions" {
   expect_as_with_no_limits(some_x.limited_search_from(["a"], neighbors, most_questions: 5))
 }
@@ -148,7 +161,8 @@ test "with at most 2 edges, the search is finished, and asks nothing that's fart
     most_edges: 2,
   )
   expect search.is_finished() and listed(search) == "b1 c1 d2 e2" and asked == "abc"
-  expect search.distance("a") == :no_match and written(search.subgraph()) == "ab ac bd ce"
+  expect search.distance("a") == :no_match
+  expect written(try search.subgraph()) == "a-x-b a-x-c b-x-d c-x-e"
 }
 
 test "with at most 0 edges, nothing is asked, and only a path with no edges fits" {
@@ -165,11 +179,15 @@ test "limits that are far beyond the graph change nothing" {
 }
 
 test "the subgraph has a detour or a loop only if a whole path through it is within the limit" {
-  (most_edges, edges) =
-    each((2, "ab bd"), (3, "ab ac bd ce ed"), (4, "ab ac bd ce ed"), (5, "ab ac bd ce da ed"))
-  expect written(some_x.limited_search_from(["a"], neighbors, most_edges).subgraph_for(["d"]))
+  (most_edges, edges) = each(
+    (2, "a-x-b b-x-d"),
+    (3, "a-x-b a-x-c b-x-d c-x-e e-x-d"),
+    (4, "a-x-b a-x-c b-x-d c-x-e e-x-d"),
+    (5, "a-x-b a-x-c b-x-d c-x-e d-x-a e-x-d"),
+  )
+  expect written(try some_x.limited_search_from(["a"], neighbors, most_edges).subgraph_for(["d"]))
     == edges
-  expect written(some_x.limited_search_to(["d"], neighbors, most_edges).subgraph_for(["a"]))
+  expect written(try some_x.limited_search_to(["d"], neighbors, most_edges).subgraph_for(["a"]))
     == edges
 }
 

@@ -1,7 +1,7 @@
 // Tests listing the matches that are equally near in the caller's order.
 
 import pathfit { Direction, Pattern }
-import ./helpers { Unreadable, any_x, failing_on, neighbors_in, noting, some_x }
+import ./helpers { Unreadable, any_x, failing_on, neighbors_in, noting, some_x, written }
 
 const graph = "a-x-c a-x-b b-x-f b-x-d c-x-e e-x-a"
 
@@ -24,8 +24,7 @@ test "matches are nearest first, and then in order of name, or in the opposite o
   matches = some_x.search_from(["a"], neighbors, order: by_name)
   expect matches.nodes().join(" ") == "b c d e f a"
   expect "{matches.witnesses()[2]}" == "a -x-> b -x-> d"
-  expect matches.subgraph().edges.map(edge => "{edge.source}{edge.target}").sorted()
-    == ["ab", "ac", "bd", "bf", "ce", "ea"]
+  expect written(matches.subgraph()) == graph.words().list().sorted().join(" ")
 
   expect some_x.search_from(["a"], neighbors, order: against_name).nodes().join(" ")
     == "c b f e d a"
@@ -61,6 +60,24 @@ test "with at most 2 edges, a search in order is finished, and asks nothing that
 
   expect search.is_finished() and search.nodes().join(" ") == "b c d e f"
   expect search.distance("a") == :no_match and asked == "acb"
+}
+
+test "a search back from the end keeps its order and its subgraphs within a limit on edges" {
+  routes = "c-x-d b-x-d a-x-b a-x-e e-x-c"
+  plain = some_x.search_to(["d"], (n, l, way) => neighbors_in(routes, n, l, way))
+  expect plain.nodes().join(" ") == "c b e a"
+
+  (most_edges, edges) = each((2, "a-x-b b-x-d"), (3, "a-x-b a-x-e b-x-d c-x-d e-x-c"))
+  var search = some_x.limited_search_to(
+    ["d"],
+    (n, l, way) => neighbors_in(routes, n, l, way),
+    most_edges,
+    order: by_name,
+  )
+
+  if each(false, true) { search.prepare_subgraphs() }
+  expect search.nodes().join(" ") == "b c a e"
+  expect written(try search.subgraph_for(["a"])) == edges
 }
 
 test "known nodes come first and in order, with a limit on edges" {

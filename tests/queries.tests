@@ -1,7 +1,7 @@
 // Tests the queries that take no limits, with their witnesses and subgraphs.
 
 import pathfit { Direction, Hop, Matches, Pattern, Subgraph, Witness }
-import ./helpers { Route, Unreadable, any_x, neighbors_in }
+import ./helpers { Route, Unreadable, any_x, neighbors_in, noting_questions, some_x, written, x }
 
 fn from(start: Text, pattern: Route, graph: Str) -> Matches<Text, Text> {
   pattern.search_from([start], (node, label, way) => neighbors_in(graph, node, label, way))
@@ -168,10 +168,6 @@ test "a path from a node to itself has edges only if the pattern needs them" {
   expect any_x.shortest_path("a", "c", (_, _, _) => ["b"]) is none
 }
 
-fn written(subgraph: Subgraph<Text, Text>) -> Text {
-  subgraph.edges.map(edge => "{edge.source}-{edge.label}-{edge.target}").sorted().join(" ")
-}
-
 test "the subgraph keeps detours and loops, and drops dead ends" {
   graph = "a-x-b a-x-c c-x-b b-x-b b-y-e c-x-dead a-z-e"
   pattern: Route = :sequence([any_x, :step("y")])
@@ -216,15 +212,38 @@ test "a match's subgraph keeps to the limit on edges, whether or not that was pr
   expect written(try limited.subgraph_for(["e"])) == "a-x-b a-x-c b-x-d c-x-d d-x-e"
 }
 
+test "an edge that's listed twice is in the subgraph once, and one with another label is there too" {
+  var matches = from("a", :choice([x, :step("y")]), "a-x-b a-x-b a-y-b")
+  if each(false, true) { matches.prepare_subgraphs() }
+  expect matches.nodes() == ["b"]
+  expect written(matches.subgraph()) == "a-x-b a-y-b"
+  expect written(matches.subgraph_for(["b"])) == "a-x-b a-y-b"
+}
+
+test "with several starts, a match's subgraph has the paths from each that are within the limit" {
+  graph = "a-x-b b-x-c d-x-c"
+  var matches = some_x.search_from(["a", "d"], (n, l, way) => neighbors_in(graph, n, l, way))
+  var near = some_x.limited_search_from(
+    ["a", "d"],
+    (n, l, way) => neighbors_in(graph, n, l, way),
+    most_edges: 1,
+  )
+  if each(false, true) {
+    matches.prepare_subgraphs()
+    near.prepare_subgraphs()
+  }
+
+  expect "{try matches.witness("c")}" == "d -x-> c"
+  expect written(matches.subgraph_for(["c"])) == graph
+  expect written(try near.subgraph_for(["c"])) == "d-x-c"
+}
+
 test "the neighbor function is asked only what the pattern needs, and each thing once" {
   graph = "a-x-b b-x-a b-y-c a-z-d"
   pattern: Route = :sequence([:repeat(:step("x"), 3, 7), any_x, :step("y")])
   var asked = List<Text>()
-  matches = pattern.search_from(["a"], (node, label, way) => {
-    asked.push("{node} {label} {way}")
-    neighbors_in(graph, node, label, way)
-  })
-
+  matches =
+    pattern.search_from(["a"], (n, l, way) => noting_questions(edit asked, graph, n, l, way))
   expect matches.nodes() == ["c"]
   expect asked == ["a x forward", "b x forward", "b y forward", "a y forward"]
 }
@@ -237,6 +256,18 @@ test "a repeat that has no count to choose from asks nothing, so it can't fail t
   })
 
   expect matches.nodes() == ["b"]
+}
+
+test "a search asks about the parts before such a repeat, from its own end, and no others" {
+  graph = "a-y-b b-x-b b-z-c"
+  pattern: Route = :sequence([:step("y"), :repeat(x, 3, 2), :step("z")])
+  var asked = List<Text>()
+  ends = pattern.search_from(["a"], (n, l, way) => noting_questions(edit asked, graph, n, l, way))
+  expect ends.nodes().is_empty() and asked == ["a y forward"]
+
+  asked.clear()
+  starts = pattern.search_to(["c"], (n, l, way) => noting_questions(edit asked, graph, n, l, way))
+  expect starts.nodes().is_empty() and asked == ["c z backward"]
 }
 
 test "a path of 200,000 edges is found, and comes back as a witness and as a subgraph" {
