@@ -1,6 +1,10 @@
 // Tests how much work it takes to prepare a pattern and to read an answer.
 
 import pathfit { Direction, Pattern }
+import random
+import runtime
+import ./generators { random_edge_limit, random_query }
+import ./model { Call, EdgeLimit, Label, Query, Question, Shape, neighbors_in }
 
 type Route = Pattern<Int, Text>
 
@@ -101,4 +105,104 @@ test "short witnesses of a large pattern can be read in pages, back from the end
   }
 
   expect paths.map(path => "{path}") == List.filled_by(100_000, i => "{i + 1} -x-> 0")
+}
+
+// Returns the work that a call does, copying included, as the test runner counts it. Unlike a time,
+// that's the same on any machine.
+fn work_of<E>(call: fn() fails E) -> Int fails E {
+  before = runtime.read(:test_steps) else panic("a native test counts its steps")
+  call()
+  (runtime.read(:test_steps) else panic("a native test counts its steps")) - before
+}
+
+// Returns the work of copying the pattern once, and the work of a query with it.
+fn Query.work_with(self, ballast: [Int], call: Call) -> (Int, Int) {
+  (pattern, known) = (@shape.pattern(ballast), @known.map(Int))
+  var copies = List<Pattern<Int, Label>>()
+  copying = work_of(() => copies.push(pattern))
+  searching = work_of(() => match call {
+    :search_from => _ = pattern.search_from(known, (n, l, way) => neighbors_in(@graph, n, l, way))
+    :search_to => _ = pattern.search_to(known, (n, l, way) => neighbors_in(@graph, n, l, way))
+    :shortest_path =>
+      _ = pattern.shortest_path(0, 1, (n, l, way) => neighbors_in(@graph, n, l, way))
+  })
+
+  (copying, searching)
+}
+
+test "whatever the counts are, a query's tests cost it no more than one copy of their data" {
+  call = each(Call.all)
+  var rng = random.new(6), counted_queries = 0
+  for _ in 0..1000 {
+    query = random_query(edit rng)
+    (light_copy, light_search) = query.work_with([0], call)
+    (heavy_copy, heavy_search) = query.work_with(List.filled(1000, 0), call)
+    expect heavy_search - light_search <= heavy_copy - light_copy
+    if heavy_copy > light_copy and query.shape is :repeat(_, 2..=3, none) { counted_queries += 1 }
+  }
+
+  // This guards against a generator that only makes easy queries.
+  expect counted_queries > 5
+}
+
+// Searches several copies of the graph at once, and returns the work of reading the subgraph for
+// each node of the first. No edge joins the copies, so the others don't lead to those nodes.
+fn Query.work_of_subgraphs(self, copies: Int, most_edges: EdgeLimit?) -> Int {
+  known = List.filled_by(copies, at => @known.map(node => 5 * at + node)).join([])
+  var search = @shape.pattern().limited_search_from(
+    known,
+    (n, l, way) => neighbors_in(@graph, n % 5, l, way).map(next => n - n % 5 + next),
+    most_edges,
+  )
+
+  search.prepare_subgraphs()
+  work_of(() => {
+    for node in 0..5 { _ = search.subgraph_for([node]) }
+  })
+}
+
+test "the work of a subgraph doesn't grow with the rest of the search" {
+  var rng = random.new(7)
+  for _ in 0..500 {
+    query = random_query(edit rng)
+    most_edges = random_edge_limit(edit rng)
+
+    // The work isn't quite the same, since other keys collide in the hash tables.
+    expect query.work_of_subgraphs(50, most_edges) <= 2 * query.work_of_subgraphs(1, most_edges)
+  }
+}
+
+// Repeats the pattern with this many parts that need no edge before and after it, and returns the
+// work of reading the witnesses in each kind of query.
+fn Query.work_of_witnesses(self, padding: Int) -> List<Int> {
+  fillers: List<Shape> = [:sequence([]), :optional(:is_not(0)), :zero_or_more(:choice([]))]
+  filler: Shape = :sequence(List.filled_by(padding, at => fillers[at % 3]))
+  padded = Query { ..self, shape: :one_or_more(:sequence([filler, @shape, filler])) }
+
+  var asked = List<Question>()
+  (matches, search) = (padded.run(), padded.limited(edit asked, 8))
+  to_one = padded.shape.pattern()
+    .limited_shortest_path(0, 1, (n, l, way) => neighbors_in(@graph, n, l, way))
+  [
+    work_of(() => { _ = matches.witnesses() }),
+    work_of(() => {
+      for node in matches.nodes() { _ = matches.witness(node) }
+    }),
+    work_of(() => { _ = search.witnesses() }),
+    work_of(() => {
+      for node in search.nodes() { _ = search.witness(node) }
+    }),
+    work_of(() => { _ = to_one.path() }),
+  ]
+}
+
+test "the work of reading a witness doesn't grow with the pattern" {
+  var rng = random.new(8)
+  for _ in 0..300 {
+    query = random_query(edit rng)
+    (small, large) = (query.work_of_witnesses(1), query.work_of_witnesses(300))
+
+    // Here too, looking a node up can meet other collisions.
+    for way in 0..small.size { expect large[way] <= 2 * small[way] }
+  }
 }

@@ -5,16 +5,16 @@ import pathfit {
   Direction, Edge, Finding, LimitedSearch, Matches, Order, Pattern, Subgraph, Witness,
 }
 import random
-import runtime
+import ./generators { random_edge_limit, random_query, random_turn }
 
 // With so few nodes and labels, a random graph is full of loops and of paths that tie.
-type Node = Int where 0 <= it < 5
-type Label = x | y
-type Count = Int where 0 <= it <= 3
-data Arrow { source: Node, label: Label, target: Node }
+pub type Node = Int where 0 <= it < 5
+pub type Label = x | y
+pub type Count = Int where 0 <= it <= 3
+pub data Arrow { source: Node, label: Label, target: Node }
 
 // A pattern whose tests are data, so that it can be generated.
-type Shape =
+pub type Shape =
   | step(Label)
   | back(Label)
   | is_not(Node)
@@ -29,7 +29,7 @@ type Shape =
 fn differs(node: Int, other: Int, _ballast: [Int]) -> Bool { node != other }
 
 // Each test carries a copy of the ballast, which has no say in its answers.
-fn Shape.pattern(self, ballast: [Int] = []) -> Pattern<Int, Label> {
+pub fn Shape.pattern(self, ballast: [Int] = []) -> Pattern<Int, Label> {
   match self {
     :step(label) => :step(label)
     :back(label) => :back(label)
@@ -55,7 +55,7 @@ fn Shape.size(self) -> Int {
   }
 }
 
-fn neighbors_in(graph: [Arrow], node: Int, label: Label, direction: Direction) -> List<Int> {
+pub fn neighbors_in(graph: [Arrow], node: Int, label: Label, direction: Direction) -> List<Int> {
   graph.filter_map(arrow => match direction {
     :forward if arrow.label == label and arrow.source == node => Int(arrow.target)
     :backward if arrow.label == label and arrow.target == node => Int(arrow.source)
@@ -213,7 +213,7 @@ fn World.fitting(self, shape: Shape) -> Paths {
   }
 }
 
-data Question { node: Int, label: Label, direction: Direction }
+pub data Question { node: Int, label: Label, direction: Direction }
 
 // Reads a pattern from some positions, and returns where that can end. With `:backward`, it's read
 // from its end to its start. Each kind of edge that's looked for on the way goes in `needed`.
@@ -284,7 +284,7 @@ fn is_witness(path: Witness<Int, Label>, shape: Shape, graph: [Arrow]) -> Bool {
 }
 
 // A query whose known nodes are its starts if it runs forward, and otherwise its ends.
-data Query {
+pub data Query {
   shape: Shape,
   graph: List<Arrow>,
   known: List<Node>,
@@ -299,7 +299,7 @@ fn by_rank(a: Int, b: Int, ranks: Ranks) -> Bool { ranks[a] < ranks[b] }
 
 fn Query.order(self) -> Order<Int>? { by_rank(_, _, try @ranks) }
 
-fn Query.run(self) -> Matches<Int, Label> {
+pub fn Query.run(self) -> Matches<Int, Label> {
   (pattern, known) = (@shape.pattern(), @known.map(Int))
   match @direction {
     :forward =>
@@ -407,41 +407,6 @@ test "a query whose witnesses have 50 edges agrees with the model" {
   Query { shape, graph, known: [2], direction: :forward }.check()
 }
 
-// Generated values lean toward empty lists, and so toward queries that match nothing. These lean
-// toward long paths.
-fn random_shape(edit rng: random.Rng, depth: Int) -> Shape {
-  label = Label.all[rng.below(2)]
-  if depth == 0 {
-    return match rng.below(6) {
-      0 => :is_not(rng.below(5))
-      1 | 2 => :back(label)
-      else => :step(label)
-    }
-  }
-
-  body = random_shape(edit rng, depth - 1)
-  match rng.below(11) {
-    0 | 1 | 2 => :sequence([body, random_shape(edit rng, depth - 1)])
-    3 | 4 => :choice([body, random_shape(edit rng, depth - 1)])
-    5 => :reverse(body)
-    6 => :optional(body)
-    7 => :zero_or_more(body)
-    8 => :one_or_more(body)
-    9 => :repeat(body, rng.below(4), none)
-    else => :repeat(body, rng.below(3), rng.below(4))
-  }
-}
-
-fn random_query(edit rng: random.Rng) -> Query {
-  shape = random_shape(edit rng, 2 + rng.below(4))
-  graph = List.filled_by(4 + rng.below(9), _ => {
-    Arrow { source: rng.below(5), label: Label.all[rng.below(2)], target: rng.below(5) }
-  })
-
-  known: List<Node> = List.filled_by(1 + rng.below(2), _ => rng.below(5))
-  Query { shape, graph, known, direction: Direction.all[rng.below(2)] }
-}
-
 test "queries with many matches agree with the model" {
   var rng = random.new(1), long_witnesses = 0
   for _ in 0..5000 {
@@ -454,7 +419,7 @@ test "queries with many matches agree with the model" {
   expect long_witnesses > 300
 }
 
-type Call = search_from | search_to | shortest_path
+pub type Call = search_from | search_to | shortest_path
 data Unanswered { question: Question }
 
 // Makes one of the three calls, and lists its questions in `asked`. The neighbor function fails on
@@ -559,14 +524,14 @@ test "queries with many questions ask what they need once, and pass on any failu
   expect long_queries > 50
 }
 
-type EdgeLimit = Int where 0 <= it <= 8
+pub type EdgeLimit = Int where 0 <= it <= 8
 
 fn Query.call(self) -> Call {
   if @direction is :forward { :search_from } else { :search_to }
 }
 
 // Begins a search, and lists its questions in `asked`.
-fn Query.limited(
+pub fn Query.limited(
   self,
   edit asked: List<Question>,
   most_edges: EdgeLimit?,
@@ -641,7 +606,7 @@ test "queries whose limit on edges cuts the subgraph agree with the model" {
 }
 
 // One call that carries a search on. Its neighbor function fails after `fails_after` answers.
-data Turn { most_matches: Count?, most_questions: Count?, fails_after: Count? }
+pub data Turn { most_matches: Count?, most_questions: Count?, fails_after: Count? }
 
 const unlimited_turn = Turn { most_matches: none, most_questions: none, fails_after: none }
 
@@ -771,23 +736,11 @@ test "a generated search gives the same answer however it's cut up" (
   query.check_path_cuts(most_edges, turns)
 }
 
-fn random_count(edit rng: random.Rng) -> Count? {
-  if rng.below(3) == 0 { none } else { rng.below(3) }
-}
-
-fn random_turn(edit rng: random.Rng) -> Turn {
-  Turn {
-    most_matches: random_count(edit rng),
-    most_questions: random_count(edit rng),
-    fails_after: random_count(edit rng),
-  }
-}
-
 test "searches that stop many times give the same answer as one call" {
   var rng = random.new(4), long_searches = 0
   for _ in 0..2000 {
     (query, first) = (random_query(edit rng), random_turn(edit rng))
-    most_edges: EdgeLimit? = if rng.below(2) == 0 { none } else { rng.below(7) }
+    most_edges = random_edge_limit(edit rng)
     turns = List.filled_by(rng.below(16), _ => random_turn(edit rng))
     if query.check_cuts(most_edges, first, turns) >= 6 { long_searches += 1 }
     query.check_path_cuts(most_edges, turns)
@@ -825,7 +778,7 @@ test "searches in order agree with the model, however they're cut up" {
   for _ in 0..2000 {
     ranks: Ranks = [rng.below(4), rng.below(4), rng.below(4), rng.below(4), rng.below(4)]
     query = Query { ..random_query(edit rng), ranks }
-    most_edges: EdgeLimit? = if rng.below(2) == 0 { none } else { rng.below(7) }
+    most_edges = random_edge_limit(edit rng)
     if query.check_order(ranks, most_edges) { reordered += 1 }
 
     query.check()
@@ -856,104 +809,4 @@ test "even an order that isn't consistent loses no match, and lists them nearest
 
   expect matches.nodes().sorted() == expected.keys().sorted()
   expect matches.nodes().map(node => expected[node]).is_sorted()
-}
-
-// Returns the work that a call does, copying included, as the test runner counts it. Unlike a time,
-// that's the same on any machine.
-fn work_of<E>(call: fn() fails E) -> Int fails E {
-  before = runtime.read(:test_steps) else panic("a native test counts its steps")
-  call()
-  (runtime.read(:test_steps) else panic("a native test counts its steps")) - before
-}
-
-// Returns the work of copying the pattern once, and the work of a query with it.
-fn Query.work_with(self, ballast: [Int], call: Call) -> (Int, Int) {
-  (pattern, known) = (@shape.pattern(ballast), @known.map(Int))
-  var copies = List<Pattern<Int, Label>>()
-  copying = work_of(() => copies.push(pattern))
-  searching = work_of(() => match call {
-    :search_from => _ = pattern.search_from(known, (n, l, way) => neighbors_in(@graph, n, l, way))
-    :search_to => _ = pattern.search_to(known, (n, l, way) => neighbors_in(@graph, n, l, way))
-    :shortest_path =>
-      _ = pattern.shortest_path(0, 1, (n, l, way) => neighbors_in(@graph, n, l, way))
-  })
-
-  (copying, searching)
-}
-
-test "whatever the counts are, a query's tests cost it no more than one copy of their data" {
-  call = each(Call.all)
-  var rng = random.new(6), counted_queries = 0
-  for _ in 0..1000 {
-    query = random_query(edit rng)
-    (light_copy, light_search) = query.work_with([0], call)
-    (heavy_copy, heavy_search) = query.work_with(List.filled(1000, 0), call)
-    expect heavy_search - light_search <= heavy_copy - light_copy
-    if heavy_copy > light_copy and query.shape is :repeat(_, 2..=3, none) { counted_queries += 1 }
-  }
-
-  // This guards against a generator that only makes easy queries.
-  expect counted_queries > 5
-}
-
-// Searches several copies of the graph at once, and returns the work of reading the subgraph for
-// each node of the first. No edge joins the copies, so the others don't lead to those nodes.
-fn Query.work_of_subgraphs(self, copies: Int, most_edges: EdgeLimit?) -> Int {
-  known = List.filled_by(copies, at => @known.map(node => 5 * at + node)).join([])
-  var search = @shape.pattern().limited_search_from(
-    known,
-    (n, l, way) => neighbors_in(@graph, n % 5, l, way).map(next => n - n % 5 + next),
-    most_edges,
-  )
-
-  search.prepare_subgraphs()
-  work_of(() => {
-    for node in 0..5 { _ = search.subgraph_for([node]) }
-  })
-}
-
-test "the work of a subgraph doesn't grow with the rest of the search" {
-  var rng = random.new(7)
-  for _ in 0..500 {
-    query = random_query(edit rng)
-    most_edges: EdgeLimit? = if rng.below(2) == 0 { none } else { rng.below(7) }
-
-    // The work isn't quite the same, since other keys collide in the hash tables.
-    expect query.work_of_subgraphs(50, most_edges) <= 2 * query.work_of_subgraphs(1, most_edges)
-  }
-}
-
-// Repeats the pattern with this many parts that need no edge before and after it, and returns the
-// work of reading the witnesses in each kind of query.
-fn Query.work_of_witnesses(self, padding: Int) -> List<Int> {
-  fillers: List<Shape> = [:sequence([]), :optional(:is_not(0)), :zero_or_more(:choice([]))]
-  filler: Shape = :sequence(List.filled_by(padding, at => fillers[at % 3]))
-  padded = Query { ..self, shape: :one_or_more(:sequence([filler, @shape, filler])) }
-
-  var asked = List<Question>()
-  (matches, search) = (padded.run(), padded.limited(edit asked, 8))
-  to_one = padded.shape.pattern()
-    .limited_shortest_path(0, 1, (n, l, way) => neighbors_in(@graph, n, l, way))
-  [
-    work_of(() => { _ = matches.witnesses() }),
-    work_of(() => {
-      for node in matches.nodes() { _ = matches.witness(node) }
-    }),
-    work_of(() => { _ = search.witnesses() }),
-    work_of(() => {
-      for node in search.nodes() { _ = search.witness(node) }
-    }),
-    work_of(() => { _ = to_one.path() }),
-  ]
-}
-
-test "the work of reading a witness doesn't grow with the pattern" {
-  var rng = random.new(8)
-  for _ in 0..300 {
-    query = random_query(edit rng)
-    (small, large) = (query.work_of_witnesses(1), query.work_of_witnesses(300))
-
-    // Here too, looking a node up can meet other collisions.
-    for way in 0..small.size { expect large[way] <= 2 * small[way] }
-  }
 }
