@@ -3,8 +3,9 @@
 import pathfit { Direction, Pattern }
 import random
 import runtime
+import ./calls { neighbors_among, pattern_of, run, run_limited }
 import ./generators { random_edge_limit, random_query }
-import ./model { Call, EdgeLimit, Label, Query, Question, Shape, neighbors_in }
+import ./model { Call, EdgeLimit, Label, Query, Question, Shape }
 
 type Route = Pattern<Int, Text>
 
@@ -117,14 +118,15 @@ fn work_of<E>(call: fn() fails E) -> Int fails E {
 
 // Returns the work of copying the pattern once, and the work of a query with it.
 fn Query.work_with(self, ballast: [Int], call: Call) -> (Int, Int) {
-  (pattern, known) = (@shape.pattern(ballast), @known.map(Int))
+  (pattern, known) = (pattern_of(@shape, ballast), @known.map(Int))
   var copies = List<Pattern<Int, Label>>()
   copying = work_of(() => copies.push(pattern))
   searching = work_of(() => match call {
-    :search_from => _ = pattern.search_from(known, (n, l, way) => neighbors_in(@graph, n, l, way))
-    :search_to => _ = pattern.search_to(known, (n, l, way) => neighbors_in(@graph, n, l, way))
+    :search_from =>
+      _ = pattern.search_from(known, (n, l, way) => neighbors_among(@graph, n, l, way))
+    :search_to => _ = pattern.search_to(known, (n, l, way) => neighbors_among(@graph, n, l, way))
     :shortest_path =>
-      _ = pattern.shortest_path(0, 1, (n, l, way) => neighbors_in(@graph, n, l, way))
+      _ = pattern.shortest_path(0, 1, (n, l, way) => neighbors_among(@graph, n, l, way))
   })
 
   (copying, searching)
@@ -149,9 +151,9 @@ test "whatever the counts are, a query's tests cost it no more than one copy of 
 // each node of the first. No edge joins the copies, so the others don't lead to those nodes.
 fn Query.work_of_subgraphs(self, copies: Int, most_edges: EdgeLimit?) -> Int {
   known = List.filled_by(copies, at => @known.map(node => 5 * at + node)).join([])
-  var search = @shape.pattern().limited_search_from(
+  var search = pattern_of(@shape).limited_search_from(
     known,
-    (n, l, way) => neighbors_in(@graph, n % 5, l, way).map(next => n - n % 5 + next),
+    (n, l, way) => neighbors_among(@graph, n % 5, l, way).map(next => n - n % 5 + next),
     most_edges,
   )
 
@@ -180,9 +182,9 @@ fn Query.work_of_witnesses(self, padding: Int) -> List<Int> {
   padded = Query { ..self, shape: :one_or_more(:sequence([filler, @shape, filler])) }
 
   var asked = List<Question>()
-  (matches, search) = (padded.run(), padded.limited(edit asked, 8))
-  to_one = padded.shape.pattern()
-    .limited_shortest_path(0, 1, (n, l, way) => neighbors_in(@graph, n, l, way))
+  (matches, search) = (run(padded), run_limited(padded, edit asked, 8))
+  to_one = pattern_of(padded.shape)
+    .limited_shortest_path(0, 1, (n, l, way) => neighbors_among(@graph, n, l, way))
   [
     work_of(() => { _ = matches.witnesses() }),
     work_of(() => {

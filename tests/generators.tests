@@ -3,7 +3,7 @@
 
 import pathfit { Direction }
 import random
-import ./model { Arrow, Count, EdgeLimit, Label, Node, Query, Shape, Turn }
+import ./model { Arrow, Count, EdgeLimit, Label, Node, Query, Shape }
 
 fn random_shape(edit rng: random.Rng, depth: Int) -> Shape {
   label = Label.all[rng.below(2)]
@@ -45,6 +45,9 @@ pub fn random_edge_limit(edit rng: random.Rng) -> EdgeLimit? {
 fn random_count(edit rng: random.Rng) -> Count? {
   if rng.below(3) == 0 { none } else { rng.below(3) }
 }
+
+// One call that carries a search on. Its neighbor function fails after `fails_after` answers.
+pub data Turn { most_matches: Count?, most_questions: Count?, fails_after: Count? }
 
 pub fn random_turn(edit rng: random.Rng) -> Turn {
   Turn {
