@@ -1,7 +1,7 @@
 // What it means for a path to fit a pattern, and for an answer to a query to be right. It's written
 // from the spec and the words on `Pattern`, and has no stages or search in it. Nothing here runs.
 
-part proofs/walks
+part engine/proofs/walks
 
 import ./engine/automaton { Link }
 import ./pathfit { Direction, Edge, Finding, Pattern, Subgraph, Witness }

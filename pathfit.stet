@@ -2,7 +2,7 @@
 
 pub module
 
-part limits, arrivals, proofs/matches
+part limits, arrivals, engine/proofs/matches
 
 import ./engine/automaton { Automaton, Link }
 import ./engine/search { Search }

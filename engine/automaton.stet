@@ -2,11 +2,11 @@
 // when some series of moves along it leads from `first_stage` to `last_stage`. marking.stet says
 // that precisely, and layers.stet proves it.
 
-part outline, marking, layers
+part outline, proofs/marking, proofs/layers
 
 import ../meaning { Walk, is_too_large, size_of }
 import ../pathfit { Direction, Pattern, PatternTooLarge }
-import ./reading { Count, Reading }
+import ./proofs/reading { Count, Reading }
 
 pub const first_stage: u32 = 0
 pub const last_stage: u32 = 1

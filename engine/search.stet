@@ -1,6 +1,6 @@
 // Explores a graph and a pattern together, breadth first.
 
-part paths, rules, subgraphs
+part proofs/paths, proofs/rules, proofs/subgraphs
 
 import ../meaning {
   Walk, describes, edge_along, encloses, is_allowed, is_closed_under, lists_neighbors,

@@ -1,8 +1,8 @@
 // Reads a path against a pattern from left to right, one part or one repeat at a time, as the
 // stages do. The lemmas say that this agrees with meaning.stet. Nothing here runs.
 
-import ../meaning { Walk }
-import ../pathfit { Direction, Pattern }
+import ../../meaning { Walk }
+import ../../pathfit { Direction, Pattern }
 
 // With `:backward`, the pattern is read from its end to its start.
 pub spec data Reading<Node: Key + Copy + Owned, Label: Key + Copy + Owned> {
