@@ -107,67 +107,70 @@ fn Arrivals.trace_back(
 
   claim terminates
   claim never panics
-  claim every visit, edges in result.0 { is_on_the_way(trail, visit, edges, goals, most_edges) }
+  claim every visit, edges in result.0 { is_sound_count(trail, visit, edges, goals, most_edges) }
   claim trail.counts_edges_to(goals, trail.spread(result.0), most_edges)
   claim are_moves_toward(trail, result.0, result.1, most_edges)
 
-  var left = Map<u32, u32>(), moves = List<Size>()
+  var counts = Map<u32, u32>(), moves = List<Size>()
 
-  // Each layer has the visits that are one edge farther from the goals than the last.
-  var layer = copy goals, edges: u32 = 0
+  // Each wave has the visits that are one edge farther from the goals than the last.
+  var wave = copy goals, edges: u32 = 0
   loop {
     decreases (1 << 32) - edges
-    invariant edges <= left.size
-    invariant every visit, count in left {
-      count <= edges and is_on_the_way(trail, visit, count, goals, most_edges)
+    invariant edges <= counts.size
+    invariant every visit, count in counts {
+      count <= edges and is_sound_count(trail, visit, count, goals, most_edges)
     }
 
-    invariant every visit in layer { is_on_the_way(trail, visit, edges, goals, most_edges) }
-    invariant every goal in goals { left.get(goal) == 0 or (edges == 0 and layer.has(goal)) }
-    invariant misses_no_move(trail, left, layer, [], edges, most_edges)
-    invariant are_moves_toward(trail, left, moves, most_edges)
+    invariant every visit in wave { is_sound_count(trail, visit, edges, goals, most_edges) }
+    invariant every goal in goals { counts.get(goal) == 0 or (edges == 0 and wave.has(goal)) }
+    invariant misses_no_move(trail, counts, wave, [], edges, most_edges)
+    invariant are_moves_toward(trail, counts, moves, most_edges)
 
     var farther = List<u32>()
-    while layer.pop() is some(visit) {
-      decreases ((1 << 32) - left.size, layer.size)
-      invariant edges <= left.size and (farther.is_empty() or edges < left.size)
-      invariant every other, count in left {
-        count <= edges and is_on_the_way(trail, other, count, goals, most_edges)
+    while wave.pop() is some(visit) {
+      decreases ((1 << 32) - counts.size, wave.size)
+      invariant edges <= counts.size and (farther.is_empty() or edges < counts.size)
+      invariant every other, count in counts {
+        count <= edges and is_sound_count(trail, other, count, goals, most_edges)
       }
 
-      invariant every other in layer { is_on_the_way(trail, other, edges, goals, most_edges) }
-      invariant every other in farther { is_on_the_way(trail, other, edges + 1, goals, most_edges) }
-      invariant every goal in goals { left.get(goal) == 0 or (edges == 0 and layer.has(goal)) }
-      invariant misses_no_move(trail, left, layer, farther, edges, most_edges)
-      invariant are_moves_toward(trail, left, moves, most_edges)
+      invariant every other in wave { is_sound_count(trail, other, edges, goals, most_edges) }
+      invariant every other in farther {
+        is_sound_count(trail, other, edges + 1, goals, most_edges)
+      }
 
-      if left.has(visit) { continue }
+      invariant every goal in goals { counts.get(goal) == 0 or (edges == 0 and wave.has(goal)) }
+      invariant misses_no_move(trail, counts, wave, farther, edges, most_edges)
+      invariant are_moves_toward(trail, counts, moves, most_edges)
+
+      if counts.has(visit) { continue }
       arriving = @moves_into(trail, visit, edges, most_edges)
-      spec earlier = (layer, farther)
+      spec earlier = (wave, farther)
       for done, at in arriving {
-        invariant every other in earlier.0 { layer.has(other) }
+        invariant every other in earlier.0 { wave.has(other) }
         invariant every other in earlier.1 { farther.has(other) }
         invariant every i in 0..done {
           move = trail.moves[arriving[i]]
-          if move.link is none { layer.has(move.from) } else { farther.has(move.from) }
+          if move.link is none { wave.has(move.from) } else { farther.has(move.from) }
         }
 
-        invariant every other in layer { is_on_the_way(trail, other, edges, goals, most_edges) }
+        invariant every other in wave { is_sound_count(trail, other, edges, goals, most_edges) }
         invariant every other in farther {
-          is_on_the_way(trail, other, edges + 1, goals, most_edges)
+          is_sound_count(trail, other, edges + 1, goals, most_edges)
         }
 
         Move { from, to: _, link } = trail.moves[at]
         proof trail.move_leads(from, visit, edge_count(link), goals, edges)
-        if link is none { layer.push(from) } else { farther.push(from) }
+        if link is none { wave.push(from) } else { farther.push(from) }
       }
 
-      left[visit] = edges
+      counts[visit] = edges
       moves.extend(arriving)
     }
 
-    if farther.is_empty() { return (left, moves) }
-    layer = farther
+    if farther.is_empty() { return (counts, moves) }
+    wave = farther
     edges += 1
   }
 }
@@ -175,17 +178,18 @@ fn Arrivals.trace_back(
 // Whether these are just the moves that go to a counted visit, and have room for its count.
 spec fn are_moves_toward(
   trail: Trail,
-  left: Map<u32, u32>,
+  counts: Map<u32, u32>,
   moves: [Size],
   most_edges: Int?,
 ) -> Bool {
   (every at in moves { at < trail.moves.size }) and every at, move in trail.moves {
-    moves.has(at) == (left.get(move.to) is some(edges) and trail.has_room(move, edges, most_edges))
+    moves.has(at)
+      == (counts.get(move.to) is some(edges) and trail.has_room(move, edges, most_edges))
   }
 }
 
 // Whether this many edges lead from the visit to a goal, and its distance leaves room for them.
-spec fn is_on_the_way(
+spec fn is_sound_count(
   trail: Trail,
   visit: u32,
   edges: Int,
@@ -198,20 +202,20 @@ spec fn is_on_the_way(
 }
 
 // Whether each move that has room, and goes to a counted visit, comes from one that's counted or is
-// waiting in the right layer.
+// waiting in the right wave.
 spec fn misses_no_move(
   trail: Trail,
-  left: Map<u32, u32>,
-  layer: [u32],
+  counts: Map<u32, u32>,
+  wave: [u32],
   farther: [u32],
   edges: Int,
   most_edges: Int?,
 ) -> Bool {
   every move in trail.moves {
-    if left.get(move.to) is some(count) and trail.has_room(move, count, most_edges) {
+    if counts.get(move.to) is some(count) and trail.has_room(move, count, most_edges) {
       through = count + edge_count(move.link)
-      (left.get(move.from) is some(best) and best <= through)
-        or (through == edges and layer.has(move.from))
+      (counts.get(move.from) is some(best) and best <= through)
+        or (through == edges and wave.has(move.from))
         or (through == edges + 1 and farther.has(move.from))
     }
   }

@@ -2,8 +2,8 @@ import ./engine/trail { trail_of }
 
 // Returns each visit's edges to a goal, and the moves that are on the way.
 fn toward(trail: Trail, goals: [u32], most_edges: Int?) -> (List<u32?>, List<Size>) {
-  (left, moves) = Arrivals.new(trail).trace_back(trail, goals, most_edges)
-  (List.filled_by(trail.visits.size, visit => left.get(u32(visit))), moves.sorted())
+  (counts, moves) = Arrivals.new(trail).trace_back(trail, goals, most_edges)
+  (List.filled_by(trail.visits.size, visit => counts.get(u32(visit))), moves.sorted())
 }
 
 test "an index leads back from a goal along just the moves that fit within the limit" {

@@ -190,7 +190,7 @@ pub fn LimitedSearch.carry_on<Node, Label, E>(
 
   claim if (old self).is_finished() { identical(self, old self) }
   claim is_allowed(@count() - (old self).count(), most_matches)
-  claim @so_far.search.goes_on_from(old @so_far.search)
+  claim @so_far.search.is_continuation_of(old @so_far.search)
   claim if succeeds {
     @is_finished()
       or @so_far.is_at_limit(
@@ -329,7 +329,7 @@ pub fn PathSearch.carry_on<Node, Label, E>(
 
   claim if (old self).is_finished() { identical(self, old self) }
   claim identical(@end, old @end)
-  claim @so_far.search.goes_on_from(old @so_far.search)
+  claim @so_far.search.is_continuation_of(old @so_far.search)
   claim if succeeds {
     @is_finished()
       or @so_far.is_at_limit(0, old @so_far.search.atlas.answers.size, none, most_questions)

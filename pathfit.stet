@@ -73,7 +73,7 @@ pub fn Pattern.size<Node: Key + Copy + Owned, Label: Key + Copy + Owned>(self) -
   var size = 0, pending: List<Copies<Node, Label>> = [Copies { pattern: self, count: 1 }]
   while pending.pop() is some(Copies { pattern, count }) {
     decreases max_pattern_size - size
-    invariant 0 <= size <= max_pattern_size and size + size_of_all(pending) == size_of(self)
+    invariant 0 <= size <= max_pattern_size and size + size_of_copies(pending) == size_of(self)
     invariant every copies in pending { copies.count >= 1 }
 
     if count > max_pattern_size - size { return none }
@@ -81,9 +81,10 @@ pub fn Pattern.size<Node: Key + Copy + Owned, Label: Key + Copy + Owned>(self) -
     match pattern {
       :step(_) | :back(_) | :test(_) => {}
       :sequence(parts) | :choice(parts) => {
-        spec rest = size_of_all(pending)
+        spec rest = size_of_copies(pending)
         for done, part in parts {
-          invariant size_of_all(pending) == rest + count * parts[..done].sum(each => size_of(each))
+          invariant size_of_copies(pending)
+            == rest + count * parts[..done].sum(each => size_of(each))
 
           pending.push(Copies { pattern: part, count })
         }
@@ -106,7 +107,7 @@ pub fn Pattern.size<Node: Key + Copy + Owned, Label: Key + Copy + Owned>(self) -
 // A part of a pattern, and how many times the repeats around it write it out.
 type Copies<Node: Owned, Label: Owned> { pattern: read Pattern<Node, Label>, count: Int }
 
-spec fn size_of_all<Node: Key + Copy + Owned, Label: Key + Copy + Owned>(
+spec fn size_of_copies<Node: Key + Copy + Owned, Label: Key + Copy + Owned>(
   pending: [Copies<Node, Label>],
 ) -> Int {
   pending.sum(copies => copies.count * size_of(copies.pattern))
@@ -368,7 +369,9 @@ fn Matches.subgraph_of(self, goals: [u32]) -> Subgraph<Node, Label> {
       }
     }
 
-    if @search.is_on_path(left, visit, trail.distance(visit)) { nodes.add(@search.node_at(visit)) }
+    if @search.can_reach_goal(left, visit, trail.distance(visit)) {
+      nodes.add(@search.node_at(visit))
+    }
   }
 
   for at, move in trail.moves {
@@ -379,7 +382,8 @@ fn Matches.subgraph_of(self, goals: [u32]) -> Subgraph<Node, Label> {
     }
 
     if move.link is none or not leads_on[move.to] { continue }
-    if is_limited and not @search.is_on_path(left, move.to, Int(trail.distance(move.from)) + 1) {
+    if is_limited
+        and not @search.can_reach_goal(left, move.to, Int(trail.distance(move.from)) + 1) {
       continue
     }
 

@@ -1,8 +1,8 @@
 // Turns a pattern into numbered stages and the moves between them. A path fits the pattern exactly
-// when some series of moves along it leads from `first_stage` to `last_stage`. marking.stet says
-// that precisely, and layers.stet proves it.
+// when some series of moves along it leads from `first_stage` to `last_stage`. proofs/marking.stet
+// says that precisely, and proofs/layouts.stet proves it.
 
-part outline, proofs/marking, proofs/layers
+part outline, proofs/marking, proofs/layouts
 
 import ../meaning { Walk, is_too_large, size_of }
 import ../pathfit { Direction, Pattern, PatternTooLarge }
@@ -102,7 +102,8 @@ pub fn Automaton.can_take(self, skip: Skip, node: Node) -> Bool {
   if skip.test is some(test) { @tests[test](node) } else { true }
 }
 
-// Adds the stages and moves of a piece's outermost layer, and returns the pieces inside it.
+// Adds a piece's own stages and moves, and returns the pieces inside it, which are still to be
+// laid.
 fn Automaton.lay(
   edit self,
   piece: Piece<Node, Label>,
@@ -122,7 +123,7 @@ fn Automaton.lay(
   claim @stages.size <= base + result.size + 1
 
   Piece { pattern, part: _, direction, from, to } = piece
-  part = outline[piece.part].first_inner
+  first_inner = outline[piece.part].first_inner
   var inner = List<Piece<Node, Label>>()
   match pattern {
     :step(label) => @add_step(from, Link { label, direction }, to)
@@ -156,7 +157,7 @@ fn Automaton.lay(
         next = if index == parts.size - 1 { to } else { @add_stage() }
         inner.push(Piece {
           pattern: parts[position],
-          part: part + u32(position),
+          part: first_inner + u32(position),
           direction,
           from: at,
           to: next,
@@ -167,28 +168,34 @@ fn Automaton.lay(
     }
     :choice(options) => {
       for index, option in options {
-        inner.push(Piece { ..piece, pattern: option, part: part + u32(index) })
+        inner.push(Piece { ..piece, pattern: option, part: first_inner + u32(index) })
       }
     }
-    :reverse(body) =>
-      inner.push(Piece { pattern: body, part, direction: direction.opposite(), from, to })
+    :reverse(body) => inner.push(Piece {
+      pattern: body,
+      part: first_inner,
+      direction: direction.opposite(),
+      from,
+      to,
+    })
     :optional(body) => {
       @add_skip(from, to)
-      inner.push(Piece { ..piece, pattern: body, part })
+      inner.push(Piece { ..piece, pattern: body, part: first_inner })
     }
     :zero_or_more(body) => {
       hub = @add_stage()
       @add_skip(from, hub)
       @add_skip(hub, to)
-      inner.push(Piece { pattern: body, part, direction, from: hub, to: hub })
+      inner.push(Piece { pattern: body, part: first_inner, direction, from: hub, to: hub })
     }
-    :one_or_more(body) => return @lay_at_least(Piece { ..piece, pattern: body, part }, 1)
+    :one_or_more(body) =>
+      return @lay_at_least(Piece { ..piece, pattern: body, part: first_inner }, 1)
     :repeat(body, least, none) =>
-      return @lay_at_least(Piece { ..piece, pattern: body, part }, least)
+      return @lay_at_least(Piece { ..piece, pattern: body, part: first_inner }, least)
     // This fits nothing, and copies of the body would only send the search down a dead end.
     :repeat(_, least, some(most)) if least > most => {}
     :repeat(body, least, some(most)) => {
-      return @lay_between(Piece { ..piece, pattern: body, part }, least, most)
+      return @lay_between(Piece { ..piece, pattern: body, part: first_inner }, least, most)
     }
   }
 

@@ -27,7 +27,7 @@ fn outline_of<Node: Key + Copy + Owned, Label: Key + Copy + Owned>(
   var done = 0
   while done < parts.size {
     decreases size_of(whole) - done
-    invariant 0 <= done <= parts.size and done + size_of_all(parts[done..]) <= size_of(whole)
+    invariant 0 <= done <= parts.size and done + size_of_parts(parts[done..]) <= size_of(whole)
     invariant tests.size <= done and has_part(parts, 0, whole)
     invariant every at in 0..done { parts[at].is_linked(parts, tests) }
 
@@ -53,7 +53,7 @@ fn add_contents<Node: Key + Copy + Owned, Label: Key + Copy + Owned>(
   claim old parts.size <= parts.size and identical(parts[..old parts.size], old parts)
   claim old tests.size <= tests.size <= old tests.size + 1
     and identical(tests[..old tests.size], old tests)
-  claim size_of_all(parts[old parts.size..]) < size_of(old pattern)
+  claim size_of_parts(parts[old parts.size..]) < size_of(old pattern)
 
   part = Part { pattern, first_inner: u32(parts.size), test: u32(tests.size) }
   match pattern {
@@ -110,7 +110,7 @@ spec fn has_part<Node: Key + Copy + Owned, Label: Key + Copy + Owned>(
   0 <= number < parts.size and identical(parts[number].pattern, pattern)
 }
 
-spec fn size_of_all<Node: Key + Copy + Owned, Label: Key + Copy + Owned>(
+spec fn size_of_parts<Node: Key + Copy + Owned, Label: Key + Copy + Owned>(
   parts: [Part<Node, Label>],
 ) -> Int {
   claim result >= parts.size

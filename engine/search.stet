@@ -141,7 +141,7 @@ pub fn Search.carry_on<Node, Label, E>(
 ) fails E {
   // Even if it fails, it's still the same search, and has lost no answer. These are two claims,
   // since one that calls `neighbors` is of no use to an importer whose function has effects.
-  claim @goes_on_from(old self)
+  claim @is_continuation_of(old self)
   claim @learned_from(neighbors, old self)
   claim if old @is_finished { identical(self, old self) and call_neighbors never called }
 
@@ -172,7 +172,7 @@ pub fn Search.carry_on<Node, Label, E>(
     decreases (1 << 32) - @atlas.answers.size
     invariant Search.take_skips.calls.size == @skipped - old @skipped
     invariant Search.take_steps.calls.size == @stepped - old @stepped
-    invariant @goes_on_from(old self) and not @is_finished
+    invariant @is_continuation_of(old self) and not @is_finished
     invariant @learned_from(neighbors, old self)
 
     // Each call gives one answer, so limiting the answers limits the questions.
@@ -267,9 +267,9 @@ pub fn Search.match_of(self, node: Node) -> u32? {
 
 // Whether a path that comes to a visit in this many edges can go on to a goal within the limit.
 // `left` is what `Trail.edges_to` returned for the goals.
-pub fn Search.is_on_path(self, left: [u32?], visit: u32, edges: Size) -> Bool {
+pub fn Search.can_reach_goal(self, left: [u32?], visit: u32, edges: Size) -> Bool {
   require visit < left.size
-  claim result == @goes_on(left, visit, edges)
+  claim result == @flags_arrival(left, visit, edges)
 
   more = left[visit] else return false
   if @most_edges is some(most) { edges + more <= most } else { true }

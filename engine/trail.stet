@@ -280,7 +280,7 @@ pub fn Trail.edges_to(self, goals: [u32]) -> List<u32?> {
   (skips, steps) = @moves_backward()
   var left = List<u32?>.filled(@visits.size, none), is_reached = List.filled(@visits.size, false)
 
-  // Each layer has the visits that are one edge farther from the goals than the last.
+  // Each wave has the visits that are one edge farther from the goals than the last.
   var starts = goals.map(Int), edges: u32 = 0
   while not starts.is_empty() {
     decreases is_reached.count(flag => not flag)
@@ -308,21 +308,21 @@ pub fn Trail.edges_to(self, goals: [u32]) -> List<u32?> {
       }
     }
 
-    layer = @mark_layer(skips, edit is_reached, starts)
-    proof @lead_in_order(goals, edges, starts, layer, layer.size)
+    wave = @mark_wave(skips, edit is_reached, starts)
+    proof @lead_in_order(goals, edges, starts, wave, wave.size)
 
     spec earlier = left
-    for done, visit in layer {
+    for done, visit in wave {
       invariant left.size == earlier.size and every other in 0..left.size {
-        left[other] == if layer[..done].has(u32(other)) { edges } else { earlier[other] }
+        left[other] == if wave[..done].has(u32(other)) { edges } else { earlier[other] }
       }
 
       left[visit] = edges
     }
 
-    starts = @steps_into(steps, layer, is_reached)
+    starts = @steps_into(steps, wave, is_reached)
     prove every start in starts { @leads_to(u32(start), goals, edges + 1) } by {
-      prove every to in layer {
+      prove every to in wave {
         if @joins(start, to, 1) { @leads_to(u32(start), goals, edges + 1) }
       } by {
         @move_leads(u32(start), to, 1, goals, edges)
@@ -382,14 +382,14 @@ fn Trail.moves_backward(self) -> (Graph, Graph) {
 }
 
 // Whether each visit is one of `starts`, or has a skip to one that comes before it.
-spec fn Trail.skips_in_order(self, layer: [u32], starts: [Int]) -> Bool {
-  every i, visit in layer {
-    starts.has(visit) or any j in 0..i { @joins(visit, layer[j], 0) }
+spec fn Trail.skips_in_order(self, wave: [u32], starts: [Int]) -> Bool {
+  every i, visit in wave {
+    starts.has(visit) or any j in 0..i { @joins(visit, wave[j], 0) }
   }
 }
 
 // Marks `starts` and the visits that lead to them by skips alone, and returns the newly marked.
-fn Trail.mark_layer(self, skips: Graph, edit is_reached: [Bool], starts: [Int]) -> List<u32> {
+fn Trail.mark_wave(self, skips: Graph, edit is_reached: [Bool], starts: [Int]) -> List<u32> {
   proved require @is_turned_into(skips, 0) and is_reached.size == @visits.size
   proved require every start in starts { 0 <= start < is_reached.size and not is_reached[start] }
   claim never panics
@@ -410,30 +410,30 @@ fn Trail.mark_layer(self, skips: Graph, edit is_reached: [Bool], starts: [Int]) 
   skips.mark_reached(edit is_reached, starts, (_, _) => true)
 }
 
-// Returns the visits that aren't marked yet, and have a step into the layer.
-fn Trail.steps_into(self, steps: Graph, layer: [u32], is_reached: [Bool]) -> List<Int> {
+// Returns the visits that aren't marked yet, and have a step into the wave.
+fn Trail.steps_into(self, steps: Graph, wave: [u32], is_reached: [Bool]) -> List<Int> {
   proved require @is_turned_into(steps, 1) and is_reached.size == @visits.size
-  proved require every visit in layer { visit < @visits.size }
+  proved require every visit in wave { visit < @visits.size }
   claim never panics
   claim every from in result {
-    0 <= from < is_reached.size and not is_reached[from] and any to in layer { @joins(from, to, 1) }
+    0 <= from < is_reached.size and not is_reached[from] and any to in wave { @joins(from, to, 1) }
   }
 
   claim every move in @moves {
-    if move.link is not none and layer.has(move.to) {
+    if move.link is not none and wave.has(move.to) {
       is_reached[move.from] or result.has(move.from)
     }
   }
 
   var starts = List<Int>()
-  for done, visit in layer {
+  for done, visit in wave {
     invariant every from in starts {
       0 <= from < is_reached.size
         and not is_reached[from]
-        and any to in layer { @joins(from, to, 1) }
+        and any to in wave { @joins(from, to, 1) }
     }
 
-    invariant every to in layer[..done] {
+    invariant every to in wave[..done] {
       every from in steps.successors(to) { is_reached[from] or starts.has(from) }
     }
 
@@ -461,29 +461,29 @@ pub proof fn Trail.move_leads(self, from: u32, to: u32, added: Int, goals: [u32]
   }
 }
 
-// A skip adds no edge, so each of a layer's visits is as near to a goal as its starts are.
+// A skip adds no edge, so each of a wave's visits is as near to a goal as its starts are.
 proof fn Trail.lead_in_order(
   self,
   goals: [u32],
   edges: Int,
   starts: [Int],
-  layer: [u32],
+  wave: [u32],
   count: Int,
 ) {
-  require 0 <= count <= layer.size and @skips_in_order(layer, starts)
-  require every visit in layer {
+  require 0 <= count <= wave.size and @skips_in_order(wave, starts)
+  require every visit in wave {
     if starts.has(visit) { @leads_to(visit, goals, edges) }
   }
 
   decreases count
-  claim every i in 0..count { @leads_to(layer[i], goals, edges) }
+  claim every i in 0..count { @leads_to(wave[i], goals, edges) }
 
   if count > 0 {
-    @lead_in_order(goals, edges, starts, layer, count - 1)
+    @lead_in_order(goals, edges, starts, wave, count - 1)
     prove every j in 0..count - 1 {
-      if @joins(layer[count - 1], layer[j], 0) { @leads_to(layer[count - 1], goals, edges) }
+      if @joins(wave[count - 1], wave[j], 0) { @leads_to(wave[count - 1], goals, edges) }
     } by {
-      @move_leads(layer[count - 1], layer[j], 0, goals, edges)
+      @move_leads(wave[count - 1], wave[j], 0, goals, edges)
     }
   }
 }

@@ -208,7 +208,7 @@ spec fn Automaton.has_ends_of(self, pieces: [Piece<Node, Label>]) -> Bool {
   every piece in pieces { piece.from < @stages.size and piece.to < @stages.size }
 }
 
-// Whether this is `earlier` with one layer of the piece laid, leaving `inner` still to do.
+// Whether this is `earlier` with the piece's layout added, leaving `inner` still to do.
 spec fn Automaton.lays_out(
   self,
   earlier: Automaton<Node, Label>,

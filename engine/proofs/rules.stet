@@ -86,12 +86,12 @@ spec fn Search.has_only_learned_since(self, earlier: Search<Node, Label>) -> Boo
     and identical(@waiting, earlier.waiting)
     and @is_finished == earlier.is_finished
     and identical(@trail, earlier.trail)
-    and @goes_on_from(earlier)
+    and @is_continuation_of(earlier)
 }
 
 // Whether it has the same pattern, origins, limit on edges and order, and all of the earlier
 // answers.
-pub spec fn Search.goes_on_from(self, earlier: Search<Node, Label>) -> Bool {
+pub spec fn Search.is_continuation_of(self, earlier: Search<Node, Label>) -> Bool {
   identical(@automaton, earlier.automaton)
     and @origin_count == earlier.origin_count
     and @most_edges == earlier.most_edges

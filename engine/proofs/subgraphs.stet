@@ -11,17 +11,18 @@ pub spec fn Search.edge_of(self, move: Move) -> Edge<Node, Label>? {
 }
 
 // Whether a path that comes to a visit in this many edges can go on to a goal within the limit.
-pub spec fn Search.goes_on(self, left: [u32?], visit: Int, edges: Int) -> Bool {
+pub spec fn Search.flags_arrival(self, left: [u32?], visit: Int, edges: Int) -> Bool {
   0 <= visit < left.size and left[visit] is some(more) and is_allowed(edges + more, @most_edges)
 }
 
 pub spec fn Search.flags_visit(self, left: [u32?], visit: Int) -> Bool {
-  0 <= visit < @trail.visits.size and @goes_on(left, visit, @trail.visits.value_at(visit).distance)
+  0 <= visit < @trail.visits.size
+    and @flags_arrival(left, visit, @trail.visits.value_at(visit).distance)
 }
 
 pub spec fn Search.flags_move(self, left: [u32?], move: Move) -> Bool {
   move.from < @trail.visits.size
-    and @goes_on(left, move.to, @trail.visits.value_at(move.from).distance + 1)
+    and @flags_arrival(left, move.to, @trail.visits.value_at(move.from).distance + 1)
 }
 
 pub spec fn Search.flags_node(self, left: [u32?], node: Node) -> Bool {
@@ -63,7 +64,7 @@ pub proof fn Search.flagged_visit_finishes(
 ) {
   require @trail.counts_edges_to(goals, left, @most_edges)
     and @arrives(walk, visit)
-    and @goes_on(left, visit, walk.size())
+    and @flags_arrival(left, visit, walk.size())
   claim @can_finish(walk, goals)
 
   if left[visit] is some(edges) {
@@ -120,7 +121,7 @@ spec fn Search.tracks(self, left: [u32?], walk: Walk<Node, Label>, stage: Int, a
   walk.nodes.get(at) is some(node)
     and @visit_at(node, stage) is some(visit)
     and @trail.distance(visit) <= at
-    and if @goes_on(left, visit, at) { @flags_walk(left, walk, at) }
+    and if @flags_arrival(left, visit, at) { @flags_walk(left, walk, at) }
 }
 
 pub proof fn Search.flags_every_path(self, walk: Walk<Node, Label>, goals: [u32], left: [u32?]) {

@@ -1,5 +1,6 @@
-// Shows that the layer that `lay` makes for a piece means neither more nor less than the piece,
-// so that laying all the pieces gives an automaton that reads the pattern.
+// A piece's layout is the stages, moves and inner pieces that `lay` makes for it. This shows that
+// the layout means neither more nor less than the piece, so that laying all the pieces gives an
+// automaton that reads the pattern. Nothing here runs.
 
 part of automaton
 
@@ -43,7 +44,7 @@ proof fn Automaton.reads_on(
       earlier.is_closed(marking) and marking.carries_all([piece] + rest)
     }
   } by {
-    marking.layer_loses_nothing(piece, base)
+    marking.layout_loses_nothing(piece, base)
   }
 
   prove every marking: Marking<Node, Label> {
@@ -53,7 +54,7 @@ proof fn Automaton.reads_on(
     }
   } by {
     more = marking.extended(piece, base)
-    marking.layer_adds_nothing(piece, base)
+    marking.layout_adds_nothing(piece, base)
     earlier.ignores_later_stages(marking, more, [piece] + rest)
   }
 
@@ -86,8 +87,8 @@ spec fn Piece.open_count(self) -> Int? {
   }
 }
 
-// No path that fits is lost: whatever obeys the layer carries the piece.
-proof fn Marking.layer_loses_nothing(self, piece: Piece<Node, Label>, base: Int) {
+// No path that fits is lost: whatever obeys the layout carries the piece.
+proof fn Marking.layout_loses_nothing(self, piece: Piece<Node, Label>, base: Int) {
   require @obeys(piece, base)
   claim @carries_piece(piece)
 
@@ -96,11 +97,11 @@ proof fn Marking.layer_loses_nothing(self, piece: Piece<Node, Label>, base: Int)
       if @has(piece.from, start) and @reading(piece).spans(start, end) { @has(piece.to, end) }
     }
   } by {
-    @layer_leads_on(piece, base, start, end)
+    @layout_leads_on(piece, base, start, end)
   }
 }
 
-proof fn Marking.layer_leads_on(self, piece: Piece<Node, Label>, base: Int, start: Int, end: Int) {
+proof fn Marking.layout_leads_on(self, piece: Piece<Node, Label>, base: Int, start: Int, end: Int) {
   require @obeys(piece, base) and @has(piece.from, start) and @reading(piece).spans(start, end)
   claim @has(piece.to, end)
 
@@ -185,7 +186,7 @@ spec fn Marking.arrives(self, piece: Piece<Node, Label>, count: Int, at: Int) ->
   }
 }
 
-// Whether a path can be at this position, in the layer's new stage that has this index.
+// Whether a path can be at this position, in the layout's new stage that has this index.
 spec fn Marking.can_be_at(self, piece: Piece<Node, Label>, index: Int, at: Int) -> Bool {
   is_in_loop =
     piece.pattern is :zero_or_more(_) or (piece.open_count() is some(least) and index >= least - 1)
@@ -205,7 +206,7 @@ spec fn Piece.stage_count(self) -> Int {
   }
 }
 
-// Marks the layer's new stages, wherever a path can be.
+// Marks the layout's new stages, wherever a path can be.
 spec fn Marking.extended(self, piece: Piece<Node, Label>, base: Int) -> Marking<Node, Label> {
   Marking.of(@walk, base + piece.stage_count(), (stage, at) => {
     if stage < base { @has(stage, at) } else { @can_be_at(piece, stage - base, at) }
@@ -225,8 +226,8 @@ spec fn Marking.extends(
   }
 }
 
-// No other path gets in: whatever carries the piece obeys the layer, once its stages are marked.
-proof fn Marking.layer_adds_nothing(self, piece: Piece<Node, Label>, base: Int) {
+// No other path gets in: whatever carries the piece obeys the layout, once its stages are marked.
+proof fn Marking.layout_adds_nothing(self, piece: Piece<Node, Label>, base: Int) {
   spec more = @extended(piece, base)
 
   require @carries_piece(piece) and piece.from < base and piece.to < base
