@@ -32,7 +32,9 @@ pub type Search<Node: Key + Copy + Owned, Label: Key + Copy + Owned> {
   stepped: Size = 0,
   answered: Size = 0,
   ranked: Size = 0,
-  // The ranked matches that aren't in `found` yet, with the next one last.
+  // The ranked matches that aren't in `found` yet, with the next one last. It's a stack, but
+  // `match_of` has to ask whether a visit is in it, and a List would take a scan of a whole layer
+  // for that. A Set keeps its keys in order as long as only the last is ever removed.
   waiting: Set<u32> = Set(),
 }
   claim @stepped <= @ranked <= @skipped <= @trail.visits.size
@@ -203,6 +205,9 @@ fn Search.advance(edit self, goal: Node?, found_before: Size, most_matches: Limi
   claim Search.take_steps.calls.size == @stepped - old @stepped
 
   while is_below(@found.size - found_before, most_matches) {
+    // Each turn lowers this sum. Taking skips or steps raises `skipped` or `stepped`, and listing a
+    // match shrinks `waiting`. Ranking n visits can add n to `waiting`, so `ranked` counts double.
+    // No count passes 2^32, the most visits there can be, so starting at 4 * 2^32 is enough.
     decreases (1 << 34) - @skipped - @stepped - 2 * @ranked + @waiting.size
     invariant Search.take_skips.calls.size == @skipped - old @skipped
     invariant Search.take_steps.calls.size == @stepped - old @stepped

@@ -233,6 +233,8 @@ pub spec fn Trail.leads_within(self, visit: u32, goals: [u32], edges: Int, count
     })
 }
 
+// Some number of moves, however large. `any count: Int` would cover only 64 bits, so a proof
+// couldn't add a move to it, but an Int in a `spec data` has no limit.
 pub spec data Moves { count: Int }
 
 pub spec fn Trail.leads_to(self, visit: u32, goals: [u32], edges: Int) -> Bool {

@@ -81,6 +81,8 @@ pub proof fn Reading.stops_in_time(self, count: Int, from: Int, to: Int) {
   }
 }
 
+// Some number of parts, however large. `any count: Int` would cover only 64 bits, and a loop can go
+// around any number of times, but an Int in a `spec data` has no limit.
 pub spec data Count { parts: Int }
 
 pub proof fn Reading.has_a_count(self, from: Int, to: Int) {
