@@ -47,7 +47,7 @@ pub fn Pattern.limited_search_from<Node: Key + Copy + Owned, Label: Key + Copy +
     }
   }
 
-  var search = LimitedSearch { so_far: Matches.begin(self, starts, :forward, most_edges, order) }
+  var search = LimitedSearch { so_far: Progress.begin(self, starts, :forward, most_edges, order) }
   search.carry_on(neighbors, most_matches, most_questions)
   search
 }
@@ -75,7 +75,7 @@ pub fn Pattern.limited_search_to<Node: Key + Copy + Owned, Label: Key + Copy + O
     }
   }
 
-  var search = LimitedSearch { so_far: Matches.begin(self, ends, :backward, most_edges, order) }
+  var search = LimitedSearch { so_far: Progress.begin(self, ends, :backward, most_edges, order) }
   search.carry_on(neighbors, most_matches, most_questions)
   search
 }
@@ -107,39 +107,13 @@ pub fn Pattern.limited_shortest_path<Node: Key + Copy + Owned, Label: Key + Copy
     }
   }
 
-  var search = PathSearch { so_far: Matches.begin(self, [start], :forward, most_edges, none), end }
+  var search = PathSearch { so_far: Progress.begin(self, [start], :forward, most_edges, none), end }
   search.carry_on(neighbors, most_questions)
   search
 }
 
-// Sets up a search that hasn't found or asked anything yet.
-fn Matches.begin(
-  pattern: Pattern<Node, Label>,
-  known: [Node],
-  direction: Direction,
-  most_edges: Limit?,
-  take order: Order<Node>?,
-) -> Matches<Node, Label> fails PatternTooLarge {
-  claim fails == is_too_large(pattern)
-  claim if succeeds {
-    result.search.found.is_empty()
-      and result.search.atlas.answers.is_empty()
-      and not result.search.is_finished
-      and result.has_order(old order)
-  }
-
-  claim every edges: List<Edge<Node, Label>> {
-    if succeeds {
-      result.is_about(Query { pattern, edges, known, direction, most_edges })
-    }
-  }
-
-  search = Search.new(Automaton.new(pattern, direction), known, most_edges, order)
-  Matches { search, direction }
-}
-
 // Whether a limit has stopped a call that began with these numbers of matches and answers.
-spec fn Matches.is_at_limit(
+spec fn Progress.is_at_limit(
   self,
   matches: Int,
   answers: Int,
@@ -152,7 +126,7 @@ spec fn Matches.is_at_limit(
       and @search.needs_answer())
 }
 
-fn Matches.finding<Node, Label, T>(self, take found: T?) -> Finding<T> {
+fn Progress.finding<Node, Label, T>(self, take found: T?) -> Finding<T> {
   if take found is some(value) { return :found(value) }
   if @search.is_finished { :no_match } else { :not_known_yet }
 }
@@ -160,7 +134,7 @@ fn Matches.finding<Node, Label, T>(self, take found: T?) -> Finding<T> {
 // A search that may be unfinished. Its matches so far are the first ones of the finished answer,
 // with the same distances and witnesses.
 pub type LimitedSearch<Node: Key + Copy + Owned, Label: Key + Copy + Owned> {
-  so_far: Matches<Node, Label>,
+  so_far: Progress<Node, Label>,
 }
 
 // Whether it's a search for this query. The claims below say what that tells you of its answers.
@@ -201,7 +175,7 @@ pub fn LimitedSearch.carry_on<Node, Label, E>(
       )
   }
 
-  @so_far.search.carry_on(none, most_matches, most_questions, neighbors)
+  @so_far.search.carry_on(neighbors, most_matches, most_questions)
 }
 
 pub fn LimitedSearch.is_finished(self) -> Bool { @so_far.search.is_finished }
@@ -302,7 +276,7 @@ pub fn LimitedSearch.prepare_subgraphs(edit self) {
 
 // A search for a shortest path, which may be unfinished.
 pub type PathSearch<Node: Key + Copy + Owned, Label: Key + Copy + Owned> {
-  so_far: Matches<Node, Label>,
+  so_far: Progress<Node, Label>,
   end: Node,
 }
 
@@ -336,7 +310,7 @@ pub fn PathSearch.carry_on<Node, Label, E>(
   }
 
   if not @is_finished() {
-    @so_far.search.carry_on(@end, none, most_questions, neighbors)
+    @so_far.search.carry_on(neighbors, most_questions: most_questions, goal: @end)
   }
 }
 

@@ -104,15 +104,7 @@ pub spec fn lists_neighbors<Node: Key + Copy + Owned, Label: Key + Copy + Owned>
   every to: Node { listed.has(to) == edges.has(edge_along(from, link, to)) }
 }
 
-// Whether these nodes are all that a search from `known` could meet, so that the graph is finite.
-pub spec fn encloses<Node: Key + Copy + Owned, Label: Key + Copy + Owned, E>(
-  nodes: [Node],
-  known: [Node],
-  neighbors: fn(Node, Label, Direction) -> List<Node> fails E,
-) -> Bool {
-  (every node in known { nodes.has(node) }) and is_closed_under(nodes, neighbors)
-}
-
+// Whether no edge leads out of these nodes, so that a search that begins among them stays there.
 pub spec fn is_closed_under<Node: Key + Copy + Owned, Label: Key + Copy + Owned, E>(
   nodes: [Node],
   neighbors: fn(Node, Label, Direction) -> List<Node> fails E,
@@ -226,7 +218,7 @@ pub spec fn Walk.fits_between(self, pattern: Pattern<Node, Label>, from: Int, to
 }
 
 // With no upper limit, it's enough to try one more repeat for each edge, since any others would be
-// empty. `any_count_will_do` in proofs/walks.stet proves that.
+// empty. `any_count_will_do` in engine/proofs/walks.stet proves that.
 pub spec fn Walk.fits_repeated(
   self,
   body: Pattern<Node, Label>,

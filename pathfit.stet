@@ -2,7 +2,7 @@
 
 pub module
 
-part limits, arrivals, engine/proofs/matches
+part limits, progress, arrivals, engine/proofs/matches
 
 import ./engine/automaton { Automaton, Link }
 import ./engine/search { Search }
@@ -172,8 +172,9 @@ pub fn Pattern.search_from<Node: Key + Copy + Owned, Label: Key + Copy + Owned, 
     }
   }
 
-  automaton = Automaton.new(self, :forward)
-  Matches { search: Search.run(automaton, starts, none, order, neighbors), direction: :forward }
+  var progress = Progress.begin(self, starts, :forward, none, order)
+  progress.search.carry_on(neighbors)
+  Matches { progress }
 }
 
 // Finds the nodes where a path that fits can begin, if it finishes at one of `ends`. Its witnesses
@@ -192,8 +193,9 @@ pub fn Pattern.search_to<Node: Key + Copy + Owned, Label: Key + Copy + Owned, E>
     }
   }
 
-  automaton = Automaton.new(self, :backward)
-  Matches { search: Search.run(automaton, ends, none, order, neighbors), direction: :backward }
+  var progress = Progress.begin(self, ends, :backward, none, order)
+  progress.search.carry_on(neighbors)
+  Matches { progress }
 }
 
 // Returns a path from `start` to `end` that fits in the fewest edges, or none if no path fits. It
@@ -211,32 +213,26 @@ pub fn Pattern.shortest_path<Node: Key + Copy + Owned, Label: Key + Copy + Owned
     }
   }
 
-  search = Search.run(Automaton.new(self, :forward), [start], end, none, neighbors)
-  Matches { search, direction: :forward }.witness(end)
+  var progress = Progress.begin(self, [start], :forward, none, none)
+  progress.search.carry_on(neighbors, goal: end)
+  progress.witness(end)
 }
 
 // The answer to a query. It holds all that it needs, so reading it never goes back to the graph.
 pub type Matches<Node: Key + Copy + Owned, Label: Key + Copy + Owned> {
-  // A caller only gets Matches whose search is finished. Others stay inside this module.
-  search: Search<Node, Label>,
-  // This is `:backward` if the search began at the pattern's end.
-  direction: Direction,
-  // Only `prepare_subgraphs` makes this index, so other searches don't pay for it.
-  arrivals: Arrivals? = none,
+  progress: Progress<Node, Label>,
 }
-  claim if @arrivals is some(arrivals) { @search.is_finished and arrivals.indexes(@search.trail) }
+  claim @progress.search.is_finished
 
 spec fn Matches.is_complete_for(self, known: [Node]) -> Bool {
-  @search.begins_at(known) and @search.is_finished
+  @progress.search.begins_at(known) and @progress.search.is_finished
 }
 
-internal spec fn Matches.has_order(self, order: Order<Node>?) -> Bool {
-  identical(@search.order, order)
-}
+internal spec fn Matches.has_order(self, order: Order<Node>?) -> Bool { @progress.has_order(order) }
 
 // Whether these are the matches of a finished search for this query.
 internal spec fn Matches.answers(self, query: Query<Node, Label>) -> Bool {
-  @is_about(query) and @search.is_finished
+  @progress.answers(query)
 }
 
 // Returns each matching node once, nearest first, and then in the search's order if it has one.
@@ -252,44 +248,28 @@ pub fn Matches.nodes(self) -> List<Node> {
       and nearer <= farther
   }
 
-  // `subgraph` relies on this.
-  claim @are_goals_for(@search.found, result)
-
-  @search.found.map(visit => @search.node_at(visit))
+  @progress.nodes()
 }
 
 pub fn Matches.has(self, node: Node) -> Bool {
   claim every query: Query<Node, Label> {
     if @answers(query) { result == query.matches(node) }
-  } by {
-    @has_just_matches(query, node)
   }
 
-  @search.match_of(node) is not none
+  @progress.has(node)
 }
 
 // Returns the fewest edges in a path that makes this node match, or none if it doesn't match.
-pub fn Matches.distance(self, node: Node) -> Int? {
-  @search.trail.distance(try @search.match_of(node))
-}
+pub fn Matches.distance(self, node: Node) -> Int? { @progress.distance(node) }
 
 // Returns a path with the fewest edges that makes this node match, or none if it doesn't match.
 pub fn Matches.witness(self, node: Node) -> Witness<Node, Label>? {
   claim result?.hops.size == @distance(node)
-  claim if result is some(path) { @has_found(Walk.of(path), node) }
-
-  // Even a search that stopped early has the best witness for each node that it found.
   claim every query: Query<Node, Label> {
-    if @answers(query) or (@is_about(query) and @search.has_match(node)) {
-      query.has_best(result, node)
-    }
-  } by {
-    @finds_the_best(query, node, result)
+    if @answers(query) { query.has_best(result, node) }
   }
 
-  visit = try @search.match_of(node)
-  proof @search.first_walk_arrives(visit)
-  @witness_of(visit)
+  @progress.witness(node)
 }
 
 // Returns a witness for each of `nodes()`, in that order. Each is written out in full, so if there
@@ -298,7 +278,7 @@ pub fn Matches.witnesses(self) -> List<Witness<Node, Label>> {
   claim result.size == @nodes().size
   claim every at, node in @nodes() { @witness(node) == result[at] }
 
-  @search.found.map(visit => @witness_of(visit))
+  @progress.witnesses()
 }
 
 // Returns the nodes and edges of all the paths that fit, and not just of the shortest ones.
@@ -309,7 +289,7 @@ pub fn Matches.subgraph(self) -> Subgraph<Node, Label> {
 
   claim result.has_no_repeats()
 
-  @subgraph_of(@search.found)
+  @progress.subgraph()
 }
 
 // Like `subgraph`, for only the paths that make one of `nodes` match. Each call goes through
@@ -321,165 +301,14 @@ pub fn Matches.subgraph_for(self, nodes: [Node]) -> Subgraph<Node, Label> {
 
   claim result.has_no_repeats()
 
-  goals = nodes.filter_map(node => @search.match_of(node))
-  if @arrivals is some(arrivals) {
-    @traced_subgraph_of(goals, arrivals)
-  } else {
-    @subgraph_of(goals)
-  }
+  @progress.subgraph_for(nodes)
 }
 
 // Goes through the whole search once, so that each later `subgraph_for` takes time only for the
 // part that leads to its nodes. It changes no answer.
 pub fn Matches.prepare_subgraphs(edit self) {
-  claim identical(@search, old @search) and @direction == old @direction
+  claim identical(@progress.search, old @progress.search)
+    and @progress.direction == old @progress.direction
 
-  if @arrivals is none and @search.is_finished { @arrivals = Arrivals.new(@search.trail) }
-}
-
-spec fn Subgraph.has_no_repeats<Node: Key + Copy + Owned, Label: Key + Copy + Owned>(self) -> Bool {
-  @nodes.all_distinct(node => node) and @edges.all_distinct(edge => edge)
-}
-
-// An origin leads to every visit, so a visit is on a path that fits if it leads to one of `goals`.
-// The shortest such path takes the best way to the visit, and then the best way on from it.
-fn Matches.subgraph_of(self, goals: [u32]) -> Subgraph<Node, Label> {
-  proved require every goal in goals { goal < @search.trail.visits.size }
-  claim never panics except [too_large_for_a_subgraph]
-  claim every query: Query<Node, Label> {
-    every wanted: List<Node> {
-      if @answers(query) and @are_goals_for(goals, wanted) { query.has_subgraph(result, wanted) }
-    }
-  }
-
-  claim result.has_no_repeats()
-
-  trail = @search.trail
-  left = trail.edges_to(goals)
-
-  // With no limit, these flags are all that a move needs, and they're quicker to read at random.
-  leads_on = left.map(edges_left => edges_left is not none)
-  is_limited = @search.most_edges is not none
-
-  var nodes = Set<Node>(), edges = Set<Edge<Node, Label>>()
-  for visit in 0..u32(trail.visits.size) {
-    invariant every node: Node {
-      nodes.has(node) == any done in 0..visit {
-        @search.flags_visit(left, done) and @search.node_at(u32(done)) == node
-      }
-    }
-
-    if @search.can_reach_goal(left, visit, trail.distance(visit)) {
-      nodes.add(@search.node_at(visit))
-    }
-  }
-
-  for at, move in trail.moves {
-    invariant every edge: Edge<Node, Label> {
-      edges.has(edge) == any done in 0..at {
-        @search.flags_move(left, trail.moves[done]) and @search.edge_of(trail.moves[done]) == edge
-      }
-    }
-
-    if move.link is none or not leads_on[move.to] { continue }
-    if is_limited
-        and not @search.can_reach_goal(left, move.to, Int(trail.distance(move.from)) + 1) {
-      continue
-    }
-
-    if take @search.edge_followed_by(move) is some(edge) { edges.put(edge) }
-  }
-
-  subgraph = Subgraph { nodes: nodes.into_list(), edges: edges.into_list() }
-  prove every node: Node { subgraph.nodes.has(node) == @search.flags_node(left, node) }
-
-  prove every edge: Edge<Node, Label> { subgraph.edges.has(edge) == @search.flags_edge(left, edge) }
-
-  prove every query: Query<Node, Label> {
-    every wanted: List<Node> {
-      if @answers(query) and @are_goals_for(goals, wanted) { query.has_subgraph(subgraph, wanted) }
-    }
-  } by {
-    @flags_what_is_used(query, wanted, goals, left)
-  }
-
-  subgraph
-}
-
-// Like `subgraph_of`, but it looks only at the visits and moves that are on those paths.
-fn Matches.traced_subgraph_of(self, goals: [u32], arrivals: Arrivals) -> Subgraph<Node, Label> {
-  proved require every goal in goals { goal < @search.trail.visits.size }
-  proved require arrivals.indexes(@search.trail)
-  claim never panics
-  claim every query: Query<Node, Label> {
-    every wanted: List<Node> {
-      if @answers(query) and @are_goals_for(goals, wanted) { query.has_subgraph(result, wanted) }
-    }
-  }
-
-  claim result.has_no_repeats()
-
-  trail = @search.trail
-  (counts, moves) = arrivals.trace_back(trail, goals, @search.most_edges)
-
-  // The sorts put the nodes and edges in the order that `subgraph_of` does.
-  visits = counts.keys().sorted()
-  subgraph = Subgraph {
-    nodes: @search.nodes_at(visits),
-    edges: @search.edges_followed_by(moves.sorted()),
-  }
-
-  spec left = trail.spread(counts)
-  prove every node: Node { subgraph.nodes.has(node) == @search.flags_node(left, node) } by {
-    @search.flags_counted_nodes(counts, visits, node)
-  }
-
-  prove every edge: Edge<Node, Label> { subgraph.edges.has(edge) == @search.flags_edge(left, edge) }
-
-  prove every query: Query<Node, Label> {
-    every wanted: List<Node> {
-      if @answers(query) and @are_goals_for(goals, wanted) { query.has_subgraph(subgraph, wanted) }
-    }
-  } by {
-    @flags_what_is_used(query, wanted, goals, left)
-  }
-
-  subgraph
-}
-
-fn Matches.witness_of(self, visit: u32) -> Witness<Node, Label> {
-  require visit < @search.trail.visits.size
-  claim result.hops.size == @search.trail.distance(visit)
-  claim identical(Walk.of(result).facing(@direction), @search.walk_to(visit))
-
-  spec whole = @search.walk_to(visit)
-  var hops = List<Hop<Node, Label>>(), origin = visit
-  moves = @search.trail.steps_back_from(visit)
-  for done, move in moves {
-    invariant origin == if done == 0 { visit } else { moves[done - 1].from }
-    invariant origin < @search.trail.visits.size and @search.walk_to(origin).is_prefix_of(whole)
-    invariant hops.size + @search.walk_to(origin).size() == whole.size()
-    invariant every i, hop in hops { @is_hop_of(hop, whole, whole.size() - 1 - i) }
-
-    prove identical(@search.walk_to(origin), @search.walk_after(@search.walk_to(move.from), move))
-    origin = move.from
-    link = move.link else panic("a step follows an edge")
-    Link { label, direction } = @search.automaton.links.key_at(link)
-    hops.push(match @direction {
-      :forward => Hop { label, direction, to: @search.node_at(move.to) }
-      :backward => Hop { label, direction: direction.opposite(), to: @search.node_at(move.from) }
-    })
-  }
-
-  if @direction is :backward { return Witness { start: @search.node_at(visit), hops } }
-  hops.reverse()
-  Witness { start: @search.node_at(origin), hops }
-}
-
-// Whether the hop is this edge of a path that's in the search's order.
-spec fn Matches.is_hop_of(self, hop: Hop<Node, Label>, walk: Walk<Node, Label>, at: Int) -> Bool {
-  0 <= at < walk.size() and hop.label == walk.links[at].label and match @direction {
-    :forward => hop.direction == walk.links[at].direction and hop.to == walk.nodes[at + 1]
-    :backward => hop.direction != walk.links[at].direction and hop.to == walk.nodes[at]
-  }
+  @progress.prepare_subgraphs()
 }

@@ -74,7 +74,7 @@ pub fn query(pattern: Pattern<Int, Int>, call: Call, graph: Graph) {
   }
 
   claim before neighbors_in(_, _, _, _) { not is_too_large(pattern) }
-  claim before search.Search.run(_) { not is_too_large(pattern) }
+  claim before search.Search.carry_on(_) { not is_too_large(pattern) }
 
   // Any other query fails just when the neighbor function does, with that same failure, and then
   // asks nothing more.

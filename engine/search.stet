@@ -2,9 +2,7 @@
 
 part proofs/paths, proofs/rules, proofs/subgraphs
 
-import ../meaning {
-  Walk, describes, edge_along, encloses, is_allowed, is_closed_under, lists_neighbors,
-}
+import ../meaning { Walk, describes, edge_along, is_allowed, is_closed_under, lists_neighbors }
 import ../pathfit { Direction, Edge, Limit, Order }
 import ./atlas { Atlas, Question }
 import ./automaton { Automaton, Link, Marking, Skip, Step, Test, first_stage, last_stage, passes }
@@ -83,63 +81,49 @@ pub type Search<Node: Key + Copy + Owned, Label: Key + Copy + Owned> {
   claim every at in 0..@skipped { has_taken_skips(@automaton, @atlas, @trail, at) }
   claim every at in 0..@stepped { has_taken_steps(@automaton, @atlas, @trail, at) }
 
-// Visits every place that the origins lead to, or stops as soon as `goal` is found to match. Only a
-// search with no order stops at a goal.
-pub fn Search.run<Node, Label, E>(
+// Sets up a search that hasn't found or asked anything yet. `carry_on` does the rest.
+pub fn Search.new(
   take automaton: Automaton<Node, Label>,
   origins: [Node],
-  goal: Node?,
+  most_edges: Limit?,
   take order: Order<Node>?,
-  neighbors: fn(Node, Label, Direction) -> List<Node> fails E,
-) -> Search<Node, Label> fails E {
-  claim if succeeds {
-    result.is_finished or (goal is some(node) and result.has_match(node))
-  }
+) -> Search<Node, Label> {
+  claim result.most_edges == most_edges and identical(result.order, old order)
+  claim identical(result.automaton, old automaton) and result.begins_at(origins)
+  claim result.atlas.answers.is_empty() and result.atlas.is_among(origins)
+  claim result.skipped == 0
+    and result.stepped == 0
+    and not result.is_finished
+    and result.found.is_empty()
 
-  claim if succeeds {
-    identical(result.automaton, old automaton)
-      and result.begins_at(origins)
-      and result.most_edges is none
-      and identical(result.order, old order)
-  }
-
-  claim if succeeds { result.agrees_with(neighbors) }
-  claim every edges: List<Edge<Node, Label>> {
-    if succeeds and describes(neighbors, edges) { result.is_true_to(edges) }
-  }
-
-  // No failure is swallowed, and each call gives a new answer, so no question is asked twice.
-  claim if succeeds { call_neighbors never failed }
-  claim if succeeds { call_neighbors.calls.size == result.atlas.answers.size }
-
-  // An endless graph ends the search too, when the trail runs out of room. So the second claim adds
-  // that a finite one takes no more turns than its nodes times the stages. It holds at every turn,
-  // and not just for calls that return.
-  claim terminates
-  claim before Search.take_skips(_) {
-    every nodes: List<Node> {
-      if encloses(nodes, origins, neighbors) {
-        Search.take_skips.calls.size < nodes.size * automaton.stages.size
-      }
+  var atlas = Atlas<Node>.new(), trail = Trail.new()
+  for done, origin in origins {
+    invariant every node, _ in atlas.nodes { origins.has(node) }
+    invariant every node in origins[..done] { atlas.nodes.has(node) }
+    invariant every node in 0..atlas.nodes.size {
+      trail.reaches(Place { node: u32(node), stage: first_stage }, 0)
     }
+
+    invariant trail.is_within(0) and trail.moves.is_empty()
+    invariant every at in 0..trail.visits.size {
+      is_origin(trail.visits.key_at(at), atlas.nodes.size)
+    }
+
+    trail.add_origin(Place { node: atlas.number(origin), stage: first_stage })
   }
 
-  claim before Search.take_steps(_) { Search.take_steps.calls.size < Search.take_skips.calls.size }
-
-  var search = Search.new(automaton, origins, none, order)
-  search.carry_on(goal, none, none, neighbors)
-  search
+  Search { origin_count: atlas.nodes.size, automaton, most_edges, order, atlas, trail }
 }
 
 // Goes on from where the search stopped, until it's finished, has found `goal`, has found
 // `most_matches` more, or needs more than `most_questions` new answers. A failure of the neighbor
-// function leaves it ready to go on again.
+// function leaves it ready to go on again. Only a search with no order stops at a goal.
 pub fn Search.carry_on<Node, Label, E>(
   edit self,
-  goal: Node?,
-  most_matches: Limit?,
-  most_questions: Limit?,
   neighbors: fn(Node, Label, Direction) -> List<Node> fails E,
+  most_matches: Limit? = none,
+  most_questions: Limit? = none,
+  goal: Node? = none,
 ) fails E {
   // Even if it fails, it's still the same search, and has lost no answer. These are two claims,
   // since one that calls `neighbors` is of no use to an importer whose function has effects.
@@ -166,7 +150,21 @@ pub fn Search.carry_on<Node, Label, E>(
   claim old @atlas.answers.size + call_neighbors.calls.size
     == @atlas.answers.size + if fails { 1 } else { 0 }
 
+  // An endless graph ends the search too, when the trail runs out of room. So the second claim adds
+  // that a finite one takes no more turns, over all calls, than its nodes times the stages. It
+  // holds at every turn, and not just for calls that return.
   claim terminates
+  claim before Search.take_skips(_) {
+    every nodes: List<Node> {
+      if (old @atlas).is_among(nodes) and is_closed_under(nodes, neighbors) {
+        old @skipped + Search.take_skips.calls.size < nodes.size * old @automaton.stages.size
+      }
+    }
+  }
+
+  claim before Search.take_steps(_) {
+    old @stepped + Search.take_steps.calls.size < old @skipped + Search.take_skips.calls.size
+  }
 
   if @is_finished { return }
   (found_before, answers_before) = (@found.size, @atlas.answers.size)
@@ -337,39 +335,6 @@ pub fn Search.edges_followed_by(self, moves: [Size]) -> List<Edge<Node, Label>> 
 
 fn Search.is_match_of(self, visit: u32, node: Node) -> Bool {
   @trail.place(visit).stage == last_stage and @node_at(visit) == node
-}
-
-pub fn Search.new(
-  take automaton: Automaton<Node, Label>,
-  origins: [Node],
-  most_edges: Limit?,
-  take order: Order<Node>?,
-) -> Search<Node, Label> {
-  claim result.most_edges == most_edges and identical(result.order, old order)
-  claim identical(result.automaton, old automaton) and result.begins_at(origins)
-  claim result.atlas.answers.is_empty() and result.atlas.is_among(origins)
-  claim result.skipped == 0
-    and result.stepped == 0
-    and not result.is_finished
-    and result.found.is_empty()
-
-  var atlas = Atlas<Node>.new(), trail = Trail.new()
-  for done, origin in origins {
-    invariant every node, _ in atlas.nodes { origins.has(node) }
-    invariant every node in origins[..done] { atlas.nodes.has(node) }
-    invariant every node in 0..atlas.nodes.size {
-      trail.reaches(Place { node: u32(node), stage: first_stage }, 0)
-    }
-
-    invariant trail.is_within(0) and trail.moves.is_empty()
-    invariant every at in 0..trail.visits.size {
-      is_origin(trail.visits.key_at(at), atlas.nodes.size)
-    }
-
-    trail.add_origin(Place { node: atlas.number(origin), stage: first_stage })
-  }
-
-  Search { origin_count: atlas.nodes.size, automaton, most_edges, order, atlas, trail }
 }
 
 // Takes the skips of the next visit that's waiting for that.

@@ -3,7 +3,7 @@
 part of pathfit
 
 // Whether the search is of this query's pattern, graph and known nodes. It may have stopped early.
-spec fn Matches.is_about(self, query: Query<Node, Label>) -> Bool {
+spec fn Progress.is_about(self, query: Query<Node, Label>) -> Bool {
   @direction == query.direction
     and @search.most_edges == query.most_edges
     and @search.automaton.reads(query.pattern, @direction)
@@ -12,7 +12,7 @@ spec fn Matches.is_about(self, query: Query<Node, Label>) -> Bool {
 }
 
 // Whether the search, from its own end, has seen the path and accepts it, and it ends at `node`.
-spec fn Matches.has_found(self, path: Walk<Node, Label>, node: Node) -> Bool {
+spec fn Progress.has_found(self, path: Walk<Node, Label>, node: Node) -> Bool {
   walk = path.facing(@direction)
   @search.has_seen(walk)
     and @search.automaton.accepts(walk)
@@ -21,7 +21,7 @@ spec fn Matches.has_found(self, path: Walk<Node, Label>, node: Node) -> Bool {
 }
 
 // What a path that makes a node match looks like from the end where the search began.
-proof fn Matches.sees_match_as(
+proof fn Progress.sees_match_as(
   self,
   query: Query<Node, Label>,
   path: Walk<Node, Label>,
@@ -42,7 +42,7 @@ proof fn Matches.sees_match_as(
   path.reverses_in(query.edges)
 }
 
-proof fn Matches.finds_only_matches(
+proof fn Progress.finds_only_matches(
   self,
   query: Query<Node, Label>,
   path: Walk<Node, Label>,
@@ -57,7 +57,7 @@ proof fn Matches.finds_only_matches(
   @search.sees_the_graph(path.facing(@direction), query.edges)
 }
 
-proof fn Matches.misses_no_match(
+proof fn Progress.misses_no_match(
   self,
   query: Query<Node, Label>,
   path: Walk<Node, Label>,
@@ -72,7 +72,7 @@ proof fn Matches.misses_no_match(
   @search.misses_no_path(path.facing(@direction))
 }
 
-proof fn Matches.misses_no_nearer_match(self, query: Query<Node, Label>, node: Node) {
+proof fn Progress.misses_no_nearer_match(self, query: Query<Node, Label>, node: Node) {
   require @is_about(query) and not @search.has_match(node)
   claim query.needs_at_least(@search.least_edges_to_come(), node)
 
@@ -84,7 +84,7 @@ proof fn Matches.misses_no_nearer_match(self, query: Query<Node, Label>, node: N
 }
 
 // With an order, a match is listed only once every match that's as near has been sorted with it.
-internal proof fn Matches.ranks_whole_layers(
+internal proof fn Progress.ranks_whole_layers(
   self,
   query: Query<Node, Label>,
   node: Node,
@@ -104,7 +104,7 @@ internal proof fn Matches.ranks_whole_layers(
   }
 }
 
-proof fn Matches.has_just_matches(self, query: Query<Node, Label>, node: Node) {
+proof fn Progress.has_just_matches(self, query: Query<Node, Label>, node: Node) {
   require @answers(query)
   claim @search.has_match(node) == query.matches(node)
 
@@ -121,7 +121,7 @@ proof fn Matches.has_just_matches(self, query: Query<Node, Label>, node: Node) {
   }
 }
 
-proof fn Matches.finds_the_best(
+proof fn Progress.finds_the_best(
   self,
   query: Query<Node, Label>,
   node: Node,
@@ -143,7 +143,7 @@ proof fn Matches.finds_the_best(
 }
 
 // Whether `goals` are the visits that make the wanted nodes match.
-spec fn Matches.are_goals_for(self, goals: [u32], wanted: [Node]) -> Bool {
+spec fn Progress.are_goals_for(self, goals: [u32], wanted: [Node]) -> Bool {
   (every goal in goals {
     any node in wanted { @search.match_of(node) == goal }
   })
@@ -152,7 +152,7 @@ spec fn Matches.are_goals_for(self, goals: [u32], wanted: [Node]) -> Bool {
     }
 }
 
-proof fn Matches.flags_what_is_used(
+proof fn Progress.flags_what_is_used(
   self,
   query: Query<Node, Label>,
   wanted: [Node],
@@ -203,7 +203,7 @@ proof fn Matches.flags_what_is_used(
   }
 }
 
-spec fn Matches.flags_all_of(self, left: [u32?], path: Walk<Node, Label>) -> Bool {
+spec fn Progress.flags_all_of(self, left: [u32?], path: Walk<Node, Label>) -> Bool {
   (every node: Node {
     if path.nodes.has(node) { @search.flags_node(left, node) }
   })
@@ -212,7 +212,7 @@ spec fn Matches.flags_all_of(self, left: [u32?], path: Walk<Node, Label>) -> Boo
     }
 }
 
-proof fn Matches.flags_a_match(
+proof fn Progress.flags_a_match(
   self,
   query: Query<Node, Label>,
   path: Walk<Node, Label>,
@@ -234,7 +234,7 @@ proof fn Matches.flags_a_match(
 }
 
 // A path that can go on to a goal ends with a node and an edge that a match uses.
-proof fn Matches.uses_what_can_finish(
+proof fn Progress.uses_what_can_finish(
   self,
   query: Query<Node, Label>,
   wanted: [Node],
@@ -264,7 +264,7 @@ proof fn Matches.uses_what_can_finish(
   }
 }
 
-spec fn Matches.uses_last_of(
+spec fn Progress.uses_last_of(
   self,
   query: Query<Node, Label>,
   matched: Node,
