@@ -2,12 +2,13 @@
 
 pub module
 
-part limits, progress, arrivals, engine/proofs/matches
+part limits, progress, subgraphs/build, subgraphs/trace, engine/proofs/matches
 
 import ./engine/automaton { Automaton, Link }
 import ./engine/search { Search }
-import ./engine/trail { Move, Trail, edge_count, too_large_for_a_subgraph }
+import ./engine/trail { Move, Trail, edge_count }
 import ./meaning { Query, Walk, describes, is_allowed, is_too_large, size_of }
+import ./subgraphs/sweep { edges_to, too_large_for_a_subgraph }
 
 // Which way an edge is followed. Forward is from its source to its target.
 pub type Direction = forward | backward

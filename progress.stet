@@ -140,146 +140,3 @@ spec fn Progress.is_hop_of(self, hop: Hop<Node, Label>, walk: Walk<Node, Label>,
     :backward => hop.direction != walk.links[at].direction and hop.to == walk.nodes[at]
   }
 }
-
-fn Progress.subgraph(self) -> Subgraph<Node, Label> {
-  proved require @search.is_finished
-  claim every query: Query<Node, Label> {
-    if @answers(query) { query.has_subgraph(result, @nodes()) }
-  }
-
-  claim result.has_no_repeats()
-
-  @subgraph_of(@search.found)
-}
-
-fn Progress.subgraph_for(self, nodes: [Node]) -> Subgraph<Node, Label> {
-  proved require @search.is_finished
-  claim every query: Query<Node, Label> {
-    if @answers(query) { query.has_subgraph(result, nodes) }
-  }
-
-  claim result.has_no_repeats()
-
-  goals = nodes.filter_map(node => @search.match_of(node))
-  if @arrivals is some(arrivals) {
-    @traced_subgraph_of(goals, arrivals)
-  } else {
-    @subgraph_of(goals)
-  }
-}
-
-fn Progress.prepare_subgraphs(edit self) {
-  claim identical(@search, old @search) and @direction == old @direction
-
-  if @arrivals is none and @search.is_finished { @arrivals = Arrivals.new(@search.trail) }
-}
-
-spec fn Subgraph.has_no_repeats<Node: Key + Copy + Owned, Label: Key + Copy + Owned>(self) -> Bool {
-  @nodes.all_distinct(node => node) and @edges.all_distinct(edge => edge)
-}
-
-// An origin leads to every visit, so a visit is on a path that fits if it leads to one of `goals`.
-// The shortest such path takes the best way to the visit, and then the best way on from it.
-fn Progress.subgraph_of(self, goals: [u32]) -> Subgraph<Node, Label> {
-  proved require every goal in goals { goal < @search.trail.visits.size }
-  claim never panics except [too_large_for_a_subgraph]
-  claim every query: Query<Node, Label> {
-    every wanted: List<Node> {
-      if @answers(query) and @are_goals_for(goals, wanted) { query.has_subgraph(result, wanted) }
-    }
-  }
-
-  claim result.has_no_repeats()
-
-  trail = @search.trail
-  left = trail.edges_to(goals)
-
-  // With no limit, these flags are all that a move needs, and they're quicker to read at random.
-  leads_on = left.map(edges_left => edges_left is not none)
-  is_limited = @search.most_edges is not none
-
-  var nodes = Set<Node>(), edges = Set<Edge<Node, Label>>()
-  for visit in 0..u32(trail.visits.size) {
-    invariant every node: Node {
-      nodes.has(node) == any done in 0..visit {
-        @search.flags_visit(left, done) and @search.node_at(u32(done)) == node
-      }
-    }
-
-    if @search.can_reach_goal(left, visit, trail.distance(visit)) {
-      nodes.add(@search.node_at(visit))
-    }
-  }
-
-  for at, move in trail.moves {
-    invariant every edge: Edge<Node, Label> {
-      edges.has(edge) == any done in 0..at {
-        @search.flags_move(left, trail.moves[done]) and @search.edge_of(trail.moves[done]) == edge
-      }
-    }
-
-    if move.link is none or not leads_on[move.to] { continue }
-    if is_limited
-        and not @search.can_reach_goal(left, move.to, Int(trail.distance(move.from)) + 1) {
-      continue
-    }
-
-    if take @search.edge_followed_by(move) is some(edge) { edges.put(edge) }
-  }
-
-  subgraph = Subgraph { nodes: nodes.into_list(), edges: edges.into_list() }
-  prove every node: Node { subgraph.nodes.has(node) == @search.flags_node(left, node) }
-
-  prove every edge: Edge<Node, Label> { subgraph.edges.has(edge) == @search.flags_edge(left, edge) }
-
-  prove every query: Query<Node, Label> {
-    every wanted: List<Node> {
-      if @answers(query) and @are_goals_for(goals, wanted) { query.has_subgraph(subgraph, wanted) }
-    }
-  } by {
-    @flags_what_is_used(query, wanted, goals, left)
-  }
-
-  subgraph
-}
-
-// Like `subgraph_of`, but it looks only at the visits and moves that are on those paths.
-fn Progress.traced_subgraph_of(self, goals: [u32], arrivals: Arrivals) -> Subgraph<Node, Label> {
-  proved require every goal in goals { goal < @search.trail.visits.size }
-  proved require arrivals.indexes(@search.trail)
-  claim never panics
-  claim every query: Query<Node, Label> {
-    every wanted: List<Node> {
-      if @answers(query) and @are_goals_for(goals, wanted) { query.has_subgraph(result, wanted) }
-    }
-  }
-
-  claim result.has_no_repeats()
-
-  trail = @search.trail
-  (counts, moves) = arrivals.trace_back(trail, goals, @search.most_edges)
-
-  // The sorts put the nodes and edges in the order that `subgraph_of` does.
-  visits = counts.keys().sorted()
-  subgraph = Subgraph {
-    nodes: @search.nodes_at(visits),
-    edges: @search.edges_followed_by(moves.sorted()),
-  }
-
-  spec left = trail.spread(counts)
-  prove every node: Node { subgraph.nodes.has(node) == @search.flags_node(left, node) } by {
-    @search.flags_counted_nodes(counts, visits, node)
-  }
-
-  prove every edge: Edge<Node, Label> { subgraph.edges.has(edge) == @search.flags_edge(left, edge) }
-
-  prove every query: Query<Node, Label> {
-    every wanted: List<Node> {
-      if @answers(query) and @are_goals_for(goals, wanted) { query.has_subgraph(subgraph, wanted) }
-    }
-  } by {
-    @flags_what_is_used(query, wanted, goals, left)
-  }
-
-  subgraph
-}

@@ -3,7 +3,7 @@
 
 import ./engine/automaton { Link }
 import ./engine/search
-import ./engine/trail { too_large_for_a_subgraph }
+import ./subgraphs/sweep { too_large_for_a_subgraph }
 import ./meaning { Query, is_allowed, is_too_large, lists_neighbors }
 import ./pathfit {
   Direction, Edge, Limit, LimitedSearch, Matches, Order, PathSearch, Pattern, PatternTooLarge,

@@ -1,6 +1,6 @@
 // Explores a graph and a pattern together, breadth first.
 
-part proofs/paths, proofs/rules, proofs/subgraphs
+part proofs/paths, proofs/rules, proofs/flags
 
 import ../meaning { Walk, describes, edge_along, is_allowed, is_closed_under, lists_neighbors }
 import ../pathfit { Direction, Edge, Limit, Order }
@@ -268,69 +268,8 @@ pub fn Search.match_of(self, node: Node) -> u32? {
   if visit < @ranked and not @waiting.has(u32(visit)) { u32(visit) } else { none }
 }
 
-// Whether a path that comes to a visit in this many edges can go on to a goal within the limit.
-// `left` is what `Trail.edges_to` returned for the goals.
-pub fn Search.can_reach_goal(self, left: [u32?], visit: u32, edges: Size) -> Bool {
-  require visit < left.size
-  claim result == @flags_arrival(left, visit, edges)
-
-  more = left[visit] else return false
-  if @most_edges is some(most) { edges + more <= most } else { true }
-}
-
 pub fn Search.node_at(self, visit: u32) -> read Node {
   @atlas.nodes.key_at(@trail.place(visit).node)
-}
-
-// Returns the edge as the graph has it, or none if the move is a skip.
-pub fn Search.edge_followed_by(self, move: Move) -> Edge<Node, Label>? {
-  claim result == @edge_of(move)
-
-  Link { label, direction } = @automaton.links.key_at(try move.link)
-  (source, target) = if direction is :forward { (move.from, move.to) } else { (move.to, move.from) }
-  Edge { source: @node_at(source), label, target: @node_at(target) }
-}
-
-// Returns the nodes of these visits, once each.
-pub fn Search.nodes_at(self, visits: [u32]) -> List<Node> {
-  require every visit in visits { visit < @trail.visits.size }
-  claim every node: Node {
-    result.has(node) == any visit in visits { @node_at(visit) == node }
-  }
-
-  claim result.all_distinct(node => node)
-
-  var nodes = Set<Node>()
-  for done, visit in visits {
-    invariant every node: Node {
-      nodes.has(node) == any i in 0..done { @node_at(visits[i]) == node }
-    }
-
-    nodes.add(@node_at(visit))
-  }
-
-  nodes.into_list()
-}
-
-// Returns the edges of the moves at these positions in the trail, once each.
-pub fn Search.edges_followed_by(self, moves: [Size]) -> List<Edge<Node, Label>> {
-  require every at in moves { at < @trail.moves.size }
-  claim every edge: Edge<Node, Label> {
-    result.has(edge) == any at in moves { @edge_of(@trail.moves[at]) == edge }
-  }
-
-  claim result.all_distinct(edge => edge)
-
-  var edges = Set<Edge<Node, Label>>()
-  for done, at in moves {
-    invariant every edge: Edge<Node, Label> {
-      edges.has(edge) == any i in 0..done { @edge_of(@trail.moves[moves[i]]) == edge }
-    }
-
-    if take @edge_followed_by(@trail.moves[at]) is some(edge) { edges.put(edge) }
-  }
-
-  edges.into_list()
 }
 
 fn Search.is_match_of(self, visit: u32, node: Node) -> Bool {

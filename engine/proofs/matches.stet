@@ -152,6 +152,39 @@ spec fn Progress.are_goals_for(self, goals: [u32], wanted: [Node]) -> Bool {
     }
 }
 
+// Whether the subgraph has just the nodes and edges that `left` flags.
+spec fn Progress.flags_just(self, left: [u32?], subgraph: Subgraph<Node, Label>) -> Bool {
+  (every node: Node { subgraph.nodes.has(node) == @search.flags_node(left, node) })
+    and every edge: Edge<Node, Label> { subgraph.edges.has(edge) == @search.flags_edge(left, edge) }
+}
+
+// Whether that's so for a right count of the edges to `goals`. A sweep and a trace both claim this.
+spec fn Progress.is_flagged_for(self, subgraph: Subgraph<Node, Label>, goals: [u32]) -> Bool {
+  any left: List<u32?> {
+    @search.trail.counts_edges_to(goals, left, @search.most_edges) and @flags_just(left, subgraph)
+  }
+}
+
+proof fn Progress.flagged_subgraph_is_right(
+  self,
+  query: Query<Node, Label>,
+  wanted: [Node],
+  goals: [u32],
+  subgraph: Subgraph<Node, Label>,
+) {
+  require @answers(query) and @are_goals_for(goals, wanted) and @is_flagged_for(subgraph, goals)
+  claim query.has_subgraph(subgraph, wanted)
+
+  prove every left: List<u32?> {
+    if @search.trail.counts_edges_to(goals, left, @search.most_edges)
+        and @flags_just(left, subgraph) {
+      query.has_subgraph(subgraph, wanted)
+    }
+  } by {
+    @flags_what_is_used(query, wanted, goals, left)
+  }
+}
+
 proof fn Progress.flags_what_is_used(
   self,
   query: Query<Node, Label>,

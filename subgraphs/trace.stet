@@ -1,5 +1,5 @@
-// Follows a trail back from some goals, and looks only at the part that leads to them.
-// `Trail.edges_to` needs no index, and is quicker when that part is most of the trail.
+// The prepared way to find what leads to some goals. It follows an index back from the goals, and
+// never looks at the rest of the trail.
 //
 // This is in its caller's module so that `trace_back` can be private. If it weren't, each program
 // that imports the package would have to prove its `proved require` again.

@@ -1,3 +1,5 @@
+import ../engine/trail { Place }
+
 // Makes a trail with these moves, as (from, edges, to). Each has to leave a visit that's been made.
 pub fn trail_of(moves: [(u32, Int, u32)]) -> Trail {
   var trail = Trail.new()
@@ -11,13 +13,13 @@ pub fn trail_of(moves: [(u32, Int, u32)]) -> Trail {
 
 test "the way to a goal has the fewest edges, and not the fewest moves" {
   trail = trail_of([(0, 0, 1), (1, 0, 2), (2, 0, 1), (2, 0, 3), (0, 1, 3), (3, 1, 4), (4, 1, 0)])
-  expect trail.edges_to([3]) == [0, 0, 0, 0, 1]
-  expect trail.edges_to([1]) == [0, 0, 0, 2, 1]
-  expect trail.edges_to([4, 1, 4]) == [0, 0, 0, 1, 0]
+  expect edges_to(trail, [3]) == [0, 0, 0, 0, 1]
+  expect edges_to(trail, [1]) == [0, 0, 0, 2, 1]
+  expect edges_to(trail, [4, 1, 4]) == [0, 0, 0, 1, 0]
 }
 
 test "a dead end has no way to a goal" {
   trail = trail_of([(0, 1, 1), (0, 1, 2), (2, 1, 2)])
-  expect trail.edges_to([1]) == [1, 0, none]
-  expect trail.edges_to([]) == [none, none, none]
+  expect edges_to(trail, [1]) == [1, 0, none]
+  expect edges_to(trail, []) == [none, none, none]
 }

@@ -1,4 +1,4 @@
-import ./engine/trail { trail_of }
+import ./sweep { trail_of }
 
 // Returns each visit's edges to a goal, and the moves that are on the way.
 fn toward(trail: Trail, goals: [u32], most_edges: Int?) -> (List<u32?>, List<Size>) {
