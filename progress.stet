@@ -4,7 +4,7 @@
 part of pathfit
 
 // A query's search, as far as it has gone. A function that needs it to be finished says so with a
-// `proved require`. The others work at any stop, and speak only of the matches listed so far.
+// `require`. The others work at any stop, and speak only of the matches listed so far.
 type Progress<Node: Key + Copy + Owned, Label: Key + Copy + Owned> {
   search: Search<Node, Label>,
   // This is `:backward` if the search began at the pattern's end.

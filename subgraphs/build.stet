@@ -12,7 +12,7 @@
 part of pathfit
 
 fn Progress.subgraph(self) -> Subgraph<Node, Label> {
-  proved require @search.is_finished
+  require @search.is_finished
   claim every query: Query<Node, Label> {
     if @answers(query) { query.has_subgraph(result, @nodes()) }
   }
@@ -24,7 +24,7 @@ fn Progress.subgraph(self) -> Subgraph<Node, Label> {
 }
 
 fn Progress.subgraph_for(self, nodes: [Node]) -> Subgraph<Node, Label> {
-  proved require @search.is_finished
+  require @search.is_finished
   claim every query: Query<Node, Label> {
     if @answers(query) { query.has_subgraph(result, nodes) }
   }
@@ -47,7 +47,7 @@ spec fn Subgraph.has_no_repeats<Node: Key + Copy + Owned, Label: Key + Copy + Ow
 // Traces the subgraph if it's given an index, and otherwise sweeps. Both list the nodes and edges
 // in the trail's order.
 fn Progress.subgraph_of(self, goals: [u32], index: Arrivals?) -> Subgraph<Node, Label> {
-  proved require @search.is_finished and every goal in goals { goal < @search.trail.visits.size }
+  proved require every goal in goals { goal < @search.trail.visits.size }
   proved require if index is some(arrivals) { arrivals.indexes(@search.trail) }
   claim never panics except [too_large_for_a_subgraph]
   claim every query: Query<Node, Label> {
@@ -63,39 +63,6 @@ fn Progress.subgraph_of(self, goals: [u32], index: Arrivals?) -> Subgraph<Node, 
   if index is some(arrivals) { @traced_subgraph(goals, arrivals) } else { @swept_subgraph(goals) }
 }
 
-fn Progress.swept_subgraph(self, goals: [u32]) -> Subgraph<Node, Label> {
-  proved require every goal in goals { goal < @search.trail.visits.size }
-  claim never panics except [too_large_for_a_subgraph]
-  claim @is_flagged_for(result, goals) and result.has_no_repeats()
-
-  trail = @search.trail
-  left = edges_to(trail, goals)
-
-  // These flags are quicker to read than `left`, and with no limit they're all that a move needs.
-  leads_on = left.map(edges_left => edges_left is not none)
-  is_limited = @search.most_edges is not none
-
-  nodes = @nodes_at(trail.visits.size, at => {
-    visit = u32(at)
-    if not leads_on[visit] { return none }
-    if @can_reach_goal(left, visit, trail.distance(visit)) { visit } else { none }
-  })
-
-  edges = @edges_followed_by(trail.moves.size, at => {
-    move = trail.moves[at]
-    if move.link is none or not leads_on[move.to] { return none }
-    if is_limited and not @can_reach_goal(left, move.to, Int(trail.distance(move.from)) + 1) {
-      return none
-    }
-
-    move
-  })
-
-  subgraph = Subgraph { nodes, edges }
-  prove @flags_just(left, subgraph)
-  subgraph
-}
-
 fn Progress.traced_subgraph(self, goals: [u32], arrivals: Arrivals) -> Subgraph<Node, Label> {
   proved require every goal in goals { goal < @search.trail.visits.size }
   proved require arrivals.indexes(@search.trail)
@@ -103,12 +70,9 @@ fn Progress.traced_subgraph(self, goals: [u32], arrivals: Arrivals) -> Subgraph<
   claim @is_flagged_for(result, goals) and result.has_no_repeats()
 
   trail = @search.trail
-  (counts, positions) = arrivals.trace_back(trail, goals, @search.most_edges)
-  (visits, moves) = (counts.keys().sorted(), positions.sorted())
-  subgraph = Subgraph {
-    nodes: @nodes_at(visits.size, at => visits[at]),
-    edges: @edges_followed_by(moves.size, at => trail.moves[moves[at]]),
-  }
+  (counts, moves) = arrivals.trace_back(trail, goals, @search.most_edges)
+  visits = counts.keys().sorted()
+  subgraph = Subgraph { nodes: @nodes_at(visits), edges: @edges_followed_by(moves.sorted()) }
 
   spec left = trail.spread(counts)
   prove every node: Node { subgraph.nodes.has(node) == @search.flags_node(left, node) } by {
@@ -117,6 +81,66 @@ fn Progress.traced_subgraph(self, goals: [u32], arrivals: Arrivals) -> Subgraph<
 
   prove @flags_just(left, subgraph)
   subgraph
+}
+
+fn Progress.swept_subgraph(self, goals: [u32]) -> Subgraph<Node, Label> {
+  proved require every goal in goals { goal < @search.trail.visits.size }
+  claim never panics except [too_large_for_a_subgraph]
+  claim @is_flagged_for(result, goals) and result.has_no_repeats()
+
+  left = edges_to(@search.trail, goals)
+  nodes = @nodes_at(@swept_visits(left))
+  subgraph = Subgraph { nodes, edges: @swept_edges(left) }
+  prove @flags_just(left, subgraph)
+  subgraph
+}
+
+// Returns the visits that are on a path to a goal.
+fn Progress.swept_visits(self, left: [u32?]) -> List<u32> {
+  require left.size == @search.trail.visits.size
+  claim every visit: u32 { result.has(visit) == @search.flags_visit(left, visit) }
+
+  var visits = List<u32>()
+  visits.reserve(left.size)
+  for visit in 0..u32(left.size) {
+    if @can_reach_goal(left, visit, @search.trail.distance(visit)) { visits.push(visit) }
+  }
+
+  visits
+}
+
+// Returns the edges that are on a path to a goal, once each.
+//
+// This has its own loop in place of `edges_followed_by`, since moves can far outnumber visits.
+// Listing them first took a sixth more memory on a dense graph. Picking them by a closure made
+// importers' proofs slower, and picking them by a variant made the sweep slower.
+fn Progress.swept_edges(self, left: [u32?]) -> List<Edge<Node, Label>> {
+  require left.size == @search.trail.visits.size
+  claim every edge: Edge<Node, Label> { result.has(edge) == @search.flags_edge(left, edge) }
+  claim result.all_distinct(edge => edge)
+
+  // With no limit, these flags are all that a move needs, and they're quicker to read at random.
+  leads_on = left.map(edges_left => edges_left is not none)
+  is_limited = @search.most_edges is not none
+
+  trail = @search.trail
+  var edges = Set<Edge<Node, Label>>()
+  for at, move in trail.moves {
+    invariant every edge: Edge<Node, Label> {
+      edges.has(edge) == any done in 0..at {
+        @search.flags_move(left, trail.moves[done]) and @search.edge_of(trail.moves[done]) == edge
+      }
+    }
+
+    if move.link is none or not leads_on[move.to] { continue }
+    if is_limited and not @can_reach_goal(left, move.to, Int(trail.distance(move.from)) + 1) {
+      continue
+    }
+
+    if take @edge_followed_by(move) is some(edge) { edges.put(edge) }
+  }
+
+  edges.into_list()
 }
 
 // Whether a path that comes to a visit in this many edges can go on to a goal within the limit.
@@ -128,60 +152,43 @@ fn Progress.can_reach_goal(self, left: [u32?], visit: u32, edges: Size) -> Bool 
   if @search.most_edges is some(most) { edges + more <= most } else { true }
 }
 
-// Returns the nodes of the visits that `pick` gives for the numbers below `count`, once each. This
-// and `edges_followed_by` take a function and not a list, since a sweep's lists would add to the
-// memory that a large subgraph needs.
-fn Progress.nodes_at(self, count: Size, pick: fn(Size) -> u32?) -> List<Node> {
-  proved require every at in 0..count {
-    if pick(at) is some(visit) { visit < @search.trail.visits.size }
-  }
-
+// Returns the nodes of these visits, once each.
+fn Progress.nodes_at(self, visits: [u32]) -> List<Node> {
+  require every visit in visits { visit < @search.trail.visits.size }
   claim every node: Node {
-    result.has(node)
-      == any at in 0..count { pick(at) is some(visit) and @search.node_at(visit) == node }
+    result.has(node) == any visit in visits { @search.node_at(visit) == node }
   }
 
   claim result.all_distinct(node => node)
 
   var nodes = Set<Node>()
-  for done in 0..count {
+  for done, visit in visits {
     invariant every node: Node {
-      nodes.has(node)
-        == any at in 0..done { pick(at) is some(visit) and @search.node_at(visit) == node }
+      nodes.has(node) == any i in 0..done { @search.node_at(visits[i]) == node }
     }
 
-    if pick(done) is some(visit) { nodes.add(@search.node_at(visit)) }
+    nodes.add(@search.node_at(visit))
   }
 
   nodes.into_list()
 }
 
-// Like `nodes_at`, for the edges that some moves follow.
-fn Progress.edges_followed_by(
-  self,
-  count: Size,
-  pick: fn(Size) -> Move?,
-) -> List<Edge<Node, Label>> {
-  proved require every at in 0..count {
-    if pick(at) is some(move) { @search.trail.moves.has(move) }
-  }
-
+// Returns the edges of the moves at these positions in the trail, once each.
+fn Progress.edges_followed_by(self, moves: [Size]) -> List<Edge<Node, Label>> {
+  require every at in moves { at < @search.trail.moves.size }
   claim every edge: Edge<Node, Label> {
-    result.has(edge)
-      == any at in 0..count { pick(at) is some(move) and @search.edge_of(move) == edge }
+    result.has(edge) == any at in moves { @search.edge_of(@search.trail.moves[at]) == edge }
   }
 
   claim result.all_distinct(edge => edge)
 
   var edges = Set<Edge<Node, Label>>()
-  for done in 0..count {
+  for done, at in moves {
     invariant every edge: Edge<Node, Label> {
-      edges.has(edge)
-        == any at in 0..done { pick(at) is some(move) and @search.edge_of(move) == edge }
+      edges.has(edge) == any i in 0..done { @search.edge_of(@search.trail.moves[moves[i]]) == edge }
     }
 
-    move = pick(done) else continue
-    if take @edge_followed_by(move) is some(edge) { edges.put(edge) }
+    if take @edge_followed_by(@search.trail.moves[at]) is some(edge) { edges.put(edge) }
   }
 
   edges.into_list()
