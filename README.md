@@ -1,9 +1,18 @@
 # pathfit
-Finds the nodes of a graph that are joined by paths whose edge labels follow a pattern, such as one supplier link and then any number of part-of links. It gives you each matching node once, a shortest path that shows why it matches, and the subgraph of all the edges that take part.
+This package finds the nodes of a graph that are joined by paths whose edge labels follow a pattern, such as one supplier link and then any number of part-of links. It gives you each matching node once, a shortest path that shows why it matches, and the subgraph of all the edges that take part.
 
 The graph stays wherever you keep it. You pass a neighbor function with each query, and it's asked only about the nodes and labels that the pattern leads to.
 
-Add the package with `stet add DIR local/pathfit`, where DIR is this folder.
+## A first query
+Make a program and add the package to it, where DIR is this folder:
+
+```sh
+stet new app tool empty
+cd app
+stet add DIR local/pathfit
+```
+
+Put this in src/main.stet, and run it with `stet run`. It prints the two lines that its comments show.
 
 ```stet
 import local/pathfit { Direction, Pattern }
@@ -98,6 +107,8 @@ To handle just the refusal, write `catch PatternTooLarge(refusal) { … }` after
 | Where they end | `pattern.search_to(ends, neighbors)` | `Matches`, of the nodes where they start |
 | Both | `pattern.shortest_path(start, end, neighbors)` | A `Witness`, or none. It stops as soon as it has one |
 
+`shortest_path` searches from the start alone, and not from both ends, so it may explore everything that's nearer to the start than the end is. If the graph branches less from the end, search for `:reverse(pattern)` from the end to the start, which gives you a path in that direction.
+
 `neighbors` can be a closure, and can read a database or fail. A query never asks it the same thing twice, and passes on its failure. To cut a long search short, give it limits, as the next section shows.
 
 | `Matches` has | It returns |
@@ -133,9 +144,14 @@ Matches that are equally near come in the order that the search meets them, whic
 ```stet
 fn by_name(a: Text, b: Text) -> Bool { a < b }
 
-fn print_affected(goes_into: Pattern<Text, Link>) {
-  affected = goes_into.search_from(["Acme"], neighbors, order: by_name)
-  Console.print(affected.nodes().join(", "))  // Nearest first, and then by name.
+fn print_related() {
+  related: Pattern<Text, Link> = :zero_or_more(:choice([:back(:part_of), :step(:part_of)]))
+
+  as_met = related.search_from(["wheel"], neighbors)
+  Console.print(as_met.nodes().join(", "))  // wheel, bolt, bike
+
+  in_order = related.search_from(["wheel"], neighbors, order: by_name)
+  Console.print(in_order.nodes().join(", "))  // wheel, bike, bolt
 }
 ```
 
@@ -190,63 +206,42 @@ If `neighbors` fails during `carry_on`, you get its failure and keep the search,
 ## Releasing your program
 If your program has no claims of its own, releasing it proves none of the package's, and takes a few seconds. That goes for any nodes, labels, tests and order.
 
-If it has any claim at all, the compiler proves some of the package's again, for your types and tests, which takes about half a minute the first time. It does the same under `must only panic explicitly` if it can't otherwise prove a guard of yours. Such a release is refused if one of your node tests could panic, so write `weights.get(node) is some(weight) and weight > 5` there, and not `weights[node] > 5`.
+If it has any claim at all, the compiler proves some of the package's again, for your types and tests, which takes about half a minute the first time. It does the same under `must only panic explicitly` if it can't otherwise prove a guard of yours.
+
+**A release is refused if your program has both a claim of its own and a node test that could panic.** So is one that has such a test and such a guard. In either case, write `weights.get(node) is some(weight) and weight > 5`, and not `weights[node] > 5`.
 
 ## What's proved
-meaning.stet says what it is for a path to fit a pattern and for an answer to be right, with no stages or search in it. The proofs tie the queries to that.
+meaning.stet says what it is for a path to fit a pattern and for an answer to be right, with no stages or search in it. The proofs tie the queries to that, within the bounds that the next section gives. They hold from either end and with or without an order. If you limit the edges, only the paths within that limit count.
 
-**The proofs about answers cover a neighbor function that only works its answer out from data in memory.** One that reads a database or a file, or changes a variable, runs the same search, but is only tested.
+- **Matches.** A finished search has every node that a fitting path leads to, and no other. At any stop, each match so far is a real one, and they're listed once each, nearest first.
+- **Witnesses.** A witness is a path in the graph that fits the pattern and joins a known node to its match. No such path has fewer edges, and `distance` is its number of edges. `witnesses()` follows `nodes()`, and `end()` is a path's last node. `shortest_path` returns such a path, or none only if there isn't one.
+- **Subgraphs.** A search has a subgraph just when it's finished. That has every node and edge of the matching paths, once each, and no others, whether or not it was prepared.
+- **What a limited search says.** It says `:no_match` only if there's no path, and `:not_known_yet` just when it's unfinished and hasn't listed the node. No match that's still to come has fewer edges than `least_edges_to_come()`, and no match so far has more. That holds however often it has been carried on, and whichever of those calls failed.
+- **Limits.** A call finds no more matches and asks no more questions than its limits allow. It stops unfinished only when it fails or reaches one of those two limits. Carrying on a finished search changes nothing.
+- **Questions.** A query that succeeds has asked each question only once. Carrying on never asks a question that has been answered, even after a failure.
+- **Size.** `size()` returns the size that's defined above, and is none just when that's above 1,000,000. Just those patterns are refused, before they're prepared or anything is asked.
+- **Failures.** Any other query, and any `carry_on`, fails just when the neighbor function does, with that same failure, and asks nothing after that.
+- **Two parts of an order.** No match is listed until all that are as near have been found. The routine that sorts them loses none, follows a consistent order, and keeps level nodes as the search met them.
+- **Ending.** A search of a finite graph ends, whatever loops the graph and the pattern have. It visits each node at most once for each stage, and there are at most twice as many stages as the pattern's size, plus one. `size()`, reading the matches and preparing subgraphs all end too.
+- **Panics.** In the package's own calls, none of those panics unless the neighbor function, a node test or the order does. The exception is a subgraph of a search with more than 2^30 visits or moves.
 
-The limit on a pattern's size:
-- `size()` returns the size that's defined above, and is none just when that's above 1,000,000. It ends, and doesn't panic.
-- A query fails with `PatternTooLarge` just when the pattern is above the limit. It does so before it prepares the pattern or calls the neighbor function.
-
-A query with no limits, from either end, with or without an order:
-- `nodes()` and `has` give every node that a fitting path leads to, and no other. `nodes()` lists each once, nearest first.
-- `witness(node)` is a path in the graph that joins a known node to that one, and fits the pattern. No such path has fewer edges, and `distance(node)` is its number of edges. Both are none only if there's no such path. `witnesses()` lists the same paths in the order of `nodes()`, and a path's `end()` is its last node.
-- `shortest_path` returns such a path, or none only if there isn't one.
-- `subgraph()` and `subgraph_for` have every node and edge of the matching paths, once each, and no others, with or without `prepare_subgraphs()`.
-
-A limited search, at every stop, however often it has been carried on and whichever of those calls failed:
-- Each match so far is a real one, with a shortest witness, and they're listed once each, nearest first. No witness has more edges than the limit.
-- It says `:no_match` only if no path within the limit on edges makes the node match, and `:not_known_yet` just when it's unfinished and hasn't listed the node. So a finished search has every match. The same goes for `path()`.
-- No match that's still to come has fewer edges than `least_edges_to_come()`, and no match so far has more.
-- It has a subgraph just when it's finished, and that has just the nodes and edges of the matching paths within the limit, with or without `prepare_subgraphs()`.
-- A call finds no more matches and asks no more questions than its limits allow. It stops unfinished only when it fails or reaches one of those two limits. That a search which has used up its questions really needs another is only tested.
-- Carrying on never asks a question that has been answered, even after a failure, and changes nothing in a finished search. That earlier matches keep their places, so that pages neither skip nor repeat one, is only tested.
-
-An order:
-- **That equally near matches are listed in your order is only tested.** Two parts of it are proved. No match is listed until all that are as near have been found. And the routine that sorts them loses none, follows a consistent order, and keeps level nodes as the search met them.
-
-Every query:
-- On a finite graph it ends, whatever loops the graph and the pattern have. With no limits, it visits each node at most once for each of the pattern's stages. There are at most twice as many stages as the pattern's size, plus one.
-- Unless its pattern is refused, it fails just when the neighbor function does, with that same failure, and asks nothing after that. So a failure is never passed off as a complete answer. The same goes for `carry_on`.
-- If it succeeds, it has asked each question only once.
-- In the package's own calls, whose nodes and labels are numbers, it doesn't panic, unless the neighbor function, a node test or the order does.
-- Reading the matches ends, and so does preparing subgraphs. In those same calls neither panics, except for a subgraph of a search with more than 2^30 visits or moves.
-
-**Your own program doesn't inherit those proofs about panics,** whether its nodes are text or numbers. Under `must not panic`, the compiler rejects it at the query and where it reads the matches. Put `must only panic explicitly` at the top of your file instead. That proves the indexes, sums and other guards in your own code, and leaves the package's to be checked as it runs.
-
-Where the proofs stop:
+## Where the proofs stop
+- **The proofs about answers cover a neighbor function that only works its answer out from data in memory.**
 - They're checked for nodes and labels that are numbers, with any graph, any test of whether a node is in a list, and any order by a number for each node (proved.stet). Other types, tests and orders run the same generic code.
 - They take it that the neighbor function describes one finite graph, with the same edges forward and backward, and that the graph doesn't change between calls. Nothing checks that, so a search that's carried on after a change can give a path that never existed.
 - They take it that the neighbor function, the node tests and the order end, and that memory doesn't run out. A search that needs more than 2^32 visits counts as out of memory. That limit and the subgraph's each take more than ten gigabytes to reach.
+- **Your own program doesn't inherit the proofs about panics,** whether its nodes are text or numbers. Under `must not panic`, the compiler rejects it at the query and where it reads the matches. Put `must only panic explicitly` at the top of your file instead. That proves the indexes, sums and other guards in your own code, and leaves the package's to be checked as it runs.
 
 ## What's only tested
-Besides what's marked so above:
-- That a query that fails asked nothing twice before it did.
-- That a search that's cut up has, at every stop, the first matches of a single call, in the same order and with the very same witnesses.
-- That a search with an order has the very same witnesses as one without, asks the same questions, and lists level nodes as that one does.
-- That an order's matches are listed as soon as all that are as near are known.
-- That nothing is asked beyond the limit on edges, or beyond the last match's distance when the limit on matches is reached.
-- That carrying on redoes no work, and that a large limit on edges costs nothing.
-- That the neighbor function is asked just what the pattern leads to, and that `shortest_path` stops early, even in an endless graph.
-- That a query copies a test's data only once, whatever the counts are.
-- That a prepared `subgraph_for` does no work for the rest of the search, and lists its nodes and edges in the same order as an unprepared one.
-- That the work of reading a witness doesn't grow with the pattern.
-- That the same query gives the same witnesses each time.
-- That a refused query calls no node test, and that `size()` and a refusal are quick however large the counts are.
-- How a witness and a refusal are shown.
-- That a program which imports the package can be released. test/importers.sh adds the package to new projects, and releases and runs programs that make every public call. slow/importers_with_claims.sh does so for programs that have a claim.
+- **Neighbor functions with effects.** One that reads a database or a file, or changes a variable, gets the same answers.
+- **Pages.** At every stop, a search that's cut up has the first matches of a single call, in the same order and with the very same witnesses. So pages neither skip nor repeat a match.
+- **Orders.** Equally near matches are listed in your order, as soon as all of them are known. The search has the very same witnesses as one with no order, asks the same questions, and lists level nodes as that one does.
+- **Which questions are asked.** The neighbor function is asked just what the pattern leads to. Nothing is asked beyond the limit on edges, or beyond the last match's distance when the limit on matches is reached. A search that stops at its limit on questions really needs another answer. A query that fails asked nothing twice before it did. `shortest_path` stops early, even in an endless graph.
+- **Ties.** The same query gives the same witnesses each time. A prepared subgraph lists its nodes and edges in the same order as an unprepared one.
+- **Costs.** Carrying on redoes no work, and a large limit on edges costs nothing. A query copies a test's data only once. A prepared `subgraph_for` does no work for the rest of the search, and the work of reading a witness doesn't grow with the pattern. `size()` and a refusal are quick however large the counts are, and a refused query calls no node test.
+- **Text.** A witness prints as the first example shows, and a refusal's message gives the limit.
+- **Releases.** A program that imports the package can be released, with or without a claim of its own. That's tried on sample programs, one of which makes every public call.
 
-tests/model.tests compares thousands of random queries with a slow model that has no stages and does no search. It also compares the questions that all three queries ask with the ones that the pattern leads to, and runs them with a neighbor function that fails at each question in turn. It checks limits on edges against the same model, and cuts searches up with random limits and failures. It does all that with random orders too, and compares each of those searches with the same one in no order.
+Besides their fixed cases, the tests compare thousands of random queries with a slow model that has no stages and does no search. They do so with random orders, limits and failures too.
+
+AGENTS.md says where the code, the proofs and the tests are.

@@ -200,7 +200,8 @@ pub fn Pattern.search_to<Node: Key + Copy + Owned, Label: Key + Copy + Owned, E>
 }
 
 // Returns a path from `start` to `end` that fits in the fewest edges, or none if no path fits. It
-// stops as soon as it has one, so it doesn't explore what lies farther from `start`.
+// searches from `start` alone, and stops as soon as it has one, so it explores nothing that's
+// farther.
 pub fn Pattern.shortest_path<Node: Key + Copy + Owned, Label: Key + Copy + Owned, E>(
   self,
   start: Node,
